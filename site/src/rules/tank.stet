@@ -1,0 +1,117 @@
+// All the wax that there is: what's in the lamp, and what's still in the jars on the shelf. Other
+// modules can change it only by the methods here, so they can't make or lose any.
+import ./grid { Place }
+import ./pigments { Dye, Mix, Pigment, grains_per_cell, only }
+
+pub const cells_per_jar = 2000
+pub const grains_per_jar = cells_per_jar * grains_per_cell
+
+pub type BlobId = Int
+
+pub data Wax { dye: Dye, blob: BlobId }
+
+// Everything outside the vessel counts as glass.
+pub type Cell = glass | liquid | wax(Wax)
+
+pub fn Cell.is_wax(self) -> Bool { self is :wax(_) }
+
+pub fn Cell.blob(self) -> BlobId? {
+  if self is :wax(wax) { wax.blob } else { none }
+}
+
+pub fn Cell.grains(self, pigment: Pigment) -> Int {
+  if self is :wax(wax) { wax.dye.grains(pigment) } else { 0 }
+}
+
+pub spec fn wax_in(cells: [Cell]) -> Int { cells.count(cell => cell.is_wax()) }
+
+pub spec fn grains_in(cells: [Cell], pigment: Pigment) -> Int {
+  cells.sum(cell => cell.grains(pigment))
+}
+
+pub type Tank {
+  pub readonly cells: List<Cell>,
+  pub readonly spare_cells: Int,
+  pub readonly jars: Mix,
+}
+  claim @cells.size == grid.area
+  // The number of wax cells and the amount of each pigment never change.
+  claim wax_in(@cells) + @spare_cells == 3 * cells_per_jar
+  claim grains_in(@cells, :rose) + @jars.rose == grains_per_jar
+  claim grains_in(@cells, :gold) + @jars.gold == grains_per_jar
+  claim grains_in(@cells, :azure) + @jars.azure == grains_per_jar
+  // No jar gives more than it has.
+  claim @jars.covers(Mix {})
+
+// Whether two lamps hold as many wax cells, and as much of each pigment, leaving the jars aside.
+pub spec fn holds_the_same(a: Tank, b: Tank) -> Bool {
+  wax_in(a.cells) == wax_in(b.cells)
+    and grains_in(a.cells, :rose) == grains_in(b.cells, :rose)
+    and grains_in(a.cells, :gold) == grains_in(b.cells, :gold)
+    and grains_in(a.cells, :azure) == grains_in(b.cells, :azure)
+}
+
+// Solid glass, with all of the wax in the jars.
+pub fn Tank.new() -> Tank {
+  Tank {
+    cells: List.filled(grid.area, Cell.glass),
+    spare_cells: 3 * cells_per_jar,
+    jars: Mix { rose: grains_per_jar, gold: grains_per_jar, azure: grains_per_jar },
+  }
+}
+
+pub fn Tank.wax_count(self) -> Int {
+  claim result == wax_in(@cells)
+
+  3 * cells_per_jar - @spare_cells
+}
+
+// ## What a person does
+
+// Turns a cell of liquid into wax from the jars, if they have enough for it.
+pub fn Tank.pour(edit self, at: Place, wax: Wax) -> Bool {
+  claim result == (old @cells[at] is :liquid and old @jars.covers(wax.dye))
+  claim if result { @cells[at] == :wax(wax) } else { identical(self, old self) }
+
+  if @cells[at] is not :liquid or not @jars.covers(wax.dye) { return false }
+  @cells[at] = :wax(wax)
+  @jars = @jars.minus(wax.dye)
+  @spare_cells -= 1
+  true
+}
+
+// Makes a cell liquid, or glass if it isn't inside the vessel. Any wax goes back to the jars.
+pub fn Tank.clear(edit self, at: Place, is_inside: Bool = true) {
+  if @cells[at] is :wax(wax) {
+    @jars = @jars.plus(wax.dye)
+    @spare_cells += 1
+  }
+
+  @cells[at] = if is_inside { :liquid } else { :glass }
+}
+
+// ## What the lamp does by itself
+
+// This is the only way that wax moves: it changes places with the liquid next to it.
+pub fn Tank.swap(edit self, wax: Place, liquid: Place) {
+  require grid.are_neighbors(wax, liquid) and @cells[wax].is_wax() and @cells[liquid] is :liquid
+  claim @cells[liquid] == old @cells[wax] and @cells[wax] is :liquid
+  claim holds_the_same(self, old self)
+
+  @cells.swap(wax, liquid)
+}
+
+// The wax at `a` gives up to `most` grains of one pigment to the wax at `b`, and takes as many of
+// another in return.
+pub fn Tank.trade(edit self, a: Place, b: Place, given: Pigment, taken: Pigment, most: Int) {
+  claim holds_the_same(self, old self)
+
+  :wax(first) = @cells[a] else return
+  :wax(second) = @cells[b] else return
+  grains = min(most, min(first.dye.grains(given), second.dye.grains(taken)))
+  if a == b or grains <= 0 { return }
+
+  change = only(taken, grains).minus(only(given, grains))
+  @cells[a] = :wax(Wax { ..first, dye: first.dye.plus(change) })
+  @cells[b] = :wax(Wax { ..second, dye: second.dye.minus(change) })
+}
