@@ -32,6 +32,7 @@ fn response(cell: Cell) -> F64 {
 }
 
 pub type Warmth { pub readonly degrees: List<F64> }
+  claim @degrees.size == grid.area
 
 pub fn Warmth.new() -> Warmth { Warmth { degrees: List.filled(grid.area, room_degrees) } }
 

@@ -1,0 +1,105 @@
+// How wax moves. A cell of liquid at a blob's edge swaps with the wax next to it, again and again
+// along a straight line, until it comes out on the far side. That's a slide, since the whole line
+// of wax has moved up by one cell. Slides are tried at random, and made if they gain enough.
+import math { tau }
+import random { Rng }
+import ./cohesion
+import ./grid { Place, width }
+import ./tank { Tank, holds_the_same }
+import ./warmth { Warmth, lift, turning_degrees }
+
+const tries_per_edge_cell = 4
+
+// These are in the units of the wax's pull. Without the jitter, a flat edge would never move.
+const gravity = 0.0017
+const drag_per_cell = 0.0013
+const jitter = 0.05
+
+// Moves the wax for one tick.
+pub fn flow(edit tank: Tank, edit heat: Warmth, glow: [F64], edit rng: Rng) {
+  claim holds_the_same(tank, old tank)
+
+  edge = liquid_beside_wax(tank)
+  var line = List<Place>()
+  for _ in 0..edge.size * tries_per_edge_cell {
+    gap = edge[rng.below(edge.size)]
+    if tank.cells[gap] is not :liquid { continue }
+
+    trace_line(edit line, tank, gap, rng.float() * tau, rng.float())
+    if line.size < 2 { continue }
+
+    resistance = drag_per_cell * F64(line.size) * rng.float() + jitter * (rng.float() - rng.float())
+    gain = gravity * work_of_lift(heat, line) + gain_in_pull(tank, heat, glow, line)
+    if gain > resistance and not cohesion.would_crumble(tank, gap, line[line.size - 1]) {
+      slide(edit tank, edit heat, line)
+    }
+  }
+}
+
+fn liquid_beside_wax(tank: Tank) -> List<Place> {
+  var edge = List<Place>()
+  for at, cell in tank.cells {
+    if cell is :liquid and grid.steps.any(step => tank.cells[at + step].is_wax()) { edge.push(at) }
+  }
+
+  edge
+}
+
+// Makes `line` the gap, and then the wax that's met by going from neighbor to neighbor at an angle.
+// `phase`, from 0 to 1, shifts the places where the line steps sideways.
+fn trace_line(edit line: List<Place>, tank: Tank, gap: Place, angle: F64, phase: F64) {
+  (across, down) = (angle.cos(), angle.sin())
+  sideways_share = across.abs() / (across.abs() + down.abs())
+  var at: Int = gap, owed = phase
+  line.clear()
+  loop {
+    line.push(at)
+    owed += sideways_share
+    if owed >= 1.0 {
+      owed -= 1.0
+      at += if across > 0.0 { 1 } else { -1 }
+    } else {
+      at += if down > 0.0 { width } else { -width }
+    }
+
+    if not tank.cells[at].is_wax() { return }
+  }
+}
+
+// What's gained from warmth and weight if each cell of wax moves to the place before it in a line.
+fn work_of_lift(heat: Warmth, line: [Place]) -> F64 {
+  // Raising wax never pays unless some of it is above the turning temperature.
+  claim if only_raises_cold_wax(heat, line) { result <= 0.0 }
+
+  var work = 0.0
+  for index in 1..line.size {
+    (from, to) = (line[index], line[index - 1])
+    if to == from - width { work += lift(heat.degrees[from]) }
+    if to == from + width { work -= lift(heat.degrees[from]) }
+  }
+
+  work
+}
+
+spec fn only_raises_cold_wax(heat: Warmth, line: [Place]) -> Bool {
+  every index in 1..line.size {
+    heat.degrees[line[index]] <= turning_degrees
+      and grid.row(line[index - 1]) <= grid.row(line[index])
+  }
+}
+
+// Only the two ends of a line change a blob's shape.
+fn gain_in_pull(tank: Tank, heat: Warmth, glow: [F64], line: [Place]) -> F64 {
+  (gap, first, last) = (line[0], line[1], line[line.size - 1])
+  cohesion.pull(tank, heat, glow, first, gap, last)
+    - cohesion.pull(tank, heat, glow, last, last, last)
+}
+
+fn slide(edit tank: Tank, edit heat: Warmth, line: [Place]) {
+  claim holds_the_same(tank, old tank)
+
+  for index in 1..line.size {
+    tank.swap(line[index], line[index - 1])
+    heat.swap(line[index], line[index - 1])
+  }
+}

@@ -1,0 +1,52 @@
+import ./fixtures { box_of_liquid, fill, middle_of, rectangle, wax_places }
+
+const middle = grid.point(40.0, 40.0)
+
+// Where some wax has got to after it has been kept at one temperature.
+fn after_flowing(wax: [Place], degrees: F64, ticks: Int) -> List<Place> {
+  var box = box_of_liquid(), heat = Warmth(), rng = random.new(1)
+  fill(edit box, wax)
+  for at in wax { heat.bring_toward(at, degrees, 1.0) }
+
+  no_glow = List.filled(grid.area, 0.0)
+  for _ in 0..ticks { flow(edit box, edit heat, no_glow, edit rng) }
+  wax_places(box)
+}
+
+fn climb_at(degrees: F64) -> F64 {
+  middle.y - middle_of(after_flowing(grid.disc(middle, 9.0), degrees, 150)).y
+}
+
+test "a blob rises above the turning temperature, hangs at it, and sinks below it" {
+  expect climb_at(60.0) > climb_at(43.0) > 3.0
+  expect climb_at(40.0).abs() < 1.0
+  expect climb_at(25.0) < climb_at(37.0) < -3.0
+}
+
+test "a bar of wax pulls itself round" {
+  blob = after_flowing(rectangle(25, 36, 55, 44), turning_degrees, 400)
+  center = middle_of(blob)
+
+  // A circle of 240 cells has a radius of 8.7.
+  expect blob.size == 240 and blob.all(at => (grid.center(at) - center).length() < 11.0)
+}
+
+test "a slide moves each cell of a line by one place, with its warmth" {
+  var box = box_of_liquid(), heat = Warmth(), line = List<Place>()
+  fill(edit box, rectangle(21, 20, 24, 21))
+  heat.bring_toward(grid.place(23, 20), 60.0, 1.0)
+  trace_line(edit line, box, grid.place(20, 20), 0.0, 0.5)
+  slide(edit box, edit heat, line)
+  expect wax_places(box) == rectangle(20, 20, 23, 21)
+  expect line.map(at => heat.degrees[at]) == [25.0, 25.0, 60.0, 25.0]
+}
+
+test "a neck may snap between two large drops, but not to shed a crumb" {
+  size = each(2, 6)
+  var box = box_of_liquid()
+  fill(
+    edit box,
+    rectangle(20, 20, 26, 26) + rectangle(26, 21, 29, 22) + rectangle(29, 20, 29 + size, 26),
+  )
+  expect cohesion.would_crumble(box, grid.place(19, 21), grid.place(27, 21)) == (size == 2)
+}
