@@ -31,6 +31,17 @@ pub fn are_neighbors(a: Place, b: Place) -> Bool {
   (column(a) - column(b)).abs() + (row(a) - row(b)).abs() == 1
 }
 
+// The place to the right, below, to the left or above. At the grid's edge, it's the place itself.
+pub fn neighbor(at: Place, side: Int) -> Place {
+  match side {
+    0 if column(at) < width - 1 => at + 1
+    1 if row(at) < height - 1 => at + width
+    2 if column(at) > 0 => at - 1
+    3 if row(at) > 0 => at - width
+    else => at
+  }
+}
+
 pub fn is_in_margin(at: Place) -> Bool {
   not (margin <= column(at) < width - margin and margin <= row(at) < height - margin)
 }

@@ -115,3 +115,11 @@ pub fn Tank.trade(edit self, a: Place, b: Place, given: Pigment, taken: Pigment,
   @cells[a] = :wax(Wax { ..first, dye: first.dye.plus(change) })
   @cells[b] = :wax(Wax { ..second, dye: second.dye.minus(change) })
 }
+
+// Says which blob the wax at a place belongs to.
+pub fn Tank.rename(edit self, at: Place, blob: BlobId) {
+  claim holds_the_same(self, old self)
+
+  :wax(wax) = @cells[at] else return
+  if wax.blob != blob { @cells[at] = :wax(Wax { ..wax, blob }) }
+}

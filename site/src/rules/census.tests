@@ -1,0 +1,74 @@
+import ./fixtures { box_of_liquid, fill, rectangle, wax_places }
+
+// Each patch is spooned in as a blob of its own, and they're numbered from 0.
+fn after_census(patches: [List<Place>]) -> (Tank, Family) {
+  var box = box_of_liquid(), tree = Family()
+  for patch in patches {
+    for at in patch { box.clear(at) }
+    fill(edit box, patch, blob: tree.record_spoonful())
+  }
+
+  update(edit box, edit tree)
+  (box, tree)
+}
+
+test "blobs that share a side merge" {
+  (box, tree) = after_census([rectangle(20, 20, 25, 25), rectangle(25, 24, 30, 30)])
+  expect tree.origins == [:spoon, :spoon, :merger(0, 1)]
+  expect wax_places(box).all(at => box.cells[at].blob() == 2)
+}
+
+test "blobs don't merge at a corner, across a gap, or around the grid's edge" {
+  (_, tree) = after_census([
+    rectangle(20, 20, 25, 25), rectangle(25, 25, 30, 30), rectangle(31, 25, 35, 30),
+    rectangle(127, 3, 128, 4), rectangle(0, 4, 1, 5),
+  ])
+  expect tree.origins.size == 5 and tree.mergers == 0
+}
+
+test "three blobs that meet at once make two mergers" {
+  (_, tree) =
+    after_census([rectangle(20, 20, 25, 25), rectangle(20, 25, 25, 30), rectangle(20, 30, 25, 35)])
+  expect tree.origins[3..] == [:merger(0, 1), :merger(3, 2)]
+}
+
+test "a blob that's cut in three makes one split with three children" {
+  var (box, tree) = after_census([rectangle(20, 20, 25, 21)])
+  for x in [21, 23] { box.clear(grid.place(x, 20)) }
+  update(edit box, edit tree)
+  expect tree.origins[1..] == [:split(0), :split(0), :split(0)] and tree.splits == 1
+  expect wax_places(box).filter_map(at => box.cells[at].blob()) == [1, 2, 3]
+}
+
+// A slow model, which grows a group until no other wax is next to it.
+fn reachable(wax: [Place], start: Place) -> List<Place> {
+  var group: List<Place> = [start]
+  loop {
+    next = wax.first_where(a => not group.has(a) and group.any(b => grid.are_neighbors(a, b)))
+      else return group.sorted()
+    group.push(next)
+  }
+}
+
+test "whatever is poured and scooped, each blob is exactly one connected piece" (
+  poured: u32,
+  scooped: u32,
+) {
+  patch = rectangle(20, 20, 25, 25)
+  var spoonfuls = List<List<Place>>()
+  for bit, at in patch {
+    if (poured >> bit) & 1 == 0 { spoonfuls.push([at]) }
+  }
+
+  var (box, tree) = after_census(spoonfuls)
+  for bit, at in patch {
+    if (scooped >> bit) & 3 == 3 { box.clear(at) }
+  }
+
+  update(edit box, edit tree)
+  wax = patch.filter(at => box.cells[at].is_wax())
+  for start in wax {
+    expect wax.filter(at => box.cells[at].blob() == box.cells[start].blob())
+      == reachable(wax, start)
+  }
+}
