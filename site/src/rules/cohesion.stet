@@ -1,6 +1,6 @@
 // The wax's pull on itself, which rounds a blob and keeps it from crumbling.
 import ./grid { Place, width }
-import ./tank { Tank }
+import ./tank { BlobId, Tank }
 import ./warmth { Warmth }
 
 // How strongly wax is drawn to each thing, where the rest of its own blob is 1. Rising wax holds
@@ -66,9 +66,9 @@ pub fn pull(tank: Tank, heat: Warmth, glow: [F64], wax: Place, at: Place, vacate
 // The eight cells around a place, in order.
 const ring: [Int; 8] = [1, 1 + width, width, width - 1, -1, -1 - width, -width, 1 - width]
 
-// Whether too small a drop would break off, if one place gained wax and another lost it.
+// Whether too small a drop would break off a blob, if it filled one place and vacated another.
 pub fn would_crumble(tank: Tank, filled: Place, vacated: Place) -> Bool {
-  move = Move { filled, vacated }
+  move = Move { filled, vacated, blob: tank.cells[vacated].blob() }
   if not grid.steps.any(step => move.leaves_wax(tank, filled + step)) { return true }
 
   // Nothing breaks off while the wax around the vacated place is all in one arc.
@@ -81,10 +81,10 @@ pub fn would_crumble(tank: Tank, filled: Place, vacated: Place) -> Bool {
   arcs > 1 and grid.steps.any(step => move.leaves_crumb(tank, vacated + step))
 }
 
-data Move { filled: Place, vacated: Place }
+data Move { filled: Place, vacated: Place, blob: BlobId? }
 
 fn Move.leaves_wax(self, tank: Tank, at: Place) -> Bool {
-  at == @filled or (at != @vacated and tank.cells[at].is_wax())
+  at == @filled or (at != @vacated and tank.cells[at].blob() == @blob)
 }
 
 fn Move.leaves_crumb(self, tank: Tank, start: Place) -> Bool {

@@ -50,3 +50,10 @@ test "a neck may snap between two large drops, but not to shed a crumb" {
   )
   expect cohesion.would_crumble(box, grid.place(19, 21), grid.place(27, 21)) == (size == 2)
 }
+
+test "one cell can't hop across a gap to another blob" {
+  var box = box_of_liquid()
+  fill(edit box, rectangle(20, 20, 26, 26), blob: 0)
+  fill(edit box, rectangle(27, 20, 33, 26), blob: 1)
+  expect cohesion.would_crumble(box, grid.place(26, 22), grid.place(25, 22))
+}
