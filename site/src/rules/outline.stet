@@ -1,0 +1,85 @@
+// The shape of a vessel, which is made from one stroke of the pointer.
+import ./grid { Place, Point, point }
+
+pub const axis = F64(grid.width) / 2.0
+
+// A stroke is kept inside this rectangle, which leaves the grid its margin.
+pub const top_left = point(F64(grid.margin), F64(grid.margin))
+pub const bottom_right = point(F64(grid.width), F64(grid.height)) - top_left
+
+const corner_count = 120
+
+// A stroke whose ends are this near each other is taken for a loop.
+const loop_gap = 12.0
+
+// A closed polygon. If it's mirrored, only the part to the right of the axis counts, and the left
+// is its reflection.
+pub type Outline { pub readonly corners: List<Point>, pub readonly is_mirrored: Bool }
+
+// Closes a stroke and smooths it, as a glassblower would.
+pub fn Outline.new(stroke: [Point], is_mirrored: Bool) -> Outline {
+  require stroke.size > 0
+
+  var path = stroke.map(keep_in_bounds)
+  if is_mirrored { path = right_half(path) }
+  Outline { corners: smoothed(smoothed(smoothed(evenly_spaced(path)))), is_mirrored }
+}
+
+pub fn keep_in_bounds(at: Point) -> Point {
+  point(at.x.clamp(top_left.x, bottom_right.x), at.y.clamp(top_left.y, bottom_right.y))
+}
+
+pub fn reflected(at: Point) -> Point { point(2.0 * axis - at.x, at.y) }
+
+// An open stroke gets a level lid and floor. They run past the axis, so that smoothing their ends
+// leaves no notch there.
+fn right_half(stroke: [Point]) -> List<Point> {
+  is_on_left = stroke.sum(at => at.x - axis) < 0.0
+  path = stroke.map(at => if is_on_left { reflected(at) } else { at })
+  (first, last) = (path[0], path[path.size - 1])
+  if (last - first).length() < loop_gap { return path }
+
+  path + [point(axis - 15.0, last.y), point(axis - 15.0, first.y)]
+}
+
+fn evenly_spaced(path: [Point]) -> List<Point> {
+  sides = List.filled_by(path.size, index => (path[index], path[(index + 1) % path.size]))
+  spacing = max(sides.sum(((from, to)) => (to - from).length()) / F64(corner_count), 0.5)
+  var corners = List<Point>(), along = 0.0
+  for (from, to) in sides {
+    length = (to - from).length()
+    while along < length {
+      corners.push(from.mix(to, along / length))
+      along += spacing
+    }
+
+    along -= length
+  }
+
+  corners
+}
+
+fn smoothed(corners: [Point]) -> List<Point> {
+  count = corners.size
+  List.filled_by(
+    count,
+    index => (corners[index] + corners[(index + 1) % count] + corners[(index + 2) % count]) / 3.0,
+  )
+}
+
+// A place is inside if a line from it to the right crosses the outline an odd number of times.
+pub fn Outline.holds(self, place: Place) -> Bool {
+  if grid.is_in_margin(place) { return false }
+
+  var at = grid.center(place), is_inside = false
+  if @is_mirrored and at.x < axis { at = reflected(at) }
+  for index, from in @corners {
+    to = @corners[(index + 1) % @corners.size]
+    if (from.y > at.y) == (to.y > at.y) { continue }
+    if at.x < from.x + (to.x - from.x) * (at.y - from.y) / (to.y - from.y) {
+      is_inside = not is_inside
+    }
+  }
+
+  is_inside
+}
