@@ -30,6 +30,10 @@ pub fn Mix.minus(self, other: Mix) -> Mix {
   Mix { rose: @rose - other.rose, gold: @gold - other.gold, azure: @azure - other.azure }
 }
 
+pub fn Mix.times(self, count: Int) -> Mix {
+  Mix { rose: @rose * count, gold: @gold * count, azure: @azure * count }
+}
+
 pub fn Mix.covers(self, other: Mix) -> Bool {
   @rose >= other.rose and @gold >= other.gold and @azure >= other.azure
 }

@@ -1,0 +1,74 @@
+// A whole lamp: what it does in each tick, and what a person can do to it.
+import random { Rng }
+import ./blending
+import ./blobs { Blob }
+import ./census
+import ./cohesion { smallest_drop }
+import ./family { Family }
+import ./flow
+import ./grid { Point }
+import ./heaters { Heater, Heaters }
+import ./outline { Outline }
+import ./pigments { Shade }
+import ./tank { Tank, Wax, holds_the_same }
+import ./warmth { Warmth }
+
+pub const ticks_per_second = 30
+
+pub data Spoonful { at: Point, shade: Shade, radius: F64 = 7.0, degrees: F64 = 30.0 }
+
+pub type Pouring = poured | no_room | jar_is_empty
+
+pub type Lamp {
+  pub readonly outline: Outline,
+  pub readonly tank: Tank,
+  pub readonly heat: Warmth = Warmth(),
+  pub readonly heaters: Heaters = Heaters([]),
+  pub readonly tree: Family = Family(),
+  pub readonly blobs: List<Blob> = [],
+  pub readonly ticks: Int = 0,
+  rng: Rng,
+}
+
+// A vessel full of liquid, with no wax or heaters.
+pub fn Lamp.new(shape: Outline, seed: Int) -> Lamp {
+  var vessel = Tank()
+  for at in 0..grid.area { vessel.clear(at, is_inside: shape.holds(at)) }
+  Lamp { outline: shape, tank: vessel, rng: random.new(seed) }
+}
+
+// `power` is 0 when the heaters are off, and 1 as a rule.
+pub fn Lamp.tick(edit self, power: F64 = 1.0) {
+  // Left to itself, a lamp keeps every cell of its wax and every grain of each pigment.
+  claim holds_the_same(@tank, old @tank)
+
+  @heaters.warm(@tank, edit @heat, power)
+  @heat.conduct(@tank)
+  flow.flow(edit @tank, edit @heat, @heaters.glow, edit @rng)
+  blending.blend(edit @tank, @ticks)
+  if power > 0.0 { @heaters.sort_pigments(edit @tank, edit @rng) }
+  @take_census()
+  @ticks += 1
+}
+
+fn Lamp.take_census(edit self) {
+  census.update(edit @tank, edit @tree)
+  @blobs = blobs.measure(@tank, @heat)
+}
+
+pub fn Lamp.set_heaters(edit self, all: [Heater]) { @heaters = Heaters(all) }
+
+// Fills the liquid under the spoon with wax, if the jars have enough for all of it.
+pub fn Lamp.spoon(edit self, spoonful: Spoonful) -> Pouring {
+  places = grid.disc(spoonful.at, spoonful.radius).filter(at => @tank.cells[at] is :liquid)
+  if places.size < smallest_drop { return :no_room }
+  if not @tank.jars.covers(spoonful.shade.dye.times(places.size)) { return :jar_is_empty }
+
+  wax = Wax { dye: spoonful.shade.dye, blob: @tree.record_spoonful() }
+  for at in places {
+    if @tank.pour(at, wax) { @heat.bring_toward(at, spoonful.degrees, 1.0) }
+  }
+
+  @take_census()
+  :poured
+}

@@ -1,0 +1,64 @@
+import ./designs { Design }
+import ./fixtures { percent_of, wax_places }
+import ./grid { point }
+import ./pigments { Pigment }
+
+fn run(edit lamp: Lamp, seconds: Int, power: F64 = 1.0) {
+  for _ in 0..seconds * ticks_per_second { lamp.tick(power) }
+}
+
+// The wax cells and the grains of each pigment, counted one cell at a time.
+fn contents(lamp: Lamp) -> (Int, List<Int>) {
+  cells = lamp.tank.cells
+  (
+    cells.count(cell => cell.is_wax()),
+    Pigment.all.map(pigment => cells.sum(cell => cell.grains(pigment))),
+  )
+}
+
+test "in each design, blobs split and merge and the wax is all kept" {
+  set_time_limit(5m)
+  var lamp = each(Design.classic, Design.gourd, Design.globe, Design.trident).build(1)
+  (before, first_mergers) = (contents(lamp), lamp.tree.mergers)
+  run(edit lamp, 40)
+  expect contents(lamp) == before
+  expect lamp.tree.splits >= 3 and lamp.tree.mergers >= first_mergers + 3
+  expect 4 <= lamp.blobs.size <= 25
+}
+
+test "cold wax rises from a heater, and sinks again when it's turned off" {
+  set_time_limit(2m)
+  var lamp = Design.empty.build(1)
+  lamp.set_heaters([Heater { at: point(64.0, 158.0) }])
+  _ = lamp.spoon(Spoonful { at: point(64.0, 152.0), shade: :rose, radius: 15.0 })
+  run(edit lamp, 10, power: 0.0)
+  expect lamp.blobs.all(blob => blob.middle.y > 148.0)
+
+  run(edit lamp, 25)
+  expect lamp.blobs.any(blob => blob.middle.y < 100.0)
+
+  run(edit lamp, 70, power: 0.0)
+  expect lamp.blobs.all(blob => blob.middle.y > 135.0)
+}
+
+test "two colors blend when their blobs join" {
+  set_time_limit(2m)
+  var lamp = Design.empty.build(1)
+  _ = lamp.spoon(Spoonful { at: point(58.0, 60.0), shade: :rose })
+  _ = lamp.spoon(Spoonful { at: point(72.0, 60.0), shade: :gold })
+  expect lamp.tree.origins == [:spoon, :spoon, :merger(0, 1)]
+
+  run(edit lamp, 30)
+  expect wax_places(lamp.tank).all(at => 35 <= percent_of(lamp.tank, [at], :rose) <= 65)
+}
+
+test "a spoonful needs liquid to go in, and enough wax in its jars" {
+  var lamp = Design.empty.build(1)
+  expect lamp.spoon(Spoonful { at: point(3.0, 3.0), shade: :rose }) == :no_room
+  expect lamp.spoon(Spoonful { at: point(64.0, 90.0), shade: :rose, radius: 26.0 }) == :jar_is_empty
+  expect lamp.tree.origins.is_empty() and lamp.tank.wax_count() == 0
+
+  expect lamp.spoon(Spoonful { at: point(64.0, 90.0), shade: :jade }) == :poured
+  mix = Shade.jade.dye.times(156)
+  expect lamp.blobs == [Blob { id: 0, cells: 156, middle: point(64.0, 90.0), degrees: 30.0, mix }]
+}
