@@ -1,0 +1,35 @@
+// The colors of wax and of light, which the lamp and its ribbon share.
+import shading { Rgb, exp, rgb, saturate }
+import ../rules/pigments { Mix }
+
+const rose = rgb(1, 0.025, 0.13)
+const ember = rgb(1, 0.15, 0.012)
+const gold = rgb(1, 0.5, 0.02)
+const jade = rgb(0.04, 0.75, 0.2)
+const azure = rgb(0.015, 0.36, 1)
+const violet = rgb(0.36, 0.06, 1)
+pub const pearl = rgb(0.95, 0.62, 0.55)
+
+// The color of wax that has these shares of two pigments, the rest being azure. Two pigments make a
+// pure hue. The third pales it toward pearl, where real paint would turn to mud.
+pub fn of_shares(rose_share: F32, gold_share: F32) -> Rgb {
+  azure_share = saturate(1 - rose_share - gold_share)
+  least = min(rose_share, min(gold_share, azure_share))
+  rest = max(1 - 3 * least, 0.001)
+  (r, g, a) =
+    ((rose_share - least) / rest, (gold_share - least) / rest, (azure_share - least) / rest)
+  unmixed = rose * saturate(2 * r - 1) + gold * saturate(2 * g - 1) + azure * saturate(2 * a - 1)
+  mixed = (ember * min(r, g) + jade * min(g, a) + violet * min(a, r)) * 2
+  (unmixed + mixed).mix(pearl, saturate(3 * least).powi(4))
+}
+
+pub fn of_mix(mix: Mix) -> Rgb {
+  total = F32(mix.rose + mix.gold + mix.azure)
+  of_shares(F32(mix.rose) / total, F32(mix.gold) / total)
+}
+
+// Brings any amount of light into the screen's range, so that bright colors fade gently to white.
+pub fn exposed(light: Rgb) -> Rgb { light.map(amount => 1 - exp(-1.35 * amount)) }
+
+// A soft band, which is 1 where `distance` is 0.
+pub fn band(distance: F32, width: F32) -> F32 { exp(-(distance * distance) / (width * width)) }

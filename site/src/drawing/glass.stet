@@ -1,0 +1,88 @@
+// The vessel, and the liquid that fills it.
+import gpu
+import graphics { Sampler, Texture }
+import shading { Rgb, Vec2, abs, exp, noise, rgb, saturate, smoothstep, transparent, vec2 }
+import ../rules/grid
+import ../rules/outline { Outline }
+import ./colors { band }
+import ./layers { grid_camera, grid_size }
+
+// The glass reaches this many cells out from the liquid.
+pub const thickness: F32 = 1.6
+
+const axis = F32(outline.axis)
+
+// How far a place is from the outline, which is negative inside it, and which way is out.
+pub data Wall { distance: F32, outward: Vec2 }
+
+data Side { from: Vec2, to: Vec2 }
+
+// A layer that has the Wall of each place. It only needs drawing when the outline changes.
+pub fn render_walls(shape: Outline) -> Texture {
+  corners = shape.corners.map(corner => corner.to_f32())
+  sides = gpu.Buffer.of(List.filled_by(corners.size, index => Side {
+    from: corners[index],
+    to: corners[(index + 1) % corners.size],
+  }))
+
+  is_mirrored = shape.is_mirrored
+  graphics.create_texture_by_drawing(
+    grid.width * 2,
+    grid.height * 2,
+    transparent,
+    (edit pass) => {
+      pass.camera = grid_camera
+      pass.fill(pixel => {
+        at = pixel.position_2d()
+        flip: F32 = if is_mirrored and at.x < axis { -1 } else { 1 }
+        wall = nearest_wall(sides.items(), vec2(axis + (at.x - axis) * flip, at.y))
+        rgb(wall.distance, wall.outward.x * flip, wall.outward.y)
+      })
+    },
+    sampler: Sampler { repeats: false, mipmaps: false },
+  )
+}
+
+fn nearest_wall(sides: [Side], at: Vec2) -> Wall {
+  var nearest = vec2(1000, 0), sign: F32 = 1
+  for side in sides {
+    (span, offset) = (side.to - side.from, at - side.from)
+    away = offset - span * saturate(offset.dot(span) / max(span.length_squared(), 0.0001))
+    if away.length_squared() < nearest.length_squared() { nearest = away }
+    if (side.from.y > at.y) != (side.to.y > at.y) and offset.x < span.x * offset.y / span.y {
+      sign = -sign
+    }
+  }
+
+  Wall { distance: nearest.length() * sign, outward: nearest.normalize_or_zero() * sign }
+}
+
+pub fn wall_at(walls: Texture, at: Vec2) -> Wall {
+  on_grid = vec2(shading.clamp(at.x, 0, grid_size.x), shading.clamp(at.y, 0, grid_size.y))
+  found = layers.sample(walls, on_grid)
+  Wall { distance: found.r + (at - on_grid).length(), outward: found.gb() }
+}
+
+// The liquid is brightest above the bulb, and slow shafts of light drift through it.
+pub fn liquid(at: Vec2, wall: Wall, time: F32) -> Rgb {
+  lowness = saturate(at.y / grid_size.y)
+  shafts = noise(vec2((at.x - axis) / (230 - at.y) * 16, at.y * 0.012 + time * 0.12))
+  depth = 1 - 0.6 * exp(min(wall.distance, 0) * 0.1)
+  rgb(0.004, 0.006, 0.03).mix(rgb(0.04, 0.014, 0.085), lowness * lowness)
+    * (depth * (0.8 + shafts * 0.6))
+}
+
+// Lays the glass over what's inside it. Its thick edge catches `glow`, the light of the wax nearby.
+pub fn glaze(inside: Rgb, at: Vec2, wall: Wall, glow: Rgb, blur: F32) -> Rgb {
+  sheen = rgb(0.62, 0.7, 1)
+  faces = band(wall.distance - thickness, 0.3) + band(wall.distance, 0.25) * 0.4
+  edge = sheen * (0.018 + faces * 0.13) + glow * (0.5 + faces * 1.6)
+
+  // A window to the upper left leaves one long highlight, and a faint one on the far side.
+  facing = wall.outward.dot(vec2(-0.92, -0.39))
+  near = smoothstep(0.72, 1, facing)
+    * (band(wall.distance + 4, 0.9) * 0.1 + band(wall.distance + 7, 3) * 0.025)
+  far = smoothstep(-0.4, -1, facing) * band(wall.distance + 2.5, 0.7) * 0.04
+  inside.mix(edge, smoothstep(-blur, blur, wall.distance))
+    + sheen * ((near + far) * (1.2 - at.y / grid_size.y))
+}

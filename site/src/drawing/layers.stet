@@ -1,0 +1,24 @@
+// Helpers for textures that cover the lamp's grid.
+import graphics { Frame, Texture }
+import shading { Camera2d, Rgba, Vec2, floor, transparent, vec2 }
+import ../rules/grid
+
+pub const grid_size = vec2(F32(grid.width), F32(grid.height))
+pub const grid_camera = Camera2d { top_left: Vec2.zero(), size: grid_size }
+
+// `at` is measured in cells, as it is wherever the lamp is drawn.
+pub fn sample(layer: Texture, at: Vec2) -> Rgba { layer.sample(at / grid_size) }
+
+// Reads a layer of one pixel for each cell through a cubic spline, which hides the cells' corners.
+// Four blended samples, carefully placed, do the work of sixteen.
+pub fn sample_smoothly(layer: Texture, at: Vec2) -> Rgba {
+  cell = (at - 0.5).map(floor)
+  t = at - 0.5 - cell
+  u = vec2(1, 1) - t
+  far_weight = (t * 3 + t * t * 3 - t * t * t * 2 + 1) / 6
+  near = cell + 0.5 - u * u * u / 6 / (vec2(1, 1) - far_weight)
+  far = cell + 1.5 + t * t * t / 6 / far_weight
+  above = sample(layer, near).mix(sample(layer, vec2(far.x, near.y)), far_weight.x)
+  below = sample(layer, vec2(near.x, far.y)).mix(sample(layer, far), far_weight.x)
+  above.mix(below, far_weight.y)
+}
