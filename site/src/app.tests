@@ -56,6 +56,26 @@ test "the first screen shows each blob in its place and its color, with liquid b
   expect name_of(liquid) == "dark" and liquid.b > liquid.g + 15
 }
 
+// The brightest red along a short line, which crosses the wires of a coil if there's one there.
+fn wire_at(tab: BrowserTab, x: F64, y: F64) -> Int {
+  List.filled_by(8, step => color_at(tab, x + F64(step) * 0.36, y).r).max() else 0
+}
+
+fn is_brass(color: TestColor) -> Bool { color.r > 120 and color.r > color.g > color.b + 20 }
+
+test "the lamp has a rim of glass, brass fittings and heaters, and lights the room" {
+  set_time_limit(3m)
+  tab = open_workshop()
+  expect color_at(tab, 30.9, 60.0).g > color_at(tab, 27.0, 60.0).g + 15
+  expect is_brass(color_at(tab, 54.5, 1.0)) and is_brass(color_at(tab, 49.5, 180.0))
+  expect wire_at(tab, 89.0, 158.0) > 200 > wire_at(tab, 89.0, 151.0)
+
+  (wall, far_wall, bench) =
+    (color_at(tab, 14.0, 120.0), color_at(tab, -60.0, 20.0), color_at(tab, 10.0, 185.0))
+  expect wall.r > far_wall.r + 20
+  expect bench.r > bench.b + 10
+}
+
 test "without a GPU, the page says what it needs" {
   expect test_tabs.open_tab("/").is_visible("This page needs a browser with WebGPU.")
 }

@@ -1,5 +1,6 @@
 // The colors of wax and of light, which the lamp and its ribbon share.
-import shading { Rgb, exp, rgb, saturate }
+import graphics { Fragment }
+import shading { Rgb, exp, fract, rgb, saturate, sqrt }
 import ../rules/pigments { Mix }
 
 const rose = rgb(1, 0.025, 0.13)
@@ -29,7 +30,15 @@ pub fn of_mix(mix: Mix) -> Rgb {
 }
 
 // Brings any amount of light into the screen's range, so that bright colors fade gently to white.
-pub fn exposed(light: Rgb) -> Rgb { light.map(amount => 1 - exp(-1.35 * amount)) }
+pub fn exposed(light: Rgb) -> Rgb {
+  light.map(amount => saturate(1 - exp(-1.7 * amount)).pow(1.15))
+}
+
+// Adds a grain that's too fine to see, without which dark gradients would show as stripes.
+pub fn dithered(color: Rgb, pixel: Fragment) -> Rgb {
+  grain = fract(52.98 * fract(pixel.x * 0.06711 + pixel.y * 0.00584)) - 0.5
+  color.map(amount => amount + sqrt(max(amount, 0)) * grain / 110)
+}
 
 // A soft band, which is 1 where `distance` is 0.
 pub fn band(distance: F32, width: F32) -> F32 { exp(-(distance * distance) / (width * width)) }

@@ -1,7 +1,9 @@
 // The vessel, and the liquid that fills it.
 import gpu
 import graphics { Sampler, Texture }
-import shading { Rgb, Vec2, abs, exp, noise, rgb, saturate, smoothstep, transparent, vec2 }
+import shading {
+  Rgb, Vec2, exp, floor, noise, random, rgb, saturate, sin, smoothstep, transparent, vec2,
+}
 import ../rules/grid
 import ../rules/outline { Outline }
 import ./colors { band }
@@ -64,12 +66,21 @@ pub fn wall_at(walls: Texture, at: Vec2) -> Wall {
 }
 
 // The liquid is brightest above the bulb, and slow shafts of light drift through it.
-pub fn liquid(at: Vec2, wall: Wall, time: F32) -> Rgb {
+pub fn liquid(at: Vec2, wall: Wall, glow: Rgb, power: F32, time: F32) -> Rgb {
   lowness = saturate(at.y / grid_size.y)
   shafts = noise(vec2((at.x - axis) / (230 - at.y) * 16, at.y * 0.012 + time * 0.12))
   depth = 1 - 0.6 * exp(min(wall.distance, 0) * 0.1)
-  rgb(0.004, 0.006, 0.03).mix(rgb(0.04, 0.014, 0.085), lowness * lowness)
-    * (depth * (0.8 + shafts * 0.6))
+  bulb = rgb(0.036, 0.008, 0.06) * (lowness * lowness * power * (0.6 + shafts))
+  (rgb(0.004, 0.006, 0.032) + bulb) * depth + glow * 0.3 + (glow * 2 + 0.07) * specks(at, time)
+}
+
+// Tiny bubbles drift upward, one in each of a few squares of a lattice.
+fn specks(at: Vec2, time: F32) -> F32 {
+  drifted = (at + vec2(sin(at.y * 0.09 + time * 0.3) * 1.5, time * 0.9)) / 7
+  square = drifted.map(floor)
+  seed = (square.x * 3 + square.y * 300).to_int_clamped(0, 9_000_000)
+  speck = square + vec2(random(seed), random(seed + 1)) * 0.7 + 0.15
+  band((drifted - speck).length(), 0.04) * saturate(random(seed + 2) * 3 - 2)
 }
 
 // Lays the glass over what's inside it. Its thick edge catches `glow`, the light of the wax nearby.
@@ -81,7 +92,7 @@ pub fn glaze(inside: Rgb, at: Vec2, wall: Wall, glow: Rgb, blur: F32) -> Rgb {
   // A window to the upper left leaves one long highlight, and a faint one on the far side.
   facing = wall.outward.dot(vec2(-0.92, -0.39))
   near = smoothstep(0.72, 1, facing)
-    * (band(wall.distance + 4, 0.9) * 0.1 + band(wall.distance + 7, 3) * 0.025)
+    * (band(wall.distance + 4, 0.6) * 0.2 + band(wall.distance + 5, 2.5) * 0.015)
   far = smoothstep(-0.4, -1, facing) * band(wall.distance + 2.5, 0.7) * 0.04
   inside.mix(edge, smoothstep(-blur, blur, wall.distance))
     + sheen * ((near + far) * (1.2 - at.y / grid_size.y))

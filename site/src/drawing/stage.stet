@@ -1,12 +1,17 @@
-// Draws the lamp on its canvas.
+// Draws the lamp and its room, from back to front.
 import browser
-import graphics { Frame, Texture }
-import shading { Camera2d, Vec2, black, smoothstep, vec2 }
-import ../rules/lamp { Lamp }
+import gpu
+import graphics { Frame, RenderPass, Texture }
+import shading { Camera2d, Vec2, black, smoothstep, transparent, vec2 }
+import ../rules/lamp { Lamp, ticks_per_second }
 import ../rules/outline { Outline }
+import ./brass { Fitting }
+import ./coils { Coil }
 import ./colors
 import ./glass
-import ./wax
+import ./glow { Glow }
+import ./room
+import ./wax { WaxLayers }
 
 // This much of the scene is always in view, in cells.
 const scene_middle = vec2(64, 95)
@@ -19,30 +24,73 @@ pub fn camera(canvas_size: Vec2) -> Camera2d {
 }
 
 // What's kept on the GPU for as long as the vessel keeps its shape.
-pub type Stage { pub readonly outline: Outline, walls: Texture }
+pub type Stage { pub readonly outline: Outline, walls: Texture, fittings: gpu.Buffer<Fitting> }
 
 pub fn Stage.new(lamp: Lamp) -> Stage {
-  Stage { outline: lamp.outline, walls: glass.render_walls(lamp.outline) }
+  Stage {
+    outline: lamp.outline,
+    walls: glass.render_walls(lamp.outline),
+    fittings: gpu.Buffer.of(brass.fittings(lamp.tank)),
+  }
 }
+
+// What the parts of one frame share. A pixel is `blur` cells wide.
+data Shot { blobs: WaxLayers, light: Glow, blur: F32, time: F32, power: F32 }
 
 // `seconds` is how much of the lamp's time has passed since the last frame.
 pub fn Stage.draw(self, canvas: HTMLCanvasElement, lamp: Lamp, seconds: F32) {
   var frame = Frame.new(canvas)
   seen = camera(vec2(F32(frame.width), F32(frame.height)))
-  blur = seen.size.y / F32(frame.height)
-  time = F32(lamp.ticks % 100_000) / 30
   blobs = wax.render(edit frame, lamp, seconds)
+  shot = Shot {
+    blobs,
+    light: glow.render(edit frame, blobs.field),
+    blur: seen.size.y / F32(frame.height),
+    // An F32 would grow too coarse in a lamp that's left on for days.
+    time: F32(lamp.ticks % 100_000) / ticks_per_second,
+    power: 1,
+  }
+
   frame.render_to_screen(black, (edit pass) => {
     pass.camera = seen
-    pass.fill_with_alpha(:alpha, pixel => {
-      at = pixel.position_2d()
-      wall = glass.wall_at(@walls, at)
-      if wall.distance > glass.thickness + blur { return shading.transparent }
-
-      blob = wax.color_at(blobs.field, blobs.relief, at, blur)
-      inside = glass.liquid(at, wall, time).mix(blob.rgb(), blob.a)
-      colors.exposed(glass.glaze(inside, at, wall, black, blur))
-        .with_alpha(smoothstep(blur, -blur, wall.distance - glass.thickness))
-    })
+    @draw_room(edit pass, shot)
+    @draw_vessel(edit pass, shot)
+    draw_heaters(edit pass, shot, lamp)
   })
+}
+
+fn Stage.draw_room(self, edit pass: RenderPass, shot: Shot) {
+  pass.fill(
+    pixel => colors.dithered(room.color_at(shot.light.far, pixel.position_2d(), shot.blur), pixel)
+  )
+  pass.draw_quads(
+    @fittings,
+    :premultiplied,
+    fitting => fitting.quad(),
+    (pixel, fitting) => fitting.color_at(shot.light.far, pixel.position_2d(), shot.blur),
+  )
+}
+
+fn Stage.draw_vessel(self, edit pass: RenderPass, shot: Shot) {
+  pass.fill_with_alpha(:alpha, pixel => {
+    at = pixel.position_2d()
+    wall = glass.wall_at(@walls, at)
+    cover = smoothstep(shot.blur, -shot.blur, wall.distance - glass.thickness)
+    if cover == 0 { return transparent }
+
+    nearby = glow.light_at(shot.light.near, at)
+    liquid = glass.liquid(at, wall, nearby, shot.power, shot.time)
+    blob = wax.color_at(shot.blobs, at, shot.blur)
+    glazed = glass.glaze(liquid.mix(blob.rgb(), blob.a), at, wall, nearby, shot.blur)
+    colors.dithered(colors.exposed(glazed), pixel).with_alpha(cover)
+  })
+}
+
+fn draw_heaters(edit pass: RenderPass, shot: Shot, lamp: Lamp) {
+  pass.draw_quads(
+    gpu.Buffer.of(lamp.heaters.all.map(Coil.of)),
+    :premultiplied,
+    coil => coil.quad(),
+    (pixel, coil) => coil.color_at(pixel.position_2d(), shot.power, shot.time, shot.blur),
+  )
 }

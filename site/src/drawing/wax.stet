@@ -3,7 +3,7 @@ import graphics { Frame, Sampler, Texture }
 import math { tau }
 import shading {
   Rgb, Rgba, Vec2, Vec3, direction, exp, gray, rgba, saturate, smoothstep, sqrt, transparent, vec2,
-  vec3, white,
+  vec3,
 }
 import ../rules/grid { height, width }
 import ../rules/lamp { Lamp }
@@ -99,12 +99,12 @@ fn swell(field: Texture, swollen: Texture, at: Vec2, radius: F32) -> F32 {
 }
 
 // The wax's color at a place, with an alpha of 0 where there's none. A pixel is `blur` cells wide.
-pub fn color_at(field: Texture, relief: Texture, at: Vec2, blur: F32) -> Rgba {
-  wax = sample_smoothly(field, at)
+pub fn color_at(blobs: WaxLayers, at: Vec2, blur: F32) -> Rgba {
+  wax = sample_smoothly(blobs.field, at)
   cover = smoothstep(-0.14 * blur, 0.14 * blur, wax.a - surface)
   if cover == 0 { return transparent }
 
-  shape = sample_smoothly(relief, at)
+  shape = sample_smoothly(blobs.relief, at)
   thickness = sqrt(max(shape.b, 0.01) * smoothstep(surface - 0.1, surface + 0.3, wax.a))
   normal = Vec3.of(shape.rg() * -0.5, thickness).normalize_or_zero()
   warmth = smoothstep(0.28, 0.58, wax.b / wax.a)
@@ -117,6 +117,14 @@ fn lit(color: Rgb, normal: Vec3, thickness: F32, warmth: F32) -> Rgb {
   core = (1 - exp(-thickness * 0.16)) * normal.z
   rim = saturate(1 - normal.z).powi(3)
   gleam = saturate(normal.dot(vec3(-0.42, -0.52, 0.744))).powi(28)
-  body = color * (0.14 + from_below * 0.75 + core * (0.15 + warmth * 1.3) + rim * 0.5)
+  body =
+    color * (0.08 + from_below * (0.6 + warmth * 0.9) + core * (0.2 + warmth * 0.8) + rim * 0.5)
   body + colors.pearl * (gleam * 0.16 + from_below * from_below * (0.02 + warmth * 0.12))
+}
+
+// The light that's given off by the wax at a place.
+pub fn light_at(field: Texture, at: Vec2) -> Rgb {
+  wax = sample(field, at)
+  shares = wax.rgb() / max(wax.a, 0.001)
+  colors.of_shares(shares.r, shares.g) * (wax.a * (0.45 + smoothstep(0.28, 0.58, shares.b)))
 }

@@ -1,0 +1,86 @@
+// The lamp's caps and feet, which are made to fit whatever glass has been drawn.
+import graphics { Texture }
+import shading {
+  Quad, Rgba, Vec2, abs, black, exp, mix, noise, rgb, saturate, smoothstep, sqrt, vec2,
+}
+import ../rules/grid
+import ../rules/tank { Tank }
+import ./colors { band }
+import ./glow
+import ./room { bench_y }
+
+// A fitting meets the glass at `joint`, where it has this radius, and reaches up or down to `end`.
+pub data Fitting { x: F32, joint: F32, end: F32, radius: F32 }
+
+// There's a cap on each of the vessel's highest parts, and a foot under each of its lowest.
+pub fn fittings(vessel: Tank) -> List<Fitting> {
+  first = vessel.cells.find_where(cell => cell is not :glass) else return []
+  last = vessel.cells.find_last_where(cell => cell is not :glass) else return []
+  (top, bottom) = (grid.row(first), grid.row(last))
+  along_row(vessel, top + 2, F32(top - 14)) + along_row(vessel, bottom - 2, bench_y)
+}
+
+fn along_row(vessel: Tank, y: Int, end: F32) -> List<Fitting> {
+  var found = List<Fitting>(), run = 0
+  for x in 0..grid.width {
+    if vessel.cells[grid.place(x, y)] is not :glass {
+      run += 1
+    } else if run > 0 {
+      found.push(Fitting {
+        x: F32(x) - F32(run) / 2,
+        joint: F32(y) + 0.5,
+        end,
+        radius: F32(run) / 2 + 3,
+      })
+
+      run = 0
+    }
+  }
+
+  found
+}
+
+// The quad has room for a foot's shadow.
+pub fn Fitting.quad(self) -> Quad {
+  Quad.rectangle(vec2(@x, (@joint + @end) / 2), vec2(@radius * 3 + 20, abs(@end - @joint) + 24), 0)
+}
+
+// A cap tapers, and a foot has a waist. `along` goes from 0 at the joint to 1 at the end.
+fn Fitting.radius_at(self, along: F32) -> F32 {
+  if @end < @joint { return @radius * mix(1, 0.72, along) }
+
+  @radius * (0.58 + max(0.42 - along, (along - 0.42) * 0.66))
+}
+
+pub fn Fitting.color_at(self, far_glow: Texture, at: Vec2, blur: F32) -> Rgba {
+  length = abs(@end - @joint)
+  is_foot = @end > @joint
+  along = (at.y - @joint) / (@end - @joint)
+  radius = @radius_at(saturate(along))
+  across = shading.clamp((at.x - @x) / radius, -1, 1)
+
+  // The ends are round, and are seen from the height of the lamp's middle.
+  roundness = sqrt(saturate(1 - across * across))
+  from_joint = along * length - roundness * saturate(along) * radius * 0.07
+  cover =
+    smoothstep(blur, -blur, max(abs(at.x - @x) - radius, max(from_joint - length, -from_joint)))
+
+  waist: F32 = if is_foot { 0.42 } else { 0.86 }
+  grooves = band(from_joint - length * waist, 0.35) + band(from_joint - length + 2, 0.3)
+  slope = mix(0.55, 1, smoothstep(-0.5, 0.5, from_joint - length * waist))
+  brushed = 0.88 + noise(vec2(across * 1.5, from_joint * 4)) * 0.24
+  shine = band(across + 0.5, 0.09) * 0.6
+    + band(across + 0.42, 0.34) * 0.3
+    + band(across - 0.78, 0.12) * 0.14
+  cast = glow.light_at(far_glow, vec2(@x + across * @radius * 1.5, mix(@joint, 84, 0.25)))
+  metal = rgb(0.9, 0.52, 0.2) * (cast * (roundness * 0.7) + 0.025 + shine)
+    * (brushed * slope * (1 - saturate(grooves) * 0.7))
+
+  shadow = if is_foot {
+    smoothstep(1.35, 0.85, vec2((at.x - @x) / @radius, (at.y - @end - 1) / 6).length())
+  } else {
+    0
+  }
+
+  colors.exposed(metal * cover).with_alpha(max(cover, shadow * 0.85))
+}
