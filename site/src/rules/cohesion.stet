@@ -6,8 +6,8 @@ import ./warmth { Warmth }
 // How strongly wax is drawn to each thing, where the rest of its own blob is 1. Rising wax holds
 // only loosely to sinking wax, which is why a blob pinches apart. Other blobs have a skin that
 // pushes it away, except where a heater has melted that.
-const to_unlike_wax = 0.45
-const to_other_blob = -0.9
+const to_unlike_wax = 0.3
+const to_other_blob = -1.0
 const to_glass = 0.12
 const melting_glow = 0.05
 

@@ -61,13 +61,19 @@ fn Design.wax(self) -> List<Spoonful> {
   if self is :empty { return [] }
 
   y = @floor()
+  (left, right) = if self is :trident {
+    (at(-44, 90), at(44, 66))
+  } else {
+    (at(-8, y - 56), at(9, y - 80))
+  }
+
   [
-    Spoonful { at: at(-27, y - 8), shade: :rose, radius: 15.0, degrees: 43.0 },
-    Spoonful { at: at(27, y - 8), shade: :azure, radius: 15.0, degrees: 36.0 },
-    Spoonful { at: at(0, y - 4), shade: :gold, radius: 15.0, degrees: 38.0 },
-    Spoonful { at: at(19, y - 40), shade: :gold, radius: 9.0, degrees: 52.0 },
-    Spoonful { at: at(-8, y - 56), shade: :rose, radius: 11.0, degrees: 50.0 },
-    Spoonful { at: at(9, y - 80), shade: :jade, radius: 7.0, degrees: 30.0 },
+    Spoonful { at: at(-29, y - 10), shade: :rose, radius: 15.0, degrees: 43.0 },
+    Spoonful { at: at(29, y - 10), shade: :azure, radius: 15.0, degrees: 26.0 },
+    Spoonful { at: at(0, y - 10), shade: :gold, radius: 15.0, degrees: 31.0 },
+    Spoonful { at: at(19, y - 46), shade: :gold, radius: 9.0, degrees: 52.0 },
+    Spoonful { at: left, shade: :rose, radius: 11.0, degrees: 50.0 },
+    Spoonful { at: right, shade: :jade, radius: 7.0, degrees: 30.0 },
     Spoonful { at: at(-7, y - 100), shade: :ember, radius: 7.0, degrees: 52.0 },
     Spoonful { at: at(5, y - 122), shade: :violet, radius: 10.0, degrees: 33.0 },
   ]

@@ -11,7 +11,7 @@ import ./warmth { Warmth, lift, turning_degrees }
 const tries_per_edge_cell = 4
 
 // These are in the units of the wax's pull. Without the jitter, a flat edge would never move.
-const gravity = 0.0017
+const gravity = 0.0016
 const drag_per_cell = 0.0013
 const jitter = 0.05
 

@@ -12,7 +12,7 @@ pub const most_heaters = 8
 pub const reach = 10.5
 
 const heat_per_tick = 0.02
-const trades_per_tick = 14
+const trades_per_tick = 40
 
 pub data Heater { at: Point, tint: Pigment? = none }
 

@@ -13,7 +13,7 @@ import ./pigments { Shade }
 import ./tank { Tank, Wax, holds_the_same }
 import ./warmth { Warmth }
 
-pub const ticks_per_second = 30
+pub const ticks_per_second = 20
 
 pub data Spoonful { at: Point, shade: Shade, radius: F64 = 7.0, degrees: F64 = 30.0 }
 

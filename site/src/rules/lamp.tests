@@ -20,10 +20,15 @@ test "in each design, blobs split and merge and the wax is all kept" {
   set_time_limit(5m)
   var lamp = each(Design.classic, Design.gourd, Design.globe, Design.trident).build(1)
   (before, first_mergers) = (contents(lamp), lamp.tree.mergers)
-  run(edit lamp, 40)
-  expect contents(lamp) == before
+  var blobs_seen = 0
+  for _ in 0..60 {
+    run(edit lamp, 1)
+    expect contents(lamp) == before and lamp.blobs.size <= 25
+    blobs_seen += lamp.blobs.size
+  }
+
   expect lamp.tree.splits >= 3 and lamp.tree.mergers >= first_mergers + 3
-  expect 4 <= lamp.blobs.size <= 25
+  expect blobs_seen / 60 >= 4
 }
 
 test "cold wax rises from a heater, and sinks again when it's turned off" {
@@ -31,13 +36,13 @@ test "cold wax rises from a heater, and sinks again when it's turned off" {
   var lamp = Design.empty.build(1)
   lamp.set_heaters([Heater { at: point(64.0, 158.0) }])
   _ = lamp.spoon(Spoonful { at: point(64.0, 152.0), shade: :rose, radius: 15.0 })
-  run(edit lamp, 10, power: 0.0)
+  run(edit lamp, 15, power: 0.0)
   expect lamp.blobs.all(blob => blob.middle.y > 148.0)
 
-  run(edit lamp, 25)
+  run(edit lamp, 38)
   expect lamp.blobs.any(blob => blob.middle.y < 100.0)
 
-  run(edit lamp, 70, power: 0.0)
+  run(edit lamp, 105, power: 0.0)
   expect lamp.blobs.all(blob => blob.middle.y > 135.0)
 }
 
@@ -48,7 +53,7 @@ test "two colors blend when their blobs join" {
   _ = lamp.spoon(Spoonful { at: point(72.0, 60.0), shade: :gold })
   expect lamp.tree.origins == [:spoon, :spoon, :merger(0, 1)]
 
-  run(edit lamp, 30)
+  run(edit lamp, 45)
   expect wax_places(lamp.tank).all(at => 35 <= percent_of(lamp.tank, [at], :rose) <= 65)
 }
 

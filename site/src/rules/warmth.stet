@@ -23,7 +23,7 @@ pub fn lift(degrees: F64) -> F64 {
 const like_to_like = 0.2
 const wax_to_liquid = 0.01
 const through_glass = 0.4
-const wax_to_room = 0.0012
+const wax_to_room = 0.003
 const liquid_to_room = 0.006
 
 // The same heat changes the temperature of wax less than that of liquid.

@@ -2,7 +2,7 @@ import ./fixtures { box_of_liquid, fill, rectangle }
 
 expect lift(39.0) == -1.0 and lift(40.0) == 0.0 and lift(43.0) == 3.0 and lift(75.0) == 12.0
 
-// The mean temperature of a patch of wax, four seconds after it was at 60 degrees.
+// The mean temperature of a patch of wax, six seconds after it was at 60 degrees.
 fn after_cooling(patch: [Place]) -> F64 {
   var box = box_of_liquid(), heat = Warmth()
   fill(edit box, patch)
