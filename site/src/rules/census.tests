@@ -5,7 +5,7 @@ fn after_census(patches: [List<Place>]) -> (Tank, Family) {
   var box = box_of_liquid(), tree = Family()
   for patch in patches {
     for at in patch { box.clear(at) }
-    fill(edit box, patch, blob: tree.record_spoonful())
+    fill(edit box, patch, blob: tree.record_spoonful(:rose, 0))
   }
 
   update(edit box, edit tree)
@@ -14,7 +14,7 @@ fn after_census(patches: [List<Place>]) -> (Tank, Family) {
 
 test "blobs that share a side merge" {
   (box, tree) = after_census([rectangle(20, 20, 25, 25), rectangle(25, 24, 30, 30)])
-  expect tree.origins == [:spoon, :spoon, :merger(0, 1)]
+  expect tree.origins == [:spoon(:rose, 0), :spoon(:rose, 0), :merger(0, 1)]
   expect wax_places(box).all(at => box.cells[at].blob() == 2)
 }
 

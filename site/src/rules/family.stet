@@ -1,13 +1,17 @@
 // The family tree, which says where every blob that there has ever been came from. A split or a
 // merger ends the blobs that go into it, and makes new ones.
 import ./grid { Place }
+import ./pigments { Shade }
 import ./tank { BlobId, Tank }
 
-pub type Origin = spoon | split(parent: BlobId) | merger(first: BlobId, second: BlobId)
+pub type Origin =
+  | spoon(shade: Shade, column: Int)
+  | split(parent: BlobId)
+  | merger(first: BlobId, second: BlobId)
 
 pub fn Origin.parents(self) -> List<BlobId> {
   match self {
-    :spoon => []
+    :spoon(_, _) => []
     :split(parent) => [parent]
     :merger(first, second) => [first, second]
   }
@@ -57,9 +61,9 @@ pub fn Family.record_split(edit self, parent: BlobId, pieces: Size) -> BlobId {
   first
 }
 
-pub fn Family.record_spoonful(edit self) -> BlobId {
-  claim @origins == old @origins + [Origin.spoon]
+pub fn Family.record_spoonful(edit self, shade: Shade, column: Int) -> BlobId {
+  claim @origins == old @origins + [Origin.spoon(shade, column)]
 
-  @origins.push(:spoon)
+  @origins.push(:spoon(shade, column))
   @origins.size - 1
 }

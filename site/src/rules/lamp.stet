@@ -64,7 +64,8 @@ pub fn Lamp.spoon(edit self, spoonful: Spoonful) -> Pouring {
   if places.size < smallest_drop { return :no_room }
   if not @tank.jars.covers(spoonful.shade.dye.times(places.size)) { return :jar_is_empty }
 
-  wax = Wax { dye: spoonful.shade.dye, blob: @tree.record_spoonful() }
+  blob = @tree.record_spoonful(spoonful.shade, spoonful.at.x.to_int_clamped(0, grid.width))
+  wax = Wax { dye: spoonful.shade.dye, blob }
   for at in places {
     if @tank.pour(at, wax) { @heat.bring_toward(at, spoonful.degrees, 1.0) }
   }

@@ -51,7 +51,7 @@ test "two colors blend when their blobs join" {
   var lamp = Design.empty.build(1)
   _ = lamp.spoon(Spoonful { at: point(58.0, 60.0), shade: :rose })
   _ = lamp.spoon(Spoonful { at: point(72.0, 60.0), shade: :gold })
-  expect lamp.tree.origins == [:spoon, :spoon, :merger(0, 1)]
+  expect lamp.tree.origins == [:spoon(:rose, 58), :spoon(:gold, 72), :merger(0, 1)]
 
   run(edit lamp, 45)
   expect wax_places(lamp.tank).all(at => 35 <= percent_of(lamp.tank, [at], :rose) <= 65)

@@ -1,0 +1,136 @@
+// Lays the family tree out as a braid, with one strand for each blob. Places across the ribbon run
+// from 0 to 1, and places along it are ticks.
+import ./rules/blobs { Blob }
+import ./rules/family { Origin }
+import ./rules/grid
+import ./rules/lamp { ticks_per_second }
+import ./rules/pigments { Mix }
+import ./rules/tank { BlobId }
+
+// A strand is dropped when it has been over for this long.
+pub const remembered_ticks = 30 * 60 * ticks_per_second
+
+const ticks_per_stitch = 5
+
+// How long before its birth a spoonful's strand begins, and parents' strands start to converge.
+const lead_ticks = 80
+
+pub data Stitch { tick: Int, across: F64, width: F64, mix: Mix }
+
+// The last stitch of a living blob's strand is always at the present. `drift` is its sideways
+// speed.
+pub data Strand { origin: Origin, stitches: List<Stitch>, drift: F64 = 0.0 }
+
+pub fn Strand.tip(self) -> Stitch { @stitches[@stitches.size - 1] }
+
+pub type Ribbon { pub readonly strands: Map<BlobId, Strand> = Map(), next_id: BlobId = 0 }
+
+pub fn Ribbon.new() -> Ribbon { Ribbon {} }
+
+// Catches up with a lamp, which has these origins in its family tree and these blobs alive.
+pub fn Ribbon.follow(edit self, origins: [Origin], alive: [Blob], tick: Int) {
+  for id in @next_id..origins.size {
+    first = @first_stitch(origins[id], tick)
+    @strands[id] = Strand { origin: origins[id], stitches: [first, Stitch { ..first, tick }] }
+  }
+
+  @next_id = origins.size
+  for (blob, lane) in @lanes(alive) {
+    if edit @strands.get(blob.id) is some(strand) { strand.grow(blob, lane, tick) }
+  }
+
+  if tick % ticks_per_second == 0 {
+    @strands.retain((_, strand) => strand.tip().tick > tick - remembered_ticks)
+  }
+}
+
+fn Ribbon.tip_of(self, id: BlobId) -> Stitch {
+  @strands.get(id)?.tip() else panic("a blob's strand is kept for longer than it lives")
+}
+
+// A child starts just where its parents end.
+fn Ribbon.first_stitch(edit self, origin: Origin, tick: Int) -> Stitch {
+  match origin {
+    :spoon(shade, column) => Stitch {
+      tick: tick - lead_ticks,
+      across: F64(column) / grid.width,
+      width: 0.02,
+      mix: shade.dye,
+    }
+    :split(parent) => @tip_of(parent)
+    :merger(first, second) => {
+      knot = meeting_of(@tip_of(first), @tip_of(second), tick)
+      for parent in [first, second] {
+        if edit @strands.get(parent) is some(strand) { strand.bend_to(knot) }
+      }
+
+      knot
+    }
+  }
+}
+
+// The thinner strand goes most of the way.
+fn meeting_of(a: Stitch, b: Stitch, tick: Int) -> Stitch {
+  across = (a.across * a.width + b.across * b.width) / (a.width + b.width)
+  Stitch { tick, across, width: max(a.width, b.width), mix: a.mix.plus(b.mix) }
+}
+
+// Nobody knows that two blobs will merge until they do, so their strands are bent afterward.
+fn Strand.bend_to(edit self, knot: Stitch) {
+  from = max(@stitches[0].tick, knot.tick - lead_ticks)
+  for edit stitch in @stitches {
+    if stitch.tick <= from { continue }
+
+    progress = F64(stitch.tick - from) / F64(knot.tick - from)
+    stitch.across += (knot.across - stitch.across) * progress * progress * (3.0 - 2.0 * progress)
+  }
+
+  @stitches[@stitches.size - 1] = Stitch { ..@tip(), tick: knot.tick, across: knot.across }
+}
+
+fn width_of(blob: Blob) -> F64 { F64(blob.cells).sqrt() * 0.0016 }
+
+// Spaces the strands evenly. They keep their order until their blobs are well out of it, since each
+// crossing makes the tree harder to read.
+fn Ribbon.lanes(self, alive: [Blob]) -> List<(Blob, F64)> {
+  ordered = alive.sorted_by(
+    blob => (@tip_of(blob.id).across * 300.0 + blob.middle.x * 2.0).to_int_clamped()
+  )
+  gap = (1.0 - alive.sum(width_of)) / F64(alive.size + 1)
+  var lanes = List<(Blob, F64)>(), edge = 0.0
+  for blob in ordered {
+    edge += gap + width_of(blob)
+    lanes.push((blob, edge - width_of(blob) / 2.0))
+  }
+
+  lanes
+}
+
+// The tip swings toward its lane on a damped spring, which leaves a smooth curve behind it.
+fn Strand.grow(edit self, blob: Blob, lane: F64, tick: Int) {
+  tip = @tip()
+  if tip.tick == tick { return }
+
+  @drift += (lane - tip.across) * 0.0012 - @drift * 0.07
+  next = Stitch {
+    tick,
+    across: tip.across + @drift,
+    width: tip.width + (width_of(blob) - tip.width) * 0.1,
+    mix: blob.mix,
+  }
+
+  if tip.tick % ticks_per_stitch != 0 { _ = @stitches.pop() }
+  @stitches.push(next)
+}
+
+// A blob, and each of its ancestors that's still on the ribbon.
+pub fn Ribbon.lineage(self, id: BlobId) -> Set<BlobId> {
+  var found = Set<BlobId>(), waiting: List<BlobId> = [id]
+  while waiting.pop() is some(next) {
+    strand = @strands.get(next) else continue
+    if not found.has(next) { waiting.append(strand.origin.parents()) }
+    found.add(next)
+  }
+
+  found
+}

@@ -1,0 +1,55 @@
+import ./rules/pigments { Shade }
+
+const history: List<Origin> = [
+  :spoon(:rose, 30), :spoon(:gold, 60), :spoon(:jade, 100), :merger(0, 1), :split(3), :split(3),
+]
+
+fn blob(id: BlobId, x: F64, cells: Int = 100) -> Blob {
+  Blob { id, cells, middle: grid.point(x, 50.0), mix: Shade.rose.dye }
+}
+
+// Two of three blobs merge at tick 200, and what they make splits at tick 400.
+fn braid() -> Ribbon {
+  var ribbon = Ribbon()
+  aside = blob(2, 100.0)
+  for tick in 0..200 {
+    ribbon.follow(history[..3], [blob(0, 30.0), blob(1, 60.0), aside], tick)
+  }
+
+  for tick in 200..400 {
+    ribbon.follow(history[..4], [blob(3, 45.0, 200), aside], tick)
+  }
+
+  for tick in 400..600 {
+    ribbon.follow(history, [blob(4, 60.0, 160), blob(5, 30.0, 40), aside], tick)
+  }
+
+  ribbon
+}
+
+test "each strand starts where its parents end" {
+  ribbon = braid()
+  expect ribbon.strands.keys() == [0, 1, 2, 3, 4, 5]
+  for _, strand in ribbon.strands {
+    for parent in strand.origin.parents() {
+      (end, start) = (ribbon.tip_of(parent), strand.stitches[0])
+      expect (end.tick, end.across) == (start.tick, start.across)
+    }
+  }
+}
+
+test "living strands spread out in their blobs' order, and are as wide as they are" {
+  [small, large, aside] = [5, 4, 2].map(id => braid().tip_of(id)) else panic("there are three")
+  expect 0.2 < small.across < 0.3 and 0.45 < large.across < 0.55 and 0.7 < aside.across < 0.8
+  expect 1.99 < large.width / small.width < 2.01
+}
+
+test "a lineage has ancestors, but no siblings or strangers" {
+  expect braid().lineage(4) == Set.of([0, 1, 3, 4])
+}
+
+test "strands that ended long ago are dropped" {
+  var ribbon = braid()
+  ribbon.follow(history, [blob(2, 100.0), blob(4, 60.0), blob(5, 30.0)], remembered_ticks + 300)
+  expect ribbon.strands.keys() == [2, 3, 4, 5] and ribbon.lineage(4) == Set.of([3, 4])
+}
