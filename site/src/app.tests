@@ -1,46 +1,7 @@
-import test_tabs { BrowserTab, TestColor, css, open_blank_tab, wait }
+import test_tabs { BrowserTab, TestColor, css, wait }
+import ./viewer { color_at, name_of, open_workshop, seen_at, seen_on_ribbon, tally }
 
 with test_tabs
-
-// Opens the page with a GPU, and lets it draw its first few frames.
-fn open_workshop() -> BrowserTab {
-  tab = open_blank_tab()
-  tab.add_gpu()
-  tab.resize(1000, 600)
-  tab.set_frame_rate(4)
-  tab.visit("/")
-  wait(1s)
-  tab
-}
-
-// The pixel of the lamp's canvas that shows a place in the grid. The canvas is 216 cells high, and
-// has (64, 95) in its middle.
-fn pixel_of(tab: BrowserTab, x: F64, y: F64) -> (F64, F64) {
-  box = tab.bounding_box(css("#lamp"))
-  scale = box.height / 216.0
-  (box.width / 2.0 + (x - 64.0) * scale, box.height / 2.0 + (y - 95.0) * scale)
-}
-
-fn color_at(tab: BrowserTab, x: F64, y: F64) -> TestColor {
-  (left, top) = pixel_of(tab, x, y)
-  tab.color_at(css("#lamp"), left, top)
-}
-
-// What a person would call a color.
-fn name_of(color: TestColor) -> Text {
-  (r, g, b) = (color.r, color.g, color.b)
-  if max(r, max(g, b)) < 130 { return "dark" }
-  if max(r, max(g, b)) - min(r, min(g, b)) < 60 { return "pale" }
-  if g > r and g > b { return "jade" }
-  if b > r {
-    return if r > g { "violet" } else { "azure" }
-  }
-
-  if b > g { return "rose" }
-  if 4 * g > 3 * r { "gold" } else { "ember" }
-}
-
-fn seen_at(tab: BrowserTab, x: F64, y: F64) -> Text { name_of(color_at(tab, x, y)) }
 
 test "the first screen shows each blob in its place and its color, with liquid between" {
   set_time_limit(3m)
@@ -49,7 +10,7 @@ test "the first screen shows each blob in its place and its color, with liquid b
   expect seen_at(tab, 57.0, 59.0) == "ember"
   expect seen_at(tab, 73.0, 81.0) == "jade"
   expect seen_at(tab, 56.0, 103.0) == "rose"
-  expect seen_at(tab, 83.0, 119.0) == "gold"
+  expect seen_at(tab, 83.0, 112.0) == "gold"
   expect seen_at(tab, 92.0, 144.0) == "azure"
 
   liquid = color_at(tab, 82.0, 60.0)
@@ -74,6 +35,26 @@ test "the lamp has a rim of glass, brass fittings and heaters, and lights the ro
     (color_at(tab, 14.0, 120.0), color_at(tab, -60.0, 20.0), color_at(tab, 10.0, 185.0))
   expect wall.r > far_wall.r + 20
   expect bench.r > bench.b + 10
+}
+
+test "the ribbon has a strand for each spoonful, which starts at a dot and moves down" {
+  set_time_limit(3m)
+  tab = open_workshop()
+  expect tally(tab) == "6 blobs, 0 splits, 2 mergers"
+  expect [44.9, 53.7, 56.6, 64.0].map(x => seen_on_ribbon(tab, x, 25.0))
+    == ["ember", "violet", "jade", "gold"]
+  expect seen_on_ribbon(tab, 64.0, 28.0) == "pale" and seen_on_ribbon(tab, 64.0, 32.0) == "dark"
+
+  wait(1s)
+  expect seen_on_ribbon(tab, 64.0, 28.0) == "gold" and seen_on_ribbon(tab, 64.0, 32.0) == "pale"
+}
+
+test "the lamp is drawn again after the GPU has been lost" {
+  set_time_limit(3m)
+  tab = open_workshop()
+  tab.lose_gpu(missing_for: 1s)
+  wait(2.75s)
+  expect seen_at(tab, 92.0, 144.0) == "azure" and seen_on_ribbon(tab, 64.0, 28.0) == "gold"
 }
 
 test "without a GPU, the page says what it needs" {

@@ -1,6 +1,6 @@
 // The colors of wax and of light, which the lamp and its ribbon share.
 import graphics { Fragment }
-import shading { Rgb, exp, fract, rgb, saturate, sqrt }
+import shading { Rgb, exp, fract, rgb, saturate, smoothstep, sqrt }
 import ../rules/pigments { Mix }
 
 const rose = rgb(1, 0.025, 0.13)
@@ -9,7 +9,7 @@ const gold = rgb(1, 0.5, 0.02)
 const jade = rgb(0.04, 0.75, 0.2)
 const azure = rgb(0.015, 0.36, 1)
 const violet = rgb(0.36, 0.06, 1)
-pub const pearl = rgb(0.95, 0.62, 0.55)
+pub const pearl = rgb(1, 0.64, 0.7)
 
 // The color of wax that has these shares of two pigments, the rest being azure. Two pigments make a
 // pure hue. The third pales it toward pearl, where real paint would turn to mud.
@@ -19,10 +19,13 @@ pub fn of_shares(rose_share: F32, gold_share: F32) -> Rgb {
   rest = max(1 - 3 * least, 0.001)
   (r, g, a) =
     ((rose_share - least) / rest, (gold_share - least) / rest, (azure_share - least) / rest)
-  unmixed = rose * saturate(2 * r - 1) + gold * saturate(2 * g - 1) + azure * saturate(2 * a - 1)
-  mixed = (ember * min(r, g) + jade * min(g, a) + violet * min(a, r)) * 2
-  (unmixed + mixed).mix(pearl, saturate(3 * least).powi(4))
+  unmixed = rose * favor(2 * r - 1) + gold * favor(2 * g - 1) + azure * favor(2 * a - 1)
+  mixed = ember * favor(2 * min(r, g)) + jade * favor(2 * min(g, a)) + violet * favor(2 * min(a, r))
+  (unmixed + mixed).mix(pearl, saturate(3 * least).powi(6))
 }
+
+// Leans toward the nearer of two hues, since some of those between them are drab.
+fn favor(share: F32) -> F32 { smoothstep(0, 1, share) }
 
 pub fn of_mix(mix: Mix) -> Rgb {
   total = F32(mix.rose + mix.gold + mix.azure)

@@ -12,7 +12,7 @@ import ./colors
 import ./layers { sample, sample_smoothly }
 
 // The blurred cells count as wax where they're denser than this.
-const surface: F32 = 0.42
+const surface: F32 = 0.48
 
 // In `field`, alpha is how dense the wax is. It scales the other channels, which are the shares of
 // rose and gold, and the temperature over 100. `relief` has the slope of `thickness` and its value.

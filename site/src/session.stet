@@ -1,0 +1,69 @@
+// Runs the workshop and draws it on each frame. The views read what it's doing from here.
+import browser
+import gpu
+import graphics
+import ./drawing/braid
+import ./drawing/stage { Stage }
+import ./workshop { Workshop }
+
+// The figures that the page shows.
+pub data Readout { blobs: Int = 0, splits: Int = 0, mergers: Int = 0 }
+
+pub var has_gpu: Bool? = none
+pub var readout = Readout {}
+
+var lamp_canvas: HTMLCanvasElement? = none
+var ribbon_canvas: HTMLCanvasElement? = none
+
+pub fn show_lamp_on(canvas: HTMLCanvasElement) { @lamp_canvas = canvas }
+
+pub fn show_ribbon_on(canvas: HTMLCanvasElement) { @ribbon_canvas = canvas }
+
+// A browser may take its GPU away, as after a long sleep, and then have none for a while.
+task find_gpu {
+  loop {
+    @has_gpu = await gpu.start()
+    if @has_gpu == true {
+      await gpu.lost()
+      @has_gpu = none
+    }
+
+    await sleep(2s)
+  }
+}
+
+// Only the scenery is on the GPU, so a lamp outlasts the loss of it.
+task play {
+  var shop = Workshop(:classic, 1), scenery: Stage? = none
+  var last_frame = await Window.next_frame()
+  loop {
+    now = await Window.next_frame()
+    seconds = (now - replace(edit last_frame, now)) / 1000.0
+    if @has_gpu == true {
+      shop.advance(seconds)
+      draw(shop, edit scenery, seconds)
+      report(shop)
+    } else {
+      scenery = none
+    }
+  }
+}
+
+fn draw(shop: Workshop, edit scenery: Stage?, seconds: F64) {
+  if scenery?.outline != shop.lamp.outline { scenery = Stage(shop.lamp) }
+  if @lamp_canvas is some(canvas) and scenery is some(ready) {
+    graphics.resize_to_display(canvas)
+    ready.draw(canvas, shop.lamp, F32(seconds))
+  }
+
+  if @ribbon_canvas is some(canvas) {
+    graphics.resize_to_display(canvas)
+    braid.draw(canvas, shop.ribbon, shop.now())
+  }
+}
+
+fn report(shop: Workshop) {
+  lamp = shop.lamp
+  latest = Readout { blobs: lamp.blobs.size, splits: lamp.tree.splits, mergers: lamp.tree.mergers }
+  if latest != @readout { @readout = latest }
+}

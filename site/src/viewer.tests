@@ -1,0 +1,50 @@
+// Ways for a test to look at the page, as a person would.
+import test_tabs { BrowserTab, TestColor, css, open_blank_tab, wait }
+
+// Opens the page with a GPU, and lets it draw its first few frames.
+pub fn open_workshop() -> BrowserTab {
+  tab = open_blank_tab()
+  tab.add_gpu()
+  tab.resize(1000, 600)
+  tab.set_frame_rate(4)
+  tab.visit("/")
+  wait(1s)
+  tab
+}
+
+// The pixel of the lamp's canvas that shows a place in the grid. The canvas is 216 cells high, and
+// has (64, 95) in its middle.
+pub fn pixel_of(tab: BrowserTab, x: F64, y: F64) -> (F64, F64) {
+  box = tab.bounding_box(css("#lamp"))
+  scale = box.height / 216.0
+  (box.width / 2.0 + (x - 64.0) * scale, box.height / 2.0 + (y - 95.0) * scale)
+}
+
+pub fn color_at(tab: BrowserTab, x: F64, y: F64) -> TestColor {
+  (left, top) = pixel_of(tab, x, y)
+  tab.color_at(css("#lamp"), left, top)
+}
+
+// What a person would call a color.
+pub fn name_of(color: TestColor) -> Text {
+  (r, g, b) = (color.r, color.g, color.b)
+  if max(r, max(g, b)) < 130 { return "dark" }
+  if max(r, max(g, b)) - min(r, min(g, b)) < 60 { return "pale" }
+  if g > r and g > b { return "jade" }
+  if b > r {
+    return if r > g { "violet" } else { "azure" }
+  }
+
+  if b > g { return "rose" }
+  if 4 * g > 3 * r { "gold" } else { "ember" }
+}
+
+pub fn seen_at(tab: BrowserTab, x: F64, y: F64) -> Text { name_of(color_at(tab, x, y)) }
+
+// The ribbon is 100 units wide.
+pub fn seen_on_ribbon(tab: BrowserTab, x: F64, y: F64) -> Text {
+  scale = tab.bounding_box(css("#ribbon")).width / 100.0
+  name_of(tab.color_at(css("#ribbon"), x * scale, y * scale))
+}
+
+pub fn tally(tab: BrowserTab) -> Text { tab.texts(css(".tally li")).join(", ") }

@@ -1,0 +1,33 @@
+// A lamp and its ribbon, kept in step with the clock.
+import ./ribbon { Ribbon }
+import ./rules/designs { Design }
+import ./rules/lamp { Lamp, ticks_per_second }
+
+// A hidden tab gets no frames, and a slow machine gets few. Neither tries to catch up.
+const most_ticks_per_frame = 5.0
+
+pub type Workshop {
+  pub readonly lamp: Lamp,
+  pub readonly ribbon: Ribbon = Ribbon(),
+  ticks_owed: F64 = 0.0,
+}
+
+pub fn Workshop.new(design: Design, seed: Int) -> Workshop {
+  var shop = Workshop { lamp: design.build(seed) }
+  shop.weave()
+  shop
+}
+
+// The lamp's age in ticks, with a fraction that lets the ribbon move smoothly between them.
+pub fn Workshop.now(self) -> F64 { F64(@lamp.ticks) + @ticks_owed }
+
+pub fn Workshop.advance(edit self, seconds: F64) {
+  @ticks_owed += min(seconds * ticks_per_second, most_ticks_per_frame)
+  while @ticks_owed >= 1.0 {
+    @ticks_owed -= 1.0
+    @lamp.tick()
+    @weave()
+  }
+}
+
+fn Workshop.weave(edit self) { @ribbon.follow(@lamp.tree.origins, @lamp.blobs, @lamp.ticks) }
