@@ -16,7 +16,7 @@
 html, body { margin: 0; height: 100%; overflow: hidden; background: #0c0a16; }
 
 .workshop { position: fixed; inset: 0; }
-.workshop :is(h1, h2) { margin: 0; font-weight: 400; color: var(--cream); }
+.workshop :is(h1, h2) { margin: 0; font-family: var(--font-heading); font-weight: 400; color: var(--cream); }
 
 #lamp { position: absolute; inset: 0; width: 100%; height: 100%; touch-action: none; }
 
@@ -73,3 +73,41 @@ html, body { margin: 0; height: 100%; overflow: hidden; background: #0c0a16; }
   min-height: 0;
   clip-path: polygon(0 0, 100% 0, 100% 100%, 50% calc(100% - 2.5rem), 0 100%);
 }
+
+/* The toolbox */
+
+.toolbox {
+  position: absolute;
+  inset: 1.5rem auto auto var(--side-gap);
+  width: var(--side-width);
+  max-height: calc(100% - 3rem);
+  overflow-y: auto;
+  display: grid;
+  gap: 1rem;
+  padding: 1rem;
+  background: var(--panel);
+  border: 1px solid var(--panel-edge);
+  border-radius: 0.9rem;
+}
+
+.toolbox h1 { font-size: 1.3rem; text-align: center; }
+.toolbox h3 { margin: 0 0 0.4rem; font-size: 0.78rem; font-weight: 400; color: var(--muted-foreground); }
+
+.choices { display: grid; grid-template-columns: repeat(3, 1fr); gap: 0.3rem; }
+
+.choices button {
+  min-width: 0;
+  padding: 0.35rem 0;
+  font-size: 0.8rem;
+  background: #ffffff0a;
+  border: 1px solid #ffffff12;
+  box-shadow: none;
+}
+
+.choices button:hover { background: #ffffff1a; }
+.choices button[aria-pressed="true"] { color: var(--cream); background: #d8ac6c2e; border-color: var(--brass); }
+
+.dials { display: grid; gap: 0.6rem; }
+.dial { display: grid; grid-template-columns: auto 1fr 2.8em; align-items: center; gap: 0.5rem; }
+.dial input { min-width: 0; }
+.dial output { text-align: right; color: var(--muted-foreground); }

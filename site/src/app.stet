@@ -1,6 +1,7 @@
-// The page: a lamp in the middle, and its family tree on a ribbon beside it.
+// The page: a lamp, with a toolbox on one side and its family tree on the other.
 import browser
 import ./session
+import ./toolbox { Toolbox }
 
 view Page() {
   <main class="workshop dark">
@@ -10,6 +11,7 @@ view Page() {
       aria-label="A glass lamp, in which colored wax rises and sinks"
       on.mount={session.show_lamp_on(element)}
     ></canvas>
+    <Toolbox/>
     <FamilyTree/>
     if session.has_gpu == false {
       <p class="hint" role="alert">"This page needs a browser with WebGPU."</p>

@@ -4,7 +4,8 @@ import gpu
 import graphics
 import ./drawing/braid
 import ./drawing/stage { Stage }
-import ./workshop { Workshop }
+import ./toolbox
+import ./workshop { Input, Workshop }
 
 // The figures that the page shows.
 pub data Readout { blobs: Int = 0, splits: Int = 0, mergers: Int = 0 }
@@ -14,6 +15,11 @@ pub var readout = Readout {}
 
 var lamp_canvas: HTMLCanvasElement? = none
 var ribbon_canvas: HTMLCanvasElement? = none
+
+// What has been done since the last frame.
+var inputs: List<Input> = []
+
+pub fn send(input: Input) { @inputs.push(input) }
 
 pub fn show_lamp_on(canvas: HTMLCanvasElement) { @lamp_canvas = canvas }
 
@@ -34,13 +40,14 @@ task find_gpu {
 
 // Only the scenery is on the GPU, so a lamp outlasts the loss of it.
 task play {
-  var shop = Workshop(:classic, 1), scenery: Stage? = none
+  var shop = Workshop(:classic, Random.below(1_000_000)), scenery: Stage? = none
   var last_frame = await Window.next_frame()
   loop {
     now = await Window.next_frame()
     seconds = (now - replace(edit last_frame, now)) / 1000.0
     if @has_gpu == true {
-      shop.advance(seconds)
+      for input in replace(edit @inputs, []) { shop.apply(input) }
+      shop.advance(seconds, toolbox.chosen)
       draw(shop, edit scenery, seconds)
       report(shop)
     } else {
@@ -53,7 +60,7 @@ fn draw(shop: Workshop, edit scenery: Stage?, seconds: F64) {
   if scenery?.outline != shop.lamp.outline { scenery = Stage(shop.lamp) }
   if @lamp_canvas is some(canvas) and scenery is some(ready) {
     graphics.resize_to_display(canvas)
-    ready.draw(canvas, shop.lamp, F32(seconds))
+    ready.draw(canvas, shop.lamp, toolbox.chosen, F32(seconds))
   }
 
   if @ribbon_canvas is some(canvas) {

@@ -5,6 +5,7 @@ import graphics { Frame, RenderPass, Texture }
 import shading { Camera2d, Vec2, black, smoothstep, transparent, vec2 }
 import ../rules/lamp { Lamp, ticks_per_second }
 import ../rules/outline { Outline }
+import ../settings { Settings }
 import ./brass { Fitting }
 import ./coils { Coil }
 import ./colors
@@ -37,18 +38,18 @@ pub fn Stage.new(lamp: Lamp) -> Stage {
 // What the parts of one frame share. A pixel is `blur` cells wide.
 data Shot { blobs: WaxLayers, light: Glow, blur: F32, time: F32, power: F32 }
 
-// `seconds` is how much of the lamp's time has passed since the last frame.
-pub fn Stage.draw(self, canvas: HTMLCanvasElement, lamp: Lamp, seconds: F32) {
+// `seconds` is the time since the last frame.
+pub fn Stage.draw(self, canvas: HTMLCanvasElement, lamp: Lamp, chosen: Settings, seconds: F32) {
   var frame = Frame.new(canvas)
   seen = camera(vec2(F32(frame.width), F32(frame.height)))
-  blobs = wax.render(edit frame, lamp, seconds)
+  blobs = wax.render(edit frame, lamp, seconds * max(F32(chosen.pace.speed), 1))
   shot = Shot {
     blobs,
     light: glow.render(edit frame, blobs.field),
     blur: seen.size.y / F32(frame.height),
     // An F32 would grow too coarse in a lamp that's left on for days.
     time: F32(lamp.ticks % 100_000) / ticks_per_second,
-    power: 1,
+    power: F32(chosen.power()),
   }
 
   frame.render_to_screen(black, (edit pass) => {

@@ -18,7 +18,7 @@ const surface: F32 = 0.48
 // rose and gold, and the temperature over 100. `relief` has the slope of `thickness` and its value.
 pub data WaxLayers { field: Texture, relief: Texture }
 
-// `seconds` is how much of the lamp's time has passed since the last frame.
+// `seconds` is how long the picture has had to catch up with the cells since the last frame.
 pub fn render(edit frame: Frame, lamp: Lamp, seconds: F32) -> WaxLayers {
   cells = graphics.create_texture(packed_cells(lamp), width, Sampler {
     srgb: false,
