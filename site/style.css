@@ -111,3 +111,36 @@ html, body { margin: 0; height: 100%; overflow: hidden; background: #0c0a16; }
 .dial { display: grid; grid-template-columns: auto 1fr 2.8em; align-items: center; gap: 0.5rem; }
 .dial input { min-width: 0; }
 .dial output { text-align: right; color: var(--muted-foreground); }
+
+.tools { grid-template-columns: none; grid-auto-flow: column; grid-auto-columns: 1fr; }
+.tools button { flex-direction: column; gap: 0.2rem; height: auto; padding-block: 0.5rem; font-size: 0.7rem; }
+.tools svg { width: 1.25rem; height: 1.25rem; }
+
+.options { display: flex; align-items: center; justify-content: center; gap: 0.4rem; min-height: 2rem; }
+
+.swatch {
+  flex: 0 1 1.9rem;
+  min-width: 0;
+  min-height: 0;
+  height: auto;
+  aspect-ratio: 1;
+  padding: 0;
+  border: 0;
+  border-radius: 50%;
+  background: radial-gradient(circle at 35% 30%, #fff7, transparent 45%), var(--wax);
+}
+
+.swatch[aria-pressed="true"] { box-shadow: 0 0 0 2px #130f1e, 0 0 0 3.5px var(--cream); }
+
+.wax-rose { --wax: #f23a72; }
+.wax-ember { --wax: #f5802a; }
+.wax-gold { --wax: #f2c632; }
+.wax-jade { --wax: #38cf82; }
+.wax-azure { --wax: #28a8f2; }
+.wax-violet { --wax: #a24df0; }
+
+.jars { display: grid; gap: 0.2rem; font-size: 0.8rem; }
+.jars .dial { grid-template-columns: 3em 1fr 2.8em; text-transform: capitalize; }
+.jars p { margin: 0.2rem 0 0; color: var(--muted-foreground); }
+.level { height: 0.4rem; border-radius: 1rem; background: #ffffff14; overflow: hidden; }
+.level div { height: 100%; background: var(--wax); transition: width 0.3s; }

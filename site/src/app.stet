@@ -1,22 +1,47 @@
 // The page: a lamp, with a toolbox on one side and its family tree on the other.
 import browser
+import shading { vec2 }
+import widgets/toasts
+import widgets/tooltips
+import ./drawing/stage
+import ./rules/grid { Point }
 import ./session
 import ./toolbox { Toolbox }
 
 view Page() {
   <main class="workshop dark">
-    <canvas
-      id="lamp"
-      role="img"
-      aria-label="A glass lamp, in which colored wax rises and sinks"
-      on.mount={session.show_lamp_on(element)}
-    ></canvas>
+    <LampCanvas/>
     <Toolbox/>
     <FamilyTree/>
     if session.has_gpu == false {
       <p class="hint" role="alert">"This page needs a browser with WebGPU."</p>
+    } else {
+      <p class="hint">{toolbox.chosen.tool.hint}</p>
     }
+    <toasts.ToastList/>
+    <tooltips.Tooltips/>
   </main>
+}
+
+view LampCanvas() {
+  <canvas
+    id="lamp"
+    role="img"
+    aria-label="A glass lamp, in which colored wax rises and sinks"
+    on.mount={session.show_lamp_on(element)}
+    on.pointerdown={if event.button == 0 { session.send(:gesture(:press(point_of(event)))) }}
+    on.pointermove={session.send(:gesture(:move(point_of(event))))}
+    on.pointerup={session.send(:gesture(:release))}
+    on.pointerleave={session.send(:gesture(:lose))}
+    on.pointercancel={session.send(:gesture(:lose))}
+  ></canvas>
+}
+
+// Where the pointer is on the lamp's grid.
+fn point_of(event: PointerEvent) -> Point {
+  size = vec2(F32(max(event.width, 1.0)), F32(max(event.height, 1.0)))
+  seen = stage.camera(size)
+  (seen.top_left + seen.size * vec2(F32(event.x), F32(event.y)) / size).to_f64()
 }
 
 view FamilyTree() {

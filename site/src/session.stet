@@ -2,13 +2,21 @@
 import browser
 import gpu
 import graphics
+import widgets/toasts
 import ./drawing/braid
 import ./drawing/stage { Stage }
+import ./rules/pigments { Mix }
 import ./toolbox
 import ./workshop { Input, Workshop }
 
 // The figures that the page shows.
-pub data Readout { blobs: Int = 0, splits: Int = 0, mergers: Int = 0 }
+pub data Readout {
+  blobs: Int = 0,
+  splits: Int = 0,
+  mergers: Int = 0,
+  wax_cells: Int = 0,
+  jars: Mix = Mix {},
+}
 
 pub var has_gpu: Bool? = none
 pub var readout = Readout {}
@@ -19,7 +27,9 @@ var ribbon_canvas: HTMLCanvasElement? = none
 // What has been done since the last frame.
 var inputs: List<Input> = []
 
-pub fn send(input: Input) { @inputs.push(input) }
+pub fn send(input: Input) {
+  if @has_gpu == true { @inputs.push(input) }
+}
 
 pub fn show_lamp_on(canvas: HTMLCanvasElement) { @lamp_canvas = canvas }
 
@@ -46,7 +56,10 @@ task play {
     now = await Window.next_frame()
     seconds = (now - replace(edit last_frame, now)) / 1000.0
     if @has_gpu == true {
-      for input in replace(edit @inputs, []) { shop.apply(input) }
+      for input in replace(edit @inputs, []) {
+        if shop.apply(input, toolbox.chosen) is some(notice) { toasts.show(notice.text) }
+      }
+
       shop.advance(seconds, toolbox.chosen)
       draw(shop, edit scenery, seconds)
       report(shop)
@@ -60,7 +73,7 @@ fn draw(shop: Workshop, edit scenery: Stage?, seconds: F64) {
   if scenery?.outline != shop.lamp.outline { scenery = Stage(shop.lamp) }
   if @lamp_canvas is some(canvas) and scenery is some(ready) {
     graphics.resize_to_display(canvas)
-    ready.draw(canvas, shop.lamp, toolbox.chosen, F32(seconds))
+    ready.draw(canvas, shop, toolbox.chosen, F32(seconds))
   }
 
   if @ribbon_canvas is some(canvas) {
@@ -71,6 +84,13 @@ fn draw(shop: Workshop, edit scenery: Stage?, seconds: F64) {
 
 fn report(shop: Workshop) {
   lamp = shop.lamp
-  latest = Readout { blobs: lamp.blobs.size, splits: lamp.tree.splits, mergers: lamp.tree.mergers }
+  latest = Readout {
+    blobs: lamp.blobs.size,
+    splits: lamp.tree.splits,
+    mergers: lamp.tree.mergers,
+    wax_cells: lamp.tank.wax_count(),
+    jars: lamp.tank.jars,
+  }
+
   if latest != @readout { @readout = latest }
 }

@@ -1,12 +1,18 @@
 // What a person has chosen in the toolbox.
+import ./rules/pigments { Shade }
+
+pub table Tool | label: Str | hint: Str {
+  spoon        | "Spoon"    | "Choose a color, and press in the liquid to add a spoonful."
+  scoop        | "Scoop"    | "Drag through wax to cut it, or to put it back in the jars."
+}
 
 pub table Pace | label: Str | speed: F64 {
-  paused | "Pause" | 0.0
-  slow | "Slow" | 1.0
-  fast | "Fast" | 3.0
+  paused       | "Pause"    | 0.0
+  slow         | "Slow"     | 1.0
+  fast         | "Fast"     | 3.0
 }
 
 // `heat` is the heaters' power, in percent.
-pub data Settings { heat: Int = 100, pace: Pace = :slow }
+pub data Settings { tool: Tool = :spoon, shade: Shade = :rose, heat: Int = 100, pace: Pace = :slow }
 
 pub fn Settings.power(self) -> F64 { F64(@heat) / 100.0 }

@@ -1,16 +1,74 @@
 // The panel of tools and dials.
+import icons { Icon }
 import ./rules/designs { Design }
+import ./rules/pigments { Pigment, Shade, grains_per_cell }
+import ./rules/tank { grains_per_jar }
 import ./session
-import ./settings { Pace, Settings }
+import ./settings { Pace, Settings, Tool }
 
 pub var chosen = Settings {}
 
 pub view Toolbox() {
   <section class="toolbox" aria-label="Toolbox">
     <h1>"Wax Lamp Workshop"</h1>
+    <Tools/>
+    <ToolOptions/>
     <Dials/>
+    <Jars/>
     <Designs/>
   </section>
+}
+
+fn icon_of(tool: Tool) -> icons.Drawing {
+  match tool {
+    :spoon => icons.droplet
+    :scoop => icons.eraser
+  }
+}
+
+view Tools() {
+  <div class="choices tools" role="group" aria-label="Tool">
+    for tool in Tool.all {
+      <button aria-pressed={@chosen.tool == tool} on.click={@chosen.tool = tool}>
+        <Icon name={icon_of(tool)}/>
+        {tool.label}
+      </button>
+    }
+  </div>
+}
+
+view ToolOptions() {
+  <div class="options">
+    <Shades/>
+  </div>
+}
+
+// Choosing a color also picks up the spoon.
+view Shades() {
+  for shade in Shade.all {
+    <button
+      class="swatch wax-{shade.name}"
+      aria-label={shade.label}
+      data-tip={shade.label}
+      aria-pressed={@chosen.tool == :spoon and @chosen.shade == shade}
+      on.click={@chosen = Settings { ..@chosen, tool: :spoon, shade }}
+    ></button>
+  }
+}
+
+view Jars() {
+  <div class="jars">
+    <h3>"Left in the jars"</h3>
+    for pigment in Pigment.all {
+      grains = session.readout.jars.grains(pigment)
+      <div class="dial wax-{pigment.name}">
+        {pigment.name}
+        <div class="level"><div style.width="{100 * grains / grains_per_jar}%"></div></div>
+        <output>{(grains / grains_per_cell).with_commas()}</output>
+      </div>
+    }
+    <p>"{session.readout.wax_cells.with_commas()} cells of wax in the lamp"</p>
+  </div>
 }
 
 view Dials() {

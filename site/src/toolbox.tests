@@ -1,5 +1,5 @@
 import test_tabs { css, wait }
-import ./viewer { color_at, open_workshop, seen_at, tally }
+import ./viewer { color_at, open_empty_jar, open_workshop, seen_at, stroke, tally }
 
 with test_tabs
 
@@ -28,4 +28,30 @@ test "a new lamp has its own glass and its own family" {
 
   // The jar is shorter, so its cap is lower.
   expect seen_at(tab, 54.5, 1.0) == "dark" and seen_at(tab, 52.0, 18.0) != "dark"
+}
+
+test "spoonfuls come out of the jars, merge when they touch, and can be cut apart" {
+  set_time_limit(5m)
+  tab = open_empty_jar()
+  tab.click("Spoon")
+  tab.click("Gold")
+  stroke(tab, [(50.0, 90.0)])
+  tab.click("Jade")
+  stroke(tab, [(78.0, 90.0)])
+  expect [50.0, 64.0, 78.0].map(x => seen_at(tab, x, 90.0)) == ["gold", "dark", "jade"]
+  expect tally(tab) == "2 blobs, 0 splits, 0 mergers"
+  expect tab.texts(css(".jars output")) == ["2,000", "1,766", "1,922"]
+  expect tab.is_visible("312 cells of wax in the lamp")
+
+  stroke(tab, [(64.0, 90.0)])
+  expect tally(tab) == "1 blob, 0 splits, 2 mergers"
+  stroke(tab, [(5.0, 90.0)])
+  expect tab.is_visible("There's no room there. Spoon the wax into open liquid.")
+
+  tab.click("Scoop")
+  stroke(tab, [(64.0, 70.0), (64.0, 120.0)])
+  expect tally(tab) == "2 blobs, 1 split, 2 mergers" and seen_at(tab, 64.0, 90.0) == "dark"
+
+  // This is on the dotted circle around the pointer.
+  expect seen_at(tab, 69.0, 120.0) == "pale"
 }

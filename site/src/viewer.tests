@@ -1,4 +1,4 @@
-// Ways for a test to look at the page, as a person would.
+// Ways for a test to look at the page and use it, as a person would.
 import test_tabs { BrowserTab, TestColor, css, open_blank_tab, wait }
 
 // Opens the page with a GPU, and lets it draw its first few frames.
@@ -48,3 +48,27 @@ pub fn seen_on_ribbon(tab: BrowserTab, x: F64, y: F64) -> Text {
 }
 
 pub fn tally(tab: BrowserTab) -> Text { tab.texts(css(".tally li")).join(", ") }
+
+// An empty lamp that's paused, so that only the test changes it.
+pub fn open_empty_jar() -> BrowserTab {
+  tab = open_workshop()
+  tab.click("Pause")
+  tab.click("Empty jar")
+  tab
+}
+
+pub fn point_at(tab: BrowserTab, x: F64, y: F64) {
+  (left, top) = pixel_of(tab, x, y)
+  tab.point_at(css("#lamp"), left, top)
+}
+
+// Presses at the first place, drags through the rest, and lets the picture catch up.
+pub fn stroke(tab: BrowserTab, places: [(F64, F64)]) {
+  for index, (x, y) in places {
+    point_at(tab, x, y)
+    if index == 0 { tab.pointer_down() }
+  }
+
+  tab.pointer_up()
+  wait(500ms)
+}

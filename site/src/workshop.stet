@@ -1,4 +1,5 @@
-// A lamp and its ribbon, kept in step with the clock.
+// A lamp and its ribbon, kept in step with the clock and with a person's hand.
+import ./hand { Gesture, Hand, Notice }
 import ./ribbon { Ribbon }
 import ./rules/designs { Design }
 import ./rules/lamp { Lamp, ticks_per_second }
@@ -8,11 +9,12 @@ import ./settings { Settings }
 const most_ticks_per_frame = 5.0
 
 // Something that a person has done.
-pub type Input = start(Design)
+pub type Input = start(Design) | gesture(Gesture)
 
 pub type Workshop {
   pub readonly lamp: Lamp,
   pub readonly ribbon: Ribbon = Ribbon(),
+  pub readonly hand: Hand = Hand(),
   ticks_owed: F64 = 0.0,
   seed: Int,
 }
@@ -26,9 +28,17 @@ pub fn Workshop.new(design: Design, seed: Int) -> Workshop {
 // The lamp's age in ticks, with a fraction that lets the ribbon move smoothly between them.
 pub fn Workshop.now(self) -> F64 { F64(@lamp.ticks) + @ticks_owed }
 
-pub fn Workshop.apply(edit self, input: Input) {
+pub fn Workshop.apply(edit self, input: Input, chosen: Settings) -> Notice? {
   match input {
-    :start(design) => self = Workshop(design, @seed + 1)
+    :start(design) => {
+      self = Workshop(design, @seed + 1)
+      none
+    }
+    :gesture(gesture) => {
+      notice = @hand.perform(gesture, edit @lamp, chosen)
+      @weave()
+      notice
+    }
   }
 }
 

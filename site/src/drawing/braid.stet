@@ -8,11 +8,10 @@ import shading {
   vec2,
 }
 import ../ribbon { Ribbon, Stitch, Strand }
-import ./colors { band }
+import ./colors { band, cream }
 
 const units_per_tick = 0.2
 const present_y: F32 = 9
-const cream = rgb(1, 0.9, 0.75)
 
 // A length of a strand, between two stitches.
 data Thread { from: Vec2, to: Vec2, radius: F32, color: Rgb }

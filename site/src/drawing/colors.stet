@@ -9,6 +9,7 @@ const gold = rgb(1, 0.5, 0.02)
 const jade = rgb(0.04, 0.75, 0.2)
 const azure = rgb(0.015, 0.36, 1)
 const violet = rgb(0.36, 0.06, 1)
+pub const cream = rgb(1, 0.9, 0.75)
 pub const pearl = rgb(1, 0.64, 0.7)
 
 // The color of wax that has these shares of two pigments, the rest being azure. Two pigments make a

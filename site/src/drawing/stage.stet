@@ -6,11 +6,13 @@ import shading { Camera2d, Vec2, black, smoothstep, transparent, vec2 }
 import ../rules/lamp { Lamp, ticks_per_second }
 import ../rules/outline { Outline }
 import ../settings { Settings }
+import ../workshop { Workshop }
 import ./brass { Fitting }
 import ./coils { Coil }
 import ./colors
 import ./glass
 import ./glow { Glow }
+import ./guides
 import ./room
 import ./wax { WaxLayers }
 
@@ -39,7 +41,8 @@ pub fn Stage.new(lamp: Lamp) -> Stage {
 data Shot { blobs: WaxLayers, light: Glow, blur: F32, time: F32, power: F32 }
 
 // `seconds` is the time since the last frame.
-pub fn Stage.draw(self, canvas: HTMLCanvasElement, lamp: Lamp, chosen: Settings, seconds: F32) {
+pub fn Stage.draw(self, canvas: HTMLCanvasElement, shop: Workshop, chosen: Settings, seconds: F32) {
+  lamp = shop.lamp
   var frame = Frame.new(canvas)
   seen = camera(vec2(F32(frame.width), F32(frame.height)))
   blobs = wax.render(edit frame, lamp, seconds * max(F32(chosen.pace.speed), 1))
@@ -57,6 +60,7 @@ pub fn Stage.draw(self, canvas: HTMLCanvasElement, lamp: Lamp, chosen: Settings,
     @draw_room(edit pass, shot)
     @draw_vessel(edit pass, shot)
     draw_heaters(edit pass, shot, lamp)
+    draw_guides(edit pass, shot, guides.dots(shop.hand, chosen))
   })
 }
 
@@ -93,5 +97,14 @@ fn draw_heaters(edit pass: RenderPass, shot: Shot, lamp: Lamp) {
     :premultiplied,
     coil => coil.quad(),
     (pixel, coil) => coil.color_at(pixel.position_2d(), shot.power, shot.time, shot.blur),
+  )
+}
+
+fn draw_guides(edit pass: RenderPass, shot: Shot, dots: [guides.Dot]) {
+  pass.draw_quads(
+    gpu.Buffer.of(dots),
+    :alpha,
+    dot => dot.quad(),
+    (pixel, dot) => dot.color_at(pixel.position_2d(), shot.blur),
   )
 }

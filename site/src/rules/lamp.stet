@@ -14,8 +14,10 @@ import ./tank { Tank, Wax, holds_the_same }
 import ./warmth { Warmth }
 
 pub const ticks_per_second = 20
+pub const spoon_radius = 7.0
+pub const scoop_radius = 5.0
 
-pub data Spoonful { at: Point, shade: Shade, radius: F64 = 7.0, degrees: F64 = 30.0 }
+pub data Spoonful { at: Point, shade: Shade, radius: F64 = spoon_radius, degrees: F64 = 30.0 }
 
 pub type Pouring = poured | no_room | jar_is_empty
 
@@ -70,6 +72,31 @@ pub fn Lamp.spoon(edit self, spoonful: Spoonful) -> Pouring {
     if @tank.pour(at, wax) { @heat.bring_toward(at, spoonful.degrees, 1.0) }
   }
 
-  @take_census()
+  @tidy_up()
   :poured
+}
+
+// Puts the wax along a line back in the jars.
+pub fn Lamp.scoop(edit self, from: Point, to: Point) {
+  steps = (to - from).length().to_int_clamped(1, 500)
+  for step in 0..=steps {
+    for at in grid.disc(from.mix(to, F64(step) / F64(steps)), scoop_radius) {
+      if @tank.cells[at].is_wax() { @tank.clear(at) }
+    }
+  }
+
+  @tidy_up()
+}
+
+// A tool can leave crumbs that are too small to see, so those go back in the jars.
+fn Lamp.tidy_up(edit self) {
+  @take_census()
+  crumbs = @blobs.filter(blob => blob.cells < smallest_drop).map(blob => blob.id)
+  if crumbs.is_empty() { return }
+
+  for at in 0..grid.area {
+    if @tank.cells[at].blob() is some(blob) and crumbs.has(blob) { @tank.clear(at) }
+  }
+
+  @take_census()
 }

@@ -67,3 +67,14 @@ test "a spoonful needs liquid to go in, and enough wax in its jars" {
   mix = Shade.jade.dye.times(156)
   expect lamp.blobs == [Blob { id: 0, cells: 156, middle: point(64.0, 90.0), degrees: 30.0, mix }]
 }
+
+test "a scoop cuts a blob in two, and leaves no crumbs" {
+  var lamp = Design.empty.build(1)
+  _ = lamp.spoon(Spoonful { at: point(64.0, 90.0), shade: :ember, radius: 12.0 })
+  lamp.scoop(point(64.0, 60.0), point(64.0, 120.0))
+  expect lamp.tree.origins[1..] == [:split(0), :split(0)] and lamp.blobs.size == 2
+
+  // This misses a sliver at the left.
+  lamp.scoop(point(58.0, 60.0), point(58.0, 120.0))
+  expect lamp.blobs.map(blob => (blob.id, blob.cells)) == [(2, lamp.tank.wax_count())]
+}
