@@ -132,6 +132,7 @@ html, body { margin: 0; height: 100%; overflow: hidden; background: #0c0a16; }
 
 .swatch[aria-pressed="true"] { box-shadow: 0 0 0 2px #130f1e, 0 0 0 3.5px var(--cream); }
 
+.wax-plain { --wax: #d9cdbd; }
 .wax-rose { --wax: #f23a72; }
 .wax-ember { --wax: #f5802a; }
 .wax-gold { --wax: #f2c632; }

@@ -1,32 +1,43 @@
 // What the pointer does to a lamp, with each of the tools.
 import ./rules/grid { Point }
+import ./rules/heaters { Heater, most_heaters }
 import ./rules/lamp { Lamp, Spoonful }
+import ./rules/pigments { Pigment }
 import ./settings { Settings }
 
 // The pointer is lost when it leaves the canvas, or the browser takes it over.
 pub type Gesture = press(Point) | move(Point) | release | lose
 
 // Why something couldn't be done.
-pub table Notice | text: Str {
-  no_room        | "There's no room there. Spoon the wax into open liquid."
-  jar_is_empty   | "That color has run out. Scoop some back, or choose another."
+pub table Notice   | text: Str {
+  no_room          | "There's no room there. Spoon the wax into open liquid."
+  jar_is_empty     | "That color has run out. Scoop some back, or choose another."
+  heater_outside   | "A heater has to go inside the glass."
+  too_many_heaters | "That's all the heaters there are. Tap one to take it out."
 }
 
-pub type Hand { pub readonly at: Point? = none, pub readonly is_pressed: Bool = false }
+// A heater can be taken hold of from this far away, and starts to move after a drag of this much.
+const grasp = 7.0
+const slack = 2.0
+
+// What a pressed pointer has hold of. A heater that's touched and never carried has been tapped.
+pub type Grip = tool | touching(heater: Int, from: Point) | carrying(heater: Int)
+
+pub type Hand { pub readonly at: Point? = none, pub readonly grip: Grip? = none }
 
 pub fn Hand.new() -> Hand { Hand {} }
 
 pub fn Hand.perform(edit self, gesture: Gesture, edit lamp: Lamp, chosen: Settings) -> Notice? {
   match gesture {
     :press(at) => {
-      self = Hand { at, is_pressed: true }
+      self = Hand { at, grip: :tool }
       return @press(at, edit lamp, chosen)
     }
     :move(to) => {
-      if @is_pressed and @at is some(from) { @drag(from, to, edit lamp, chosen) }
+      if @grip is not none and @at is some(from) { @drag(from, to, edit lamp, chosen) }
       @at = to
     }
-    :release => self = Hand { at: @at }
+    :release => return @release(edit lamp)
     :lose => self = Hand()
   }
 
@@ -35,6 +46,7 @@ pub fn Hand.perform(edit self, gesture: Gesture, edit lamp: Lamp, chosen: Settin
 
 fn Hand.press(edit self, at: Point, edit lamp: Lamp, chosen: Settings) -> Notice? {
   match chosen.tool {
+    :heater => return @grasp_heater(at, edit lamp, chosen.tint)
     :spoon => return spoon(edit lamp, Spoonful { at, shade: chosen.shade })
     :scoop => lamp.scoop(at, at)
   }
@@ -44,8 +56,44 @@ fn Hand.press(edit self, at: Point, edit lamp: Lamp, chosen: Settings) -> Notice
 
 fn Hand.drag(edit self, from: Point, to: Point, edit lamp: Lamp, chosen: Settings) {
   match chosen.tool {
+    :heater => @carry_heater(to, edit lamp)
     :spoon => {}
     :scoop => lamp.scoop(from, to)
+  }
+}
+
+fn Hand.release(edit self, edit lamp: Lamp) -> Notice? {
+  if @grip.take() is some(:touching(heater, _)) {
+    lamp.set_heaters(lamp.heaters.all[..heater] + lamp.heaters.all[heater + 1..])
+  }
+
+  none
+}
+
+// Takes hold of the heater that's here, or else of a new one.
+fn Hand.grasp_heater(edit self, at: Point, edit lamp: Lamp, tint: Pigment?) -> Notice? {
+  if lamp.heaters.all.find_last_where(heater => (heater.at - at).length() < grasp) is some(heater) {
+    @grip = :touching(heater, at)
+    return none
+  }
+
+  if lamp.cell_at(at) is :glass { return Notice.heater_outside }
+  if lamp.heaters.all.size >= most_heaters { return Notice.too_many_heaters }
+
+  @grip = :carrying(lamp.heaters.all.size)
+  lamp.set_heaters(lamp.heaters.all + [Heater { at, tint }])
+  none
+}
+
+fn Hand.carry_heater(edit self, to: Point, edit lamp: Lamp) {
+  if @grip is some(:touching(heater, from)) and (to - from).length() > slack {
+    @grip = :carrying(heater)
+  }
+
+  if @grip is some(:carrying(heater)) and lamp.cell_at(to) is not :glass {
+    var moved = copy lamp.heaters.all
+    moved[heater].at = to
+    lamp.set_heaters(moved)
   }
 }
 

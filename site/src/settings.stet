@@ -1,7 +1,8 @@
 // What a person has chosen in the toolbox.
-import ./rules/pigments { Shade }
+import ./rules/pigments { Pigment, Shade }
 
 pub table Tool | label: Str | hint: Str {
+  heater       | "Heater"   | "Press to place a heater. Drag one to move it, or tap it to remove it."
   spoon        | "Spoon"    | "Choose a color, and press in the liquid to add a spoonful."
   scoop        | "Scoop"    | "Drag through wax to cut it, or to put it back in the jars."
 }
@@ -13,6 +14,12 @@ pub table Pace | label: Str | speed: F64 {
 }
 
 // `heat` is the heaters' power, in percent.
-pub data Settings { tool: Tool = :spoon, shade: Shade = :rose, heat: Int = 100, pace: Pace = :slow }
+pub data Settings {
+  tool: Tool = :spoon,
+  shade: Shade = :rose,
+  tint: Pigment? = :rose,
+  heat: Int = 100,
+  pace: Pace = :slow,
+}
 
 pub fn Settings.power(self) -> F64 { F64(@heat) / 100.0 }

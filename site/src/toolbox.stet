@@ -21,6 +21,7 @@ pub view Toolbox() {
 
 fn icon_of(tool: Tool) -> icons.Drawing {
   match tool {
+    :heater => icons.flame
     :spoon => icons.droplet
     :scoop => icons.eraser
   }
@@ -39,7 +40,10 @@ view Tools() {
 
 view ToolOptions() {
   <div class="options">
-    <Shades/>
+    match @chosen.tool {
+      :heater => <Tints/>
+      else => <Shades/>
+    }
   </div>
 }
 
@@ -54,6 +58,25 @@ view Shades() {
       on.click={@chosen = Settings { ..@chosen, tool: :spoon, shade }}
     ></button>
   }
+}
+
+view Tints() {
+  for pigment in Pigment.all {
+    <button
+      class="swatch wax-{pigment.name}"
+      aria-label="Heater that gathers {pigment.name}"
+      data-tip="Gathers {pigment.name} from the wax on the other heaters"
+      aria-pressed={@chosen.tint == pigment}
+      on.click={@chosen.tint = pigment}
+    ></button>
+  }
+  <button
+    class="swatch wax-plain"
+    aria-label="Plain heater"
+    data-tip="Leaves the colors to blend"
+    aria-pressed={@chosen.tint is none}
+    on.click={@chosen.tint = none}
+  ></button>
 }
 
 view Jars() {

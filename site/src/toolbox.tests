@@ -55,3 +55,14 @@ test "spoonfuls come out of the jars, merge when they touch, and can be cut apar
   // This is on the dotted circle around the pointer.
   expect seen_at(tab, 69.0, 120.0) == "pale"
 }
+
+test "a heater glows in its tint where it's placed, until it's tapped" {
+  set_time_limit(5m)
+  tab = open_empty_jar()
+  tab.click("Heater")
+  tab.click("Heater that gathers azure")
+  stroke(tab, [(50.0, 90.0)])
+  expect seen_at(tab, 50.0, 92.8) == "azure"
+  stroke(tab, [(50.0, 90.0)])
+  expect seen_at(tab, 50.0, 92.8) == "dark"
+}

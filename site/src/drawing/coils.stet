@@ -1,14 +1,12 @@
 // The heaters, which are drawn as coils of hot wire.
 import shading { Quad, Rgb, Rgba, Vec2, abs, rgb, round, saturate, sin, smoothstep, vec2 }
 import ../rules/heaters { Heater }
-import ../rules/pigments
 import ./colors { band }
 
 pub data Coil { at: Vec2, color: Rgb }
 
 pub fn Coil.of(heater: Heater) -> Coil {
-  color = heater.tint.map(tint => colors.of_mix(pigments.only(tint, 1))) else colors.pearl
-  Coil { at: heater.at.to_f32(), color }
+  Coil { at: heater.at.to_f32(), color: colors.of_tint(heater.tint) }
 }
 
 pub fn Coil.quad(self) -> Quad { Quad.square(@at, 14) }

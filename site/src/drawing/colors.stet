@@ -1,7 +1,7 @@
 // The colors of wax and of light, which the lamp and its ribbon share.
 import graphics { Fragment }
 import shading { Rgb, exp, fract, rgb, saturate, smoothstep, sqrt }
-import ../rules/pigments { Mix }
+import ../rules/pigments { Mix, Pigment }
 
 const rose = rgb(1, 0.025, 0.13)
 const ember = rgb(1, 0.15, 0.012)
@@ -31,6 +31,11 @@ fn favor(share: F32) -> F32 { smoothstep(0, 1, share) }
 pub fn of_mix(mix: Mix) -> Rgb {
   total = F32(mix.rose + mix.gold + mix.azure)
   of_shares(F32(mix.rose) / total, F32(mix.gold) / total)
+}
+
+// The color of a heater, which may be plain.
+pub fn of_tint(tint: Pigment?) -> Rgb {
+  tint.map(pigment => of_mix(pigments.only(pigment, 1))) else cream
 }
 
 // Brings any amount of light into the screen's range, so that bright colors fade gently to white.

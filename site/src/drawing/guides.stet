@@ -3,6 +3,7 @@ import math { tau }
 import shading { Quad, Rgb, Rgba, Vec2, direction, smoothstep }
 import ../hand { Hand }
 import ../rules/grid { Point }
+import ../rules/heaters
 import ../rules/lamp { scoop_radius, spoon_radius }
 import ../settings { Settings }
 import ./colors { cream }
@@ -12,6 +13,7 @@ pub data Dot { at: Vec2, radius: F32, color: Rgb }
 pub fn dots(pointer: Hand, chosen: Settings) -> List<Dot> {
   at = pointer.at else return []
   match chosen.tool {
+    :heater => circle(at, heaters.reach, colors.of_tint(chosen.tint))
     :spoon => circle(at, spoon_radius, colors.of_mix(chosen.shade.dye))
     :scoop => circle(at, scoop_radius, cream)
   }

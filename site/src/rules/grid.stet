@@ -26,6 +26,11 @@ pub fn row(at: Place) -> Int { at / width }
 
 pub fn center(at: Place) -> Point { point(F64(column(at)) + 0.5, F64(row(at)) + 0.5) }
 
+pub fn place_at(at: Point) -> Place? {
+  (x, y) = (try at.x.floor().to_int(), try at.y.floor().to_int())
+  if 0 <= x < width and 0 <= y < height { place(x, y) } else { none }
+}
+
 // Neighbors share a side. Cells that meet only at a corner don't touch.
 pub fn are_neighbors(a: Place, b: Place) -> Bool {
   (column(a) - column(b)).abs() + (row(a) - row(b)).abs() == 1
@@ -61,5 +66,6 @@ pub fn disc(middle: Point, radius: F64) -> List<Place> {
 
 expect are_neighbors(place(3, 3), place(3, 4)) and not are_neighbors(place(3, 3), place(4, 4))
 expect not are_neighbors(place(width - 1, 3), place(0, 4))
+expect place_at(point(3.9, 4.0)) == place(3, 4) and place_at(point(-0.5, 4.0)) is none
 expect disc(point(10.5, 10.5), 1.2).size == 5
 expect disc(point(0.0, 0.0), 1.0) == [0] and disc(point(-50.0, 900.0), 5.0).is_empty()

@@ -10,7 +10,7 @@ import ./grid { Point }
 import ./heaters { Heater, Heaters }
 import ./outline { Outline }
 import ./pigments { Shade }
-import ./tank { Tank, Wax, holds_the_same }
+import ./tank { Cell, Tank, Wax, holds_the_same }
 import ./warmth { Warmth }
 
 pub const ticks_per_second = 20
@@ -56,6 +56,10 @@ pub fn Lamp.tick(edit self, power: F64 = 1.0) {
 fn Lamp.take_census(edit self) {
   census.update(edit @tank, edit @tree)
   @blobs = blobs.measure(@tank, @heat)
+}
+
+pub fn Lamp.cell_at(self, at: Point) -> Cell {
+  if grid.place_at(at) is some(place) { @tank.cells[place] } else { :glass }
 }
 
 pub fn Lamp.set_heaters(edit self, all: [Heater]) { @heaters = Heaters(all) }
