@@ -2,6 +2,7 @@
 import ./rules/grid { Point }
 import ./rules/heaters { Heater, most_heaters }
 import ./rules/lamp { Lamp, Spoonful }
+import ./rules/outline { Outline, keep_in_bounds }
 import ./rules/pigments { Pigment }
 import ./settings { Settings }
 
@@ -14,6 +15,7 @@ pub table Notice   | text: Str {
   jar_is_empty     | "That color has run out. Scoop some back, or choose another."
   heater_outside   | "A heater has to go inside the glass."
   too_many_heaters | "That's all the heaters there are. Tap one to take it out."
+  vessel_too_small | "That's too small for a vessel. Try a longer stroke, farther out."
 }
 
 // A heater can be taken hold of from this far away, and starts to move after a drag of this much.
@@ -21,7 +23,11 @@ const grasp = 7.0
 const slack = 2.0
 
 // What a pressed pointer has hold of. A heater that's touched and never carried has been tapped.
-pub type Grip = tool | touching(heater: Int, from: Point) | carrying(heater: Int)
+pub type Grip =
+  | tool
+  | touching(heater: Int, from: Point)
+  | carrying(heater: Int)
+  | drawing(stroke: List<Point>)
 
 pub type Hand { pub readonly at: Point? = none, pub readonly grip: Grip? = none }
 
@@ -37,7 +43,7 @@ pub fn Hand.perform(edit self, gesture: Gesture, edit lamp: Lamp, chosen: Settin
       if @grip is not none and @at is some(from) { @drag(from, to, edit lamp, chosen) }
       @at = to
     }
-    :release => return @release(edit lamp)
+    :release => return @release(edit lamp, chosen)
     :lose => self = Hand()
   }
 
@@ -46,6 +52,7 @@ pub fn Hand.perform(edit self, gesture: Gesture, edit lamp: Lamp, chosen: Settin
 
 fn Hand.press(edit self, at: Point, edit lamp: Lamp, chosen: Settings) -> Notice? {
   match chosen.tool {
+    :glass => @grip = :drawing([keep_in_bounds(at)])
     :heater => return @grasp_heater(at, edit lamp, chosen.tint)
     :spoon => return spoon(edit lamp, Spoonful { at, shade: chosen.shade })
     :scoop => lamp.scoop(at, at)
@@ -56,18 +63,33 @@ fn Hand.press(edit self, at: Point, edit lamp: Lamp, chosen: Settings) -> Notice
 
 fn Hand.drag(edit self, from: Point, to: Point, edit lamp: Lamp, chosen: Settings) {
   match chosen.tool {
+    :glass => @draw_to(keep_in_bounds(to))
     :heater => @carry_heater(to, edit lamp)
     :spoon => {}
     :scoop => lamp.scoop(from, to)
   }
 }
 
-fn Hand.release(edit self, edit lamp: Lamp) -> Notice? {
-  if @grip.take() is some(:touching(heater, _)) {
-    lamp.set_heaters(lamp.heaters.all[..heater] + lamp.heaters.all[heater + 1..])
+fn Hand.release(edit self, edit lamp: Lamp, chosen: Settings) -> Notice? {
+  match try @grip.take() {
+    :touching(heater, _) =>
+      lamp.set_heaters(lamp.heaters.all[..heater] + lamp.heaters.all[heater + 1..])
+    :drawing(stroke) => {
+      if not lamp.reshape(Outline(stroke, chosen.is_mirrored)) { return Notice.vessel_too_small }
+    }
+    else => {}
   }
 
   none
+}
+
+// A stroke's points are one cell apart, however fast it's drawn.
+fn Hand.draw_to(edit self, to: Point) {
+  if edit @grip is some(:drawing(stroke)) {
+    while stroke.last() is some(end) and (to - end).length() >= 1.0 {
+      stroke.push(end + (to - end).normalize_or_zero())
+    }
+  }
 }
 
 // Takes hold of the heater that's here, or else of a new one.

@@ -38,3 +38,20 @@ test "heaters go only inside the glass, and there are eight" {
   expect stroke(edit lamp, gold_heater, [point(80.0, 100.0)]) == [:too_many_heaters]
   expect lamp.heaters.all.size == 8
 }
+
+test "a new vessel keeps the wax that it holds, and takes its heaters in" {
+  var lamp = Design.empty.build(1)
+  lamp.set_heaters([Heater { at: point(64.5, 158.0) }, Heater { at: point(60.0, 70.0) }])
+  _ = stroke(edit lamp, Settings { tool: :spoon }, [point(64.0, 60.0)])
+  _ = stroke(edit lamp, Settings { tool: :spoon }, [point(64.0, 140.0)])
+  expect stroke(edit lamp, Settings { tool: :glass }, [point(94.0, 20.0), point(94.0, 100.0)]) == []
+  expect lamp.blobs.map(blob => blob.id) == [0] and lamp.tank.wax_count() == 156
+  expect lamp.heaters.all.map(heater => heater.at) == [point(64.5, 99.5), point(60.0, 70.0)]
+}
+
+test "a stroke that holds too little leaves the lamp as it was" {
+  var lamp = Design.classic.build(1)
+  points = [point(70.0, 50.0), point(70.0, each(50.0, 70.0))]
+  expect stroke(edit lamp, Settings { tool: :glass }, points) == [:vessel_too_small]
+  expect lamp.tank == Design.classic.build(1).tank
+}

@@ -2,6 +2,7 @@
 import ./rules/pigments { Pigment, Shade }
 
 pub table Tool | label: Str | hint: Str {
+  glass        | "Glass"    | "Draw a new vessel in one stroke. With the mirror on, one side is enough."
   heater       | "Heater"   | "Press to place a heater. Drag one to move it, or tap it to remove it."
   spoon        | "Spoon"    | "Choose a color, and press in the liquid to add a spoonful."
   scoop        | "Scoop"    | "Drag through wax to cut it, or to put it back in the jars."
@@ -18,6 +19,7 @@ pub data Settings {
   tool: Tool = :spoon,
   shade: Shade = :rose,
   tint: Pigment? = :rose,
+  is_mirrored: Bool = true,
   heat: Int = 100,
   pace: Pace = :slow,
 }

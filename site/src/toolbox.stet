@@ -21,6 +21,7 @@ pub view Toolbox() {
 
 fn icon_of(tool: Tool) -> icons.Drawing {
   match tool {
+    :glass => icons.pen_tool
     :heater => icons.flame
     :spoon => icons.droplet
     :scoop => icons.eraser
@@ -41,6 +42,9 @@ view Tools() {
 view ToolOptions() {
   <div class="options">
     match @chosen.tool {
+      :glass => <label>
+        <input type="checkbox" role="switch" checked={edit @chosen.is_mirrored}/>"Mirror"
+      </label>
       :heater => <Tints/>
       else => <Shades/>
     }

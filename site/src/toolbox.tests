@@ -1,5 +1,5 @@
 import test_tabs { css, wait }
-import ./viewer { color_at, open_empty_jar, open_workshop, seen_at, stroke, tally }
+import ./viewer { color_at, open_empty_jar, open_workshop, point_at, seen_at, stroke, tally }
 
 with test_tabs
 
@@ -65,4 +65,21 @@ test "a heater glows in its tint where it's placed, until it's tapped" {
   expect seen_at(tab, 50.0, 92.8) == "azure"
   stroke(tab, [(50.0, 90.0)])
   expect seen_at(tab, 50.0, 92.8) == "dark"
+}
+
+test "a stroke shows in the mirror as it's drawn, and then becomes a vessel with a cap" {
+  set_time_limit(5m)
+  tab = open_empty_jar()
+  tab.click("Glass")
+  point_at(tab, 118.0, 80.0)
+  tab.pointer_down()
+  point_at(tab, 118.0, 150.0)
+  wait(500ms)
+  expect seen_at(tab, 118.0, 100.0) == "pale" and seen_at(tab, 10.0, 100.0) == "pale"
+  expect seen_at(tab, 39.0, 74.0) == "dark"
+  wall = color_at(tab, 112.0, 135.0)
+
+  tab.pointer_up()
+  wait(500ms)
+  expect seen_at(tab, 39.0, 74.0) != "dark" and color_at(tab, 112.0, 135.0).b > wall.b + 10
 }

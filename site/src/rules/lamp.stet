@@ -11,11 +11,13 @@ import ./heaters { Heater, Heaters }
 import ./outline { Outline }
 import ./pigments { Shade }
 import ./tank { Cell, Tank, Wax, holds_the_same }
-import ./warmth { Warmth }
+import ./warmth { Warmth, room_degrees }
 
 pub const ticks_per_second = 20
 pub const spoon_radius = 7.0
 pub const scoop_radius = 5.0
+
+const fewest_vessel_cells = 600
 
 pub data Spoonful { at: Point, shade: Shade, radius: F64 = spoon_radius, degrees: F64 = 30.0 }
 
@@ -63,6 +65,34 @@ pub fn Lamp.cell_at(self, at: Point) -> Cell {
 }
 
 pub fn Lamp.set_heaters(edit self, all: [Heater]) { @heaters = Heaters(all) }
+
+// Swaps the glass for another, unless that's too small. Wax that's left outside goes back in the
+// jars, and a heater moves to the nearest place inside.
+pub fn Lamp.reshape(edit self, shape: Outline) -> Bool {
+  is_inside = List.filled_by(grid.area, at => shape.holds(at))
+  if is_inside.count(it => it) < fewest_vessel_cells { return false }
+
+  for at in 0..grid.area {
+    if is_inside[at] and @tank.cells[at] is not :glass { continue }
+    @tank.clear(at, is_inside: is_inside[at])
+    @heat.bring_toward(at, room_degrees, 1.0)
+  }
+
+  @outline = shape
+  @set_heaters(@heaters.all.map(heater => Heater { ..heater, at: @nearest_inside(heater.at) }))
+  @tidy_up()
+  true
+}
+
+fn Lamp.nearest_inside(self, at: Point) -> Point {
+  if @cell_at(at) is not :glass { return at }
+
+  List
+      .filled_by(grid.area, place => grid.center(place))
+      .filter(other => @cell_at(other) is not :glass)
+      .min_by(other => (other - at).length_squared().to_int_clamped())
+    else panic("a vessel isn't empty")
+}
 
 // Fills the liquid under the spoon with wax, if the jars have enough for all of it.
 pub fn Lamp.spoon(edit self, spoonful: Spoonful) -> Pouring {
