@@ -116,7 +116,8 @@ html, body { margin: 0; height: 100%; overflow: hidden; background: #0c0a16; }
 .tools button { flex-direction: column; gap: 0.2rem; height: auto; padding-block: 0.5rem; font-size: 0.7rem; }
 .tools svg { width: 1.25rem; height: 1.25rem; }
 
-.options { display: flex; align-items: center; justify-content: center; gap: 0.4rem; min-height: 2rem; }
+.options { display: flex; align-items: center; justify-content: center; gap: 0.4rem; height: 2.25rem; }
+.options .choices { flex: 1; }
 
 .swatch {
   flex: 0 1 1.9rem;

@@ -1,4 +1,5 @@
 // What the pointer does to a lamp, with each of the tools.
+import ./rules/finger { Finger }
 import ./rules/grid { Point }
 import ./rules/heaters { Heater, most_heaters }
 import ./rules/lamp { Lamp, Spoonful }
@@ -33,6 +34,13 @@ pub type Hand { pub readonly at: Point? = none, pub readonly grip: Grip? = none 
 
 pub fn Hand.new() -> Hand { Hand {} }
 
+// A touch acts in every tick for as long as it's held, where the other tools act on a gesture.
+pub fn Hand.finger(self, chosen: Settings) -> Finger? {
+  if chosen.tool is not :touch or @grip is none { return none }
+
+  Finger { at: try @at, touch: chosen.touch }
+}
+
 pub fn Hand.perform(edit self, gesture: Gesture, edit lamp: Lamp, chosen: Settings) -> Notice? {
   match gesture {
     :press(at) => {
@@ -52,6 +60,7 @@ pub fn Hand.perform(edit self, gesture: Gesture, edit lamp: Lamp, chosen: Settin
 
 fn Hand.press(edit self, at: Point, edit lamp: Lamp, chosen: Settings) -> Notice? {
   match chosen.tool {
+    :touch => {}
     :glass => @grip = :drawing([keep_in_bounds(at)])
     :heater => return @grasp_heater(at, edit lamp, chosen.tint)
     :spoon => return spoon(edit lamp, Spoonful { at, shade: chosen.shade })
@@ -65,7 +74,7 @@ fn Hand.drag(edit self, from: Point, to: Point, edit lamp: Lamp, chosen: Setting
   match chosen.tool {
     :glass => @draw_to(keep_in_bounds(to))
     :heater => @carry_heater(to, edit lamp)
-    :spoon => {}
+    :touch | :spoon => {}
     :scoop => lamp.scoop(from, to)
   }
 }

@@ -1,7 +1,9 @@
 // What a person has chosen in the toolbox.
+import ./rules/finger { Touch }
 import ./rules/pigments { Pigment, Shade }
 
 pub table Tool | label: Str | hint: Str {
+  touch        | "Touch"    | "Press and hold to pull, warm or chill the wax."
   glass        | "Glass"    | "Draw a new vessel in one stroke. With the mirror on, one side is enough."
   heater       | "Heater"   | "Press to place a heater. Drag one to move it, or tap it to remove it."
   spoon        | "Spoon"    | "Choose a color, and press in the liquid to add a spoonful."
@@ -16,7 +18,8 @@ pub table Pace | label: Str | speed: F64 {
 
 // `heat` is the heaters' power, in percent.
 pub data Settings {
-  tool: Tool = :spoon,
+  tool: Tool = :touch,
+  touch: Touch = :pull,
   shade: Shade = :rose,
   tint: Pigment? = :rose,
   is_mirrored: Bool = true,

@@ -1,6 +1,7 @@
 // The panel of tools and dials.
 import icons { Icon }
 import ./rules/designs { Design }
+import ./rules/finger { Touch }
 import ./rules/pigments { Pigment, Shade, grains_per_cell }
 import ./rules/tank { grains_per_jar }
 import ./session
@@ -21,6 +22,7 @@ pub view Toolbox() {
 
 fn icon_of(tool: Tool) -> icons.Drawing {
   match tool {
+    :touch => icons.pointer
     :glass => icons.pen_tool
     :heater => icons.flame
     :spoon => icons.droplet
@@ -42,11 +44,22 @@ view Tools() {
 view ToolOptions() {
   <div class="options">
     match @chosen.tool {
+      :touch => <Touches/>
       :glass => <label>
         <input type="checkbox" role="switch" checked={edit @chosen.is_mirrored}/>"Mirror"
       </label>
       :heater => <Tints/>
       else => <Shades/>
+    }
+  </div>
+}
+
+view Touches() {
+  <div class="choices" role="group" aria-label="What a touch does">
+    for touch in Touch.all {
+      <button aria-pressed={@chosen.touch == touch} on.click={@chosen.touch = touch}>
+        {touch.label}
+      </button>
     }
   </div>
 }

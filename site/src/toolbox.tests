@@ -83,3 +83,16 @@ test "a stroke shows in the mirror as it's drawn, and then becomes a vessel with
   wait(500ms)
   expect seen_at(tab, 39.0, 74.0) != "dark" and color_at(tab, 112.0, 135.0).b > wall.b + 10
 }
+
+test "holding the pointer in the liquid pulls a blob over to it" {
+  set_time_limit(5m)
+  tab = open_empty_jar()
+  tab.click("Spoon")
+  stroke(tab, [(64.0, 90.0)])
+  tab.click("Touch")
+  tab.click("Slow")
+  point_at(tab, 80.0, 84.0)
+  tab.pointer_down()
+  wait(2s)
+  expect seen_at(tab, 78.0, 86.0) == "rose" and seen_at(tab, 64.0, 95.0) == "dark"
+}

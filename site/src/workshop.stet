@@ -46,7 +46,7 @@ pub fn Workshop.advance(edit self, seconds: F64, chosen: Settings) {
   @ticks_owed += min(seconds * chosen.pace.speed * ticks_per_second, most_ticks_per_frame)
   while @ticks_owed >= 1.0 {
     @ticks_owed -= 1.0
-    @lamp.tick(chosen.power())
+    @lamp.tick(chosen.power(), @hand.finger(chosen))
     @weave()
   }
 }

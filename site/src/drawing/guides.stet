@@ -15,6 +15,8 @@ pub fn dots(pointer: Hand, chosen: Settings) -> List<Dot> {
   match (chosen.tool, pointer.at) {
     (:glass, _) => drawing_board(chosen.is_mirrored) + sketch(pointer, chosen.is_mirrored)
     (_, none) => []
+    (:touch, some(at)) if pointer.grip is not none => circle(at, chosen.touch.reach, cream)
+    (:touch, _) => []
     (:heater, some(at)) => circle(at, heaters.reach, colors.of_tint(chosen.tint))
     (:spoon, some(at)) => circle(at, spoon_radius, colors.of_mix(chosen.shade.dye))
     (:scoop, some(at)) => circle(at, scoop_radius, cream)

@@ -4,6 +4,7 @@
 import math { tau }
 import random { Rng }
 import ./cohesion
+import ./finger { Finger }
 import ./grid { Place, width }
 import ./tank { Tank, holds_the_same }
 import ./warmth { Warmth, lift, turning_degrees }
@@ -16,10 +17,16 @@ const drag_per_cell = 0.0013
 const jitter = 0.05
 
 // Moves the wax for one tick.
-pub fn flow(edit tank: Tank, edit heat: Warmth, glow: [F64], edit rng: Rng) {
+pub fn flow(
+  edit tank: Tank,
+  edit heat: Warmth,
+  glow: [F64],
+  edit rng: Rng,
+  finger: Finger? = none,
+) {
   claim holds_the_same(tank, old tank)
 
-  edge = liquid_beside_wax(tank)
+  edge = gaps_to_try(tank, finger)
   var line = List<Place>()
   for _ in 0..edge.size * tries_per_edge_cell {
     gap = edge[rng.below(edge.size)]
@@ -29,11 +36,24 @@ pub fn flow(edit tank: Tank, edit heat: Warmth, glow: [F64], edit rng: Rng) {
     if line.size < 2 { continue }
 
     resistance = drag_per_cell * F64(line.size) * rng.float() + jitter * (rng.float() - rng.float())
-    gain = gravity * work_of_lift(heat, line) + gain_in_pull(tank, heat, glow, line)
+    gain = gravity * work_of_lift(heat, line)
+      + gain_in_pull(tank, heat, glow, line)
+      + gain_in_lure(finger, line)
     if gain > resistance and not cohesion.would_crumble(tank, gap, line[line.size - 1]) {
       slide(edit tank, edit heat, line)
     }
   }
+}
+
+// The gaps near a finger that's pulling are listed several times, so that the wax keeps up with it.
+fn gaps_to_try(tank: Tank, finger: Finger?) -> List<Place> {
+  var gaps = liquid_beside_wax(tank)
+  if finger is some(held) {
+    lured = gaps.filter(at => held.lure(at) > 0.0)
+    for _ in 0..3 { gaps.extend(lured) }
+  }
+
+  gaps
 }
 
 fn liquid_beside_wax(tank: Tank) -> List<Place> {
@@ -93,6 +113,11 @@ fn gain_in_pull(tank: Tank, heat: Warmth, glow: [F64], line: [Place]) -> F64 {
   (gap, first, last) = (line[0], line[1], line[line.size - 1])
   cohesion.pull(tank, heat, glow, first, gap, last)
     - cohesion.pull(tank, heat, glow, last, last, last)
+}
+
+fn gain_in_lure(finger: Finger?, line: [Place]) -> F64 {
+  held = finger else return 0.0
+  held.lure(line[0]) - held.lure(line[line.size - 1])
 }
 
 fn slide(edit tank: Tank, edit heat: Warmth, line: [Place]) {

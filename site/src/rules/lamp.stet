@@ -5,6 +5,7 @@ import ./blobs { Blob }
 import ./census
 import ./cohesion { smallest_drop }
 import ./family { Family }
+import ./finger { Finger }
 import ./flow
 import ./grid { Point }
 import ./heaters { Heater, Heaters }
@@ -42,13 +43,14 @@ pub fn Lamp.new(shape: Outline, seed: Int) -> Lamp {
 }
 
 // `power` is 0 when the heaters are off, and 1 as a rule.
-pub fn Lamp.tick(edit self, power: F64 = 1.0) {
+pub fn Lamp.tick(edit self, power: F64 = 1.0, finger: Finger? = none) {
   // Left to itself, a lamp keeps every cell of its wax and every grain of each pigment.
   claim holds_the_same(@tank, old @tank)
 
   @heaters.warm(@tank, edit @heat, power)
+  if finger is some(held) { held.change_warmth(@tank, edit @heat) }
   @heat.conduct(@tank)
-  flow.flow(edit @tank, edit @heat, @heaters.glow, edit @rng)
+  flow.flow(edit @tank, edit @heat, @heaters.glow, edit @rng, finger: finger)
   blending.blend(edit @tank, @ticks)
   if power > 0.0 { @heaters.sort_pigments(edit @tank, edit @rng) }
   @take_census()
