@@ -6,11 +6,11 @@ with test_tabs
 test "the first screen shows each blob in its place and its color, with liquid between" {
   set_time_limit(5m)
   tab = open_workshop()
-  expect seen_at(tab, 69.0, 39.0) == "violet"
-  expect seen_at(tab, 57.0, 59.0) == "ember"
-  expect seen_at(tab, 73.0, 81.0) == "jade"
-  expect seen_at(tab, 56.0, 103.0) == "rose"
-  expect seen_at(tab, 83.0, 112.0) == "gold"
+  expect seen_at(tab, 70.0, 44.0) == "violet"
+  expect seen_at(tab, 55.0, 54.0) == "ember"
+  expect seen_at(tab, 77.0, 86.0) == "jade"
+  expect seen_at(tab, 47.0, 97.0) == "rose"
+  expect seen_at(tab, 85.0, 107.0) == "gold"
   expect seen_at(tab, 92.0, 144.0) == "azure"
 
   liquid = color_at(tab, 82.0, 60.0)
@@ -40,13 +40,13 @@ test "the lamp has a rim of glass, brass fittings and heaters, and lights the ro
 test "the ribbon has a strand for each spoonful, which starts at a dot and moves down" {
   set_time_limit(5m)
   tab = open_workshop()
-  expect tally(tab) == "6 blobs, 0 splits, 2 mergers"
-  expect [44.9, 53.7, 56.6, 64.0].map(x => seen_on_ribbon(tab, x, 25.0))
+  expect tally(tab) == "7 blobs, 0 splits, 1 merger"
+  expect [39.4, 57.0, 65.3, 74.7].map(x => seen_on_ribbon(tab, x, 25.0))
     == ["ember", "violet", "jade", "gold"]
-  expect seen_on_ribbon(tab, 64.0, 28.0) == "pale" and seen_on_ribbon(tab, 64.0, 32.0) == "dark"
+  expect seen_on_ribbon(tab, 74.7, 28.0) == "pale" and seen_on_ribbon(tab, 74.7, 32.0) == "dark"
 
   wait(1s)
-  expect seen_on_ribbon(tab, 64.0, 28.0) == "gold" and seen_on_ribbon(tab, 64.0, 32.0) == "pale"
+  expect seen_on_ribbon(tab, 74.7, 28.0) == "gold" and seen_on_ribbon(tab, 74.7, 32.0) == "pale"
 }
 
 test "the lamp is drawn again after the GPU has been lost" {
@@ -54,7 +54,7 @@ test "the lamp is drawn again after the GPU has been lost" {
   tab = open_workshop()
   tab.lose_gpu(missing_for: 1s)
   wait(2.75s)
-  expect seen_at(tab, 92.0, 144.0) == "azure" and seen_on_ribbon(tab, 64.0, 28.0) == "gold"
+  expect seen_at(tab, 92.0, 144.0) == "azure" and seen_on_ribbon(tab, 74.7, 28.0) == "gold"
 }
 
 test "without a GPU, the page says what it needs" {

@@ -31,7 +31,7 @@ pub fn Ribbon.new() -> Ribbon { Ribbon {} }
 pub fn Ribbon.follow(edit self, origins: [Origin], alive: [Blob], tick: Int) {
   for id in @next_id..origins.size {
     first = @first_stitch(origins[id], tick)
-    @strands[id] = Strand { origin: origins[id], stitches: [first, Stitch { ..first, tick }] }
+    @strands[id] = Strand { origin: origins[id], stitches: straight_run(first, tick) }
   }
 
   @next_id = origins.size
@@ -44,6 +44,15 @@ pub fn Ribbon.follow(edit self, origins: [Origin], alive: [Blob], tick: Int) {
   }
 }
 
+fn straight_run(first: Stitch, until: Int) -> List<Stitch> {
+  var stitches: List<Stitch> = [first]
+  for tick in first.tick + ticks_per_stitch..until by ticks_per_stitch {
+    stitches.push(Stitch { ..first, tick })
+  }
+
+  stitches + [Stitch { ..first, tick: until }]
+}
+
 fn Ribbon.tip_of(self, id: BlobId) -> Stitch {
   @strands.get(id)?.tip() else panic("a blob's strand is kept for longer than it lives")
 }
@@ -53,7 +62,7 @@ fn Ribbon.first_stitch(edit self, origin: Origin, tick: Int) -> Stitch {
   match origin {
     :spoon(shade, column) => Stitch {
       tick: tick - lead_ticks,
-      across: F64(column) / grid.width,
+      across: (0.5 + F64(column - grid.width / 2) / 80.0).clamp(0.05, 0.95),
       width: 0.02,
       mix: shade.dye,
     }

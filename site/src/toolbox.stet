@@ -113,13 +113,13 @@ view Jars() {
 
 view Dials() {
   <div class="dials">
-    <label class="dial">
+    <div class="dial">
       "Heat"
       <input type="range" aria-label="Heat" min="0" max="200" step="10" value={edit @chosen.heat}/>
       <output>
         if @chosen.heat == 0 { "Off" } else { "{@chosen.heat}%" }
       </output>
-    </label>
+    </div>
     <div class="choices" role="group" aria-label="Pace">
       for pace in Pace.all {
         <button aria-pressed={@chosen.pace == pace} on.click={@chosen.pace = pace}>

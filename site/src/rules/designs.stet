@@ -64,17 +64,17 @@ fn Design.wax(self) -> List<Spoonful> {
   (left, right) = if self is :trident {
     (at(-44, 90), at(44, 66))
   } else {
-    (at(-8, y - 56), at(9, y - 80))
+    (at(-17, y - 56), at(13, y - 80))
   }
 
   [
     Spoonful { at: at(-29, y - 10), shade: :rose, radius: 15.0, degrees: 43.0 },
     Spoonful { at: at(29, y - 10), shade: :azure, radius: 15.0, degrees: 26.0 },
-    Spoonful { at: at(0, y - 10), shade: :gold, radius: 15.0, degrees: 31.0 },
-    Spoonful { at: at(19, y - 46), shade: :gold, radius: 9.0, degrees: 52.0 },
+    Spoonful { at: at(0, y - 10), shade: :gold, radius: 12.5, degrees: 31.0 },
+    Spoonful { at: at(21, y - 46), shade: :gold, radius: 10.0, degrees: 52.0 },
     Spoonful { at: left, shade: :rose, radius: 11.0, degrees: 50.0 },
     Spoonful { at: right, shade: :jade, radius: 7.0, degrees: 30.0 },
-    Spoonful { at: at(-7, y - 100), shade: :ember, radius: 7.0, degrees: 52.0 },
-    Spoonful { at: at(5, y - 122), shade: :violet, radius: 10.0, degrees: 33.0 },
+    Spoonful { at: at(-9, y - 100), shade: :ember, radius: 7.0, degrees: 52.0 },
+    Spoonful { at: at(6, y - 122), shade: :violet, radius: 10.0, degrees: 33.0 },
   ]
 }
