@@ -50,6 +50,7 @@ html, body { margin: 0; height: 100%; overflow: hidden; background: #0c0a16; }
 }
 
 .family h2 { font-size: 1.15rem; }
+.family .dial { margin: 0 0.6rem -0.4rem; font-size: 0.72rem; color: var(--muted-foreground); }
 
 .tally {
   display: flex;

@@ -16,7 +16,7 @@ view Page() {
     if session.has_gpu == false {
       <p class="hint" role="alert">"This page needs a browser with WebGPU."</p>
     } else {
-      <p class="hint">{toolbox.chosen.tool.hint}</p>
+      <p class="hint">{session.readout.caption}</p>
     }
     <toasts.ToastList/>
     <tooltips.Tooltips/>
@@ -45,6 +45,8 @@ fn point_of(event: PointerEvent) -> Point {
 }
 
 view FamilyTree() {
+  live back = toolbox.chosen.seconds_back
+
   <aside class="family">
     <header>
       <h2>"Family tree"</h2>
@@ -53,6 +55,18 @@ view FamilyTree() {
         <li class="splits">{session.readout.splits.with_noun("split", "splits")}</li>
         <li class="mergers">{session.readout.mergers.with_noun("merger", "mergers")}</li>
       </ul>
+      <div class="dial">
+        "Look back"
+        <input
+          type="range"
+          aria-label="Look back"
+          min="0"
+          max={session.readout.remembered_seconds}
+          value={@back}
+          on.input={toolbox.wind_ribbon(value)}
+        />
+        <output>"{@back / 60}:{(@back % 60).zero_pad(2)}"</output>
+      </div>
     </header>
     <canvas
       id="ribbon"

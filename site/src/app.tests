@@ -1,5 +1,5 @@
 import test_tabs { BrowserTab, TestColor, css, wait }
-import ./viewer { color_at, name_of, open_workshop, seen_at, seen_on_ribbon, tally }
+import ./viewer { color_at, name_of, open_workshop, point_at, seen_at, seen_on_ribbon, tally }
 
 with test_tabs
 
@@ -47,6 +47,26 @@ test "the ribbon has a strand for each spoonful, which starts at a dot and moves
 
   wait(1s)
   expect seen_on_ribbon(tab, 74.7, 28.0) == "gold" and seen_on_ribbon(tab, 74.7, 32.0) == "pale"
+}
+
+test "the ribbon can be wound back" {
+  set_time_limit(5m)
+  tab = open_workshop()
+  wait(1s)
+  tab.click("Pause")
+  tab.type("Look back", "1")
+  wait(500ms)
+  expect tab.texts(css(".family output")) == ["0:01"]
+  expect seen_on_ribbon(tab, 74.7, 28.0) == "pale" and seen_on_ribbon(tab, 74.7, 32.0) == "dark"
+}
+
+test "pointing at a blob describes it, and dims the other strands" {
+  set_time_limit(5m)
+  tab = open_workshop()
+  point_at(tab, 77.0, 89.0)
+  wait(500ms)
+  expect tab.has_text(css(".hint"), "Blob 6 is a spoonful of jade. It has 156 cells, and is heavy")
+  expect seen_on_ribbon(tab, 65.3, 25.0) == "jade" and seen_on_ribbon(tab, 74.7, 25.0) == "dark"
 }
 
 test "the lamp is drawn again after the GPU has been lost" {

@@ -3,19 +3,22 @@ import browser
 import gpu
 import graphics
 import widgets/toasts
+import ./captions
 import ./drawing/braid
 import ./drawing/stage { Stage }
 import ./rules/pigments { Mix }
 import ./toolbox
 import ./workshop { Input, Workshop }
 
-// The figures that the page shows.
+// The figures and words that the page shows.
 pub data Readout {
   blobs: Int = 0,
   splits: Int = 0,
   mergers: Int = 0,
   wax_cells: Int = 0,
   jars: Mix = Mix {},
+  remembered_seconds: Int = 0,
+  caption: Text = "",
 }
 
 pub var has_gpu: Bool? = none
@@ -78,7 +81,12 @@ fn draw(shop: Workshop, edit scenery: Stage?, seconds: F64) {
 
   if @ribbon_canvas is some(canvas) {
     graphics.resize_to_display(canvas)
-    braid.draw(canvas, shop.ribbon, shop.now())
+    braid.draw(
+      canvas,
+      shop.ribbon,
+      shop.top_of_ribbon(toolbox.chosen),
+      shop.watched_blob(toolbox.chosen)?.id,
+    )
   }
 }
 
@@ -90,6 +98,8 @@ fn report(shop: Workshop) {
     mergers: lamp.tree.mergers,
     wax_cells: lamp.tank.wax_count(),
     jars: lamp.tank.jars,
+    remembered_seconds: shop.remembered_seconds(),
+    caption: captions.caption(shop, toolbox.chosen),
   }
 
   if latest != @readout { @readout = latest }

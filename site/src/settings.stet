@@ -3,7 +3,7 @@ import ./rules/finger { Touch }
 import ./rules/pigments { Pigment, Shade }
 
 pub table Tool | label: Str | hint: Str {
-  touch        | "Touch"    | "Press and hold to pull, warm or chill the wax."
+  touch        | "Touch"    | "Hold to pull, warm or chill the wax. Point at a blob to see its ancestors."
   glass        | "Glass"    | "Draw a new vessel in one stroke. With the mirror on, one side is enough."
   heater       | "Heater"   | "Press to place a heater. Drag one to move it, or tap it to remove it."
   spoon        | "Spoon"    | "Choose a color, and press in the liquid to add a spoonful."
@@ -16,7 +16,7 @@ pub table Pace | label: Str | speed: F64 {
   fast         | "Fast"     | 3.0
 }
 
-// `heat` is the heaters' power, in percent.
+// `heat` is the heaters' power, in percent. `seconds_back` is how far the ribbon is wound back.
 pub data Settings {
   tool: Tool = :touch,
   touch: Touch = :pull,
@@ -25,6 +25,7 @@ pub data Settings {
   is_mirrored: Bool = true,
   heat: Int = 100,
   pace: Pace = :slow,
+  seconds_back: Int = 0,
 }
 
 pub fn Settings.power(self) -> F64 { F64(@heat) / 100.0 }

@@ -9,6 +9,13 @@ import ./settings { Pace, Settings, Tool }
 
 pub var chosen = Settings {}
 
+pub fn wind_ribbon(seconds_back: Int) { @chosen.seconds_back = seconds_back }
+
+fn start(design: Design) {
+  session.send(:start(design))
+  wind_ribbon(0)
+}
+
 pub view Toolbox() {
   <section class="toolbox" aria-label="Toolbox">
     <h1>"Wax Lamp Workshop"</h1>
@@ -135,7 +142,7 @@ view Designs() {
     <h3 id="designs">"Start a new lamp"</h3>
     <div class="choices" role="group" aria-labelledby="designs">
       for design in Design.all {
-        <button on.click={session.send(:start(design))}>{design.label}</button>
+        <button on.click={start(design)}>{design.label}</button>
       }
     </div>
   </div>

@@ -10,12 +10,12 @@ test "Pause holds the wax still, Fast hurries it, and Heat puts the coils out" {
   lit = color_at(tab, 90.0, 158.0)
   tab.type("Heat", "0")
   wait(2s)
-  expect seen_at(tab, 69.0, 34.0) == "violet"
+  expect seen_at(tab, 70.0, 40.0) == "violet"
   expect tab.texts(css(".dials output")) == ["Off"] and color_at(tab, 90.0, 158.0).g < lit.g - 10
 
   tab.click("Fast")
   wait(2s)
-  expect seen_at(tab, 69.0, 34.0) == "dark"
+  expect seen_at(tab, 70.0, 40.0) == "dark"
 }
 
 test "a new lamp has its own glass and its own family" {
@@ -25,6 +25,7 @@ test "a new lamp has its own glass and its own family" {
   tab.click("Empty jar")
   wait(1s)
   expect tally(tab) == "0 blobs, 0 splits, 0 mergers" and seen_at(tab, 92.0, 144.0) == "dark"
+  expect tab.is_visible("This lamp has no heater. Place one near the bottom.")
 
   // The jar is shorter, so its cap is lower.
   expect seen_at(tab, 54.5, 1.0) == "dark" and seen_at(tab, 52.0, 18.0) != "dark"

@@ -1,6 +1,7 @@
 // A lamp and its ribbon, kept in step with the clock and with a person's hand.
 import ./hand { Gesture, Hand, Notice }
-import ./ribbon { Ribbon }
+import ./ribbon { Ribbon, remembered_ticks }
+import ./rules/blobs { Blob }
 import ./rules/designs { Design }
 import ./rules/lamp { Lamp, ticks_per_second }
 import ./settings { Settings }
@@ -25,8 +26,23 @@ pub fn Workshop.new(design: Design, seed: Int) -> Workshop {
   shop
 }
 
-// The lamp's age in ticks, with a fraction that lets the ribbon move smoothly between them.
-pub fn Workshop.now(self) -> F64 { F64(@lamp.ticks) + @ticks_owed }
+pub fn Workshop.watched_blob(self, chosen: Settings) -> Blob? {
+  if chosen.tool is not :touch { return none }
+
+  id = try @lamp.cell_at(try @hand.at).blob()
+  @lamp.blobs.first_where(blob => blob.id == id)
+}
+
+// How far the ribbon can be wound back.
+pub fn Workshop.remembered_seconds(self) -> Int {
+  min(@lamp.ticks, remembered_ticks) / ticks_per_second
+}
+
+// The tick that's at the top of the ribbon. Its fraction lets the ribbon move smoothly.
+pub fn Workshop.top_of_ribbon(self, chosen: Settings) -> F64 {
+  F64(@lamp.ticks - min(chosen.seconds_back, @remembered_seconds()) * ticks_per_second)
+    + @ticks_owed
+}
 
 pub fn Workshop.apply(edit self, input: Input, chosen: Settings) -> Notice? {
   match input {

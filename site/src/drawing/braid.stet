@@ -8,6 +8,7 @@ import shading {
   vec2,
 }
 import ../ribbon { Ribbon, Stitch, Strand }
+import ../rules/tank { BlobId }
 import ./colors { band, cream }
 
 const units_per_tick = 0.2
@@ -23,12 +24,14 @@ data Knot { at: Vec2, mark: Mark }
 // All that's in sight, when the tick `now` is at the top and the ribbon is `length` units long.
 data Needlework { now: F64, length: F32, threads: List<Thread> = [], knots: List<Knot> = [] }
 
-pub fn draw(canvas: HTMLCanvasElement, tree: Ribbon, now: F64) {
+// If a blob is being watched, all but it and its ancestors are dimmed.
+pub fn draw(canvas: HTMLCanvasElement, tree: Ribbon, now: F64, watched: BlobId?) {
   frame = Frame.new(canvas)
   blur = 100 / F32(frame.width)
   length = F32(frame.height) * blur
   var work = Needlework { now, length }
-  for _, strand in tree.strands { work.add(strand) }
+  lineage = watched.map(id => tree.lineage(id))
+  for id, strand in tree.strands { work.add(strand, lineage?.has(id) == false) }
 
   unrolled = F32(now % 60_000.0 * units_per_tick)
   frame.render_to_screen(black, (edit pass) => {
@@ -53,7 +56,8 @@ fn Needlework.place(self, stitch: Stitch) -> Vec2 {
   vec2(3 + F32(stitch.across) * 94, present_y + F32((@now - F64(stitch.tick)) * units_per_tick))
 }
 
-fn Needlework.add(edit self, strand: Strand) {
+fn Needlework.add(edit self, strand: Strand, is_dimmed: Bool) {
+  brightness: F32 = if is_dimmed { 0.06 } else { 1 }
   for index in reverse 1..strand.stitches.size {
     stitch = strand.stitches[index]
     (from, to) = (@place(strand.stitches[index - 1]), @place(stitch))
@@ -64,7 +68,7 @@ fn Needlework.add(edit self, strand: Strand) {
       from,
       to,
       radius: F32(stitch.width) * 47,
-      color: colors.of_mix(stitch.mix),
+      color: colors.of_mix(stitch.mix) * brightness,
     })
   }
 
@@ -74,7 +78,7 @@ fn Needlework.add(edit self, strand: Strand) {
     :merger(_, _) => :ring
   }
 
-  @knots.push(Knot { at: @place(strand.stitches[0]), mark })
+  if not is_dimmed { @knots.push(Knot { at: @place(strand.stitches[0]), mark }) }
 }
 
 // The weave and the hems move down with the stitches, and the sheen stays still.

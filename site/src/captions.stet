@@ -1,0 +1,41 @@
+// The line of text under the lamp.
+import ./rules/blobs { Blob }
+import ./rules/family { Origin }
+import ./rules/warmth { lift }
+import ./settings { Settings }
+import ./workshop { Workshop }
+
+// It's about the blob under the pointer, or else what the lamp lacks, or else the tool in hand.
+pub fn caption(shop: Workshop, chosen: Settings) -> Text {
+  if shop.watched_blob(chosen) is some(blob) {
+    return describe(blob, shop.lamp.tree.origins[blob.id])
+  }
+
+  if chosen.tool is not :touch { return chosen.tool.hint }
+  if shop.lamp.heaters.all.is_empty() {
+    return "This lamp has no heater. Place one near the bottom."
+  }
+
+  if shop.lamp.blobs.is_empty() { return "This lamp has no wax. Spoon some in." }
+
+  chosen.tool.hint
+}
+
+// People count blobs from 1.
+fn describe(blob: Blob, origin: Origin) -> Text {
+  birth: Text = match origin {
+    :spoon(shade, _) => "is a spoonful of {shade.name}"
+    :split(parent) => "split from blob {parent + 1}"
+    :merger(first, second) => "is a merger of blobs {first + 1} and {second + 1}"
+  }
+
+  weight = if lift(blob.degrees) > 0.0 { "buoyant" } else { "heavy" }
+  (cells, degrees) = (blob.cells.with_commas(), blob.degrees.to_fixed(1))
+  "Blob {blob.id + 1} {birth}. It has {cells} cells, and is {weight} at {degrees} °C."
+}
+
+expect describe(Blob { id: 9, cells: 1200, degrees: 40.5 }, :merger(3, 6))
+  == "Blob 10 is a merger of blobs 4 and 7. It has 1,200 cells, and is buoyant at 40.5 °C."
+
+expect describe(Blob { id: 9, cells: 30, degrees: 39.9 }, :split(0))
+  == "Blob 10 split from blob 1. It has 30 cells, and is heavy at 39.9 °C."
