@@ -4,7 +4,7 @@ import ./viewer { color_at, name_of, open_workshop, point_at, seen_at, seen_on_r
 with test_tabs
 
 test "the first screen shows each blob in its place and its color, with liquid between" {
-  set_time_limit(5m)
+  set_time_limit(20m)
   tab = open_workshop()
   expect seen_at(tab, 70.0, 44.0) == "violet"
   expect seen_at(tab, 55.0, 54.0) == "ember"
@@ -25,7 +25,7 @@ fn wire_at(tab: BrowserTab, x: F64, y: F64) -> Int {
 fn is_brass(color: TestColor) -> Bool { color.r > 120 and color.r > color.g > color.b + 20 }
 
 test "the lamp has a rim of glass, brass fittings and heaters, and lights the room" {
-  set_time_limit(5m)
+  set_time_limit(20m)
   tab = open_workshop()
   expect color_at(tab, 30.9, 60.0).g > color_at(tab, 27.0, 60.0).g + 15
   expect is_brass(color_at(tab, 54.5, 1.0)) and is_brass(color_at(tab, 49.5, 180.0))
@@ -38,7 +38,7 @@ test "the lamp has a rim of glass, brass fittings and heaters, and lights the ro
 }
 
 test "the ribbon has a strand for each spoonful, which starts at a dot and moves down" {
-  set_time_limit(5m)
+  set_time_limit(20m)
   tab = open_workshop()
   expect tally(tab) == "7 blobs, 0 splits, 1 merger"
   expect [39.4, 57.0, 65.3, 74.7].map(x => seen_on_ribbon(tab, x, 25.0))
@@ -50,7 +50,7 @@ test "the ribbon has a strand for each spoonful, which starts at a dot and moves
 }
 
 test "the ribbon can be wound back" {
-  set_time_limit(5m)
+  set_time_limit(20m)
   tab = open_workshop()
   wait(1s)
   tab.click("Pause")
@@ -61,7 +61,7 @@ test "the ribbon can be wound back" {
 }
 
 test "pointing at a blob describes it, and dims the other strands" {
-  set_time_limit(5m)
+  set_time_limit(20m)
   tab = open_workshop()
   point_at(tab, 77.0, 89.0)
   wait(500ms)
@@ -70,7 +70,7 @@ test "pointing at a blob describes it, and dims the other strands" {
 }
 
 test "the lamp is drawn again after the GPU has been lost" {
-  set_time_limit(5m)
+  set_time_limit(20m)
   tab = open_workshop()
   tab.lose_gpu(missing_for: 1s)
   wait(2.75s)

@@ -1,11 +1,11 @@
 // The line of text under the lamp.
 import ./rules/blobs { Blob }
 import ./rules/family { Origin }
-import ./rules/warmth { lift }
+import ./rules/warmth { lift, turning_degrees }
 import ./settings { Settings }
 import ./workshop { Workshop }
 
-// It's about the blob under the pointer, or else what the lamp lacks, or else the tool in hand.
+// It's about the blob under the pointer, or else what the lamp lacks, or else what can be done.
 pub fn caption(shop: Workshop, chosen: Settings) -> Text {
   if shop.watched_blob(chosen) is some(blob) {
     return describe(blob, shop.lamp.tree.origins[blob.id])
@@ -17,6 +17,9 @@ pub fn caption(shop: Workshop, chosen: Settings) -> Text {
   }
 
   if shop.lamp.blobs.is_empty() { return "This lamp has no wax. Spoon some in." }
+  if chosen.shows_warmth {
+    return "Orange wax is above {turning_degrees.to_fixed(0)} °C, and rises. Blue wax sinks."
+  }
 
   chosen.tool.hint
 }

@@ -25,6 +25,7 @@ pub data Settings {
   is_mirrored: Bool = true,
   heat: Int = 100,
   pace: Pace = :slow,
+  shows_warmth: Bool = false,
   seconds_back: Int = 0,
 }
 

@@ -134,6 +134,10 @@ view Dials() {
         </button>
       }
     </div>
+    <label>
+      <input type="checkbox" role="switch" checked={edit @chosen.shows_warmth}/>
+      "Show each cell's warmth"
+    </label>
   </div>
 }
 

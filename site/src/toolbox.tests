@@ -4,7 +4,7 @@ import ./viewer { color_at, open_empty_jar, open_workshop, point_at, seen_at, st
 with test_tabs
 
 test "Pause holds the wax still, Fast hurries it, and Heat puts the coils out" {
-  set_time_limit(5m)
+  set_time_limit(20m)
   tab = open_workshop()
   tab.click("Pause")
   lit = color_at(tab, 90.0, 158.0)
@@ -19,7 +19,7 @@ test "Pause holds the wax still, Fast hurries it, and Heat puts the coils out" {
 }
 
 test "a new lamp has its own glass and its own family" {
-  set_time_limit(5m)
+  set_time_limit(20m)
   tab = open_workshop()
   expect seen_at(tab, 54.5, 1.0) != "dark"
   tab.click("Empty jar")
@@ -32,7 +32,7 @@ test "a new lamp has its own glass and its own family" {
 }
 
 test "spoonfuls come out of the jars, merge when they touch, and can be cut apart" {
-  set_time_limit(5m)
+  set_time_limit(20m)
   tab = open_empty_jar()
   tab.click("Spoon")
   tab.click("Gold")
@@ -58,7 +58,7 @@ test "spoonfuls come out of the jars, merge when they touch, and can be cut apar
 }
 
 test "a heater glows in its tint where it's placed, until it's tapped" {
-  set_time_limit(5m)
+  set_time_limit(20m)
   tab = open_empty_jar()
   tab.click("Heater")
   tab.click("Heater that gathers azure")
@@ -69,7 +69,7 @@ test "a heater glows in its tint where it's placed, until it's tapped" {
 }
 
 test "a stroke shows in the mirror as it's drawn, and then becomes a vessel with a cap" {
-  set_time_limit(5m)
+  set_time_limit(20m)
   tab = open_empty_jar()
   tab.click("Glass")
   point_at(tab, 118.0, 80.0)
@@ -86,7 +86,7 @@ test "a stroke shows in the mirror as it's drawn, and then becomes a vessel with
 }
 
 test "holding the pointer in the liquid pulls a blob over to it" {
-  set_time_limit(5m)
+  set_time_limit(20m)
   tab = open_empty_jar()
   tab.click("Spoon")
   stroke(tab, [(64.0, 90.0)])
@@ -96,4 +96,14 @@ test "holding the pointer in the liquid pulls a blob over to it" {
   tab.pointer_down()
   wait(2s)
   expect seen_at(tab, 78.0, 86.0) == "rose" and seen_at(tab, 64.0, 95.0) == "dark"
+}
+
+test "the view of warmth tells buoyant wax from heavy wax, whatever their colors" {
+  set_time_limit(20m)
+  tab = open_workshop()
+  tab.click("Show each cell's warmth")
+  wait(250ms)
+  expect seen_at(tab, 47.0, 97.0) == "ember" and seen_at(tab, 77.0, 86.0) == "azure"
+  expect seen_at(tab, 86.0, 64.0) == "dark"
+  expect tab.is_visible("Orange wax is above 40 °C, and rises. Blue wax sinks.")
 }

@@ -5,7 +5,7 @@ import test_tabs { BrowserTab, TestColor, css, open_blank_tab, wait }
 pub fn open_workshop() -> BrowserTab {
   tab = open_blank_tab()
   tab.add_gpu()
-  tab.resize(1000, 600)
+  tab.resize(800, 600)
   tab.set_frame_rate(4)
   tab.visit("/")
   wait(1s)

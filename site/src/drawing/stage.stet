@@ -2,17 +2,19 @@
 import browser
 import gpu
 import graphics { Frame, RenderPass, Texture }
-import shading { Camera2d, Vec2, black, smoothstep, transparent, vec2 }
+import shading { Camera2d, Quad, Rgb, Vec2, black, smoothstep, vec2 }
 import ../rules/lamp { Lamp, ticks_per_second }
 import ../rules/outline { Outline }
 import ../settings { Settings }
 import ../workshop { Workshop }
 import ./brass { Fitting }
+import ./cells
 import ./coils { Coil }
 import ./colors
 import ./glass
 import ./glow { Glow }
 import ./guides
+import ./layers { grid_size }
 import ./room
 import ./wax { WaxLayers }
 
@@ -38,21 +40,32 @@ pub fn Stage.new(lamp: Lamp) -> Stage {
 }
 
 // What the parts of one frame share. A pixel is `blur` cells wide.
-data Shot { blobs: WaxLayers, light: Glow, blur: F32, time: F32, power: F32 }
+data Shot {
+  cells: Texture,
+  blobs: WaxLayers,
+  light: Glow,
+  blur: F32,
+  time: F32,
+  power: F32,
+  shows_warmth: Bool,
+}
 
 // `seconds` is the time since the last frame.
 pub fn Stage.draw(self, canvas: HTMLCanvasElement, shop: Workshop, chosen: Settings, seconds: F32) {
   lamp = shop.lamp
   var frame = Frame.new(canvas)
   seen = camera(vec2(F32(frame.width), F32(frame.height)))
-  blobs = wax.render(edit frame, lamp, seconds * max(F32(chosen.pace.speed), 1))
+  uploaded = cells.upload(lamp)
+  blobs = wax.render(edit frame, uploaded, seconds * max(F32(chosen.pace.speed), 1))
   shot = Shot {
+    cells: uploaded,
     blobs,
     light: glow.render(edit frame, blobs.field),
     blur: seen.size.y / F32(frame.height),
     // An F32 would grow too coarse in a lamp that's left on for days.
     time: F32(lamp.ticks % 100_000) / ticks_per_second,
     power: F32(chosen.power()),
+    shows_warmth: chosen.shows_warmth,
   }
 
   frame.render_to_screen(black, (edit pass) => {
@@ -77,18 +90,29 @@ fn Stage.draw_room(self, edit pass: RenderPass, shot: Shot) {
 }
 
 fn Stage.draw_vessel(self, edit pass: RenderPass, shot: Shot) {
-  pass.fill_with_alpha(:alpha, pixel => {
-    at = pixel.position_2d()
-    wall = glass.wall_at(@walls, at)
-    cover = smoothstep(shot.blur, -shot.blur, wall.distance - glass.thickness)
-    if cover == 0 { return transparent }
+  whole_grid = gpu.Buffer.of([Quad.rectangle(grid_size / 2, grid_size, 0)])
+  pass.draw_quads(
+    whole_grid,
+    :alpha,
+    quad => quad,
+    (pixel, _) => {
+      at = pixel.position_2d()
+      wall = glass.wall_at(@walls, at)
+      cover = smoothstep(shot.blur, -shot.blur, wall.distance - glass.thickness)
+      if cover == 0 { return none }
 
-    nearby = glow.light_at(shot.light.near, at)
-    liquid = glass.liquid(at, wall, nearby, shot.power, shot.time)
-    blob = wax.color_at(shot.blobs, at, shot.blur)
-    glazed = glass.glaze(liquid.mix(blob.rgb(), blob.a), at, wall, nearby, shot.blur)
-    colors.dithered(colors.exposed(glazed), pixel).with_alpha(cover)
-  })
+      nearby = glow.light_at(shot.light.near, at)
+      glazed = glass.glaze(shot.contents_at(at, wall, nearby), at, wall, nearby, shot.blur)
+      colors.dithered(colors.exposed(glazed), pixel).with_alpha(cover)
+    },
+  )
+}
+
+fn Shot.contents_at(self, at: Vec2, wall: glass.Wall, nearby_light: Rgb) -> Rgb {
+  if @shows_warmth { return cells.warmth_at(@cells, at) }
+
+  blob = wax.color_at(@blobs, at, @blur)
+  glass.liquid(at, wall, nearby_light, @power, @time).mix(blob.rgb(), blob.a)
 }
 
 fn draw_heaters(edit pass: RenderPass, shot: Shot, lamp: Lamp) {

@@ -6,8 +6,6 @@ import shading {
   vec3,
 }
 import ../rules/grid { height, width }
-import ../rules/lamp { Lamp }
-import ../rules/pigments { grains_per_cell }
 import ./colors
 import ./layers { sample, sample_smoothly }
 
@@ -19,13 +17,7 @@ const surface: F32 = 0.48
 pub data WaxLayers { field: Texture, relief: Texture }
 
 // `seconds` is how long the picture has had to catch up with the cells since the last frame.
-pub fn render(edit frame: Frame, lamp: Lamp, seconds: F32) -> WaxLayers {
-  cells = graphics.create_texture(packed_cells(lamp), width, Sampler {
-    srgb: false,
-    mipmaps: false,
-    repeats: false,
-  })
-
+pub fn render(edit frame: Frame, cells: Texture, seconds: F32) -> WaxLayers {
   // Cells move in jumps, so the picture eases after them.
   easing = 1 - exp(-6 * seconds)
   field = frame.render_to_persistent_texture(0, width, height, (edit pass, before) => {
@@ -36,16 +28,6 @@ pub fn render(edit frame: Frame, lamp: Lamp, seconds: F32) -> WaxLayers {
   })
 
   WaxLayers { field, relief: render_relief(edit frame, field) }
-}
-
-// Each cell's bytes are its rose, its gold, its temperature and a mark that tells blobs apart.
-fn packed_cells(lamp: Lamp) -> List<u32> {
-  List.filled_by(grid.area, at => {
-    :wax(wax) = lamp.tank.cells[at] else return u32(0)
-    (rose, gold) = (wax.dye.rose * 255 / grains_per_cell, wax.dye.gold * 255 / grains_per_cell)
-    warmth = (lamp.heat.degrees[at] * 2.55).round().to_int_clamped(0, 255)
-    u32(rose) | (u32(gold) << 8) | (u32(warmth) << 16) | (u32(wax.blob % 255 + 1) << 24)
-  })
 }
 
 // Blurs the nearest blob apart from the others, so that two which are close don't seem to touch.
