@@ -15,7 +15,7 @@
 
 html, body { margin: 0; height: 100%; overflow: hidden; background: #0c0a16; }
 
-.workshop { position: fixed; inset: 0; }
+.workshop { position: fixed; inset: 0; background: #0c0a16; }
 .workshop :is(h1, h2) { margin: 0; font-family: var(--font-heading); font-weight: 400; color: var(--cream); }
 
 #lamp { position: absolute; inset: 0; width: 100%; height: 100%; touch-action: none; }
@@ -147,3 +147,17 @@ html, body { margin: 0; height: 100%; overflow: hidden; background: #0c0a16; }
 .jars p { margin: 0.2rem 0 0; color: var(--muted-foreground); }
 .level { height: 0.4rem; border-radius: 1rem; background: #ffffff14; overflow: hidden; }
 .level div { height: 100%; background: var(--wax); transition: width 0.3s; }
+
+/* On a phone, the toolbox goes under the lamp and its ribbon. */
+
+@media (max-width: 760px) and (orientation: portrait) {
+  .workshop { display: grid; grid-template: minmax(0, 1fr) auto 11.5rem / minmax(0, 1fr) 8rem; }
+  #lamp, .family, .hint, .toolbox { position: static; width: 100%; }
+  .family { grid-area: 1 / 2; }
+  .family header { padding-top: 0.5rem; }
+  .family .dial { grid-template-columns: 1fr auto; gap: 0; text-align: left; }
+  .family input { grid-area: 2 / 1 / 3 / 3; }
+  .hint { grid-area: 2 / 1 / 3 / 3; height: 2.9rem; padding: 0.25rem 1rem; font-size: 0.8rem; }
+  .toolbox { grid-area: 3 / 1 / 4 / 3; max-height: none; gap: 0.5rem; padding: 0.6rem 1rem; border-radius: 0.9rem 0.9rem 0 0; }
+  .toolbox h1 { font-size: 1rem; }
+}

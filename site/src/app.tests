@@ -80,3 +80,17 @@ test "the lamp is drawn again after the GPU has been lost" {
 test "without a GPU, the page says what it needs" {
   expect test_tabs.open_tab("/").is_visible("This page needs a browser with WebGPU.")
 }
+
+test "on a phone, the lamp, the ribbon and the toolbox don't cover each other" {
+  set_time_limit(20m)
+  tab = test_tabs.open_tab("/")
+  tab.resize(390, 800)
+  (lamp, ribbon, tools) = (
+    tab.bounding_box(css("#lamp")),
+    tab.bounding_box(css("#ribbon")),
+    tab.bounding_box(css(".toolbox")),
+  )
+  expect lamp.width > 250.0 and lamp.height > 500.0
+  expect lamp.width <= ribbon.x and ribbon.x + ribbon.width <= 390.0
+  expect lamp.height <= tools.y and tools.y + tools.height <= 800.0
+}
