@@ -75,6 +75,17 @@ html, body { margin: 0; height: 100%; overflow: hidden; background: #0c0a16; }
   clip-path: polygon(0 0, 100% 0, 100% 100%, 50% calc(100% - 2.5rem), 0 100%);
 }
 
+.legend {
+  position: absolute;
+  inset: 55% 14% auto;
+  font: italic 1rem/1.5 var(--font-heading);
+  text-align: center;
+  color: #c9b79f;
+  transition: opacity 3s, visibility 3s;
+}
+
+.legend.faded { opacity: 0; visibility: hidden; }
+
 /* The toolbox */
 
 .toolbox {

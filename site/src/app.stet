@@ -74,5 +74,8 @@ view FamilyTree() {
       aria-label="A strand for each blob, with the present at the top"
       on.mount={session.show_ribbon_on(element)}
     ></canvas>
+    <p class="legend" class.faded={session.readout.remembered_seconds >= 15}>
+      "Each blob spins a strand. It forks when the blob splits, and is tied to another when two merge."
+    </p>
   </aside>
 }

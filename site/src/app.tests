@@ -40,6 +40,7 @@ test "the lamp has a rim of glass, brass fittings and heaters, and lights the ro
 test "the ribbon has a strand for each spoonful, which starts at a dot and moves down" {
   set_time_limit(20m)
   tab = open_workshop()
+  expect tab.has_text(css(".legend"), "Each blob spins a strand.")
   expect tally(tab) == "7 blobs, 0 splits, 1 merger"
   expect [39.4, 57.0, 65.3, 74.7].map(x => seen_on_ribbon(tab, x, 25.0))
     == ["ember", "violet", "jade", "gold"]

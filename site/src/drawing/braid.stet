@@ -29,10 +29,7 @@ pub fn draw(canvas: HTMLCanvasElement, tree: Ribbon, now: F64, watched: BlobId?)
   frame = Frame.new(canvas)
   blur = 100 / F32(frame.width)
   length = F32(frame.height) * blur
-  var work = Needlework { now, length }
-  lineage = watched.map(id => tree.lineage(id))
-  for id, strand in tree.strands { work.add(strand, lineage?.has(id) == false) }
-
+  work = Needlework(tree, now, length, watched)
   unrolled = F32(now % 60_000.0 * units_per_tick)
   frame.render_to_screen(black, (edit pass) => {
     pass.camera = Camera2d { top_left: Vec2.zero(), size: vec2(100, length) }
@@ -50,6 +47,20 @@ pub fn draw(canvas: HTMLCanvasElement, tree: Ribbon, now: F64, watched: BlobId?)
       (pixel, knot) => knot.color_at(pixel.position_2d(), blur),
     )
   })
+}
+
+fn Needlework.new(tree: Ribbon, now: F64, length: F32, watched: BlobId?) -> Needlework {
+  var work = Needlework { now, length }
+  lineage = watched.map(id => tree.lineage(id))
+
+  // The dimmed strands go underneath.
+  for is_dimmed in [true, false] {
+    for id, strand in tree.strands {
+      if (lineage?.has(id) else true) != is_dimmed { work.add(strand, is_dimmed) }
+    }
+  }
+
+  work
 }
 
 fn Needlework.place(self, stitch: Stitch) -> Vec2 {
