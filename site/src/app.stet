@@ -4,6 +4,7 @@ import shading { vec2 }
 import widgets/toasts
 import widgets/tooltips
 import ./drawing/stage
+import ./hand { Gesture }
 import ./rules/grid { Point }
 import ./session
 import ./toolbox { Toolbox }
@@ -24,16 +25,26 @@ view Page() {
 }
 
 view LampCanvas() {
+  var pressed_pointer: Int? = none
+
+  // While one finger is down the others are ignored, so that a resting palm can't spoil a stroke.
+  fn send(event: PointerEvent, gesture: Gesture) {
+    if @pressed_pointer is some(id) and id != event.id { return }
+    if gesture is :press(_) { @pressed_pointer = event.id }
+    if gesture is :release | :lose { @pressed_pointer = none }
+    session.send(:gesture(gesture))
+  }
+
   <canvas
     id="lamp"
     role="img"
     aria-label="A glass lamp, in which colored wax rises and sinks"
     on.mount={session.show_lamp_on(element)}
-    on.pointerdown={if event.button == 0 { session.send(:gesture(:press(point_of(event)))) }}
-    on.pointermove={session.send(:gesture(:move(point_of(event))))}
-    on.pointerup={session.send(:gesture(:release))}
-    on.pointerleave={session.send(:gesture(:lose))}
-    on.pointercancel={session.send(:gesture(:lose))}
+    on.pointerdown={if event.button == 0 { send(event, :press(point_of(event))) }}
+    on.pointermove={send(event, :move(point_of(event)))}
+    on.pointerup={send(event, :release)}
+    on.pointerleave={send(event, :lose)}
+    on.pointercancel={send(event, :lose)}
   ></canvas>
 }
 

@@ -107,3 +107,15 @@ test "the view of warmth tells buoyant wax from heavy wax, whatever their colors
   expect seen_at(tab, 86.0, 64.0) == "dark"
   expect tab.is_visible("Orange wax is above 40 °C, and rises. Blue wax sinks.")
 }
+
+test "a second finger does nothing until the first is lifted" {
+  set_time_limit(20m)
+  tab = open_empty_jar()
+  tab.click("Spoon")
+  tab.finger_down(css("#lamp"), 360.0, 300.0, finger: 1)
+  tab.finger_down(css("#lamp"), 440.0, 300.0, finger: 2)
+  for finger in [1, 2] { tab.finger_up(finger: finger) }
+  tab.finger_down(css("#lamp"), 400.0, 400.0, finger: 2)
+  wait(250ms)
+  expect tally(tab) == "2 blobs, 0 splits, 0 mergers"
+}
