@@ -1,0 +1,56 @@
+import ./rules/finger { Touch }
+import ./rules/grid { point }
+import ./rules/pigments { Pigment, Shade }
+import ./settings { Tool }
+
+data Stroke { tool: Tool, touch: Touch, shade: Shade, is_mirrored: Bool, path: [(i8, i8); 4] }
+
+// Small numbers are near the lamp's middle, and large ones are off the grid.
+fn make(edit shop: Workshop, stroke: Stroke) {
+  chosen = Settings {
+    tool: stroke.tool,
+    touch: stroke.touch,
+    shade: stroke.shade,
+    is_mirrored: stroke.is_mirrored,
+    heat: 200,
+  }
+
+  for index, (x, y) in stroke.path {
+    at = point(64.0 + F64(x), 100.0 + F64(y))
+    _ = shop.apply(:gesture(if index == 0 { :press(at) } else { :move(at) }), chosen)
+    if index % 2 == 1 { shop.advance(0.05, chosen) }
+  }
+
+  _ = shop.apply(:gesture(:release), chosen)
+}
+
+test "whatever a person does, the wax is all there and each blob has a strand" (
+  strokes: [Stroke; 4],
+) {
+  set_time_limit(10m)
+  var shop = Workshop(:classic, 1)
+  for stroke in strokes {
+    make(edit shop, stroke)
+    tank = shop.lamp.tank
+    expect shop.lamp.blobs.sum(blob => blob.cells) + tank.spare_cells == 6000
+    for pigment in Pigment.all {
+      expect shop.lamp.blobs.sum(blob => blob.mix.grains(pigment)) + tank.jars.grains(pigment)
+        == 12_000_000
+    }
+
+    expect shop.lamp.blobs.all(blob => blob.cells >= 24)
+    expect shop.lamp.heaters.all.all(heater => shop.lamp.cell_at(heater.at) is not :glass)
+    expect shop.lamp.heat.degrees.all(degrees => 25.0 <= degrees <= 75.0)
+    expect shop.ribbon.strands.values().map(strand => strand.origin) == shop.lamp.tree.origins
+  }
+}
+
+test "the lamp keeps to its pace, and doesn't catch up after a long gap" {
+  var shop = Workshop(:empty, 1)
+  shop.advance(0.05, Settings { pace: :paused })
+  expect shop.lamp.ticks == 0
+  shop.advance(0.05, Settings { pace: :fast })
+  expect shop.lamp.ticks == 3
+  shop.advance(600.0, Settings {})
+  expect shop.lamp.ticks == 8
+}
