@@ -34,6 +34,8 @@ pub type Lamp {
   pub readonly ticks: Int = 0,
   rng: Rng,
 }
+  // No two blobs are left touching, so those that merge were separate until then.
+  claim not census.has_contact(@tank)
 
 // A vessel full of liquid, with no wax or heaters.
 pub fn Lamp.new(shape: Outline, seed: Int) -> Lamp {
@@ -53,13 +55,9 @@ pub fn Lamp.tick(edit self, power: F64 = 1.0, finger: Finger? = none) {
   flow.flow(edit @tank, edit @heat, @heaters.glow, edit @rng, finger: finger)
   blending.blend(edit @tank, @ticks)
   if power > 0.0 { @heaters.sort_pigments(edit @tank, edit @rng) }
-  @take_census()
-  @ticks += 1
-}
-
-fn Lamp.take_census(edit self) {
   census.update(edit @tank, edit @tree)
   @blobs = blobs.measure(@tank, @heat)
+  @ticks += 1
 }
 
 pub fn Lamp.cell_at(self, at: Point) -> Cell {
@@ -82,18 +80,17 @@ pub fn Lamp.reshape(edit self, shape: Outline) -> Bool {
 
   @outline = shape
   @set_heaters(@heaters.all.map(heater => Heater { ..heater, at: @nearest_inside(heater.at) }))
-  @tidy_up()
+  @blobs = tidy_up(edit @tank, edit @tree, @heat)
   true
 }
 
 fn Lamp.nearest_inside(self, at: Point) -> Point {
   if @cell_at(at) is not :glass { return at }
 
-  List
-      .filled_by(grid.area, place => grid.center(place))
-      .filter(other => @cell_at(other) is not :glass)
-      .min_by(other => (other - at).length_squared().to_int_clamped())
-    else panic("a vessel isn't empty")
+  centers = List.filled_by(grid.area, place => grid.center(place))
+  inside = centers.filter(other => @cell_at(other) is not :glass)
+  nearest = inside.min_by(other => (other - at).length_squared().to_int_clamped())
+  nearest else panic("a vessel isn't empty")
 }
 
 // Fills the liquid under the spoon with wax, if the jars have enough for all of it.
@@ -108,7 +105,7 @@ pub fn Lamp.spoon(edit self, spoonful: Spoonful) -> Pouring {
     if @tank.pour(at, wax) { @heat.bring_toward(at, spoonful.degrees, 1.0) }
   }
 
-  @tidy_up()
+  @blobs = tidy_up(edit @tank, edit @tree, @heat)
   :poured
 }
 
@@ -121,18 +118,22 @@ pub fn Lamp.scoop(edit self, from: Point, to: Point) {
     }
   }
 
-  @tidy_up()
+  @blobs = tidy_up(edit @tank, edit @tree, @heat)
 }
 
-// A tool can leave crumbs that are too small to see, so those go back in the jars.
-fn Lamp.tidy_up(edit self) {
-  @take_census()
-  crumbs = @blobs.filter(blob => blob.cells < smallest_drop).map(blob => blob.id)
-  if crumbs.is_empty() { return }
+// A tool can leave crumbs that are too small to see, so those go back in the jars. Returns the
+// blobs that remain.
+fn tidy_up(edit vessel: Tank, edit tree: Family, heat: Warmth) -> List<Blob> {
+  claim not census.has_contact(vessel)
 
+  census.update(edit vessel, edit tree)
+  found = blobs.measure(vessel, heat)
+  crumbs = found.filter(blob => blob.cells < smallest_drop).map(blob => blob.id)
   for at in 0..grid.area {
-    if @tank.cells[at].blob() is some(blob) and crumbs.has(blob) { @tank.clear(at) }
+    invariant not census.has_contact(vessel)
+
+    if vessel.cells[at].blob() is some(blob) and crumbs.has(blob) { vessel.clear(at) }
   }
 
-  @take_census()
+  found.filter(blob => not crumbs.has(blob.id))
 }
