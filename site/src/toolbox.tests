@@ -1,5 +1,7 @@
 import test_tabs { css, wait }
-import ./viewer { color_at, open_empty_jar, open_workshop, point_at, seen_at, stroke, tally }
+import ./viewer {
+  color_at, open_empty_jar, open_workshop, point_at, seen_at, seen_on_ribbon, stroke, tally,
+}
 
 with test_tabs
 
@@ -46,12 +48,19 @@ test "spoonfuls come out of the jars, merge when they touch, and can be cut apar
 
   stroke(tab, [(64.0, 90.0)])
   expect tally(tab) == "1 blob, 0 splits, 2 mergers"
+
+  // The strands began at 33.6, 66.5 and 50 across. Each merger is a ring, halfway between two.
+  expect [41.8, 43.1, 54.1, 55.5].map(x => seen_on_ribbon(tab, x, 9.0))
+    == ["dark", "pale", "dark", "pale"]
   stroke(tab, [(5.0, 90.0)])
   expect tab.is_visible("There's no room there. Spoon the wax into open liquid.")
 
   tab.click("Scoop")
   stroke(tab, [(64.0, 70.0), (64.0, 120.0)])
   expect tally(tab) == "2 blobs, 1 split, 2 mergers" and seen_at(tab, 64.0, 90.0) == "dark"
+
+  // The lamp is paused, so the split's diamond lies on the last ring.
+  expect seen_on_ribbon(tab, 54.1, 9.0) == "pale"
 
   // This is on the dotted circle around the pointer.
   expect seen_at(tab, 69.0, 120.0) == "pale"
