@@ -55,3 +55,12 @@ test "a stroke that holds too little leaves the lamp as it was" {
   expect stroke(edit lamp, Settings { tool: :glass }, points) == [:vessel_too_small]
   expect lamp.tank == Design.classic.build(1).tank
 }
+
+test "a vessel has a twin only if the mirror is on" {
+  var lamp = Design.empty.build(1)
+  is_mirrored = each(true, false)
+  triangle = [point(80.0, 30.0), point(120.0, 130.0), point(80.0, 130.0), point(80.0, 32.0)]
+  expect stroke(edit lamp, Settings { tool: :glass, is_mirrored }, triangle) == []
+  expect lamp.cell_at(point(90.0, 110.0)) is :liquid
+  expect (lamp.cell_at(point(38.0, 110.0)) is :liquid) == is_mirrored
+}

@@ -128,3 +128,12 @@ test "a second finger does nothing until the first is lifted" {
   wait(250ms)
   expect tally(tab) == "2 blobs, 0 splits, 0 mergers"
 }
+
+test "blobs that are one cell apart aren't drawn as touching" {
+  set_time_limit(20m)
+  tab = open_empty_jar()
+  tab.click("Spoon")
+  for x in [50.0, 65.0] { stroke(tab, [(x, 90.0)]) }
+  expect tally(tab) == "2 blobs, 0 splits, 0 mergers"
+  expect color_at(tab, 57.5, 90.0).r < color_at(tab, 50.0, 90.0).r - 60
+}

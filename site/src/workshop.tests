@@ -54,3 +54,14 @@ test "the lamp keeps to its pace, and doesn't catch up after a long gap" {
   shop.advance(600.0, Settings {})
   expect shop.lamp.ticks == 8
 }
+
+test "the heat dial sets how fast a heater warms" {
+  warmed = [0, 100, 200].map(heat => {
+    var shop = Workshop(:empty, 1)
+    _ = shop.apply(:gesture(:press(point(64.0, 90.0))), Settings { tool: :heater })
+    shop.advance(0.05, Settings { heat })
+    shop.lamp.heat.degrees[grid.place(64, 90)].round()
+  })
+
+  expect warmed == [25.0, 26.0, 27.0]
+}

@@ -78,3 +78,13 @@ test "a scoop cuts a blob in two, and leaves no crumbs" {
   lamp.scoop(point(58.0, 60.0), point(58.0, 120.0))
   expect lamp.blobs.map(blob => (blob.id, blob.cells)) == [(2, lamp.tank.wax_count())]
 }
+
+test "tinted heaters sort the pigments only while they're on" {
+  var lamp = Design.empty.build(1)
+  (left, right, power) = (point(45.0, 154.0), point(83.0, 154.0), each(0.0, 1.0))
+  lamp.set_heaters([Heater { at: left, tint: :rose }, Heater { at: right, tint: :azure }])
+  for at in [left, right] { _ = lamp.spoon(Spoonful { at, shade: :violet }) }
+  run(edit lamp, 2, power: power)
+  rose = percent_of(lamp.tank, wax_places(lamp.tank).filter(at => grid.column(at) < 64), :rose)
+  expect if power == 0.0 { rose == 50 } else { rose > 70 }
+}
