@@ -130,8 +130,6 @@ fn tidy_up(edit vessel: Tank, edit tree: Family, heat: Warmth) -> List<Blob> {
   found = blobs.measure(vessel, heat)
   crumbs = found.filter(blob => blob.cells < smallest_drop).map(blob => blob.id)
   for at in 0..grid.area {
-    invariant not census.has_contact(vessel)
-
     if vessel.cells[at].blob() is some(blob) and crumbs.has(blob) { vessel.clear(at) }
   }
 

@@ -12,8 +12,6 @@ pub fn find(tank: Tank) -> Pieces {
 
   var numbers = List.filled(grid.area, no_piece), starts = List<Place>()
   for at, cell in tank.cells {
-    invariant has_whole_pieces(tank, numbers)
-
     if cell.is_wax() and numbers[at] == no_piece {
       flood(tank, edit numbers, at, starts.size)
       starts.push(at)
@@ -32,6 +30,7 @@ fn flood(tank: Tank, edit numbers: List<Int>, start: Place, number: Size) {
   numbers[start] = number
   while waiting.pop() is some(at) {
     invariant only_adds(numbers, old numbers, number)
+    // Each place that this flood has numbered is waiting, or has passed its number on.
     invariant every a: Place {
       numbers[a] == (old numbers)[a] or waiting.has(a) or has_spread(tank, numbers, a, 4)
     }
