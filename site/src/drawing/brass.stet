@@ -1,13 +1,13 @@
 // The lamp's caps and feet, which are made to fit whatever glass has been drawn.
 import graphics { Texture }
-import shading {
-  Quad, Rgba, Vec2, abs, black, exp, mix, noise, rgb, saturate, smoothstep, sqrt, vec2,
-}
+import shading { Quad, Rgba, Vec2, abs, mix, noise, rgb, saturate, smoothstep, sqrt, vec2 }
 import ../rules/grid
 import ../rules/tank { Tank }
 import ./colors { band }
 import ./glow
 import ./room { bench_y }
+
+const brass = rgb(0.9, 0.52, 0.2)
 
 // A fitting meets the glass at `joint`, where it has this radius, and reaches up or down to `end`.
 pub data Fitting { x: F32, joint: F32, end: F32, radius: F32 }
@@ -40,6 +40,8 @@ fn along_row(vessel: Tank, y: Int, end: F32) -> List<Fitting> {
   found
 }
 
+fn Fitting.is_foot(self) -> Bool { @end > @joint }
+
 // The quad has room for a foot's shadow.
 pub fn Fitting.quad(self) -> Quad {
   Quad.rectangle(vec2(@x, (@joint + @end) / 2), vec2(@radius * 3 + 20, abs(@end - @joint) + 24), 0)
@@ -47,14 +49,13 @@ pub fn Fitting.quad(self) -> Quad {
 
 // A cap tapers, and a foot has a waist. `along` goes from 0 at the joint to 1 at the end.
 fn Fitting.radius_at(self, along: F32) -> F32 {
-  if @end < @joint { return @radius * mix(1, 0.72, along) }
+  if not @is_foot() { return @radius * mix(1, 0.72, along) }
 
   @radius * (0.58 + max(0.42 - along, (along - 0.42) * 0.66))
 }
 
 pub fn Fitting.color_at(self, far_glow: Texture, at: Vec2, blur: F32) -> Rgba {
   length = abs(@end - @joint)
-  is_foot = @end > @joint
   along = (at.y - @joint) / (@end - @joint)
   radius = @radius_at(saturate(along))
   across = shading.clamp((at.x - @x) / radius, -1, 1)
@@ -65,22 +66,30 @@ pub fn Fitting.color_at(self, far_glow: Texture, at: Vec2, blur: F32) -> Rgba {
   cover =
     smoothstep(blur, -blur, max(abs(at.x - @x) - radius, max(from_joint - length, -from_joint)))
 
-  waist: F32 = if is_foot { 0.42 } else { 0.86 }
-  grooves = band(from_joint - length * waist, 0.35) + band(from_joint - length + 2, 0.3)
-  slope = mix(0.55, 1, smoothstep(-0.5, 0.5, from_joint - length * waist))
-  brushed = 0.88 + noise(vec2(across * 1.5, from_joint * 4)) * 0.24
-  shine = band(across + 0.5, 0.09) * 0.6
+  cast = glow.light_at(far_glow, vec2(@x + across * @radius * 1.5, mix(@joint, 84, 0.25)))
+  metal = brass * (cast * (roundness * 0.7) + shine(across)) * @finish(across, from_joint)
+  colors.exposed(metal * cover).with_alpha(max(cover, @shadow_at(at)))
+}
+
+// The room's reflection. `across` goes from -1 at the left edge to 1 at the right.
+fn shine(across: F32) -> F32 {
+  0.025
+    + band(across + 0.5, 0.09) * 0.6
     + band(across + 0.42, 0.34) * 0.3
     + band(across - 0.78, 0.12) * 0.14
-  cast = glow.light_at(far_glow, vec2(@x + across * @radius * 1.5, mix(@joint, 84, 0.25)))
-  metal = rgb(0.9, 0.52, 0.2) * (cast * (roundness * 0.7) + 0.025 + shine)
-    * (brushed * slope * (1 - saturate(grooves) * 0.7))
+}
 
-  shadow = if is_foot {
-    smoothstep(1.35, 0.85, vec2((at.x - @x) / @radius, (at.y - @end - 1) / 6).length())
-  } else {
-    0
-  }
+// How much light the metal gives back, with its brush marks and its grooves.
+fn Fitting.finish(self, across: F32, from_joint: F32) -> F32 {
+  length = abs(@end - @joint)
+  past_waist = from_joint - length * (if @is_foot() { 0.42 } else { 0.86 })
+  grooves = saturate(band(past_waist, 0.35) + band(from_joint - length + 2, 0.3))
+  brushed = 0.88 + noise(vec2(across * 1.5, from_joint * 4)) * 0.24
+  brushed * mix(0.55, 1, smoothstep(-0.5, 0.5, past_waist)) * (1 - grooves * 0.7)
+}
 
-  colors.exposed(metal * cover).with_alpha(max(cover, shadow * 0.85))
+fn Fitting.shadow_at(self, at: Vec2) -> F32 {
+  if not @is_foot() { return 0 }
+
+  0.85 * smoothstep(1.35, 0.85, vec2((at.x - @x) / @radius, (at.y - @end - 1) / 6).length())
 }

@@ -1,7 +1,7 @@
 // The heaters, which are drawn as coils of hot wire.
-import shading { Quad, Rgb, Rgba, Vec2, abs, rgb, round, saturate, sin, smoothstep, vec2 }
+import shading { Quad, Rgb, Rgba, Vec2, abs, rgb, sin, smoothstep, vec2 }
 import ../rules/heaters { Heater }
-import ./colors { band }
+import ./colors
 
 pub data Coil { at: Vec2, color: Rgb }
 

@@ -1,6 +1,6 @@
 // The wall and the workbench behind the lamp, which are lit by its wax.
 import graphics { Texture }
-import shading { Rgb, Vec2, abs, exp, floor, modulo, noise, rgb, smoothstep, vec2 }
+import shading { Rgb, Vec2, abs, floor, modulo, noise, rgb, smoothstep, vec2 }
 import ./colors { band }
 import ./glow
 

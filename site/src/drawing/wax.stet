@@ -1,9 +1,8 @@
 // Turns square cells of wax into smooth, rounded blobs that glow.
-import graphics { Frame, Sampler, Texture }
+import graphics { Frame, Texture }
 import math { tau }
 import shading {
-  Rgb, Rgba, Vec2, Vec3, direction, exp, gray, rgba, saturate, smoothstep, sqrt, transparent, vec2,
-  vec3,
+  Rgb, Rgba, Vec2, Vec3, direction, exp, gray, saturate, smoothstep, sqrt, transparent, vec2, vec3,
 }
 import ../rules/grid { height, width }
 import ./colors

@@ -30,6 +30,7 @@ fn flood(tank: Tank, edit numbers: List<Int>, start: Place, number: Size) {
   numbers[start] = number
   while waiting.pop() is some(at) {
     invariant only_adds(numbers, old numbers, number)
+
     // Each place that this flood has numbered is waiting, or has passed its number on.
     invariant every a: Place {
       numbers[a] == (old numbers)[a] or waiting.has(a) or has_spread(tank, numbers, a, 4)
