@@ -1,3 +1,4 @@
+import ./rules/audit { expect_whole_blobs }
 import ./rules/finger { Touch }
 import ./rules/grid { point }
 import ./rules/pigments { Pigment, Shade }
@@ -38,6 +39,7 @@ test "whatever a person does, the wax is all there and each blob has a strand" (
         == 12_000_000
     }
 
+    expect_whole_blobs(shop.lamp)
     expect shop.lamp.blobs.all(blob => blob.cells >= 24)
     expect shop.lamp.heaters.all.all(heater => shop.lamp.cell_at(heater.at) is not :glass)
     expect shop.lamp.heat.degrees.all(degrees => 25.0 <= degrees <= 75.0)

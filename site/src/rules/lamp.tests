@@ -1,3 +1,4 @@
+import ./audit { expect_true_record, expect_whole_blobs }
 import ./designs { Design }
 import ./fixtures { percent_of, wax_places }
 import ./grid { point }
@@ -29,6 +30,20 @@ test "in each design, blobs split and merge and the wax is all kept" {
 
   expect lamp.tree.splits >= 3 and lamp.tree.mergers >= first_mergers + 3
   expect blobs_seen / 60 >= 4
+}
+
+test "after every tick, each blob is one piece and the tree says what happened" {
+  set_time_limit(5m)
+  var lamp = each(Design.classic, Design.gourd, Design.globe, Design.trident).build(2)
+  first_mergers = lamp.tree.mergers
+  for _ in 0..30 * ticks_per_second {
+    earlier = copy lamp
+    lamp.tick(2.0)
+    expect_whole_blobs(lamp)
+    expect_true_record(earlier, lamp)
+  }
+
+  expect lamp.tree.splits >= 3 and lamp.tree.mergers >= first_mergers + 3
 }
 
 test "cold wax rises from a heater, and sinks again when it's turned off" {

@@ -1,0 +1,75 @@
+// Looks a running lamp over, for the other tests. It calls none of the code that it checks.
+import ./grid { Place, width }
+import ./lamp { Lamp }
+import ./tank { BlobId, Tank }
+
+fn places_by_blob(vessel: Tank) -> Map<BlobId, List<Place>> {
+  var found = Map<BlobId, List<Place>>()
+  for at, cell in vessel.cells {
+    if cell is :wax(wax) { found.get_or_insert(wax.blob, []).push(at) }
+  }
+
+  found
+}
+
+// All the wax that can be reached from a place, whatever its labels say.
+fn piece_at(vessel: Tank, start: Place) -> List<Place> {
+  var is_found = List.filled(grid.area, false), piece = List<Place>()
+  var waiting: List<Place> = [start]
+  while waiting.pop() is some(at) {
+    if is_found[at] or vessel.cells[at] is not :wax(_) { continue }
+
+    is_found[at] = true
+    piece.push(at)
+    for near in [at - width, at - 1, at + 1, at + width] { waiting.push(near) }
+  }
+
+  piece.sorted()
+}
+
+// Each blob is exactly one connected piece, and is listed once with its size.
+pub fn expect_whole_blobs(lamp: Lamp) {
+  found = places_by_blob(lamp.tank)
+  for _, places in found { expect places == piece_at(lamp.tank, places[0]) }
+  expect lamp.blobs.map(blob => (blob.id, blob.cells)).sorted()
+    == found.map((id, places) => (id, Int(places.size))).sorted()
+}
+
+// What one tick has added to the tree accounts for every cell, and only merges wax that was close.
+pub fn expect_true_record(earlier: Lamp, later: Lamp) {
+  (was, now) = (places_by_blob(earlier.tank), places_by_blob(later.tank))
+
+  // A clan is some blobs that this tick's events connect. It starts as one blob, with its wax.
+  var clans = was.map((id, wax) => Clan { members: [id], wax })
+  for id in earlier.tree.origins.size..later.tree.origins.size {
+    var clan = match later.tree.origins[id] {
+      :spoon(_, _) => panic("a tick adds no wax")
+      :split(parent) => take_clan(edit clans, parent)
+      :merger(first, second) => {
+        one = take_clan(edit clans, first)
+        other = take_clan(edit clans, second)
+        expect are_close(one.wax, other.wax)
+        Clan { members: one.members + other.members, wax: one.wax + other.wax }
+      }
+    }
+
+    clan.members.push(id)
+    clans.push(clan)
+  }
+
+  for clan in clans {
+    expect clan.members.sum(id => now.get(id)?.size else 0) == clan.wax.size
+  }
+}
+
+data Clan { members: List<BlobId>, wax: List<Place> }
+
+fn take_clan(edit clans: List<Clan>, member: BlobId) -> Clan {
+  index = clans.find_where(clan => clan.members.has(member)) else panic("blob {member} had no wax")
+  clans.remove(index)
+}
+
+// In one tick a blob's edge moves by a cell, so two blobs can close a gap of two cells.
+fn are_close(one: [Place], other: [Place]) -> Bool {
+  one.any(a => other.any(b => (a % width - b % width).abs() + (a / width - b / width).abs() <= 3))
+}
