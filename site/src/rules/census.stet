@@ -2,10 +2,10 @@
 import ./family { Family, is_contact }
 import ./grid { Place }
 import ./pieces
-import ./tank { BlobId, Tank, holds_the_same }
+import ./tank { BlobId, Tank, has_the_same_glass, holds_the_same }
 
 pub fn update(edit tank: Tank, edit tree: Family) {
-  claim holds_the_same(tank, old tank)
+  claim holds_the_same(tank, old tank) and has_the_same_glass(tank, old tank)
 
   // Afterward no two blobs touch. So any that do at the next census were separate until then.
   claim not has_contact(tank)
@@ -38,7 +38,7 @@ fn find_contact(tank: Tank) -> (Place, Place)? {
 }
 
 fn merge_blobs(edit tank: Tank, edit tree: Family) {
-  claim holds_the_same(tank, old tank)
+  claim holds_the_same(tank, old tank) and has_the_same_glass(tank, old tank)
   claim (tree.mergers > old tree.mergers) == has_contact(old tank)
 
   while find_contact(tank) is some((a, b)) {
@@ -57,7 +57,8 @@ fn merge_blobs(edit tank: Tank, edit tree: Family) {
 }
 
 fn split_blobs(edit tank: Tank, edit tree: Family) {
-  claim holds_the_same(tank, old tank) and tree.mergers == old tree.mergers
+  claim holds_the_same(tank, old tank) and has_the_same_glass(tank, old tank)
+  claim tree.mergers == old tree.mergers
   claim not has_contact(tank)
 
   found = pieces.find(tank)

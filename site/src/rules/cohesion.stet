@@ -1,6 +1,6 @@
 // The wax's pull on itself, which rounds a blob and keeps it from crumbling.
 import ./grid { Place, width }
-import ./tank { BlobId, Tank }
+import ./tank { BlobId, Tank, is_sealed }
 import ./warmth { Warmth }
 
 // How strongly wax is drawn to each thing, where the rest of its own blob is 1. Rising wax holds
@@ -17,7 +17,8 @@ const to_coil = 0.5
 // Wax doesn't shed a drop of fewer cells than this.
 pub const smallest_drop = 24
 
-data Bond { step: Int, strength: F64 }
+// No bond reaches past the grid's margin.
+data Bond { step: Int, strength: F64 } where -grid.margin * width <= step <= grid.margin * width
 
 // A cell feels the others for some way around, since with only its neighbors blobs would be square.
 const bonds = all_bonds()
@@ -41,6 +42,10 @@ fn all_bonds() -> List<Bond> {
 // How well the wax that's now at `wax` would be held at `at`, once `vacated` is liquid. It's 1 deep
 // inside a blob, and about a half at a flat edge.
 pub fn pull(tank: Tank, heat: Warmth, glow: [F64], wax: Place, at: Place, vacated: Place) -> F64 {
+  proved require is_sealed(tank) and glow.size == grid.area
+  proved require tank.cells[wax].is_wax() and tank.cells[at] is not :glass
+  claim never panics
+
   :wax(own) = tank.cells[wax] else panic("only wax is pulled")
   is_buoyant = heat.is_buoyant(wax)
   var sum = if is_buoyant { to_coil * glow[at] * glow[at] } else { 0.0 }
@@ -68,6 +73,9 @@ const ring: [Int; 8] = [1, 1 + width, width, width - 1, -1, -1 - width, -width, 
 
 // Whether too small a drop would break off a blob, if it filled one place and vacated another.
 pub fn would_crumble(tank: Tank, filled: Place, vacated: Place) -> Bool {
+  proved require is_sealed(tank) and tank.cells[filled] is :liquid and tank.cells[vacated].is_wax()
+  claim never panics
+
   move = Move { filled, vacated, blob: tank.cells[vacated].blob() }
   if not grid.steps.any(step => move.leaves_wax(tank, filled + step)) { return true }
 
@@ -88,11 +96,18 @@ fn Move.leaves_wax(self, tank: Tank, at: Place) -> Bool {
 }
 
 fn Move.leaves_crumb(self, tank: Tank, start: Place) -> Bool {
+  proved require is_sealed(tank) and tank.cells[@filled] is :liquid and @blob is not none
+  claim never panics
+
   if not @leaves_wax(tank, start) { return false }
 
   var drop: List<Place> = [start], searched = 0
   while searched < drop.size < smallest_drop {
+    invariant every at in drop { tank.cells[at] is not :glass }
+
     for step in grid.steps {
+      invariant searched < drop.size and every at in drop { tank.cells[at] is not :glass }
+
       near = drop[searched] + step
       if @leaves_wax(tank, near) and not drop.has(near) { drop.push(near) }
     }

@@ -6,7 +6,7 @@ import random { Rng }
 import ./cohesion
 import ./finger { Finger }
 import ./grid { Place, width }
-import ./tank { Tank, holds_the_same }
+import ./tank { Tank, has_the_same_glass, holds_the_same, is_sealed }
 import ./warmth { Warmth, lift, turning_degrees }
 
 const tries_per_edge_cell = 4
@@ -24,7 +24,9 @@ pub fn flow(
   edit rng: Rng,
   finger: Finger? = none,
 ) {
-  claim holds_the_same(tank, old tank)
+  proved require is_sealed(tank) and glow.size == grid.area
+  claim holds_the_same(tank, old tank) and has_the_same_glass(tank, old tank)
+  claim never panics
 
   edge = gaps_to_try(tank, finger)
   var line = List<Place>()
@@ -32,7 +34,7 @@ pub fn flow(
     gap = edge[rng.below(edge.size)]
     if tank.cells[gap] is not :liquid { continue }
 
-    trace_line(edit line, tank, gap, rng.float() * tau, rng.float())
+    trace_line(edit line, tank, gap, Heading(rng.float() * tau), rng.float())
     if line.size < 2 { continue }
 
     resistance = drag_per_cell * F64(line.size) * rng.float() + jitter * (rng.float() - rng.float())
@@ -47,6 +49,8 @@ pub fn flow(
 
 // The gaps near a finger that's pulling are listed several times, so that the wax keeps up with it.
 fn gaps_to_try(tank: Tank, finger: Finger?) -> List<Place> {
+  proved require is_sealed(tank)
+
   var gaps = liquid_beside_wax(tank)
   if finger is some(held) {
     lured = gaps.filter(at => held.lure(at) > 0.0)
@@ -57,6 +61,9 @@ fn gaps_to_try(tank: Tank, finger: Finger?) -> List<Place> {
 }
 
 fn liquid_beside_wax(tank: Tank) -> List<Place> {
+  proved require is_sealed(tank)
+  claim never panics
+
   var edge = List<Place>()
   for at, cell in tank.cells {
     if cell is :liquid and grid.steps.any(step => tank.cells[at + step].is_wax()) { edge.push(at) }
@@ -65,23 +72,68 @@ fn liquid_beside_wax(tank: Tank) -> List<Place> {
   edge
 }
 
-// Makes `line` the gap, and then the wax that's met by going from neighbor to neighbor at an angle.
-// `phase`, from 0 to 1, shifts the places where the line steps sideways.
-fn trace_line(edit line: List<Place>, tank: Tank, gap: Place, angle: F64, phase: F64) {
-  (across, down) = (angle.cos(), angle.sin())
-  sideways_share = across.abs() / (across.abs() + down.abs())
+// Whether this is a cell of liquid, and then cells of wax that are each next to the one before. It
+// never comes back to a place.
+spec fn is_line(tank: Tank, line: [Place]) -> Bool {
+  line.size > 0 and tank.cells[line[0]] is :liquid and every index in 1..line.size {
+    tank.cells[line[index]].is_wax()
+      and grid.are_neighbors(line[index], line[index - 1])
+      and every earlier in 0..index { line[earlier] != line[index] }
+  }
+}
+
+// A direction on the grid: a step across, a step up or down, and the share of steps that go across.
+data Heading { across: Int, down: Int, sideways_share: F64 }
+  where across.abs() == 1 and down.abs() == width
+
+fn Heading.new(angle: F64) -> Heading {
+  (x, y) = (angle.cos(), angle.sin())
+  Heading {
+    across: if x > 0.0 { 1 } else { -1 },
+    down: if y > 0.0 { width } else { -width },
+    sideways_share: x.abs() / (x.abs() + y.abs()),
+  }
+}
+
+// How far a place is toward the corner of the grid that this leads to.
+spec fn Heading.headway(self, at: Int) -> Int {
+  (x, y) = (at % width, at / width)
+  (if @across > 0 { x } else { -x }) + (if @down > 0 { y } else { -y })
+}
+
+// Makes `line` the gap, and then the wax that's met by going from neighbor to neighbor on a
+// heading. `phase`, from 0 to 1, shifts the places where the line steps sideways.
+fn trace_line(edit line: List<Place>, tank: Tank, gap: Place, heading: Heading, phase: F64) {
+  proved require is_sealed(tank) and tank.cells[gap] is :liquid
+  claim is_line(tank, line) and line[0] == gap
+  claim never panics
+
   var at: Int = gap, owed = phase
   line.clear()
   loop {
-    line.push(at)
-    owed += sideways_share
-    if owed >= 1.0 {
-      owed -= 1.0
-      at += if across > 0.0 { 1 } else { -1 }
+    invariant 0 <= at < grid.area and tank.cells[at] is not :glass
+    invariant if line.is_empty() {
+      at == gap
     } else {
-      at += if down > 0.0 { width } else { -width }
+      is_line(tank, line)
+        and line[0] == gap
+        and tank.cells[at].is_wax()
+        and grid.are_neighbors(at, line[line.size - 1])
     }
 
+    // It can't come back to a place, since each step takes it farther the same way.
+    invariant every done in line { heading.headway(done) < heading.headway(at) }
+
+    line.push(at)
+    owed += heading.sideways_share
+    if owed >= 1.0 {
+      owed -= 1.0
+      at += heading.across
+    } else {
+      at += heading.down
+    }
+
+    prove heading.headway(at) > heading.headway(line[line.size - 1])
     if not tank.cells[at].is_wax() { return }
   }
 }
@@ -110,6 +162,11 @@ spec fn only_raises_cold_wax(heat: Warmth, line: [Place]) -> Bool {
 
 // Only the two ends of a line change a blob's shape.
 fn gain_in_pull(tank: Tank, heat: Warmth, glow: [F64], line: [Place]) -> F64 {
+  proved require is_sealed(tank)
+    and is_line(tank, line)
+    and line.size >= 2
+    and glow.size == grid.area
+
   (gap, first, last) = (line[0], line[1], line[line.size - 1])
   cohesion.pull(tank, heat, glow, first, gap, last)
     - cohesion.pull(tank, heat, glow, last, last, last)
@@ -121,9 +178,16 @@ fn gain_in_lure(finger: Finger?, line: [Place]) -> F64 {
 }
 
 fn slide(edit tank: Tank, edit heat: Warmth, line: [Place]) {
-  claim holds_the_same(tank, old tank)
+  proved require is_line(tank, line)
+  claim holds_the_same(tank, old tank) and has_the_same_glass(tank, old tank)
+  claim never panics
 
   for index in 1..line.size {
+    invariant tank.cells[line[index - 1]] is :liquid
+    invariant every later in index..line.size {
+      tank.cells[line[later]] == (old tank).cells[line[later]]
+    }
+
     tank.swap(line[index], line[index - 1])
     heat.swap(line[index], line[index - 1])
   }

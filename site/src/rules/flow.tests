@@ -35,7 +35,7 @@ test "a slide moves each cell of a line by one place, with its warmth" {
   var box = box_of_liquid(), heat = Warmth(), line = List<Place>()
   fill(edit box, rectangle(21, 20, 24, 21))
   heat.bring_toward(grid.place(23, 20), 60.0, 1.0)
-  trace_line(edit line, box, grid.place(20, 20), 0.0, 0.5)
+  trace_line(edit line, box, grid.place(20, 20), Heading(0.0), 0.5)
   slide(edit box, edit heat, line)
   expect wax_places(box) == rectangle(20, 20, 23, 21)
   expect line.map(at => heat.degrees[at]) == [25.0, 25.0, 60.0, 25.0]

@@ -22,6 +22,7 @@ pub type Heaters {
   pub readonly glow: List<F64>,
   reached: List<List<Place>>,
 }
+  claim @glow.size == grid.area
 
 pub fn Heaters.new(all: [Heater]) -> Heaters {
   reached = all.map(heater => grid.disc(heater.at, reach))

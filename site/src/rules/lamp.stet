@@ -7,11 +7,11 @@ import ./cohesion { smallest_drop }
 import ./family { Family }
 import ./finger { Finger }
 import ./flow
-import ./grid { Point }
+import ./grid { Place, Point }
 import ./heaters { Heater, Heaters }
 import ./outline { Outline }
 import ./pigments { Shade }
-import ./tank { Cell, Tank, Wax, holds_the_same }
+import ./tank { Cell, Tank, Wax, has_the_same_glass, holds_the_same, is_sealed }
 import ./warmth { Warmth, room_degrees }
 
 pub const ticks_per_second = 20
@@ -36,6 +36,9 @@ pub type Lamp {
 }
   // No two blobs are left touching, so those that merge were separate until then.
   claim not census.has_contact(@tank)
+  // The glass is just where its outline says, and the grid's edge is always glass.
+  claim every at: Place { (@tank.cells[at] is :glass) == not @outline.holds(at) }
+  claim is_sealed(@tank)
 
 // A vessel full of liquid, with no wax or heaters.
 pub fn Lamp.new(shape: Outline, seed: Int) -> Lamp {
@@ -48,6 +51,9 @@ pub fn Lamp.new(shape: Outline, seed: Int) -> Lamp {
 pub fn Lamp.tick(edit self, power: F64 = 1.0, finger: Finger? = none) {
   // Left to itself, a lamp keeps every cell of its wax and every grain of each pigment.
   claim holds_the_same(@tank, old @tank)
+
+  // Nor does it make or break any glass.
+  claim has_the_same_glass(@tank, old @tank)
 
   @heaters.warm(@tank, edit @heat, power)
   if finger is some(held) { held.change_warmth(@tank, edit @heat) }
@@ -73,6 +79,8 @@ pub fn Lamp.reshape(edit self, shape: Outline) -> Bool {
   if is_inside.count(it => it) < fewest_vessel_cells { return false }
 
   for at in 0..grid.area {
+    invariant every done in 0..at { (@tank.cells[done] is :glass) == not is_inside[done] }
+
     if is_inside[at] and @tank.cells[at] is not :glass { continue }
     @tank.clear(at, is_inside: is_inside[at])
     @heat.bring_toward(at, room_degrees, 1.0)

@@ -46,6 +46,17 @@ test "after every tick, each blob is one piece and the tree says what happened" 
   expect lamp.tree.splits >= 3 and lamp.tree.mergers >= first_mergers + 3
 }
 
+test "wax in the corners of the largest vessel stays inside the glass" {
+  var lamp = Lamp(Outline([point(900.0, -900.0), point(900.0, 900.0)], true), 1)
+  glass = lamp.tank.cells.map(cell => cell is :glass)
+  for at in [point(5.0, 5.0), point(123.0, 5.0), point(5.0, 163.0), point(123.0, 163.0)] {
+    expect lamp.spoon(Spoonful { at, shade: :rose, radius: 12.0 }) == :poured
+    for _ in 0..20 { lamp.tick(finger: Finger { at, touch: :pull }) }
+  }
+
+  expect lamp.tank.cells.map(cell => cell is :glass) == glass
+}
+
 test "cold wax rises from a heater, and sinks again when it's turned off" {
   set_time_limit(2m)
   var lamp = Design.empty.build(1)

@@ -69,6 +69,8 @@ fn smoothed(corners: [Point]) -> List<Point> {
 
 // A place is inside if a line from it to the right crosses the outline an odd number of times.
 pub fn Outline.holds(self, place: Place) -> Bool {
+  claim if result { not grid.is_in_margin(place) }
+
   if grid.is_in_margin(place) { return false }
 
   var at = grid.center(place), is_inside = false

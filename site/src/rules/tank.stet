@@ -51,6 +51,17 @@ pub spec fn holds_the_same(a: Tank, b: Tank) -> Bool {
     and grains_in(a.cells, :azure) == grains_in(b.cells, :azure)
 }
 
+pub spec fn has_the_same_glass(a: Tank, b: Tank) -> Bool {
+  every at: Place { (a.cells[at] is :glass) == (b.cells[at] is :glass) }
+}
+
+// Whether the grid's margin is all glass, so that any other cell can look around it.
+pub spec fn is_sealed(tank: Tank) -> Bool {
+  every at: Place {
+    if grid.is_in_margin(at) { tank.cells[at] is :glass }
+  }
+}
+
 // Solid glass, with all of the wax in the jars.
 pub fn Tank.new() -> Tank {
   Tank {
@@ -71,7 +82,11 @@ pub fn Tank.wax_count(self) -> Int {
 // Turns a cell of liquid into wax from the jars, if they have enough for it.
 pub fn Tank.pour(edit self, at: Place, wax: Wax) -> Bool {
   claim result == (old @cells[at] is :liquid and old @jars.covers(wax.dye))
-  claim if result { @cells[at] == :wax(wax) } else { identical(self, old self) }
+  claim if result {
+    @cells == (old @cells).with_item_at(at, :wax(wax))
+  } else {
+    identical(self, old self)
+  }
 
   if @cells[at] is not :liquid or not @jars.covers(wax.dye) { return false }
   @cells[at] = :wax(wax)
@@ -82,6 +97,8 @@ pub fn Tank.pour(edit self, at: Place, wax: Wax) -> Bool {
 
 // Makes a cell liquid, or glass if it isn't inside the vessel. Any wax goes back to the jars.
 pub fn Tank.clear(edit self, at: Place, is_inside: Bool = true) {
+  claim @cells == (old @cells).with_item_at(at, if is_inside { :liquid } else { :glass })
+
   if @cells[at] is :wax(wax) {
     @jars = @jars.plus(wax.dye)
     @spare_cells += 1

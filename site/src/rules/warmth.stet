@@ -1,6 +1,6 @@
 // How warm each cell is, in degrees Celsius, and what that does to the weight of wax.
 import ./grid { Place }
-import ./tank { Cell, Tank }
+import ./tank { Cell, Tank, is_sealed }
 
 pub const room_degrees = 25.0
 pub const turning_degrees = 40.0
@@ -52,6 +52,9 @@ pub fn Warmth.swap(edit self, a: Place, b: Place) { @degrees.swap(a, b) }
 
 // Spreads warmth between neighbors for one tick, and loses some to the room.
 pub fn Warmth.conduct(edit self, tank: Tank) {
+  proved require is_sealed(tank)
+  claim never panics
+
   for at, cell in tank.cells {
     if cell is :glass { continue }
 
