@@ -5,9 +5,17 @@ import widgets/toasts
 import widgets/tooltips
 import ./drawing/stage
 import ./hand { Gesture }
+import ./rules/census
+import ./rules/family { Family }
 import ./rules/grid { Point }
+import ./rules/tank { Tank }
 import ./session
 import ./toolbox { Toolbox }
+
+// In the whole page, only a census gives wax to another blob, or records a merger or a split.
+claim never uses Tank.rename except [census.update]
+claim never uses Family.record_merger except [census.update]
+claim never uses Family.record_split except [census.update]
 
 view Page() {
   <main class="workshop dark">

@@ -1,12 +1,14 @@
 // Pigments spread through the wax, so blobs that have joined slowly come to one color.
 import ./grid
 import ./pigments { Pigment, grains_per_cell }
-import ./tank { Tank }
+import ./tank { Tank, only_colors_differ }
 
 const slowness = 5
 
 // Each tick evens out one pair of pigments, either along the rows or down the columns.
 pub fn blend(edit tank: Tank, tick: Size) {
+  claim only_colors_differ(tank, old tank)
+
   step = grid.steps[tick % 2]
   (one, other) = (Pigment.all[tick % 3], Pigment.all[(tick + 1) % 3])
   for at in 0..grid.area - step {

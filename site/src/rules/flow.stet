@@ -6,7 +6,7 @@ import random { Rng }
 import ./cohesion
 import ./finger { Finger }
 import ./grid { Place, width }
-import ./tank { Tank, has_the_same_glass, holds_the_same, is_sealed }
+import ./tank { Tank, has_the_same_glass, has_the_same_sizes, holds_the_same, is_sealed }
 import ./warmth { Warmth, lift, turning_degrees }
 
 const tries_per_edge_cell = 4
@@ -26,6 +26,7 @@ pub fn flow(
 ) {
   proved require is_sealed(tank) and glow.size == grid.area
   claim holds_the_same(tank, old tank) and has_the_same_glass(tank, old tank)
+  claim has_the_same_sizes(tank, old tank)
   claim never panics
 
   edge = gaps_to_try(tank, finger)
@@ -180,6 +181,7 @@ fn gain_in_lure(finger: Finger?, line: [Place]) -> F64 {
 fn slide(edit tank: Tank, edit heat: Warmth, line: [Place]) {
   proved require is_line(tank, line)
   claim holds_the_same(tank, old tank) and has_the_same_glass(tank, old tank)
+  claim has_the_same_sizes(tank, old tank)
   claim never panics
 
   for index in 1..line.size {

@@ -3,7 +3,7 @@
 import random { Rng }
 import ./grid { Place, Point }
 import ./pigments { Pigment }
-import ./tank { Tank }
+import ./tank { Tank, only_colors_differ }
 import ./warmth { Warmth, hottest_degrees }
 
 pub const most_heaters = 8
@@ -49,15 +49,23 @@ pub fn Heaters.warm(self, tank: Tank, edit heat: Warmth, power: F64) {
 
 // A tinted heater draws its pigment out of the wax on the other heaters, and pays with the rest.
 pub fn Heaters.sort_pigments(self, edit tank: Tank, edit rng: Rng) {
+  claim only_colors_differ(tank, old tank)
+
   for index, heater in @all {
+    invariant only_colors_differ(tank, old tank)
+
     tint = heater.tint else continue
     for _ in 0..trades_per_tick {
+      invariant only_colors_differ(tank, old tank)
+
       other = rng.below(@all.size)
       if @all[other].tint == tint { continue }
 
       here = rng.choice(@reached[index]) else continue
       there = rng.choice(@reached[other]) else continue
       for unwanted in Pigment.all {
+        invariant only_colors_differ(tank, old tank)
+
         if unwanted != tint {
           tank.trade(here, there, unwanted, tint, pigments.grains_per_cell)
         }

@@ -11,7 +11,10 @@ import ./grid { Place, Point }
 import ./heaters { Heater, Heaters }
 import ./outline { Outline }
 import ./pigments { Shade }
-import ./tank { Cell, Tank, Wax, has_the_same_glass, holds_the_same, is_sealed }
+import ./tank {
+  Cell, Tank, Wax, has_the_same_glass, has_the_same_sizes, holds_the_same, is_sealed,
+  only_lacks_wax,
+}
 import ./warmth { Warmth, room_degrees }
 
 pub const ticks_per_second = 20
@@ -55,6 +58,12 @@ pub fn Lamp.tick(edit self, power: F64 = 1.0, finger: Finger? = none) {
   // Nor does it make or break any glass.
   claim has_the_same_glass(@tank, old @tank)
 
+  // The labels stay true until the census. A cell takes its label along as it swaps from neighbor
+  // to neighbor, and nothing else changes one, so each blob gets there with all of its cells.
+  claim never uses Tank.pour
+  claim never uses Tank.clear
+  claim before census.update(moved, _) { has_the_same_sizes(moved, old @tank) }
+
   @heaters.warm(@tank, edit @heat, power)
   if finger is some(held) { held.change_warmth(@tank, edit @heat) }
   @heat.conduct(@tank)
@@ -75,6 +84,8 @@ pub fn Lamp.set_heaters(edit self, all: [Heater]) { @heaters = Heaters(all) }
 // Swaps the glass for another, unless that's too small. Wax that's left outside goes back in the
 // jars, and a heater moves to the nearest place inside.
 pub fn Lamp.reshape(edit self, shape: Outline) -> Bool {
+  claim before census.update(left, _) { only_lacks_wax(left, old @tank) }
+
   is_inside = List.filled_by(grid.area, at => shape.holds(at))
   if is_inside.count(it => it) < fewest_vessel_cells { return false }
 
@@ -103,6 +114,14 @@ fn Lamp.nearest_inside(self, at: Point) -> Point {
 
 // Fills the liquid under the spoon with wax, if the jars have enough for all of it.
 pub fn Lamp.spoon(edit self, spoonful: Spoonful) -> Pouring {
+  // A spoonful is a new blob, and takes the place only of liquid.
+  claim before census.update(filled, _) {
+    every at: Place {
+      filled.cells[at] == (old @tank).cells[at]
+        or ((old @tank).cells[at] is :liquid and filled.cells[at].blob() == old @tree.origins.size)
+    }
+  }
+
   places = grid.disc(spoonful.at, spoonful.radius).filter(at => @tank.cells[at] is :liquid)
   if places.size < smallest_drop { return :no_room }
   if not @tank.jars.covers(spoonful.shade.dye.times(places.size)) { return :jar_is_empty }
@@ -119,6 +138,8 @@ pub fn Lamp.spoon(edit self, spoonful: Spoonful) -> Pouring {
 
 // Puts the wax along a line back in the jars.
 pub fn Lamp.scoop(edit self, from: Point, to: Point) {
+  claim before census.update(left, _) { only_lacks_wax(left, old @tank) }
+
   steps = (to - from).length().to_int_clamped(1, 500)
   for step in 0..=steps {
     for at in grid.disc(from.mix(to, F64(step) / F64(steps)), scoop_radius) {

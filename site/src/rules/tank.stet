@@ -42,6 +42,8 @@ pub type Tank {
   claim grains_in(@cells, :azure) + @jars.azure == grains_per_jar
   // No jar gives more than it has.
   claim @jars.covers(Mix {})
+  // Only these four can change which blob is where, and each says exactly how it does.
+  claim every method except [pour, clear, swap, rename] { has_the_same_labels(self, old self) }
 
 // Whether two lamps hold as many wax cells, and as much of each pigment, leaving the jars aside.
 pub spec fn holds_the_same(a: Tank, b: Tank) -> Bool {
@@ -53,6 +55,30 @@ pub spec fn holds_the_same(a: Tank, b: Tank) -> Bool {
 
 pub spec fn has_the_same_glass(a: Tank, b: Tank) -> Bool {
   every at: Place { (a.cells[at] is :glass) == (b.cells[at] is :glass) }
+}
+
+// A cell's label says which blob it belongs to.
+pub spec fn has_the_same_labels(a: Tank, b: Tank) -> Bool {
+  every at: Place { a.cells[at].blob() == b.cells[at].blob() }
+}
+
+pub spec fn size_of(tank: Tank, blob: BlobId) -> Int {
+  tank.cells.count(cell => cell.blob() == blob)
+}
+
+pub spec fn has_the_same_sizes(a: Tank, b: Tank) -> Bool {
+  every blob: BlobId { size_of(a, blob) == size_of(b, blob) }
+}
+
+pub spec fn only_colors_differ(a: Tank, b: Tank) -> Bool {
+  has_the_same_glass(a, b) and has_the_same_labels(a, b) and has_the_same_sizes(a, b)
+}
+
+// Whether all the wax that's left is as it was, and where it was.
+pub spec fn only_lacks_wax(now: Tank, was: Tank) -> Bool {
+  every at: Place {
+    if now.cells[at].is_wax() { now.cells[at] == was.cells[at] }
+  }
 }
 
 // Whether the grid's margin is all glass, so that any other cell can look around it.
@@ -112,7 +138,8 @@ pub fn Tank.clear(edit self, at: Place, is_inside: Bool = true) {
 // This is the only way that wax moves: it changes places with the liquid next to it.
 pub fn Tank.swap(edit self, wax: Place, liquid: Place) {
   require grid.are_neighbors(wax, liquid) and @cells[wax].is_wax() and @cells[liquid] is :liquid
-  claim @cells[liquid] == old @cells[wax] and @cells[wax] is :liquid
+  claim @cells == (old @cells).with_item_at(liquid, old @cells[wax]).with_item_at(wax, :liquid)
+  claim has_the_same_sizes(self, old self)
   claim holds_the_same(self, old self)
 
   @cells.swap(wax, liquid)
@@ -121,7 +148,7 @@ pub fn Tank.swap(edit self, wax: Place, liquid: Place) {
 // The wax at `a` gives up to `most` grains of one pigment to the wax at `b`, and takes as many of
 // another in return.
 pub fn Tank.trade(edit self, a: Place, b: Place, given: Pigment, taken: Pigment, most: Int) {
-  claim holds_the_same(self, old self)
+  claim holds_the_same(self, old self) and has_the_same_sizes(self, old self)
 
   :wax(first) = @cells[a] else return
   :wax(second) = @cells[b] else return
@@ -136,6 +163,11 @@ pub fn Tank.trade(edit self, a: Place, b: Place, given: Pigment, taken: Pigment,
 // Says which blob the wax at a place belongs to.
 pub fn Tank.rename(edit self, at: Place, blob: BlobId) {
   claim holds_the_same(self, old self)
+  claim if old @cells[at] is :wax(wax) {
+    @cells == (old @cells).with_item_at(at, :wax(Wax { dye: wax.dye, blob }))
+  } else {
+    identical(self, old self)
+  }
 
   :wax(wax) = @cells[at] else return
   if wax.blob != blob { @cells[at] = :wax(Wax { ..wax, blob }) }
