@@ -5,6 +5,8 @@ import ./pieces
 import ./tank { BlobId, Tank, has_the_same_glass, holds_the_same }
 
 pub fn update(edit tank: Tank, edit tree: Family) {
+  proved require tree.accounts_for(tank)
+  claim tree.accounts_for(tank)
   claim holds_the_same(tank, old tank) and has_the_same_glass(tank, old tank)
 
   // Afterward no two blobs touch. So any that do at the next census were separate until then.
@@ -38,25 +40,45 @@ fn find_contact(tank: Tank) -> (Place, Place)? {
 }
 
 fn merge_blobs(edit tank: Tank, edit tree: Family) {
+  proved require tree.accounts_for(tank)
+  claim tree.accounts_for(tank)
   claim holds_the_same(tank, old tank) and has_the_same_glass(tank, old tank)
   claim (tree.mergers > old tree.mergers) == has_contact(old tank)
 
   while find_contact(tank) is some((a, b)) {
+    invariant tree.accounts_for(tank)
     invariant if tree.mergers == old tree.mergers {
       identical(tank, old tank)
     } else {
       tree.mergers > old tree.mergers and has_contact(old tank)
     }
 
-    child = tree.record_merger(tank, a, b)
-    parents = tree.origins[child].parents()
-    for at in 0..grid.area {
-      if tank.cells[at].blob() is some(blob) and parents.has(blob) { tank.rename(at, child) }
+    merge(edit tank, edit tree, a, b)
+  }
+}
+
+// Gives all the wax of two blobs that touch to their child, and no other wax.
+fn merge(edit tank: Tank, edit tree: Family, a: Place, b: Place) {
+  proved require tree.accounts_for(tank) and is_contact(tank, a, b)
+  claim tree.accounts_for(tank) and tree.mergers == old tree.mergers + 1
+  claim holds_the_same(tank, old tank) and has_the_same_glass(tank, old tank)
+
+  child = tree.record_merger(tank, a, b)
+  parents = tree.origins[child].parents()
+  for at in 0..grid.area {
+    invariant every place: Place {
+      was = (old tank).cells[place].blob()
+      tank.cells[place].blob()
+        == if place < at and was is some(blob) and parents.has(blob) { child } else { was }
     }
+
+    if tank.cells[at].blob() is some(blob) and parents.has(blob) { tank.rename(at, child) }
   }
 }
 
 fn split_blobs(edit tank: Tank, edit tree: Family) {
+  proved require tree.accounts_for(tank)
+  claim tree.accounts_for(tank)
   claim holds_the_same(tank, old tank) and has_the_same_glass(tank, old tank)
   claim tree.mergers == old tree.mergers
   claim not has_contact(tank)
@@ -71,18 +93,55 @@ fn split_blobs(edit tank: Tank, edit tree: Family) {
 
 // A piece keeps its owner's id if it's the whole of that blob. Otherwise the blob has split.
 fn name_pieces(edit tree: Family, owners: [BlobId]) -> List<BlobId> {
+  proved require every owner in owners { tree.is_alive(owner) }
+  claim result.size == owners.size and every id in result { tree.is_alive(id) }
   claim tree.mergers == old tree.mergers
 
-  var ids = List<BlobId>()
-  for index, owner in owners {
-    count = owners.count(other => other == owner)
-    id = match owners[..index].find_last_where(other => other == owner) {
-      some(sibling) => ids[sibling] + 1
-      none => if count == 1 { owner } else { tree.record_split(owner, count) }
-    }
+  var ids: List<BlobId> = owners
+  for index in 0..owners.size {
+    invariant ids.size == owners.size and every id in ids { tree.is_alive(id) }
 
-    ids.push(id)
+    split_if_apart(edit tree, edit ids, ids[index])
   }
 
   ids
+}
+
+// If several pieces have this blob's id, gives each a new one of its own.
+fn split_if_apart(edit tree: Family, edit ids: List<BlobId>, blob: BlobId) {
+  proved require every id in ids { tree.is_alive(id) }
+  claim ids.size == old ids.size and every id in ids { tree.is_alive(id) }
+  claim tree.mergers == old tree.mergers
+
+  own = pieces_of(ids, blob)
+  if own.size < 2 { return }
+
+  first = tree.record_split(blob, own.size)
+  for offset, piece in own {
+    invariant ids.size == old ids.size
+    invariant every done in 0..offset { ids[own[done]] == first + done }
+    invariant every other in 0..ids.size {
+      (old ids)[other] == blob or ids[other] == (old ids)[other]
+    }
+
+    ids[piece] = first + offset
+  }
+}
+
+fn pieces_of(ids: [BlobId], blob: BlobId) -> List<Size> {
+  claim every piece in result { piece < ids.size and ids[piece] == blob }
+  claim every piece, id in ids {
+    if id == blob { result.has(piece) }
+  }
+
+  claim every later in 0..result.size {
+    every earlier in 0..later { result[earlier] < result[later] }
+  }
+
+  var found = List<Size>()
+  for piece, id in ids {
+    if id == blob { found.push(piece) }
+  }
+
+  found
 }

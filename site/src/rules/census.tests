@@ -40,6 +40,15 @@ test "a blob that's cut in three makes one split with three children" {
   expect wax_places(box).filter_map(at => box.cells[at].blob()) == [1, 2, 3]
 }
 
+test "two blobs that are cut at once each make a split of their own" {
+  var (box, tree) = after_census([rectangle(20, 20, 21, 25), rectangle(30, 20, 31, 23)])
+  for at in rectangle(20, 21, 31, 22) + rectangle(20, 23, 21, 24) { box.clear(at) }
+  update(edit box, edit tree)
+  expect tree.origins[2..] == [:split(0), :split(0), :split(0), :split(1), :split(1)]
+  expect tree.splits == 2
+  expect wax_places(box).filter_map(at => box.cells[at].blob()) == [2, 5, 3, 6, 4]
+}
+
 // A slow model, which grows a group until no other wax is next to it.
 fn reachable(wax: [Place], start: Place) -> List<Place> {
   var group: List<Place> = [start]

@@ -2,14 +2,20 @@
 // merger ends the blobs that go into it, and makes new ones.
 import ./grid { Place }
 import ./pigments { Shade }
-import ./tank { BlobId, Tank }
+import ./tank { BlobId, Tank, has_the_same_sizes, size_of }
 
 pub type Origin =
   | spoon(shade: Shade, column: Int)
   | split(parent: BlobId)
   | merger(first: BlobId, second: BlobId)
 
+pub spec fn Origin.has_parent(self, blob: BlobId) -> Bool {
+  self == :split(blob) or (self is :merger(first, second) and (blob == first or blob == second))
+}
+
 pub fn Origin.parents(self) -> List<BlobId> {
+  claim every blob: BlobId { result.has(blob) == @has_parent(blob) }
+
   match self {
     :spoon(_, _) => []
     :split(parent) => [parent]
@@ -24,8 +30,72 @@ pub type Family {
   pub readonly mergers: Int = 0,
 }
   claim @mergers == @origins.count(origin => origin is :merger(_, _))
+  claim @splits == splits_in(@origins)
+  // Parents come before their children, and a merger has two different ones.
+  claim every child, origin in @origins {
+    match origin {
+      :spoon(_, _) => true
+      :split(parent) => 0 <= parent < child
+      :merger(first, second) => 0 <= first < child and 0 <= second < child and first != second
+    }
+  }
+  // A blob ends only once, so two blobs share a parent only if they're pieces of one split.
+  claim every later in 0..@origins.size {
+    every earlier in 0..later {
+      every parent: BlobId {
+        if @origins[earlier].has_parent(parent) and @origins[later].has_parent(parent) {
+          @origins[later] == :split(parent) and @origins[later - 1] == :split(parent)
+        }
+      }
+    }
+  }
+  // A split makes at least two blobs.
+  claim every child, origin in @origins {
+    if origin is :split(_) {
+      @origins.get(child - 1) == origin or @origins.get(child + 1) == origin
+    }
+  }
+  // What has been recorded never changes.
+  claim every method { (old @origins).is_prefix_of(@origins) }
+
+// The number of blobs that have split, however many pieces each made.
+spec fn splits_in(origins: [Origin]) -> Int {
+  range_list(0, origins.size).count(blob => has_split(origins, blob))
+}
+
+spec fn has_split(origins: [Origin], blob: Int) -> Bool {
+  any origin in origins { origin is :split(parent) and parent == blob }
+}
 
 pub fn Family.new() -> Family { Family {} }
+
+// Whether a blob is in the tree, and hasn't split or merged.
+pub spec fn Family.is_alive(self, blob: BlobId) -> Bool {
+  0 <= blob < @origins.size and every origin in @origins { not origin.has_parent(blob) }
+}
+
+// Whether all the wax belongs to blobs that haven't ended.
+pub spec fn Family.accounts_for(self, tank: Tank) -> Bool {
+  every at: Place {
+    if tank.cells[at].blob() is some(blob) { @is_alive(blob) }
+  }
+}
+
+pub proof fn still_accounts_for(tree: Family, now: Tank, was: Tank) {
+  require tree.accounts_for(was), has_the_same_sizes(now, was)
+  claim tree.accounts_for(now)
+
+  prove every at: Place {
+    if now.cells[at].blob() is some(blob) { tree.is_alive(blob) }
+  } by {
+    if now.cells[at].blob() is some(blob) {
+      count_range(now.cells, cell => cell.blob() == blob)
+      prove size_of(now, blob) > 0
+      prove size_of(was, blob) > 0
+      count_range(was.cells, cell => cell.blob() == blob)
+    }
+  }
+}
 
 // Whether two places share a side, and hold the wax of two different blobs.
 pub spec fn is_contact(tank: Tank, a: Place, b: Place) -> Bool {
@@ -37,7 +107,7 @@ pub spec fn is_contact(tank: Tank, a: Place, b: Place) -> Bool {
 
 pub fn Family.record_merger(edit self, tank: Tank, a: Place, b: Place) -> BlobId {
   // Every caller has to prove that two separate blobs really touch.
-  proved require is_contact(tank, a, b)
+  proved require is_contact(tank, a, b) and @accounts_for(tank)
   claim @origins[..result] == old @origins and @origins.size == result + 1
   claim @origins[result] is :merger(one, other)
     and tank.cells[a].blob() == one
@@ -46,6 +116,7 @@ pub fn Family.record_merger(edit self, tank: Tank, a: Place, b: Place) -> BlobId
   (some(first), some(second)) =
     (tank.cells[a].blob(), tank.cells[b].blob()) else panic("a contact is between wax")
   @origins.push(:merger(first, second))
+  proof splits_add_up(old @origins, @origins, none)
   @mergers += 1
   @origins.size - 1
 }
@@ -53,17 +124,51 @@ pub fn Family.record_merger(edit self, tank: Tank, a: Place, b: Place) -> BlobId
 // Returns the id of the first piece, and the others follow it.
 pub fn Family.record_split(edit self, parent: BlobId, pieces: Size) -> BlobId {
   require pieces >= 2
+  proved require @is_alive(parent)
   claim @mergers == old @mergers and @origins[..result] == old @origins
+  claim @origins.size == result + pieces
+  claim every child in result..@origins.size { @origins[child] == :split(parent) }
 
   first = @origins.size
   @origins.append(List.filled(pieces, Origin.split(parent)))
+  proof splits_add_up(old @origins, @origins, parent)
   @splits += 1
   first
 }
 
 pub fn Family.record_spoonful(edit self, shade: Shade, column: Int) -> BlobId {
-  claim @origins == old @origins + [Origin.spoon(shade, column)]
+  claim @origins == old @origins + [Origin.spoon(shade, column)] and result == old @origins.size
 
   @origins.push(:spoon(shade, column))
+  proof splits_add_up(old @origins, @origins, none)
   @origins.size - 1
+}
+
+// How the count of splits changes when a tree grows, if `parent` is the only blob to split.
+proof fn splits_add_up(was: [Origin], now: [Origin], parent: BlobId?) {
+  require was.size <= now.size
+  require every origin in was {
+    if origin is :split(blob) { blob < was.size }
+  }
+
+  require if parent is some(blob) { 0 <= blob < was.size and not has_split(was, blob) }
+  require every blob in 0..now.size {
+    has_split(now, blob) == (has_split(was, blob) or (parent is some(split) and split == blob))
+  }
+
+  claim splits_in(now) == splits_in(was) + Int(parent is not none)
+
+  range_list_join(0, was.size, now.size)
+  count_join(range_list(0, was.size), range_list(was.size, now.size), blob => has_split(now, blob))
+  count_range(range_list(was.size, now.size), blob => has_split(now, blob))
+  if parent is some(split) {
+    count_differs_at(
+      range_list(0, was.size),
+      split,
+      blob => has_split(now, blob),
+      blob => has_split(was, blob),
+    )
+  } else {
+    count_same(range_list(0, was.size), blob => has_split(now, blob), blob => has_split(was, blob))
+  }
 }

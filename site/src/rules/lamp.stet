@@ -39,6 +39,8 @@ pub type Lamp {
 }
   // No two blobs are left touching, so those that merge were separate until then.
   claim not census.has_contact(@tank)
+  // All the wax belongs to blobs that are in the tree, and haven't ended.
+  claim @tree.accounts_for(@tank)
   // The glass is just where its outline says, and the grid's edge is always glass.
   claim every at: Place { (@tank.cells[at] is :glass) == not @outline.holds(at) }
   claim is_sealed(@tank)
@@ -70,6 +72,7 @@ pub fn Lamp.tick(edit self, power: F64 = 1.0, finger: Finger? = none) {
   flow.flow(edit @tank, edit @heat, @heaters.glow, edit @rng, finger: finger)
   blending.blend(edit @tank, @ticks)
   if power > 0.0 { @heaters.sort_pigments(edit @tank, edit @rng) }
+  proof family.still_accounts_for(@tree, @tank, old @tank)
   census.update(edit @tank, edit @tree)
   @blobs = blobs.measure(@tank, @heat)
   @ticks += 1
@@ -153,7 +156,9 @@ pub fn Lamp.scoop(edit self, from: Point, to: Point) {
 // A tool can leave crumbs that are too small to see, so those go back in the jars. Returns the
 // blobs that remain.
 fn tidy_up(edit vessel: Tank, edit tree: Family, heat: Warmth) -> List<Blob> {
-  claim not census.has_contact(vessel)
+  proved require tree.accounts_for(vessel)
+  claim tree.accounts_for(vessel) and not census.has_contact(vessel)
+  claim has_the_same_glass(vessel, old vessel)
 
   census.update(edit vessel, edit tree)
   found = blobs.measure(vessel, heat)
