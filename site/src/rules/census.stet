@@ -1,7 +1,8 @@
 // Looks over the wax after it has moved, and writes what has happened to it in the family tree.
 import ./family { Family, is_contact }
 import ./grid { Place }
-import ./pieces
+import ./paths { are_connected, has_whole_blobs }
+import ./pieces { Pieces }
 import ./tank { BlobId, Tank, has_the_same_glass, holds_the_same }
 
 pub fn update(edit tank: Tank, edit tree: Family) {
@@ -11,6 +12,9 @@ pub fn update(edit tank: Tank, edit tree: Family) {
 
   // Afterward no two blobs touch. So any that do at the next census were separate until then.
   claim not has_contact(tank)
+
+  // Each blob is one piece, so no split is missed.
+  claim has_whole_blobs(tank)
 
   // A merger is recorded if two blobs touch, and only then.
   claim (tree.mergers > old tree.mergers) == has_contact(old tank)
@@ -41,7 +45,7 @@ fn find_contact(tank: Tank) -> (Place, Place)? {
 
 fn merge_blobs(edit tank: Tank, edit tree: Family) {
   proved require tree.accounts_for(tank)
-  claim tree.accounts_for(tank)
+  claim tree.accounts_for(tank) and not has_contact(tank)
   claim holds_the_same(tank, old tank) and has_the_same_glass(tank, old tank)
   claim (tree.mergers > old tree.mergers) == has_contact(old tank)
 
@@ -77,17 +81,36 @@ fn merge(edit tank: Tank, edit tree: Family, a: Place, b: Place) {
 }
 
 fn split_blobs(edit tank: Tank, edit tree: Family) {
-  proved require tree.accounts_for(tank)
+  proved require tree.accounts_for(tank) and not has_contact(tank)
   claim tree.accounts_for(tank)
   claim holds_the_same(tank, old tank) and has_the_same_glass(tank, old tank)
   claim tree.mergers == old tree.mergers
-  claim not has_contact(tank)
+  claim not has_contact(tank) and has_whole_blobs(tank)
 
   found = pieces.find(tank)
   owners = found.starts.map(at => tank.cells[at].blob() else panic("a piece starts at wax"))
   ids = name_pieces(edit tree, owners)
   for at in 0..grid.area {
+    invariant every place: Place {
+      was = (old tank).cells[place]
+      tank.cells[place].blob()
+        == if place < at and was.is_wax() { ids[found.numbers[place]] } else { was.blob() }
+    }
+
     if tank.cells[at].is_wax() { tank.rename(at, ids[found.numbers[at]]) }
+  }
+
+  // Two cells of a blob are in one piece, and so both are connected to its start.
+  prove every a: Place {
+    every b: Place {
+      if tank.cells[a].is_wax() and tank.cells[a].blob() == tank.cells[b].blob() {
+        are_connected(tank, a, b)
+      }
+    }
+  } by {
+    prove found.numbers[a] == found.numbers[b]
+    paths.meet(old tank, found.starts[found.numbers[a]], a, b)
+    paths.stays_in_blob(old tank, tank, a, b)
   }
 }
 
@@ -95,11 +118,13 @@ fn split_blobs(edit tank: Tank, edit tree: Family) {
 fn name_pieces(edit tree: Family, owners: [BlobId]) -> List<BlobId> {
   proved require every owner in owners { tree.is_alive(owner) }
   claim result.size == owners.size and every id in result { tree.is_alive(id) }
+  claim every piece in 0..result.size { is_alone(result, piece) }
   claim tree.mergers == old tree.mergers
 
   var ids: List<BlobId> = owners
   for index in 0..owners.size {
     invariant ids.size == owners.size and every id in ids { tree.is_alive(id) }
+    invariant every done in 0..index { is_alone(ids, done) }
 
     split_if_apart(edit tree, edit ids, ids[index])
   }
@@ -107,10 +132,20 @@ fn name_pieces(edit tree: Family, owners: [BlobId]) -> List<BlobId> {
   ids
 }
 
+// Whether no other piece has this one's id.
+spec fn is_alone(ids: [BlobId], piece: Int) -> Bool {
+  0 <= piece < ids.size
+    and every other in 0..ids.size { other == piece or ids[other] != ids[piece] }
+}
+
 // If several pieces have this blob's id, gives each a new one of its own.
 fn split_if_apart(edit tree: Family, edit ids: List<BlobId>, blob: BlobId) {
   proved require every id in ids { tree.is_alive(id) }
   claim ids.size == old ids.size and every id in ids { tree.is_alive(id) }
+  claim every piece, was in old ids {
+    if was == blob or is_alone(old ids, piece) { is_alone(ids, piece) }
+  }
+
   claim tree.mergers == old tree.mergers
 
   own = pieces_of(ids, blob)

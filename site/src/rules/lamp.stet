@@ -10,9 +10,10 @@ import ./flow
 import ./grid { Place, Point }
 import ./heaters { Heater, Heaters }
 import ./outline { Outline }
+import ./paths { are_connected, has_whole_blobs }
 import ./pigments { Shade }
 import ./tank {
-  Cell, Tank, Wax, has_the_same_glass, has_the_same_sizes, holds_the_same, is_sealed,
+  BlobId, Cell, Tank, Wax, has_the_same_glass, has_the_same_sizes, holds_the_same, is_sealed,
   only_lacks_wax,
 }
 import ./warmth { Warmth, room_degrees }
@@ -39,6 +40,8 @@ pub type Lamp {
 }
   // No two blobs are left touching, so those that merge were separate until then.
   claim not census.has_contact(@tank)
+  // Each blob is one connected piece.
+  claim has_whole_blobs(@tank)
   // All the wax belongs to blobs that are in the tree, and haven't ended.
   claim @tree.accounts_for(@tank)
   // The glass is just where its outline says, and the grid's edge is always glass.
@@ -101,8 +104,8 @@ pub fn Lamp.reshape(edit self, shape: Outline) -> Bool {
   }
 
   @outline = shape
-  @set_heaters(@heaters.all.map(heater => Heater { ..heater, at: @nearest_inside(heater.at) }))
   @blobs = tidy_up(edit @tank, edit @tree, @heat)
+  @set_heaters(@heaters.all.map(heater => Heater { ..heater, at: @nearest_inside(heater.at) }))
   true
 }
 
@@ -158,14 +161,35 @@ pub fn Lamp.scoop(edit self, from: Point, to: Point) {
 fn tidy_up(edit vessel: Tank, edit tree: Family, heat: Warmth) -> List<Blob> {
   proved require tree.accounts_for(vessel)
   claim tree.accounts_for(vessel) and not census.has_contact(vessel)
-  claim has_the_same_glass(vessel, old vessel)
+  claim has_the_same_glass(vessel, old vessel) and has_whole_blobs(vessel)
 
   census.update(edit vessel, edit tree)
   found = blobs.measure(vessel, heat)
   crumbs = found.filter(blob => blob.cells < smallest_drop).map(blob => blob.id)
-  for at in 0..grid.area {
-    if vessel.cells[at].blob() is some(blob) and crumbs.has(blob) { vessel.clear(at) }
+  remove_blobs(edit vessel, crumbs)
+  found.filter(blob => not crumbs.has(blob.id))
+}
+
+fn remove_blobs(edit vessel: Tank, ids: [BlobId]) {
+  proved require has_whole_blobs(vessel) and not census.has_contact(vessel)
+  claim has_whole_blobs(vessel)
+  claim every at: Place {
+    was = (old vessel).cells[at]
+    vessel.cells[at] == if was.blob() is some(blob) and ids.has(blob) { :liquid } else { was }
   }
 
-  found.filter(blob => not crumbs.has(blob.id))
+  for at in 0..grid.area {
+    if vessel.cells[at].blob() is some(blob) and ids.has(blob) { vessel.clear(at) }
+  }
+
+  // Only whole blobs have gone, so the others keep their paths.
+  prove every a: Place {
+    every b: Place {
+      if vessel.cells[a].is_wax() and vessel.cells[a].blob() == vessel.cells[b].blob() {
+        are_connected(vessel, a, b)
+      }
+    }
+  } by {
+    paths.stays_in_blob(old vessel, vessel, a, b)
+  }
 }

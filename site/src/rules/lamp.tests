@@ -105,6 +105,18 @@ test "a scoop cuts a blob in two, and leaves no crumbs" {
   expect lamp.blobs.map(blob => (blob.id, blob.cells)) == [(2, lamp.tank.wax_count())]
 }
 
+test "glass that's drawn through a blob splits it" {
+  var lamp = Design.empty.build(1)
+  _ = lamp.spoon(Spoonful { at: point(64.0, 90.0), shade: :rose, radius: 15.0 })
+  twins = [
+    point(68.0, 50.0), point(100.0, 50.0), point(100.0, 130.0), point(68.0, 130.0),
+    point(68.0, 55.0),
+  ]
+  expect lamp.reshape(Outline(twins, true))
+  expect lamp.tree.origins[1..] == [:split(0), :split(0)]
+  expect_whole_blobs(lamp)
+}
+
 test "tinted heaters sort the pigments only while they're on" {
   var lamp = Design.empty.build(1)
   (left, right, power) = (point(45.0, 154.0), point(83.0, 154.0), each(0.0, 1.0))

@@ -1,5 +1,6 @@
 // Finds the connected pieces of wax in a tank.
-import ./grid { Place, are_neighbors }
+import ./grid { Place }
+import ./paths { are_connected, are_joined }
 import ./tank { Tank }
 
 const no_piece = -1
@@ -9,9 +10,22 @@ pub data Pieces { numbers: List<Int>, starts: List<Place> }
 
 pub fn find(tank: Tank) -> Pieces {
   claim has_whole_pieces(tank, result.numbers)
+    and has_true_starts(tank, result.numbers, result.starts)
+  claim every at: Place {
+    if tank.cells[at].is_wax() { is_in_piece(tank, result.starts, at, result.numbers[at]) }
+  }
 
   var numbers = List.filled(grid.area, no_piece), starts = List<Place>()
   for at, cell in tank.cells {
+    invariant has_whole_pieces(tank, numbers) and has_true_starts(tank, numbers, starts)
+    invariant every a: Place {
+      if numbers[a] == no_piece {
+        a >= at or not tank.cells[a].is_wax()
+      } else {
+        is_in_piece(tank, starts, a, numbers[a])
+      }
+    }
+
     if cell.is_wax() and numbers[at] == no_piece {
       flood(tank, edit numbers, at, starts.size)
       starts.push(at)
@@ -24,12 +38,15 @@ pub fn find(tank: Tank) -> Pieces {
 // Gives a number to all the wax that can be reached from `start`.
 fn flood(tank: Tank, edit numbers: List<Int>, start: Place, number: Size) {
   proved require has_whole_pieces(tank, numbers) and numbers[start] == no_piece
-  claim has_whole_pieces(tank, numbers)
+  proved require tank.cells[start].is_wax()
+  claim has_whole_pieces(tank, numbers) and only_adds(tank, numbers, old numbers, start, number)
 
+  proof paths.starts(tank, start)
   var waiting: List<Place> = [start]
   numbers[start] = number
   while waiting.pop() is some(at) {
-    invariant only_adds(numbers, old numbers, number)
+    invariant only_adds(tank, numbers, old numbers, start, number)
+    invariant every a in waiting { tank.cells[a].is_wax() and are_connected(tank, start, a) }
 
     // Each place that this flood has numbered is waiting, or has passed its number on.
     invariant every a: Place {
@@ -37,7 +54,8 @@ fn flood(tank: Tank, edit numbers: List<Int>, start: Place, number: Size) {
     }
 
     for side in 0..4 {
-      invariant only_adds(numbers, old numbers, number)
+      invariant only_adds(tank, numbers, old numbers, start, number)
+      invariant every a in waiting { tank.cells[a].is_wax() and are_connected(tank, start, a) }
       invariant every a: Place {
         numbers[a] == (old numbers)[a]
           or waiting.has(a)
@@ -46,6 +64,7 @@ fn flood(tank: Tank, edit numbers: List<Int>, start: Place, number: Size) {
 
       near = grid.neighbor(at, side)
       if numbers[near] == no_piece and tank.cells[near].is_wax() {
+        proof if near != at { paths.extends(tank, start, at, near) }
         numbers[near] = number
         waiting.push(near)
       }
@@ -53,8 +72,15 @@ fn flood(tank: Tank, edit numbers: List<Int>, start: Place, number: Size) {
   }
 }
 
-spec fn are_joined(tank: Tank, a: Place, b: Place) -> Bool {
-  are_neighbors(a, b) and tank.cells[a].is_wax() and tank.cells[b].is_wax()
+// Whether each start is wax of its own piece.
+pub spec fn has_true_starts(tank: Tank, numbers: [Int], starts: [Place]) -> Bool {
+  numbers.size == grid.area
+    and every number, start in starts { tank.cells[start].is_wax() and numbers[start] == number }
+}
+
+// Whether a place is connected to the start of the piece with this number.
+pub spec fn is_in_piece(tank: Tank, starts: [Place], at: Place, number: Int) -> Bool {
+  0 <= number < starts.size and are_connected(tank, starts[number], at)
 }
 
 // Whether wax that touches always has the same number.
@@ -66,9 +92,11 @@ pub spec fn has_whole_pieces(tank: Tank, numbers: [Int]) -> Bool {
   }
 }
 
-spec fn only_adds(numbers: [Int], before: [Int], number: Int) -> Bool {
-  numbers.size == grid.area and every a: Place {
-    numbers[a] == before[a] or (before[a] == no_piece and numbers[a] == number)
+// Whether the only change is that `start`, and places that are connected to it, have this number.
+spec fn only_adds(tank: Tank, numbers: [Int], before: [Int], start: Place, number: Int) -> Bool {
+  numbers.size == grid.area and numbers[start] == number and every a: Place {
+    numbers[a] == before[a]
+      or (before[a] == no_piece and numbers[a] == number and are_connected(tank, start, a))
   }
 }
 
