@@ -19,6 +19,10 @@ pub fn update(edit tank: Tank, edit tree: Family) {
   // A merger is recorded if two blobs touch, and only then.
   claim (tree.mergers > old tree.mergers) == has_contact(old tank)
 
+  // The blobs of each merger were touching already, and not only after some wax was renamed.
+  claim before Family.record_merger(_, _, a, b) { is_contact(old tank, a, b) }
+  claim never uses Tank.rename except [merge, split_blobs]
+
   merge_blobs(edit tank, edit tree)
   split_blobs(edit tank, edit tree)
 }
@@ -51,6 +55,12 @@ fn merge_blobs(edit tank: Tank, edit tree: Family) {
 
   while find_contact(tank) is some((a, b)) {
     invariant tree.accounts_for(tank)
+    invariant every one: Place {
+      every other: Place {
+        if is_contact(tank, one, other) { is_contact(old tank, one, other) }
+      }
+    }
+
     invariant if tree.mergers == old tree.mergers {
       identical(tank, old tank)
     } else {
@@ -66,6 +76,11 @@ fn merge(edit tank: Tank, edit tree: Family, a: Place, b: Place) {
   proved require tree.accounts_for(tank) and is_contact(tank, a, b)
   claim tree.accounts_for(tank) and tree.mergers == old tree.mergers + 1
   claim holds_the_same(tank, old tank) and has_the_same_glass(tank, old tank)
+  claim every place: Place {
+    was = (old tank).cells[place].blob()
+    is_parent = was == (old tank).cells[a].blob() or was == (old tank).cells[b].blob()
+    tank.cells[place].blob() == if is_parent { old tree.origins.size } else { was }
+  }
 
   child = tree.record_merger(tank, a, b)
   parents = tree.origins[child].parents()
@@ -87,6 +102,18 @@ fn split_blobs(edit tank: Tank, edit tree: Family) {
   claim tree.mergers == old tree.mergers
   claim not has_contact(tank) and has_whole_blobs(tank)
 
+  // Wax stays in its blob, or goes to a new one that the tree says has split from that.
+  claim every at: Place {
+    if (old tank).cells[at].blob() is some(was) {
+      tank.cells[at].blob() is some(now) and is_piece_of(tree, now, was)
+    }
+  }
+
+  // Each new blob has wax, so no split is made up.
+  claim every id in old tree.origins.size..tree.origins.size {
+    any at: Place { tank.cells[at].blob() == id }
+  }
+
   found = pieces.find(tank)
   owners = found.starts.map(at => tank.cells[at].blob() else panic("a piece starts at wax"))
   ids = name_pieces(edit tree, owners)
@@ -99,6 +126,15 @@ fn split_blobs(edit tank: Tank, edit tree: Family) {
 
     if tank.cells[at].is_wax() { tank.rename(at, ids[found.numbers[at]]) }
   }
+
+  // A piece's owner was read at its start, and all of its wax had that label.
+  prove every at: Place {
+    if (old tank).cells[at].is_wax() { (old tank).cells[at].blob() == owners[found.numbers[at]] }
+  } by {
+    paths.stays_in_blob(old tank, old tank, found.starts[found.numbers[at]], at)
+  }
+
+  prove every piece, id in ids { tank.cells[found.starts[piece]].blob() == id }
 
   // Two cells of a blob are in one piece, and so both are connected to its start.
   prove every a: Place {
@@ -114,17 +150,31 @@ fn split_blobs(edit tank: Tank, edit tree: Family) {
   }
 }
 
+// Whether a blob is this owner itself, or has split from it.
+spec fn is_piece_of(tree: Family, blob: BlobId, owner: BlobId) -> Bool {
+  blob == owner or tree.origins.get(blob) == :split(owner)
+}
+
 // A piece keeps its owner's id if it's the whole of that blob. Otherwise the blob has split.
 fn name_pieces(edit tree: Family, owners: [BlobId]) -> List<BlobId> {
   proved require every owner in owners { tree.is_alive(owner) }
   claim result.size == owners.size and every id in result { tree.is_alive(id) }
-  claim every piece in 0..result.size { is_alone(result, piece) }
+  claim every piece in 0..result.size {
+    is_alone(result, piece) and is_piece_of(tree, result[piece], owners[piece])
+  }
+
+  claim every id in old tree.origins.size..tree.origins.size { result.has(id) }
   claim tree.mergers == old tree.mergers
 
   var ids: List<BlobId> = owners
   for index in 0..owners.size {
     invariant ids.size == owners.size and every id in ids { tree.is_alive(id) }
     invariant every done in 0..index { is_alone(ids, done) }
+    invariant every piece, id in ids {
+      is_piece_of(tree, id, owners[piece]) and (id == owners[piece] or is_alone(ids, piece))
+    }
+
+    invariant every id in old tree.origins.size..tree.origins.size { ids.has(id) }
 
     split_if_apart(edit tree, edit ids, ids[index])
   }
@@ -146,7 +196,16 @@ fn split_if_apart(edit tree: Family, edit ids: List<BlobId>, blob: BlobId) {
     if was == blob or is_alone(old ids, piece) { is_alone(ids, piece) }
   }
 
-  claim tree.mergers == old tree.mergers
+  claim every piece, was in old ids {
+    if was == blob and not is_alone(old ids, piece) {
+      tree.origins.get(ids[piece]) == :split(blob)
+    } else {
+      ids[piece] == was
+    }
+  }
+
+  claim every id in old tree.origins.size..tree.origins.size { ids.has(id) }
+  claim tree.mergers == old tree.mergers and (old tree.origins).is_prefix_of(tree.origins)
 
   own = pieces_of(ids, blob)
   if own.size < 2 { return }
@@ -161,6 +220,8 @@ fn split_if_apart(edit tree: Family, edit ids: List<BlobId>, blob: BlobId) {
 
     ids[piece] = first + offset
   }
+
+  prove every id in first..tree.origins.size { ids.has(id) } by { prove ids[own[id - first]] == id }
 }
 
 fn pieces_of(ids: [BlobId], blob: BlobId) -> List<Size> {
