@@ -29,6 +29,16 @@ pub fn flow(
   claim has_the_same_sizes(tank, old tank)
   claim never panics
 
+  // Cold wax is raised, or warm wax lowered, only where its pull on itself and a finger's come
+  // within a jitter of favoring that.
+  claim before slide(now, warmth, line) {
+    if is_against_lift(warmth, line) {
+      gain_in_pull(now, warmth, glow, line) + gain_in_lure(finger, line) > -jitter
+    }
+  }
+
+  claim never uses Tank.swap except [slide]
+
   edge = gaps_to_try(tank, finger)
   var line = List<Place>()
   for _ in 0..edge.size * tries_per_edge_cell {
@@ -38,14 +48,64 @@ pub fn flow(
     trace_line(edit line, tank, gap, Heading(rng.float() * tau), rng.float())
     if line.size < 2 { continue }
 
-    resistance = drag_per_cell * F64(line.size) * rng.float() + jitter * (rng.float() - rng.float())
-    gain = gravity * work_of_lift(heat, line)
-      + gain_in_pull(tank, heat, glow, line)
-      + gain_in_lure(finger, line)
-    if gain > resistance and not cohesion.would_crumble(tank, gap, line[line.size - 1]) {
-      slide(edit tank, edit heat, line)
-    }
+    try_slide(edit tank, edit heat, glow, finger, line, resistance_to(line, edit rng))
   }
+}
+
+fn resistance_to(line: [Place], edit rng: Rng) -> F64 {
+  claim result >= -jitter
+
+  drag_per_cell * F64(line.size) * rng.float() + jitter * (rng.float() - rng.float())
+}
+
+// Makes a slide if it gains more than this resistance, and leaves no crumb.
+fn try_slide(
+  edit tank: Tank,
+  edit heat: Warmth,
+  glow: [F64],
+  finger: Finger?,
+  line: [Place],
+  resistance: F64,
+) {
+  proved require is_sealed(tank)
+    and glow.size == grid.area
+    and is_line(tank, line)
+    and line.size >= 2
+  spec pulls = gain_in_pull(old tank, old heat, glow, line) + gain_in_lure(finger, line)
+  spec crumbles = cohesion.would_crumble(old tank, line[0], line[line.size - 1])
+
+  // Lift never brings about a slide that goes against it, or stops one that goes with it. A slide
+  // has been made if its gap is filled.
+  claim if is_against_lift(old heat, line) and tank.cells[line[0]].is_wax() { pulls > resistance }
+  claim if is_with_lift(old heat, line) and pulls > resistance and not crumbles {
+    tank.cells[line[0]].is_wax()
+  }
+
+  claim holds_the_same(tank, old tank) and has_the_same_glass(tank, old tank)
+  claim has_the_same_sizes(tank, old tank)
+  claim never panics
+
+  gain = total_gain(
+    work_of_lift(heat, line),
+    gain_in_pull(tank, heat, glow, line),
+    gain_in_lure(finger, line),
+  )
+  if gain > resistance and not cohesion.would_crumble(tank, line[0], line[line.size - 1]) {
+    slide(edit tank, edit heat, line)
+  }
+}
+
+fn total_gain(work: F64, pull: F64, lure: F64) -> F64 {
+  // Rounding never makes the work of lift count the wrong way.
+  claim every bar: F64 {
+    if work <= 0.0 and result > bar { pull + lure > bar }
+  }
+
+  claim every bar: F64 {
+    if work >= 0.0 and pull + lure > bar { result > bar }
+  }
+
+  gravity * work + pull + lure
 }
 
 // The gaps near a finger that's pulling are listed several times, so that the wax keeps up with it.
@@ -141,8 +201,9 @@ fn trace_line(edit line: List<Place>, tank: Tank, gap: Place, heading: Heading, 
 
 // What's gained from warmth and weight if each cell of wax moves to the place before it in a line.
 fn work_of_lift(heat: Warmth, line: [Place]) -> F64 {
-  // Raising wax never pays unless some of it is above the turning temperature.
-  claim if only_raises_cold_wax(heat, line) { result <= 0.0 }
+  // Raising cold wax never pays, and nor does lowering warm wax. The reverse never costs anything.
+  claim if is_against_lift(heat, line) { result <= 0.0 }
+  claim if is_with_lift(heat, line) { result >= 0.0 }
 
   var work = 0.0
   for index in 1..line.size {
@@ -154,11 +215,27 @@ fn work_of_lift(heat: Warmth, line: [Place]) -> F64 {
   work
 }
 
-spec fn only_raises_cold_wax(heat: Warmth, line: [Place]) -> Bool {
+// Whether a slide raises no wax that's above the turning temperature, and lowers none that's below.
+spec fn is_against_lift(heat: Warmth, line: [Place]) -> Bool {
   every index in 1..line.size {
-    heat.degrees[line[index]] <= turning_degrees
-      and grid.row(line[index - 1]) <= grid.row(line[index])
+    (degrees, climb) = (heat.degrees[line[index]], climb_at(line, index))
+    (climb <= 0 or degrees <= turning_degrees) and (climb >= 0 or degrees >= turning_degrees)
   }
+}
+
+// Whether a slide raises no wax that's below the turning temperature, and lowers none that's above.
+spec fn is_with_lift(heat: Warmth, line: [Place]) -> Bool {
+  every index in 1..line.size {
+    (degrees, climb) = (heat.degrees[line[index]], climb_at(line, index))
+    (climb <= 0 or degrees >= turning_degrees) and (climb >= 0 or degrees <= turning_degrees)
+  }
+}
+
+// The number of rows by which a slide raises one cell of its line.
+spec fn climb_at(line: [Place], index: Int) -> Int {
+  require 1 <= index < line.size
+
+  grid.row(line[index]) - grid.row(line[index - 1])
 }
 
 // Only the two ends of a line change a blob's shape.
@@ -174,6 +251,9 @@ fn gain_in_pull(tank: Tank, heat: Warmth, glow: [F64], line: [Place]) -> F64 {
 }
 
 fn gain_in_lure(finger: Finger?, line: [Place]) -> F64 {
+  proved require line.size > 0
+  claim never panics
+
   held = finger else return 0.0
   held.lure(line[0]) - held.lure(line[line.size - 1])
 }
@@ -184,10 +264,25 @@ fn slide(edit tank: Tank, edit heat: Warmth, line: [Place]) {
   claim has_the_same_sizes(tank, old tank)
   claim never panics
 
+  // Each cell of wax moves by one place, with its label, its color and its warmth.
+  claim every index in 1..line.size {
+    tank.cells[line[index - 1]] == (old tank).cells[line[index]]
+      and identical(heat.degrees[line[index - 1]], (old heat).degrees[line[index]])
+  }
+
+  claim tank.cells[line[line.size - 1]] is :liquid
+  claim every at: Place { line.has(at) or tank.cells[at] == (old tank).cells[at] }
+
   for index in 1..line.size {
+    invariant every done in 1..index {
+      tank.cells[line[done - 1]] == (old tank).cells[line[done]]
+        and identical(heat.degrees[line[done - 1]], (old heat).degrees[line[done]])
+    }
+
     invariant tank.cells[line[index - 1]] is :liquid
     invariant every later in index..line.size {
       tank.cells[line[later]] == (old tank).cells[line[later]]
+        and identical(heat.degrees[line[later]], (old heat).degrees[line[later]])
     }
 
     tank.swap(line[index], line[index - 1])

@@ -41,6 +41,42 @@ test "a slide moves each cell of a line by one place, with its warmth" {
   expect line.map(at => heat.degrees[at]) == [25.0, 25.0, 60.0, 25.0]
 }
 
+test "where the pull just breaks even, a slide goes up if it's warm and down if it's cold" {
+  (degrees, is_upward) = (each(25.0, 39.9, 40.0, 40.1, 75.0), each(true, false))
+  var box = box_of_liquid(), heat = Warmth()
+  fill(edit box, rectangle(20, 20, 26, 26))
+  for at in wax_places(box) { heat.bring_toward(at, degrees, 1.0) }
+
+  line = if is_upward { rectangle(22, 19, 23, 26) } else { rectangle(22, 20, 23, 27).reversed() }
+  no_glow = List.filled(grid.area, 0.0)
+  pull = gain_in_pull(box, heat, no_glow, line)
+  try_slide(edit box, edit heat, no_glow, none, line, pull)
+  expect box.cells[line[0]].is_wax() == if is_upward { degrees > 40.0 } else { degrees < 40.0 }
+}
+
+// The claims about lift take the pull as given, so it mustn't hide a lift of its own.
+test "the wax's pull is the same upside down" (missing: u32, warm: u32, foreign: u32) {
+  gains = [false, true].map(is_flipped => {
+    var box = box_of_liquid(), heat = Warmth()
+    for bit, upright in rectangle(20, 12, 25, 17) {
+      at = if is_flipped { flipped(upright) } else { upright }
+      if grid.column(at) != 22 and (missing >> bit) & 1 == 1 { continue }
+
+      fill(edit box, [at], blob: (foreign >> bit) & 1)
+      if (warm >> bit) & 1 == 1 { heat.bring_toward(at, 60.0, 1.0) }
+    }
+
+    line = rectangle(22, 11, 23, 17).map(at => if is_flipped { flipped(at) } else { at })
+    gain_in_pull(box, heat, List.filled(grid.area, 0.0), line)
+  })
+
+  // The same terms are added in another order.
+  expect (gains[0] - gains[1]).abs() < 1e-12
+}
+
+// The place that's as far from the floor of the box as this one is from its lid.
+fn flipped(at: Place) -> Place { grid.place(grid.column(at), 79 - grid.row(at)) }
+
 test "a neck may snap between two large drops, but not to shed a crumb" {
   size = each(2, 6)
   var box = box_of_liquid()

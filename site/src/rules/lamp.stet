@@ -65,6 +65,7 @@ pub fn Lamp.tick(edit self, power: F64 = 1.0, finger: Finger? = none) {
 
   // The labels stay true until the census. A cell takes its label along as it swaps from neighbor
   // to neighbor, and nothing else changes one, so each blob gets there with all of its cells.
+  claim never uses Tank.swap except [flow.flow]
   claim never uses Tank.pour
   claim never uses Tank.clear
   claim before census.update(moved, _) { has_the_same_sizes(moved, old @tank) }
