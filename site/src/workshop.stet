@@ -4,6 +4,7 @@ import ./ribbon { Ribbon, remembered_ticks }
 import ./rules/blobs { Blob }
 import ./rules/designs { Design }
 import ./rules/lamp { Lamp, ticks_per_second }
+import ./rules/tank { has_the_same_glass, holds_the_same }
 import ./settings { Settings }
 
 // A hidden tab gets no frames, and a slow machine gets few. Neither tries to catch up.
@@ -59,6 +60,10 @@ pub fn Workshop.apply(edit self, input: Input, chosen: Settings) -> Notice? {
 }
 
 pub fn Workshop.advance(edit self, seconds: F64, chosen: Settings) {
+  // The passing of time keeps the wax, its pigments and the glass, whatever a finger is doing.
+  claim holds_the_same(@lamp.tank, old @lamp.tank)
+  claim has_the_same_glass(@lamp.tank, old @lamp.tank)
+
   @ticks_owed += min(seconds * chosen.pace.speed * ticks_per_second, most_ticks_per_frame)
   while @ticks_owed >= 1.0 {
     @ticks_owed -= 1.0

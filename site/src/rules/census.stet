@@ -8,6 +8,7 @@ import ./tank { BlobId, Tank, has_the_same_glass, holds_the_same }
 pub fn update(edit tank: Tank, edit tree: Family) {
   proved require tree.accounts_for(tank)
   claim tree.accounts_for(tank)
+  claim tree.grew_from(old tree)
   claim holds_the_same(tank, old tank) and has_the_same_glass(tank, old tank)
 
   // Afterward no two blobs touch. So any that do at the next census were separate until then.
@@ -50,6 +51,7 @@ fn find_contact(tank: Tank) -> (Place, Place)? {
 fn merge_blobs(edit tank: Tank, edit tree: Family) {
   proved require tree.accounts_for(tank)
   claim tree.accounts_for(tank) and not has_contact(tank)
+  claim tree.grew_from(old tree)
   claim holds_the_same(tank, old tank) and has_the_same_glass(tank, old tank)
   claim (tree.mergers > old tree.mergers) == has_contact(old tank)
 
@@ -75,6 +77,7 @@ fn merge_blobs(edit tank: Tank, edit tree: Family) {
 fn merge(edit tank: Tank, edit tree: Family, a: Place, b: Place) {
   proved require tree.accounts_for(tank) and is_contact(tank, a, b)
   claim tree.accounts_for(tank) and tree.mergers == old tree.mergers + 1
+  claim tree.grew_from(old tree)
   claim holds_the_same(tank, old tank) and has_the_same_glass(tank, old tank)
   claim every place: Place {
     was = (old tank).cells[place].blob()
@@ -98,6 +101,7 @@ fn merge(edit tank: Tank, edit tree: Family, a: Place, b: Place) {
 fn split_blobs(edit tank: Tank, edit tree: Family) {
   proved require tree.accounts_for(tank) and not has_contact(tank)
   claim tree.accounts_for(tank)
+  claim tree.grew_from(old tree)
   claim holds_the_same(tank, old tank) and has_the_same_glass(tank, old tank)
   claim tree.mergers == old tree.mergers
   claim not has_contact(tank) and has_whole_blobs(tank)
@@ -164,7 +168,7 @@ fn name_pieces(edit tree: Family, owners: [BlobId]) -> List<BlobId> {
   }
 
   claim every id in old tree.origins.size..tree.origins.size { result.has(id) }
-  claim tree.mergers == old tree.mergers
+  claim tree.mergers == old tree.mergers and tree.grew_from(old tree)
 
   var ids: List<BlobId> = owners
   for index in 0..owners.size {
@@ -205,7 +209,7 @@ fn split_if_apart(edit tree: Family, edit ids: List<BlobId>, blob: BlobId) {
   }
 
   claim every id in old tree.origins.size..tree.origins.size { ids.has(id) }
-  claim tree.mergers == old tree.mergers and (old tree.origins).is_prefix_of(tree.origins)
+  claim tree.mergers == old tree.mergers and tree.grew_from(old tree)
 
   own = pieces_of(ids, blob)
   if own.size < 2 { return }

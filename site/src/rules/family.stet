@@ -56,7 +56,7 @@ pub type Family {
     }
   }
   // What has been recorded never changes.
-  claim every method { (old @origins).is_prefix_of(@origins) }
+  claim every method { @grew_from(old self) }
 
 // The number of blobs that have split, however many pieces each made.
 spec fn splits_in(origins: [Origin]) -> Int {
@@ -68,6 +68,10 @@ spec fn has_split(origins: [Origin], blob: Int) -> Bool {
 }
 
 pub fn Family.new() -> Family { Family {} }
+
+pub spec fn Family.grew_from(self, earlier: Family) -> Bool {
+  earlier.origins.is_prefix_of(@origins)
+}
 
 // Whether a blob is in the tree, and hasn't split or merged.
 pub spec fn Family.is_alive(self, blob: BlobId) -> Bool {

@@ -47,6 +47,10 @@ pub type Lamp {
   // The glass is just where its outline says, and the grid's edge is always glass.
   claim every at: Place { (@tank.cells[at] is :glass) == not @outline.holds(at) }
   claim is_sealed(@tank)
+  // Only these three tools move wax between the lamp and its jars.
+  claim every method except [spoon, scoop, reshape] { holds_the_same(@tank, old @tank) }
+  // A lamp never loses or rewrites any of its history.
+  claim every method { @tree.grew_from(old @tree) }
 
 // A vessel full of liquid, with no wax or heaters.
 pub fn Lamp.new(shape: Outline, seed: Int) -> Lamp {
@@ -68,6 +72,7 @@ pub fn Lamp.tick(edit self, power: F64 = 1.0, finger: Finger? = none) {
   claim never uses Tank.swap except [flow.flow]
   claim never uses Tank.pour
   claim never uses Tank.clear
+  claim never uses Family.record_spoonful
   claim before census.update(moved, _) { has_the_same_sizes(moved, old @tank) }
 
   @heaters.warm(@tank, edit @heat, power)
@@ -163,6 +168,7 @@ fn tidy_up(edit vessel: Tank, edit tree: Family, heat: Warmth) -> List<Blob> {
   proved require tree.accounts_for(vessel)
   claim tree.accounts_for(vessel) and not census.has_contact(vessel)
   claim has_the_same_glass(vessel, old vessel) and has_whole_blobs(vessel)
+  claim tree.grew_from(old tree)
 
   census.update(edit vessel, edit tree)
   found = blobs.measure(vessel, heat)
