@@ -56,7 +56,6 @@ fn merge_blobs(edit tank: Tank, edit tree: Family) {
   claim (tree.mergers > old tree.mergers) == has_contact(old tank)
 
   while find_contact(tank) is some((a, b)) {
-    invariant tree.accounts_for(tank)
     invariant every one: Place {
       every other: Place {
         if is_contact(tank, one, other) { is_contact(old tank, one, other) }
@@ -135,6 +134,7 @@ fn split_blobs(edit tank: Tank, edit tree: Family) {
   prove every at: Place {
     if (old tank).cells[at].is_wax() { (old tank).cells[at].blob() == owners[found.numbers[at]] }
   } by {
+    // A path joins the two, and no blobs touch.
     paths.stays_in_blob(old tank, old tank, found.starts[found.numbers[at]], at)
   }
 
@@ -172,13 +172,9 @@ fn name_pieces(edit tree: Family, owners: [BlobId]) -> List<BlobId> {
 
   var ids: List<BlobId> = owners
   for index in 0..owners.size {
-    invariant ids.size == owners.size and every id in ids { tree.is_alive(id) }
-    invariant every done in 0..index { is_alone(ids, done) }
     invariant every piece, id in ids {
       is_piece_of(tree, id, owners[piece]) and (id == owners[piece] or is_alone(ids, piece))
     }
-
-    invariant every id in old tree.origins.size..tree.origins.size { ids.has(id) }
 
     split_if_apart(edit tree, edit ids, ids[index])
   }
@@ -216,7 +212,6 @@ fn split_if_apart(edit tree: Family, edit ids: List<BlobId>, blob: BlobId) {
 
   first = tree.record_split(blob, own.size)
   for offset, piece in own {
-    invariant ids.size == old ids.size
     invariant every done in 0..offset { ids[own[done]] == first + done }
     invariant every other in 0..ids.size {
       (old ids)[other] == blob or ids[other] == (old ids)[other]

@@ -106,8 +106,6 @@ fn Move.leaves_crumb(self, tank: Tank, start: Place) -> Bool {
     invariant every at in drop { tank.cells[at] is not :glass }
 
     for step in grid.steps {
-      invariant searched < drop.size and every at in drop { tank.cells[at] is not :glass }
-
       near = drop[searched] + step
       if @leaves_wax(tank, near) and not drop.has(near) { drop.push(near) }
     }

@@ -92,12 +92,7 @@ pub proof fn still_accounts_for(tree: Family, now: Tank, was: Tank) {
   prove every at: Place {
     if now.cells[at].blob() is some(blob) { tree.is_alive(blob) }
   } by {
-    if now.cells[at].blob() is some(blob) {
-      count_range(now.cells, cell => cell.blob() == blob)
-      prove size_of(now, blob) > 0
-      prove size_of(was, blob) > 0
-      count_range(was.cells, cell => cell.blob() == blob)
-    }
+    if now.cells[at].blob() is some(blob) { prove size_of(now, blob) > 0 }
   }
 }
 
@@ -163,7 +158,6 @@ proof fn splits_add_up(was: [Origin], now: [Origin], parent: BlobId?) {
   claim splits_in(now) == splits_in(was) + Int(parent is not none)
 
   range_list_join(0, was.size, now.size)
-  count_join(range_list(0, was.size), range_list(was.size, now.size), blob => has_split(now, blob))
   count_range(range_list(was.size, now.size), blob => has_split(now, blob))
   if parent is some(split) {
     count_differs_at(
@@ -172,7 +166,5 @@ proof fn splits_add_up(was: [Origin], now: [Origin], parent: BlobId?) {
       blob => has_split(now, blob),
       blob => has_split(was, blob),
     )
-  } else {
-    count_same(range_list(0, was.size), blob => has_split(now, blob), blob => has_split(was, blob))
   }
 }

@@ -173,14 +173,6 @@ fn trace_line(edit line: List<Place>, tank: Tank, gap: Place, heading: Heading, 
   line.clear()
   loop {
     invariant 0 <= at < grid.area and tank.cells[at] is not :glass
-    invariant if line.is_empty() {
-      at == gap
-    } else {
-      is_line(tank, line)
-        and line[0] == gap
-        and tank.cells[at].is_wax()
-        and grid.are_neighbors(at, line[line.size - 1])
-    }
 
     // It can't come back to a place, since each step takes it farther the same way.
     invariant every done in line { heading.headway(done) < heading.headway(at) }

@@ -56,8 +56,6 @@ pub fn Heaters.sort_pigments(self, edit tank: Tank, edit rng: Rng) {
 
     tint = heater.tint else continue
     for _ in 0..trades_per_tick {
-      invariant only_colors_differ(tank, old tank)
-
       other = rng.below(@all.size)
       if @all[other].tint == tint { continue }
 

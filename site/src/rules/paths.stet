@@ -61,12 +61,15 @@ pub proof fn meet(tank: Tank, start: Place, a: Place, b: Place) {
   claim are_connected(tank, a, b)
 
   starts(tank, a)
+
+  // Go back along the path to `a`,
   prove every path: Path {
     if path.leads(tank, start, a) { are_connected(tank, a, start) }
   } by {
     runs_both_ways(tank, a, path, path.places.size - 1)
   }
 
+  // and then out along the path to `b`.
   prove every path: Path {
     if path.leads(tank, start, b) { are_connected(tank, a, b) }
   } by {
@@ -74,6 +77,7 @@ pub proof fn meet(tank: Tank, start: Place, a: Place, b: Place) {
   }
 }
 
+// Whatever is connected to one place on a path is connected to its first, and the reverse.
 proof fn runs_both_ways(tank: Tank, from: Place, path: Path, steps: Int) {
   require 0 <= steps < path.places.size
   require every index in 1..path.places.size {
@@ -85,6 +89,8 @@ proof fn runs_both_ways(tank: Tank, from: Place, path: Path, steps: Int) {
   if steps > 0 {
     (one, next) = (path.places[steps - 1], path.places[steps])
     runs_both_ways(tank, from, path, steps - 1)
+
+    // The last step can be taken either way.
     if are_connected(tank, from, one) { extends(tank, from, one, next) }
     if are_connected(tank, from, next) { extends(tank, from, next, one) }
   }

@@ -17,7 +17,6 @@ pub fn find(tank: Tank) -> Pieces {
 
   var numbers = List.filled(grid.area, no_piece), starts = List<Place>()
   for at, cell in tank.cells {
-    invariant has_whole_pieces(tank, numbers) and has_true_starts(tank, numbers, starts)
     invariant every a: Place {
       if numbers[a] == no_piece {
         a >= at or not tank.cells[a].is_wax()
