@@ -2,7 +2,7 @@
 import ./family { Family, is_contact }
 import ./grid { Place }
 import ./paths { are_connected, has_whole_blobs }
-import ./pieces { Pieces }
+import ./pieces
 import ./tank { BlobId, Tank, has_the_same_glass, holds_the_same }
 
 pub fn update(edit tank: Tank, edit tree: Family) {

@@ -141,6 +141,9 @@ pub fn Lamp.spoon(edit self, spoonful: Spoonful) -> Pouring {
   blob = @tree.record_spoonful(spoonful.shade, spoonful.at.x.to_int_clamped(0, grid.width))
   wax = Wax { dye: spoonful.shade.dye, blob }
   for at in places {
+    // The claims about glass are slow to prove without this.
+    invariant has_the_same_glass(@tank, old @tank)
+
     if @tank.pour(at, wax) { @heat.bring_toward(at, spoonful.degrees, 1.0) }
   }
 
@@ -154,6 +157,9 @@ pub fn Lamp.scoop(edit self, from: Point, to: Point) {
 
   steps = (to - from).length().to_int_clamped(1, 500)
   for step in 0..=steps {
+    // The claims about glass are slow to prove without this.
+    invariant has_the_same_glass(@tank, old @tank)
+
     for at in grid.disc(from.mix(to, F64(step) / F64(steps)), scoop_radius) {
       if @tank.cells[at].is_wax() { @tank.clear(at) }
     }
