@@ -18,19 +18,31 @@ The lamp is a grid of glass, liquid and wax. A cell of liquid at a blob's edge s
 
 **The number of wax cells and the amount of each pigment never change.** The brief also has a person spoon wax in, so the jars are counted too.
 - Proved: the lamp and its jars always hold 6,000 cells of wax between them, and a fixed amount of each pigment, whatever anyone does. No jar is overdrawn.
-- Proved: the passing of time leaves the amounts inside the lamp exactly as they were.
-- Checked on every swap: it's between wax and the liquid beside it.
+- Proved: the passing of time leaves the amounts inside the lamp exactly as they were. Only the spoon, the scoop and a new vessel change what a lamp holds.
+- Proved: wax moves only by swapping with the liquid beside it.
 
 **Wax is buoyant only above its turning temperature,** which is 40 °C.
-- Proved: a cell's lift is upward if it's above that temperature, and only then. Lift never favors raising a line of wax that's all at or below it.
-- Only tested: that whole blobs rise, hang and sink accordingly. Cold wax can still be carried up by the warm wax around it, or pulled by a finger.
+- Proved: a cell's lift is upward if it's above that temperature, and only then.
+- Proved: a line goes against its lift, so that only cold wax rises and only warm wax sinks, only if it would have been taken with no lift at all. That needs the pull of the wax and of a finger to favor it, or to fall short by less than the random jitter.
+- Proved: a line that goes with its lift is taken whenever it's tried and those pulls outweigh the drag, unless the check for crumbs refuses it.
+- Proved: wax takes its warmth along as it moves.
+- Only tested: how strong the lift is, that the wax's pull favors neither up nor down, the check for crumbs, and that whole blobs rise, hang and sink accordingly.
+- No claim says when a line is taken if some of its cells go with their lift and others against it. That's how warm wax can carry cold wax up.
 
-**The family tree records a merger only when two separate blobs really touch.**
-- Proved: when a merger is recorded, two cells of wax share a side, they belong to different blobs, and those are the two that it names.
-- Proved: no tick or tool leaves two blobs touching, so they were separate until then. If any touch when the wax is looked over, at the end of each, a merger is recorded.
-- Only tested, against a slow model: that each blob is one connected piece, so that no split is missed.
+**The family tree records a merger only when two separate blobs really touch.** Each cell of wax has a label that names its blob. At the end of each tick, and after a tool changes the wax, a census looks the labels over and adds to the tree.
+- Proved: the labels stay true between censuses. A cell keeps its label as it moves or trades pigment, so in a tick each blob comes to the census with as many cells as it had. A tool only takes wax away, or adds a new blob.
+- Proved: when a merger is recorded, two cells of wax share a side, they belong to different blobs, and those are the two that it names. The new blob gets all of their wax, and no other.
+- Proved: no tick or tool leaves two blobs touching, so they were separate until then. If any touch at a census, a merger is recorded. A touch that's over within one tick isn't seen.
+- Proved: after every tick and tool, each blob is one connected piece, so no split is missed. Nor is one made up: a split has at least two pieces, and each gets some of its parent's wax.
+- Proved: the tree is well formed. Parents come before their children, a blob ends only once, all wax belongs to a blob that hasn't ended, the counts of splits and mergers are right, and nothing that's recorded ever changes. A blob that's scooped away has no end in the tree.
+- Only tested, after every tick of four running lamps: that blobs which merge were close a tick earlier, and that the list of blobs that the page and the ribbon read has the right ones, with the right sizes.
 
-The proofs don't rule out a panic. Heating, cooling, blending, the tools and the ribbon's layout are only tested. So is the picture: the page's tests look at pixels of the wax, glass, brass, coils, room and ribbon on a software GPU. It hasn't been tried on a real one.
+**The glass stays where it was drawn.** This isn't in the brief, but the code relies on it.
+- Proved: a tick leaves the glass alone. A cell is glass just when the vessel's outline doesn't hold it, and the five cells along the grid's edge always are.
+- Proved: spreading warmth and moving wax never look past that edge, or panic in any other way.
+- Only tested: which cells an outline holds.
+
+The proofs don't rule out a panic elsewhere, or show that a loop ends. Heating, cooling, blending, where the tools act and the ribbon's layout are only tested. So is the picture: the page's tests look at pixels of the wax, glass, brass, coils, room and ribbon on a software GPU. It hasn't been tried on a real one.
 
     stet prove --thorough
     stet test --thorough --scripts    # takes some minutes, and needs Chromium
@@ -39,7 +51,7 @@ The proofs don't rule out a panic. Heating, cooling, blending, the tools and the
 
 It's all in site/src.
 
-- rules/ has the lamp, with no page or GPU in it. Start at lamp.stet. The three rules are in tank.stet, warmth.stet and family.stet.
+- rules/ has the lamp, with no page or GPU in it. Start at lamp.stet, whose claims hold for every lamp. The amounts are kept in tank.stet, buoyancy in warmth.stet and flow.stet, and the tree in family.stet and census.stet. paths.stet says what "connected" means, and audit.tests looks a running lamp over.
 - workshop.stet joins a lamp to its ribbon (ribbon.stet) and to the pointer (hand.stet).
 - drawing/ has the shaders. Start at stage.stet for the lamp, and braid.stet for the ribbon.
 - app.stet and toolbox.stet are the page, and session.stet runs it frame by frame.
