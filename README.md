@@ -23,7 +23,7 @@ The lamp is a grid of glass, liquid and wax. A cell of liquid at a blob's edge s
 
 **Wax is buoyant only above its turning temperature,** which is 40 °C.
 - Proved: a cell's lift is upward if it's above that temperature, and only then.
-- Proved: a line goes against its lift, so that only cold wax rises and only warm wax sinks, only if it would have been taken with no lift at all. That needs the pull of the wax and of a finger to favor it, or to fall short by less than the random jitter.
+- Proved: a line that goes against its lift (raising only cold wax, and lowering only warm) is taken only if it would have been with no lift at all. That needs the pull of the wax and of a finger to favor it, or to fall short by less than the random jitter.
 - Proved: a line that goes with its lift is taken whenever it's tried and those pulls outweigh the drag, unless the check for crumbs refuses it.
 - Proved: wax takes its warmth along as it moves.
 - Only tested: how strong the lift is, that the wax's pull favors neither up nor down, the check for crumbs, and that whole blobs rise, hang and sink accordingly.
