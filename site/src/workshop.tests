@@ -1,6 +1,6 @@
 import ./rules/audit { expect_whole_blobs }
 import ./rules/finger { Touch }
-import ./rules/grid { point }
+import ./rules/grid { Point, point }
 import ./rules/pigments { Pigment, Shade }
 import ./settings { Tool }
 
@@ -45,6 +45,25 @@ test "whatever a person does, the wax is all there and each blob has a strand" (
     expect shop.lamp.heat.degrees.all(degrees => 25.0 <= degrees <= 75.0)
     expect shop.ribbon.strands.values().map(strand => strand.origin) == shop.lamp.tree.origins
   }
+}
+
+// Presses at the first point, drags through the rest and lets go, with no time passing.
+fn drag(edit shop: Workshop, chosen: Settings, path: [Point]) {
+  _ = shop.apply(:gesture(:press(path[0])), chosen)
+  for at in path[1..] { _ = shop.apply(:gesture(:move(at)), chosen) }
+  _ = shop.apply(:gesture(:release), chosen)
+}
+
+test "a paused blob can be cut and mended again and again" {
+  set_time_limit(2m)
+  var shop = Workshop(:empty, 1)
+  for x in [52.0, 76.0] { drag(edit shop, Settings { tool: :spoon }, [point(x, 90.0)]) }
+  for _ in 0..60 {
+    drag(edit shop, Settings { tool: :spoon }, [point(64.0, 90.0)])
+    drag(edit shop, Settings { tool: :scoop }, [point(64.0, 70.0), point(64.0, 110.0)])
+  }
+
+  expect shop.lamp.tree.splits == 60 and shop.lamp.blobs.size == 2
 }
 
 test "the lamp keeps to its pace, and doesn't catch up after a long gap" {
