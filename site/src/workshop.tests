@@ -66,6 +66,21 @@ test "a paused blob can be cut and mended again and again" {
   expect shop.lamp.tree.splits == 60 and shop.lamp.blobs.size == 2
 }
 
+test "a strand ends in just the pigment that its blob has, whether or not time passes" (
+  presses: [(Tool, Shade, i8, Bool); 6],
+) {
+  set_time_limit(5m)
+  var shop = Workshop(:empty, 1)
+  for (tool, shade, offset, is_paused) in presses {
+    chosen = Settings { tool, shade, pace: if is_paused { :paused } else { :slow } }
+    drag(edit shop, chosen, [point(64.0 + F64(offset % 16), 90.0)])
+    shop.advance(0.05, chosen)
+    for blob in shop.lamp.blobs {
+      expect shop.ribbon.strands.get(blob.id)?.tip().mix == blob.mix
+    }
+  }
+}
+
 test "the lamp keeps to its pace, and doesn't catch up after a long gap" {
   var shop = Workshop(:empty, 1)
   shop.advance(0.05, Settings { pace: :paused })
