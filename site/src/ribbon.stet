@@ -117,6 +117,8 @@ fn Ribbon.lanes(self, alive: [Blob]) -> List<(Blob, F64)> {
 
 // The tip swings toward its lane on a damped spring, which leaves a smooth curve behind it.
 fn Strand.grow(edit self, blob: Blob, lane: F64, tick: Int) {
+  // A tool can change a blob's color while no time passes.
+  @stitches[@stitches.size - 1].mix = blob.mix
   tip = @tip()
   if tip.tick == tick { return }
 
