@@ -53,3 +53,14 @@ test "strands that ended long ago are dropped" {
   ribbon.follow(history, [blob(2, 100.0), blob(4, 60.0), blob(5, 30.0)], remembered_ticks + 300)
   expect ribbon.strands.keys() == [2, 3, 4, 5] and ribbon.lineage(4) == Set.of([3, 4])
 }
+
+test "a blob that lives for two hours has no more stitches than it had after one" {
+  var ribbon = Ribbon(), sizes = List<Int>()
+  hour = 60 * 60 * ticks_per_second
+  for tick in 1..=2 * hour {
+    ribbon.follow(history[..1], [blob(0, 30.0)], tick)
+    if tick % hour == 0 { sizes.push(ribbon.strands.values()[0].stitches.size) }
+  }
+
+  expect sizes[1] == sizes[0]
+}
