@@ -64,3 +64,17 @@ test "a blob that lives for two hours has no more stitches than it had after one
 
   expect sizes[1] == sizes[0]
 }
+
+test "a strand keeps its start and its last 35 minutes, and nothing else" (gaps: List<u8>) {
+  var ribbon = Ribbon(), now = 0
+  minute = 60 * ticks_per_second
+  ribbon.follow(history[..1], [blob(0, 30.0)], now)
+  var sewn = ribbon.strands.values()[0].stitches.map(stitch => stitch.tick)
+  for gap in gaps {
+    now += (1 + Int(gap) % 40) * minute
+    ribbon.follow(history[..1], [blob(0, 30.0)], now)
+    sewn.push(now)
+    expect ribbon.strands.values()[0].stitches.map(stitch => stitch.tick)
+      == sewn[..1] + sewn[1..].filter(tick => tick > now - 35 * minute)
+  }
+}
