@@ -10,6 +10,9 @@ import ./rules/tank { BlobId }
 // A strand is dropped when it has been over for this long.
 pub const remembered_ticks = 30 * 60 * ticks_per_second
 
+// Stitches are kept for longer, since a ribbon that's wound right back shows some below its top.
+const kept_ticks = remembered_ticks + 5 * 60 * ticks_per_second
+
 const ticks_per_stitch = 5
 
 // How long before its birth a spoonful's strand begins, and parents' strands start to converge.
@@ -41,7 +44,14 @@ pub fn Ribbon.follow(edit self, origins: [Origin], alive: [Blob], tick: Int) {
 
   if tick % ticks_per_second == 0 {
     @strands.retain((_, strand) => strand.tip().tick > tick - remembered_ticks)
+    for _, edit strand in @strands { strand.forget_until(tick - kept_ticks) }
   }
+}
+
+// The first stitch stays, since the strand's knot is drawn there.
+fn Strand.forget_until(edit self, tick: Int) {
+  stale = @stitches[1..].partition_point(stitch => stitch.tick <= tick)
+  @stitches.remove_range(1, 1 + stale)
 }
 
 fn straight_run(first: Stitch, until: Int) -> List<Stitch> {
