@@ -17,6 +17,15 @@ fn contents(lamp: Lamp) -> (Int, List<Int>) {
   )
 }
 
+// Two vessels, each of which is this far from the axis.
+fn twins_apart(distance: F64) -> Outline {
+  x = 64.0 + distance
+  Outline(
+    [point(x, 50.0), point(100.0, 50.0), point(100.0, 130.0), point(x, 130.0), point(x, 55.0)],
+    true,
+  )
+}
+
 test "in each design, blobs split and merge and the wax is all kept" {
   set_time_limit(5m)
   var lamp = each(Design.classic, Design.gourd, Design.globe, Design.trident).build(1)
@@ -105,14 +114,23 @@ test "a scoop cuts a blob in two, and leaves no crumbs" {
   expect lamp.blobs.map(blob => (blob.id, blob.cells)) == [(2, lamp.tank.wax_count())]
 }
 
+test "a scoop that leaves one blob and a crumb records no split" {
+  var lamp = Design.empty.build(1)
+  _ = lamp.spoon(Spoonful { at: point(64.0, 90.0), shade: :rose })
+  lamp.scoop(point(63.0, 70.0), point(63.0, 110.0))
+  expect lamp.blobs.size == 1 and lamp.tree.origins == [:spoon(:rose, 64)]
+}
+
+test "a spoonful that would make only crumbs is refused" {
+  var lamp = Lamp(twins_apart(5.0), 1)
+  expect lamp.spoon(Spoonful { at: point(64.0, 90.0), shade: :rose }) == :no_room
+  expect lamp.tree.origins.is_empty() and lamp.tank.wax_count() == 0
+}
+
 test "glass that's drawn through a blob splits it" {
   var lamp = Design.empty.build(1)
   _ = lamp.spoon(Spoonful { at: point(64.0, 90.0), shade: :rose, radius: 15.0 })
-  twins = [
-    point(68.0, 50.0), point(100.0, 50.0), point(100.0, 130.0), point(68.0, 130.0),
-    point(68.0, 55.0),
-  ]
-  expect lamp.reshape(Outline(twins, true))
+  expect lamp.reshape(twins_apart(4.0))
   expect lamp.tree.origins[1..] == [:split(0), :split(0)]
   expect_whole_blobs(lamp)
 }
