@@ -3,7 +3,7 @@ import ./family { Family, is_contact }
 import ./grid { Place }
 import ./paths { are_connected, has_whole_blobs }
 import ./pieces
-import ./tank { BlobId, Tank, has_the_same_glass, holds_the_same }
+import ./tank { BlobId, Tank, has_blob, has_the_same_glass, holds_the_same }
 
 pub fn update(edit tank: Tank, edit tree: Family) {
   proved require tree.accounts_for(tank)
@@ -16,6 +16,7 @@ pub fn update(edit tank: Tank, edit tree: Family) {
 
   // Each blob is one piece, so no split is missed.
   claim has_whole_blobs(tank)
+  claim makes_no_ghosts(tank, tree, old tank, old tree)
 
   // A merger is recorded if two blobs touch, and only then.
   claim (tree.mergers > old tree.mergers) == has_contact(old tank)
@@ -31,6 +32,15 @@ pub fn update(edit tank: Tank, edit tree: Family) {
 pub spec fn has_contact(tank: Tank) -> Bool {
   any a: Place {
     any b: Place { is_contact(tank, a, b) }
+  }
+}
+
+// Whether each living blob has wax, apart from any that had already lost it all.
+pub spec fn makes_no_ghosts(tank: Tank, tree: Family, old_tank: Tank, old_tree: Family) -> Bool {
+  every blob: BlobId {
+    if tree.is_alive(blob) and (blob >= old_tree.origins.size or has_blob(old_tank, blob)) {
+      has_blob(tank, blob)
+    }
   }
 }
 
@@ -54,6 +64,7 @@ fn merge_blobs(edit tank: Tank, edit tree: Family) {
   claim tree.grew_from(old tree)
   claim holds_the_same(tank, old tank) and has_the_same_glass(tank, old tank)
   claim (tree.mergers > old tree.mergers) == has_contact(old tank)
+  claim makes_no_ghosts(tank, tree, old tank, old tree)
 
   while find_contact(tank) is some((a, b)) {
     invariant every one: Place {
@@ -76,6 +87,7 @@ fn merge_blobs(edit tank: Tank, edit tree: Family) {
 fn merge(edit tank: Tank, edit tree: Family, a: Place, b: Place) {
   proved require tree.accounts_for(tank) and is_contact(tank, a, b)
   claim tree.accounts_for(tank) and tree.mergers == old tree.mergers + 1
+  claim makes_no_ghosts(tank, tree, old tank, old tree)
   claim tree.grew_from(old tree)
   claim holds_the_same(tank, old tank) and has_the_same_glass(tank, old tank)
   claim every place: Place {
@@ -104,6 +116,7 @@ fn split_blobs(edit tank: Tank, edit tree: Family) {
   claim holds_the_same(tank, old tank) and has_the_same_glass(tank, old tank)
   claim tree.mergers == old tree.mergers
   claim not has_contact(tank) and has_whole_blobs(tank)
+  claim makes_no_ghosts(tank, tree, old tank, old tree)
 
   // Wax stays in its blob, or goes to a new one that the tree says has split from that.
   claim every at: Place {

@@ -2,7 +2,7 @@
 // merger ends the blobs that go into it, and makes new ones.
 import ./grid { Place }
 import ./pigments { Shade }
-import ./tank { BlobId, Tank, has_the_same_sizes, size_of }
+import ./tank { BlobId, Tank, has_blob, has_the_same_sizes, size_of }
 
 pub type Origin =
   | spoon(shade: Shade, column: Int)
@@ -82,6 +82,13 @@ pub spec fn Family.is_alive(self, blob: BlobId) -> Bool {
 pub spec fn Family.accounts_for(self, tank: Tank) -> Bool {
   every at: Place {
     if tank.cells[at].blob() is some(blob) { @is_alive(blob) }
+  }
+}
+
+// Whether each blob from this one on has wax, unless it has split or merged.
+pub spec fn Family.has_no_ghosts(self, tank: Tank, first: BlobId) -> Bool {
+  every blob in first..@origins.size {
+    if @is_alive(blob) { has_blob(tank, blob) }
   }
 }
 

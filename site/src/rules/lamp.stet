@@ -51,6 +51,8 @@ pub type Lamp {
   claim every method except [spoon, scoop, reshape] { holds_the_same(@tank, old @tank) }
   // A lamp never loses or rewrites any of its history.
   claim every method { @tree.grew_from(old @tree) }
+  // Nor does it make any up. A blob that a tick or a tool adds to the tree is there to be seen.
+  claim every method { @tree.has_no_ghosts(@tank, old @tree.origins.size) }
 
 // A vessel full of liquid, with no wax or heaters.
 pub fn Lamp.new(shape: Outline, seed: Int) -> Lamp {

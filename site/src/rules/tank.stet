@@ -62,6 +62,10 @@ pub spec fn has_the_same_labels(a: Tank, b: Tank) -> Bool {
   every at: Place { a.cells[at].blob() == b.cells[at].blob() }
 }
 
+pub spec fn has_blob(tank: Tank, blob: BlobId) -> Bool {
+  any at: Place { tank.cells[at].blob() == blob }
+}
+
 pub spec fn size_of(tank: Tank, blob: BlobId) -> Int {
   tank.cells.count(cell => cell.blob() == blob)
 }
