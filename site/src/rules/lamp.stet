@@ -10,7 +10,8 @@ import ./flow
 import ./grid { Place, Point }
 import ./heaters { Heater, Heaters }
 import ./outline { Outline }
-import ./paths { are_connected, has_whole_blobs }
+import ./paths { has_whole_blobs }
+import ./pieces
 import ./pigments { Shade }
 import ./tank {
   BlobId, Cell, Tank, Wax, has_the_same_glass, has_the_same_sizes, holds_the_same, is_sealed,
@@ -136,21 +137,42 @@ pub fn Lamp.spoon(edit self, spoonful: Spoonful) -> Pouring {
     }
   }
 
-  places = grid.disc(spoonful.at, spoonful.radius).filter(at => @tank.cells[at] is :liquid)
-  if places.size < smallest_drop { return :no_room }
-  if not @tank.jars.covers(spoonful.shade.dye.times(places.size)) { return :jar_is_empty }
+  room = grid.disc(spoonful.at, spoonful.radius).filter(at => @tank.cells[at] is :liquid)
+  if room.size < smallest_drop { return :no_room }
+  if not @tank.jars.covers(spoonful.shade.dye.times(room.size)) { return :jar_is_empty }
 
-  blob = @tree.record_spoonful(spoonful.shade, spoonful.at.x.to_int_clamped(0, grid.width))
-  wax = Wax { dye: spoonful.shade.dye, blob }
-  for at in places {
+  wax = Wax { dye: spoonful.shade.dye, blob: @tree.origins.size }
+  places = without_crumbs(@tank, room, wax)
+  if places.is_empty() { return :no_room }
+
+  _ = @tree.record_spoonful(spoonful.shade, spoonful.at.x.to_int_clamped(0, grid.width))
+  for index, at in places {
     // The claims about glass are slow to prove without this.
     invariant has_the_same_glass(@tank, old @tank)
+
+    // The first cell is always filled, so the new blob has wax.
+    invariant if index == 0 {
+      identical(@tank, old @tank)
+    } else {
+      @tank.cells[places[0]] == :wax(wax)
+    }
 
     if @tank.pour(at, wax) { @heat.bring_toward(at, spoonful.degrees, 1.0) }
   }
 
-  @blobs = tidy_up(edit @tank, edit @tree, @heat)
+  census.update(edit @tank, edit @tree)
+  @blobs = blobs.measure(@tank, @heat)
   :poured
+}
+
+// Leaves out the places where this wax would make only a crumb, as it can beyond a wall of glass.
+fn without_crumbs(vessel: Tank, room: [Place], wax: Wax) -> List<Place> {
+  claim every at in result { room.has(at) }
+
+  var trial = copy vessel
+  for at in room { _ = trial.pour(at, wax) }
+  crumbs = crumbs_in(trial)
+  room.filter(at => not crumbs.has(at))
 }
 
 // Puts the wax along a line back in the jars.
@@ -170,41 +192,31 @@ pub fn Lamp.scoop(edit self, from: Point, to: Point) {
   @blobs = tidy_up(edit @tank, edit @tree, @heat)
 }
 
-// A tool can leave crumbs that are too small to see, so those go back in the jars. Returns the
-// blobs that remain.
+// A tool can leave crumbs that are too small to see, so those go back in the jars before the census
+// can count them. Returns the blobs that remain.
 fn tidy_up(edit vessel: Tank, edit tree: Family, heat: Warmth) -> List<Blob> {
   proved require tree.accounts_for(vessel)
   claim tree.accounts_for(vessel) and not census.has_contact(vessel)
   claim has_the_same_glass(vessel, old vessel) and has_whole_blobs(vessel)
-  claim tree.grew_from(old tree)
+  claim tree.grew_from(old tree) and tree.has_no_ghosts(vessel, old tree.origins.size)
 
+  for at in crumbs_in(vessel) { vessel.clear(at) }
   census.update(edit vessel, edit tree)
-  found = blobs.measure(vessel, heat)
-  crumbs = found.filter(blob => blob.cells < smallest_drop).map(blob => blob.id)
-  remove_blobs(edit vessel, crumbs)
-  found.filter(blob => not crumbs.has(blob.id))
+  blobs.measure(vessel, heat)
 }
 
-fn remove_blobs(edit vessel: Tank, ids: [BlobId]) {
-  proved require has_whole_blobs(vessel) and not census.has_contact(vessel)
-  claim has_whole_blobs(vessel)
-  claim every at: Place {
-    was = (old vessel).cells[at]
-    vessel.cells[at] == if was.blob() is some(blob) and ids.has(blob) { :liquid } else { was }
-  }
+// The places of all the wax that's in pieces too small to be drops.
+fn crumbs_in(vessel: Tank) -> List<Place> {
+  claim every at in result { vessel.cells[at].is_wax() }
 
+  found = pieces.find(vessel)
+  var sizes = List.filled(found.starts.size, 0), wax = List<Place>()
   for at in 0..grid.area {
-    if vessel.cells[at].blob() is some(blob) and ids.has(blob) { vessel.clear(at) }
+    if not vessel.cells[at].is_wax() { continue }
+
+    sizes[found.numbers[at]] += 1
+    wax.push(at)
   }
 
-  // Only whole blobs have gone, so the others keep their paths.
-  prove every a: Place {
-    every b: Place {
-      if vessel.cells[a].is_wax() and vessel.cells[a].blob() == vessel.cells[b].blob() {
-        are_connected(vessel, a, b)
-      }
-    }
-  } by {
-    paths.stays_in_blob(old vessel, vessel, a, b)
-  }
+  wax.filter(at => sizes[found.numbers[at]] < smallest_drop)
 }
