@@ -1,3 +1,5 @@
+import math { tau }
+
 fn columns_at(outline: Outline, y: Int) -> List<Int> {
   List.filled_by(grid.width, x => x).filter(x => outline.holds(grid.place(x, y)))
 }
@@ -19,6 +21,19 @@ test "a loop to one side makes one vessel, or two in the mirror" {
   ]
   expect columns_at(Outline(stroke, false), 80) == span(80, 110)
   expect columns_at(Outline(stroke, true), 80) == span(18, 48) + span(80, 110)
+}
+
+// A stroke that goes round an oval by this many degrees, or the other way if they're negative.
+fn oval(middle: Point, radii: Point, start: Int, degrees: Int) -> List<Point> {
+  List.filled_by(degrees.abs() + 1, step => {
+    angle = F64(if degrees > 0 { start + step } else { start - step }) * tau / 360.0
+    middle + point(angle.cos(), angle.sin()) * radii
+  })
+}
+
+test "an oval that runs on past its start isn't cut in two" {
+  vessel = Outline(oval(point(64.0, 85.0), point(40.0, 60.0), 0, 380), true)
+  expect span(30, 140).filter(y => not vessel.holds(grid.place(64, y))) == []
 }
 
 test "a stroke that leaves the grid stops at the margin" {
