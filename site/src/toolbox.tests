@@ -94,6 +94,30 @@ test "a stroke shows in the mirror as it's drawn, and then becomes a vessel with
   expect seen_at(tab, 39.0, 74.0) != "dark" and color_at(tab, 112.0, 135.0).b > wall.b + 10
 }
 
+test "a loop that runs on inside itself is drawn full of liquid, with no glass in it" {
+  set_time_limit(20m)
+  tab = open_empty_jar()
+  tab.click("Glass")
+  tab.click("Mirror")
+
+  // The last lamp's wax has to fade from the picture first.
+  wait(1s)
+  wall = color_at(tab, 111.4, 100.0)
+  liquid = [45.0, 60.0].map(y => color_at(tab, 80.0, y))
+  stroke(tab, [
+    (30.0, 25.0), (110.0, 25.0), (110.0, 150.0), (20.0, 150.0), (20.0, 45.0), (95.0, 45.0),
+    (95.0, 110.0),
+  ])
+
+  // This is on the new rim.
+  expect color_at(tab, 111.4, 100.0).g > wall.g + 15
+
+  // The stroke passes through the first of these, and goes twice round the second.
+  for index, y in [45.0, 60.0] {
+    expect (color_at(tab, 80.0, y).b - liquid[index].b).abs() < 6
+  }
+}
+
 test "holding the pointer in the liquid pulls a blob over to it" {
   set_time_limit(20m)
   tab = open_empty_jar()

@@ -36,6 +36,27 @@ test "an oval that runs on past its start isn't cut in two" {
   expect span(30, 140).filter(y => not vessel.holds(grid.place(64, y))) == []
 }
 
+test "a loop holds just what it goes round, wherever it starts and however far it runs on" (
+  start: u16,
+  overrun: u16,
+  is_clockwise: Bool,
+  is_mirrored: Bool,
+  is_to_one_side: Bool,
+) {
+  (middle, radii) = (point(if is_to_one_side { 95.0 } else { 64.0 }, 85.0), point(25.0, 50.0))
+  degrees = (360 + Int(overrun) % 500) * (if is_clockwise { 1 } else { -1 })
+  vessel = Outline(oval(middle, radii, start, degrees), is_mirrored)
+  for place in 0..grid.area by 13 {
+    at = grid.center(place)
+    outward = (
+      ((if is_mirrored and at.x < 64.0 { point(128.0 - at.x, at.y) } else { at }) - middle) / radii
+    ).length()
+
+    // Smoothing draws the glass in a little.
+    if outward < 0.9 or outward > 1.0 { expect vessel.holds(place) == (outward < 0.9) }
+  }
+}
+
 test "a stroke that leaves the grid stops at the margin" {
   expect columns_at(Outline([point(900.0, -900.0), point(900.0, 900.0)], true), 80) == span(5, 123)
 }
