@@ -4,7 +4,7 @@ import graphics { Sampler, Texture }
 import shading {
   Rgb, Vec2, exp, floor, noise, random, rgb, saturate, sin, smoothstep, transparent, vec2,
 }
-import ../rules/grid
+import ../rules/grid { Point, point }
 import ../rules/outline { Outline }
 import ./colors { band }
 import ./layers { grid_camera, grid_size }
@@ -17,15 +17,23 @@ const axis = F32(outline.axis)
 // How far a place is from the outline, which is negative inside it, and which way is out.
 pub data Wall { distance: F32, outward: Vec2 }
 
-data Side { from: Vec2, to: Vec2 }
+// Where a stroke runs on inside itself, a side has liquid on both hands, and so it isn't a wall.
+data Side { from: Vec2, to: Vec2, is_wall: Bool }
+
+fn Side.new(shape: Outline, from: Point, to: Point) -> Side {
+  aside = point(from.y - to.y, to.x - from.x).normalize_or_zero() * 0.01
+  is_wall = [0.1, 0.5, 0.9].any(along => {
+    at = from.mix(to, along)
+    shape.goes_round(at + aside) != shape.goes_round(at - aside)
+  })
+
+  Side { from: from.to_f32(), to: to.to_f32(), is_wall }
+}
 
 // A layer that has the Wall of each place. It only needs drawing when the outline changes.
 pub fn render_walls(shape: Outline) -> Texture {
-  corners = shape.corners.map(corner => corner.to_f32())
-  sides = gpu.Buffer.of(List.filled_by(corners.size, index => Side {
-    from: corners[index],
-    to: corners[(index + 1) % corners.size],
-  }))
+  corners = shape.corners
+  sides = gpu.Buffer.of(List.filled_by(corners.size, index => Side(shape, corners[index], corners[(index + 1) % corners.size])))
 
   is_mirrored = shape.is_mirrored
   graphics.create_texture_by_drawing(
@@ -46,16 +54,17 @@ pub fn render_walls(shape: Outline) -> Texture {
 }
 
 fn nearest_wall(sides: [Side], at: Vec2) -> Wall {
-  var nearest = vec2(1000, 0), sign: F32 = 1
+  var nearest = vec2(1000, 0), turns: F32 = 0
   for side in sides {
     (span, offset) = (side.to - side.from, at - side.from)
     away = offset - span * saturate(offset.dot(span) / max(span.length_squared(), 0.0001))
-    if away.length_squared() < nearest.length_squared() { nearest = away }
+    if side.is_wall and away.length_squared() < nearest.length_squared() { nearest = away }
     if (side.from.y > at.y) != (side.to.y > at.y) and offset.x < span.x * offset.y / span.y {
-      sign = -sign
+      turns += if span.y > 0 { 1 } else { -1 }
     }
   }
 
+  sign: F32 = if turns == 0 { 1 } else { -1 }
   Wall { distance: nearest.length() * sign, outward: nearest.normalize_or_zero() * sign }
 }
 

@@ -9,7 +9,7 @@ pub const bottom_right = point(F64(grid.width), F64(grid.height)) - top_left
 
 const corner_count = 120
 
-// A stroke whose ends are this near each other is taken for a loop.
+// A stroke needs to come only this near to its start to close a loop.
 const loop_gap = 12.0
 
 // A closed polygon. If it's mirrored, only the part to the right of the axis counts, and the left
@@ -36,11 +36,20 @@ pub fn reflected(at: Point) -> Point { point(2.0 * axis - at.x, at.y) }
 fn right_half(stroke: [Point]) -> List<Point> {
   is_on_left = stroke.sum(at => at.x - axis) < 0.0
   path = stroke.map(at => if is_on_left { reflected(at) } else { at })
-  (first, last) = (path[0], path[path.size - 1])
-  if (last - first).length() < loop_gap { return path }
+  if is_loop(path) { return path }
 
-  path + [point(axis - 15.0, last.y), point(axis - 15.0, first.y)]
+  path + [point(axis - 15.0, path[path.size - 1].y), point(axis - 15.0, path[0].y)]
 }
+
+// Whether a stroke comes back to its start, and either stops there or runs on over its own track.
+fn is_loop(path: [Point]) -> Bool {
+  (first, last) = (path[0], path[path.size - 1])
+  leaves_start = path.find_where(at => not are_near(at, first)) else return true
+  passes_end = path.find_where(at => are_near(at, last)) else panic("the end is near itself")
+  path[max(leaves_start, passes_end)..].any(at => are_near(at, first))
+}
+
+fn are_near(a: Point, b: Point) -> Bool { (a - b).length() < loop_gap }
 
 fn evenly_spaced(path: [Point]) -> List<Point> {
   sides = List.filled_by(path.size, index => (path[index], path[(index + 1) % path.size]))
@@ -67,21 +76,26 @@ fn smoothed(corners: [Point]) -> List<Point> {
   )
 }
 
-// A place is inside if a line from it to the right crosses the outline an odd number of times.
 pub fn Outline.holds(self, place: Place) -> Bool {
   claim if result { not grid.is_in_margin(place) }
 
   if grid.is_in_margin(place) { return false }
 
-  var at = grid.center(place), is_inside = false
-  if @is_mirrored and at.x < axis { at = reflected(at) }
+  at = grid.center(place)
+  @goes_round(if @is_mirrored and at.x < axis { reflected(at) } else { at })
+}
+
+// Whether the polygon winds round a point, however many times. If it does, its sides to the right
+// of the point run down and up in different numbers.
+pub fn Outline.goes_round(self, at: Point) -> Bool {
+  var turns = 0
   for index, from in @corners {
     to = @corners[(index + 1) % @corners.size]
     if (from.y > at.y) == (to.y > at.y) { continue }
     if at.x < from.x + (to.x - from.x) * (at.y - from.y) / (to.y - from.y) {
-      is_inside = not is_inside
+      turns += if to.y > from.y { 1 } else { -1 }
     }
   }
 
-  is_inside
+  turns != 0
 }
