@@ -161,3 +161,19 @@ test "blobs that are one cell apart aren't drawn as touching" {
   expect tally(tab) == "2 blobs, 0 splits, 0 mergers"
   expect color_at(tab, 57.5, 90.0).r < color_at(tab, 50.0, 90.0).r - 60
 }
+
+test "a scoop that's let go while the GPU is away doesn't go on scooping" {
+  set_time_limit(20m)
+  tab = open_empty_jar(is_drawn: false)
+  tab.click("Spoon")
+  stroke(tab, [(64.0, 90.0)])
+  tab.click("Scoop")
+  point_at(tab, 64.0, 60.0)
+  tab.pointer_down()
+  tab.lose_gpu(missing_for: 1s)
+  tab.pointer_up()
+  wait(3s)
+  point_at(tab, 64.0, 120.0)
+  wait(500ms)
+  expect tab.is_visible("156 cells of wax in the lamp")
+}

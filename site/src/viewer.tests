@@ -1,13 +1,15 @@
 // Ways for a test to look at the page and use it, as a person would.
 import test_tabs { BrowserTab, TestColor, css, open_blank_tab, wait }
 
-// Opens the page with a GPU, and lets it draw its first few frames.
-pub fn open_workshop() -> BrowserTab {
+// Opens the page with a GPU, and lets it draw its first few frames. A test that reads only the
+// page's words is much quicker if nothing is drawn.
+pub fn open_workshop(is_drawn: Bool = true) -> BrowserTab {
   tab = open_blank_tab()
   tab.add_gpu()
   tab.resize(800, 600)
   tab.set_frame_rate(4)
   tab.visit("/")
+  tab.set_gpu_drawing(is_drawn)
   wait(1s)
   tab
 }
@@ -50,8 +52,8 @@ pub fn seen_on_ribbon(tab: BrowserTab, x: F64, y: F64) -> Text {
 pub fn tally(tab: BrowserTab) -> Text { tab.texts(css(".tally li")).join(", ") }
 
 // An empty lamp that's paused, so that only the test changes it.
-pub fn open_empty_jar() -> BrowserTab {
-  tab = open_workshop()
+pub fn open_empty_jar(is_drawn: Bool = true) -> BrowserTab {
+  tab = open_workshop(is_drawn: is_drawn)
   tab.click("Pause")
   tab.click("Empty jar")
   tab
