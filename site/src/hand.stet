@@ -42,6 +42,12 @@ pub fn Hand.finger(self, chosen: Settings) -> Finger? {
 }
 
 pub fn Hand.perform(edit self, gesture: Gesture, edit lamp: Lamp, chosen: Settings) -> Notice? {
+  // Once a press has ended, no tool changes the lamp until the next one.
+  claim if gesture is :release | :lose { @grip is none }
+  claim if old @grip is none and gesture is not :press(_) {
+    @grip is none and identical(lamp, old lamp)
+  }
+
   match gesture {
     :press(at) => {
       self = Hand { at, grip: :tool }

@@ -177,3 +177,32 @@ test "a scoop that's let go while the GPU is away doesn't go on scooping" {
   wait(500ms)
   expect tab.is_visible("156 cells of wax in the lamp")
 }
+
+// Hand.perform's claims cover every tool, so long as it's told that a press has ended.
+test "a press always ends, whichever part of it the GPU is missing for" {
+  set_time_limit(20m)
+  tab = open_empty_jar(is_drawn: false)
+  tab.click("Spoon")
+  stroke(tab, [(64.0, 90.0)])
+  tab.click("Scoop")
+  for (first, last) in [(0, 0), (0, 1), (0, 2), (1, 1), (1, 2), (2, 2)] {
+    point_at(tab, 64.0, 50.0)
+    for step in 0..3 {
+      if step == first { tab.lose_gpu(missing_for: 1s) }
+      match step {
+        0 => tab.pointer_down()
+        1 => point_at(tab, 64.0, 60.0)
+        else => tab.pointer_up()
+      }
+
+      if step == last { wait(2.5s) }
+    }
+
+    point_at(tab, 64.0, 120.0)
+    wait(250ms)
+    expect tally(tab) == "1 blob, 0 splits, 0 mergers"
+  }
+
+  stroke(tab, [(64.0, 60.0), (64.0, 120.0)])
+  expect tally(tab) == "0 blobs, 0 splits, 0 mergers"
+}

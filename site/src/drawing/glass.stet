@@ -33,7 +33,12 @@ fn Side.new(shape: Outline, from: Point, to: Point) -> Side {
 // A layer that has the Wall of each place. It only needs drawing when the outline changes.
 pub fn render_walls(shape: Outline) -> Texture {
   corners = shape.corners
-  sides = gpu.Buffer.of(List.filled_by(corners.size, index => Side(shape, corners[index], corners[(index + 1) % corners.size])))
+  sides = gpu.Buffer.of(
+    List.filled_by(
+      corners.size,
+      index => Side(shape, corners[index], corners[(index + 1) % corners.size]),
+    )
+  )
 
   is_mirrored = shape.is_mirrored
   graphics.create_texture_by_drawing(
