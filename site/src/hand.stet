@@ -7,7 +7,7 @@ import ./rules/outline { Outline, keep_in_bounds }
 import ./rules/pigments { Pigment }
 import ./settings { Settings }
 
-// The pointer is lost when it leaves the canvas, or the browser takes it over.
+// The pointer is lost when it leaves the canvas, the browser takes it over, or the picture goes.
 pub type Gesture = press(Point) | move(Point) | release | lose
 
 // Why something couldn't be done.

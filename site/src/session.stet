@@ -44,6 +44,9 @@ task find_gpu {
     @has_gpu = await gpu.start()
     if @has_gpu == true {
       await gpu.lost()
+
+      // Nothing is heard until it's back, so a press has to end now.
+      send(:gesture(:lose))
       @has_gpu = none
     }
 
