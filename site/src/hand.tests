@@ -28,6 +28,14 @@ test "a heater is placed by a press, moved by a drag, and removed by an unsteady
   expect lamp.heaters.all == []
 }
 
+test "a tap on a heater removes that one, and not its neighbor" {
+  var lamp = Design.empty.build(1)
+  (tapped, neighbor) = (Heater { at: point(50.0, 100.0) }, Heater { at: point(50.0, 106.0) })
+  lamp.set_heaters([tapped, neighbor])
+  _ = stroke(edit lamp, gold_heater, [tapped.at])
+  expect lamp.heaters.all == [neighbor]
+}
+
 test "heaters go only inside the glass, and there are eight" {
   var lamp = Design.empty.build(1)
   expect stroke(edit lamp, gold_heater, [point(10.0, 100.0)]) == [:heater_outside]
