@@ -36,6 +36,16 @@ test "a tap on a heater removes that one, and not its neighbor" {
   expect lamp.heaters.all == [neighbor]
 }
 
+test "a drag takes the nearest heater, in whatever order they were placed" (offsets: [i8; 3]) {
+  set_time_limit(2m)
+  var lamp = Design.empty.build(1)
+  columns = offsets.map(offset => 64.0 + F64(offset % 7))
+  lamp.set_heaters(columns.map(x => Heater { at: point(x, 100.0) }))
+  _ = stroke(edit lamp, gold_heater, [point(64.0, 100.0), point(64.0, 140.0)])
+  taken = lamp.heaters.all.find_where(heater => heater.at.y == 140.0) else panic("one has moved")
+  expect columns.all(x => (columns[taken] - 64.0).abs() <= (x - 64.0).abs())
+}
+
 test "heaters go only inside the glass, and there are eight" {
   var lamp = Design.empty.build(1)
   expect stroke(edit lamp, gold_heater, [point(10.0, 100.0)]) == [:heater_outside]
