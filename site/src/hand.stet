@@ -109,7 +109,7 @@ fn Hand.draw_to(edit self, to: Point) {
 
 // Takes hold of the heater that's here, or else of a new one.
 fn Hand.grasp_heater(edit self, at: Point, edit lamp: Lamp, tint: Pigment?) -> Notice? {
-  if lamp.heaters.all.find_last_where(heater => (heater.at - at).length() < grasp) is some(heater) {
+  if nearest_in_grasp(lamp.heaters.all, at) is some(heater) {
     @grip = :touching(heater, at)
     return none
   }
@@ -120,6 +120,20 @@ fn Hand.grasp_heater(edit self, at: Point, edit lamp: Lamp, tint: Pigment?) -> N
   @grip = :carrying(lamp.heaters.all.size)
   lamp.set_heaters(lamp.heaters.all + [Heater { at, tint }])
   none
+}
+
+// Of two that are equally near, it's the later one, which is drawn on top.
+fn nearest_in_grasp(heaters: [Heater], at: Point) -> Int? {
+  var nearest: Int? = none, least = grasp
+  for index, heater in reverse heaters {
+    distance = (heater.at - at).length()
+    if distance < least {
+      nearest = index
+      least = distance
+    }
+  }
+
+  nearest
 }
 
 fn Hand.carry_heater(edit self, to: Point, edit lamp: Lamp) {
