@@ -1,5 +1,7 @@
 import test_tabs { BrowserTab, TestColor, css, wait }
-import ./viewer { color_at, name_of, open_workshop, point_at, seen_at, seen_on_ribbon, tally }
+import ./viewer {
+  color_at, name_of, open_workshop, pixel_of, point_at, seen_at, seen_on_ribbon, tally,
+}
 
 with test_tabs
 
@@ -94,4 +96,11 @@ test "on a phone, the lamp, the ribbon and the toolbox don't cover each other" {
   expect lamp.width > 250.0 and lamp.height > 500.0
   expect lamp.width <= ribbon.x and ribbon.x + ribbon.width <= 390.0
   expect lamp.height <= tools.y and tools.y + tools.height <= 800.0
+}
+
+test "on an upright tablet, the ribbon doesn't cover the classic lamp" {
+  set_time_limit(20m)
+  tab = test_tabs.open_tab("/")
+  tab.resize(768, 1024)
+  expect pixel_of(tab, 108.0, 128.0).0 <= tab.bounding_box(css("#ribbon")).x
 }
