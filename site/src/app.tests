@@ -104,3 +104,25 @@ test "on an upright tablet, the ribbon doesn't cover the classic lamp" {
   tab.resize(768, 1024)
   expect pixel_of(tab, 108.0, 128.0).0 <= tab.bounding_box(css("#ribbon")).x
 }
+
+test "in any window, a person can reach all of the board that a vessel is drawn on" {
+  set_time_limit(20m)
+  tab = test_tabs.open_tab("/")
+  var covered = List<(Int, Int)>()
+  for width in [568, 667, 760, 761, 820, 960, 1024, 1280, 1920, 2560] {
+    for height in [320, 600, 760, 1080, 1366, 1920] {
+      tab.resize(width, height)
+      lamp = tab.bounding_box(css("#lamp"))
+      ((left, top), (right, bottom)) = (pixel_of(tab, 5.0, 5.0), pixel_of(tab, 123.0, 163.0))
+      expect right - left > 100.0
+      for panel in [tab.bounding_box(css(".toolbox")), tab.bounding_box(css(".family"))] {
+        (x, y) = (panel.x - lamp.x, panel.y - lamp.y)
+        if x < right and left < x + panel.width and y < bottom and top < y + panel.height {
+          covered.push((width, height))
+        }
+      }
+    }
+  }
+
+  expect covered == []
+}

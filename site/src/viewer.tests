@@ -14,11 +14,11 @@ pub fn open_workshop(is_drawn: Bool = true) -> BrowserTab {
   tab
 }
 
-// The pixel of the lamp's canvas that shows a place in the grid. The canvas is 216 cells high, and
-// has (64, 95) in its middle.
+// The pixel of the lamp's canvas that shows a place in the grid. It shows at least 132 cells by
+// 216, and has (64, 95) in its middle.
 pub fn pixel_of(tab: BrowserTab, x: F64, y: F64) -> (F64, F64) {
   box = tab.bounding_box(css("#lamp"))
-  scale = box.height / 216.0
+  scale = min(box.width / 132.0, box.height / 216.0)
   (box.width / 2.0 + (x - 64.0) * scale, box.height / 2.0 + (y - 95.0) * scale)
 }
 
