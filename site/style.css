@@ -18,7 +18,15 @@ html, body { margin: 0; height: 100%; overflow: hidden; background: #0c0a16; }
 .workshop { position: fixed; inset: 0; background: #0c0a16; }
 .workshop :is(h1, h2) { margin: 0; font-family: var(--font-heading); font-weight: 400; color: var(--cream); }
 
-#lamp { position: absolute; inset: 0; width: 100%; height: 100%; touch-action: none; }
+#lamp {
+  position: absolute;
+  inset: auto 0 0;
+  width: 100%;
+  height: 100%;
+  /* The scene is 216 cells high, and the 122 that a vessel can span have to fit between the panels. */
+  max-height: calc((100vw - 2 * (var(--side-width) + var(--side-gap))) * 216 / 122);
+  touch-action: none;
+}
 
 .hint {
   position: absolute;
@@ -159,16 +167,16 @@ html, body { margin: 0; height: 100%; overflow: hidden; background: #0c0a16; }
 .level { height: 0.4rem; border-radius: 1rem; background: #ffffff14; overflow: hidden; }
 .level div { height: 100%; background: var(--wax); transition: width 0.3s; }
 
-/* On a phone, the toolbox goes under the lamp and its ribbon. */
+/* On a phone or an upright tablet, the toolbox goes under the lamp and its ribbon. */
 
-@media (max-width: 760px) and (orientation: portrait) {
+@media (max-width: 900px) and (orientation: portrait), (max-width: 560px) {
   .workshop { display: grid; grid-template: minmax(0, 1fr) auto 11.5rem / minmax(0, 1fr) 8rem; }
-  #lamp, .family, .hint, .toolbox { position: static; width: 100%; }
+  #lamp, .family, .hint, .toolbox { position: static; width: 100%; max-height: none; }
   .family { grid-area: 1 / 2; }
   .family header { padding-top: 0.5rem; }
   .family .dial { grid-template-columns: 1fr auto; gap: 0; text-align: left; }
   .family input { grid-area: 2 / 1 / 3 / 3; }
   .hint { grid-area: 2 / 1 / 3 / 3; height: 2.9rem; padding: 0.25rem 1rem; font-size: 0.8rem; }
-  .toolbox { grid-area: 3 / 1 / 4 / 3; max-height: none; gap: 0.5rem; padding: 0.6rem 1rem; border-radius: 0.9rem 0.9rem 0 0; }
+  .toolbox { grid-area: 3 / 1 / 4 / 3; gap: 0.5rem; padding: 0.6rem 1rem; border-radius: 0.9rem 0.9rem 0 0; }
   .toolbox h1 { font-size: 1rem; }
 }
