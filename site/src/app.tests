@@ -95,6 +95,7 @@ test "on a phone, the lamp, the ribbon and the toolbox don't cover each other" {
   )
   expect lamp.width > 250.0 and lamp.height > 500.0
   expect lamp.width <= ribbon.x and ribbon.x + ribbon.width <= 390.0
+  expect lamp.width <= tab.bounding_box(css(".legend")).x
   expect lamp.height <= tools.y and tools.y + tools.height <= 800.0
 }
 
@@ -115,7 +116,7 @@ test "in any window, a person can reach all of the board that a vessel is drawn 
       lamp = tab.bounding_box(css("#lamp"))
       ((left, top), (right, bottom)) = (pixel_of(tab, 5.0, 5.0), pixel_of(tab, 123.0, 163.0))
       expect right - left > 100.0
-      for panel in [tab.bounding_box(css(".toolbox")), tab.bounding_box(css(".family"))] {
+      for panel in [".toolbox", ".family", ".legend"].map(name => tab.bounding_box(css(name))) {
         (x, y) = (panel.x - lamp.x, panel.y - lamp.y)
         if x < right and left < x + panel.width and y < bottom and top < y + panel.height {
           covered.push((width, height))
