@@ -172,7 +172,8 @@ html, body { margin: 0; height: 100%; overflow: hidden; background: #0c0a16; }
 @media (max-width: 900px) and (orientation: portrait), (max-width: 560px) {
   .workshop { display: grid; grid-template: minmax(0, 1fr) auto 11.5rem / minmax(0, 1fr) 8rem; }
   #lamp, .family, .hint, .toolbox { position: static; width: 100%; max-height: none; }
-  .family { grid-area: 1 / 2; }
+  .family { grid-area: 1 / 2; position: relative; inset: auto; }
+  .legend { top: 35%; font-size: 0.8rem; }
   .family header { padding-top: 0.5rem; }
   .family .dial { grid-template-columns: 1fr auto; gap: 0; text-align: left; }
   .family input { grid-area: 2 / 1 / 3 / 3; }
