@@ -206,3 +206,22 @@ test "a press always ends, whichever part of it the GPU is missing for" {
   stroke(tab, [(64.0, 60.0), (64.0, 120.0)])
   expect tally(tab) == "0 blobs, 0 splits, 0 mergers"
 }
+
+test "a design replaces a person's own lamp only if they agree" {
+  set_time_limit(20m)
+  tab = open_empty_jar(is_drawn: false)
+  tab.click("Spoon")
+  stroke(tab, [(64.0, 90.0)])
+  tab.click("Classic")
+  wait(500ms)
+  expect tally(tab) == "1 blob, 0 splits, 0 mergers"
+
+  tab.click("Keep mine")
+  wait(500ms)
+  expect tally(tab) == "1 blob, 0 splits, 0 mergers"
+
+  tab.click("Classic")
+  tab.click("Replace it")
+  wait(500ms)
+  expect tally(tab) == "8 blobs, 0 splits, 0 mergers"
+}
