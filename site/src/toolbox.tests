@@ -1,4 +1,5 @@
 import test_tabs { css, wait }
+import ./settings { Tool }
 import ./viewer {
   color_at, open_empty_jar, open_workshop, point_at, seen_at, seen_on_ribbon, stroke, tally,
 }
@@ -224,4 +225,18 @@ test "a design replaces a person's own lamp only if they agree" {
   tab.click("Replace it")
   wait(500ms)
   expect tally(tab) == "8 blobs, 0 splits, 0 mergers"
+}
+
+test "the page asks before a design or a reload just when a tool has made something" {
+  set_time_limit(20m)
+  tool = each(Tool.all)
+  tab = open_workshop(is_drawn: false)
+  tab.click(tool.label)
+  stroke(tab, [(90.0, 90.0), (90.0, 159.0)])
+  tab.click("Globe")
+  expect tab.is_visible("Replace your lamp?") == (tool != :touch)
+
+  if tool != :touch { tab.click("Keep mine") }
+  tab.reload()
+  expect tab.browser_messages().has("Leave site?") == (tool != :touch)
 }
