@@ -1,6 +1,7 @@
 // The page: a lamp, with a toolbox on one side and its family tree on the other.
 import browser
 import shading { vec2 }
+import widgets/dialog
 import widgets/toasts
 import widgets/tooltips
 import ./drawing/stage
@@ -27,6 +28,7 @@ view Page() {
     } else {
       <p class="hint">{session.readout.caption}</p>
     }
+    <dialog.ConfirmDialog/>
     <toasts.ToastList/>
     <tooltips.Tooltips/>
   </main>

@@ -2,6 +2,7 @@
 import browser
 import gpu
 import graphics
+import router
 import widgets/toasts
 import ./captions
 import ./drawing/braid
@@ -19,6 +20,7 @@ pub data Readout {
   jars: Mix = Mix {},
   remembered_seconds: Int = 0,
   caption: Text = "",
+  has_own_work: Bool = false,
 }
 
 pub var has_gpu: Bool? = none
@@ -52,6 +54,12 @@ task find_gpu {
 
     await sleep(2s)
   }
+}
+
+task guard_own_work {
+  run while @readout.has_own_work
+
+  await router.ask_before_leaving("Leave your lamp? It isn't saved.")
 }
 
 // Only the scenery is on the GPU, so a lamp outlasts the loss of it.
@@ -103,6 +111,7 @@ fn report(shop: Workshop) {
     jars: lamp.tank.jars,
     remembered_seconds: shop.remembered_seconds(),
     caption: captions.caption(shop, toolbox.chosen),
+    has_own_work: shop.has_own_work(),
   }
 
   if latest != @readout { @readout = latest }

@@ -1,5 +1,6 @@
 // The panel of tools and dials.
 import icons { Icon }
+import widgets/dialog
 import ./rules/designs { Design }
 import ./rules/finger { Touch }
 import ./rules/pigments { Pigment, Shade, grains_per_cell }
@@ -11,7 +12,20 @@ pub var chosen = Settings {}
 
 pub fn wind_ribbon(seconds_back: Int) { @chosen.seconds_back = seconds_back }
 
-fn start(design: Design) {
+action start(design: Design) {
+  skip if running
+
+  if session.readout.has_own_work {
+    is_agreed = await dialog.confirm(
+      "Replace your lamp?",
+      detail: "Its glass, heaters, wax and family tree can't be brought back.",
+      accept: "Replace it",
+      decline: "Keep mine",
+      is_destructive: true,
+    )
+    if not is_agreed { return }
+  }
+
   session.send(:start(design))
   wind_ribbon(0)
 }

@@ -3,7 +3,10 @@ import ./hand { Gesture, Hand, Notice }
 import ./ribbon { Ribbon, remembered_ticks }
 import ./rules/blobs { Blob }
 import ./rules/designs { Design }
+import ./rules/heaters { Heater }
 import ./rules/lamp { Lamp, ticks_per_second }
+import ./rules/outline { Outline }
+import ./rules/pigments { Mix }
 import ./rules/tank { has_the_same_glass, holds_the_same }
 import ./settings { Settings }
 
@@ -13,19 +16,31 @@ const most_ticks_per_frame = 5.0
 // Something that a person has done.
 pub type Input = start(Design) | gesture(Gesture)
 
+// The parts of a lamp that the tools change, and time doesn't.
+data Recipe { outline: Outline, heaters: List<Heater>, jars: Mix }
+
+fn Recipe.new(lamp: Lamp) -> Recipe {
+  Recipe { outline: lamp.outline, heaters: lamp.heaters.all, jars: lamp.tank.jars }
+}
+
 pub type Workshop {
   pub readonly lamp: Lamp,
   pub readonly ribbon: Ribbon = Ribbon(),
   pub readonly hand: Hand = Hand(),
   ticks_owed: F64 = 0.0,
+  first_recipe: Recipe,
   seed: Int,
 }
 
 pub fn Workshop.new(design: Design, seed: Int) -> Workshop {
-  var shop = Workshop { lamp: design.build(seed), seed }
+  built = design.build(seed)
+  var shop = Workshop { first_recipe: Recipe(built), lamp: built, seed }
   shop.weave()
   shop
 }
+
+// Whether a person has made something here that no design would bring back.
+pub fn Workshop.has_own_work(self) -> Bool { Recipe(@lamp) != @first_recipe }
 
 pub fn Workshop.watched_blob(self, chosen: Settings) -> Blob? {
   if chosen.tool is not :touch { return none }
