@@ -240,3 +240,15 @@ test "the page asks before a design or a reload just when a tool has made someth
   tab.reload()
   expect tab.browser_messages().has("Leave site?") == (tool != :touch)
 }
+
+test "wax can be spooned in with only a keyboard" {
+  set_time_limit(20m)
+  tab = open_empty_jar(is_drawn: false)
+  tab.press_in("Spoon", "enter")
+  for _ in 0..4 { tab.press("shift+tab") }
+  expect tab.is_focused(css("#lamp"))
+
+  tab.press("space")
+  wait(500ms)
+  expect tally(tab) == "1 blob, 0 splits, 0 mergers"
+}
