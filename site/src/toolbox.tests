@@ -1,4 +1,4 @@
-import test_tabs { css, wait }
+import test_tabs { BrowserTab, css, wait }
 import ./settings { Tool }
 import ./viewer {
   color_at, open_empty_jar, open_workshop, point_at, seen_at, seen_on_ribbon, stroke, tally,
@@ -251,4 +251,41 @@ test "wax can be spooned in with only a keyboard" {
   tab.press("space")
   wait(500ms)
   expect tally(tab) == "1 blob, 0 splits, 0 mergers"
+}
+
+// What the page says now, and what it says when a design is chosen. It ends with a fresh lamp.
+fn words_on_starting_over(tab: BrowserTab) -> List<Text> {
+  wait(250ms)
+  words = tab.screen()
+  tab.click("Classic")
+  question = tab.texts(css("dialog"))
+  if not question.is_empty() { tab.click("Replace it") }
+  [words] + question
+}
+
+test "each tool does the same from the keys as from a mouse" {
+  set_time_limit(20m)
+  tab = open_empty_jar(is_drawn: false)
+  tab.click("Classic")
+  for tool in Tool.all {
+    tab.click(tool.label)
+    untouched = words_on_starting_over(tab)
+    stroke(tab, [(85.0, 90.0), (85.0, 114.0)])
+    by_mouse = words_on_starting_over(tab)
+
+    // The keys start at (64, 84), and move by three cells.
+    tab.focus(css("#lamp"))
+    for key in List.filled(7, "right") + ["down", "down"] { tab.press(key) }
+    tab.key_down("space")
+    for _ in 0..8 {
+      tab.key_repeat("space")
+      tab.press("down")
+    }
+
+    tab.key_up("space")
+    expect words_on_starting_over(tab) == by_mouse and by_mouse != untouched
+
+    tab.focus(css("#lamp"))
+    for key in List.filled(7, "left") + List.filled(10, "up") { tab.press(key) }
+  }
 }
