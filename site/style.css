@@ -28,6 +28,24 @@ html, body { margin: 0; height: 100%; overflow: hidden; background: #0c0a16; }
   touch-action: none;
 }
 
+#lamp:focus-visible { outline: 2px solid var(--brass); outline-offset: -2px; }
+
+#keys { display: none; }
+
+#lamp:focus-visible + #keys {
+  display: block;
+  position: absolute;
+  inset: 0.4rem 0 auto;
+  z-index: 1;
+  width: fit-content;
+  margin: 0 auto;
+  padding: 0.1rem 0.7rem;
+  font-size: 0.8rem;
+  background: var(--panel);
+  border-radius: 1rem;
+  pointer-events: none;
+}
+
 .hint {
   position: absolute;
   inset: auto calc(var(--side-width) + var(--side-gap) + 1rem) 0.5rem;

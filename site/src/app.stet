@@ -8,7 +8,8 @@ import ./drawing/stage
 import ./hand { Gesture }
 import ./rules/census
 import ./rules/family { Family }
-import ./rules/grid { Point }
+import ./rules/grid { Point, point }
+import ./rules/outline { keep_in_bounds }
 import ./rules/tank { Tank }
 import ./session
 import ./toolbox { Toolbox }
@@ -34,28 +35,62 @@ view Page() {
   </main>
 }
 
+// The keys work a pointer of their own, which has this id.
+const keyboard = -2
+const cells_per_key = 3.0
+
 view LampCanvas() {
   var pressed_pointer: Int? = none
+  var keys_at = point(F64(grid.width), F64(grid.height)) / 2.0
 
   // While one finger is down the others are ignored, so that a resting palm can't spoil a stroke.
-  fn send(event: PointerEvent, gesture: Gesture) {
-    if @pressed_pointer is some(id) and id != event.id { return }
-    if gesture is :press(_) { @pressed_pointer = event.id }
+  fn send(pointer: Int, gesture: Gesture) {
+    if @pressed_pointer is some(id) and id != pointer { return }
+    if gesture is :press(_) { @pressed_pointer = pointer }
     if gesture is :release | :lose { @pressed_pointer = none }
     session.send(:gesture(gesture))
   }
 
+  fn press_key(event: KeyEvent) {
+    if event.ctrl or event.alt or event.meta { return }
+
+    if direction_of(event.key) is some(direction) {
+      event.prevent_default()
+      @keys_at = keep_in_bounds(@keys_at + direction * cells_per_key)
+      send(keyboard, :move(@keys_at))
+    } else if event.key == " " {
+      event.prevent_default()
+      if not event.repeat { send(keyboard, :press(@keys_at)) }
+    }
+  }
+
   <canvas
     id="lamp"
-    role="img"
+    role="application"
+    tabindex="0"
     aria-label="A glass lamp, in which colored wax rises and sinks"
+    aria-describedby="keys"
     on.mount={session.show_lamp_on(element)}
-    on.pointerdown={if event.button == 0 { send(event, :press(point_of(event))) }}
-    on.pointermove={send(event, :move(point_of(event)))}
-    on.pointerup={send(event, :release)}
-    on.pointerleave={send(event, :lose)}
-    on.pointercancel={send(event, :lose)}
+    on.pointerdown={if event.button == 0 { send(event.id, :press(point_of(event))) }}
+    on.pointermove={send(event.id, :move(point_of(event)))}
+    on.pointerup={send(event.id, :release)}
+    on.pointerleave={send(event.id, :lose)}
+    on.pointercancel={send(event.id, :lose)}
+    on.keydown={press_key(event)}
+    on.keyup={if event.key == " " { send(keyboard, :release) }}
+    on.blur={send(keyboard, :lose)}
   ></canvas>
+  <p id="keys">"Move with the arrow keys, and hold Space to press."</p>
+}
+
+fn direction_of(key: Str) -> Point? {
+  match key {
+    "ArrowLeft" => point(-1.0, 0.0)
+    "ArrowRight" => point(1.0, 0.0)
+    "ArrowUp" => point(0.0, -1.0)
+    "ArrowDown" => point(0.0, 1.0)
+    else => none
+  }
 }
 
 // Where the pointer is on the lamp's grid.

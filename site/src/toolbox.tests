@@ -256,11 +256,11 @@ test "wax can be spooned in with only a keyboard" {
 // What the page says now, and what it says when a design is chosen. It ends with a fresh lamp.
 fn words_on_starting_over(tab: BrowserTab) -> List<Text> {
   wait(250ms)
-  words = tab.screen()
+  words = tab.texts(css(".toolbox, .family, .hint"))
   tab.click("Classic")
   question = tab.texts(css("dialog"))
   if not question.is_empty() { tab.click("Replace it") }
-  [words] + question
+  words + question
 }
 
 test "each tool does the same from the keys as from a mouse" {
@@ -288,4 +288,24 @@ test "each tool does the same from the keys as from a mouse" {
     tab.focus(css("#lamp"))
     for key in List.filled(7, "left") + List.filled(10, "up") { tab.press(key) }
   }
+}
+
+test "the keys say how they work, show where they are, and let go when the focus leaves" {
+  set_time_limit(20m)
+  tab = open_empty_jar()
+  tab.click("Spoon")
+  stroke(tab, [(64.0, 99.0)])
+  tab.click("Scoop")
+  expect not tab.is_visible(css("#keys"))
+  for _ in 0..5 { tab.press("shift+tab") }
+  expect tab.is_visible(css("#keys"))
+
+  tab.key_down("space")
+  tab.focus("Heat")
+  tab.key_up("space")
+  for _ in 0..2 { tab.press_in(css("#lamp"), "down") }
+  tab.click("Touch")
+  tab.press_in(css("#lamp"), "up")
+  wait(250ms)
+  expect tab.is_visible("156 cells of wax in the lamp") and seen_at(tab, 65.5, 87.0) == "pale"
 }

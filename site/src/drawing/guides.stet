@@ -13,14 +13,21 @@ pub data Dot { at: Vec2, radius: F32, color: Rgb }
 
 pub fn dots(pointer: Hand, chosen: Settings) -> List<Dot> {
   match (chosen.tool, pointer.at) {
-    (:glass, _) => drawing_board(chosen.is_mirrored) + sketch(pointer, chosen.is_mirrored)
+    (:glass, _) =>
+      drawing_board(chosen.is_mirrored) + sketch(pointer, chosen.is_mirrored) + cursor(pointer)
     (_, none) => []
     (:touch, some(at)) if pointer.grip is not none => circle(at, chosen.touch.reach, cream)
-    (:touch, _) => []
+    (:touch, _) => cursor(pointer)
     (:heater, some(at)) => circle(at, heaters.reach, colors.of_tint(chosen.tint))
     (:spoon, some(at)) => circle(at, spoon_radius, colors.of_mix(chosen.shade.dye))
     (:scoop, some(at)) => circle(at, scoop_radius, cream)
   }
+}
+
+// The browser draws no pointer for the keys.
+fn cursor(pointer: Hand) -> List<Dot> {
+  at = pointer.at else return []
+  circle(at, 1.5, cream)
 }
 
 // The bounds that a stroke is kept in, and the mirror.
