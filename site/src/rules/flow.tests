@@ -54,6 +54,26 @@ test "where the pull just breaks even, a slide goes up if it's warm and down if 
   expect box.cells[line[0]].is_wax() == if is_upward { degrees > 40.0 } else { degrees < 40.0 }
 }
 
+// No claim covers a line that has both warm and cold wax.
+test "where the pull just breaks even, a mixed line goes the way that its lifts add up to" (
+  offsets: [i8; 6],
+  is_upward: Bool,
+) {
+  var box = box_of_liquid(), heat = Warmth()
+  fill(edit box, rectangle(20, 20, 26, 26))
+  above_turning = offsets.map(offset => Int(offset) % 16)
+  for index, at in rectangle(22, 20, 23, 26) {
+    heat.bring_toward(at, F64(40 + above_turning[index]), 1.0)
+  }
+
+  line = if is_upward { rectangle(22, 19, 23, 26) } else { rectangle(22, 20, 23, 27).reversed() }
+  no_glow = List.filled(grid.area, 0.0)
+  pull = gain_in_pull(box, heat, no_glow, line)
+  try_slide(edit box, edit heat, no_glow, none, line, pull)
+  net = above_turning.sum(degrees => degrees.clamp(-12, 12))
+  expect box.cells[line[0]].is_wax() == if is_upward { net > 0 } else { net < 0 }
+}
+
 // The claims about lift take the pull as given, so it mustn't hide a lift of its own.
 test "the wax's pull is the same upside down" (missing: u32, warm: u32, foreign: u32) {
   gains = [false, true].map(is_flipped => {

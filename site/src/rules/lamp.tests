@@ -92,6 +92,21 @@ test "two colors blend when their blobs join" {
   expect wax_places(lamp.tank).all(at => 35 <= percent_of(lamp.tank, [at], :rose) <= 65)
 }
 
+// The claims keep only the lamp's totals, so they would let a color leak across open liquid.
+test "with plain heaters, a blob keeps its own pigment until it splits or merges" {
+  set_time_limit(5m)
+  var lamp = each(Design.classic, Design.trident).build(3)
+  lamp.set_heaters(lamp.heaters.all.map(heater => Heater { at: heater.at }))
+  var first_mixes = Map.of(lamp.blobs, blob => (blob.id, blob.mix))
+  for _ in 0..30 * ticks_per_second {
+    lamp.tick(2.0)
+    for blob in lamp.blobs {
+      first = first_mixes.get_or_insert(blob.id, blob.mix)
+      expect blob.mix == first
+    }
+  }
+}
+
 test "a spoonful needs liquid to go in, and enough wax in its jars" {
   var lamp = Design.empty.build(1)
   expect lamp.spoon(Spoonful { at: point(3.0, 3.0), shade: :rose }) == :no_room
