@@ -164,6 +164,7 @@ proof fn splits_add_up(was: [Origin], now: [Origin], parent: BlobId?) {
 
   claim splits_in(now) == splits_in(was) + Int(parent is not none)
 
+  // The old blobs and the new are counted apart, and none of the new has split.
   range_list_join(0, was.size, now.size)
   count_range(range_list(was.size, now.size), blob => has_split(now, blob))
   if parent is some(split) {

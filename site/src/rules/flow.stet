@@ -172,6 +172,7 @@ fn trace_line(edit line: List<Place>, tank: Tank, gap: Place, heading: Heading, 
   var at: Int = gap, owed = phase
   line.clear()
   loop {
+    // It stays inside the glass, so the next step is on the grid.
     invariant 0 <= at < grid.area and tank.cells[at] is not :glass
 
     // It can't come back to a place, since each step takes it farther the same way.

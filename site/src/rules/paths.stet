@@ -73,6 +73,7 @@ pub proof fn meet(tank: Tank, start: Place, a: Place, b: Place) {
   prove every path: Path {
     if path.leads(tank, start, b) { are_connected(tank, a, b) }
   } by {
+    // That path begins at `start`, which `a` is now connected to.
     runs_both_ways(tank, a, path, path.places.size - 1)
   }
 }
