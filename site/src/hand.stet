@@ -48,6 +48,9 @@ pub fn Hand.perform(edit self, gesture: Gesture, edit lamp: Lamp, chosen: Settin
     @grip is none and identical(lamp, old lamp)
   }
 
+  // A lamp's own claims wouldn't stop a tool from swapping it for a new one, with no history.
+  claim lamp.tree.grew_from(old lamp.tree)
+
   match gesture {
     :press(at) => {
       self = Hand { at, grip: :tool }
