@@ -4,11 +4,25 @@ A wax lamp that you design and then watch, drawn in the browser by WebGPU. Color
 
     stet run    # serves it at http://127.0.0.1:8080, for a browser that has WebGPU
 
-- **Glass** draws a new vessel in one stroke, mirrored or freehand. It gets brass fittings to match.
+- **Glass** draws a new vessel in one stroke, mirrored or freehand. It holds all that the stroke goes round, and gets brass fittings to match.
 - **Heater** places, moves and removes up to eight coils. A tinted coil gathers its own pigment from the wax on the others, which keeps a lamp colorful. With plain coils, the colors only blend.
-- **Spoon** adds wax in six colors, from three jars of pigment. **Scoop** cuts it, or puts it back.
+- **Spoon** adds wax in six colors, from three jars of pigment. **Scoop** cuts it, or puts it back. No tool leaves a crumb of under 24 cells, or counts one as a split.
 - **Touch** pulls, warms or chills the wax. Point at a blob to pick out its ancestors on the ribbon.
-- You can also set the heat and the pace, see each cell's warmth, wind the ribbon back by up to half an hour, or start from one of five designs. Nothing is saved when the page is closed.
+- You can also set the heat and the pace, see each cell's warmth, wind the ribbon back by up to half an hour, or start from one of five designs.
+- With a keyboard, Tab to the lamp, move with the arrow keys, and hold Space to press.
+- Nothing is saved. Once you've changed the glass, the heaters or how much wax is in the lamp, the page asks before you leave it or start from a design.
+
+## Open questions
+
+The brief doesn't settle these. Each says what the lamp does now, and then what it could do.
+
+1. **Is once a tick often enough for the family tree?** It looks twenty times a second, and records mergers before splits. About one touch in eight is over too soon to be seen. About one merger in seventy comes in the same tick as a split, and then both pieces get both parents, though one may have broken off first. If both halves of a blob landed on others in one tick, the tree would even make one blob of two that were never joined. Looking after every move would be exact, but much slower.
+2. **May color pass between blobs that don't touch?** Tinted coils trade pigment at any distance, and every design with wax starts with them. With plain coils, colors would blend only by joining, and a lamp would end up all one color.
+3. **May cold wax be moved upward?** It's never buoyant, but a finger or the warm part of its blob can lift it, and a warm blob below can push it up by several cells. Forbidding that would make cold blobs block warm ones.
+4. **Should a lamp be saved, and should there be an Undo?** There's neither, so a new stroke of glass replaces the last for good.
+5. **How wide a gap should close a loop?** In the mirror, a stroke that ends 12 cells or more short of its start is one side of a vessel, and gets a level lid and floor. That can cut an unfinished oval in two. A wider limit would rule out some shallow dishes.
+6. **Should a coil that's off still join blobs?** Blobs have a skin that a coil melts, even with the heat off. Otherwise cold blobs would rest on each other there, as they do elsewhere.
+7. **Should the tree mark a blob that's scooped away?** Its strand just stops, and it could have a mark of its own.
 
 ## How it moves
 
@@ -19,6 +33,7 @@ The lamp is a grid of glass, liquid and wax. A cell of liquid at a blob's edge s
 **The number of wax cells and the amount of each pigment never change.** The brief also has a person spoon wax in, so the jars are counted too.
 - Proved: the lamp and its jars always hold 6,000 cells of wax between them, and a fixed amount of each pigment, whatever anyone does. No jar is overdrawn.
 - Proved: the passing of time leaves the amounts inside the lamp exactly as they were. Only the spoon, the scoop and a new vessel change what a lamp holds.
+- Proved: once a press has ended, no tool changes the lamp until the next one. That the page always notices the end of a press is only tested.
 - Proved: wax moves only by swapping with the liquid beside it.
 
 **Wax is buoyant only above its turning temperature,** which is 40 °C.
@@ -26,15 +41,16 @@ The lamp is a grid of glass, liquid and wax. A cell of liquid at a blob's edge s
 - Proved: a line that goes against its lift (raising only cold wax, and lowering only warm) is taken only if it would have been with no lift at all. That needs the pull of the wax and of a finger to favor it, or to fall short by less than the random jitter.
 - Proved: a line that goes with its lift is taken whenever it's tried and those pulls outweigh the drag, unless the check for crumbs refuses it.
 - Proved: wax takes its warmth along as it moves.
-- Only tested: how strong the lift is, that the wax's pull favors neither up nor down, the check for crumbs, and that whole blobs rise, hang and sink accordingly.
-- No claim says when a line is taken if some of its cells go with their lift and others against it. That's how warm wax can carry cold wax up.
+- Only tested: how strong the lift, the drag and the jitter are, that the wax's pull favors neither up nor down, the check for crumbs, and that whole blobs rise, hang and sink accordingly.
+- Only tested: a line whose cells go partly with their lift and partly against it goes by the sum of their lifts. That's how warm wax can carry cold wax up.
 
 **The family tree records a merger only when two separate blobs really touch.** Each cell of wax has a label that names its blob. At the end of each tick, and after a tool changes the wax, a census looks the labels over and adds to the tree.
 - Proved: the labels stay true between censuses. A cell keeps its label as it moves or trades pigment, so in a tick each blob comes to the census with as many cells as it had. A tool only takes wax away, or adds a new blob.
 - Proved: when a merger is recorded, two cells of wax share a side, they belong to different blobs, and those are the two that it names. The new blob gets all of their wax, and no other.
 - Proved: no tick or tool leaves two blobs touching, so they were separate until then. If any touch at a census, a merger is recorded. A touch that's over within one tick isn't seen.
-- Proved: after every tick and tool, each blob is one connected piece, so no split is missed. Nor is one made up: a split has at least two pieces, and each gets some of its parent's wax.
-- Proved: the tree is well formed. Parents come before their children, a blob ends only once, all wax belongs to a blob that hasn't ended, the counts of splits and mergers are right, and nothing that's recorded ever changes. A blob that's scooped away has no end in the tree.
+- Proved: after every tick and tool, each blob is one connected piece, so no split that lasts until a census is missed, unless another blob has joined the pieces by then. Nor is one made up: a split has at least two pieces, and each gets some of its parent's wax.
+- Proved: each blob that a tick or a tool adds to the tree has wax when that's over, unless it has split or merged already.
+- Proved: the tree is well formed. Parents come before their children, a blob ends only once, all wax belongs to a blob that hasn't ended, the counts of splits and mergers are right, and no tick or tool changes or loses what's recorded. A blob that's scooped away has no end in the tree.
 - Only tested, after every tick of four running lamps: that blobs which merge were close a tick earlier, and that the list of blobs that the page and the ribbon read has the right ones, with the right sizes.
 
 **The glass stays where it was drawn.** This isn't in the brief, but the code relies on it.
@@ -42,7 +58,7 @@ The lamp is a grid of glass, liquid and wax. A cell of liquid at a blob's edge s
 - Proved: spreading warmth and moving wax never look past that edge, or panic in any other way.
 - Only tested: which cells an outline holds.
 
-The proofs don't rule out a panic elsewhere, or show that a loop ends. Heating, cooling, blending, where the tools act and the ribbon's layout are only tested. So is the picture: the page's tests look at pixels of the wax, glass, brass, coils, room and ribbon on a software GPU. It hasn't been tried on a real one.
+The proofs don't rule out a panic elsewhere, or show that a loop ends. Heating, cooling, blending, where the tools act, which wax is a crumb, the keys, the question before a lamp is lost, and the ribbon's layout are only tested. So is the picture: the page's tests look at pixels of the wax, glass, brass, coils, room and ribbon on a software GPU. It hasn't been tried on a real one.
 
     stet prove --thorough
     stet test --thorough --scripts    # takes some minutes, and needs Chromium
@@ -56,4 +72,4 @@ It's all in site/src.
 - drawing/ has the shaders. Start at stage.stet for the lamp, and braid.stet for the ribbon.
 - app.stet and toolbox.stet are the page, and session.stet runs it frame by frame.
 
-The page uses Stet's look, icons, toasts and tooltips. It leaves out extra/tree_view, since a merger has two parents, and extra/zoomable and extra/panes, since the lamp always fits its window and a drag belongs to the tool in hand. The tools are buttons and not tabs, because they change what the pointer does. There are no keyboard shortcuts or dialogs.
+The page uses Stet's look, icons, dialog, toasts and tooltips. It leaves out extra/tree_view, since a merger has two parents, and extra/zoomable and extra/panes, since the lamp always fits its window and a drag belongs to the tool in hand. The tools are buttons and not tabs, because they change what the pointer does. It leaves out widgets/shortcuts too, since the lamp's keys are held down and work only while it has the focus.
