@@ -1,4 +1,5 @@
 // Looks a running lamp over, for the other tests. It calls none of the code that it checks.
+import ./family { Family }
 import ./grid { Place, width }
 import ./lamp { Lamp }
 import ./tank { BlobId, Tank }
@@ -25,6 +26,12 @@ fn piece_at(vessel: Tank, start: Place) -> List<Place> {
   }
 
   piece.sorted()
+}
+
+// Every blob that this one descends from, in order.
+pub fn ancestors_of(tree: Family, blob: BlobId) -> List<BlobId> {
+  parents = tree.origins[blob].parents()
+  Set.of(parents + parents.flat_map(parent => ancestors_of(tree, parent))).keys().sorted()
 }
 
 // Each blob is exactly one connected piece, and is listed once with its size.

@@ -1,3 +1,4 @@
+import ./audit { ancestors_of }
 import ./fixtures { box_of_liquid, fill, rectangle, wax_places }
 
 // Each patch is spooned in as a blob of its own, and they're numbered from 0.
@@ -47,6 +48,18 @@ test "two blobs that are cut at once each make a split of their own" {
   expect tree.origins[2..] == [:split(0), :split(0), :split(0), :split(1), :split(1)]
   expect tree.splits == 2
   expect wax_places(box).filter_map(at => box.cells[at].blob()) == [2, 5, 3, 6, 4]
+}
+
+test "halves of a blob that land on two others don't make those each other's kin" {
+  (left, right) = (grid.place(20, 20), grid.place(45, 20))
+  (box, tree) = after_census([
+    rectangle(25, 20, 30, 25) + rectangle(40, 20, 45, 25),
+    rectangle(20, 20, 25, 25),
+    rectangle(45, 20, 50, 25),
+  ])
+  expect (tree.splits, tree.mergers) == (1, 2)
+  expect [left, right].map(at => box.cells[at].blob().map(blob => ancestors_of(tree, blob)))
+    == [[0, 1, 3], [0, 2, 4]]
 }
 
 // A slow model, which grows a group until no other wax is next to it.

@@ -1,4 +1,4 @@
-import ./audit { expect_true_record, expect_whole_blobs }
+import ./audit { ancestors_of, expect_true_record, expect_whole_blobs }
 import ./designs { Design }
 import ./fixtures { percent_of, wax_places }
 import ./grid { point }
@@ -140,6 +140,55 @@ test "a spoonful that would make only crumbs is refused" {
   var lamp = Lamp(twins_apart(5.0), 1)
   expect lamp.spoon(Spoonful { at: point(64.0, 90.0), shade: :rose }) == :no_room
   expect lamp.tree.origins.is_empty() and lamp.tank.wax_count() == 0
+}
+
+// Two chambers, with a wall between them that's two cells thick.
+fn walled_lamp() -> Lamp {
+  corners = [(65.0, 60.0), (105.0, 60.0), (105.0, 150.0), (65.0, 150.0), (65.0, 60.0)]
+  Lamp(Outline(corners.map(((x, y)) => point(x, y)), true), 1)
+}
+
+// The color of each of a blob's ancestors that's a spoonful.
+fn shades_behind(lamp: Lamp, blob: BlobId) -> List<Shade?> {
+  ancestors_of(lamp.tree, blob).map(id => {
+    if lamp.tree.origins[id] is :spoon(shade, _) { some(shade) } else { none }
+  })
+}
+
+test "a spoonful across a wall doesn't merge the blobs on its two sides" {
+  var lamp = walled_lamp()
+  for (x, shade) in [(52.0, Shade.rose), (76.0, Shade.azure), (64.0, Shade.gold)] {
+    expect lamp.spoon(Spoonful { at: point(x, 110.0), shade }) == :poured
+  }
+
+  [left, right] = lamp.blobs else panic("there's a blob in each chamber")
+  expect (left.cells, right.cells, lamp.tree.splits, lamp.tree.mergers) == (208, 208, 0, 2)
+  expect shades_behind(lamp, left.id) == [:rose, :gold]
+  expect shades_behind(lamp, right.id) == [:azure, :gold]
+  expect not ancestors_of(lamp.tree, left.id).any(id => ancestors_of(lamp.tree, right.id).has(id))
+}
+
+test "a spoonful across a wall is two spoonfuls, and not a split" {
+  var lamp = walled_lamp()
+  expect lamp.spoon(Spoonful { at: point(64.0, 110.0), shade: :gold }) == :poured
+  expect lamp.blobs.map(blob => (blob.id, blob.cells)) == [(0, 64), (1, 64)]
+  expect lamp.tree.origins.all(origin => origin is :spoon(:gold, _))
+  expect (lamp.tree.splits, lamp.tree.mergers) == (0, 0)
+}
+
+test "a piece that's shed as its blob lands on another doesn't descend from that other" {
+  set_time_limit(2m)
+  var lamp = Design.globe.build(4)
+  for _ in 0..435 { lamp.tick() }
+  (first, earlier) = (lamp.tree.origins.size, copy lamp.blobs)
+  [parent, other] = [395, 354].flat_map(cells => earlier.filter(blob => blob.cells == cells))
+    else panic("there's one blob of each size")
+  lamp.tick()
+  expect lamp.tree.origins[first..].map(origin => origin.parents().sorted())
+    == [[parent.id], [parent.id], [other.id, first + 1]]
+  expect lamp.blobs.filter(blob => blob.id >= first).map(blob => (blob.id, blob.cells))
+    == [(first, 211), (first + 2, 538)]
+  expect not ancestors_of(lamp.tree, first).has(other.id)
 }
 
 test "glass that's drawn through a blob splits it" {
