@@ -34,6 +34,18 @@ pub fn ancestors_of(tree: Family, blob: BlobId) -> List<BlobId> {
   Set.of(parents + parents.flat_map(parent => ancestors_of(tree, parent))).keys().sorted()
 }
 
+// Sorts some places into groups that are connected, from neighbor to neighbor.
+pub fn groups_of(places: [Place]) -> List<List<Place>> {
+  var groups = List<List<Place>>()
+  for at in places {
+    joined = groups.filter(group => group.any(other => distance(at, other) == 1))
+    groups.retain(group => not joined.has(group))
+    groups.push(joined.flat_map(group => group) + [at])
+  }
+
+  groups
+}
+
 // Each blob is exactly one connected piece, and is listed once with its size.
 pub fn expect_whole_blobs(lamp: Lamp) {
   found = places_by_blob(lamp.tank)
@@ -78,5 +90,9 @@ fn take_clan(edit clans: List<Clan>, member: BlobId) -> Clan {
 
 // In one tick a blob's edge moves by a cell, so two blobs can close a gap of two cells.
 fn are_close(one: [Place], other: [Place]) -> Bool {
-  one.any(a => other.any(b => (a % width - b % width).abs() + (a / width - b / width).abs() <= 3))
+  one.any(a => other.any(b => distance(a, b) <= 3))
+}
+
+fn distance(a: Place, b: Place) -> Int {
+  (a % width - b % width).abs() + (a / width - b / width).abs()
 }

@@ -18,6 +18,12 @@ pub fn update(edit tank: Tank, edit tree: Family) {
   claim has_whole_blobs(tank)
   claim makes_no_ghosts(tank, tree, old tank, old tree)
 
+  // A new blob descends from just those of the old blobs whose wax it has.
+  claim has_true_ancestors(tank, tree, old tank, old tree.origins.size)
+
+  // A blob splits only if it has come apart.
+  claim if has_whole_blobs(old tank) { tree.splits == old tree.splits }
+
   // A merger is recorded if two blobs touch, and only then.
   claim (tree.mergers > old tree.mergers) == has_contact(old tank)
 
@@ -40,6 +46,20 @@ pub spec fn makes_no_ghosts(tank: Tank, tree: Family, old_tank: Tank, old_tree: 
   every blob: BlobId {
     if tree.is_alive(blob) and (blob >= old_tree.origins.size or has_blob(old_tank, blob)) {
       has_blob(tank, blob)
+    }
+  }
+}
+
+// Whether each blob has wax from the blobs before `first` that it descends from, and from no
+// others.
+spec fn has_true_ancestors(tank: Tank, tree: Family, old_tank: Tank, first: Size) -> Bool {
+  every at: Place {
+    every ancestor in 0..first {
+      if tank.cells[at].blob() is some(blob) {
+        tree.descends(blob, ancestor, first) == any other: Place {
+          tank.cells[other].blob() == blob and old_tank.cells[other].blob() == ancestor
+        }
+      }
     }
   }
 }

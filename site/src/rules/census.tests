@@ -1,4 +1,4 @@
-import ./audit { ancestors_of }
+import ./audit { ancestors_of, groups_of }
 import ./fixtures { box_of_liquid, fill, rectangle, wax_places }
 
 // Each patch is spooned in as a blob of its own, and they're numbered from 0.
@@ -93,4 +93,32 @@ test "whatever is poured and scooped, each blob is exactly one connected piece" 
     expect wax.filter(at => box.cells[at].blob() == box.cells[start].blob())
       == reachable(wax, start)
   }
+}
+
+test "however three blobs are strewn, each new blob descends from just those whose wax it has" (
+  labels: [u8; 25],
+) {
+  set_time_limit(2m)
+  patch = rectangle(20, 20, 25, 25)
+  var strewn = List.filled(3, List<Place>())
+  for index, label in labels {
+    if label % 5 < 3 { strewn[label % 5].push(patch[index]) }
+  }
+
+  (box, tree) = after_census(strewn)
+  groups = groups_of(wax_places(box))
+  for group in groups {
+    blob = box.cells[group[0]].blob() else panic("a group is of wax")
+    expect (ancestors_of(tree, blob) + [blob]).filter(id => id < 3)
+      == [0, 1, 2].filter(id => strewn[id].any(at => group.has(at)))
+  }
+
+  // Each piece is a blob of its own before it merges.
+  counts = strewn.map(places => groups_of(places).size)
+  for blob, count in counts {
+    expect tree.origins.count(origin => origin == :split(blob)) == if count > 1 { count } else { 0 }
+  }
+
+  expect tree.splits == counts.count(count => count > 1)
+  expect tree.mergers == counts.sum(count => Int(count)) - groups.size
 }

@@ -1,6 +1,7 @@
 // The family tree, which says where every blob that there has ever been came from. A split or a
 // merger ends the blobs that go into it, and makes new ones.
 import ./grid { Place }
+import ./paths { has_whole_blobs }
 import ./pigments { Shade }
 import ./tank { BlobId, Tank, has_blob, has_the_same_sizes, size_of }
 
@@ -78,6 +79,18 @@ pub spec fn Family.is_alive(self, blob: BlobId) -> Bool {
   0 <= blob < @origins.size and every origin in @origins { not origin.has_parent(blob) }
 }
 
+// Whether a blob is this ancestor, or descends from it by way of only blobs from `first` on.
+pub spec fn Family.descends(self, blob: BlobId, ancestor: BlobId, first: Size) -> Bool {
+  if blob == ancestor { return true }
+  if not (first <= blob < @origins.size) { return false }
+
+  match @origins[blob] {
+    :spoon(_, _) => false
+    :split(parent) => @descends(parent, ancestor, first)
+    :merger(one, other) => @descends(one, ancestor, first) or @descends(other, ancestor, first)
+  }
+}
+
 // Whether all the wax belongs to blobs that haven't ended.
 pub spec fn Family.accounts_for(self, tank: Tank) -> Bool {
   every at: Place {
@@ -112,8 +125,8 @@ pub spec fn is_contact(tank: Tank, a: Place, b: Place) -> Bool {
 }
 
 pub fn Family.record_merger(edit self, tank: Tank, a: Place, b: Place) -> BlobId {
-  // Every caller has to prove that two separate blobs really touch.
-  proved require is_contact(tank, a, b) and @accounts_for(tank)
+  // Every caller has to prove that two separate blobs really touch, and that each is in one piece.
+  proved require is_contact(tank, a, b) and has_whole_blobs(tank) and @accounts_for(tank)
   claim @origins[..result] == old @origins and @origins.size == result + 1
   claim @origins[result] is :merger(one, other)
     and tank.cells[a].blob() == one

@@ -129,6 +129,8 @@ fn Lamp.nearest_inside(self, at: Point) -> Point {
 
 // Fills the liquid under the spoon with wax, if the jars have enough for all of it.
 pub fn Lamp.spoon(edit self, spoonful: Spoonful) -> Pouring {
+  claim @tree.splits == old @tree.splits
+
   // A spoonful is a new blob, and takes the place only of liquid.
   claim before census.update(filled, _) {
     every at: Place {

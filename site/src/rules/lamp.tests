@@ -1,4 +1,4 @@
-import ./audit { ancestors_of, expect_true_record, expect_whole_blobs }
+import ./audit { ancestors_of, expect_true_record, expect_whole_blobs, groups_of }
 import ./designs { Design }
 import ./fixtures { percent_of, wax_places }
 import ./grid { point }
@@ -148,7 +148,7 @@ fn walled_lamp() -> Lamp {
   Lamp(Outline(corners.map(((x, y)) => point(x, y)), true), 1)
 }
 
-// The color of each of a blob's ancestors that's a spoonful.
+// The color of each of a blob's ancestors, or none if it isn't a spoonful.
 fn shades_behind(lamp: Lamp, blob: BlobId) -> List<Shade?> {
   ancestors_of(lamp.tree, blob).map(id => {
     if lamp.tree.origins[id] is :spoon(shade, _) { some(shade) } else { none }
@@ -174,6 +174,23 @@ test "a spoonful across a wall is two spoonfuls, and not a split" {
   expect lamp.blobs.map(blob => (blob.id, blob.cells)) == [(0, 64), (1, 64)]
   expect lamp.tree.origins.all(origin => origin is :spoon(:gold, _))
   expect (lamp.tree.splits, lamp.tree.mergers) == (0, 0)
+}
+
+test "wherever it falls, each piece of a spoonful is a spoonful, and none is a split" (
+  offsets: [(i8, i8); 4],
+) {
+  set_time_limit(5m)
+  var lamp = walled_lamp()
+  for (x, y) in offsets {
+    earlier = copy lamp
+    _ = lamp.spoon(Spoonful { at: point(64.0 + F64(x % 12), 110.0 + F64(y % 12)), shade: :gold })
+    added = groups_of(wax_places(lamp.tank).filter(at => earlier.tank.cells[at] is :liquid))
+    origins = lamp.tree.origins[earlier.tree.origins.size..]
+    expect origins.count(origin => origin is :spoon(_, _)) == added.size and lamp.tree.splits == 0
+    expect lamp.tree.mergers - earlier.tree.mergers
+      == earlier.blobs.size + added.size - lamp.blobs.size
+    expect lamp.blobs.all(blob => blob.cells >= smallest_drop)
+  }
 }
 
 test "a piece that's shed as its blob lands on another doesn't descend from that other" {
