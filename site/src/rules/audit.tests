@@ -63,7 +63,13 @@ pub fn expect_true_record(earlier: Lamp, later: Lamp) {
   for id in earlier.tree.origins.size..later.tree.origins.size {
     var clan = match later.tree.origins[id] {
       :spoon(_, _) => panic("a tick adds no wax")
-      :split(parent) => take_clan(edit clans, parent)
+      :split(parent) => {
+        expect was.has(parent)
+        take_clan(edit clans, parent)
+      }
+      // Two pieces of one blob can both land on another, which puts them in one clan already.
+      :merger(first, second) if clans.any(it => it.members.has(first) and it.members.has(second)) =>
+        take_clan(edit clans, first)
       :merger(first, second) => {
         one = take_clan(edit clans, first)
         other = take_clan(edit clans, second)

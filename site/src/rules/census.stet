@@ -15,14 +15,14 @@ pub fn update(edit tank: Tank, edit tree: Family) {
   claim not has_contact(tank)
 
   // Each blob is one piece, so no split is missed.
-  claim has_whole_blobs(tank)
+  claim has_whole_blobs(tank.cells)
   claim makes_no_ghosts(tank, tree, old tank, old tree)
 
   // A new blob descends from just those of the old blobs whose wax it has.
   claim has_true_ancestors(tank, tree, old tank, old tree.origins.size)
 
   // A blob splits only if it has come apart.
-  claim if has_whole_blobs(old tank) { tree.splits == old tree.splits }
+  claim if has_whole_blobs(old tank.cells) { tree.splits == old tree.splits }
 
   // A merger is recorded if two blobs touch, and only then.
   claim (tree.mergers > old tree.mergers) == has_contact(old tank)
@@ -31,8 +31,9 @@ pub fn update(edit tank: Tank, edit tree: Family) {
   claim before Family.record_merger(_, _, a, b) { is_contact(old tank, a, b) }
   claim never uses Tank.rename except [merge, split_blobs]
 
-  merge_blobs(edit tank, edit tree)
+  // Splits come first, so that a piece which has broken free takes no part in a merger.
   split_blobs(edit tank, edit tree)
+  merge_blobs(edit tank, edit tree)
 }
 
 pub spec fn has_contact(tank: Tank) -> Bool {
@@ -130,12 +131,12 @@ fn merge(edit tank: Tank, edit tree: Family, a: Place, b: Place) {
 }
 
 fn split_blobs(edit tank: Tank, edit tree: Family) {
-  proved require tree.accounts_for(tank) and not has_contact(tank)
+  proved require tree.accounts_for(tank)
   claim tree.accounts_for(tank)
   claim tree.grew_from(old tree)
   claim holds_the_same(tank, old tank) and has_the_same_glass(tank, old tank)
   claim tree.mergers == old tree.mergers
-  claim not has_contact(tank) and has_whole_blobs(tank)
+  claim has_whole_blobs(tank.cells)
   claim makes_no_ghosts(tank, tree, old tank, old tree)
 
   // Wax stays in its blob, or goes to a new one that the tree says has split from that.
@@ -150,7 +151,7 @@ fn split_blobs(edit tank: Tank, edit tree: Family) {
     any at: Place { tank.cells[at].blob() == id }
   }
 
-  found = pieces.find(tank)
+  found = pieces.find(tank.cells)
   owners = found.starts.map(at => tank.cells[at].blob() else panic("a piece starts at wax"))
   ids = name_pieces(edit tree, owners)
   for at in 0..grid.area {
@@ -167,8 +168,7 @@ fn split_blobs(edit tank: Tank, edit tree: Family) {
   prove every at: Place {
     if (old tank).cells[at].is_wax() { (old tank).cells[at].blob() == owners[found.numbers[at]] }
   } by {
-    // A path joins the two, and no blobs touch.
-    paths.stays_in_blob(old tank, old tank, found.starts[found.numbers[at]], at)
+    paths.stays_in_blob(old tank.cells, found.starts[found.numbers[at]], at)
   }
 
   prove every piece, id in ids { tank.cells[found.starts[piece]].blob() == id }
@@ -177,13 +177,13 @@ fn split_blobs(edit tank: Tank, edit tree: Family) {
   prove every a: Place {
     every b: Place {
       if tank.cells[a].is_wax() and tank.cells[a].blob() == tank.cells[b].blob() {
-        are_connected(tank, a, b)
+        are_connected(tank.cells, a, b)
       }
     }
   } by {
     prove found.numbers[a] == found.numbers[b]
-    paths.meet(old tank, found.starts[found.numbers[a]], a, b)
-    paths.stays_in_blob(old tank, tank, a, b)
+    paths.meet(old tank.cells, found.starts[found.numbers[a]], a, b)
+    paths.lasts(tank.cells, old tank.cells, a, b)
   }
 }
 

@@ -11,10 +11,10 @@ import ./grid { Place, Point }
 import ./heaters { Heater, Heaters }
 import ./outline { Outline }
 import ./paths { has_whole_blobs }
-import ./pieces
+import ./pieces { Pieces }
 import ./pigments { Shade }
 import ./tank {
-  BlobId, Cell, Tank, Wax, has_the_same_glass, has_the_same_sizes, holds_the_same, is_sealed,
+  BlobId, Cell, Cells, Tank, Wax, has_the_same_glass, has_the_same_sizes, holds_the_same, is_sealed,
   only_lacks_wax,
 }
 import ./warmth { Warmth, room_degrees }
@@ -42,7 +42,7 @@ pub type Lamp {
   // No two blobs are left touching, so those that merge were separate until then.
   claim not census.has_contact(@tank)
   // Each blob is one connected piece.
-  claim has_whole_blobs(@tank)
+  claim has_whole_blobs(@tank.cells)
   // All the wax belongs to blobs that are in the tree, and haven't ended.
   claim @tree.accounts_for(@tank)
   // The glass is just where its outline says, and the grid's edge is always glass.
@@ -131,11 +131,13 @@ fn Lamp.nearest_inside(self, at: Point) -> Point {
 pub fn Lamp.spoon(edit self, spoonful: Spoonful) -> Pouring {
   claim @tree.splits == old @tree.splits
 
-  // A spoonful is a new blob, and takes the place only of liquid.
+  // Each piece of a spoonful is a new blob, and takes the place only of liquid.
   claim before census.update(filled, _) {
     every at: Place {
       filled.cells[at] == (old @tank).cells[at]
-        or ((old @tank).cells[at] is :liquid and filled.cells[at].blob() == old @tree.origins.size)
+        or ((old @tank).cells[at] is :liquid
+          and filled.cells[at].blob() is some(blob)
+          and blob >= old @tree.origins.size)
     }
   }
 
@@ -147,19 +149,19 @@ pub fn Lamp.spoon(edit self, spoonful: Spoonful) -> Pouring {
   places = without_crumbs(@tank, room, wax)
   if places.is_empty() { return :no_room }
 
-  _ = @tree.record_spoonful(spoonful.shade, spoonful.at.x.to_int_clamped(0, grid.width))
-  for index, at in places {
+  // Glass or wax may divide a spoonful, and then each piece is a spoonful of its own.
+  found = pieces.find(with_wax(List.filled(grid.area, Cell.liquid), places, wax))
+  for column in columns_of(found, places, spoonful.at) {
+    _ = @tree.record_spoonful(spoonful.shade, column)
+  }
+
+  for at in places {
     // The claims about glass are slow to prove without this.
     invariant has_the_same_glass(@tank, old @tank)
 
-    // The first cell is always filled, so the new blob has wax.
-    invariant if index == 0 {
-      identical(@tank, old @tank)
-    } else {
-      @tank.cells[places[0]] == :wax(wax)
-    }
-
-    if @tank.pour(at, wax) { @heat.bring_toward(at, spoonful.degrees, 1.0) }
+    is_poured = @tank.pour(at, Wax { ..wax, blob: wax.blob + found.numbers[at] })
+    if not is_poured { panic("the place is liquid, and the jars have enough") }
+    @heat.bring_toward(at, spoonful.degrees, 1.0)
   }
 
   census.update(edit @tank, edit @tree)
@@ -171,10 +173,25 @@ pub fn Lamp.spoon(edit self, spoonful: Spoonful) -> Pouring {
 fn without_crumbs(vessel: Tank, room: [Place], wax: Wax) -> List<Place> {
   claim every at in result { room.has(at) }
 
-  var trial = copy vessel
-  for at in room { _ = trial.pour(at, wax) }
-  crumbs = crumbs_in(trial)
+  // Wax that touches is about to merge, so it's all measured as one blob.
+  as_one = vessel.cells.map(cell => if cell.is_wax() { Cell.wax(wax) } else { cell })
+  crumbs = crumbs_in(with_wax(as_one, room, wax))
   room.filter(at => not crumbs.has(at))
+}
+
+fn with_wax(take cells: List<Cell>, places: [Place], wax: Wax) -> List<Cell> {
+  for at in places { cells[at] = :wax(wax) }
+  cells
+}
+
+// A whole spoonful is recorded at the spoon's column, and a piece of one at its own middle.
+fn columns_of(found: Pieces, places: [Place], spoon: Point) -> List<Int> {
+  if found.starts.size == 1 { return [spoon.x.to_int_clamped(0, grid.width)] }
+
+  List.filled_by(found.starts.size, piece => {
+    own = places.filter(at => found.numbers[at] == piece)
+    own.sum(grid.column) / own.size
+  })
 }
 
 // Puts the wax along a line back in the jars.
@@ -199,22 +216,22 @@ pub fn Lamp.scoop(edit self, from: Point, to: Point) {
 fn tidy_up(edit vessel: Tank, edit tree: Family, heat: Warmth) -> List<Blob> {
   proved require tree.accounts_for(vessel)
   claim tree.accounts_for(vessel) and not census.has_contact(vessel)
-  claim has_the_same_glass(vessel, old vessel) and has_whole_blobs(vessel)
+  claim has_the_same_glass(vessel, old vessel) and has_whole_blobs(vessel.cells)
   claim tree.grew_from(old tree) and tree.has_no_ghosts(vessel, old tree.origins.size)
 
-  for at in crumbs_in(vessel) { vessel.clear(at) }
+  for at in crumbs_in(vessel.cells) { vessel.clear(at) }
   census.update(edit vessel, edit tree)
   blobs.measure(vessel, heat)
 }
 
 // The places of all the wax that's in pieces too small to be drops.
-fn crumbs_in(vessel: Tank) -> List<Place> {
-  claim every at in result { vessel.cells[at].is_wax() }
+fn crumbs_in(cells: Cells) -> List<Place> {
+  claim every at in result { cells[at].is_wax() }
 
-  found = pieces.find(vessel)
+  found = pieces.find(cells)
   var sizes = List.filled(found.starts.size, 0), wax = List<Place>()
   for at in 0..grid.area {
-    if not vessel.cells[at].is_wax() { continue }
+    if not cells[at].is_wax() { continue }
 
     sizes[found.numbers[at]] += 1
     wax.push(at)

@@ -1,126 +1,131 @@
 // What it means for wax to be connected. Only claims and proofs use this.
-import ./family { is_contact }
 import ./grid { Place, are_neighbors }
-import ./tank { Tank }
+import ./tank { Cells }
 
-pub spec fn are_joined(tank: Tank, a: Place, b: Place) -> Bool {
-  are_neighbors(a, b) and tank.cells[a].is_wax() and tank.cells[b].is_wax()
+// Whether two places share a side, and hold the wax of one blob.
+pub spec fn are_joined(cells: Cells, a: Place, b: Place) -> Bool {
+  are_neighbors(a, b) and cells[a].is_wax() and cells[a].blob() == cells[b].blob()
 }
 
 spec data Path { places: List<Place> }
 
-spec fn Path.leads(self, tank: Tank, from: Place, to: Place) -> Bool {
+spec fn Path.leads(self, cells: Cells, from: Place, to: Place) -> Bool {
   @places.size > 0
     and @places[0] == from
     and @places[@places.size - 1] == to
-    and every index in 1..@places.size { are_joined(tank, @places[index - 1], @places[index]) }
+    and every index in 1..@places.size { are_joined(cells, @places[index - 1], @places[index]) }
 }
 
-// Whether a path of wax leads from one place to another, from neighbor to neighbor.
-pub spec fn are_connected(tank: Tank, from: Place, to: Place) -> Bool {
+// Whether a path of one blob's wax leads from one place to another, from neighbor to neighbor.
+pub spec fn are_connected(cells: Cells, from: Place, to: Place) -> Bool {
   opaque
-  any path: Path { path.leads(tank, from, to) }
+  any path: Path { path.leads(cells, from, to) }
 }
 
 // Whether each blob is one connected piece.
-pub spec fn has_whole_blobs(tank: Tank) -> Bool {
+pub spec fn has_whole_blobs(cells: Cells) -> Bool {
   every a: Place {
     every b: Place {
-      if tank.cells[a].is_wax() and tank.cells[a].blob() == tank.cells[b].blob() {
-        are_connected(tank, a, b)
-      }
+      if cells[a].is_wax() and cells[a].blob() == cells[b].blob() { are_connected(cells, a, b) }
     }
   }
 }
 
-proof fn by_path(tank: Tank, from: Place, to: Place, path: Path) {
-  require path.leads(tank, from, to)
-  claim are_connected(tank, from, to)
+proof fn by_path(cells: Cells, from: Place, to: Place, path: Path) {
+  require path.leads(cells, from, to)
+  claim are_connected(cells, from, to)
 }
 
-pub proof fn starts(tank: Tank, at: Place) {
-  claim are_connected(tank, at, at)
+pub proof fn starts(cells: Cells, at: Place) {
+  claim are_connected(cells, at, at)
 
-  by_path(tank, at, at, Path { places: [at] })
+  by_path(cells, at, at, Path { places: [at] })
 }
 
-pub proof fn extends(tank: Tank, from: Place, to: Place, next: Place) {
-  require are_connected(tank, from, to), are_joined(tank, to, next)
-  claim are_connected(tank, from, next)
+pub proof fn extends(cells: Cells, from: Place, to: Place, next: Place) {
+  require are_connected(cells, from, to), are_joined(cells, to, next)
+  claim are_connected(cells, from, next)
 
   prove every path: Path {
-    if path.leads(tank, from, to) { are_connected(tank, from, next) }
+    if path.leads(cells, from, to) { are_connected(cells, from, next) }
   } by {
-    by_path(tank, from, next, Path { places: path.places + [next] })
+    by_path(cells, from, next, Path { places: path.places + [next] })
   }
 }
 
 // Two places that are connected to a third are connected to each other.
-pub proof fn meet(tank: Tank, start: Place, a: Place, b: Place) {
-  require are_connected(tank, start, a), are_connected(tank, start, b)
-  claim are_connected(tank, a, b)
+pub proof fn meet(cells: Cells, start: Place, a: Place, b: Place) {
+  require are_connected(cells, start, a), are_connected(cells, start, b)
+  claim are_connected(cells, a, b)
 
-  starts(tank, a)
+  starts(cells, a)
 
   // Go back along the path to `a`,
   prove every path: Path {
-    if path.leads(tank, start, a) { are_connected(tank, a, start) }
+    if path.leads(cells, start, a) { are_connected(cells, a, start) }
   } by {
-    runs_both_ways(tank, a, path, path.places.size - 1)
+    runs_both_ways(cells, a, path, path.places.size - 1)
   }
 
   // and then out along the path to `b`.
   prove every path: Path {
-    if path.leads(tank, start, b) { are_connected(tank, a, b) }
+    if path.leads(cells, start, b) { are_connected(cells, a, b) }
   } by {
     // That path begins at `start`, which `a` is now connected to.
-    runs_both_ways(tank, a, path, path.places.size - 1)
+    runs_both_ways(cells, a, path, path.places.size - 1)
   }
 }
 
 // Whatever is connected to one place on a path is connected to its first, and the reverse.
-proof fn runs_both_ways(tank: Tank, from: Place, path: Path, steps: Int) {
+proof fn runs_both_ways(cells: Cells, from: Place, path: Path, steps: Int) {
   require 0 <= steps < path.places.size
   require every index in 1..path.places.size {
-    are_joined(tank, path.places[index - 1], path.places[index])
+    are_joined(cells, path.places[index - 1], path.places[index])
   }
 
-  claim are_connected(tank, from, path.places[0]) == are_connected(tank, from, path.places[steps])
+  claim are_connected(cells, from, path.places[0]) == are_connected(cells, from, path.places[steps])
 
   if steps > 0 {
     (one, next) = (path.places[steps - 1], path.places[steps])
-    runs_both_ways(tank, from, path, steps - 1)
+    runs_both_ways(cells, from, path, steps - 1)
 
     // The last step can be taken either way.
-    if are_connected(tank, from, one) { extends(tank, from, one, next) }
-    if are_connected(tank, from, next) { extends(tank, from, next, one) }
+    if are_connected(cells, from, one) { extends(cells, from, one, next) }
+    if are_connected(cells, from, next) { extends(cells, from, next, one) }
   }
 }
 
-// Where no blobs touch, a path stays in one blob. So it's still there if that blob's wax is.
-pub proof fn stays_in_blob(was: Tank, now: Tank, from: Place, to: Place) {
-  require are_connected(was, from, to)
-  require every a: Place {
-    every b: Place { not is_contact(was, a, b) }
-  }
-
-  require every at: Place {
-    if was.cells[at].is_wax() and was.cells[at].blob() == was.cells[from].blob() {
-      now.cells[at].is_wax()
-    }
-  }
-
-  claim was.cells[to].blob() == was.cells[from].blob() and are_connected(now, from, to)
+// A path stays in one blob.
+pub proof fn stays_in_blob(cells: Cells, from: Place, to: Place) {
+  require are_connected(cells, from, to)
+  claim cells[to].blob() == cells[from].blob()
 
   prove every path: Path {
-    if path.leads(was, from, to) {
-      was.cells[to].blob() == was.cells[from].blob() and are_connected(now, from, to)
-    }
+    if path.leads(cells, from, to) { cells[to].blob() == cells[from].blob() }
   } by {
     prove every index in 0..path.places.size {
-      was.cells[path.places[index]].blob() == was.cells[from].blob()
+      cells[path.places[index]].blob() == cells[from].blob()
     }
+  }
+}
 
+// Whether all the wax that was joined still is, whatever its labels are now.
+pub spec fn keeps_joins(now: Cells, was: Cells) -> Bool {
+  every a: Place {
+    every b: Place {
+      if are_joined(was, a, b) { are_joined(now, a, b) }
+    }
+  }
+}
+
+// A path lasts for as long as its joins do.
+pub proof fn lasts(now: Cells, was: Cells, from: Place, to: Place) {
+  require are_connected(was, from, to), keeps_joins(now, was)
+  claim are_connected(now, from, to)
+
+  prove every path: Path {
+    if path.leads(was, from, to) { are_connected(now, from, to) }
+  } by {
     by_path(now, from, to, path)
   }
 }

@@ -1,32 +1,32 @@
-// Finds the connected pieces of wax in a tank.
+// Finds the connected pieces of each blob. Two blobs that touch are still two pieces.
 import ./grid { Place }
 import ./paths { are_connected, are_joined }
-import ./tank { Tank }
+import ./tank { Cells }
 
 const no_piece = -1
 
 // `numbers` says which piece each place of wax is in, and `starts` has one place of each piece.
 pub data Pieces { numbers: List<Int>, starts: List<Place> }
 
-pub fn find(tank: Tank) -> Pieces {
-  claim has_whole_pieces(tank, result.numbers)
-    and has_true_starts(tank, result.numbers, result.starts)
+pub fn find(cells: Cells) -> Pieces {
+  claim has_whole_pieces(cells, result.numbers)
+    and has_true_starts(cells, result.numbers, result.starts)
   claim every at: Place {
-    if tank.cells[at].is_wax() { is_in_piece(tank, result.starts, at, result.numbers[at]) }
+    if cells[at].is_wax() { is_in_piece(cells, result.starts, at, result.numbers[at]) }
   }
 
   var numbers = List.filled(grid.area, no_piece), starts = List<Place>()
-  for at, cell in tank.cells {
+  for at, cell in cells {
     invariant every a: Place {
       if numbers[a] == no_piece {
-        a >= at or not tank.cells[a].is_wax()
+        a >= at or not cells[a].is_wax()
       } else {
-        is_in_piece(tank, starts, a, numbers[a])
+        is_in_piece(cells, starts, a, numbers[a])
       }
     }
 
     if cell.is_wax() and numbers[at] == no_piece {
-      flood(tank, edit numbers, at, starts.size)
+      flood(cells, edit numbers, at, starts.size)
       starts.push(at)
     }
   }
@@ -35,35 +35,35 @@ pub fn find(tank: Tank) -> Pieces {
 }
 
 // Gives a number to all the wax that can be reached from `start`.
-fn flood(tank: Tank, edit numbers: List<Int>, start: Place, number: Size) {
-  proved require has_whole_pieces(tank, numbers) and numbers[start] == no_piece
-  proved require tank.cells[start].is_wax()
-  claim has_whole_pieces(tank, numbers) and only_adds(tank, numbers, old numbers, start, number)
+fn flood(cells: Cells, edit numbers: List<Int>, start: Place, number: Size) {
+  proved require has_whole_pieces(cells, numbers) and numbers[start] == no_piece
+  proved require cells[start].is_wax()
+  claim has_whole_pieces(cells, numbers) and only_adds(cells, numbers, old numbers, start, number)
 
-  proof paths.starts(tank, start)
+  proof paths.starts(cells, start)
   var waiting: List<Place> = [start]
   numbers[start] = number
   while waiting.pop() is some(at) {
-    invariant only_adds(tank, numbers, old numbers, start, number)
-    invariant every a in waiting { tank.cells[a].is_wax() and are_connected(tank, start, a) }
+    invariant only_adds(cells, numbers, old numbers, start, number)
+    invariant every a in waiting { cells[a].is_wax() and are_connected(cells, start, a) }
 
     // Each place that this flood has numbered is waiting, or has passed its number on.
     invariant every a: Place {
-      numbers[a] == (old numbers)[a] or waiting.has(a) or has_spread(tank, numbers, a, 4)
+      numbers[a] == (old numbers)[a] or waiting.has(a) or has_spread(cells, numbers, a, 4)
     }
 
     for side in 0..4 {
-      invariant only_adds(tank, numbers, old numbers, start, number)
-      invariant every a in waiting { tank.cells[a].is_wax() and are_connected(tank, start, a) }
+      invariant only_adds(cells, numbers, old numbers, start, number)
+      invariant every a in waiting { cells[a].is_wax() and are_connected(cells, start, a) }
       invariant every a: Place {
         numbers[a] == (old numbers)[a]
           or waiting.has(a)
-          or has_spread(tank, numbers, a, if a == at { side } else { 4 })
+          or has_spread(cells, numbers, a, if a == at { side } else { 4 })
       }
 
       near = grid.neighbor(at, side)
-      if numbers[near] == no_piece and tank.cells[near].is_wax() {
-        proof if near != at { paths.extends(tank, start, at, near) }
+      if numbers[near] == no_piece and cells[near].blob() == cells[at].blob() {
+        proof if near != at { paths.extends(cells, start, at, near) }
         numbers[near] = number
         waiting.push(near)
       }
@@ -72,37 +72,37 @@ fn flood(tank: Tank, edit numbers: List<Int>, start: Place, number: Size) {
 }
 
 // Whether each start is wax of its own piece.
-pub spec fn has_true_starts(tank: Tank, numbers: [Int], starts: [Place]) -> Bool {
+pub spec fn has_true_starts(cells: Cells, numbers: [Int], starts: [Place]) -> Bool {
   numbers.size == grid.area
-    and every number, start in starts { tank.cells[start].is_wax() and numbers[start] == number }
+    and every number, start in starts { cells[start].is_wax() and numbers[start] == number }
 }
 
 // Whether a place is connected to the start of the piece with this number.
-pub spec fn is_in_piece(tank: Tank, starts: [Place], at: Place, number: Int) -> Bool {
-  0 <= number < starts.size and are_connected(tank, starts[number], at)
+pub spec fn is_in_piece(cells: Cells, starts: [Place], at: Place, number: Int) -> Bool {
+  0 <= number < starts.size and are_connected(cells, starts[number], at)
 }
 
-// Whether wax that touches always has the same number.
-pub spec fn has_whole_pieces(tank: Tank, numbers: [Int]) -> Bool {
+// Whether wax that's joined always has the same number.
+pub spec fn has_whole_pieces(cells: Cells, numbers: [Int]) -> Bool {
   numbers.size == grid.area and every a: Place {
     every b: Place {
-      if are_joined(tank, a, b) { numbers[a] == numbers[b] }
+      if are_joined(cells, a, b) { numbers[a] == numbers[b] }
     }
   }
 }
 
 // Whether the only change is that `start`, and places that are connected to it, have this number.
-spec fn only_adds(tank: Tank, numbers: [Int], before: [Int], start: Place, number: Int) -> Bool {
+spec fn only_adds(cells: Cells, numbers: [Int], before: [Int], start: Place, number: Int) -> Bool {
   numbers.size == grid.area and numbers[start] == number and every a: Place {
     numbers[a] == before[a]
-      or (before[a] == no_piece and numbers[a] == number and are_connected(tank, start, a))
+      or (before[a] == no_piece and numbers[a] == number and are_connected(cells, start, a))
   }
 }
 
-// Whether the wax on the first few sides of a place has been numbered.
-spec fn has_spread(tank: Tank, numbers: [Int], at: Place, sides: Int) -> Bool {
+// Whether the wax that's joined to a place on its first few sides has been numbered.
+spec fn has_spread(cells: Cells, numbers: [Int], at: Place, sides: Int) -> Bool {
   every side in 0..4 {
     near = grid.neighbor(at, side)
-    side >= sides or numbers[near] != no_piece or not tank.cells[near].is_wax()
+    side >= sides or numbers[near] != no_piece or cells[near].blob() != cells[at].blob()
   }
 }

@@ -13,6 +13,9 @@ pub data Wax { dye: Dye, blob: BlobId }
 // Everything outside the vessel counts as glass.
 pub type Cell = glass | liquid | wax(Wax)
 
+// A cell for each place in the grid.
+pub type Cells = List<Cell> where it.size == grid.area
+
 pub fn Cell.is_wax(self) -> Bool { self is :wax(_) }
 
 pub fn Cell.blob(self) -> BlobId? {
@@ -29,12 +32,7 @@ pub spec fn grains_in(cells: [Cell], pigment: Pigment) -> Int {
   cells.sum(cell => cell.grains(pigment))
 }
 
-pub type Tank {
-  pub readonly cells: List<Cell>,
-  pub readonly spare_cells: Int,
-  pub readonly jars: Mix,
-}
-  claim @cells.size == grid.area
+pub type Tank { pub readonly cells: Cells, pub readonly spare_cells: Int, pub readonly jars: Mix }
   // The number of wax cells and the amount of each pigment never change.
   claim wax_in(@cells) + @spare_cells == 3 * cells_per_jar
   claim grains_in(@cells, :rose) + @jars.rose == grains_per_jar
