@@ -44,11 +44,12 @@ The lamp is a grid of glass, liquid and wax. A cell of liquid at a blob's edge s
 - Only tested: how strong the lift, the drag and the jitter are, that the wax's pull favors neither up nor down, the check for crumbs, and that whole blobs rise, hang and sink accordingly.
 - Only tested: a line whose cells go partly with their lift and partly against it goes by the sum of their lifts. That's how warm wax can carry cold wax up.
 
-**The family tree records a merger only when two separate blobs really touch.** Each cell of wax has a label that names its blob. At the end of each tick, and after a tool changes the wax, a census looks the labels over and adds to the tree.
-- Proved: the labels stay true between censuses. A cell keeps its label as it moves or trades pigment, so in a tick each blob comes to the census with as many cells as it had. A tool only takes wax away, or adds a new blob.
-- Proved: when a merger is recorded, two cells of wax share a side, they belong to different blobs, and those are the two that it names. The new blob gets all of their wax, and no other.
+**The family tree records a merger only when two separate blobs really touch.** Each cell of wax has a label that names its blob. At the end of each tick, and after a tool changes the wax, a census looks the labels over and adds to the tree. A blob that has come apart splits first, and then only the pieces that touch another blob merge. Each separate piece of a spoonful is a spoonful of its own.
+- Proved: the labels stay true between censuses. A cell keeps its label as it moves or trades pigment, so in a tick each blob comes to the census with as many cells as it had. A tool only takes wax away, or adds new blobs.
+- Proved: when a merger is recorded, two cells of wax share a side, they belong to different blobs, and those are the two that it names. Each of the two is one connected piece at that moment. The new blob gets all of their wax, and no other.
+- Proved: each blob that comes out of a census has wax from every blob that went into it and that it descends from, and from no other.
 - Proved: no tick or tool leaves two blobs touching, so they were separate until then. If any touch at a census, a merger is recorded. A touch that's over within one tick isn't seen.
-- Proved: after every tick and tool, each blob is one connected piece, so no split that lasts until a census is missed, unless another blob has joined the pieces by then. Nor is one made up: a split has at least two pieces, and each gets some of its parent's wax.
+- Proved: after every tick and tool, each blob is one connected piece, so no split that lasts until a census is missed. Nor is one made up: a split has at least two pieces, each gets some of its parent's wax, and a spoonful never causes one.
 - Proved: each blob that a tick or a tool adds to the tree has wax when that's over, unless it has split or merged already.
 - Proved: the tree is well formed. Parents come before their children, a blob ends only once, all wax belongs to a blob that hasn't ended, the counts of splits and mergers are right, and no tick or tool changes or loses what's recorded. A blob that's scooped away has no end in the tree.
 - Only tested, after every tick of four running lamps: that blobs which merge were close a tick earlier, and that the list of blobs that the page and the ribbon read has the right ones, with the right sizes.

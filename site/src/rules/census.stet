@@ -33,7 +33,29 @@ pub fn update(edit tank: Tank, edit tree: Family) {
 
   // Splits come first, so that a piece which has broken free takes no part in a merger.
   split_blobs(edit tank, edit tree)
-  merge_blobs(edit tank, edit tree)
+  spec splits = tree.splits
+  while find_contact(tank) is some((a, b)) {
+    invariant tree.accounts_for(tank) and tree.grew_from(old tree) and tree.splits == splits
+    invariant has_whole_blobs(tank.cells)
+    invariant makes_no_ghosts(tank, tree, old tank, old tree)
+    invariant has_true_ancestors(tank, tree, old tank, old tree.origins.size)
+    invariant every one: Place {
+      every other: Place {
+        if is_contact(tank, one, other) { is_contact(old tank, one, other) }
+      }
+    }
+
+    invariant if tree.mergers == old tree.mergers {
+      has_contact(tank) == has_contact(old tank)
+    } else {
+      tree.mergers > old tree.mergers and has_contact(old tank)
+    }
+
+    spec unmerged = tank
+    spec earlier = tree
+    merge(edit tank, edit tree, a, b)
+    proof inherits(tank, tree, unmerged, earlier, old tank, old tree.origins.size)
+  }
 }
 
 pub spec fn has_contact(tank: Tank) -> Bool {
@@ -79,35 +101,12 @@ fn find_contact(tank: Tank) -> (Place, Place)? {
   none
 }
 
-fn merge_blobs(edit tank: Tank, edit tree: Family) {
-  proved require tree.accounts_for(tank)
-  claim tree.accounts_for(tank) and not has_contact(tank)
-  claim tree.grew_from(old tree)
-  claim holds_the_same(tank, old tank) and has_the_same_glass(tank, old tank)
-  claim (tree.mergers > old tree.mergers) == has_contact(old tank)
-  claim makes_no_ghosts(tank, tree, old tank, old tree)
-
-  while find_contact(tank) is some((a, b)) {
-    invariant every one: Place {
-      every other: Place {
-        if is_contact(tank, one, other) { is_contact(old tank, one, other) }
-      }
-    }
-
-    invariant if tree.mergers == old tree.mergers {
-      identical(tank, old tank)
-    } else {
-      tree.mergers > old tree.mergers and has_contact(old tank)
-    }
-
-    merge(edit tank, edit tree, a, b)
-  }
-}
-
 // Gives all the wax of two blobs that touch to their child, and no other wax.
 fn merge(edit tank: Tank, edit tree: Family, a: Place, b: Place) {
-  proved require tree.accounts_for(tank) and is_contact(tank, a, b)
-  claim tree.accounts_for(tank) and tree.mergers == old tree.mergers + 1
+  proved require tree.accounts_for(tank) and is_contact(tank, a, b) and has_whole_blobs(tank.cells)
+  claim tree.accounts_for(tank) and has_whole_blobs(tank.cells)
+  claim tree.mergers == old tree.mergers + 1 and tree.splits == old tree.splits
+  claim is_merger(tank, tree, old tank, old tree)
   claim makes_no_ghosts(tank, tree, old tank, old tree)
   claim tree.grew_from(old tree)
   claim holds_the_same(tank, old tank) and has_the_same_glass(tank, old tank)
@@ -128,6 +127,37 @@ fn merge(edit tank: Tank, edit tree: Family, a: Place, b: Place) {
 
     if tank.cells[at].blob() is some(blob) and parents.has(blob) { tank.rename(at, child) }
   }
+
+  proof paths.stays_whole(tank.cells, old tank.cells, a, b)
+}
+
+// Whether the tree has grown by one merger, whose child has all of its parents' wax and no other.
+spec fn is_merger(tank: Tank, tree: Family, was: Tank, earlier: Family) -> Bool {
+  child = earlier.origins.size
+  tree.grew_from(earlier)
+    and tree.origins.size == child + 1
+    and tree.origins[child] is :merger(one, other)
+    and has_blob(was, one)
+    and has_blob(was, other)
+    and every at: Place {
+      blob = was.cells[at].blob()
+      tank.cells[at].blob() == if blob == one or blob == other { some(child) } else { blob }
+    }
+}
+
+// A merger's child has the ancestors of both its parents, and the wax of both.
+proof fn inherits(tank: Tank, tree: Family, was: Tank, earlier: Family, start: Tank, first: Size) {
+  require is_merger(tank, tree, was, earlier), earlier.accounts_for(was)
+  require has_true_ancestors(was, earlier, start, first), first <= earlier.origins.size
+  claim has_true_ancestors(tank, tree, start, first)
+
+  prove every blob in 0..earlier.origins.size {
+    every ancestor in 0..first {
+      tree.descends(blob, ancestor, first) == earlier.descends(blob, ancestor, first)
+    }
+  } by {
+    family.keeps_ancestors(tree, earlier, blob, ancestor, first)
+  }
 }
 
 fn split_blobs(edit tank: Tank, edit tree: Family) {
@@ -137,6 +167,12 @@ fn split_blobs(edit tank: Tank, edit tree: Family) {
   claim holds_the_same(tank, old tank) and has_the_same_glass(tank, old tank)
   claim tree.mergers == old tree.mergers
   claim has_whole_blobs(tank.cells)
+  claim if has_whole_blobs(old tank.cells) { tree.splits == old tree.splits }
+  claim has_true_ancestors(tank, tree, old tank, old tree.origins.size)
+  claim every a: Place {
+    every b: Place { is_contact(tank, a, b) == is_contact(old tank, a, b) }
+  }
+
   claim makes_no_ghosts(tank, tree, old tank, old tree)
 
   // Wax stays in its blob, or goes to a new one that the tree says has split from that.
@@ -153,6 +189,14 @@ fn split_blobs(edit tank: Tank, edit tree: Family) {
 
   found = pieces.find(tank.cells)
   owners = found.starts.map(at => tank.cells[at].blob() else panic("a piece starts at wax"))
+  prove every piece in 0..owners.size {
+    every other in 0..owners.size {
+      if has_whole_blobs(tank.cells) and owners[piece] == owners[other] { piece == other }
+    }
+  } by {
+    paths.stays_in_piece(tank.cells, found.numbers, found.starts[piece], found.starts[other])
+  }
+
   ids = name_pieces(edit tree, owners)
   for at in 0..grid.area {
     invariant every place: Place {
@@ -172,6 +216,8 @@ fn split_blobs(edit tank: Tank, edit tree: Family) {
   }
 
   prove every piece, id in ids { tank.cells[found.starts[piece]].blob() == id }
+
+  prove paths.keeps_joins(tank.cells, old tank.cells)
 
   // Two cells of a blob are in one piece, and so both are connected to its start.
   prove every a: Place {
@@ -201,6 +247,8 @@ fn name_pieces(edit tree: Family, owners: [BlobId]) -> List<BlobId> {
   }
 
   claim every id in old tree.origins.size..tree.origins.size { result.has(id) }
+  claim tree.splits == old tree.splits
+    or any piece in 0..owners.size { not is_alone(owners, piece) }
   claim tree.mergers == old tree.mergers and tree.grew_from(old tree)
 
   var ids: List<BlobId> = owners
@@ -208,6 +256,9 @@ fn name_pieces(edit tree: Family, owners: [BlobId]) -> List<BlobId> {
     invariant every piece, id in ids {
       is_piece_of(tree, id, owners[piece]) and (id == owners[piece] or is_alone(ids, piece))
     }
+
+    invariant (tree.splits == old tree.splits and ids == owners)
+      or any piece in 0..owners.size { not is_alone(owners, piece) }
 
     split_if_apart(edit tree, edit ids, ids[index])
   }
@@ -238,6 +289,7 @@ fn split_if_apart(edit tree: Family, edit ids: List<BlobId>, blob: BlobId) {
   }
 
   claim every id in old tree.origins.size..tree.origins.size { ids.has(id) }
+  claim tree.splits == old tree.splits or any piece in 0..ids.size { not is_alone(old ids, piece) }
   claim tree.mergers == old tree.mergers and tree.grew_from(old tree)
 
   own = pieces_of(ids, blob)

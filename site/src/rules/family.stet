@@ -81,6 +81,8 @@ pub spec fn Family.is_alive(self, blob: BlobId) -> Bool {
 
 // Whether a blob is this ancestor, or descends from it by way of only blobs from `first` on.
 pub spec fn Family.descends(self, blob: BlobId, ancestor: BlobId, first: Size) -> Bool {
+  decreases max(blob, 0)
+
   if blob == ancestor { return true }
   if not (first <= blob < @origins.size) { return false }
 
@@ -113,6 +115,28 @@ pub proof fn still_accounts_for(tree: Family, now: Tank, was: Tank) {
     if now.cells[at].blob() is some(blob) { tree.is_alive(blob) }
   } by {
     if now.cells[at].blob() is some(blob) { prove size_of(now, blob) > 0 }
+  }
+}
+
+// What's added to a tree doesn't change the ancestors of the blobs that were in it.
+pub proof fn keeps_ancestors(
+  now: Family,
+  was: Family,
+  blob: BlobId,
+  ancestor: BlobId,
+  first: Size,
+) {
+  require now.grew_from(was), 0 <= blob < was.origins.size
+  claim now.descends(blob, ancestor, first) == was.descends(blob, ancestor, first)
+  decreases blob
+
+  match was.origins[blob] {
+    :spoon(_, _) => {}
+    :split(parent) => keeps_ancestors(now, was, parent, ancestor, first)
+    :merger(one, other) => {
+      keeps_ancestors(now, was, one, ancestor, first)
+      keeps_ancestors(now, was, other, ancestor, first)
+    }
   }
 }
 

@@ -51,6 +51,15 @@ pub fn is_in_margin(at: Place) -> Bool {
   not (margin <= column(at) < width - margin and margin <= row(at) < height - margin)
 }
 
+pub fn places_where(is_wanted: fn(Place) -> Bool) -> List<Place> {
+  var places = List<Place>()
+  for at in 0..area {
+    if is_wanted(at) { places.push(at) }
+  }
+
+  places
+}
+
 // The places whose centers are inside a circle, which may reach beyond the grid.
 pub fn disc(middle: Point, radius: F64) -> List<Place> {
   (low, high) = (middle - radius, middle + radius + 1.0)

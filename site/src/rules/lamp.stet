@@ -14,8 +14,8 @@ import ./paths { has_whole_blobs }
 import ./pieces { Pieces }
 import ./pigments { Shade }
 import ./tank {
-  BlobId, Cell, Cells, Tank, Wax, has_the_same_glass, has_the_same_sizes, holds_the_same, is_sealed,
-  only_lacks_wax,
+  BlobId, Cell, Cells, Tank, Wax, has_blob, has_the_same_glass, has_the_same_sizes, holds_the_same,
+  is_sealed, only_adds_blobs, only_lacks_wax,
 }
 import ./warmth { Warmth, room_degrees }
 
@@ -133,65 +133,103 @@ pub fn Lamp.spoon(edit self, spoonful: Spoonful) -> Pouring {
 
   // Each piece of a spoonful is a new blob, and takes the place only of liquid.
   claim before census.update(filled, _) {
-    every at: Place {
-      filled.cells[at] == (old @tank).cells[at]
-        or ((old @tank).cells[at] is :liquid
-          and filled.cells[at].blob() is some(blob)
-          and blob >= old @tree.origins.size)
-    }
+    only_adds_blobs(filled, old @tank, old @tree.origins.size)
   }
 
   room = grid.disc(spoonful.at, spoonful.radius).filter(at => @tank.cells[at] is :liquid)
   if room.size < smallest_drop { return :no_room }
   if not @tank.jars.covers(spoonful.shade.dye.times(room.size)) { return :jar_is_empty }
 
-  wax = Wax { dye: spoonful.shade.dye, blob: @tree.origins.size }
-  places = without_crumbs(@tank, room, wax)
+  places = without_crumbs(@tank, room)
   if places.is_empty() { return :no_room }
 
-  // Glass or wax may divide a spoonful, and then each piece is a spoonful of its own.
-  found = pieces.find(with_wax(List.filled(grid.area, Cell.liquid), places, wax))
-  for column in columns_of(found, places, spoonful.at) {
-    _ = @tree.record_spoonful(spoonful.shade, column)
-  }
-
-  for at in places {
-    // The claims about glass are slow to prove without this.
-    invariant has_the_same_glass(@tank, old @tank)
-
-    is_poured = @tank.pour(at, Wax { ..wax, blob: wax.blob + found.numbers[at] })
-    if not is_poured { panic("the place is liquid, and the jars have enough") }
-    @heat.bring_toward(at, spoonful.degrees, 1.0)
-  }
-
+  pour_pieces(edit @tank, edit @tree, places, spoonful)
+  for at in places { @heat.bring_toward(at, spoonful.degrees, 1.0) }
   census.update(edit @tank, edit @tree)
   @blobs = blobs.measure(@tank, @heat)
   :poured
 }
 
-// Leaves out the places where this wax would make only a crumb, as it can beyond a wall of glass.
-fn without_crumbs(vessel: Tank, room: [Place], wax: Wax) -> List<Place> {
+// Leaves out the places where wax would make only a crumb, as it can beyond a wall of glass.
+fn without_crumbs(vessel: Tank, room: [Place]) -> List<Place> {
   claim every at in result { room.has(at) }
 
   // Wax that touches is about to merge, so it's all measured as one blob.
-  as_one = vessel.cells.map(cell => if cell.is_wax() { Cell.wax(wax) } else { cell })
-  crumbs = crumbs_in(with_wax(as_one, room, wax))
+  crumbs = crumbs_in(as_one_blob(grid.places_where(at => vessel.cells[at].is_wax()) + room))
   room.filter(at => not crumbs.has(at))
 }
 
-fn with_wax(take cells: List<Cell>, places: [Place], wax: Wax) -> List<Cell> {
-  for at in places { cells[at] = :wax(wax) }
+// A sketch of some wax, for finding its pieces.
+fn as_one_blob(places: [Place]) -> Cells {
+  var cells = List.filled(grid.area, Cell.liquid)
+  for at in places { cells[at] = :wax(Wax { dye: Shade.rose.dye, blob: 0 }) }
   cells
 }
 
-// A whole spoonful is recorded at the spoon's column, and a piece of one at its own middle.
-fn columns_of(found: Pieces, places: [Place], spoon: Point) -> List<Int> {
-  if found.starts.size == 1 { return [spoon.x.to_int_clamped(0, grid.width)] }
+// Glass or wax may divide a spoonful, and then each piece enters the tree as a spoonful of its own.
+fn pour_pieces(edit vessel: Tank, edit tree: Family, places: [Place], spoonful: Spoonful) {
+  proved require tree.accounts_for(vessel) and has_whole_blobs(vessel.cells)
+  claim tree.accounts_for(vessel) and has_whole_blobs(vessel.cells)
+  claim tree.grew_from(old tree) and tree.splits == old tree.splits
+  claim every blob in old tree.origins.size..tree.origins.size { has_blob(vessel, blob) }
+  claim only_adds_blobs(vessel, old vessel, old tree.origins.size)
 
-  List.filled_by(found.starts.size, piece => {
-    own = places.filter(at => found.numbers[at] == piece)
-    own.sum(grid.column) / own.size
-  })
+  sketch = as_one_blob(places)
+  found = pieces.find(sketch)
+  first = tree.origins.size
+  for piece in 0..found.starts.size {
+    invariant tree.grew_from(old tree) and tree.splits == old tree.splits
+    invariant tree.origins.size == first + piece
+    invariant every blob in first..first + piece { tree.origins[blob] is :spoon(_, _) }
+
+    _ = tree.record_spoonful(spoonful.shade, column_of(found, piece, spoonful.at))
+  }
+
+  for at in 0..grid.area {
+    invariant every place: Place {
+      if place < at and sketch[place].is_wax() {
+        (old vessel).cells[place] is :liquid
+          and vessel.cells[place].blob() == first + found.numbers[place]
+      } else {
+        vessel.cells[place] == (old vessel).cells[place]
+      }
+    }
+
+    if not sketch[at].is_wax() { continue }
+
+    is_poured = vessel.pour(at, Wax { dye: spoonful.shade.dye, blob: first + found.numbers[at] })
+    if not is_poured { panic("the place is liquid, and the jars have enough") }
+  }
+
+  prove every blob in first..tree.origins.size { has_blob(vessel, blob) } by {
+    prove vessel.cells[found.starts[blob - first]].blob() == blob
+  }
+
+  // A new blob is connected through the start of its piece, and an old one as it was.
+  prove paths.keeps_joins(vessel.cells, sketch)
+    and paths.keeps_joins(vessel.cells, old vessel.cells)
+  prove every a: Place {
+    every b: Place {
+      if vessel.cells[a].is_wax() and vessel.cells[a].blob() == vessel.cells[b].blob() {
+        paths.are_connected(vessel.cells, a, b)
+      }
+    }
+  } by {
+    if sketch[a].is_wax() {
+      paths.meet(sketch, found.starts[found.numbers[a]], a, b)
+      paths.lasts(vessel.cells, sketch, a, b)
+    } else {
+      paths.lasts(vessel.cells, old vessel.cells, a, b)
+    }
+  }
+}
+
+// A whole spoonful is recorded at the spoon's column, and a piece of one at its own middle.
+fn column_of(found: Pieces, piece: Int, spoon: Point) -> Int {
+  if found.starts.size == 1 { return spoon.x.to_int_clamped(0, grid.width) }
+
+  own = grid.places_where(at => found.numbers[at] == piece)
+  (own.sum(at => grid.center(at).x) / F64(own.size)).to_int_clamped(0, grid.width)
 }
 
 // Puts the wax along a line back in the jars.

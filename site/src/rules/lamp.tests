@@ -172,7 +172,7 @@ test "a spoonful across a wall is two spoonfuls, and not a split" {
   var lamp = walled_lamp()
   expect lamp.spoon(Spoonful { at: point(64.0, 110.0), shade: :gold }) == :poured
   expect lamp.blobs.map(blob => (blob.id, blob.cells)) == [(0, 64), (1, 64)]
-  expect lamp.tree.origins.all(origin => origin is :spoon(:gold, _))
+  expect lamp.tree.origins == [:spoon(:gold, 60), :spoon(:gold, 67)]
   expect (lamp.tree.splits, lamp.tree.mergers) == (0, 0)
 }
 

@@ -1,5 +1,6 @@
 // What it means for wax to be connected. Only claims and proofs use this.
 import ./grid { Place, are_neighbors }
+import ./pieces { has_whole_pieces }
 import ./tank { Cells }
 
 // Whether two places share a side, and hold the wax of one blob.
@@ -109,6 +110,18 @@ pub proof fn stays_in_blob(cells: Cells, from: Place, to: Place) {
   }
 }
 
+// It stays in one piece, too.
+pub proof fn stays_in_piece(cells: Cells, numbers: [Int], from: Place, to: Place) {
+  require are_connected(cells, from, to), has_whole_pieces(cells, numbers)
+  claim numbers[to] == numbers[from]
+
+  prove every path: Path {
+    if path.leads(cells, from, to) { numbers[to] == numbers[from] }
+  } by {
+    prove every index in 0..path.places.size { numbers[path.places[index]] == numbers[from] }
+  }
+}
+
 // Whether all the wax that was joined still is, whatever its labels are now.
 pub spec fn keeps_joins(now: Cells, was: Cells) -> Bool {
   every a: Place {
@@ -127,5 +140,51 @@ pub proof fn lasts(now: Cells, was: Cells, from: Place, to: Place) {
     if path.leads(was, from, to) { are_connected(now, from, to) }
   } by {
     by_path(now, from, to, path)
+  }
+}
+
+// Two whole blobs make a whole one, if they touch at `a` and `b`.
+pub proof fn stays_whole(now: Cells, was: Cells, a: Place, b: Place) {
+  require has_whole_blobs(was), keeps_joins(now, was), are_joined(now, a, b)
+  require every at: Place {
+    if now[at].is_wax() { was[at].is_wax() }
+  }
+
+  require every one: Place {
+    every other: Place {
+      if now[one].blob() == now[other].blob() and was[one].blob() != was[other].blob() {
+        was[one].blob() == was[a].blob() or was[one].blob() == was[b].blob()
+      }
+    }
+  }
+
+  claim has_whole_blobs(now)
+
+  prove every one: Place {
+    every other: Place {
+      if was[one].is_wax() and was[one].blob() == was[other].blob() {
+        are_connected(now, one, other)
+      }
+    }
+  } by {
+    lasts(now, was, one, other)
+  }
+
+  // The wax of both is connected to `a`.
+  prove every at: Place {
+    if was[at].blob() == was[b].blob() { are_connected(now, a, at) }
+  } by {
+    extends(now, b, b, a)
+    meet(now, b, a, at)
+  }
+
+  prove every one: Place {
+    every other: Place {
+      if now[one].is_wax() and now[one].blob() == now[other].blob() {
+        are_connected(now, one, other)
+      }
+    }
+  } by {
+    if was[one].blob() != was[other].blob() { meet(now, a, one, other) }
   }
 }

@@ -83,6 +83,14 @@ pub spec fn only_lacks_wax(now: Tank, was: Tank) -> Bool {
   }
 }
 
+// Whether the only change is that blobs from `first` on have taken the place of some liquid.
+pub spec fn only_adds_blobs(now: Tank, was: Tank, first: BlobId) -> Bool {
+  every at: Place {
+    now.cells[at] == was.cells[at]
+      or (was.cells[at] is :liquid and now.cells[at].blob() is some(blob) and blob >= first)
+  }
+}
+
 // Whether the grid's margin is all glass, so that any other cell can look around it.
 pub spec fn is_sealed(tank: Tank) -> Bool {
   every at: Place {
