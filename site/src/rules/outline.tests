@@ -36,6 +36,24 @@ test "an oval that runs on past its start isn't cut in two" {
   expect span(30, 140).filter(y => not vessel.holds(grid.place(64, y))) == []
 }
 
+test "an oval that stops well short of its start isn't cut in two" {
+  stroke = List.filled_by(69, step => {
+    angle = F64(100 + 5 * step) * tau / 360.0
+    point(68.0 + 40.0 * angle.sin(), 90.0 - 60.0 * angle.cos())
+  })
+
+  vessel = Outline(stroke, true)
+  expect span(35, 145).filter(y => not vessel.holds(grid.place(64, y))) == []
+}
+
+test "an open stroke on one side has a waist, and a level lid and floor" {
+  corners = [(80.0, 10.0), (110.0, 30.0), (74.0, 80.0), (110.0, 130.0), (95.0, 158.0)]
+  vessel = Outline(corners.map(((x, y)) => point(x, y)), true)
+  expect [9, 10, 30, 80, 130, 157, 158].map(y => columns_at(vessel, y).size)
+    == [0, 30, 86, 24, 88, 52, 0]
+  expect grid.places_where(at => vessel.holds(at)).size == 8948
+}
+
 test "a loop holds just what it goes round, wherever it starts and however far it runs on" (
   start: u16,
   overrun: u16,
