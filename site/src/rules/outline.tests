@@ -75,6 +75,36 @@ test "a loop holds just what it goes round, wherever it starts and however far i
   }
 }
 
+test "an oval across the mirror is whole, wherever it starts and however short it stops" (
+  start: u16,
+  shortfall: u8,
+  shift: i8,
+  is_clockwise: Bool,
+) {
+  degrees = (360 - Int(shortfall) % 90) * (if is_clockwise { 1 } else { -1 })
+  stroke = oval(point(64.0 + F64(shift % 8), 85.0), point(40.0, 60.0), start, degrees)
+  (mirrored, freehand) = (Outline(stroke, true), Outline(stroke, false))
+  expect span(50, 120).all(y => mirrored.holds(grid.place(64, y)))
+
+  // One half of it is just what's drawn without the mirror.
+  expect [0, 64].any(left => {
+    span(left, left + 64).all(x => {
+      span(0, 21)
+        .map(row => grid.place(x, 8 * row))
+        .all(at => mirrored.holds(at) == freehand.holds(at))
+    })
+  })
+}
+
+// If this is a loop, its top slopes down from right to left, and otherwise it has a level lid.
+test "an open stroke is a loop only if it reaches more than 12 cells to both sides" {
+  (reach, side) = (each(12.0, 12.1), each(1.0, -1.0))
+  corners = [(40.0, 30.0), (40.0, 130.0), (-reach, 130.0), (-reach, 100.0)]
+  vessel = Outline(corners.map(((x, y)) => point(64.0 + side * x, y)), true)
+  expect vessel.holds(grid.place(64, 110))
+  expect vessel.holds(grid.place(64, 50)) == (reach == 12.0)
+}
+
 test "a stroke that leaves the grid stops at the margin" {
   expect columns_at(Outline([point(900.0, -900.0), point(900.0, 900.0)], true), 80) == span(5, 123)
 }
