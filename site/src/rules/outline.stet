@@ -12,6 +12,9 @@ const corner_count = 120
 // A stroke needs to come only this near to its start to close a loop.
 const loop_gap = 12.0
 
+// In the mirror, a stroke is also a loop if it goes farther than this past the axis on both sides.
+const loop_reach = 12.0
+
 // A closed polygon. If it's mirrored, only the part to the right of the axis counts, and the left
 // is its reflection.
 pub type Outline { pub readonly corners: List<Point>, pub readonly is_mirrored: Bool }
@@ -36,7 +39,7 @@ pub fn reflected(at: Point) -> Point { point(2.0 * axis - at.x, at.y) }
 fn right_half(stroke: [Point]) -> List<Point> {
   is_on_left = stroke.sum(at => at.x - axis) < 0.0
   path = stroke.map(at => if is_on_left { reflected(at) } else { at })
-  if is_loop(path) { return path }
+  if is_loop(path) or reaches_both_sides(path) { return path }
 
   path + [point(axis - 15.0, path[path.size - 1].y), point(axis - 15.0, path[0].y)]
 }
@@ -47,6 +50,10 @@ fn is_loop(path: [Point]) -> Bool {
   leaves_start = path.find_where(at => not are_near(at, first)) else return true
   passes_end = path.find_where(at => are_near(at, last)) else panic("the end is near itself")
   path[max(leaves_start, passes_end)..].any(at => are_near(at, first))
+}
+
+fn reaches_both_sides(path: [Point]) -> Bool {
+  path.any(at => at.x < axis - loop_reach) and path.any(at => at.x > axis + loop_reach)
 }
 
 fn are_near(a: Point, b: Point) -> Bool { (a - b).length() < loop_gap }
