@@ -5,28 +5,18 @@ A wax lamp that you design and then watch, drawn in the browser by WebGPU. Color
     stet run    # serves it at http://127.0.0.1:8080, for a browser that has WebGPU
 
 - **Glass** draws a new vessel in one stroke, mirrored or freehand. It holds all that the stroke goes round, and gets brass fittings to match. In the mirror, a stroke is a loop if it comes back to within 12 cells of its start, or reaches more than 12 cells past the center line on both sides. A loop is closed straight from its end to its start. Any other stroke is one side of a vessel, and gets a level lid and floor.
-- **Heater** places, moves and removes up to eight coils. A tinted coil gathers its own pigment from the wax on the others, which keeps a lamp colorful. With plain coils, the colors only blend.
+- **Heater** places, moves and removes up to eight coils. A tinted coil gathers its own pigment from the wax on the others, even between blobs that don't touch, which keeps a lamp colorful. With plain coils, the colors only blend.
 - **Spoon** adds wax in six colors, from three jars of pigment. **Scoop** cuts it, or puts it back. No tool leaves a crumb of under 24 cells, or counts one as a split.
 - **Touch** pulls, warms or chills the wax. Point at a blob to pick out its ancestors on the ribbon.
 - You can also set the heat and the pace, see each cell's warmth, wind the ribbon back by up to half an hour, or start from one of five designs.
 - With a keyboard, Tab to the lamp, move with the arrow keys, and hold Space to press.
-- Nothing is saved. Once you've changed the glass, the heaters or how much wax is in the lamp, the page asks before you leave it or start from a design.
-
-## Open questions
-
-The brief doesn't settle these. Each says what the lamp does now, and then what it could do.
-
-1. **Is once a tick often enough for the family tree?** It looks twenty times a second, and records mergers before splits. About one touch in eight is over too soon to be seen. About one merger in seventy comes in the same tick as a split, and then both pieces get both parents, though one may have broken off first. If both halves of a blob landed on others in one tick, the tree would even make one blob of two that were never joined. Looking after every move would be exact, but much slower.
-2. **May color pass between blobs that don't touch?** Tinted coils trade pigment at any distance, and every design with wax starts with them. With plain coils, colors would blend only by joining, and a lamp would end up all one color.
-3. **May cold wax be moved upward?** It's never buoyant, but a finger or the warm part of its blob can lift it, and a warm blob below can push it up by several cells. Forbidding that would make cold blobs block warm ones.
-4. **Should a lamp be saved, and should there be an Undo?** There's neither, so a new stroke of glass replaces the last for good.
-5. **How wide a gap should close a loop?** In the mirror, a stroke that ends 12 cells or more short of its start is one side of a vessel, and gets a level lid and floor. That can cut an unfinished oval in two. A wider limit would rule out some shallow dishes.
-6. **Should a coil that's off still join blobs?** Blobs have a skin that a coil melts, even with the heat off. Otherwise cold blobs would rest on each other there, as they do elsewhere.
-7. **Should the tree mark a blob that's scooped away?** Its strand just stops, and it could have a mark of its own.
+- Nothing is saved, and there's no Undo. Once you've changed the glass, the heaters or how much wax is in the lamp, the page asks before you leave it or start from a design.
 
 ## How it moves
 
 The lamp is a grid of glass, liquid and wax. A cell of liquid at a blob's edge swaps with the wax next to it, again and again along a line, until it comes out on the far side. Thousands of such lines are tried in each tick. One is taken if the wax's lift and its pull on itself outweigh a little random drag.
+
+Blobs have a skin that keeps them apart. A coil melts it, and so joins them, even when the heat is off.
 
 ## The rules that it keeps
 
@@ -36,7 +26,7 @@ The lamp is a grid of glass, liquid and wax. A cell of liquid at a blob's edge s
 - Proved: once a press has ended, no tool changes the lamp until the next one. That the page always notices the end of a press is only tested.
 - Proved: wax moves only by swapping with the liquid beside it.
 
-**Wax is buoyant only above its turning temperature,** which is 40 °C.
+**Wax is buoyant only above its turning temperature,** which is 40 °C. Cold wax is never buoyant, but it may be carried or pushed upward, by a finger or by warm wax.
 - Proved: a cell's lift is upward if it's above that temperature, and only then.
 - Proved: a line that goes against its lift (raising only cold wax, and lowering only warm) is taken only if it would have been with no lift at all. That needs the pull of the wax and of a finger to favor it, or to fall short by less than the random jitter.
 - Proved: a line that goes with its lift is taken whenever it's tried and those pulls outweigh the drag, unless the check for crumbs refuses it.
@@ -44,14 +34,14 @@ The lamp is a grid of glass, liquid and wax. A cell of liquid at a blob's edge s
 - Only tested: how strong the lift, the drag and the jitter are, that the wax's pull favors neither up nor down, the check for crumbs, and that whole blobs rise, hang and sink accordingly.
 - Only tested: a line whose cells go partly with their lift and partly against it goes by the sum of their lifts. That's how warm wax can carry cold wax up.
 
-**The family tree records a merger only when two separate blobs really touch.** Each cell of wax has a label that names its blob. At the end of each tick, and after a tool changes the wax, a census looks the labels over and adds to the tree. A blob that has come apart splits first, and then only the pieces that touch another blob merge. Each separate piece of a spoonful is a spoonful of its own.
+**The family tree records a merger only when two separate blobs really touch.** Each cell of wax has a label that names its blob. At the end of each tick, and after a tool changes the wax, a census looks the labels over and adds to the tree. So the tree looks twenty times a second, and doesn't see a touch or a split that's over within one tick. A blob that has come apart splits first, and then only the pieces that touch another blob merge. Each separate piece of a spoonful is a spoonful of its own. A blob that's scooped away has no end in the tree, and its strand just stops.
 - Proved: the labels stay true between censuses. A cell keeps its label as it moves or trades pigment, so in a tick each blob comes to the census with as many cells as it had. A tool only takes wax away, or adds new blobs.
 - Proved: when a merger is recorded, two cells of wax share a side, they belong to different blobs, and those are the two that it names. Each of the two is one connected piece at that moment. The new blob gets all of their wax, and no other.
 - Proved: each blob that comes out of a census has wax from every blob that went into it and that it descends from, and from no other.
-- Proved: no tick or tool leaves two blobs touching, so they were separate until then. If any touch at a census, a merger is recorded. A touch that's over within one tick isn't seen.
+- Proved: no tick or tool leaves two blobs touching, so they were separate until then. If any touch at a census, a merger is recorded.
 - Proved: after every tick and tool, each blob is one connected piece, so no split that lasts until a census is missed. Nor is one made up: a split has at least two pieces, each gets some of its parent's wax, and a spoonful never causes one.
 - Proved: each blob that a tick or a tool adds to the tree has wax when that's over, unless it has split or merged already.
-- Proved: the tree is well formed. Parents come before their children, a blob ends only once, all wax belongs to a blob that hasn't ended, the counts of splits and mergers are right, and no tick or tool changes or loses what's recorded. A blob that's scooped away has no end in the tree.
+- Proved: the tree is well formed. Parents come before their children, a blob ends only once, all wax belongs to a blob that hasn't ended, the counts of splits and mergers are right, and no tick or tool changes or loses what's recorded.
 - Only tested, after every tick of four running lamps: that blobs which merge were close a tick earlier, and that the list of blobs that the page and the ribbon read has the right ones, with the right sizes.
 
 **The glass stays where it was drawn.** This isn't in the brief, but the code relies on it.
