@@ -83,16 +83,14 @@ test "an oval across the mirror is whole, wherever it starts and however short i
 ) {
   degrees = (360 - Int(shortfall) % 90) * (if is_clockwise { 1 } else { -1 })
   stroke = oval(point(64.0 + F64(shift % 8), 85.0), point(40.0, 60.0), start, degrees)
-  (mirrored, freehand) = (Outline(stroke, true), Outline(stroke, false))
+  mirrored = Outline(stroke, true)
   expect span(50, 120).all(y => mirrored.holds(grid.place(64, y)))
 
-  // One half of it is just what's drawn without the mirror.
-  expect [0, 64].any(left => {
-    span(left, left + 64).all(x => {
-      span(0, 21)
-        .map(row => grid.place(x, 8 * row))
-        .all(at => mirrored.holds(at) == freehand.holds(at))
-    })
+  // Its right half is just what the stroke, or its reflection, makes without the mirror.
+  right_side = grid.places_where(at => grid.column(at) >= 64 and grid.row(at) % 8 == 0)
+  expect [stroke, stroke.map(reflected)].any(drawn => {
+    freehand = Outline(drawn, false)
+    right_side.all(at => mirrored.holds(at) == freehand.holds(at))
   })
 }
 
