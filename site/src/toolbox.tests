@@ -78,6 +78,71 @@ test "a heater glows in its tint where it's placed, until it's tapped" {
   expect seen_at(tab, 50.0, 92.8) == "dark"
 }
 
+// Which of the swatches for a heater is pressed.
+fn chosen_tint(tab: BrowserTab) -> Text {
+  label = tab.name_of(css(".swatch[aria-pressed=true]"))
+  label.strip_prefix("Heater that gathers ") else label
+}
+
+test "heaters come in rose, gold and azure by turns, and plain ones stay plain" {
+  set_time_limit(20m)
+  tab = open_empty_jar(is_drawn: false)
+  tab.click("Heater")
+  for y in [60.0, 80.0, 100.0, 120.0] { stroke(tab, [(50.0, y)]) }
+  expect chosen_tint(tab) == "gold"
+
+  // This is outside the glass, and the next is a tap on the fourth heater.
+  stroke(tab, [(5.0, 90.0)])
+  expect chosen_tint(tab) == "gold"
+  stroke(tab, [(50.0, 120.0)])
+  expect chosen_tint(tab) == "gold"
+
+  tab.click("Plain heater")
+  for y in [60.0, 80.0] { stroke(tab, [(80.0, y)]) }
+  expect chosen_tint(tab) == "Plain heater"
+
+  tab.set_gpu_drawing(true)
+  point_at(tab, 80.0, 140.0)
+  wait(500ms)
+  expect [62.8, 82.8, 102.8].map(y => seen_at(tab, 50.0, y)) == ["rose", "gold", "azure"]
+  expect [62.8, 82.8].map(y => seen_at(tab, 80.0, y)) == ["pale", "pale"]
+}
+
+test "the caption names the tints that the wax needs, until each has a heater" {
+  set_time_limit(20m)
+  tab = open_empty_jar(is_drawn: false)
+  use_color(tab, "Heater", "Heater that gathers rose", 40.0, 150.0)
+  use_color(tab, "Spoon", "Rose", 40.0, 90.0)
+  expect captions_of(tab) == [Tool.touch.hint, Tool.spoon.hint]
+
+  use_color(tab, "Spoon", "Gold", 64.0, 90.0)
+  use_color(tab, "Spoon", "Azure", 88.0, 90.0)
+  expect captions_of(tab)
+    .all(it => it == "The colors will blend, since no heater gathers gold or azure.")
+
+  use_color(tab, "Heater", "Heater that gathers gold", 64.0, 150.0)
+  expect captions_of(tab).all(it => it == "The colors will blend, since no heater gathers azure.")
+
+  use_color(tab, "Heater", "Heater that gathers azure", 88.0, 150.0)
+  expect captions_of(tab) == [Tool.touch.hint, Tool.spoon.hint]
+}
+
+fn use_color(tab: BrowserTab, tool: Str, swatch: Str, x: F64, y: F64) {
+  tab.click(tool)
+  tab.click(swatch)
+  stroke(tab, [(x, y)])
+}
+
+// The captions under Touch and under Spoon, with the pointer off the wax.
+fn captions_of(tab: BrowserTab) -> List<Text> {
+  ["Touch", "Spoon"].flat_map(tool => {
+    tab.click(tool)
+    point_at(tab, 64.0, 50.0)
+    wait(500ms)
+    tab.texts(css(".hint"))
+  })
+}
+
 test "a stroke shows in the mirror as it's drawn, and then becomes a vessel with a cap" {
   set_time_limit(20m)
   tab = open_empty_jar()
