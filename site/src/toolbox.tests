@@ -108,6 +108,37 @@ test "heaters come in rose, gold and azure by turns, and plain ones stay plain" 
   expect [62.8, 82.8].map(y => seen_at(tab, 80.0, y)) == ["pale", "pale"]
 }
 
+test "the tint moves on once for each heater that's placed, and for nothing else" {
+  set_time_limit(20m)
+  tab = open_empty_jar(is_drawn: false)
+  tab.click("Heater")
+  tab.click("Heater that gathers azure")
+
+  // No frame comes between these presses.
+  for index in 0..8 {
+    point_at(tab, 50.0, 60.0 + 10.0 * F64(index))
+    tab.pointer_down()
+    tab.pointer_up()
+  }
+
+  wait(500ms)
+  expect chosen_tint(tab) == "gold"
+
+  // A ninth heater is refused, and then one is moved.
+  stroke(tab, [(80.0, 90.0)])
+  expect chosen_tint(tab) == "gold"
+  stroke(tab, [(50.0, 60.0), (80.0, 60.0)])
+  expect chosen_tint(tab) == "gold"
+
+  // A design brings heaters of its own.
+  tab.click("Empty jar")
+  tab.click("Replace it")
+  wait(500ms)
+  tab.click("Classic")
+  wait(500ms)
+  expect chosen_tint(tab) == "gold"
+}
+
 test "the caption names the tints that the wax needs, until each has a heater" {
   set_time_limit(20m)
   tab = open_empty_jar(is_drawn: false)
