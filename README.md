@@ -5,9 +5,10 @@ A wax lamp that you design and then watch, drawn in the browser by WebGPU. Color
     stet run    # serves it at http://127.0.0.1:8080, for a browser that has WebGPU
 
 - **Glass** draws a new vessel in one stroke, mirrored or freehand. It holds all that the stroke goes round, and gets brass fittings to match. In the mirror, a stroke is a loop if it comes back to within 12 cells of its start, or reaches more than 12 cells past the center line on both sides. A loop is closed straight from its end to its start. Any other stroke is one side of a vessel, and gets a level lid and floor.
-- **Heater** places, moves and removes up to eight coils. A tinted coil gathers its own pigment from the wax on the others, even between blobs that don't touch, which keeps a lamp colorful. With plain coils, the colors only blend.
+- **Heater** places, moves and removes up to eight coils. A tinted coil gathers its own pigment from the wax on the others, even between blobs that don't touch, which keeps a lamp colorful. With plain coils, the colors only blend. Once a tinted coil is placed, the chosen tint moves on: rose, gold, azure, then rose again. Plain stays plain.
 - **Spoon** adds wax in six colors, from three jars of pigment. **Scoop** cuts it, or puts it back. No tool leaves a crumb of under 24 cells, or counts one as a split.
 - **Touch** pulls, warms or chills the wax. Point at a blob to pick out its ancestors on the ribbon.
+- When the wax holds two or more pigments, and one has no coil of its tint, the caption says that the colors will blend, and names the missing tints. That takes the place of the hints of Touch and Spoon, and of no other caption.
 - You can also set the heat and the pace, see each cell's warmth, wind the ribbon back by up to half an hour, or start from one of five designs.
 - With a keyboard, Tab to the lamp, move with the arrow keys, and hold Space to press.
 - Nothing is saved, and there's no Undo. Once you've changed the glass, the heaters or how much wax is in the lamp, the page asks before you leave it or start from a design.

@@ -1,6 +1,7 @@
 // The line of text under the lamp.
 import ./rules/blobs { Blob }
 import ./rules/family { Origin }
+import ./rules/lamp { Lamp }
 import ./rules/warmth { lift, turning_degrees }
 import ./settings { Settings }
 import ./workshop { Workshop }
@@ -11,6 +12,7 @@ pub fn caption(shop: Workshop, chosen: Settings) -> Text {
     return describe(blob, shop.lamp.tree.origins[blob.id])
   }
 
+  if chosen.tool is :spoon { return warning_of_blending(shop.lamp) else chosen.tool.hint }
   if chosen.tool is not :touch { return chosen.tool.hint }
   if shop.lamp.heaters.all.is_empty() {
     return "This lamp has no heater. Place one near the bottom."
@@ -21,7 +23,14 @@ pub fn caption(shop: Workshop, chosen: Settings) -> Text {
     return "Orange wax is above {turning_degrees.to_fixed(0)} °C, and rises. Blue wax sinks."
   }
 
-  chosen.tool.hint
+  warning_of_blending(shop.lamp) else chosen.tool.hint
+}
+
+fn warning_of_blending(lamp: Lamp) -> Text? {
+  var names = lamp.missing_tints().map(pigment => pigment.name)
+  last = try names.pop()
+  listed: Text = if names.is_empty() { last } else { "{names.join(", ")} or {last}" }
+  "The colors will blend, since no heater gathers {listed}."
 }
 
 // People count blobs from 1.

@@ -70,10 +70,7 @@ task play {
     now = await Window.next_frame()
     seconds = (now - replace(edit last_frame, now)) / 1000.0
     if @has_gpu == true {
-      for input in replace(edit @inputs, []) {
-        if shop.apply(input, toolbox.chosen) is some(notice) { toasts.show(notice.text) }
-      }
-
+      for input in replace(edit @inputs, []) { apply(edit shop, input) }
       shop.advance(seconds, toolbox.chosen)
       draw(shop, edit scenery, seconds)
       report(shop)
@@ -81,6 +78,12 @@ task play {
       scenery = none
     }
   }
+}
+
+fn apply(edit shop: Workshop, input: Input) {
+  heaters = shop.lamp.heaters.all.size
+  if shop.apply(input, toolbox.chosen) is some(notice) { toasts.show(notice.text) }
+  if input is :gesture(_) and shop.lamp.heaters.all.size > heaters { toolbox.move_tint_on() }
 }
 
 fn draw(shop: Workshop, edit scenery: Stage?, seconds: F64) {

@@ -29,4 +29,11 @@ pub data Settings {
   seconds_back: Int = 0,
 }
 
+// Heaters that are placed as they come get each tint in turn, and so keep a lamp colorful.
+pub table next_tint(tint: Pigment) -> Pigment {
+  :rose  => :gold
+  :gold  => :azure
+  :azure => :rose
+}
+
 pub fn Settings.power(self) -> F64 { F64(@heat) / 100.0 }

@@ -6,11 +6,13 @@ import ./rules/finger { Touch }
 import ./rules/pigments { Pigment, Shade, grains_per_cell }
 import ./rules/tank { grains_per_jar }
 import ./session
-import ./settings { Pace, Settings, Tool }
+import ./settings { Pace, Settings, Tool, next_tint }
 
 pub var chosen = Settings {}
 
 pub fn wind_ribbon(seconds_back: Int) { @chosen.seconds_back = seconds_back }
+
+pub fn move_tint_on() { @chosen.tint = @chosen.tint.map(next_tint) }
 
 action start(design: Design) {
   skip if running

@@ -86,26 +86,35 @@ fn chosen_tint(tab: BrowserTab) -> Text {
 
 test "heaters come in rose, gold and azure by turns, and plain ones stay plain" {
   set_time_limit(20m)
-  tab = open_empty_jar(is_drawn: false)
+  tab = open_empty_jar()
+
+  // Once the glass has been drawn, nothing needs to be until the end.
+  wait(250ms)
+  tab.set_gpu_drawing(false)
   tab.click("Heater")
   for y in [60.0, 80.0, 100.0, 120.0] { stroke(tab, [(50.0, y)]) }
   expect chosen_tint(tab) == "gold"
 
-  // This is outside the glass, and the next is a tap on the fourth heater.
+  // This is outside the glass.
   stroke(tab, [(5.0, 90.0)])
   expect chosen_tint(tab) == "gold"
-  stroke(tab, [(50.0, 120.0)])
+
+  // A fifth heater is placed, and a tap removes it.
+  use_color(tab, "Heater", "Heater that gathers rose", 50.0, 140.0)
+  stroke(tab, [(50.0, 140.0)])
   expect chosen_tint(tab) == "gold"
 
   tab.click("Plain heater")
   for y in [60.0, 80.0] { stroke(tab, [(80.0, y)]) }
   expect chosen_tint(tab) == "Plain heater"
 
+  // A gold coil's halo is dimmer than gold wax, and passes for ember.
   tab.set_gpu_drawing(true)
   point_at(tab, 80.0, 140.0)
   wait(500ms)
-  expect [62.8, 82.8, 102.8].map(y => seen_at(tab, 50.0, y)) == ["rose", "gold", "azure"]
-  expect [62.8, 82.8].map(y => seen_at(tab, 80.0, y)) == ["pale", "pale"]
+  expect [60.0, 80.0, 100.0, 120.0, 140.0].map(y => seen_at(tab, 50.0, y))
+    == ["rose", "ember", "azure", "rose", "dark"]
+  expect [60.0, 80.0].map(y => seen_at(tab, 80.0, y)) == ["pale", "pale"]
 }
 
 test "the tint moves on once for each heater that's placed, and for nothing else" {

@@ -12,7 +12,7 @@ import ./heaters { Heater, Heaters }
 import ./outline { Outline }
 import ./paths { has_whole_blobs }
 import ./pieces { Pieces }
-import ./pigments { Shade }
+import ./pigments { Pigment, Shade }
 import ./tank {
   BlobId, Cell, Cells, Tank, Wax, has_blob, has_the_same_glass, has_the_same_sizes, holds_the_same,
   is_sealed, only_adds_blobs, only_lacks_wax,
@@ -95,6 +95,14 @@ pub fn Lamp.cell_at(self, at: Point) -> Cell {
 }
 
 pub fn Lamp.set_heaters(edit self, all: [Heater]) { @heaters = Heaters(all) }
+
+// The pigments that will blend into the others, for want of a heater to gather them.
+pub fn Lamp.missing_tints(self) -> List<Pigment> {
+  held = Pigment.all.filter(pigment => @tank.holds(pigment))
+  if held.size < 2 { return [] }
+
+  held.filter(pigment => not @heaters.all.any(heater => heater.tint == pigment))
+}
 
 // Swaps the glass for another, unless that's too small. Wax that's left outside goes back in the
 // jars, and a heater moves to the nearest place inside.

@@ -113,6 +113,13 @@ pub fn Tank.wax_count(self) -> Int {
   3 * cells_per_jar - @spare_cells
 }
 
+// Whether any of the wax in the lamp has this pigment.
+pub fn Tank.holds(self, pigment: Pigment) -> Bool {
+  claim result == (grains_in(@cells, pigment) > 0)
+
+  @jars.grains(pigment) < grains_per_jar
+}
+
 // ## What a person does
 
 // Turns a cell of liquid into wax from the jars, if they have enough for it.
