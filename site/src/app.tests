@@ -127,3 +127,25 @@ test "in any window, a person can reach all of the board that a vessel is drawn 
 
   expect covered == []
 }
+
+// The labels that come within four pixels of either side of their buttons.
+fn cramped_labels(tab: BrowserTab) -> List<Text> {
+  labels = css(".choices button span")
+  (words, buttons) = (tab.texts(labels), tab.bounding_boxes(css(".choices button")))
+  var cramped = List<Text>()
+  for index, label in tab.bounding_boxes(labels) {
+    button = buttons[index]
+    if min(label.x - button.x, button.x + button.width - label.x - label.width) < 4.0 {
+      cramped.push(words[index])
+    }
+  }
+
+  cramped
+}
+
+test "at 1100 by 680, no label touches the edge of its button" {
+  set_time_limit(20m)
+  tab = test_tabs.open_tab("/")
+  tab.resize(1100, 680)
+  expect cramped_labels(tab) == []
+}

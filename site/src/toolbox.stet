@@ -58,7 +58,7 @@ view Tools() {
     for tool in Tool.all {
       <button aria-pressed={@chosen.tool == tool} on.click={@chosen.tool = tool}>
         <Icon name={icon_of(tool)}/>
-        {tool.label}
+        <span>{tool.label}</span>
       </button>
     }
   </div>
@@ -81,7 +81,7 @@ view Touches() {
   <div class="choices" role="group" aria-label="What a touch does">
     for touch in Touch.all {
       <button aria-pressed={@chosen.touch == touch} on.click={@chosen.touch = touch}>
-        {touch.label}
+        <span>{touch.label}</span>
       </button>
     }
   </div>
@@ -146,7 +146,7 @@ view Dials() {
     <div class="choices" role="group" aria-label="Pace">
       for pace in Pace.all {
         <button aria-pressed={@chosen.pace == pace} on.click={@chosen.pace = pace}>
-          {pace.label}
+          <span>{pace.label}</span>
         </button>
       }
     </div>
@@ -162,7 +162,7 @@ view Designs() {
     <h3 id="designs">"Start a new lamp"</h3>
     <div class="choices" role="group" aria-labelledby="designs">
       for design in Design.all {
-        <button on.click={start(design)}>{design.label}</button>
+        <button on.click={start(design)}><span>{design.label}</span></button>
       }
     </div>
   </div>
