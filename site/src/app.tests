@@ -149,3 +149,12 @@ test "at 1100 by 680, no label touches the edge of its button" {
   tab.resize(1100, 680)
   expect cramped_labels(tab) == []
 }
+
+test "in a window of any width, each label has room in its button, and each button in the toolbox" {
+  set_time_limit(20m)
+  tab = test_tabs.open_tab("/")
+  for width in [320, 390, 568, 768, 900, 1040, 1160, 1220, 1280, 1366, 1440, 2560] {
+    tab.resize(width, 800)
+    expect cramped_labels(tab) == [] and not tab.overflows_horizontally(css(".toolbox"))
+  }
+}
