@@ -120,6 +120,7 @@ html, body { margin: 0; height: 100%; overflow: hidden; background: #0c0a16; }
   width: var(--side-width);
   max-height: calc(100% - 3rem);
   overflow-y: auto;
+  container-type: inline-size;
   display: grid;
   gap: 1rem;
   padding: 1rem;
@@ -150,9 +151,25 @@ html, body { margin: 0; height: 100%; overflow: hidden; background: #0c0a16; }
 .dial input { min-width: 0; }
 .dial output { text-align: right; color: var(--muted-foreground); }
 
-.tools { grid-template-columns: none; grid-auto-flow: column; grid-auto-columns: 1fr; }
-.tools button { flex-direction: column; gap: 0.2rem; height: auto; padding-block: 0.5rem; font-size: 0.7rem; }
+.tools { display: flex; flex-wrap: wrap; gap: 0.2rem; }
 .tools svg { width: 1.25rem; height: 1.25rem; }
+
+.tools button {
+  flex: 1;
+  min-width: max-content;
+  flex-direction: column;
+  gap: 0.2rem;
+  height: auto;
+  padding: 0.5rem 0.25rem;
+  font-size: 0.7rem;
+}
+
+/* Five tools don't fit in one row of a narrow toolbox. */
+@container (max-width: 13.8rem) {
+  .tools button { flex-basis: 30%; padding-block: 0.25rem; }
+}
+
+.designs button:last-child { grid-column: span 2; }
 
 .options { display: flex; align-items: center; justify-content: center; gap: 0.4rem; height: 2.25rem; }
 .options .choices { flex: 1; }
