@@ -224,6 +224,25 @@ test "a loop that runs on inside itself is drawn full of liquid, with no glass i
   }
 }
 
+test "a vessel with a sloping floor has brass under its middle, from its floor to the bench" {
+  set_time_limit(20m)
+  tab = open_empty_jar()
+  tab.click("Glass")
+  tab.click("Mirror")
+  stroke(tab, [
+    (10.0, 20.0), (60.0, 40.0), (120.0, 10.0), (100.0, 90.0), (118.0, 150.0), (30.0, 160.0),
+    (45.0, 90.0), (10.0, 22.0),
+  ])
+
+  // Even in its shade, brass has more green than blue, and neither the wall nor the bench does.
+  brass_at = [187.0, 159.8, 155.8].map(y => {
+    [35.0, 55.0, 90.0, 110.0].filter(x => color_at(tab, x, y).g > color_at(tab, x, y).b + 8)
+  })
+
+  // At 155.8, the floor is just above x = 90, and x = 55 is still in the liquid.
+  expect brass_at == [[55.0, 90.0], [55.0, 90.0], [90.0]]
+}
+
 test "holding the pointer in the liquid pulls a blob over to it" {
   set_time_limit(20m)
   tab = open_empty_jar()
