@@ -4,7 +4,7 @@ A wax lamp that you design and then watch, drawn in the browser by WebGPU. Color
 
     stet run    # serves it at http://127.0.0.1:8080, for a browser that has WebGPU
 
-- **Glass** draws a new vessel in one stroke, mirrored or freehand. It holds all that the stroke goes round, and gets brass fittings to match. In the mirror, a stroke is a loop if it comes back to within 12 cells of its start, or reaches more than 12 cells past the center line on both sides. A loop is closed straight from its end to its start. Any other stroke is one side of a vessel, and gets a level lid and floor.
+- **Glass** draws a new vessel in one stroke, mirrored or freehand. It holds all that the stroke goes round, and gets brass fittings to match. A vessel that would topple off its lowest parts gets one foot under its middle, which rises to meet its floor. In the mirror, a stroke is a loop if it comes back to within 12 cells of its start, or reaches more than 12 cells past the center line on both sides. A loop is closed straight from its end to its start. Any other stroke is one side of a vessel, and gets a level lid and floor.
 - **Heater** places, moves and removes up to eight coils. A tinted coil gathers its own pigment from the wax on the others, even between blobs that don't touch, which keeps a lamp colorful. With plain coils, the colors only blend. Once a tinted coil is placed, the chosen tint moves on: rose, gold, azure, then rose again. Plain stays plain.
 - **Spoon** adds wax in six colors, from three jars of pigment. **Scoop** cuts it, or puts it back. No tool leaves a crumb of under 24 cells, or counts one as a split.
 - **Touch** pulls, warms or chills the wax. Point at a blob to pick out its ancestors on the ribbon.

@@ -20,6 +20,19 @@ test "whatever its shape, a vessel has brass on the bench to both sides of its m
   feet = fittings(vessel).filter(fitting => fitting.end == bench_y)
   expect feet.any(foot => foot.x - foot.radius_at(1) < middle - 1)
   expect feet.any(foot => foot.x + foot.radius_at(1) > middle + 1)
+
+  // Each foot has some of the vessel over it, and leaves no gap below that.
+  floors = floors_of(vessel)
+  for foot in feet {
+    above = inside
+      .map(at => grid.center(at).to_f32())
+      .filter(at => abs(at.x - foot.x) <= foot.radius - lip)
+    expect not above.is_empty()
+    for x in Set.of(above.map(at => at.x.to_int_clamped(0, grid.width))) {
+      lowest = above.last_where(at => at.x == F32(x) + 0.5) else panic("the column has vessel")
+      expect foot.joint - foot.rise_at(floors, lowest.x) <= lowest.y
+    }
+  }
 }
 
 test "the designs have one foot each, as wide as their floors" {

@@ -29,13 +29,19 @@ pub fn camera(canvas_size: Vec2) -> Camera2d {
 }
 
 // What's kept on the GPU for as long as the vessel keeps its shape.
-pub type Stage { pub readonly outline: Outline, walls: Texture, fittings: gpu.Buffer<Fitting> }
+pub type Stage {
+  pub readonly outline: Outline,
+  walls: Texture,
+  fittings: gpu.Buffer<Fitting>,
+  floors: gpu.Buffer<F32>,
+}
 
 pub fn Stage.new(lamp: Lamp) -> Stage {
   Stage {
     outline: lamp.outline,
     walls: glass.render_walls(lamp.outline),
     fittings: gpu.Buffer.of(brass.fittings(lamp.tank)),
+    floors: gpu.Buffer.of(brass.floors_of(lamp.tank)),
   }
 }
 
@@ -85,7 +91,12 @@ fn Stage.draw_room(self, edit pass: RenderPass, shot: Shot) {
     @fittings,
     :premultiplied,
     fitting => fitting.quad(),
-    (pixel, fitting) => fitting.color_at(shot.light.far, pixel.position_2d(), shot.blur),
+    (pixel, fitting) => fitting.color_at(
+      @floors.items(),
+      shot.light.far,
+      pixel.position_2d(),
+      shot.blur,
+    ),
   )
 }
 
