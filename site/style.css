@@ -129,6 +129,10 @@ html, body { margin: 0; height: 100%; overflow: hidden; background: #0c0a16; }
   border-radius: 0.9rem;
 }
 
+@media (max-height: 650px) {
+  .toolbox { gap: 0.4rem; }
+}
+
 .toolbox h1 { font-size: 1.3rem; text-align: center; }
 .toolbox h3 { margin: 0 0 0.4rem; font-size: 0.78rem; font-weight: 400; color: var(--muted-foreground); }
 

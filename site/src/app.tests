@@ -158,3 +158,13 @@ test "in a window of any width, each label has room in its button, and each butt
     expect cramped_labels(tab) == [] and not tab.overflows_horizontally(css(".toolbox"))
   }
 }
+
+test "the whole toolbox shows without scrolling, even with its tools in two rows" {
+  set_time_limit(20m)
+  tab = test_tabs.open_tab("/")
+  for (width, height) in [(800, 600), (800, 651), (1100, 680)] {
+    tab.resize(width, height)
+    (panel, last) = (tab.bounding_box(css(".toolbox")), tab.bounding_box("Empty jar"))
+    expect last.y + last.height + 8.0 < panel.y + panel.height
+  }
+}
