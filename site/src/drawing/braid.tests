@@ -1,0 +1,36 @@
+import ../rules/blobs { Blob }
+import ../rules/family { Origin }
+import ../rules/grid
+import ../rules/pigments { Shade }
+
+fn blobs_of(ids: [BlobId]) -> List<Blob> {
+  ids.map(id => Blob { id, cells: 300, middle: grid.point(64.0, 50.0), mix: Shade.rose.dye })
+}
+
+// The marks that are drawn. The pieces of one split all draw the same one.
+fn marks_on(tree: Ribbon, now: Int) -> List<Knot> {
+  var marks = List<Knot>()
+  for knot in Needlework(tree, F64(now), 10_000, none).knots {
+    if not marks.has(knot) { marks.push(knot) }
+  }
+
+  marks
+}
+
+// A diamond and a ring, with their dark edges, reach 2.4 and 2.1 from their middles.
+fn are_apart(marks: [Knot]) -> Bool {
+  marks.all(mark => marks.count(other => (other.at - mark.at).length() < 4.5) == 1)
+}
+
+test "a merger that undoes a split within half a second is marked beside it" {
+  origins: List<Origin> = [:spoon(:rose, 64), :split(0), :split(0), :merger(1, 2)]
+  var tree = Ribbon()
+  merged = 200 + each(1, 5, 10)
+  for tick in 0..200 { tree.follow(origins[..1], blobs_of([0]), tick) }
+  for tick in 200..merged { tree.follow(origins[..3], blobs_of([1, 2]), tick) }
+  tree.follow(origins, blobs_of([3]), merged)
+
+  marks = marks_on(tree, merged)
+  expect marks.map(knot => knot.mark) == [:dot, :diamond, :ring] and are_apart(marks)
+  expect (marks[2].at - marks[1].at).length() < 6
+}
