@@ -34,3 +34,36 @@ test "a merger that undoes a split within half a second is marked beside it" {
   expect marks.map(knot => knot.mark) == [:dot, :diamond, :ring] and are_apart(marks)
   expect (marks[2].at - marks[1].at).length() < 6
 }
+
+type Event = spoon | split | merger
+
+test "however fast things happen, each has a mark of its own on the ribbon, which stays put" (
+  events: [(Event, u8, u8); 24],
+) {
+  set_time_limit(5m)
+  var tree = Ribbon(), origins = List<Origin>(), alive = List<BlobId>()
+  var now = 0, earlier = List<Knot>()
+  for (event, choice, gap) in events {
+    first = origins.size
+    if event == :split and alive.size > 0 {
+      origins += List.filled(2 + choice % 2, Origin.split(alive.remove(choice % alive.size)))
+    } else if event == :merger and alive.size > 1 {
+      one = alive.remove(choice % alive.size)
+      origins.push(:merger(one, alive.remove(alive.size - 1)))
+    } else {
+      origins.push(:spoon(:rose, choice % 128))
+    }
+
+    for id in first..origins.size { alive.push(id) }
+    tree.follow(origins, blobs_of(alive), now)
+    marks = marks_on(tree, 1000)
+    expect marks.size == earlier.size + 1 and marks[..earlier.size] == earlier
+    expect are_apart(marks) and marks.all(knot => 2.4 < knot.at.x < 97.6)
+
+    earlier = marks
+    for _ in 0..gap % 8 {
+      now += 1
+      tree.follow(origins, blobs_of(alive), now)
+    }
+  }
+}
