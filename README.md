@@ -9,6 +9,7 @@ A wax lamp that you design and then watch, drawn in the browser by WebGPU. Color
 - **Spoon** adds wax in six colors, from three jars of pigment. **Scoop** cuts it, or puts it back. No tool leaves a crumb of under 24 cells, or counts one as a split.
 - **Touch** pulls, warms or chills the wax. Point at a blob to pick out its ancestors on the ribbon.
 - When the wax holds two or more pigments, and one has no coil of its tint, the caption says that the colors will blend, and names the missing tints. That takes the place of the hints of Touch and Spoon, and of no other caption.
+- On the ribbon, a dot marks a spoonful, a diamond a split and a ring a merger. A mark that would land on another is set beside it.
 - You can also set the heat and the pace, see each cell's warmth, wind the ribbon back by up to half an hour, or start from one of five designs.
 - With a keyboard, Tab to the lamp, move with the arrow keys, and hold Space to press.
 - Nothing is saved, and there's no Undo. Once you've changed the glass, the heaters or how much wax is in the lamp, the page asks before you leave it or start from a design.

@@ -18,11 +18,17 @@ const ticks_per_stitch = 5
 // How long before its birth a spoonful's strand begins, and parents' strands start to converge.
 const lead_ticks = 80
 
+// The room that a mark needs, across the ribbon and along it. As it's drawn, these are one length.
+const mark_across = 0.049
+const mark_ticks = 23
+
 pub data Stitch { tick: Int, across: F64, width: F64, mix: Mix }
 
+pub data Spot { tick: Int, across: F64 }
+
 // The last stitch of a living blob's strand is always at the present. `drift` is its sideways
-// speed.
-pub data Strand { origin: Origin, stitches: List<Stitch>, drift: F64 = 0.0 }
+// speed, and `mark` is where its origin is shown.
+pub data Strand { origin: Origin, mark: Spot, stitches: List<Stitch>, drift: F64 = 0.0 }
 
 pub fn Strand.tip(self) -> Stitch { @stitches[@stitches.size - 1] }
 
@@ -34,7 +40,17 @@ pub fn Ribbon.new() -> Ribbon { Ribbon {} }
 pub fn Ribbon.follow(edit self, origins: [Origin], alive: [Blob], tick: Int) {
   for id in @next_id..origins.size {
     first = @first_stitch(origins[id], tick)
-    @strands[id] = Strand { origin: origins[id], stitches: straight_run(first, tick) }
+
+    // The pieces of a split share one mark.
+    mark = if origins[id] is :split(_)
+        and @strands.get(id - 1) is some(last)
+        and last.origin == origins[id] {
+      last.mark
+    } else {
+      @free_spot_by(first)
+    }
+
+    @strands[id] = Strand { origin: origins[id], mark, stitches: straight_run(first, tick) }
   }
 
   @next_id = origins.size
@@ -48,7 +64,32 @@ pub fn Ribbon.follow(edit self, origins: [Origin], alive: [Blob], tick: Int) {
   }
 }
 
-// The first stitch stays, since the strand's knot is drawn there.
+// A mark goes at its strand's start, or as little to one side as keeps it off the others. Only if
+// the ribbon is full from edge to edge does it go lower down.
+fn Ribbon.free_spot_by(self, start: Stitch) -> Spot {
+  var tick = start.tick
+  loop {
+    var taken = List<Spot>()
+    for _, strand in @strands {
+      if (strand.mark.tick - tick).abs() < mark_ticks { taken.push(strand.mark) }
+    }
+
+    for step in 0..=100 {
+      for side in [1.0, -1.0] {
+        spot = Spot { tick, across: (start.across + side * F64(step) / 100.0).clamp(0.0, 1.0) }
+        if taken.all(other => are_clear(spot, other)) { return spot }
+      }
+    }
+
+    tick -= mark_ticks
+  }
+}
+
+fn are_clear(a: Spot, b: Spot) -> Bool {
+  grid.point((a.across - b.across) / mark_across, F64(a.tick - b.tick) / mark_ticks).length() >= 1.0
+}
+
+// The first stitch stays, since that's where the strand joins its parents.
 fn Strand.forget_until(edit self, tick: Int) {
   stale = @stitches[1..].partition_point(stitch => stitch.tick <= tick)
   @stitches.remove_range(1, 1 + stale)

@@ -60,8 +60,8 @@ test "spoonfuls come out of the jars, merge when they touch, and can be cut apar
   stroke(tab, [(64.0, 70.0), (64.0, 120.0)])
   expect tally(tab) == "2 blobs, 1 split, 2 mergers" and seen_at(tab, 64.0, 90.0) == "dark"
 
-  // The lamp is paused, so the split's diamond lies on the last ring.
-  expect seen_on_ribbon(tab, 54.1, 9.0) == "pale"
+  // The lamp is paused, so the split's diamond is set beside the last ring, which is still hollow.
+  expect [54.1, 55.5, 58.8].map(x => seen_on_ribbon(tab, x, 9.0)) == ["dark", "pale", "pale"]
 
   // This is on the dotted circle around the pointer.
   expect seen_at(tab, 69.0, 120.0) == "pale"

@@ -7,7 +7,7 @@ import shading {
   Camera2d, Quad, Rgb, Rgba, Vec2, abs, black, modulo, noise, rgb, saturate, sin, smoothstep, sqrt,
   vec2,
 }
-import ../ribbon { Ribbon, Stitch, Strand }
+import ../ribbon { Ribbon, Strand }
 import ../rules/tank { BlobId }
 import ./colors { band, cream }
 
@@ -63,15 +63,15 @@ fn Needlework.new(tree: Ribbon, now: F64, length: F32, watched: BlobId?) -> Need
   work
 }
 
-fn Needlework.place(self, stitch: Stitch) -> Vec2 {
-  vec2(3 + F32(stitch.across) * 94, present_y + F32((@now - F64(stitch.tick)) * units_per_tick))
+fn Needlework.place(self, tick: Int, across: F64) -> Vec2 {
+  vec2(3 + F32(across) * 94, present_y + F32((@now - F64(tick)) * units_per_tick))
 }
 
 fn Needlework.add(edit self, strand: Strand, is_dimmed: Bool) {
   brightness: F32 = if is_dimmed { 0.06 } else { 1 }
   for index in reverse 1..strand.stitches.size {
-    stitch = strand.stitches[index]
-    (from, to) = (@place(strand.stitches[index - 1]), @place(stitch))
+    (last, stitch) = (strand.stitches[index - 1], strand.stitches[index])
+    (from, to) = (@place(last.tick, last.across), @place(stitch.tick, stitch.across))
     if to.y > @length + 5 { return }
     if from.y < -5 or from == to { continue }
 
@@ -89,7 +89,9 @@ fn Needlework.add(edit self, strand: Strand, is_dimmed: Bool) {
     :merger(_, _) => :ring
   }
 
-  if not is_dimmed { @knots.push(Knot { at: @place(strand.stitches[0]), mark }) }
+  if not is_dimmed {
+    @knots.push(Knot { at: @place(strand.mark.tick, strand.mark.across), mark })
+  }
 }
 
 // The weave and the hems move down with the stitches, and the sheen stays still.

@@ -35,6 +35,12 @@ test "a merger that undoes a split within half a second is marked beside it" {
   expect (marks[2].at - marks[1].at).length() < 6
 }
 
+test "more marks at one moment than fit across the ribbon are all still shown" {
+  var tree = Ribbon()
+  tree.follow(List.filled(60, Origin.spoon(:rose, 64)), [], 0)
+  expect marks_on(tree, 0).size == 60 and are_apart(marks_on(tree, 0))
+}
+
 type Event = spoon | split | merger
 
 test "however fast things happen, each has a mark of its own on the ribbon, which stays put" (
