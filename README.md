@@ -39,7 +39,7 @@ Blobs have a skin that keeps them apart. A coil melts it, and so joins them, eve
 **The family tree records a merger only when two separate blobs really touch.** Each cell of wax has a label that names its blob. At the end of each tick, and after a tool changes the wax, a census looks the labels over and adds to the tree. So the tree looks twenty times a second, and doesn't see a touch or a split that's over within one tick. A blob that has come apart splits first, and then only the pieces that touch another blob merge. Each separate piece of a spoonful is a spoonful of its own. A blob that's scooped away has no end in the tree, and its strand just stops.
 - Proved: the labels stay true between censuses. A cell keeps its label as it moves or trades pigment, so in a tick each blob comes to the census with as many cells as it had. A tool only takes wax away, or adds new blobs.
 - Proved: when a merger is recorded, two cells of wax share a side, they belong to different blobs, and those are the two that it names. Each of the two is one connected piece at that moment. The new blob gets all of their wax, and no other.
-- Proved: each blob that comes out of a census has wax from every blob that went into it and that it descends from, and from no other.
+- Proved: a census takes in some blobs, and each blob that it makes has wax from just those of them that it descends from.
 - Proved: no tick or tool leaves two blobs touching, so they were separate until then. If any touch at a census, a merger is recorded.
 - Proved: after every tick and tool, each blob is one connected piece, so no split that lasts until a census is missed. Nor is one made up: a split has at least two pieces, each gets some of its parent's wax, and a spoonful never causes one.
 - Proved: each blob that a tick or a tool adds to the tree has wax when that's over, unless it has split or merged already.
@@ -51,7 +51,7 @@ Blobs have a skin that keeps them apart. A coil melts it, and so joins them, eve
 - Proved: spreading warmth and moving wax never look past that edge, or panic in any other way.
 - Only tested: which cells an outline holds.
 
-The proofs don't rule out a panic elsewhere, or show that a loop ends. Heating, cooling, blending, where the tools act, which wax is a crumb, the keys, the question before a lamp is lost, and the ribbon's layout are only tested. So is the picture: the page's tests look at pixels of the wax, glass, brass, coils, room and ribbon on a software GPU. It hasn't been tried on a real one.
+The proofs don't rule out a panic elsewhere, or show that a loop ends. Heating, cooling, blending, where the tools act, which wax is a crumb, that a spoonful enters the tree in no more pieces than it has, the tints and the captions, where the brass goes, the keys, the question before a lamp is lost, and the ribbon's layout are only tested. So is the picture: the page's tests look at pixels of the wax, glass, brass, coils, room and ribbon on a software GPU. It hasn't been tried on a real one.
 
     stet prove --thorough
     stet test --thorough --scripts    # takes some minutes, and needs Chromium

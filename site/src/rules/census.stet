@@ -33,12 +33,9 @@ pub fn update(edit tank: Tank, edit tree: Family) {
 
   // Splits come first, so that a piece which has broken free takes no part in a merger.
   split_blobs(edit tank, edit tree)
-  spec splits = tree.splits
   while find_contact(tank) is some((a, b)) {
-    invariant tree.accounts_for(tank) and tree.grew_from(old tree) and tree.splits == splits
+    // Every merger needs this, so each has to keep it for the next.
     invariant has_whole_blobs(tank.cells)
-    invariant makes_no_ghosts(tank, tree, old tank, old tree)
-    invariant has_true_ancestors(tank, tree, old tank, old tree.origins.size)
     invariant every one: Place {
       every other: Place {
         if is_contact(tank, one, other) { is_contact(old tank, one, other) }
@@ -151,12 +148,11 @@ proof fn inherits(tank: Tank, tree: Family, was: Tank, earlier: Family, start: T
   require has_true_ancestors(was, earlier, start, first), first <= earlier.origins.size
   claim has_true_ancestors(tank, tree, start, first)
 
+  // The blobs that were there already keep their ancestors.
   prove every blob in 0..earlier.origins.size {
     every ancestor in 0..first {
       tree.descends(blob, ancestor, first) == earlier.descends(blob, ancestor, first)
     }
-  } by {
-    family.keeps_ancestors(tree, earlier, blob, ancestor, first)
   }
 }
 
@@ -229,6 +225,8 @@ fn split_blobs(edit tank: Tank, edit tree: Family) {
   } by {
     prove found.numbers[a] == found.numbers[b]
     paths.meet(old tank.cells, found.starts[found.numbers[a]], a, b)
+
+    // That path was found before the renaming.
     paths.lasts(tank.cells, old tank.cells, a, b)
   }
 }

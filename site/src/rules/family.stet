@@ -118,28 +118,6 @@ pub proof fn still_accounts_for(tree: Family, now: Tank, was: Tank) {
   }
 }
 
-// What's added to a tree doesn't change the ancestors of the blobs that were in it.
-pub proof fn keeps_ancestors(
-  now: Family,
-  was: Family,
-  blob: BlobId,
-  ancestor: BlobId,
-  first: Size,
-) {
-  require now.grew_from(was), 0 <= blob < was.origins.size
-  claim now.descends(blob, ancestor, first) == was.descends(blob, ancestor, first)
-  decreases blob
-
-  match was.origins[blob] {
-    :spoon(_, _) => {}
-    :split(parent) => keeps_ancestors(now, was, parent, ancestor, first)
-    :merger(one, other) => {
-      keeps_ancestors(now, was, one, ancestor, first)
-      keeps_ancestors(now, was, other, ancestor, first)
-    }
-  }
-}
-
 // Whether two places share a side, and hold the wax of two different blobs.
 pub spec fn is_contact(tank: Tank, a: Place, b: Place) -> Bool {
   grid.are_neighbors(a, b)

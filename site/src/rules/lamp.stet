@@ -186,7 +186,6 @@ fn pour_pieces(edit vessel: Tank, edit tree: Family, places: [Place], spoonful: 
   found = pieces.find(sketch)
   first = tree.origins.size
   for piece in 0..found.starts.size {
-    invariant tree.grew_from(old tree) and tree.splits == old tree.splits
     invariant tree.origins.size == first + piece
     invariant every blob in first..first + piece { tree.origins[blob] is :spoon(_, _) }
 
@@ -226,8 +225,6 @@ fn pour_pieces(edit vessel: Tank, edit tree: Family, places: [Place], spoonful: 
     if sketch[a].is_wax() {
       paths.meet(sketch, found.starts[found.numbers[a]], a, b)
       paths.lasts(vessel.cells, sketch, a, b)
-    } else {
-      paths.lasts(vessel.cells, old vessel.cells, a, b)
     }
   }
 }

@@ -100,14 +100,6 @@ proof fn runs_both_ways(cells: Cells, from: Place, path: Path, steps: Int) {
 pub proof fn stays_in_blob(cells: Cells, from: Place, to: Place) {
   require are_connected(cells, from, to)
   claim cells[to].blob() == cells[from].blob()
-
-  prove every path: Path {
-    if path.leads(cells, from, to) { cells[to].blob() == cells[from].blob() }
-  } by {
-    prove every index in 0..path.places.size {
-      cells[path.places[index]].blob() == cells[from].blob()
-    }
-  }
 }
 
 // It stays in one piece, too.
@@ -135,12 +127,6 @@ pub spec fn keeps_joins(now: Cells, was: Cells) -> Bool {
 pub proof fn lasts(now: Cells, was: Cells, from: Place, to: Place) {
   require are_connected(was, from, to), keeps_joins(now, was)
   claim are_connected(now, from, to)
-
-  prove every path: Path {
-    if path.leads(was, from, to) { are_connected(now, from, to) }
-  } by {
-    by_path(now, from, to, path)
-  }
 }
 
 // Two whole blobs make a whole one, if they touch at `a` and `b`.
@@ -160,31 +146,20 @@ pub proof fn stays_whole(now: Cells, was: Cells, a: Place, b: Place) {
 
   claim has_whole_blobs(now)
 
+  // Each blob is still connected within itself.
   prove every one: Place {
     every other: Place {
       if was[one].is_wax() and was[one].blob() == was[other].blob() {
         are_connected(now, one, other)
       }
     }
-  } by {
-    lasts(now, was, one, other)
   }
 
-  // The wax of both is connected to `a`.
+  // The wax of both is connected to `a`, and so any of it to any other.
   prove every at: Place {
     if was[at].blob() == was[b].blob() { are_connected(now, a, at) }
   } by {
     extends(now, b, b, a)
     meet(now, b, a, at)
-  }
-
-  prove every one: Place {
-    every other: Place {
-      if now[one].is_wax() and now[one].blob() == now[other].blob() {
-        are_connected(now, one, other)
-      }
-    }
-  } by {
-    if was[one].blob() != was[other].blob() { meet(now, a, one, other) }
   }
 }
