@@ -173,6 +173,7 @@ html, body { margin: 0; height: 100%; overflow: hidden; background: #0c0a16; }
   .tools button { flex-basis: 30%; padding-block: 0.25rem; }
 }
 
+/* The longest label gets the spare column. */
 .designs button:last-child { grid-column: span 2; }
 
 .options { display: flex; align-items: center; justify-content: center; gap: 0.4rem; height: 2.25rem; }
