@@ -62,6 +62,28 @@ test "halves of a blob that land on two others don't make those each other's kin
     == [[0, 1, 3], [0, 2, 4]]
 }
 
+test "halves of a blob that land on two others don't split if those touch each other" {
+  (box, tree) = after_census([
+    rectangle(25, 20, 30, 25) + rectangle(40, 20, 45, 25),
+    rectangle(25, 25, 35, 30),
+    rectangle(35, 25, 45, 30),
+  ])
+  expect (tree.splits, tree.mergers) == (0, 2)
+  expect wax_places(box).all(at => box.cells[at].blob() == 4)
+}
+
+test "parts of a blob that touch the same other are one piece, and a free part is another" {
+  (joined, free) = (grid.place(20, 20), grid.place(50, 20))
+  (box, tree) = after_census([
+    rectangle(20, 20, 25, 25) + rectangle(30, 20, 35, 25) + rectangle(50, 20, 55, 25),
+    rectangle(25, 20, 30, 25),
+  ])
+  expect tree.origins[2..] == [:split(0), :split(0), :merger(2, 1)]
+  expect (tree.splits, tree.mergers) == (1, 1)
+  expect [joined, free].map(at => box.cells[at].blob().map(blob => ancestors_of(tree, blob)))
+    == [[0, 1, 2], [0]]
+}
+
 // A slow model, which grows a group until no other wax is next to it.
 fn reachable(wax: [Place], start: Place) -> List<Place> {
   var group: List<Place> = [start]

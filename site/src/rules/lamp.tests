@@ -193,6 +193,53 @@ test "wherever it falls, each piece of a spoonful is a spoonful, and none is a s
   }
 }
 
+// A design that has run untouched, just before and just after one of its ticks.
+fn around_tick(design: Design, seed: Int, tick: Int) -> (Lamp, Lamp) {
+  var lamp = design.build(seed)
+  for _ in 1..tick { lamp.tick() }
+  earlier = copy lamp
+  lamp.tick()
+  (earlier, lamp)
+}
+
+// The sizes of the blobs that one lamp has and another hasn't, from the smallest up.
+fn sizes_only_in(lamp: Lamp, other: Lamp) -> List<Int> {
+  own = lamp.blobs.filter(blob => not other.blobs.any(it => it.id == blob.id))
+  own.map(blob => blob.cells).sorted()
+}
+
+test "two blobs that run together make one merger, and no split" {
+  (earlier, later) = around_tick(:globe, 12, 25)
+  expect sizes_only_in(earlier, later) == [599, 1055] and sizes_only_in(later, earlier) == [1654]
+  expect (later.blobs.size, later.tree.splits, later.tree.mergers) == (6, 1, 3)
+  expect later.tree.origins[earlier.tree.origins.size..].map(origin => origin.parents().sorted())
+    == [earlier.blobs.filter(blob => blob.cells is 599 | 1055).map(blob => blob.id).sorted()]
+}
+
+test "three blobs that run together make two mergers, and no split" {
+  set_time_limit(5m)
+  (earlier, later) = around_tick(:gourd, 2, 1247)
+  expect sizes_only_in(earlier, later) == [98, 131, 1717]
+    and sizes_only_in(later, earlier) == [1946]
+  expect (later.tree.splits, later.tree.mergers) == (earlier.tree.splits, earlier.tree.mergers + 2)
+}
+
+test "two small blobs that tangle as they join make one merger, and no split" {
+  set_time_limit(5m)
+  (earlier, later) = around_tick(:trident, 14, 2035)
+  expect sizes_only_in(earlier, later) == [117, 262] and sizes_only_in(later, earlier) == [379]
+  expect (later.tree.splits, later.tree.mergers) == (earlier.tree.splits, earlier.tree.mergers + 1)
+}
+
+test "three minutes of a design count just the splits and mergers that happened" {
+  set_time_limit(10m)
+  (design, seed, splits, mergers) =
+    each((Design.gourd, 2, 46, 44), (Design.globe, 4, 73, 66), (Design.classic, 0, 54, 55))
+  var lamp = design.build(seed)
+  run(edit lamp, 180)
+  expect (lamp.tree.splits, lamp.tree.mergers) == (splits, mergers)
+}
+
 test "a piece that's shed as its blob lands on another doesn't descend from that other" {
   set_time_limit(2m)
   var lamp = Design.globe.build(4)
