@@ -34,6 +34,13 @@ pub fn ancestors_of(tree: Family, blob: BlobId) -> List<BlobId> {
   Set.of(parents + parents.flat_map(parent => ancestors_of(tree, parent))).keys().sorted()
 }
 
+// Of the blobs from `first` on, this one doesn't descend from two that are pieces of one split.
+pub fn expect_no_false_split(tree: Family, blob: BlobId, first: BlobId) {
+  origins = ancestors_of(tree, blob).filter(id => id >= first).map(id => tree.origins[id])
+  splits = origins.filter(origin => origin is :split(_))
+  expect splits.all(split => splits.count(other => other == split) == 1)
+}
+
 // Sorts some places into groups that are connected, from neighbor to neighbor.
 pub fn groups_of(places: [Place]) -> List<List<Place>> {
   var groups = List<List<Place>>()
@@ -67,7 +74,7 @@ pub fn expect_true_record(earlier: Lamp, later: Lamp) {
         expect was.has(parent)
         take_clan(edit clans, parent)
       }
-      // Two pieces of one blob can both land on another, which puts them in one clan already.
+      // Two blobs can both split and then trade pieces, which puts those in one clan already.
       :merger(first, second) if clans.any(it => it.members.has(first) and it.members.has(second)) =>
         take_clan(edit clans, first)
       :merger(first, second) => {
@@ -84,6 +91,10 @@ pub fn expect_true_record(earlier: Lamp, later: Lamp) {
 
   for clan in clans {
     expect clan.members.sum(id => now.get(id)?.size else 0) == clan.wax.size
+  }
+
+  for id, _ in now {
+    if not was.has(id) { expect_no_false_split(later.tree, id, earlier.tree.origins.size) }
   }
 }
 

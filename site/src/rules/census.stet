@@ -24,6 +24,9 @@ pub fn update(edit tank: Tank, edit tree: Family) {
   // A blob splits only if it has come apart.
   claim if has_whole_blobs(old tank.cells) { tree.splits == old tree.splits }
 
+  // No two pieces of one split end up in the same blob.
+  claim tree.has_no_false_splits(tank, old tree.origins.size)
+
   // A merger is recorded if two blobs touch, and only then.
   claim (tree.mergers > old tree.mergers) == has_contact(old tank)
 

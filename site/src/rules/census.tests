@@ -1,4 +1,4 @@
-import ./audit { ancestors_of, groups_of }
+import ./audit { ancestors_of, expect_no_false_split, groups_of }
 import ./fixtures { box_of_liquid, fill, rectangle, wax_places }
 
 // Each patch is spooned in as a blob of its own, and they're numbered from 0.
@@ -117,7 +117,7 @@ test "whatever is poured and scooped, each blob is exactly one connected piece" 
   }
 }
 
-test "however three blobs are strewn, each new blob descends from just those whose wax it has" (
+test "however three blobs are strewn, the tree goes by the bodies that they make" (
   labels: [u8; 25],
 ) {
   set_time_limit(2m)
@@ -128,19 +128,20 @@ test "however three blobs are strewn, each new blob descends from just those who
   }
 
   (box, tree) = after_census(strewn)
-  groups = groups_of(wax_places(box))
-  for group in groups {
-    blob = box.cells[group[0]].blob() else panic("a group is of wax")
+  bodies = groups_of(wax_places(box))
+  for body in bodies {
+    blob = box.cells[body[0]].blob() else panic("a body is of wax")
     expect (ancestors_of(tree, blob) + [blob]).filter(id => id < 3)
-      == [0, 1, 2].filter(id => strewn[id].any(at => group.has(at)))
+      == [0, 1, 2].filter(id => strewn[id].any(at => body.has(at)))
+    expect_no_false_split(tree, blob, 3)
   }
 
-  // Each piece is a blob of its own before it merges.
-  counts = strewn.map(places => groups_of(places).size)
+  // A blob has one piece for each body that its wax lies in, and then each body becomes one blob.
+  counts = strewn.map(places => bodies.count(body => places.any(at => body.has(at))))
   for blob, count in counts {
     expect tree.origins.count(origin => origin == :split(blob)) == if count > 1 { count } else { 0 }
   }
 
   expect tree.splits == counts.count(count => count > 1)
-  expect tree.mergers == counts.sum(count => Int(count)) - groups.size
+  expect tree.mergers == counts.sum(count => Int(count)) - bodies.size
 }

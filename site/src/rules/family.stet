@@ -107,6 +107,25 @@ pub spec fn Family.has_no_ghosts(self, tank: Tank, first: BlobId) -> Bool {
   }
 }
 
+// Whether the pieces of each split from `first` on are still apart, so that no blob with wax
+// descends from two of them.
+pub spec fn Family.has_no_false_splits(self, tank: Tank, first: Size) -> Bool {
+  every at: Place {
+    every one in first..@origins.size {
+      every other in first..one {
+        if tank.cells[at].blob() is some(blob) and @are_siblings(one, other) {
+          not (@descends(blob, one, 0) and @descends(blob, other, 0))
+        }
+      }
+    }
+  }
+}
+
+// Whether two blobs are pieces of one split.
+pub spec fn Family.are_siblings(self, one: BlobId, other: BlobId) -> Bool {
+  one != other and @origins.get(one) is some(:split(parent)) and @origins.get(other) == :split(parent)
+}
+
 pub proof fn still_accounts_for(tree: Family, now: Tank, was: Tank) {
   require tree.accounts_for(was), has_the_same_sizes(now, was)
   claim tree.accounts_for(now)

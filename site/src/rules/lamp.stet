@@ -54,6 +54,8 @@ pub type Lamp {
   claim every method { @tree.grew_from(old @tree) }
   // Nor does it make any up. A blob that a tick or a tool adds to the tree is there to be seen.
   claim every method { @tree.has_no_ghosts(@tank, old @tree.origins.size) }
+  // So is a split, since no two of its pieces are in the same blob when that tick or tool is over.
+  claim every method { @tree.has_no_false_splits(@tank, old @tree.origins.size) }
 
 // A vessel full of liquid, with no wax or heaters.
 pub fn Lamp.new(shape: Outline, seed: Int) -> Lamp {

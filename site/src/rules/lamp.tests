@@ -199,6 +199,7 @@ fn around_tick(design: Design, seed: Int, tick: Int) -> (Lamp, Lamp) {
   for _ in 1..tick { lamp.tick() }
   earlier = copy lamp
   lamp.tick()
+  expect_true_record(earlier, lamp)
   (earlier, lamp)
 }
 
