@@ -14,7 +14,7 @@ pub fn update(edit tank: Tank, edit tree: Family) {
   // Afterward no two blobs touch. So any that do at the next census were separate until then.
   claim not has_contact(tank)
 
-  // Each blob is one piece, so no split is missed.
+  // Each blob lies in one body, so no split is missed.
   claim has_whole_blobs(tank.cells)
   claim makes_no_ghosts(tank, tree, old tank, old tree)
 
@@ -188,15 +188,11 @@ fn split_blobs(edit tank: Tank, edit tree: Family) {
 
   found = pieces.find(tank.cells)
   owners = found.starts.map(at => tank.cells[at].blob() else panic("a piece starts at wax"))
-  prove every piece in 0..owners.size {
-    every other in 0..owners.size {
-      if has_whole_blobs(tank.cells) and owners[piece] == owners[other] { piece == other }
-    }
-  } by {
-    paths.stays_in_piece(tank.cells, found.numbers, found.starts[piece], found.starts[other])
-  }
-
   ids = name_pieces(edit tree, owners)
+
+  // In most ticks nothing splits, and then no wax needs a new label.
+  if ids == owners { return }
+
   for at in 0..grid.area {
     invariant every place: Place {
       was = (old tank).cells[place]
@@ -207,31 +203,9 @@ fn split_blobs(edit tank: Tank, edit tree: Family) {
     if tank.cells[at].is_wax() { tank.rename(at, ids[found.numbers[at]]) }
   }
 
-  // A piece's owner was read at its start, and all of its wax had that label.
-  prove every at: Place {
-    if (old tank).cells[at].is_wax() { (old tank).cells[at].blob() == owners[found.numbers[at]] }
-  } by {
-    paths.stays_in_blob(old tank.cells, found.starts[found.numbers[at]], at)
-  }
-
   prove every piece, id in ids { tank.cells[found.starts[piece]].blob() == id }
 
   prove paths.keeps_joins(tank.cells, old tank.cells)
-
-  // Two cells of a blob are in one piece, and so both are connected to its start.
-  prove every a: Place {
-    every b: Place {
-      if tank.cells[a].is_wax() and tank.cells[a].blob() == tank.cells[b].blob() {
-        are_connected(tank.cells, a, b)
-      }
-    }
-  } by {
-    prove found.numbers[a] == found.numbers[b]
-    paths.meet(old tank.cells, found.starts[found.numbers[a]], a, b)
-
-    // That path was found before the renaming.
-    paths.lasts(tank.cells, old tank.cells, a, b)
-  }
 }
 
 // Whether a blob is this owner itself, or has split from it.

@@ -146,7 +146,7 @@ pub spec fn is_contact(tank: Tank, a: Place, b: Place) -> Bool {
 }
 
 pub fn Family.record_merger(edit self, tank: Tank, a: Place, b: Place) -> BlobId {
-  // Every caller has to prove that two separate blobs really touch, and that each is in one piece.
+  // Every caller has to prove that two separate blobs really touch, and that each lies in one body.
   proved require is_contact(tank, a, b) and has_whole_blobs(tank.cells) and @accounts_for(tank)
   claim @origins[..result] == old @origins and @origins.size == result + 1
   claim @origins[result] is :merger(one, other)

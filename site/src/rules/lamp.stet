@@ -2,6 +2,7 @@
 import random { Rng }
 import ./blending
 import ./blobs { Blob }
+import ./bodies { Bodies }
 import ./census
 import ./cohesion { smallest_drop }
 import ./family { Family }
@@ -11,7 +12,6 @@ import ./grid { Place, Point }
 import ./heaters { Heater, Heaters }
 import ./outline { Outline }
 import ./paths { has_whole_blobs }
-import ./pieces { Pieces }
 import ./pigments { Pigment, Shade }
 import ./tank {
   BlobId, Cell, Cells, Tank, Wax, has_blob, has_the_same_glass, has_the_same_sizes, holds_the_same,
@@ -164,13 +164,13 @@ pub fn Lamp.spoon(edit self, spoonful: Spoonful) -> Pouring {
 fn without_crumbs(vessel: Tank, room: [Place]) -> List<Place> {
   claim every at in result { room.has(at) }
 
-  // Wax that touches is about to merge, so it's all measured as one blob.
-  crumbs = crumbs_in(as_one_blob(grid.places_where(at => vessel.cells[at].is_wax()) + room))
+  // Wax that touches is about to merge, so it's measured together.
+  crumbs = crumbs_in(sketch_of(grid.places_where(at => vessel.cells[at].is_wax()) + room))
   room.filter(at => not crumbs.has(at))
 }
 
-// A sketch of some wax, for finding its pieces.
-fn as_one_blob(places: [Place]) -> Cells {
+// A sketch of some wax, for finding its bodies.
+fn sketch_of(places: [Place]) -> Cells {
   var cells = List.filled(grid.area, Cell.liquid)
   for at in places { cells[at] = :wax(Wax { dye: Shade.rose.dye, blob: 0 }) }
   cells
@@ -184,8 +184,8 @@ fn pour_pieces(edit vessel: Tank, edit tree: Family, places: [Place], spoonful: 
   claim every blob in old tree.origins.size..tree.origins.size { has_blob(vessel, blob) }
   claim only_adds_blobs(vessel, old vessel, old tree.origins.size)
 
-  sketch = as_one_blob(places)
-  found = pieces.find(sketch)
+  sketch = sketch_of(places)
+  found = bodies.find(sketch)
   first = tree.origins.size
   for piece in 0..found.starts.size {
     invariant tree.origins.size == first + piece
@@ -232,7 +232,7 @@ fn pour_pieces(edit vessel: Tank, edit tree: Family, places: [Place], spoonful: 
 }
 
 // A whole spoonful is recorded at the spoon's column, and a piece of one at its own middle.
-fn column_of(found: Pieces, piece: Int, spoon: Point) -> Int {
+fn column_of(found: Bodies, piece: Int, spoon: Point) -> Int {
   if found.starts.size == 1 { return spoon.x.to_int_clamped(0, grid.width) }
 
   own = grid.places_where(at => found.numbers[at] == piece)
@@ -269,11 +269,11 @@ fn tidy_up(edit vessel: Tank, edit tree: Family, heat: Warmth) -> List<Blob> {
   blobs.measure(vessel, heat)
 }
 
-// The places of all the wax that's in pieces too small to be drops.
+// The places of all the wax that's in bodies too small to be drops.
 fn crumbs_in(cells: Cells) -> List<Place> {
   claim every at in result { cells[at].is_wax() }
 
-  found = pieces.find(cells)
+  found = bodies.find(cells)
   var sizes = List.filled(found.starts.size, 0), wax = List<Place>()
   for at in 0..grid.area {
     if not cells[at].is_wax() { continue }

@@ -1,11 +1,11 @@
 // What it means for wax to be connected. Only claims and proofs use this.
+import ./bodies { has_whole_bodies }
 import ./grid { Place, are_neighbors }
-import ./pieces { has_whole_pieces }
 import ./tank { Cells }
 
-// Whether two places share a side, and hold the wax of one blob.
+// Whether two places share a side, and both hold wax.
 pub spec fn are_joined(cells: Cells, a: Place, b: Place) -> Bool {
-  are_neighbors(a, b) and cells[a].is_wax() and cells[a].blob() == cells[b].blob()
+  are_neighbors(a, b) and cells[a].is_wax() and cells[b].is_wax()
 }
 
 spec data Path { places: List<Place> }
@@ -17,13 +17,14 @@ spec fn Path.leads(self, cells: Cells, from: Place, to: Place) -> Bool {
     and every index in 1..@places.size { are_joined(cells, @places[index - 1], @places[index]) }
 }
 
-// Whether a path of one blob's wax leads from one place to another, from neighbor to neighbor.
+// Whether a path of wax leads from one place to another, from neighbor to neighbor. It may pass
+// through any blobs, so this says that they're in one body.
 pub spec fn are_connected(cells: Cells, from: Place, to: Place) -> Bool {
   opaque
   any path: Path { path.leads(cells, from, to) }
 }
 
-// Whether each blob is one connected piece.
+// Whether each blob's wax lies in one body.
 pub spec fn has_whole_blobs(cells: Cells) -> Bool {
   every a: Place {
     every b: Place {
@@ -96,15 +97,9 @@ proof fn runs_both_ways(cells: Cells, from: Place, path: Path, steps: Int) {
   }
 }
 
-// A path stays in one blob.
-pub proof fn stays_in_blob(cells: Cells, from: Place, to: Place) {
-  require are_connected(cells, from, to)
-  claim cells[to].blob() == cells[from].blob()
-}
-
-// It stays in one piece, too.
-pub proof fn stays_in_piece(cells: Cells, numbers: [Int], from: Place, to: Place) {
-  require are_connected(cells, from, to), has_whole_pieces(cells, numbers)
+// A path stays in one body.
+pub proof fn stays_in_body(cells: Cells, numbers: [Int], from: Place, to: Place) {
+  require are_connected(cells, from, to), has_whole_bodies(cells, numbers)
   claim numbers[to] == numbers[from]
 
   prove every path: Path {

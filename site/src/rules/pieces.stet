@@ -1,108 +1,42 @@
-// Finds the connected pieces of each blob. Two blobs that touch are still two pieces.
+// Finds the pieces of each blob. A piece is all of one blob's wax that lies in one body, so its
+// parts may be joined only by way of other blobs.
+import ./bodies
 import ./grid { Place }
-import ./paths { are_connected, are_joined }
+import ./paths { are_connected }
 import ./tank { Cells }
 
 const no_piece = -1
 
-// `numbers` says which piece each place of wax is in, and `starts` has one place of each piece.
+// `numbers` says which piece each place of wax is in, and `starts` has the first place of each.
 pub data Pieces { numbers: List<Int>, starts: List<Place> }
 
 pub fn find(cells: Cells) -> Pieces {
-  claim has_whole_pieces(cells, result.numbers)
-    and has_true_starts(cells, result.numbers, result.starts)
+  claim bodies.has_true_starts(cells, result.numbers, result.starts)
   claim every at: Place {
-    if cells[at].is_wax() { is_in_piece(cells, result.starts, at, result.numbers[at]) }
+    if cells[at].is_wax() { 0 <= result.numbers[at] < result.starts.size }
   }
 
-  var numbers = List.filled(grid.area, no_piece), starts = List<Place>()
-  for at, cell in cells {
-    invariant every a: Place {
-      if numbers[a] == no_piece {
-        a >= at or not cells[a].is_wax()
-      } else {
-        is_in_piece(cells, starts, a, numbers[a])
+  claim every a: Place {
+    every b: Place {
+      if cells[a].is_wax() and cells[b].is_wax() {
+        (result.numbers[a] == result.numbers[b])
+          == (cells[a].blob() == cells[b].blob() and are_connected(cells, a, b))
       }
     }
+  }
 
-    if cell.is_wax() and numbers[at] == no_piece {
-      flood(cells, edit numbers, at, starts.size)
-      starts.push(at)
-    }
+  found = bodies.find(cells)
+  var numbers = List.filled(grid.area, no_piece), starts = List<Place>()
+  for at, cell in cells {
+    if not cell.is_wax() { continue }
+
+    // The pieces that reach this row are mostly those that began last.
+    known = starts.find_last_where(
+      start => found.numbers[start] == found.numbers[at] and cells[start].blob() == cell.blob()
+    )
+    numbers[at] = known else starts.size
+    if known is none { starts.push(at) }
   }
 
   Pieces { numbers, starts }
-}
-
-// Gives a number to all the wax that can be reached from `start`.
-fn flood(cells: Cells, edit numbers: List<Int>, start: Place, number: Size) {
-  proved require has_whole_pieces(cells, numbers) and numbers[start] == no_piece
-  proved require cells[start].is_wax()
-  claim has_whole_pieces(cells, numbers) and only_adds(cells, numbers, old numbers, start, number)
-
-  proof paths.starts(cells, start)
-  var waiting: List<Place> = [start]
-  numbers[start] = number
-  while waiting.pop() is some(at) {
-    invariant only_adds(cells, numbers, old numbers, start, number)
-    invariant every a in waiting { cells[a].is_wax() and are_connected(cells, start, a) }
-
-    // Each place that this flood has numbered is waiting, or has passed its number on.
-    invariant every a: Place {
-      numbers[a] == (old numbers)[a] or waiting.has(a) or has_spread(cells, numbers, a, 4)
-    }
-
-    for side in 0..4 {
-      invariant only_adds(cells, numbers, old numbers, start, number)
-      invariant every a in waiting { cells[a].is_wax() and are_connected(cells, start, a) }
-      invariant every a: Place {
-        numbers[a] == (old numbers)[a]
-          or waiting.has(a)
-          or has_spread(cells, numbers, a, if a == at { side } else { 4 })
-      }
-
-      near = grid.neighbor(at, side)
-      if numbers[near] == no_piece and cells[near].blob() == cells[at].blob() {
-        proof if near != at { paths.extends(cells, start, at, near) }
-        numbers[near] = number
-        waiting.push(near)
-      }
-    }
-  }
-}
-
-// Whether each start is wax of its own piece.
-pub spec fn has_true_starts(cells: Cells, numbers: [Int], starts: [Place]) -> Bool {
-  numbers.size == grid.area
-    and every number, start in starts { cells[start].is_wax() and numbers[start] == number }
-}
-
-// Whether a place is connected to the start of the piece with this number.
-pub spec fn is_in_piece(cells: Cells, starts: [Place], at: Place, number: Int) -> Bool {
-  0 <= number < starts.size and are_connected(cells, starts[number], at)
-}
-
-// Whether wax that's joined always has the same number.
-pub spec fn has_whole_pieces(cells: Cells, numbers: [Int]) -> Bool {
-  numbers.size == grid.area and every a: Place {
-    every b: Place {
-      if are_joined(cells, a, b) { numbers[a] == numbers[b] }
-    }
-  }
-}
-
-// Whether the only change is that `start`, and places that are connected to it, have this number.
-spec fn only_adds(cells: Cells, numbers: [Int], before: [Int], start: Place, number: Int) -> Bool {
-  numbers.size == grid.area and numbers[start] == number and every a: Place {
-    numbers[a] == before[a]
-      or (before[a] == no_piece and numbers[a] == number and are_connected(cells, start, a))
-  }
-}
-
-// Whether the wax that's joined to a place on its first few sides has been numbered.
-spec fn has_spread(cells: Cells, numbers: [Int], at: Place, sides: Int) -> Bool {
-  every side in 0..4 {
-    near = grid.neighbor(at, side)
-    side >= sides or numbers[near] != no_piece or cells[near].blob() != cells[at].blob()
-  }
 }
