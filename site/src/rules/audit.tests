@@ -94,7 +94,9 @@ pub fn expect_true_record(earlier: Lamp, later: Lamp) {
   }
 
   for id, _ in now {
-    if not was.has(id) { expect_no_false_split(later.tree, id, earlier.tree.origins.size) }
+    if not was.has(id) {
+      expect_no_false_split(later.tree, id, earlier.tree.origins.size)
+    }
   }
 }
 

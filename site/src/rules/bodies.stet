@@ -72,6 +72,20 @@ fn flood(cells: Cells, edit numbers: List<Int>, start: Place, number: Size) {
   }
 }
 
+// So two places of wax have the same number just when they're connected.
+pub proof fn tells_apart(cells: Cells, found: Bodies, a: Place, b: Place) {
+  require has_whole_bodies(cells, found.numbers)
+  require is_in_body(cells, found.starts, a, found.numbers[a])
+  require is_in_body(cells, found.starts, b, found.numbers[b])
+  claim (found.numbers[a] == found.numbers[b]) == are_connected(cells, a, b)
+
+  if found.numbers[a] == found.numbers[b] {
+    paths.meet(cells, found.starts[found.numbers[a]], a, b)
+  }
+
+  if are_connected(cells, a, b) { paths.stays_in_body(cells, found.numbers, a, b) }
+}
+
 // Whether each start is wax of its own body.
 pub spec fn has_true_starts(cells: Cells, numbers: [Int], starts: [Place]) -> Bool {
   numbers.size == grid.area

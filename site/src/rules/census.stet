@@ -36,7 +36,15 @@ pub fn update(edit tank: Tank, edit tree: Family) {
 
   // Splits come first, so that a piece which has broken free takes no part in a merger.
   split_blobs(edit tank, edit tree)
+  spec divided = tank
+  spec first_merger = tree.origins.size
+  spec divided_tree = tree
   while find_contact(tank) is some((a, b)) {
+    invariant has_true_ancestors(tank, tree, divided, first_merger)
+    invariant tree.grew_from(divided_tree)
+    invariant every id in first_merger..tree.origins.size { tree.origins[id] is :merger(_, _) }
+    invariant every at: Place { tank.cells[at].is_wax() == (old tank).cells[at].is_wax() }
+
     // Every merger needs this, so each has to keep it for the next.
     invariant has_whole_blobs(tank.cells)
     invariant every one: Place {
@@ -55,7 +63,64 @@ pub fn update(edit tank: Tank, edit tree: Family) {
     spec earlier = tree
     merge(edit tank, edit tree, a, b)
     proof inherits(tank, tree, unmerged, earlier, old tank, old tree.origins.size)
+    proof inherits(tank, tree, unmerged, earlier, divided, first_merger)
   }
+
+  proof pieces_stay_apart(tank, tree, divided, old tank, old tree.origins.size, first_merger)
+}
+
+// The pieces of a split are in different bodies, and a blob that has merged still lies in one.
+proof fn pieces_stay_apart(
+  tank: Tank,
+  tree: Family,
+  divided: Tank,
+  start: Tank,
+  first: Size,
+  first_merger: Size,
+) {
+  require first <= first_merger <= tree.origins.size
+  require every id in first_merger..tree.origins.size { tree.origins[id] is :merger(_, _) }
+  require every id in first..first_merger { tree.origins[id] is :split(parent) and parent < first }
+  require every at: Place {
+    if divided.cells[at].blob() is some(piece) and first <= piece < first_merger {
+      start.cells[at].blob() is some(parent) and tree.origins[piece] == :split(parent)
+    }
+  }
+
+  require is_split_by_body(divided, start), has_true_ancestors(tank, tree, divided, first_merger)
+  require has_whole_blobs(tank.cells), paths.keeps_joins(start.cells, tank.cells)
+  claim tree.has_no_false_splits(tank, first)
+
+  // No piece of a split descends from another.
+  prove every blob in 0..tree.origins.size {
+    every piece in first..first_merger {
+      tree.descends(blob, piece, 0) == tree.descends(blob, piece, first_merger)
+    }
+  } by {
+    descends_by_mergers(tree, blob, piece, first, first_merger)
+  }
+
+  prove every a: Place {
+    every b: Place {
+      if tank.cells[a].is_wax() and tank.cells[a].blob() == tank.cells[b].blob() {
+        are_connected(start.cells, a, b)
+      }
+    }
+  } by {
+    paths.lasts(start.cells, tank.cells, a, b)
+  }
+}
+
+proof fn descends_by_mergers(
+  tree: Family,
+  blob: BlobId,
+  piece: BlobId,
+  first: Size,
+  first_merger: Size,
+) {
+  require first <= piece < first_merger <= tree.origins.size
+  require every id in first..first_merger { tree.origins[id] is :split(parent) and parent < first }
+  claim tree.descends(blob, piece, 0) == tree.descends(blob, piece, first_merger)
 }
 
 pub spec fn has_contact(tank: Tank) -> Bool {
@@ -174,6 +239,9 @@ fn split_blobs(edit tank: Tank, edit tree: Family) {
 
   claim makes_no_ghosts(tank, tree, old tank, old tree)
 
+  // Two places stay in one blob just when they're in one body, so there's a piece for each body.
+  claim is_split_by_body(tank, old tank)
+
   // Wax stays in its blob, or goes to a new one that the tree says has split from that.
   claim every at: Place {
     if (old tank).cells[at].blob() is some(was) {
@@ -188,6 +256,14 @@ fn split_blobs(edit tank: Tank, edit tree: Family) {
 
   found = pieces.find(tank.cells)
   owners = found.starts.map(at => tank.cells[at].blob() else panic("a piece starts at wax"))
+
+  // A piece's owner was read at its start, and all of its wax has that label.
+  prove every at: Place {
+    if tank.cells[at].is_wax() { tank.cells[at].blob() == owners[found.numbers[at]] }
+  } by {
+    prove found.numbers[found.starts[found.numbers[at]]] == found.numbers[at]
+  }
+
   ids = name_pieces(edit tree, owners)
 
   // In most ticks nothing splits, and then no wax needs a new label.
@@ -206,6 +282,37 @@ fn split_blobs(edit tank: Tank, edit tree: Family) {
   prove every piece, id in ids { tank.cells[found.starts[piece]].blob() == id }
 
   prove paths.keeps_joins(tank.cells, old tank.cells)
+  prove is_split_by_body(tank, old tank)
+  prove every a: Place {
+    every b: Place {
+      if grid.are_neighbors(a, b) { is_contact(tank, a, b) == is_contact(old tank, a, b) }
+    }
+  } by {
+    paths.starts(old tank.cells, a)
+    if paths.are_joined(old tank.cells, a, b) { paths.extends(old tank.cells, a, a, b) }
+  }
+
+  prove every a: Place {
+    every b: Place {
+      if tank.cells[a].is_wax() and tank.cells[a].blob() == tank.cells[b].blob() {
+        are_connected(tank.cells, a, b)
+      }
+    }
+  } by {
+    paths.lasts(tank.cells, old tank.cells, a, b)
+  }
+}
+
+// Whether two places of wax are in one blob now just if they were before, and are in one body.
+spec fn is_split_by_body(now: Tank, was: Tank) -> Bool {
+  every a: Place {
+    every b: Place {
+      if was.cells[a].is_wax() and was.cells[b].is_wax() {
+        (now.cells[a].blob() == now.cells[b].blob())
+          == (was.cells[a].blob() == was.cells[b].blob() and are_connected(was.cells, a, b))
+      }
+    }
+  }
 }
 
 // Whether a blob is this owner itself, or has split from it.

@@ -82,6 +82,7 @@ pub spec fn Family.is_alive(self, blob: BlobId) -> Bool {
 // Whether a blob is this ancestor, or descends from it by way of only blobs from `first` on.
 pub spec fn Family.descends(self, blob: BlobId, ancestor: BlobId, first: Size) -> Bool {
   decreases max(blob, 0)
+  claim if result { ancestor <= blob }
 
   if blob == ancestor { return true }
   if not (first <= blob < @origins.size) { return false }
@@ -123,7 +124,9 @@ pub spec fn Family.has_no_false_splits(self, tank: Tank, first: Size) -> Bool {
 
 // Whether two blobs are pieces of one split.
 pub spec fn Family.are_siblings(self, one: BlobId, other: BlobId) -> Bool {
-  one != other and @origins.get(one) is some(:split(parent)) and @origins.get(other) == :split(parent)
+  one != other
+    and @origins.get(one) is some(:split(parent))
+    and @origins.get(other) == :split(parent)
 }
 
 pub proof fn still_accounts_for(tree: Family, now: Tank, was: Tank) {

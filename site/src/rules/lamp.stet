@@ -41,7 +41,7 @@ pub type Lamp {
 }
   // No two blobs are left touching, so those that merge were separate until then.
   claim not census.has_contact(@tank)
-  // Each blob is one connected piece.
+  // Each blob lies in one body.
   claim has_whole_blobs(@tank.cells)
   // All the wax belongs to blobs that are in the tree, and haven't ended.
   claim @tree.accounts_for(@tank)
@@ -56,6 +56,19 @@ pub type Lamp {
   claim every method { @tree.has_no_ghosts(@tank, old @tree.origins.size) }
   // So is a split, since no two of its pieces are in the same blob when that tick or tool is over.
   claim every method { @tree.has_no_false_splits(@tank, old @tree.origins.size) }
+
+// So between steps each blob is a whole body, and is connected by its own wax alone.
+pub proof fn blobs_are_bodies(lamp: Lamp, a: Place, b: Place) {
+  require lamp.tank.cells[a].is_wax()
+  claim (lamp.tank.cells[a].blob() == lamp.tank.cells[b].blob())
+    == paths.are_connected(lamp.tank.cells, a, b)
+
+  prove every one: Place {
+    every other: Place { not family.is_contact(lamp.tank, one, other) }
+  }
+
+  if paths.are_connected(lamp.tank.cells, a, b) { paths.stays_in_blob(lamp.tank.cells, a, b) }
+}
 
 // A vessel full of liquid, with no wax or heaters.
 pub fn Lamp.new(shape: Outline, seed: Int) -> Lamp {
@@ -181,7 +194,10 @@ fn pour_pieces(edit vessel: Tank, edit tree: Family, places: [Place], spoonful: 
   proved require tree.accounts_for(vessel) and has_whole_blobs(vessel.cells)
   claim tree.accounts_for(vessel) and has_whole_blobs(vessel.cells)
   claim tree.grew_from(old tree) and tree.splits == old tree.splits
-  claim every blob in old tree.origins.size..tree.origins.size { has_blob(vessel, blob) }
+  claim every blob in old tree.origins.size..tree.origins.size {
+    tree.origins[blob] is :spoon(_, _) and has_blob(vessel, blob)
+  }
+
   claim only_adds_blobs(vessel, old vessel, old tree.origins.size)
 
   sketch = sketch_of(places)

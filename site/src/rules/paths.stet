@@ -109,6 +109,26 @@ pub proof fn stays_in_body(cells: Cells, numbers: [Int], from: Place, to: Place)
   }
 }
 
+// It stays in one blob too, if no two blobs touch.
+pub proof fn stays_in_blob(cells: Cells, from: Place, to: Place) {
+  require are_connected(cells, from, to)
+  require every a: Place {
+    every b: Place {
+      if are_joined(cells, a, b) { cells[a].blob() == cells[b].blob() }
+    }
+  }
+
+  claim cells[to].blob() == cells[from].blob()
+
+  prove every path: Path {
+    if path.leads(cells, from, to) { cells[to].blob() == cells[from].blob() }
+  } by {
+    prove every index in 0..path.places.size {
+      cells[path.places[index]].blob() == cells[from].blob()
+    }
+  }
+}
+
 // Whether all the wax that was joined still is, whatever its labels are now.
 pub spec fn keeps_joins(now: Cells, was: Cells) -> Bool {
   every a: Place {
