@@ -72,7 +72,7 @@ fn flood(cells: Cells, edit numbers: List<Int>, start: Place, number: Size) {
   }
 }
 
-// So two places of wax have the same number just when they're connected.
+// Two places of wax have the same number just when they're connected.
 pub proof fn tells_apart(cells: Cells, found: Bodies, a: Place, b: Place) {
   require has_whole_bodies(cells, found.numbers)
   require is_in_body(cells, found.starts, a, found.numbers[a])

@@ -37,9 +37,10 @@ pub fn update(edit tank: Tank, edit tree: Family) {
   // Splits come first, so that a piece which has broken free takes no part in a merger.
   split_blobs(edit tank, edit tree)
   spec divided = tank
-  spec first_merger = tree.origins.size
   spec divided_tree = tree
+  spec first_merger = tree.origins.size
   while find_contact(tank) is some((a, b)) {
+    // A merger moves no wax, and its child descends from just the pieces whose wax it has.
     invariant has_true_ancestors(tank, tree, divided, first_merger)
     invariant tree.grew_from(divided_tree)
     invariant every id in first_merger..tree.origins.size { tree.origins[id] is :merger(_, _) }
@@ -96,10 +97,9 @@ proof fn pieces_stay_apart(
     every piece in first..first_merger {
       tree.descends(blob, piece, 0) == tree.descends(blob, piece, first_merger)
     }
-  } by {
-    descends_by_mergers(tree, blob, piece, first, first_merger)
   }
 
+  // The wax of each blob was in one body from the start.
   prove every a: Place {
     every b: Place {
       if tank.cells[a].is_wax() and tank.cells[a].blob() == tank.cells[b].blob() {
@@ -109,18 +109,6 @@ proof fn pieces_stay_apart(
   } by {
     paths.lasts(start.cells, tank.cells, a, b)
   }
-}
-
-proof fn descends_by_mergers(
-  tree: Family,
-  blob: BlobId,
-  piece: BlobId,
-  first: Size,
-  first_merger: Size,
-) {
-  require first <= piece < first_merger <= tree.origins.size
-  require every id in first..first_merger { tree.origins[id] is :split(parent) and parent < first }
-  claim tree.descends(blob, piece, 0) == tree.descends(blob, piece, first_merger)
 }
 
 pub spec fn has_contact(tank: Tank) -> Bool {
@@ -260,8 +248,6 @@ fn split_blobs(edit tank: Tank, edit tree: Family) {
   // A piece's owner was read at its start, and all of its wax has that label.
   prove every at: Place {
     if tank.cells[at].is_wax() { tank.cells[at].blob() == owners[found.numbers[at]] }
-  } by {
-    prove found.numbers[found.starts[found.numbers[at]]] == found.numbers[at]
   }
 
   ids = name_pieces(edit tree, owners)
@@ -283,23 +269,23 @@ fn split_blobs(edit tank: Tank, edit tree: Family) {
 
   prove paths.keeps_joins(tank.cells, old tank.cells)
   prove is_split_by_body(tank, old tank)
+
+  // Neighbors are in one body, so a split makes no new contact.
   prove every a: Place {
     every b: Place {
       if grid.are_neighbors(a, b) { is_contact(tank, a, b) == is_contact(old tank, a, b) }
     }
   } by {
-    paths.starts(old tank.cells, a)
     if paths.are_joined(old tank.cells, a, b) { paths.extends(old tank.cells, a, a, b) }
   }
 
+  // Renaming changes no path, so each piece still lies in one body.
   prove every a: Place {
     every b: Place {
       if tank.cells[a].is_wax() and tank.cells[a].blob() == tank.cells[b].blob() {
         are_connected(tank.cells, a, b)
       }
     }
-  } by {
-    paths.lasts(tank.cells, old tank.cells, a, b)
   }
 }
 

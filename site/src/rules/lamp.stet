@@ -63,10 +63,6 @@ pub proof fn blobs_are_bodies(lamp: Lamp, a: Place, b: Place) {
   claim (lamp.tank.cells[a].blob() == lamp.tank.cells[b].blob())
     == paths.are_connected(lamp.tank.cells, a, b)
 
-  prove every one: Place {
-    every other: Place { not family.is_contact(lamp.tank, one, other) }
-  }
-
   if paths.are_connected(lamp.tank.cells, a, b) { paths.stays_in_blob(lamp.tank.cells, a, b) }
 }
 
@@ -279,6 +275,7 @@ fn tidy_up(edit vessel: Tank, edit tree: Family, heat: Warmth) -> List<Blob> {
   claim tree.accounts_for(vessel) and not census.has_contact(vessel)
   claim has_the_same_glass(vessel, old vessel) and has_whole_blobs(vessel.cells)
   claim tree.grew_from(old tree) and tree.has_no_ghosts(vessel, old tree.origins.size)
+  claim tree.has_no_false_splits(vessel, old tree.origins.size)
 
   for at in crumbs_in(vessel.cells) { vessel.clear(at) }
   census.update(edit vessel, edit tree)

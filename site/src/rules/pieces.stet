@@ -28,9 +28,6 @@ pub fn find(cells: Cells) -> Pieces {
   found = bodies.find(cells)
   var numbers = List.filled(grid.area, no_piece), starts = List<Place>()
   for at, cell in cells {
-    invariant bodies.has_true_starts(cells, numbers, starts)
-    invariant every start in starts { start < at }
-
     // Each place is numbered for the one start that has its blob and its body.
     invariant every done in 0..at {
       if cells[done].is_wax() {
