@@ -81,6 +81,15 @@ test "a strand ends in just the pigment that its blob has, whether or not time p
   }
 }
 
+test "two blobs that run together add one ring to the ribbon, and no diamond" {
+  var shop = Workshop(:globe, 12)
+  for _ in 0..24 { shop.advance(0.05, Settings {}) }
+  first = shop.ribbon.strands.size
+  shop.advance(0.05, Settings {})
+  expect shop.lamp.ticks == 25
+  expect shop.ribbon.strands.values()[first..].map(strand => strand.origin) is [:merger(_, _)]
+}
+
 test "the lamp keeps to its pace, and doesn't catch up after a long gap" {
   var shop = Workshop(:empty, 1)
   shop.advance(0.05, Settings { pace: :paused })
