@@ -36,12 +36,15 @@ Blobs have a skin that keeps them apart. A coil melts it, and so joins them, eve
 - Only tested: how strong the lift, the drag and the jitter are, that the wax's pull favors neither up nor down, the check for crumbs, and that whole blobs rise, hang and sink accordingly.
 - Only tested: a line whose cells go partly with their lift and partly against it goes by the sum of their lifts. That's how warm wax can carry cold wax up.
 
-**The family tree records a merger only when two separate blobs really touch.** Each cell of wax has a label that names its blob. At the end of each tick, and after a tool changes the wax, a census looks the labels over and adds to the tree. So the tree looks twenty times a second, and doesn't see a touch or a split that's over within one tick. A blob that has come apart splits first, and then only the pieces that touch another blob merge. Each separate piece of a spoonful is a spoonful of its own. A blob that's scooped away has no end in the tree, and its strand just stops.
+**The family tree records a merger only when two separate blobs really touch.** Each cell of wax has a label that names its blob. At the end of each tick, and after a tool changes the wax, a census looks the labels over and adds to the tree. So the tree looks twenty times a second, and doesn't see a touch or a split that's over within one tick. A blob that's scooped away has no end in the tree, and its strand just stops.
+
+A *body* is all the wax that's joined side to side, whichever blobs it belongs to. When the tree looks, a blob splits only if its wax lies in two or more bodies, and it then has one piece for each. After that, the blobs and pieces in each body merge, two that touch at a time, so a body with wax from three blobs takes two mergers. A piece that has broken free takes no part in those. Each separate piece of a spoonful is a spoonful of its own.
 - Proved: the labels stay true between censuses. A cell keeps its label as it moves or trades pigment, so in a tick each blob comes to the census with as many cells as it had. A tool only takes wax away, or adds new blobs.
-- Proved: when a merger is recorded, two cells of wax share a side, they belong to different blobs, and those are the two that it names. Each of the two is one connected piece at that moment. The new blob gets all of their wax, and no other.
+- Proved: when a merger is recorded, two cells of wax share a side, they belong to different blobs, and those are the two that it names. Each of the two lies in one body at that moment. The new blob gets all of their wax, and no other.
 - Proved: a census takes in some blobs, and each blob that it makes has wax from just those of them that it descends from.
 - Proved: no tick or tool leaves two blobs touching, so they were separate until then. If any touch at a census, a merger is recorded.
-- Proved: after every tick and tool, each blob is one connected piece, so no split that lasts until a census is missed. Nor is one made up: a split has at least two pieces, each gets some of its parent's wax, and a spoonful never causes one.
+- Proved: after every tick and tool, each blob is one connected piece, so no split that lasts until a census is missed.
+- Proved: no split is made up. It has at least two pieces, each gets all of its parent's wax in one body, and no two of them are in the same blob when that tick or tool is over. A spoonful never causes one.
 - Proved: each blob that a tick or a tool adds to the tree has wax when that's over, unless it has split or merged already.
 - Proved: the tree is well formed. Parents come before their children, a blob ends only once, all wax belongs to a blob that hasn't ended, the counts of splits and mergers are right, and no tick or tool changes or loses what's recorded.
 - Only tested, after every tick of four running lamps: that blobs which merge were close a tick earlier, and that the list of blobs that the page and the ribbon read has the right ones, with the right sizes.
@@ -60,7 +63,7 @@ The proofs don't rule out a panic elsewhere, or show that a loop ends. Heating, 
 
 It's all in site/src.
 
-- rules/ has the lamp, with no page or GPU in it. Start at lamp.stet, whose claims hold for every lamp. The amounts are kept in tank.stet, buoyancy in warmth.stet and flow.stet, and the tree in family.stet and census.stet. paths.stet says what "connected" means, and audit.tests looks a running lamp over.
+- rules/ has the lamp, with no page or GPU in it. Start at lamp.stet, whose claims hold for every lamp. The amounts are kept in tank.stet, buoyancy in warmth.stet and flow.stet, and the tree in family.stet and census.stet. paths.stet says what "connected" means, bodies.stet and pieces.stet find what is, and audit.tests looks a running lamp over.
 - workshop.stet joins a lamp to its ribbon (ribbon.stet) and to the pointer (hand.stet).
 - drawing/ has the shaders. Start at stage.stet for the lamp, and braid.stet for the ribbon.
 - app.stet and toolbox.stet are the page, and session.stet runs it frame by frame.
