@@ -12,7 +12,30 @@ A wax lamp that you design and then watch, drawn in the browser by WebGPU. Color
 - On the ribbon, a dot marks a spoonful, a diamond a split and a ring a merger. A mark that would land on another is set beside it.
 - You can also set the heat and the pace, see each cell's warmth, wind the ribbon back by up to half an hour, or start from one of five designs.
 - With a keyboard, Tab to the lamp, move with the arrow keys, and hold Space to press.
-- Nothing is saved, and there's no Undo. Once you've changed the glass, the heaters or how much wax is in the lamp, the page asks before you leave it or start from a design.
+
+## Keeping a lamp
+
+A *lamp* is its glass, heaters and Heat, each cell's wax, pigments and warmth, its own jars, its family tree and its ribbon. One that comes back has all of these as they were, with Look back at 0:00. No time has passed in it, but it may drift differently from then on.
+
+**Undo and Redo** are buttons, and Ctrl or Cmd with Z and Shift+Z.
+- A step is one whole press of Glass, Heater, Spoon or Scoop that changed the lamp, or replacing the lamp from a design, the shelf or a file. Touch, dials and time aren't steps.
+- Undo brings back the lamp from just before the last step or Redo. For a press, that's the moment when it began. Redo brings back the lamp from just before that Undo.
+- The last twenty steps are remembered until the page closes. A new step empties Redo. Neither works during a press.
+
+**The page reopens** with the lamp and pace as they were left, or on Classic at a first visit.
+- A step, Undo, Redo or change of Heat or pace is saved within a second, and a running lamp every ten seconds.
+- Each tab runs its own lamp, and the page reopens with the one that last had a step, Undo or Redo. A tab that opens with a copy of it takes over the saving if the first has closed, as after a reload, or when its Heat or pace is next changed after that. Until any lamp has had a step, a change of Heat or pace is saved from any tab.
+- "Leave your lamp?" is asked only while changes to the glass, the heaters or the amount of wax are saved nowhere. A download doesn't count, since the page can't tell that it arrived.
+
+**The shelf** holds twelve lamps, newest first, and all tabs share it.
+- Keep puts a copy there, under a name of 1 to 30 characters once trimmed. It offers "Lamp N", with the lowest unused N. A name that's taken, ignoring case, asks before replacing that lamp, and the new one goes first. A thirteenth lamp is refused.
+- Choosing a kept lamp runs a copy of it. Removing one asks first.
+- The shelf also has buttons to download the running lamp as a file, and to open such a file.
+- "Replace your lamp?" is asked before a design, a kept lamp or a file, if the glass, the heaters or the amount of wax changed since the running lamp was started, kept or opened. A reload doesn't change that.
+
+**When something fails,** the lamp runs on.
+- A file or a stored lamp that's damaged or impossible is refused whole, with a message. At startup Classic opens, and is saved in its place. On the shelf it's listed as unreadable, and takes up one of the twelve places, until it's removed.
+- If storage is full or refused, the page says so, and earlier saves stay as they were. An automatic save is tried again every ten seconds, and its failure is told once, until one has worked.
 
 ## How it moves
 
