@@ -129,8 +129,8 @@ html, body { margin: 0; height: 100%; overflow: hidden; background: #0c0a16; }
   border-radius: 0.9rem;
 }
 
-@media (max-height: 650px) {
-  .toolbox { gap: 0.4rem; }
+@media (max-height: 675px) {
+  .toolbox { top: 0.75rem; max-height: calc(100% - 1.5rem); gap: 0.4rem; }
 }
 
 .toolbox h1 { font-size: 1.3rem; text-align: center; }
@@ -147,10 +147,14 @@ html, body { margin: 0; height: 100%; overflow: hidden; background: #0c0a16; }
   box-shadow: none;
 }
 
-.choices button:hover { background: #ffffff1a; }
-.choices button[aria-pressed="true"] { color: var(--cream); background: #d8ac6c2e; border-color: var(--brass); }
+.choices button:enabled:hover { background: #ffffff1a; }
+.choices button[aria-pressed="true"]:enabled { color: var(--cream); background: #d8ac6c2e; border-color: var(--brass); }
+
+.keeping { grid-template-columns: 2fr 2fr 3fr 3fr; }
+.keeping button { color: var(--brass); background: none; border-color: var(--panel-edge); border-radius: 1rem; }
 
 .dials { display: grid; gap: 0.6rem; }
+.dials label { font-size: 0.8rem; }
 .dial { display: grid; grid-template-columns: auto 1fr 2.8em; align-items: center; gap: 0.5rem; }
 .dial input { min-width: 0; }
 .dial output { text-align: right; color: var(--muted-foreground); }

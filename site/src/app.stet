@@ -2,6 +2,7 @@
 import browser
 import shading { vec2 }
 import widgets/dialog
+import widgets/shortcuts { Command }
 import widgets/toasts
 import widgets/tooltips
 import ./drawing/stage
@@ -13,14 +14,25 @@ import ./rules/outline { keep_in_bounds }
 import ./rules/tank { Tank }
 import ./session
 import ./toolbox { Toolbox }
+import ./workshop { Input }
 
 // In the whole page, only a census gives wax to another blob, or records a merger or a split.
 claim never uses Tank.rename except [census.update]
 claim never uses Family.record_merger except [census.update]
 claim never uses Family.record_split except [census.update]
 
+const commands = [
+  Command { id: Input.undo, label: "Undo", keys: "mod+z" },
+  Command { id: Input.redo, label: "Redo", keys: "mod+shift+z" },
+]
+
 view Page() {
-  <main class="workshop dark">
+  var listener = shortcuts.Listener()
+
+  <main
+    class="workshop dark"
+    on.keydown={if @listener.press(event, commands) is some(input) { session.send(input) }}
+  >
     <LampCanvas/>
     <Toolbox/>
     <FamilyTree/>

@@ -21,6 +21,8 @@ pub data Readout {
   remembered_seconds: Int = 0,
   caption: Text = "",
   has_own_work: Bool = false,
+  can_undo: Bool = false,
+  can_redo: Bool = false,
 }
 
 pub var has_gpu: Bool? = none
@@ -82,7 +84,9 @@ task play {
 
 fn apply(edit shop: Workshop, input: Input) {
   heaters = shop.lamp.heaters.all.size
-  if shop.apply(input, toolbox.chosen) is some(notice) { toasts.show(notice.text) }
+  outcome = shop.apply(input, toolbox.chosen)
+  if outcome.notice is some(notice) { toasts.show(notice.text) }
+  if outcome.heat is some(heat) { toolbox.set_dials_for_lamp(heat) }
   if input is :gesture(_) and shop.lamp.heaters.all.size > heaters { toolbox.move_tint_on() }
 }
 
@@ -115,6 +119,8 @@ fn report(shop: Workshop) {
     remembered_seconds: shop.remembered_seconds(),
     caption: captions.caption(shop, toolbox.chosen),
     has_own_work: shop.has_own_work(),
+    can_undo: shop.steps.can_undo(),
+    can_redo: shop.steps.can_redo(),
   }
 
   if latest != @readout { @readout = latest }

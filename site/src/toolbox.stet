@@ -12,6 +12,9 @@ pub var chosen = Settings {}
 
 pub fn wind_ribbon(seconds_back: Int) { @chosen.seconds_back = seconds_back }
 
+// A lamp arrives with its own Heat, and with its ribbon at the present.
+pub fn set_dials_for_lamp(heat: Int) { @chosen = Settings { ..@chosen, heat, seconds_back: 0 } }
+
 pub fn move_tint_on() { @chosen.tint = @chosen.tint.map(next_tint) }
 
 action start(design: Design) {
@@ -20,7 +23,7 @@ action start(design: Design) {
   if session.readout.has_own_work {
     is_agreed = await dialog.confirm(
       "Replace your lamp?",
-      detail: "Its glass, heaters, wax and family tree can't be brought back.",
+      detail: "You've changed it. Undo can bring it back for twenty steps, but not once you reload or leave the page.",
       accept: "Replace it",
       decline: "Keep mine",
       is_destructive: true,
@@ -29,7 +32,6 @@ action start(design: Design) {
   }
 
   session.send(:start(design))
-  wind_ribbon(0)
 }
 
 pub view Toolbox() {
@@ -37,6 +39,7 @@ pub view Toolbox() {
     <h1>"Wax Lamp Workshop"</h1>
     <Tools/>
     <ToolOptions/>
+    <Keeping/>
     <Dials/>
     <Jars/>
     <Designs/>
@@ -117,6 +120,19 @@ view Tints() {
     aria-pressed={@chosen.tint is none}
     on.click={@chosen.tint = none}
   ></button>
+}
+
+view Keeping() {
+  <div class="choices keeping" role="group" aria-label="Your lamp">
+    <button data-tip="Undo" disabled={not session.readout.can_undo} on.click={session.send(:undo)}>
+      <Icon name={icons.undo_2}/>
+      <span class="sr-only">"Undo"</span>
+    </button>
+    <button data-tip="Redo" disabled={not session.readout.can_redo} on.click={session.send(:redo)}>
+      <Icon name={icons.redo_2}/>
+      <span class="sr-only">"Redo"</span>
+    </button>
+  </div>
 }
 
 view Jars() {

@@ -1,7 +1,8 @@
 import test_tabs { BrowserTab, css, wait }
 import ./settings { Tool }
 import ./viewer {
-  color_at, open_empty_jar, open_workshop, point_at, seen_at, seen_on_ribbon, stroke, tally,
+  choose, figures, use_color, color_at, open_empty_jar, open_workshop, point_at, seen_at,
+  seen_on_ribbon, stroke, tally,
 }
 
 with test_tabs
@@ -165,12 +166,6 @@ test "the caption names the tints that the wax needs, until each has a heater" {
 
   use_color(tab, "Heater", "Heater that gathers azure", 88.0, 150.0)
   expect captions_of(tab) == [Tool.touch.hint, Tool.spoon.hint]
-}
-
-fn use_color(tab: BrowserTab, tool: Str, swatch: Str, x: F64, y: F64) {
-  tab.click(tool)
-  tab.click(swatch)
-  stroke(tab, [(x, y)])
 }
 
 // The captions under Touch and under Spoon, with the pointer off the wax.
@@ -432,4 +427,56 @@ test "the keys say how they work, show where they are, and let go when the focus
   tab.press_in(css("#lamp"), "up")
   wait(250ms)
   expect tab.is_visible("156 cells of wax in the lamp") and seen_at(tab, 65.5, 87.0) == "pale"
+}
+
+test "Undo and Redo wind the lamp, its Heat and its ribbon back and forth" {
+  set_time_limit(20m)
+  tab = open_workshop()
+  tab.click("Pause")
+  expect tab.is_disabled("Undo") and tab.is_disabled("Redo")
+  tab.click("Empty jar")
+  use_color(tab, "Spoon", "Gold", 50.0, 90.0)
+  stroke(tab, [(78.0, 90.0)])
+  stroke(tab, [(64.0, 90.0)])
+  tab.type("Heat", "150")
+  expect seen_on_ribbon(tab, 43.1, 9.0) == "pale" and seen_at(tab, 64.0, 90.0) == "gold"
+
+  choose(tab, "Undo")
+  expect figures(tab) == "312 cells, 2 blobs, 0 splits, 0 mergers" and tab.value("Heat") == "100"
+  expect seen_on_ribbon(tab, 43.1, 9.0) == "dark" and seen_at(tab, 64.0, 90.0) == "dark"
+
+  choose(tab, "Redo")
+  expect figures(tab) == "468 cells, 1 blob, 0 splits, 2 mergers" and tab.value("Heat") == "150"
+  expect seen_on_ribbon(tab, 43.1, 9.0) == "pale" and tab.is_disabled("Redo")
+}
+
+test "Ctrl or Cmd with Z undoes and with Shift redoes, but not during a press" {
+  set_time_limit(20m)
+  tab = open_workshop(is_drawn: false)
+  wait(1s)
+  tab.click("Pause")
+  choose(tab, "Gourd")
+  choose(tab, "Undo")
+
+  // The button that had the focus is disabled now.
+  for modifier in ["ctrl", "meta"] {
+    tab.press("{modifier}+shift+z")
+    wait(250ms)
+    expect tab.is_visible("2,968 cells of wax in the lamp")
+    tab.press("{modifier}+z")
+    wait(250ms)
+    expect tab.is_visible("2,874 cells of wax in the lamp")
+  }
+
+  tab.type("Look back", "1")
+  point_at(tab, 64.0, 60.0)
+  tab.pointer_down()
+  tab.press("ctrl+shift+z")
+  tab.pointer_up()
+  wait(250ms)
+  expect tab.is_visible("2,874 cells of wax in the lamp") and tab.value("Look back") == "1"
+
+  tab.press_in("Look back", "ctrl+shift+z")
+  wait(250ms)
+  expect tab.texts(css(".family output")) == ["0:00"] and tab.value("Look back") == "0"
 }

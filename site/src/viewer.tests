@@ -74,3 +74,22 @@ pub fn stroke(tab: BrowserTab, places: [(F64, F64)]) {
   tab.pointer_up()
   wait(500ms)
 }
+
+pub fn use_color(tab: BrowserTab, tool: Str, swatch: Str, x: F64, y: F64) {
+  tab.click(tool)
+  tab.click(swatch)
+  stroke(tab, [(x, y)])
+}
+
+// The wax in the lamp and its tally, as in "312 cells, 2 blobs, 0 splits, 0 mergers".
+pub fn figures(tab: BrowserTab) -> Text {
+  "{tab.texts(css(".jars p")).join("").replace(" of wax in the lamp", "")}, {tally(tab)}"
+}
+
+pub fn jars(tab: BrowserTab) -> Text { tab.texts(css(".jars output")).join("/") }
+
+// Presses a button, and lets the page catch up.
+pub fn choose(tab: BrowserTab, label: Str) {
+  tab.click(label)
+  wait(750ms)
+}

@@ -1,4 +1,5 @@
 // A lamp and its ribbon, kept in step with the clock and with a person's hand.
+import extra/undo { History }
 import ./hand { Gesture, Hand, Notice }
 import ./ribbon { Ribbon, remembered_ticks }
 import ./rules/blobs { Blob }
@@ -13,20 +14,34 @@ import ./settings { Settings }
 // A hidden tab gets no frames, and a slow machine gets few. Neither tries to catch up.
 const most_ticks_per_frame = 5.0
 
+const remembered_steps = 20
+
 // Something that a person has done.
-pub type Input = start(Design) | gesture(Gesture)
+pub type Input = start(Design) | gesture(Gesture) | undo | redo
+
+// What came of an input. Undo and Redo count as steps here. `heat` is that of a lamp which has
+// just taken the place of the last.
+pub data Outcome { notice: Notice? = none, is_step: Bool = false, heat: Int? = none }
 
 // The parts of a lamp that the tools change, and time doesn't.
-data Recipe { outline: Outline, heaters: List<Heater>, jars: Mix }
+pub data Recipe { outline: Outline, heaters: List<Heater>, jars: Mix }
 
-fn Recipe.new(lamp: Lamp) -> Recipe {
+pub fn Recipe.new(lamp: Lamp) -> Recipe {
   Recipe { outline: lamp.outline, heaters: lamp.heaters.all, jars: lamp.tank.jars }
 }
+
+// A lamp as it was at one moment. `first_recipe` is from when it was started, kept or opened.
+pub data Snapshot { lamp: Lamp, ribbon: Ribbon, heat: Int, first_recipe: Recipe }
+
+// A press that may turn out to be a step.
+data Press { before: Snapshot, has_moved_wax: Bool = false }
 
 pub type Workshop {
   pub readonly lamp: Lamp,
   pub readonly ribbon: Ribbon = Ribbon(),
   pub readonly hand: Hand = Hand(),
+  pub readonly steps: History<Snapshot> = History.new(max_steps: remembered_steps),
+  press: Press? = none,
   ticks_owed: F64 = 0.0,
   first_recipe: Recipe,
   seed: Int,
@@ -60,18 +75,62 @@ pub fn Workshop.top_of_ribbon(self, chosen: Settings) -> F64 {
     + @ticks_owed
 }
 
-pub fn Workshop.apply(edit self, input: Input, chosen: Settings) -> Notice? {
+pub fn Workshop.snapshot(self, chosen: Settings) -> Snapshot {
+  Snapshot { lamp: @lamp, ribbon: @ribbon, heat: chosen.heat, first_recipe: @first_recipe }
+}
+
+pub fn Workshop.apply(edit self, input: Input, chosen: Settings) -> Outcome {
   match input {
     :start(design) => {
-      self = Workshop(design, @seed + 1)
-      none
+      @seed += 1
+      @replace_lamp(Workshop(design, @seed).snapshot(chosen), chosen)
     }
-    :gesture(gesture) => {
-      notice = @hand.perform(gesture, edit @lamp, chosen)
-      @weave()
-      notice
+    :gesture(gesture) => @perform(gesture, chosen)
+    :undo | :redo => {
+      if @hand.grip is not none { return Outcome {} }
+
+      var shown = @snapshot(chosen)
+      is_done = if input is :undo { @steps.undo(edit shown) } else { @steps.redo(edit shown) }
+      if is_done { @bring_back(shown) } else { Outcome {} }
     }
   }
+}
+
+fn Workshop.replace_lamp(edit self, take next: Snapshot, chosen: Settings) -> Outcome {
+  _ = @perform(:lose, chosen)
+  @steps.record(@snapshot(chosen))
+  @bring_back(next)
+}
+
+fn Workshop.bring_back(edit self, take snapshot: Snapshot) -> Outcome {
+  Snapshot { lamp, ribbon, heat, first_recipe } = take snapshot
+  @lamp = lamp
+  @ribbon = ribbon
+  @first_recipe = first_recipe
+  @ticks_owed = 0.0
+  Outcome { is_step: true, heat }
+}
+
+fn Workshop.perform(edit self, gesture: Gesture, chosen: Settings) -> Outcome {
+  // A touch needs no copy of the lamp, unless another tool is chosen while it's held.
+  is_pressed = gesture is :press(_) or @hand.grip is not none
+  if is_pressed and chosen.tool is not :touch and @press is none {
+    @press = Press { before: @snapshot(chosen) }
+  }
+
+  jars = copy @lamp.tank.jars
+  notice = @hand.perform(gesture, edit @lamp, chosen)
+  @weave()
+  if edit @press is some(press) and @lamp.tank.jars != jars { press.has_moved_wax = true }
+  Outcome { notice, is_step: @hand.grip is none and @end_press() }
+}
+
+// Returns whether it was a step.
+fn Workshop.end_press(edit self) -> Bool {
+  Press { before, has_moved_wax } = @press.take() else return false
+  is_step = has_moved_wax or Recipe(@lamp) != Recipe(before.lamp)
+  if is_step { @steps.record(before) }
+  is_step
 }
 
 pub fn Workshop.advance(edit self, seconds: F64, chosen: Settings) {

@@ -1,6 +1,7 @@
+import ./cases { are_the_same, counts, cut_down_the_middle, drag, jars, run, spoon, two_spoonfuls }
 import ./rules/audit { expect_whole_blobs }
 import ./rules/finger { Touch }
-import ./rules/grid { Point, point }
+import ./rules/grid { point }
 import ./rules/pigments { Pigment, Shade }
 import ./settings { Tool }
 
@@ -45,13 +46,6 @@ test "whatever a person does, the wax is all there and each blob has a strand" (
     expect shop.lamp.heat.degrees.all(degrees => 25.0 <= degrees <= 75.0)
     expect shop.ribbon.strands.values().map(strand => strand.origin) == shop.lamp.tree.origins
   }
-}
-
-// Presses at the first point, drags through the rest and lets go, with no time passing.
-fn drag(edit shop: Workshop, chosen: Settings, path: [Point]) {
-  _ = shop.apply(:gesture(:press(path[0])), chosen)
-  for at in path[1..] { _ = shop.apply(:gesture(:move(at)), chosen) }
-  _ = shop.apply(:gesture(:release), chosen)
 }
 
 test "a paused blob can be cut and mended again and again" {
@@ -109,4 +103,129 @@ test "the heat dial sets how fast a heater warms" {
   })
 
   expect warmed == [25.0, 26.0, 27.0]
+}
+
+// ## Undo and Redo
+
+fn undo(edit shop: Workshop) -> ignorable Bool { shop.apply(:undo, Settings {}).is_step }
+
+fn redo(edit shop: Workshop) -> ignorable Bool { shop.apply(:redo, Settings {}).is_step }
+
+test "a whole press is one step, unless it changes nothing" {
+  var shop = two_spoonfuls()
+  expect spoon(edit shop, :gold, 64.0, 100.0) and counts(shop) == [468, 1, 0, 2]
+  expect not spoon(edit shop, :gold, 64.0, 100.0)
+  expect not drag(edit shop, Settings { tool: :scoop }, [point(64.0, 50.0), point(64.0, 60.0)])
+  expect not drag(
+    edit shop,
+    Settings { tool: :heater },
+    [156.0, 140.0, 156.0].map(y => point(64.0, y)),
+  )
+  expect cut_down_the_middle(edit shop) and counts(shop) == [340, 2, 1, 2]
+  expect jars(shop) == [1844, 1972, 1844] and shop.lamp.blobs.map(blob => blob.cells) == [170, 170]
+
+  expect undo(edit shop) and counts(shop) == [468, 1, 0, 2]
+  expect undo(edit shop) and counts(shop) == [312, 2, 0, 0]
+  expect shop.ribbon.strands.values().all(strand => strand.origin is :spoon(_, _))
+  expect redo(edit shop) and redo(edit shop) and counts(shop) == [340, 2, 1, 2]
+  expect not redo(edit shop)
+}
+
+test "Undo brings back a Classic that a stray stroke has cut down, though time has passed" {
+  set_time_limit(10m)
+  var shop = Workshop(:classic, 0)
+  run(edit shop, 3600)
+  expect counts(shop) == [2874, 7, 54, 55]
+
+  whole = shop.snapshot(Settings {})
+  drag(edit shop, Settings { tool: :glass }, [point(80.0, 40.0), point(80.0, 70.0)])
+  expect shop.lamp.tank.wax_count() == 386
+  run(edit shop, 200)
+  small = shop.snapshot(Settings {})
+
+  undo(edit shop)
+  expect are_the_same(shop.snapshot(Settings {}), whole) and shop.lamp.heaters.all.size == 3
+  expect jars(shop) == [837, 1068, 1221] and shop.remembered_seconds() == 180
+
+  redo(edit shop)
+  expect are_the_same(shop.snapshot(Settings {}), small) and shop.lamp.ticks == 3800
+}
+
+test "after 21 steps, Undo works twenty times" {
+  var shop = Workshop(:empty, 1)
+  for _ in 0..21 {
+    drag(edit shop, Settings { tool: :heater }, [point(64.0, 90.0)])
+  }
+
+  for _ in 0..20 { expect undo(edit shop) }
+  expect not undo(edit shop) and shop.lamp.heaters.all.size == 1
+}
+
+test "neither Undo nor Redo works during a press, however it ends" {
+  var shop = two_spoonfuls()
+  undo(edit shop)
+  chosen = Settings { tool: each(Tool.all) }
+  _ = shop.apply(:gesture(:press(point(50.0, 100.0))), chosen)
+  held = shop.snapshot(chosen)
+  expect not undo(edit shop) and not redo(edit shop) and are_the_same(shop.snapshot(chosen), held)
+
+  _ = shop.apply(:gesture(each(Gesture.release, Gesture.lose)), chosen)
+  expect undo(edit shop)
+}
+
+test "a scoop is a step of its own if a design cuts it short, or if it began as a touch" {
+  var shop = two_spoonfuls()
+  _ = shop.apply(:gesture(:press(point(50.0, 80.0))), Settings {
+    tool: each(Tool.touch, Tool.scoop),
+  })
+
+  _ = shop.apply(:gesture(:move(point(50.0, 120.0))), Settings { tool: :scoop })
+  _ = shop.apply(:start(:gourd), Settings {})
+  expect undo(edit shop) and shop.lamp.tank.wax_count() == 156
+  expect undo(edit shop) and shop.lamp.tank.wax_count() == 312
+}
+
+type Deed = use(Tool, i8, i8) | start_over | turn_heat(u8) | let_run | take_back | do_again
+
+test "Undo and Redo bring back just what two plain stacks of lamps would" (deeds: [Deed; 10]) {
+  set_time_limit(10m)
+  var shop = two_spoonfuls(), chosen = Settings {}
+  var earlier = List<Snapshot>(), later = List<Snapshot>()
+  while undo(edit shop) {}
+  for _ in 0..3 {
+    earlier.push(shop.snapshot(chosen))
+    redo(edit shop)
+  }
+
+  for deed in deeds {
+    before = shop.snapshot(chosen)
+    var is_step = false
+    match deed {
+      :use(tool, x, y) => {
+        path = [point(64.0 + F64(x), 100.0), point(80.0, 100.0 + F64(y))]
+        drag(edit shop, Settings { ..chosen, tool }, path)
+        is_step = not are_the_same(shop.snapshot(chosen), before)
+      }
+      :start_over => is_step = shop.apply(:start(:empty), chosen).heat == chosen.heat
+      :turn_heat(percent) => chosen.heat = Int(percent) % 21 * 10
+      :let_run => shop.advance(0.1, chosen)
+      :take_back => {
+        chosen.heat = shop.apply(:undo, chosen).heat else chosen.heat
+        if not earlier.is_empty() { later.push(before) }
+        expect are_the_same(shop.snapshot(chosen), earlier.pop() else before)
+      }
+      :do_again => {
+        chosen.heat = shop.apply(:redo, chosen).heat else chosen.heat
+        if not later.is_empty() { earlier.push(before) }
+        expect are_the_same(shop.snapshot(chosen), later.pop() else before)
+      }
+    }
+
+    if is_step {
+      earlier.push(before)
+      later.clear()
+    }
+
+    expect shop.steps.can_undo() != earlier.is_empty() and shop.steps.can_redo() != later.is_empty()
+  }
 }

@@ -1,0 +1,62 @@
+// Lamps for the other tests to share, and ways to make and compare them.
+import ./rules/grid { Point, point }
+import ./rules/pigments { Shade, grains_per_cell }
+import ./settings { Settings }
+import ./workshop { Snapshot, Workshop }
+
+// Presses at the first point, drags through the rest and lets go, with no time passing. Returns
+// whether that was a step.
+pub fn drag(edit shop: Workshop, chosen: Settings, path: [Point]) -> ignorable Bool {
+  _ = shop.apply(:gesture(:press(path[0])), chosen)
+  for at in path[1..] { _ = shop.apply(:gesture(:move(at)), chosen) }
+  shop.apply(:gesture(:release), chosen).is_step
+}
+
+pub fn spoon(edit shop: Workshop, shade: Shade, x: F64, y: F64) -> ignorable Bool {
+  drag(edit shop, Settings { tool: :spoon, shade }, [point(x, y)])
+}
+
+pub fn run(edit shop: Workshop, ticks: Int) {
+  for _ in 0..ticks { shop.advance(0.05, Settings {}) }
+}
+
+// The Empty jar, with a heater and two spoonfuls that don't touch.
+pub fn two_spoonfuls() -> Workshop {
+  var shop = Workshop(:empty, 1)
+  drag(edit shop, Settings { tool: :heater }, [point(64.0, 156.0)])
+  spoon(edit shop, :rose, 50.0, 100.0)
+  spoon(edit shop, :azure, 78.0, 100.0)
+  shop
+}
+
+pub fn cut_down_the_middle(edit shop: Workshop) -> ignorable Bool {
+  drag(edit shop, Settings { tool: :scoop }, [80.0, 93.0, 107.0, 120.0].map(y => point(64.0, y)))
+}
+
+// The same, after gold has joined them and a scoop has parted them.
+pub fn evening() -> Workshop {
+  var shop = two_spoonfuls()
+  spoon(edit shop, :gold, 64.0, 100.0)
+  cut_down_the_middle(edit shop)
+  shop
+}
+
+// The wax cells, blobs, splits and mergers.
+pub fn counts(shop: Workshop) -> [Int; 4] {
+  lamp = shop.lamp
+  [lamp.tank.wax_count(), lamp.blobs.size, lamp.tree.splits, lamp.tree.mergers]
+}
+
+pub fn jars(shop: Workshop) -> List<Int> {
+  left = shop.lamp.tank.jars
+  [left.rose, left.gold, left.azure].map(grains => grains / grains_per_cell)
+}
+
+// Whether two lamps agree in all but their random numbers.
+pub fn are_the_same(a: Snapshot, b: Snapshot) -> Bool {
+  (one, other) = (a.lamp, b.lamp)
+  (one.outline == other.outline and one.heaters == other.heaters and a.heat == b.heat)
+    and (one.tank == other.tank and one.heat == other.heat and one.blobs == other.blobs)
+    and (one.tree == other.tree and one.ticks == other.ticks)
+    and (a.ribbon == b.ribbon and a.ribbon.strands.keys() == b.ribbon.strands.keys())
+}
