@@ -140,7 +140,7 @@ spec fn has_true_ancestors(tank: Tank, tree: Family, old_tank: Tank, first: Size
   }
 }
 
-fn find_contact(tank: Tank) -> (Place, Place)? {
+pub fn find_contact(tank: Tank) -> (Place, Place)? {
   claim if result is some((a, b)) { is_contact(tank, a, b) } else { not has_contact(tank) }
 
   for at, cell in tank.cells {

@@ -24,7 +24,7 @@ pub fn Origin.parents(self) -> List<BlobId> {
   }
 }
 
-// A blob's id is its index in `origins`. Only the three methods below can add to the tree.
+// A blob's id is its index in `origins`. Only the three `record` methods below can add to the tree.
 pub type Family {
   pub readonly origins: List<Origin> = [],
   pub readonly splits: Int = 0,
@@ -69,6 +69,41 @@ spec fn has_split(origins: [Origin], blob: Int) -> Bool {
 }
 
 pub fn Family.new() -> Family { Family {} }
+
+// A tree that was put away, unless it breaks one of the rules above.
+pub fn Family.restore(take origins: List<Origin>) -> Family? {
+  claim if result is some(tree) { tree.origins == origins }
+
+  var has_ended = List.filled(origins.size, false), splits = 0
+  for child, origin in origins {
+    // The later pieces of a split were vouched for with the first.
+    if origin is :split(_) and origins.get(child - 1) == origin { continue }
+
+    for parent in origin.parents() {
+      if not (0 <= parent < child) or has_ended[parent] { return none }
+      has_ended[parent] = true
+    }
+
+    if origin is :split(_) {
+      if origins.get(child + 1) != origin { return none }
+      splits += 1
+    }
+  }
+
+  Family { splits, mergers: origins.count(origin => origin is :merger(_, _)), origins }
+}
+
+// Whether all the wax belongs to blobs that haven't ended.
+pub fn Family.owns_all_wax(self, tank: Tank) -> Bool {
+  claim result == @accounts_for(tank)
+
+  var is_living = List.filled(@origins.size, true)
+  for origin in @origins {
+    for parent in origin.parents() { is_living[parent] = false }
+  }
+
+  tank.cells.all(cell => cell.blob() is not some(blob) or is_living.get(blob) == true)
+}
 
 pub spec fn Family.grew_from(self, earlier: Family) -> Bool {
   earlier.origins.is_prefix_of(@origins)

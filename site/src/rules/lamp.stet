@@ -5,14 +5,15 @@ import ./blobs { Blob }
 import ./bodies { Bodies }
 import ./census
 import ./cohesion { smallest_drop }
-import ./family { Family }
+import ./family { Family, Origin }
 import ./finger { Finger }
+import ./flaws { Flaw }
 import ./flow
 import ./grid { Place, Point }
-import ./heaters { Heater, Heaters }
+import ./heaters { Heater, Heaters, most_heaters }
 import ./outline { Outline }
 import ./paths { has_whole_blobs }
-import ./pigments { Pigment, Shade }
+import ./pigments { Mix, Pigment, Shade }
 import ./tank {
   BlobId, Cell, Cells, Tank, Wax, has_blob, has_the_same_glass, has_the_same_sizes, holds_the_same,
   is_sealed, only_adds_blobs, only_lacks_wax,
@@ -24,6 +25,9 @@ pub const spoon_radius = 7.0
 pub const scoop_radius = 5.0
 
 const fewest_vessel_cells = 600
+
+// No lamp has run for this long, which is over a million years. Sums on ticks below it are safe.
+pub const most_ticks = 1_000_000_000_000_000
 
 pub data Spoonful { at: Point, shade: Shade, radius: F64 = spoon_radius, degrees: F64 = 30.0 }
 
@@ -71,6 +75,66 @@ pub fn Lamp.new(shape: Outline, seed: Int) -> Lamp {
   var vessel = Tank()
   for at in 0..grid.area { vessel.clear(at, is_inside: shape.holds(at)) }
   Lamp { outline: shape, tank: vessel, rng: random.new(seed) }
+}
+
+// With the origins in its tree, this is all that's needed to make a lamp again.
+pub data Parts {
+  outline: Outline,
+  heaters: List<Heater>,
+  cells: Cells,
+  degrees: List<F64>,
+  jars: Mix,
+  ticks: Int,
+}
+
+pub fn Lamp.parts(self) -> Parts {
+  Parts {
+    outline: @outline,
+    heaters: @heaters.all,
+    cells: @tank.cells,
+    degrees: @heat.degrees,
+    jars: @tank.jars,
+    ticks: @ticks,
+  }
+}
+
+// The parts may have come from anywhere. They're refused if they're impossible, and never mended.
+pub fn Lamp.restore(parts: Parts, origins: [Origin]) -> Lamp fails Flaw {
+  claim if succeeds {
+    identical(result.parts(), parts) and result.tree.origins == origins
+  }
+
+  (shape, cells) = (parts.outline, parts.cells)
+  if not (0 <= parts.ticks <= most_ticks) { fail Flaw.damaged }
+  if not shape.could_be_drawn() { fail Flaw.glass }
+  if cells.count(cell => cell is not :glass) < fewest_vessel_cells { fail Flaw.glass }
+  for at in 0..grid.area {
+    if (cells[at] is :glass) == shape.holds(at) { fail Flaw.glass }
+  }
+
+  are_inside = parts.heaters.all(it => grid.place_at(it.at) is some(at) and cells[at] is not :glass)
+  if not are_inside or parts.heaters.size > most_heaters { fail Flaw.heaters }
+
+  heat = Warmth.restore(parts.degrees) else fail Flaw.warmth
+  var vessel = Tank.restore(cells, parts.jars) else fail Flaw.totals
+  var tree = Family.restore(origins) else fail Flaw.tree
+  if not tree.owns_all_wax(vessel) { fail Flaw.tree }
+  if census.find_contact(vessel) is not none { fail Flaw.blobs_touch }
+
+  // A lamp is put away between censuses, so another must find nothing to record.
+  census.update(edit vessel, edit tree)
+  if tree.origins != origins or vessel.cells != cells { fail Flaw.blob_in_pieces }
+
+  Lamp {
+    outline: shape,
+    blobs: blobs.measure(vessel, heat),
+    tank: vessel,
+    heat,
+    heaters: Heaters(parts.heaters),
+    tree,
+    ticks: parts.ticks,
+    rng: random.new(parts.ticks),
+  }
 }
 
 // `power` is 0 when the heaters are off, and 1 as a rule.

@@ -28,6 +28,11 @@ pub fn Outline.new(stroke: [Point], is_mirrored: Bool) -> Outline {
   Outline { corners: smoothed(smoothed(smoothed(evenly_spaced(path)))), is_mirrored }
 }
 
+// For an outline that has been read back. Rounding can give a stroke one corner to spare.
+pub fn Outline.could_be_drawn(self) -> Bool {
+  @corners.size <= corner_count + 1 and @corners.all(at => grid.place_at(at) is not none)
+}
+
 pub fn keep_in_bounds(at: Point) -> Point {
   point(at.x.clamp(top_left.x, bottom_right.x), at.y.clamp(top_left.y, bottom_right.y))
 }

@@ -107,6 +107,21 @@ pub fn Tank.new() -> Tank {
   }
 }
 
+// A tank that was put away, unless it has the wrong amount of some pigment.
+pub fn Tank.restore(take cells: Cells, jars: Mix) -> Tank? {
+  claim if result is some(tank) { tank.cells == cells and tank.jars == jars }
+
+  left = Mix {
+    rose: grains_per_jar - cells.sum(cell => cell.grains(:rose)),
+    gold: grains_per_jar - cells.sum(cell => cell.grains(:gold)),
+    azure: grains_per_jar - cells.sum(cell => cell.grains(:azure)),
+  }
+
+  if jars != left or not jars.covers(Mix {}) { return none }
+
+  Tank { spare_cells: 3 * cells_per_jar - cells.count(cell => cell.is_wax()), cells, jars }
+}
+
 pub fn Tank.wax_count(self) -> Int {
   claim result == wax_in(@cells)
 

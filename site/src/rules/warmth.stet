@@ -36,6 +36,14 @@ pub type Warmth { pub readonly degrees: List<F64> }
 
 pub fn Warmth.new() -> Warmth { Warmth { degrees: List.filled(grid.area, room_degrees) } }
 
+// Warmth that was put away, unless no lamp could have it. The slack is for rounding.
+pub fn Warmth.restore(take degrees: List<F64>) -> Warmth? {
+  claim if result is some(heat) { identical(heat.degrees, degrees) }
+
+  is_possible = degrees.all(it => room_degrees - 0.001 <= it <= hottest_degrees + 0.001)
+  if is_possible and degrees.size == grid.area { Warmth { degrees } } else { none }
+}
+
 pub fn Warmth.is_buoyant(self, at: Place) -> Bool {
   claim result == (lift(@degrees[at]) > 0.0)
 
