@@ -1,4 +1,5 @@
 // Lamps for the other tests to share, and ways to make and compare them.
+import ./lamp_file
 import ./rules/grid { Point, point }
 import ./rules/pigments { Shade, grains_per_cell }
 import ./settings { Settings }
@@ -59,4 +60,10 @@ pub fn are_the_same(a: Snapshot, b: Snapshot) -> Bool {
     and (one.tank == other.tank and one.heat == other.heat and one.blobs == other.blobs)
     and (one.tree == other.tree and one.ticks == other.ticks)
     and (a.ribbon == b.ribbon and a.ribbon.strands.keys() == b.ribbon.strands.keys())
+}
+
+pub fn bytes_of(kept: Snapshot) -> List<u8> {
+  var file = List<u8>()
+  lamp_file.write(kept, piece => file.extend(piece))
+  file
 }

@@ -3,7 +3,7 @@
 import ./rules/blobs { Blob }
 import ./rules/family { Origin }
 import ./rules/grid
-import ./rules/lamp { ticks_per_second }
+import ./rules/lamp { Lamp, most_ticks, ticks_per_second }
 import ./rules/pigments { Mix }
 import ./rules/tank { BlobId }
 
@@ -35,6 +35,38 @@ pub fn Strand.tip(self) -> Stitch { @stitches[@stitches.size - 1] }
 pub type Ribbon { pub readonly strands: Map<BlobId, Strand> = Map(), next_id: BlobId = 0 }
 
 pub fn Ribbon.new() -> Ribbon { Ribbon {} }
+
+// A ribbon that was put away with this lamp, unless it tells another story or couldn't be woven on.
+pub fn Ribbon.restore(take strands: Map<BlobId, Strand>, owner: Lamp) -> Ribbon? {
+  claim if result is some(ribbon) { identical(ribbon.strands, strands) }
+
+  origins = owner.tree.origins
+  is_true = strands.all((id, it) => origins.get(id) == it.origin and it.is_sound(owner.ticks))
+    and owner.blobs.all(blob => strands.get(blob.id)?.tip().tick == owner.ticks)
+  if is_true { Ribbon { strands, next_id: origins.size } } else { none }
+}
+
+// Its stitches are in order, and all of its numbers are safe to work with. A strand may swing past
+// the ribbon's edge, and a knot has the grains of many blobs, so those bounds are loose.
+fn Strand.is_sound(self, now: Int) -> Bool {
+  var last = -most_ticks
+  for stitch in @stitches {
+    grains = [stitch.mix.rose, stitch.mix.gold, stitch.mix.azure]
+    if not (last <= stitch.tick <= now and is_near(stitch.across) and 0.0 < stitch.width < 1.0) {
+      return false
+    }
+
+    if not grains.all(count => 0 <= count < 1 << 40) or grains.sum() == 0 { return false }
+    last = stitch.tick
+  }
+
+  @stitches.size >= 2
+    and -most_ticks <= @mark.tick <= now
+    and is_near(@mark.across)
+    and is_near(@drift)
+}
+
+fn is_near(across: F64) -> Bool { across.abs() < 100.0 }
 
 // Catches up with a lamp, which has these origins in its family tree and these blobs alive.
 pub fn Ribbon.follow(edit self, origins: [Origin], alive: [Blob], tick: Int) {

@@ -16,6 +16,8 @@ pub table Pace | label: Str | speed: F64 {
   fast         | "Fast"     | 3.0
 }
 
+pub const most_heat = 200
+
 // `heat` is the heaters' power, in percent. `seconds_back` is how far the ribbon is wound back.
 pub data Settings {
   tool: Tool = :touch,

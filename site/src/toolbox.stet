@@ -6,7 +6,7 @@ import ./rules/finger { Touch }
 import ./rules/pigments { Pigment, Shade, grains_per_cell }
 import ./rules/tank { grains_per_jar }
 import ./session
-import ./settings { Pace, Settings, Tool, next_tint }
+import ./settings { Pace, Settings, Tool, most_heat, next_tint }
 
 pub var chosen = Settings {}
 
@@ -154,7 +154,7 @@ view Dials() {
   <div class="dials">
     <div class="dial">
       "Heat"
-      <input type="range" aria-label="Heat" min="0" max="200" step="10" value={edit @chosen.heat}/>
+      <input type="range" aria-label="Heat" min="0" max={most_heat} step="10" value={edit @chosen.heat}/>
       <output>
         if @chosen.heat == 0 { "Off" } else { "{@chosen.heat}%" }
       </output>

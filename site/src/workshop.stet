@@ -17,7 +17,7 @@ const most_ticks_per_frame = 5.0
 const remembered_steps = 20
 
 // Something that a person has done.
-pub type Input = start(Design) | gesture(Gesture) | undo | redo
+pub type Input = start(Design) | open(Snapshot) | gesture(Gesture) | undo | redo
 
 // What came of an input. Undo and Redo count as steps here. `heat` is that of a lamp which has
 // just taken the place of the last.
@@ -85,6 +85,7 @@ pub fn Workshop.apply(edit self, input: Input, chosen: Settings) -> Outcome {
       @seed += 1
       @replace_lamp(Workshop(design, @seed).snapshot(chosen), chosen)
     }
+    :open(snapshot) => @replace_lamp(snapshot, chosen)
     :gesture(gesture) => @perform(gesture, chosen)
     :undo | :redo => {
       if @hand.grip is not none { return Outcome {} }

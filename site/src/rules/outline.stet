@@ -1,4 +1,5 @@
 // The shape of a vessel, which is made from one stroke of the pointer.
+import bytes { Bytes }
 import ./grid { Place, Point, point }
 
 pub const axis = F64(grid.width) / 2.0
@@ -18,6 +19,7 @@ const loop_reach = 12.0
 // A closed polygon. If it's mirrored, only the part to the right of the axis counts, and the left
 // is its reflection.
 pub type Outline { pub readonly corners: List<Point>, pub readonly is_mirrored: Bool }
+pub Outline is Bytes
 
 // Closes a stroke and smooths it, as a glassblower would.
 pub fn Outline.new(stroke: [Point], is_mirrored: Bool) -> Outline {
