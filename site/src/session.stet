@@ -4,12 +4,15 @@ import gpu
 import graphics
 import router
 import widgets/toasts
+import ./autosave
 import ./captions
 import ./drawing/braid
 import ./drawing/stage { Stage }
 import ./rules/pigments { Mix }
+import ./settings { Pace }
 import ./toolbox
-import ./workshop { Input, Workshop }
+import ./turns { Occasion }
+import ./workshop { Input, Recipe, Workshop }
 
 // The figures and words that the page shows.
 pub data Readout {
@@ -20,7 +23,7 @@ pub data Readout {
   jars: Mix = Mix {},
   remembered_seconds: Int = 0,
   caption: Text = "",
-  has_own_work: Bool = false,
+  own_work: Recipe? = none,
   can_undo: Bool = false,
   can_redo: Bool = false,
 }
@@ -59,35 +62,73 @@ task find_gpu {
 }
 
 task guard_own_work {
-  run while @readout.has_own_work
+  run while @readout.own_work is not none and @readout.own_work != autosave.saved_recipe
 
   await router.ask_before_leaving("Leave your lamp? It isn't saved.")
 }
 
 // Only the scenery is on the GPU, so a lamp outlasts the loss of it.
 task play {
-  var shop = Workshop(:classic, Random.below(1_000_000)), scenery: Stage? = none
+  var shop = await first_workshop(Random.below(1_000_000)), scenery: Stage? = none
   var last_frame = await Window.next_frame()
+  var last_save = LastSave(shop, last_frame + ms_before_first_save)
   loop {
     now = await Window.next_frame()
     seconds = (now - replace(edit last_frame, now)) / 1000.0
+    var has_stepped = false
     if @has_gpu == true {
-      for input in replace(edit @inputs, []) { apply(edit shop, input) }
+      for input in take replace(edit @inputs, []) {
+        if apply(edit shop, input) { has_stepped = true }
+      }
+
       shop.advance(seconds, toolbox.chosen)
       draw(shop, edit scenery, seconds)
       report(shop)
     } else {
       scenery = none
     }
+
+    if occasion_to_save(shop, has_stepped, last_save, now) is some(occasion) {
+      autosave.save(shop.snapshot(toolbox.chosen), toolbox.chosen.pace, occasion)
+      last_save = LastSave(shop, now + ms_between_saves)
+    }
   }
 }
 
-fn apply(edit shop: Workshop, input: Input) {
+fn first_workshop(seed: Int) -> Workshop {
+  (left, pace) = await autosave.reopen() else return Workshop(:classic, seed)
+  toolbox.set_dials_for_lamp(left.heat)
+  toolbox.set_pace(pace)
+  Workshop.reopen(left, seed)
+}
+
+// After a reload, the first save waits until the page that was here before has surely closed.
+const ms_before_first_save = 1000.0
+const ms_between_saves = 10_000.0
+
+// How things stood when the lamp was last handed over to be saved, and when it's next due.
+data LastSave { heat: Int, pace: Pace, ticks: Int, next_due: F64 }
+
+fn LastSave.new(shop: Workshop, next_due: F64) -> LastSave {
+  LastSave { heat: toolbox.chosen.heat, pace: toolbox.chosen.pace, ticks: shop.lamp.ticks, next_due }
+}
+
+fn occasion_to_save(shop: Workshop, has_stepped: Bool, last: LastSave, now: F64) -> Occasion? {
+  if has_stepped { return Occasion.step }
+  if toolbox.chosen.heat != last.heat or toolbox.chosen.pace != last.pace { return Occasion.setting }
+
+  is_behind = shop.lamp.ticks != last.ticks or autosave.owed is not none
+  if is_behind and now >= last.next_due { Occasion.time } else { none }
+}
+
+// Returns whether it was a step.
+fn apply(edit shop: Workshop, input: Input) -> Bool {
   heaters = shop.lamp.heaters.all.size
   outcome = shop.apply(input, toolbox.chosen)
   if outcome.notice is some(notice) { toasts.show(notice.text) }
   if outcome.heat is some(heat) { toolbox.set_dials_for_lamp(heat) }
   if input is :gesture(_) and shop.lamp.heaters.all.size > heaters { toolbox.move_tint_on() }
+  outcome.is_step
 }
 
 fn draw(shop: Workshop, edit scenery: Stage?, seconds: F64) {
@@ -118,7 +159,7 @@ fn report(shop: Workshop) {
     jars: lamp.tank.jars,
     remembered_seconds: shop.remembered_seconds(),
     caption: captions.caption(shop, toolbox.chosen),
-    has_own_work: shop.has_own_work(),
+    own_work: if shop.has_own_work() { Recipe(lamp) } else { none },
     can_undo: shop.steps.can_undo(),
     can_redo: shop.steps.can_redo(),
   }

@@ -15,12 +15,14 @@ pub fn wind_ribbon(seconds_back: Int) { @chosen.seconds_back = seconds_back }
 // A lamp arrives with its own Heat, and with its ribbon at the present.
 pub fn set_dials_for_lamp(heat: Int) { @chosen = Settings { ..@chosen, heat, seconds_back: 0 } }
 
+pub fn set_pace(pace: Pace) { @chosen.pace = pace }
+
 pub fn move_tint_on() { @chosen.tint = @chosen.tint.map(next_tint) }
 
 action start(design: Design) {
   skip if running
 
-  if session.readout.has_own_work {
+  if session.readout.own_work is not none {
     is_agreed = await dialog.confirm(
       "Replace your lamp?",
       detail: "You've changed it. Undo can bring it back for twenty steps, but not once you reload or leave the page.",

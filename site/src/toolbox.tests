@@ -1,7 +1,7 @@
 import test_tabs { BrowserTab, css, wait }
 import ./settings { Tool }
 import ./viewer {
-  choose, figures, use_color, color_at, open_empty_jar, open_workshop, point_at, seen_at,
+  asks_on_reload, choose, figures, use_color, color_at, open_empty_jar, open_workshop, point_at, seen_at,
   seen_on_ribbon, stroke, tally,
 }
 
@@ -346,7 +346,7 @@ test "a design replaces a person's own lamp only if they agree" {
   expect tally(tab) == "8 blobs, 0 splits, 0 mergers"
 }
 
-test "the page asks before a design or a reload just when a tool has made something" {
+test "the page asks before a design just when a tool has made something, and after a reload too" {
   set_time_limit(20m)
   tool = each(Tool.all)
   tab = open_workshop(is_drawn: false)
@@ -356,8 +356,9 @@ test "the page asks before a design or a reload just when a tool has made someth
   expect tab.is_visible("Replace your lamp?") == (tool != :touch)
 
   if tool != :touch { tab.click("Keep mine") }
-  tab.reload()
-  expect tab.browser_messages().has("Leave site?") == (tool != :touch)
+  expect not asks_on_reload(tab)
+  tab.click("Globe")
+  expect tab.is_visible("Replace your lamp?") == (tool != :touch)
 }
 
 test "wax can be spooned in with only a keyboard" {

@@ -3,8 +3,8 @@ import test_tabs { BrowserTab, TestColor, css, open_blank_tab, wait }
 
 // Opens the page with a GPU, and lets it draw its first few frames. A test that reads only the
 // page's words is much quicker if nothing is drawn.
-pub fn open_workshop(is_drawn: Bool = true) -> BrowserTab {
-  tab = open_blank_tab()
+pub fn open_workshop(is_drawn: Bool = true, browser: Str = "tab") -> BrowserTab {
+  tab = open_blank_tab(browser: browser)
   tab.add_gpu()
   tab.resize(800, 600)
   tab.set_frame_rate(4)
@@ -92,4 +92,22 @@ pub fn jars(tab: BrowserTab) -> Text { tab.texts(css(".jars output")).join("/") 
 pub fn choose(tab: BrowserTab, label: Str) {
   tab.click(label)
   wait(750ms)
+}
+
+// Reloads the page, and says whether it asked first.
+pub fn asks_on_reload(tab: BrowserTab) -> Bool {
+  asked = tab.browser_messages().count(message => message == "Leave site?")
+  tab.reload()
+  tab.set_gpu_drawing(false)
+  wait(750ms)
+  tab.browser_messages().count(message => message == "Leave site?") > asked
+}
+
+pub fn notices(tab: BrowserTab) -> List<Text> { tab.texts(css(".toast")) }
+
+// In an empty jar, places a heater and two spoonfuls that don't touch.
+pub fn add_two_spoonfuls(tab: BrowserTab) {
+  use_color(tab, "Heater", "Heater that gathers rose", 64.0, 156.0)
+  use_color(tab, "Spoon", "Rose", 50.0, 100.0)
+  use_color(tab, "Spoon", "Azure", 78.0, 100.0)
 }

@@ -47,6 +47,12 @@ pub type Workshop {
   seed: Int,
 }
 
+// Its seed is for the next design.
+pub fn Workshop.reopen(take left: Snapshot, seed: Int) -> Workshop {
+  Snapshot { lamp, ribbon, first_recipe, .. } = take left
+  Workshop { lamp, ribbon, first_recipe, seed }
+}
+
 pub fn Workshop.new(design: Design, seed: Int) -> Workshop {
   built = design.build(seed)
   var shop = Workshop { first_recipe: Recipe(built), lamp: built, seed }

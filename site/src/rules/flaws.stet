@@ -1,6 +1,7 @@
 // Why a lamp that comes from a file or from storage is refused.
 
 pub table Flaw | text: Str {
+  unreadable | "The browser couldn't read it."
   not_a_lamp | "It isn't a lamp's file."
   damaged | "It's damaged, or part of it is missing."
   glass | "Its glass isn't a vessel that can be drawn."

@@ -1,0 +1,134 @@
+// Saves the running lamp, for the page to reopen with.
+import browser
+import bytes { Bytes }
+import page
+import storage
+import widgets/toasts
+import ./files
+import ./lamp_file
+import ./rules/flaws { Flaw }
+import ./settings { Pace }
+import ./turns { Occasion, Step, Turn, may_save, stronger }
+import ./workshop { Recipe, Snapshot }
+
+const key = "running"
+
+data Label is Bytes { turn: Turn, pace: Pace, first_recipe: Recipe }
+
+data Job { label: Label, kept: Frozen<Snapshot> }
+
+// A state of this tab's lamp that's known to be in storage.
+data Safe { step: Step?, recipe: Recipe }
+
+var turn = Turn { tab: page.uuid(), step: none }
+var safe: Safe? = none
+var waiting: Job? = none
+var has_failed = false
+
+// The strongest reason to save that hasn't been dealt with.
+pub var owed: Occasion? = Occasion.opening
+
+pub live saved_recipe = @safe?.recipe
+
+// Other tabs can tell from this lock that this one is open.
+task stay_open { await files.alone(@turn.tab, () => await until false) }
+
+fn is_open(tab: Str) -> Bool {
+  locks = await navigator.locks.query() catch _ { return true }
+  locks.held?.any(lock => lock.name == tab) == true
+}
+
+// The lamp and the pace that were left. It's none at a first visit, or if they can't be read.
+pub fn reopen() -> (Snapshot, Pace)? {
+  match await Storage.get_file(key) {
+    :found(file) => await open_saved(file) catch flaw {
+      toasts.show("Your last lamp couldn't be opened. {flaw.text}", kind: :error, duration: 0s)
+      none
+    }
+    :missing => none
+    :failed(_) => {
+      toasts.show("Your last lamp couldn't be looked for, since storage was refused.", kind: :error)
+      none
+    }
+  }
+}
+
+fn open_saved(stored: File) -> (Snapshot, Pace) fails Flaw {
+  (label, file) = await files.take_apart<Label>(stored)
+  contents = await files.contents(file)
+
+  // Even if the lamp is refused, this tab may then save Classic in its place.
+  @turn.step = label.turn.step
+  kept = lamp_file.load(contents)
+  @safe = Safe { step: label.turn.step, recipe: Recipe(kept.lamp) }
+  (Snapshot { ..kept, first_recipe: label.first_recipe }, label.pace)
+}
+
+// If a save is under way, only the newest of those that are asked for meanwhile comes after it.
+pub fn save(take kept: Snapshot, pace: Pace, occasion: Occasion) {
+  if occasion is :step { @turn.step = Step { at: Clock.now(), tab: @turn.tab } }
+  owe(occasion)
+  label = Label { turn: @turn, pace, first_recipe: kept.first_recipe }
+  @waiting = Job { label, kept: Frozen.of(kept) }
+  do_jobs()
+}
+
+fn owe(occasion: Occasion) { @owed = stronger(@owed else :time, occasion) }
+
+action do_jobs() {
+  skip if running
+
+  while @waiting.take() is some(job) {
+    occasion = @owed.take() else :time
+    has_begun = await files.alone(key, () => @has_failed = not await save_in_turn(job, occasion))
+    if not has_begun { @has_failed = true }
+    if @has_failed { owe(occasion) }
+  }
+}
+
+// Returns false if storage has failed. It isn't a failure that it's another tab's turn.
+fn save_in_turn(job: Job, occasion: Occasion) -> Bool {
+  // Only a step may overwrite what the browser can't read, since that may be good.
+  stored = await stored_turn() catch _ {
+    if occasion is :step { none } else { return false }
+  }
+
+  is_rival_open = stored is some(rival) and await is_open(rival.tab)
+  if not may_save(job.label.turn, occasion, stored, is_rival_open, Clock.now()) { return true }
+  if not await files.store(key, job.label, job.kept.value) { return false }
+
+  @safe = Safe { step: job.label.turn.step, recipe: Recipe(job.kept.lamp) }
+  true
+}
+
+// A lamp whose label is damaged is nobody's.
+fn stored_turn() -> Turn? fails Flaw {
+  match await Storage.get_file(key) {
+    :found(file) => (await files.take_apart<Label>(file) catch :damaged { return none }).0.turn
+    :missing => none
+    :failed(_) => fail Flaw.unreadable
+  }
+}
+
+live other_tabs = storage.watch(key, on.outside_change: see_if_replaced())
+
+action see_if_replaced() {
+  queue if running
+
+  await files.alone(key, () => {
+    stored = await stored_turn() catch _ { none }
+    if stored?.step != @safe?.step { @safe = none }
+  })
+}
+
+// It stays until it's dismissed, or a save has worked.
+task tell_of_failure {
+  run while @has_failed
+
+  _ = await toasts.show_with_button(
+    "Your lamp couldn't be saved, since storage is full or refused. You can still download it from the shelf.",
+    "OK",
+    kind: :error,
+    duration: 0s,
+  )
+}

@@ -1,0 +1,69 @@
+// Lamps as the browser's files. A stored lamp has a label in front, which is quick to read by itself.
+import browser
+import bytes { Anywhere, Bytes }
+import crc
+import ./lamp_file { signature }
+import ./rules/flaws { Flaw }
+import ./workshop { Snapshot }
+
+// This much of a file takes about 5 ms to make.
+const bytes_between_pauses = 250_000
+
+// It pauses now and then, so that the page can go on drawing.
+pub fn pack(kept: Snapshot, name: Str = "") -> File {
+  var pieces = List<Blob>(), unpaused = 0
+  await lamp_file.write(kept, piece => {
+    pieces.push(Blob([Uint8Array(piece)]))
+    unpaused += piece.size
+
+    // A hidden tab draws nothing, and its pauses would last a second each.
+    if unpaused > bytes_between_pauses and Window.is_visible() {
+      unpaused = 0
+      await sleep(1ms)
+    }
+  })
+
+  File([Blob(pieces)], name, type: "application/octet-stream")
+}
+
+fn bytes_in(file: File, start: Int, end: Int) -> List<u8> fails Flaw {
+  await Files.read_bytes(Files.slice(file, start, end)) else fail Flaw.unreadable
+}
+
+// A file of some other kind may be huge, so no more than its start is read.
+pub fn contents(file: File) -> List<u8> fails Flaw {
+  start = await bytes_in(file, 0, signature.size)
+  if start == signature.bytes { await bytes_in(file, 0, Files.size(file)) } else { start }
+}
+
+pub fn unpack(file: File) -> Snapshot fails Flaw { lamp_file.load(await contents(file)) }
+
+// A label comes after its size and its checksum.
+const label_start = 8
+
+// Returns false if storage is full or refused, and what was there before is then as it was.
+pub fn store<Label: Bytes<Anywhere>>(key: Str, label: Label, kept: Snapshot) -> Bool {
+  written = bytes.encode(label)
+  head = concat([u32(written.size).le_bytes(), crc.crc32(0, written).le_bytes(), written])
+  await Storage.set_file(key, File([Uint8Array(head), await pack(kept)], key))
+}
+
+// The label of a stored file, and the lamp's own file.
+pub fn take_apart<Label: Bytes<Anywhere> + Owned>(stored: File) -> (Label, File) fails Flaw {
+  head = await bytes_in(stored, 0, label_start)
+  end = label_start + Int(head.le32(0) else fail Flaw.damaged)
+  written = await bytes_in(stored, label_start, end)
+  if head.le32(4) != crc.crc32(0, written) { fail Flaw.damaged }
+
+  label = bytes.try_decode<Label>(written) else fail Flaw.damaged
+  (label, Files.slice(stored, end, Files.size(stored)))
+}
+
+// Does some work while no other tab is doing any under this name. If storage is refused, it returns
+// false and doesn't begin.
+pub fn alone(name: Str, work: fn()) -> ignorable Bool {
+  if not navigator.supports("locks") { return false }
+
+  _ = await navigator.locks.request(name, _ => await work()) catch _ { return false }
+  true
+}
