@@ -211,6 +211,77 @@ html, body { margin: 0; height: 100%; overflow: hidden; background: #0c0a16; }
 .level { height: 0.4rem; border-radius: 1rem; background: #ffffff14; overflow: hidden; }
 .level div { height: 100%; background: var(--wax); transition: width 0.3s; }
 
+/* The shelf */
+
+:is(.keep, .shelf) { background: #171223; border: 1px solid var(--panel-edge); }
+.keep h2 { margin-bottom: 1rem; }
+
+.shelf[open] {
+  display: flex;
+  flex-direction: column;
+  gap: 0;
+  width: min(56rem, 100vw - 1rem);
+  max-width: none;
+  max-height: calc(100dvh - 1rem);
+  padding: 0;
+  overflow: hidden;
+}
+
+.shelf > * { margin: 0; }
+.shelf header { display: flex; align-items: center; gap: 0.8rem; padding: 0.7rem 0.7rem 0.7rem 1.2rem; border-bottom: 3px solid var(--brass); }
+.shelf header h2 { font-size: 1.4rem; }
+.shelf header p { margin: 0; color: var(--muted-foreground); }
+.shelf header button { margin-left: auto; }
+
+/* Each row of lamps stands on a plank that runs from wall to wall. */
+.cabinet {
+  --picture: 11rem;
+  --plank: 2.8rem;
+  --row: calc(var(--picture) + var(--plank));
+  min-height: var(--row);
+  overflow-y: auto;
+  outline: none;
+  background:
+    linear-gradient(
+      #0009, #0000 2.5rem, #0000 calc(var(--picture) - 0.9rem),
+      #3a2019 calc(var(--picture) - 0.9rem), #6b402c var(--picture),
+      #8d5c3a var(--picture), #45261b calc(var(--picture) + 2px), #2c1813
+    ) 0 0 / 100% var(--row) local,
+    #1b1429;
+}
+
+.cabinet > p { margin: 0; padding: 3.5rem 2rem 0; font: italic 1.05rem/1.5 var(--font-heading); text-align: center; color: #c9b79f; }
+.cabinet ul { display: grid; grid-template-columns: repeat(6, minmax(0, 1fr)); margin: 0; padding: 0 0.4rem; list-style: none; }
+.cabinet li { position: relative; margin: 0; }
+
+.stand { display: grid; grid-template: var(--picture) var(--plank) / minmax(0, 1fr); place-items: center; gap: 0; width: 100%; height: auto; padding: 0; }
+button.stand { background: none; border-radius: 0.4rem; outline-offset: -2px; }
+button.stand:is(:hover, :focus-visible) { background: radial-gradient(closest-side, #d8ac6c33, #0000); }
+
+.stand .name {
+  grid-row: 2;
+  max-width: calc(100% - 0.5rem);
+  max-height: calc(var(--plank) - 0.4rem);
+  padding: 0.2rem 0.5rem;
+  overflow: hidden;
+  overflow-wrap: anywhere;
+  white-space: normal;
+  font: 0.85rem/1.1 var(--font-heading);
+  text-align: center;
+  color: #23150a;
+  background: linear-gradient(#ecc98f, #bd8f4e);
+  border-radius: 0.2rem;
+  box-shadow: 0 1px 2px black;
+}
+
+.unreadable { display: grid; justify-items: center; gap: 0.4rem; color: var(--muted-foreground); }
+.remove { position: absolute; inset: 0.2rem 0 auto auto; color: var(--muted-foreground); }
+
+@media (max-width: 760px) {
+  .cabinet ul { grid-template-columns: repeat(3, minmax(0, 1fr)); }
+  .cabinet { --picture: 9rem; }
+}
+
 /* On a phone or an upright tablet, the toolbox goes under the lamp and its ribbon. */
 
 @media (max-width: 900px) and (orientation: portrait), (max-width: 560px) {

@@ -7,6 +7,7 @@ import widgets/toasts
 import widgets/tooltips
 import ./drawing/stage
 import ./hand { Gesture }
+import ./keeping
 import ./rules/census
 import ./rules/family { Family }
 import ./rules/grid { Point, point }
@@ -41,6 +42,7 @@ view Page() {
     } else {
       <p class="hint">{session.readout.caption}</p>
     }
+    <keeping.Dialogs/>
     <dialog.ConfirmDialog/>
     <toasts.ToastList/>
     <tooltips.Tooltips/>

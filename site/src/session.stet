@@ -3,6 +3,7 @@ import browser
 import gpu
 import graphics
 import router
+import widgets/dialog
 import widgets/toasts
 import ./autosave
 import ./captions
@@ -11,8 +12,8 @@ import ./drawing/stage { Stage }
 import ./rules/pigments { Mix }
 import ./settings { Pace }
 import ./toolbox
-import ./turns { Occasion }
-import ./workshop { Input, Recipe, Workshop }
+import ./turns { Occasion, stronger }
+import ./workshop { Input, Recipe, Snapshot, Workshop }
 
 // The figures and words that the page shows.
 pub data Readout {
@@ -39,6 +40,35 @@ var inputs: List<Input> = []
 
 pub fn send(input: Input) {
   if @has_gpu == true { @inputs.push(input) }
+}
+
+// Returns false if the person would rather go on with their own.
+pub fn replace_lamp(take input: Input) -> Bool {
+  is_agreed = @readout.own_work is none or await dialog.confirm(
+    "Replace your lamp?",
+    detail: "You've changed it. Undo can bring it back for twenty steps, but not once you reload or leave the page.",
+    accept: "Replace it",
+    decline: "Keep mine",
+    is_destructive: true,
+  )
+  if is_agreed { send(input) }
+  is_agreed
+}
+
+var is_copy_wanted = false
+var latest_copy: Frozen<Snapshot>? = none
+
+// The running lamp, as it is at the next frame.
+pub fn copy_of_lamp() -> Frozen<Snapshot> {
+  @is_copy_wanted = true
+  await until not @is_copy_wanted
+  @latest_copy else panic("the frame has made one")
+}
+
+// The workshop hears of it at the next frame that has a GPU, but there's nothing to ask from now on.
+pub fn mark_as_kept(recipe: Recipe) {
+  @inputs.push(:keep(recipe))
+  if @readout.own_work == recipe { @readout.own_work = none }
 }
 
 pub fn show_lamp_on(canvas: HTMLCanvasElement) { @lamp_canvas = canvas }
@@ -75,10 +105,10 @@ task play {
   loop {
     now = await Window.next_frame()
     seconds = (now - replace(edit last_frame, now)) / 1000.0
-    var has_stepped = false
+    var done = Occasion.time
     if @has_gpu == true {
       for input in take replace(edit @inputs, []) {
-        if apply(edit shop, input) { has_stepped = true }
+        done = stronger(done, apply(edit shop, input))
       }
 
       shop.advance(seconds, toolbox.chosen)
@@ -88,7 +118,12 @@ task play {
       scenery = none
     }
 
-    if occasion_to_save(shop, has_stepped, last_save, now) is some(occasion) {
+    if @is_copy_wanted {
+      @latest_copy = Frozen.of(shop.snapshot(toolbox.chosen))
+      @is_copy_wanted = false
+    }
+
+    if occasion_to_save(shop, done, last_save, now) is some(occasion) {
       autosave.save(shop.snapshot(toolbox.chosen), toolbox.chosen.pace, occasion)
       last_save = LastSave(shop, now + ms_between_saves)
     }
@@ -113,22 +148,22 @@ fn LastSave.new(shop: Workshop, next_due: F64) -> LastSave {
   LastSave { heat: toolbox.chosen.heat, pace: toolbox.chosen.pace, ticks: shop.lamp.ticks, next_due }
 }
 
-fn occasion_to_save(shop: Workshop, has_stepped: Bool, last: LastSave, now: F64) -> Occasion? {
-  if has_stepped { return Occasion.step }
+fn occasion_to_save(shop: Workshop, done: Occasion, last: LastSave, now: F64) -> Occasion? {
+  if done is not :time { return done }
   if toolbox.chosen.heat != last.heat or toolbox.chosen.pace != last.pace { return Occasion.setting }
 
   is_behind = shop.lamp.ticks != last.ticks or autosave.owed is not none
   if is_behind and now >= last.next_due { Occasion.time } else { none }
 }
 
-// Returns whether it was a step.
-fn apply(edit shop: Workshop, input: Input) -> Bool {
+// Returns the reason that it gives to save the lamp, which may be no more than time does.
+fn apply(edit shop: Workshop, input: Input) -> Occasion {
   heaters = shop.lamp.heaters.all.size
   outcome = shop.apply(input, toolbox.chosen)
   if outcome.notice is some(notice) { toasts.show(notice.text) }
   if outcome.heat is some(heat) { toolbox.set_dials_for_lamp(heat) }
   if input is :gesture(_) and shop.lamp.heaters.all.size > heaters { toolbox.move_tint_on() }
-  outcome.is_step
+  if outcome.is_step { :step } else if input is :keep(_) { :setting } else { :time }
 }
 
 fn draw(shop: Workshop, edit scenery: Stage?, seconds: F64) {

@@ -1,6 +1,6 @@
 // The panel of tools and dials.
 import icons { Icon }
-import widgets/dialog
+import ./keeping
 import ./rules/designs { Design }
 import ./rules/finger { Touch }
 import ./rules/pigments { Pigment, Shade, grains_per_cell }
@@ -22,18 +22,7 @@ pub fn move_tint_on() { @chosen.tint = @chosen.tint.map(next_tint) }
 action start(design: Design) {
   skip if running
 
-  if session.readout.own_work is not none {
-    is_agreed = await dialog.confirm(
-      "Replace your lamp?",
-      detail: "You've changed it. Undo can bring it back for twenty steps, but not once you reload or leave the page.",
-      accept: "Replace it",
-      decline: "Keep mine",
-      is_destructive: true,
-    )
-    if not is_agreed { return }
-  }
-
-  session.send(:start(design))
+  _ = await session.replace_lamp(:start(design))
 }
 
 pub view Toolbox() {
@@ -134,6 +123,8 @@ view Keeping() {
       <Icon name={icons.redo_2}/>
       <span class="sr-only">"Redo"</span>
     </button>
+    <button on.click={keeping.ask_for_name()}><span>"Keep"</span></button>
+    <button on.click={keeping.open_shelf()}><span>"Shelf"</span></button>
   </div>
 }
 

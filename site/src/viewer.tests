@@ -111,3 +111,12 @@ pub fn add_two_spoonfuls(tab: BrowserTab) {
   use_color(tab, "Spoon", "Rose", 50.0, 100.0)
   use_color(tab, "Spoon", "Azure", 78.0, 100.0)
 }
+
+pub fn keep_as(tab: BrowserTab, name: Str) {
+  tab.click("Keep")
+  tab.type("Name", name)
+  choose(tab, "Put it on the shelf")
+}
+
+// The names on the shelf, which has to be open.
+pub fn shelf_names(tab: BrowserTab) -> List<Text> { tab.texts(css(".shelf .name")) }

@@ -17,7 +17,7 @@ const most_ticks_per_frame = 5.0
 const remembered_steps = 20
 
 // Something that a person has done.
-pub type Input = start(Design) | open(Snapshot) | gesture(Gesture) | undo | redo
+pub type Input = start(Design) | open(Snapshot) | gesture(Gesture) | undo | redo | keep(Recipe)
 
 // What came of an input. Undo and Redo count as steps here. `heat` is that of a lamp which has
 // just taken the place of the last.
@@ -60,7 +60,7 @@ pub fn Workshop.new(design: Design, seed: Int) -> Workshop {
   shop
 }
 
-// Whether a person has made something here that no design would bring back.
+// Whether a person has changed the lamp since it was started, kept or opened.
 pub fn Workshop.has_own_work(self) -> Bool { Recipe(@lamp) != @first_recipe }
 
 pub fn Workshop.watched_blob(self, chosen: Settings) -> Blob? {
@@ -93,6 +93,11 @@ pub fn Workshop.apply(edit self, input: Input, chosen: Settings) -> Outcome {
     }
     :open(snapshot) => @replace_lamp(snapshot, chosen)
     :gesture(gesture) => @perform(gesture, chosen)
+    :keep(recipe) => {
+      // Keeping takes a moment, so this may be another lamp by now.
+      if recipe == Recipe(@lamp) { @first_recipe = recipe }
+      Outcome {}
+    }
     :undo | :redo => {
       if @hand.grip is not none { return Outcome {} }
 
