@@ -261,21 +261,29 @@ button.stand:is(:hover, :focus-visible) { background: radial-gradient(closest-si
 .stand .name {
   grid-row: 2;
   max-width: calc(100% - 0.5rem);
-  max-height: calc(var(--plank) - 0.4rem);
-  padding: 0.2rem 0.5rem;
+  display: -webkit-box;
+  -webkit-box-orient: vertical;
+  -webkit-line-clamp: 2;
+  padding: 0 0.5rem;
+  border-block: 0.2rem solid #0000;
   overflow: hidden;
   overflow-wrap: anywhere;
   white-space: normal;
   font: 0.85rem/1.1 var(--font-heading);
   text-align: center;
   color: #23150a;
-  background: linear-gradient(#ecc98f, #bd8f4e);
+  background: linear-gradient(#ecc98f, #bd8f4e) border-box;
   border-radius: 0.2rem;
   box-shadow: 0 1px 2px black;
 }
 
+.paints { position: absolute; width: 0; height: 0; }
+.stand .portrait { width: 100%; height: calc(100% - 1.2rem); align-self: end; margin-bottom: 0.35rem; overflow: visible; }
+.portrait .rim { stroke: #8d93b8; stroke-width: 2.6; stroke-linejoin: round; }
+.portrait ellipse { fill: var(--cream); }
+
 .unreadable { display: grid; justify-items: center; gap: 0.4rem; color: var(--muted-foreground); }
-.remove { position: absolute; inset: 0.2rem 0 auto auto; color: var(--muted-foreground); }
+.remove { position: absolute; inset: 0.2rem 0.2rem auto auto; color: var(--muted-foreground); }
 
 @media (max-width: 760px) {
   .cabinet ul { grid-template-columns: repeat(3, minmax(0, 1fr)); }
@@ -285,7 +293,7 @@ button.stand:is(:hover, :focus-visible) { background: radial-gradient(closest-si
 /* On a phone or an upright tablet, the toolbox goes under the lamp and its ribbon. */
 
 @media (max-width: 900px) and (orientation: portrait), (max-width: 560px) {
-  .workshop { display: grid; grid-template: minmax(0, 1fr) auto 11.5rem / minmax(0, 1fr) 8rem; }
+  .workshop { display: grid; grid-template: minmax(0, 1fr) auto 14rem / minmax(0, 1fr) 8rem; }
   #lamp, .family, .hint, .toolbox { position: static; width: 100%; max-height: none; }
   .family { grid-area: 1 / 2; position: relative; inset: auto; }
   .legend { top: 35%; font-size: 0.8rem; }

@@ -3,6 +3,7 @@ import browser
 import icons { Icon }
 import widgets/dialog
 import widgets/toasts
+import ./drawing/portrait
 import ./files
 import ./session
 import ./shelf { Kept }
@@ -118,6 +119,7 @@ action remove(entry: Entry) {
 view ShelfDialog() {
   <dialog.Dialog class="shelf" aria-labelledby="shelf-title" on.close={@is_shelf_open = false}>
     <shelf.Follow/>
+    <portrait.Paints/>
     <header>
       <h2 id="shelf-title">"The shelf"</h2>
       if shelf.listing is :lamps(all) { <p>"{all.size} of {most_lamps}"</p> }
@@ -146,6 +148,7 @@ view KeptLamp(kept: Kept) {
   <li>
     if kept.file is some(file) and kept.look is not :unreadable {
       <button class="plain stand" on.click={open(file, title)}>
+        if kept.look is :sound(seen) { <portrait.Picture of={seen.value}/> }
         <span class="name">{title}</span>
       </button>
     } else {

@@ -39,7 +39,14 @@ test "an evening's lamp is undone, redone, kept, and taken down again as it was"
   for _ in 0..2 { choose(tab, "Redo") }
 
   keep_as(tab, " Evening ")
-  expect on_shelf(tab) == ["Evening"]
+  choose(tab, "Shelf")
+  expect shelf_names(tab) == ["Evening"]
+
+  // The jar is 84 cells wide, and its blobs reach from 43 to 85.
+  (jar, blobs) = (tab.bounding_box(css(".portrait .liquid")), tab.bounding_boxes(css(".wax path")))
+  expect blobs.map(it => (22.0 + 84.0 * (it.x - jar.x) / jar.width).round()).sorted()
+    == [43.0, 57.0, 71.0]
+  tab.click("Close")
   choose(tab, "Gourd")
   expect figures(tab).starts_with("2,968 cells")
   tab.click("Keep")

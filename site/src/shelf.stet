@@ -3,6 +3,7 @@ import browser
 import page
 import storage
 import worker
+import ./drawing/portrait { Portrait }
 import ./files
 import ./lamp_file
 import ./shelving { Entry, Label, Name, new_label, placing_of }
@@ -10,7 +11,7 @@ import ./workshop { Snapshot }
 
 const folder = "shelf/"
 
-pub type Look = unchecked | unreadable | sound
+pub type Look = unchecked | unreadable | sound(Frozen<Portrait>)
 
 // `file` is the lamp's own, which can't be found if its label is damaged.
 pub data Kept { entry: Entry, file: File?, look: Look = :unchecked }
@@ -120,6 +121,6 @@ fn check(file: File?) -> Look {
 }
 
 fn look_of(contents: [u8]) -> Look {
-  _ = lamp_file.load(contents) catch _ { return :unreadable }
-  :sound
+  kept = lamp_file.load(contents) catch _ { return :unreadable }
+  :sound(Frozen.of(Portrait(kept.lamp)))
 }

@@ -86,7 +86,7 @@ pub fn Fitting.quad(self) -> Quad {
 }
 
 // A cap tapers, and a foot has a waist. `along` goes from 0 at the joint to 1 at the end.
-fn Fitting.radius_at(self, along: F32) -> F32 {
+pub fn Fitting.radius_at(self, along: F32) -> F32 {
   if not @is_foot() { return @radius * mix(1, 0.72, along) }
 
   @radius * (0.58 + max(0.42 - along, (along - 0.42) * 0.66))
