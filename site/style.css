@@ -233,6 +233,8 @@ html, body { margin: 0; height: 100%; overflow: hidden; background: #0c0a16; }
 .shelf header p { margin: 0; color: var(--muted-foreground); }
 .shelf header button { margin-left: auto; }
 
+.shelf footer { display: flex; flex-wrap: wrap; justify-content: center; gap: 0.5rem; padding: 0.7rem; border-top: 1px solid var(--panel-edge); }
+
 /* Each row of lamps stands on a plank that runs from wall to wall. */
 .cabinet {
   --picture: 11rem;
@@ -287,7 +289,7 @@ button.stand:is(:hover, :focus-visible) { background: radial-gradient(closest-si
 
 @media (max-width: 760px) {
   .cabinet ul { grid-template-columns: repeat(3, minmax(0, 1fr)); }
-  .cabinet { --picture: 9rem; }
+  .cabinet { --picture: 7.6rem; }
 }
 
 /* On a phone or an upright tablet, the toolbox goes under the lamp and its ribbon. */

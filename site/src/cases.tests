@@ -1,9 +1,11 @@
 // Lamps for the other tests to share, and ways to make and compare them.
 import ./lamp_file
+import ./ribbon { Ribbon }
 import ./rules/grid { Point, point }
+import ./rules/lamp { Lamp, Parts }
 import ./rules/pigments { Shade, grains_per_cell }
 import ./settings { Settings }
-import ./workshop { Snapshot, Workshop }
+import ./workshop { Recipe, Snapshot, Workshop }
 
 // Presses at the first point, drags through the rest and lets go, with no time passing. Returns
 // whether that was a step.
@@ -66,4 +68,13 @@ pub fn bytes_of(kept: Snapshot) -> List<u8> {
   var file = List<u8>()
   lamp_file.write(kept, piece => file.extend(piece))
   file
+}
+
+// A Classic that has stood still for 36 minutes, so that each of its strands is as long as any gets.
+pub fn with_a_full_ribbon() -> Snapshot {
+  young = Workshop(:classic, 0).lamp
+  aged = Lamp.restore(Parts { ..young.parts(), ticks: 36 * 60 * 20 }, young.tree.origins)
+  var woven = Ribbon()
+  for tick in 0..=aged.ticks { woven.follow(aged.tree.origins, aged.blobs, tick) }
+  Snapshot { first_recipe: Recipe(aged), lamp: aged, ribbon: woven, heat: 100 }
 }

@@ -1,6 +1,7 @@
 // The dialogs in which a person keeps a lamp, and brings one back from the shelf or a file.
 import browser
 import icons { Icon }
+import uploads
 import widgets/dialog
 import widgets/toasts
 import ./drawing/portrait
@@ -64,7 +65,7 @@ action keep(typed: Text) {
     }
   }
 
-  session.mark_as_kept(Recipe(snapshot.lamp))
+  session.send(:keep(Recipe(snapshot.lamp)))
   toasts.show("“{chosen_name}” is on the shelf.", kind: :success)
   @offer = none
 }
@@ -96,10 +97,20 @@ action open(file: File, title: Text) {
 
   opened = await files.unpack(file) catch flaw {
     toasts.show("“{title}” couldn't be opened. {flaw.text}", kind: :error, duration: 10s)
+
+    // If it came from the shelf, it has been damaged since it was listed.
+    shelf.check_all_again()
     return
   }
 
   if await session.replace_lamp(:open(opened)) { @is_shelf_open = false }
+}
+
+action download() {
+  skip if running
+
+  snapshot = await session.copy_of_lamp()
+  Files.download(await files.pack(snapshot.value, name: "My lamp.waxlamp"))
 }
 
 action remove(entry: Entry) {
@@ -139,6 +150,15 @@ view ShelfDialog() {
         </ul>
       }
     </div>
+    <footer>
+      <button on.click={download()}><Icon name={icons.download}/>"Download your lamp"</button>
+      <uploads.FileButton
+        multiple={false}
+        on.files={for file in value { open(file, Files.name(file)) }}
+      >
+        <Icon name={icons.folder_open}/>"Open a file"
+      </uploads.FileButton>
+    </footer>
   </dialog.Dialog>
 }
 

@@ -1,7 +1,12 @@
+import bytes
+import crc
 import test_tabs { BrowserTab, css, wait }
+import ./cases { bytes_of, with_a_full_ribbon }
+import ./lamp_file
+import ./settings
 import ./viewer {
-  add_two_spoonfuls, asks_on_reload, choose, figures, jars, keep_as, notices, open_empty_jar,
-  open_workshop, shelf_names, stroke, use_color,
+  add_two_spoonfuls, asks_on_reload, choose, figures, jars, keep_as, open_empty_jar,
+  open_without_gpu, shelf_names, stroke, use_color,
 }
 
 with test_tabs
@@ -73,12 +78,9 @@ test "an evening's lamp is undone, redone, kept, and taken down again as it was"
   expect on_shelf(tab) == ["evening", "Lamp 1"]
 }
 
-test "the shelf asks before it replaces a changed lamp or removes a kept one" {
+test "a kept lamp or a file asks before it replaces a lamp that has changed since it was kept" {
   set_time_limit(20m)
   tab = open_empty_jar(is_drawn: false)
-  choose(tab, "Shelf")
-  expect tab.has_text(css(".shelf"), "Nothing is here yet.")
-  tab.click("Close")
   use_color(tab, "Spoon", "Rose", 50.0, 60.0)
   keep_as(tab, "One")
 
@@ -90,24 +92,31 @@ test "the shelf asks before it replaces a changed lamp or removes a kept one" {
   use_color(tab, "Spoon", "Rose", 78.0, 60.0)
   take_down(tab, "One")
   choose(tab, "Keep mine")
+  open_file(tab, "Evening.waxlamp", bytes_of(cases.evening().snapshot(settings.Settings {})))
+  choose(tab, "Keep mine")
   expect figures(tab).starts_with("312 cells")
   choose(tab, "One")
   choose(tab, "Replace it")
   expect figures(tab).starts_with("156 cells")
-  choose(tab, "Undo")
-  expect figures(tab).starts_with("312 cells")
+}
 
+test "removing a lamp asks first" {
+  set_time_limit(20m)
+  tab = open_without_gpu()
+  keep_as(tab, "One")
   choose(tab, "Shelf")
   for (answer, left) in [("Cancel", 1), ("Remove it", 0)] {
     tab.click("Remove One")
     choose(tab, answer)
     expect shelf_names(tab).size == left
   }
+
+  expect tab.has_text(css(".shelf"), "Nothing is here yet.")
 }
 
 test "a lamp that's kept in one tab shows in another, and two can't both take the last place" {
   set_time_limit(20m)
-  (a, b) = (open_empty_jar(is_drawn: false), open_workshop(is_drawn: false))
+  (a, b) = (open_without_gpu(), open_without_gpu())
   choose(b, "Shelf")
   keep_as(a, "First")
   expect shelf_names(b) == ["First"]
@@ -129,11 +138,12 @@ test "a lamp that's kept in one tab shows in another, and two can't both take th
 
 test "with storage full, a lamp isn't kept, and the one that it would have replaced stays" {
   set_time_limit(20m)
-  tab = open_empty_jar(is_drawn: false)
+  tab = open_without_gpu()
+  choose(tab, "Empty jar")
   keep_as(tab, "Empty")
-  use_color(tab, "Spoon", "Rose", 50.0, 60.0)
+  choose(tab, "Gourd")
   tab.set_storage_full(true)
-  name = each("Rose", "empty")
+  name = each("Gourd", "empty")
   keep_as(tab, name)
   if name == "empty" { choose(tab, "Replace that lamp") }
   expect tab.is_visible("The lamp couldn't be kept, since storage is full or refused.")
@@ -141,6 +151,158 @@ test "with storage full, a lamp isn't kept, and the one that it would have repla
   tab.click("Cancel")
   expect on_shelf(tab) == ["Empty"]
   take_down(tab, "Empty")
-  choose(tab, "Replace it")
   expect figures(tab).starts_with("0 cells")
+
+  choose(tab, "Undo")
+  expect lamp_file.load(downloaded(tab)).lamp.tank.wax_count() == 2968
+}
+
+// ## Files
+
+fn downloaded(tab: BrowserTab) -> List<u8> {
+  choose(tab, "Shelf")
+  choose(tab, "Download your lamp")
+  tab.click("Close")
+  tab.downloads().last()?.body else []
+}
+
+// The shelf has to be open.
+fn open_file(tab: BrowserTab, name: Str, contents: [u8]) {
+  tab.add_file(name, "application/octet-stream", contents)
+  tab.type(css("input[type=file]"), name)
+  wait(750ms)
+}
+
+test "a downloaded lamp opens in another browser, as one step" {
+  set_time_limit(20m)
+  tab = open_without_gpu()
+  choose(tab, "Shelf")
+  open_file(tab, "First.waxlamp", bytes_of(cases.evening().snapshot(settings.Settings {})))
+  file = downloaded(tab)
+
+  other = open_without_gpu(browser: "other")
+  choose(other, "Shelf")
+  open_file(other, "Evening.waxlamp", file)
+  expect figures(other) == evening and downloaded(other) == file
+  choose(other, "Undo")
+  expect figures(other).starts_with("2,874 cells") and other.is_disabled("Undo")
+}
+
+test "a bad file is refused with a message, changes nothing and is no step" {
+  set_time_limit(20m)
+  tab = open_without_gpu()
+  choose(tab, "Pause")
+  (before, good) = (downloaded(tab), bytes_of(cases.evening().snapshot(settings.Settings {})))
+  bad: List<(List<u8>, Str)> = [
+    ([], "It isn't a lamp's file."),
+    (concat(["GIF89a", [1, 0, 1, 0, 0, 0, 0], ";"]), "It isn't a lamp's file."),
+    (good[..good.size / 2], "It's damaged, or part of it is missing."),
+    (lamp_file.with_one_more_grain(), "Its wax and its jars don't add up."),
+    (lamp_file.with_a_cell_given_away(), "Two of its blobs touch."),
+    (lamp_file.with_an_unknown_parent(), "Its family tree is broken."),
+  ]
+
+  choose(tab, "Shelf")
+  for index, (file, reason) in bad {
+    open_file(tab, "{index}", file)
+    expect tab.is_visible("“{index}” couldn't be opened. {reason}")
+  }
+
+  tab.click("Close")
+  expect downloaded(tab) == before and tab.is_disabled("Undo")
+}
+
+test "twelve lamps with full ribbons outlast a reload, and a thirteenth is refused" {
+  set_time_limit(20m)
+  file = bytes_of(with_a_full_ribbon())
+  tab = open_without_gpu()
+
+  // Asking for a box moves the test to Chromium, which lists large files far more quickly.
+  _ = tab.bounding_box("Shelf")
+  choose(tab, "Shelf")
+  open_file(tab, "Old.waxlamp", file)
+  names = List.filled_by(12, index => "Lamp {12 - index}")
+  for name in reverse names { keep_as(tab, name) }
+
+  keep_as(tab, "One more")
+  expect tab.has_text(css(".keep"), "The shelf is full.")
+  tab.type("Name", "Lamp 12")
+  choose(tab, "Put it on the shelf")
+  choose(tab, "Replace that lamp")
+
+  expect not asks_on_reload(tab) and on_shelf(tab) == names
+  expect tab.attribute("Look back", "max") == "1800"
+  for name in names {
+    tab.click("Empty jar")
+    take_down(tab, name)
+    tab.click("Shelf")
+    choose(tab, "Download your lamp")
+    tab.click("Close")
+  }
+
+  expect tab.downloads().count(download => download.body == file) == 12
+}
+
+test "a full shelf shows on a phone, with no scrolling" {
+  set_time_limit(20m)
+  tab = open_without_gpu()
+  file = bytes_of(cases.evening().snapshot(settings.Settings {}))
+  for number in 0..12 {
+    tab.store_file("shelf/{number}", stored_lamp("{"W".repeat(28)}{number}", file))
+  }
+
+  tab.resize(390, 800)
+  choose(tab, "Shelf")
+  cabinet = tab.bounding_box(css(".cabinet"))
+  expect tab.bounding_boxes(css(".portrait")).size == 12
+  expect tab.bounding_boxes(css(".stand"))
+    .all(it => it.y + it.height <= cabinet.y + cabinet.height + 1.0)
+  expect tab.bounding_boxes(css(".shelf button"))
+    .all(it => it.x >= 0.0 and it.x + it.width <= 390.0 and it.y + it.height <= 800.0)
+}
+
+fn stored_lamp(name: Str, file: [u8]) -> List<u8> {
+  label = bytes.encode(shelving.new_label(shelving.name_from(name) else panic("it's a name"), []))
+  concat([u32(label.size).le_bytes(), crc.crc32(0, label).le_bytes(), label, file])
+}
+
+test "a damaged or impossible lamp is listed as unreadable until it's removed" {
+  set_time_limit(20m)
+  tab = open_without_gpu()
+  tab.store_file("shelf/1", stored_lamp("Forged", lamp_file.with_one_more_grain()))
+  tab.store_file("shelf/2", "Not a lamp")
+  keep_as(tab, "Good")
+  choose(tab, "Shelf")
+  expect tab.texts(css(".stand")) == ["Good", "Unreadable Forged", "Unreadable Nameless lamp"]
+  for name in ["Forged", "Nameless lamp"] {
+    tab.click("Remove {name}")
+    choose(tab, "Remove it")
+  }
+
+  expect tab.texts(css(".stand")) == ["Good"]
+}
+
+test "a lamp can be kept, chosen and removed with only a keyboard" {
+  set_time_limit(20m)
+  tab = open_without_gpu()
+  choose(tab, "Empty jar")
+  tab.press_in("Keep", "enter")
+  for key in ["j", "a", "r", "enter"] { tab.press(key) }
+  wait(750ms)
+  expect tab.is_focused("Keep")
+
+  choose(tab, "Gourd")
+  tab.press_in("Shelf", "enter")
+  wait(750ms)
+  for key in ["tab", "enter"] { tab.press(key) }
+  wait(750ms)
+  expect figures(tab).starts_with("0 cells") and tab.is_focused("Shelf")
+
+  for key in ["enter", "tab", "tab", "enter"] { tab.press(key) }
+  tab.press_in("Remove it", "enter")
+  wait(750ms)
+  tab.press("tab")
+  expect shelf_names(tab) == [] and tab.is_focused("Download your lamp")
+  tab.press("escape")
+  expect tab.is_focused("Shelf")
 }

@@ -38,8 +38,9 @@ var ribbon_canvas: HTMLCanvasElement? = none
 // What has been done since the last frame.
 var inputs: List<Input> = []
 
+// A tool isn't used on a lamp that can't be seen.
 pub fn send(input: Input) {
-  if @has_gpu == true { @inputs.push(input) }
+  if @has_gpu == true or input is not :gesture(_) { @inputs.push(input) }
 }
 
 // Returns false if the person would rather go on with their own.
@@ -65,12 +66,6 @@ pub fn copy_of_lamp() -> Frozen<Snapshot> {
   @latest_copy else panic("the frame has made one")
 }
 
-// The workshop hears of it at the next frame that has a GPU, but there's nothing to ask from now on.
-pub fn mark_as_kept(recipe: Recipe) {
-  @inputs.push(:keep(recipe))
-  if @readout.own_work == recipe { @readout.own_work = none }
-}
-
 pub fn show_lamp_on(canvas: HTMLCanvasElement) { @lamp_canvas = canvas }
 
 pub fn show_ribbon_on(canvas: HTMLCanvasElement) { @ribbon_canvas = canvas }
@@ -82,7 +77,7 @@ task find_gpu {
     if @has_gpu == true {
       await gpu.lost()
 
-      // Nothing is heard until it's back, so a press has to end now.
+      // No gesture is heard until it's back, so a press has to end now.
       send(:gesture(:lose))
       @has_gpu = none
     }
@@ -106,18 +101,15 @@ task play {
     now = await Window.next_frame()
     seconds = (now - replace(edit last_frame, now)) / 1000.0
     var done = Occasion.time
+    for input in take replace(edit @inputs, []) { done = stronger(done, apply(edit shop, input)) }
     if @has_gpu == true {
-      for input in take replace(edit @inputs, []) {
-        done = stronger(done, apply(edit shop, input))
-      }
-
       shop.advance(seconds, toolbox.chosen)
       draw(shop, edit scenery, seconds)
-      report(shop)
     } else {
       scenery = none
     }
 
+    report(shop)
     if @is_copy_wanted {
       @latest_copy = Frozen.of(shop.snapshot(toolbox.chosen))
       @is_copy_wanted = false

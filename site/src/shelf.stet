@@ -83,7 +83,15 @@ pub var listing = Listing.loading
 
 var changes = 0
 
-live other_tabs = storage.watch(folder, on.outside_change: @changes += 1)
+// The lamps whose looks are known to be right.
+var checked: List<Entry> = []
+
+live other_tabs = storage.watch(folder, on.outside_change: check_all_again())
+
+pub fn check_all_again() {
+  @checked = []
+  @changes += 1
+}
 
 // Keeps the listing up to date for as long as it's drawn.
 pub view Follow() {
@@ -109,7 +117,10 @@ fn read_again() {
 
   @listing = :lamps(copy all)
   for index in 0..all.size {
+    if all[index].look is not :unchecked and @checked.has(all[index].entry) { continue }
+
     all[index].look = await check(all[index].file)
+    @checked.push(all[index].entry)
     @listing = :lamps(copy all)
   }
 }

@@ -3,8 +3,8 @@ import test_tabs { BrowserTab, TestColor, css, open_blank_tab, wait }
 
 // Opens the page with a GPU, and lets it draw its first few frames. A test that reads only the
 // page's words is much quicker if nothing is drawn.
-pub fn open_workshop(is_drawn: Bool = true, browser: Str = "tab") -> BrowserTab {
-  tab = open_blank_tab(browser: browser)
+pub fn open_workshop(is_drawn: Bool = true) -> BrowserTab {
+  tab = open_blank_tab()
   tab.add_gpu()
   tab.resize(800, 600)
   tab.set_frame_rate(4)
@@ -120,3 +120,12 @@ pub fn keep_as(tab: BrowserTab, name: Str) {
 
 // The names on the shelf, which has to be open.
 pub fn shelf_names(tab: BrowserTab) -> List<Text> { tab.texts(css(".shelf .name")) }
+
+// With no GPU the lamp stands still and the tools do nothing, but the page is far quicker to test.
+pub fn open_without_gpu(browser: Str = "tab") -> BrowserTab {
+  tab = open_blank_tab(browser: browser)
+  tab.set_frame_rate(4)
+  tab.visit("/")
+  wait(1s)
+  tab
+}
