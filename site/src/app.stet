@@ -14,6 +14,7 @@ import ./rules/grid { Point, point }
 import ./rules/outline { keep_in_bounds }
 import ./rules/tank { Tank }
 import ./session
+import ./shelf
 import ./toolbox { Toolbox }
 import ./workshop { Input }
 
@@ -21,6 +22,9 @@ import ./workshop { Input }
 claim never uses Tank.rename except [census.update]
 claim never uses Family.record_merger except [census.update]
 claim never uses Family.record_split except [census.update]
+
+// A kept lamp is removed only after a person has said yes.
+claim before shelf.remove(_) { dialog.confirm returned true }
 
 const commands = [
   Command { id: Input.undo, label: "Undo", keys: "mod+z" },

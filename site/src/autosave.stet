@@ -88,6 +88,8 @@ action do_jobs() {
 
 // Returns false if storage has failed. It isn't a failure that it's another tab's turn.
 fn save_in_turn(job: Job, occasion: Occasion) -> Bool {
+  claim before files.store(_, _, _) { may_save returned true }
+
   // Only a step may overwrite what the browser can't read, since that may be good.
   stored = await stored_turn() catch _ {
     if occasion is :step { none } else { return false }

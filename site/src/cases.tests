@@ -70,7 +70,8 @@ pub fn bytes_of(kept: Snapshot) -> List<u8> {
   file
 }
 
-// A Classic that has stood still for 36 minutes, so that each of its strands is as long as any gets.
+// A Classic that has stood still for 36 minutes, so that each of its strands is as long as any
+// gets.
 pub fn with_a_full_ribbon() -> Snapshot {
   young = Workshop(:classic, 0).lamp
   aged = Lamp.restore(Parts { ..young.parts(), ticks: 36 * 60 * 20 }, young.tree.origins)

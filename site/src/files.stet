@@ -1,4 +1,5 @@
-// Lamps as the browser's files. A stored lamp has a label in front, which is quick to read by itself.
+// Lamps as the browser's files. A stored lamp has a label in front, which is quick to read by
+// itself.
 import browser
 import bytes { Anywhere, Bytes }
 import crc

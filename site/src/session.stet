@@ -45,13 +45,14 @@ pub fn send(input: Input) {
 
 // Returns false if the person would rather go on with their own.
 pub fn replace_lamp(take input: Input) -> Bool {
-  is_agreed = @readout.own_work is none or await dialog.confirm(
-    "Replace your lamp?",
-    detail: "You've changed it. Undo can bring it back for twenty steps, but not once you reload or leave the page.",
-    accept: "Replace it",
-    decline: "Keep mine",
-    is_destructive: true,
-  )
+  is_agreed = @readout.own_work is none
+    or await dialog.confirm(
+      "Replace your lamp?",
+      detail: "You've changed it. Undo can bring it back for twenty steps, but not once you reload or leave the page.",
+      accept: "Replace it",
+      decline: "Keep mine",
+      is_destructive: true,
+    )
   if is_agreed { send(input) }
   is_agreed
 }
@@ -137,12 +138,19 @@ const ms_between_saves = 10_000.0
 data LastSave { heat: Int, pace: Pace, ticks: Int, next_due: F64 }
 
 fn LastSave.new(shop: Workshop, next_due: F64) -> LastSave {
-  LastSave { heat: toolbox.chosen.heat, pace: toolbox.chosen.pace, ticks: shop.lamp.ticks, next_due }
+  LastSave {
+    heat: toolbox.chosen.heat,
+    pace: toolbox.chosen.pace,
+    ticks: shop.lamp.ticks,
+    next_due,
+  }
 }
 
 fn occasion_to_save(shop: Workshop, done: Occasion, last: LastSave, now: F64) -> Occasion? {
   if done is not :time { return done }
-  if toolbox.chosen.heat != last.heat or toolbox.chosen.pace != last.pace { return Occasion.setting }
+  if toolbox.chosen.heat != last.heat or toolbox.chosen.pace != last.pace {
+    return Occasion.setting
+  }
 
   is_behind = shop.lamp.ticks != last.ticks or autosave.owed is not none
   if is_behind and now >= last.next_due { Occasion.time } else { none }

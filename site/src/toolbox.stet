@@ -147,7 +147,14 @@ view Dials() {
   <div class="dials">
     <div class="dial">
       "Heat"
-      <input type="range" aria-label="Heat" min="0" max={most_heat} step="10" value={edit @chosen.heat}/>
+      <input
+        type="range"
+        aria-label="Heat"
+        min="0"
+        max={most_heat}
+        step="10"
+        value={edit @chosen.heat}
+      />
       <output>
         if @chosen.heat == 0 { "Off" } else { "{@chosen.heat}%" }
       </output>

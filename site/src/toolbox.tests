@@ -1,8 +1,8 @@
 import test_tabs { BrowserTab, css, wait }
 import ./settings { Tool }
 import ./viewer {
-  asks_on_reload, choose, figures, use_color, color_at, open_empty_jar, open_workshop, point_at, seen_at,
-  seen_on_ribbon, stroke, tally,
+  asks_on_reload, choose, figures, use_color, color_at, open_empty_jar, open_workshop, point_at,
+  seen_at, seen_on_ribbon, stroke, tally,
 }
 
 with test_tabs

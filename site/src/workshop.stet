@@ -86,6 +86,17 @@ pub fn Workshop.snapshot(self, chosen: Settings) -> Snapshot {
 }
 
 pub fn Workshop.apply(edit self, input: Input, chosen: Settings) -> Outcome {
+  // A tool never loses or rewrites any of the tree.
+  claim if input is :gesture(_) | :keep(_) { @lamp.tree.grew_from(old @lamp.tree) }
+
+  // A lamp that's opened is just the one that was put away.
+  claim if input is :open(kept) {
+    identical(@lamp, kept.lamp) and identical(@ribbon, kept.ribbon) and result.heat == kept.heat
+  }
+
+  // Neither Undo nor Redo works during a press.
+  claim if input is :undo | :redo and old @hand.grip is not none { identical(self, old self) }
+
   match input {
     :start(design) => {
       @seed += 1
@@ -149,6 +160,9 @@ pub fn Workshop.advance(edit self, seconds: F64, chosen: Settings) {
   // The passing of time keeps the wax, its pigments and the glass, whatever a finger is doing.
   claim holds_the_same(@lamp.tank, old @lamp.tank)
   claim has_the_same_glass(@lamp.tank, old @lamp.tank)
+
+  // It only adds to the tree, and leaves alone the lamps that Undo and Redo would bring back.
+  claim @lamp.tree.grew_from(old @lamp.tree) and identical(@steps, old @steps)
 
   @ticks_owed += min(seconds * chosen.pace.speed * ticks_per_second, most_ticks_per_frame)
   while @ticks_owed >= 1.0 {

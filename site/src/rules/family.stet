@@ -76,21 +76,60 @@ pub fn Family.restore(take origins: List<Origin>) -> Family? {
 
   var has_ended = List.filled(origins.size, false), splits = 0
   for child, origin in origins {
-    // The later pieces of a split were vouched for with the first.
-    if origin is :split(_) and origins.get(child - 1) == origin { continue }
-
-    for parent in origin.parents() {
-      if not (0 <= parent < child) or has_ended[parent] { return none }
-      has_ended[parent] = true
+    invariant has_ended.size == origins.size and splits == splits_in(origins[..child])
+    invariant every blob in 0..origins.size {
+      has_ended[blob] == any earlier in 0..child { origins[earlier].has_parent(blob) }
     }
 
-    if origin is :split(_) {
-      if origins.get(child + 1) != origin { return none }
-      splits += 1
+    invariant every later in 0..child { fits_in(origins, later) }
+
+    match origin {
+      :spoon(_, _) => {}
+      // The later pieces of a split were vouched for with the first.
+      :split(_) if origins.get(child - 1) == origin => {}
+      :split(parent) => {
+        if not (0 <= parent < child) or has_ended[parent] { return none }
+        if origins.get(child + 1) != origin { return none }
+        has_ended[parent] = true
+        splits += 1
+      }
+      :merger(first, second) => {
+        if not (0 <= first < child and 0 <= second < child) or first == second { return none }
+        if has_ended[first] or has_ended[second] { return none }
+        has_ended[first] = true
+        has_ended[second] = true
+      }
     }
+
+    spec is_new_split = origin is :split(_) and origins.get(child - 1) != origin
+    proof splits_add_up(
+      origins[..child],
+      origins[..child + 1],
+      if origin is :split(parent) and is_new_split { some(parent) } else { none },
+    )
   }
 
   Family { splits, mergers: origins.count(origin => origin is :merger(_, _)), origins }
+}
+
+// Whether one blob of a tree keeps the tree's rules.
+spec fn fits_in(origins: [Origin], child: Int) -> Bool {
+  require 0 <= child < origins.size
+
+  origin = origins[child]
+  (every parent: BlobId {
+    if origin.has_parent(parent) {
+      0 <= parent < child and every earlier in 0..child {
+        if origins[earlier].has_parent(parent) {
+          origin == :split(parent) and origins[child - 1] == :split(parent)
+        }
+      }
+    }
+  })
+    and (if origin is :merger(first, second) { first != second })
+    and (if origin is :split(_) {
+      origins.get(child - 1) == origin or origins.get(child + 1) == origin
+    })
 }
 
 // Whether all the wax belongs to blobs that haven't ended.
@@ -98,8 +137,16 @@ pub fn Family.owns_all_wax(self, tank: Tank) -> Bool {
   claim result == @accounts_for(tank)
 
   var is_living = List.filled(@origins.size, true)
-  for origin in @origins {
-    for parent in origin.parents() { is_living[parent] = false }
+  for child, origin in @origins {
+    invariant is_living.size == @origins.size and every blob in 0..@origins.size {
+      is_living[blob] == every earlier in 0..child { not @origins[earlier].has_parent(blob) }
+    }
+
+    if origin is :split(parent) { is_living[parent] = false }
+    if origin is :merger(first, second) {
+      is_living[first] = false
+      is_living[second] = false
+    }
   }
 
   tank.cells.all(cell => cell.blob() is not some(blob) or is_living.get(blob) == true)

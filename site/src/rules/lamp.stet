@@ -189,6 +189,7 @@ pub fn Lamp.reshape(edit self, shape: Outline) -> Bool {
 
   for at in 0..grid.area {
     invariant every done in 0..at { (@tank.cells[done] is :glass) == not is_inside[done] }
+    invariant only_lacks_wax(@tank, old @tank)
 
     if is_inside[at] and @tank.cells[at] is not :glass { continue }
     @tank.clear(at, is_inside: is_inside[at])
@@ -323,8 +324,11 @@ pub fn Lamp.scoop(edit self, from: Point, to: Point) {
   for step in 0..=steps {
     // The claims about glass are slow to prove without this.
     invariant has_the_same_glass(@tank, old @tank)
+    invariant only_lacks_wax(@tank, old @tank)
 
     for at in grid.disc(from.mix(to, F64(step) / F64(steps)), scoop_radius) {
+      invariant only_lacks_wax(@tank, old @tank)
+
       if @tank.cells[at].is_wax() { @tank.clear(at) }
     }
   }
@@ -341,7 +345,12 @@ fn tidy_up(edit vessel: Tank, edit tree: Family, heat: Warmth) -> List<Blob> {
   claim tree.grew_from(old tree) and tree.has_no_ghosts(vessel, old tree.origins.size)
   claim tree.has_no_false_splits(vessel, old tree.origins.size)
 
-  for at in crumbs_in(vessel.cells) { vessel.clear(at) }
+  for at in crumbs_in(vessel.cells) {
+    invariant only_lacks_wax(vessel, old vessel)
+
+    vessel.clear(at)
+  }
+
   census.update(edit vessel, edit tree)
   blobs.measure(vessel, heat)
 }
