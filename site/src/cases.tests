@@ -1,6 +1,7 @@
 // Lamps for the other tests to share, and ways to make and compare them.
 import ./lamp_file
 import ./ribbon { Ribbon }
+import ./rules/family { Origin }
 import ./rules/grid { Point, point }
 import ./rules/lamp { Lamp, Parts }
 import ./rules/pigments { Shade, grains_per_cell }
@@ -70,12 +71,14 @@ pub fn bytes_of(kept: Snapshot) -> List<u8> {
   file
 }
 
-// A Classic that has stood still for 36 minutes, so that each of its strands is as long as any
-// gets.
+// A Classic that has stood still for 36 minutes, so that its strands are as long as any get. A
+// spoonful has come and gone in each second, so it also has as many strands as a busy lamp does.
 pub fn with_a_full_ribbon() -> Snapshot {
   young = Workshop(:classic, 0).lamp
-  aged = Lamp.restore(Parts { ..young.parts(), ticks: 36 * 60 * 20 }, young.tree.origins)
+  (first, seconds) = (young.tree.origins.size, 36 * 60)
+  origins = young.tree.origins + List.filled(seconds, Origin.spoon(:gold, 64))
+  aged = Lamp.restore(Parts { ..young.parts(), ticks: seconds * 20 }, origins)
   var woven = Ribbon()
-  for tick in 0..=aged.ticks { woven.follow(aged.tree.origins, aged.blobs, tick) }
+  for tick in 0..=aged.ticks { woven.follow(origins[..first + tick / 20], aged.blobs, tick) }
   Snapshot { first_recipe: Recipe(aged), lamp: aged, ribbon: woven, heat: 100 }
 }

@@ -11,10 +11,11 @@ import ./workshop { Snapshot }
 const bytes_between_pauses = 250_000
 
 // It pauses now and then, so that the page can go on drawing.
-pub fn pack(kept: Snapshot, name: Str = "") -> File {
-  var pieces = List<Blob>(), unpaused = 0
+pub fn pack(kept: Snapshot, name: Str, head: [u8] = []) -> File {
+  // These aren't Blobs, since Chromium can crash as it stores a file that's made of many of those.
+  var pieces: List<Uint8Array> = [Uint8Array(head)], unpaused = 0
   await lamp_file.write(kept, piece => {
-    pieces.push(Blob([Uint8Array(piece)]))
+    pieces.push(Uint8Array(piece))
     unpaused += piece.size
 
     // A hidden tab draws nothing, and its pauses would last a second each.
@@ -24,7 +25,7 @@ pub fn pack(kept: Snapshot, name: Str = "") -> File {
     }
   })
 
-  File([Blob(pieces)], name, type: "application/octet-stream")
+  File(pieces, name, type: "application/octet-stream")
 }
 
 fn bytes_in(file: File, start: Int, end: Int) -> List<u8> fails Flaw {
@@ -46,7 +47,7 @@ const label_start = 8
 pub fn store<Label: Bytes<Anywhere>>(key: Str, label: Label, kept: Snapshot) -> Bool {
   written = bytes.encode(label)
   head = concat([u32(written.size).le_bytes(), crc.crc32(0, written).le_bytes(), written])
-  await Storage.set_file(key, File([Uint8Array(head), await pack(kept)], key))
+  await Storage.set_file(key, await pack(kept, key, head: head))
 }
 
 // The label of a stored file, and the lamp's own file.

@@ -42,7 +42,7 @@ action keep(typed: Text) {
   snapshot = await session.copy_of_lamp()
   var agreed: Entry? = none
   loop {
-    match await shelf.keep(chosen_name, snapshot.value, agreed) {
+    match await shelf.keep(chosen_name, snapshot, agreed) {
       :done => break
       :taken(rival) => {
         is_agreed = await dialog.confirm(
@@ -110,7 +110,7 @@ action download() {
   skip if running
 
   snapshot = await session.copy_of_lamp()
-  Files.download(await files.pack(snapshot.value, name: "My lamp.waxlamp"))
+  Files.download(await files.pack(snapshot.value, "My lamp.waxlamp"))
 }
 
 action remove(entry: Entry) {

@@ -134,3 +134,11 @@ test "a cell whose grains would overflow is refused" {
 }
 
 data Loose is Bytes { it: pigments.Mix }
+
+test "a tree that takes several sheets comes back whole" {
+  young = evening().lamp
+  origins = young.tree.origins + List.filled_by(25_000, index => Origin.spoon(:gold, index % 128))
+  aged = Lamp.restore(young.parts(), origins)
+  kept = Snapshot { ..evening().snapshot(Settings {}), lamp: aged }
+  expect load(bytes_of(kept)).lamp.tree == aged.tree
+}

@@ -51,12 +51,12 @@ pub fn Ribbon.restore(take strands: Map<BlobId, Strand>, owner: Lamp) -> Ribbon?
 fn Strand.is_sound(self, now: Int) -> Bool {
   var last = -most_ticks
   for stitch in @stitches {
-    grains = [stitch.mix.rose, stitch.mix.gold, stitch.mix.azure]
     if not (last <= stitch.tick <= now and is_near(stitch.across) and 0.0 < stitch.width < 1.0) {
       return false
     }
 
-    if not grains.all(count => 0 <= count < 1 << 40) or grains.sum() == 0 { return false }
+    if not (stitch.mix.covers(Mix {}) and most_grains.covers(stitch.mix)) { return false }
+    if stitch.mix == Mix {} { return false }
     last = stitch.tick
   }
 
@@ -65,6 +65,8 @@ fn Strand.is_sound(self, now: Int) -> Bool {
     and is_near(@mark.across)
     and is_near(@drift)
 }
+
+const most_grains = Mix { rose: 1 << 40, gold: 1 << 40, azure: 1 << 40 }
 
 fn is_near(across: F64) -> Bool { across.abs() < 100.0 }
 

@@ -44,8 +44,9 @@ var keeping = Keeping.failed
 var is_gone = false
 
 // The shelf is looked at afresh, while no other tab can change it.
-pub fn keep(name: Name, lamp: Snapshot, agreed: Entry?) -> Keeping {
-  has_begun = await files.alone(folder, () => @keeping = await keep_in_turn(name, lamp, agreed))
+pub fn keep(name: Name, lamp: Frozen<Snapshot>, agreed: Entry?) -> Keeping {
+  has_begun =
+    await files.alone(folder, () => @keeping = await keep_in_turn(name, lamp.value, agreed))
   @changes += 1
   if has_begun { @keeping } else { :failed }
 }
