@@ -30,6 +30,7 @@ A *lamp* is its glass, heaters and Heat, each cell's wax, pigments and warmth, i
 **The shelf** holds twelve lamps, newest first, and all tabs share it.
 - Keep puts a copy there, under a name of 1 to 30 characters once trimmed. It offers "Lamp N", with the lowest unused N. A name that's taken, ignoring case, asks before replacing that lamp, and the new one goes first. A thirteenth lamp is refused.
 - Choosing a kept lamp runs a copy of it. Removing one asks first.
+- While the browser has no GPU, a lamp stands still and the tools do nothing, but all of this works.
 - The shelf also has buttons to download the running lamp as a file, and to open such a file.
 - "Replace your lamp?" is asked before a design, a kept lamp or a file, if the glass, the heaters or the amount of wax changed since the running lamp was started, kept or opened. A reload doesn't change that.
 
@@ -72,12 +73,23 @@ A *body* is all the wax that's joined side to side, whichever blobs it belongs t
 - Proved: the tree is well formed. Parents come before their children, a blob ends only once, all wax belongs to a blob that hasn't ended, the counts of splits and mergers are right, and no tick or tool changes or loses what's recorded.
 - Only tested, after every tick of four running lamps: that blobs which merge were close a tick earlier, and that the list of blobs that the page and the ribbon read has the right ones, with the right sizes.
 
+**A lamp that comes back is the lamp that was put away.**
+- Proved: however a lamp arrives, every rule above that's proved of a lamp at rest holds for it. It and its jars hold 6,000 cells and all the pigment, no blobs touch, each is one piece, and its tree is well formed and accounts for its wax. For a file or a stored lamp, that's because they're checked as it's opened.
+- Proved: those checks never mend anything. If they accept a lamp, it has just the glass, heaters, cells, warmth, jars, age, tree and strands that they were given. Opening it makes that the running lamp.
+- Proved: time and the tools never lose or rewrite any of a tree. Time leaves alone the lamps that Undo and Redo would bring back, and neither of those does anything during a press.
+- Only tested: that the checks accept every real lamp, that a file's bytes read back as they were written, that damage is noticed, what counts as a step, and which lamp Undo and Redo bring back. A kept lamp is bytes in storage, so running a copy can't reach it.
+
+**Saving one lamp doesn't cost another.**
+- Proved, of the rule for tabs: a tab with no step to save never overwrites a lamp that has had a step, unless it saved that itself, or has a copy of it and the tab that saved it has closed. A step is saved unless another tab's came later. The page asks that rule before each automatic save.
+- Proved, of the rule for the shelf: a lamp is added just when its name is free and there are fewer than twelve, and one is replaced only if it has that name and is the very one that was agreed to. A lamp is removed only after a yes.
+- Only tested: that those rules are given the right facts, that tabs take turns at storage, how names are compared, when saves happen, and what a full storage does. Storage that's refused outright has only been tried by hand.
+
 **The glass stays where it was drawn.** This isn't in the brief, but the code relies on it.
 - Proved: a tick leaves the glass alone. A cell is glass just when the vessel's outline doesn't hold it, and the five cells along the grid's edge always are.
 - Proved: spreading warmth and moving wax never look past that edge, or panic in any other way.
 - Only tested: which cells an outline holds.
 
-The proofs don't rule out a panic elsewhere, or show that a loop ends. Heating, cooling, blending, where the tools act, which wax is a crumb, that a spoonful enters the tree in no more pieces than it has, the tints and the captions, where the brass goes, the keys, the question before a lamp is lost, and the ribbon's layout are only tested. So is the picture: the page's tests look at pixels of the wax, glass, brass, coils, room and ribbon on a software GPU. It hasn't been tried on a real one.
+The proofs don't rule out a panic elsewhere, or show that a loop ends. Heating, cooling, blending, where the tools act, which wax is a crumb, that a spoonful enters the tree in no more pieces than it has, the tints and the captions, where the brass goes, the keys, the questions before a lamp is replaced or left, the shelf's pictures, and the ribbon's layout are only tested. So is the picture: the page's tests look at pixels of the wax, glass, brass, coils, room and ribbon on a software GPU. It hasn't been tried on a real one.
 
     stet prove --thorough
     stet test --thorough --scripts    # takes some minutes, and needs Chromium
@@ -87,8 +99,9 @@ The proofs don't rule out a panic elsewhere, or show that a loop ends. Heating, 
 It's all in site/src.
 
 - rules/ has the lamp, with no page or GPU in it. Start at lamp.stet, whose claims hold for every lamp. The amounts are kept in tank.stet, buoyancy in warmth.stet and flow.stet, and the tree in family.stet and census.stet. paths.stet says what "connected" means, bodies.stet and pieces.stet find what is, and audit.tests looks a running lamp over.
-- workshop.stet joins a lamp to its ribbon (ribbon.stet) and to the pointer (hand.stet).
-- drawing/ has the shaders. Start at stage.stet for the lamp, and braid.stet for the ribbon.
-- app.stet and toolbox.stet are the page, and session.stet runs it frame by frame.
+- workshop.stet joins a lamp to its ribbon (ribbon.stet) and to the pointer (hand.stet), and keeps the steps for Undo.
+- lamp_file.stet writes a lamp as bytes and reads it back, and files.stet puts those in the browser's storage. autosave.stet saves the running lamp by the rule in turns.stet, and shelf.stet keeps lamps by the rules in shelving.stet. The folder saved/, at the top, records the types that are stored.
+- drawing/ has the shaders. Start at stage.stet for the lamp, and braid.stet for the ribbon. portrait.stet draws the shelf's pictures, in SVG.
+- app.stet, toolbox.stet and keeping.stet are the page, and session.stet runs it frame by frame.
 
-The page uses Stet's look, icons, dialog, toasts and tooltips. It leaves out extra/tree_view, since a merger has two parents, and extra/zoomable and extra/panes, since the lamp always fits its window and a drag belongs to the tool in hand. The tools are buttons and not tabs, because they change what the pointer does. It leaves out widgets/shortcuts too, since the lamp's keys are held down and work only while it has the focus.
+The page uses Stet's look, icons, dialog, toasts, tooltips, shortcuts, the file button of uploads, and extra/undo. It leaves out extra/tree_view, since a merger has two parents, and extra/zoomable and extra/panes, since the lamp always fits its window and a drag belongs to the tool in hand. The tools are buttons and not tabs, because they change what the pointer does. The lamp's own keys don't use shortcuts, since they're held down and work only while it has the focus. It leaves out storage's slots and records too, since a lamp can take megabytes and has to be written in pieces, and Keep has to know that a save has worked before it shows.
