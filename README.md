@@ -74,7 +74,7 @@ A *body* is all the wax that's joined side to side, whichever blobs it belongs t
 - Only tested, after every tick of four running lamps: that blobs which merge were close a tick earlier, and that the list of blobs that the page and the ribbon read has the right ones, with the right sizes.
 
 **A lamp that comes back is the lamp that was put away.**
-- Proved: however a lamp arrives, every rule above that's proved of a lamp at rest holds for it. It and its jars hold 6,000 cells and all the pigment, no blobs touch, each is one piece, and its tree is well formed and accounts for its wax. For a file or a stored lamp, that's because they're checked as it's opened.
+- Proved: however a lamp arrives, every rule above that's proved of a lamp at rest holds for it. It and its jars hold 6,000 cells and all the pigment, no blobs touch, each is one piece, and its tree is well formed and accounts for its wax. For a file or a stored lamp, that's because they're checked as it's opened. No check can tell whether the history in a file really happened.
 - Proved: those checks never mend anything. If they accept a lamp, it has just the glass, heaters, cells, warmth, jars, age, tree and strands that they were given. Opening it makes that the running lamp.
 - Proved: time and the tools never lose or rewrite any of a tree. Time leaves alone the lamps that Undo and Redo would bring back, and neither of those does anything during a press.
 - Only tested: that the checks accept every real lamp, that a file's bytes read back as they were written, that damage is noticed, what counts as a step, and which lamp Undo and Redo bring back. A kept lamp is bytes in storage, so running a copy can't reach it.

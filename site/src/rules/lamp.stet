@@ -327,8 +327,6 @@ pub fn Lamp.scoop(edit self, from: Point, to: Point) {
     invariant only_lacks_wax(@tank, old @tank)
 
     for at in grid.disc(from.mix(to, F64(step) / F64(steps)), scoop_radius) {
-      invariant only_lacks_wax(@tank, old @tank)
-
       if @tank.cells[at].is_wax() { @tank.clear(at) }
     }
   }
