@@ -20,7 +20,7 @@ data Job { label: Label, kept: Frozen<Snapshot> }
 // A state of this tab's lamp that's known to be in storage.
 data Safe { step: Step?, recipe: Recipe }
 
-var turn = Turn { tab: page.uuid(), step: none }
+var turn = Turn { tab: "", step: none }
 var safe: Safe? = none
 var waiting: Job? = none
 var has_failed = false
@@ -31,7 +31,11 @@ pub var owed: Occasion? = Occasion.opening
 pub live saved_recipe = @safe?.recipe
 
 // Other tabs can tell from this lock that this one is open.
-task stay_open { await files.alone(@turn.tab, () => await until false) }
+action stay_open() {
+  skip if running
+
+  await files.alone(@turn.tab, () => await until false)
+}
 
 fn is_open(tab: Str) -> Bool {
   locks = await navigator.locks.query() catch _ { return true }
@@ -39,7 +43,10 @@ fn is_open(tab: Str) -> Bool {
 }
 
 // The lamp and the pace that were left. It's none at a first visit, or if they can't be read.
+// The page calls this once, before any save.
 pub fn reopen() -> (Snapshot, Pace)? {
+  @turn.tab = page.uuid()
+  stay_open()
   match await Storage.get_file(key) {
     :found(file) => await open_saved(file) catch flaw {
       toasts.show("Your last lamp couldn't be opened. {flaw.text}", kind: :error, duration: 0s)
