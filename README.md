@@ -23,7 +23,7 @@ A *lamp* is its glass, heaters and Heat, each cell's wax, pigments and warmth, i
 - The last twenty steps are remembered until the page closes. A new step empties Redo. Neither works during a press.
 
 **The page reopens** with the lamp and pace as they were left, or on Classic at a first visit.
-- A step, Undo, Redo or change of Heat or pace is saved within a second, and a running lamp every ten seconds.
+- A step, Undo, Redo or change of Heat or pace is saved within a second, and a running lamp every ten seconds. A design with a full ribbon takes under 4 MB. A save takes longer as more blobs live through the whole half hour: about a second for 40, with a hitch that can be seen, and over three for 200.
 - Each tab runs its own lamp, and the page reopens with the one that last had a step, Undo or Redo. A tab that opens with a copy of it takes over the saving if the first has closed, as after a reload, or when its Heat or pace is next changed after that. Until any lamp has had a step, a change of Heat or pace is saved from any tab.
 - "Leave your lamp?" is asked only while changes to the glass, the heaters or the amount of wax are saved nowhere. A download doesn't count, since the page can't tell that it arrived.
 
