@@ -7,6 +7,8 @@ A wax lamp that you design and then watch, drawn in the browser by WebGPU. Color
 - **Glass** draws a new vessel in one stroke, mirrored or freehand. It holds all that the stroke goes round, and gets brass fittings to match. A vessel that would topple off its lowest parts gets one foot under its middle, which rises to meet its floor. In the mirror, a stroke is a loop if it comes back to within 12 cells of its start, or reaches more than 12 cells past the center line on both sides. A loop is closed straight from its end to its start. Any other stroke is one side of a vessel, and gets a level lid and floor.
 - **Heater** places, moves and removes up to eight coils. A tinted coil gathers its own pigment from the wax on the others, even between blobs that don't touch, which keeps a lamp colorful. With plain coils, the colors only blend. Once a tinted coil is placed, the chosen tint moves on: rose, gold, azure, then rose again. Plain stays plain.
 - **Spoon** adds wax in six colors, from three jars of pigment. **Scoop** cuts it, or puts it back. No tool leaves a crumb of under 24 cells, or counts one as a split.
+- **Paint** turns the whole blob under the start of a press one color, which it shares with the Spoon. It's still the same blob, and moves as it would have. Its strand has the new color from then on. A press on liquid or glass says that there's no wax there, and one on a blob that's wholly that color already does nothing.
+- Paint comes out of the jars, and the blob's old pigment goes back in them, since no pigment is ever made or lost. If the jars and the blob together have too little for all of it, none is painted, and the page says that the color has run out.
 - **Touch** pulls, warms or chills the wax. Point at a blob to pick out its ancestors on the ribbon.
 - When the wax holds two or more pigments, and one has no coil of its tint, the caption says that the colors will blend, and names the missing tints. That takes the place of the hints of Touch and Spoon, and of no other caption.
 - On the ribbon, a dot marks a spoonful, a diamond a split and a ring a merger. A mark that would land on another is set beside it.
@@ -18,21 +20,21 @@ A wax lamp that you design and then watch, drawn in the browser by WebGPU. Color
 A *lamp* is its glass, heaters and Heat, each cell's wax, pigments and warmth, its own jars, its family tree and its ribbon. One that comes back has all of these as they were, with Look back at 0:00. No time has passed in it, but it may drift differently from then on.
 
 **Undo and Redo** are buttons, and Ctrl or Cmd with Z and Shift+Z.
-- A step is one whole press of Glass, Heater, Spoon or Scoop that changed the lamp, or replacing the lamp from a design, the shelf or a file. Touch, dials and time aren't steps.
+- A step is one whole press of Glass, Heater, Spoon, Scoop or Paint that changed the lamp, or replacing the lamp from a design, the shelf or a file. Touch, dials and time aren't steps.
 - Undo brings back the lamp from just before the last step or Redo. For a press, that's the moment when it began. Redo brings back the lamp from just before that Undo.
 - The last twenty steps are remembered until the page closes. A new step empties Redo. Neither works during a press.
 
 **The page reopens** with the lamp and pace as they were left, or on Classic at a first visit.
 - A step, Undo, Redo or change of Heat or pace is saved within a second, and a running lamp every ten seconds. A design with a full ribbon takes under 4 MB. A save takes longer as more blobs live through the whole half hour: about a second for 40, with a hitch that can be seen, and over three for 200.
 - Each tab runs its own lamp, and the page reopens with the one that last had a step, Undo or Redo. A tab that opens with a copy of it takes over the saving if the first has closed, as after a reload, or when its Heat or pace is next changed after that. Until any lamp has had a step, a change of Heat or pace is saved from any tab.
-- "Leave your lamp?" is asked only while changes to the glass, the heaters or the amount of wax are saved nowhere. A download doesn't count, since the page can't tell that it arrived.
+- "Leave your lamp?" is asked only while a painting, or a change to the glass, the heaters or the amount of wax, is saved nowhere. A download doesn't count, since the page can't tell that it arrived.
 
 **The shelf** holds twelve lamps, newest first, and all tabs share it.
 - Keep puts a copy there, under a name of 1 to 30 characters once trimmed. It offers "Lamp N", with the lowest unused N. A name that's taken, ignoring case, asks before replacing that lamp, and the new one goes first. A thirteenth lamp is refused.
 - Choosing a kept lamp runs a copy of it. Removing one asks first.
 - While the browser has no GPU, a lamp stands still and the tools do nothing, but all of this works.
 - The shelf also has buttons to download the running lamp as a file, and to open such a file.
-- "Replace your lamp?" is asked before a design, a kept lamp or a file, if the glass, the heaters or the amount of wax changed since the running lamp was started, kept or opened. A reload doesn't change that.
+- "Replace your lamp?" is asked before a design, a kept lamp or a file, if a blob was painted, or the glass, the heaters or the amount of wax changed, since the running lamp was started, kept or opened. A reload doesn't change that, and nor does painting the blob back.
 
 **When something fails,** the lamp runs on.
 - A file or a stored lamp that's damaged or impossible is refused whole, with a message. At startup Classic opens, and is saved in its place. On the shelf it's listed as unreadable, and takes up one of the twelve places, until it's removed.
