@@ -1,4 +1,5 @@
 import test_tabs { BrowserTab, css, wait }
+import ./cases { file_in, saved_before_paint }
 import ./rules/heaters { Heater }
 import ./viewer {
   add_two_spoonfuls, asks_on_reload, choose, figures, jars, notices, open_empty_jar, open_workshop,
@@ -9,10 +10,7 @@ with test_tabs
 
 fn saved(tab: BrowserTab) -> List<u8> { tab.stored_file(key)?.body else [] }
 
-fn saved_lamp(tab: BrowserTab) -> Snapshot {
-  stored = saved(tab)
-  lamp_file.load(stored[8 + Int(stored.le32(0) else panic("a lamp is saved"))..])
-}
+fn saved_lamp(tab: BrowserTab) -> Snapshot { lamp_file.load(file_in(saved(tab))) }
 
 fn cells(tab: BrowserTab) -> Text { figures(tab).cut(' ').0 }
 
@@ -144,4 +142,17 @@ test "if the saved lamp is damaged, the page says so and opens on Classic" {
 
   wait(1s)
   expect not asks_on_reload(tab) and notices(tab) == []
+}
+
+test "a lamp that was saved before there was Paint reopens, and still counts as kept" {
+  set_time_limit(20m)
+  tab = viewer.open_without_gpu()
+  wait(1s)
+  tab.store_file(key, saved_before_paint())
+  expect not asks_on_reload(tab) and notices(tab) == []
+  expect figures(tab) == "312 cells, 2 blobs, 0 splits, 0 mergers"
+  expect jars(tab) == "1,844/2,000/1,844" and tab.attribute("Pause", "aria-pressed") == "true"
+
+  choose(tab, "Gourd")
+  expect cells(tab) == "2,968"
 }

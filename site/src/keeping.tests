@@ -266,6 +266,20 @@ fn stored_lamp(name: Str, file: [u8]) -> List<u8> {
   concat([u32(label.size).le_bytes(), crc.crc32(0, label).le_bytes(), label, file])
 }
 
+test "a lamp that was kept or downloaded before there was Paint still opens" {
+  set_time_limit(20m)
+  tab = open_without_gpu()
+  file = cases.file_in(cases.saved_before_paint())
+  tab.store_file("shelf/1", stored_lamp("Old", file))
+  choose(tab, "Shelf")
+  if each(true, false) { choose(tab, "Old") } else { open_file(tab, "Old.waxlamp", file) }
+  expect figures(tab) == "312 cells, 2 blobs, 0 splits, 0 mergers"
+  expect cases.are_the_same(
+    lamp_file.load(downloaded(tab)),
+    cases.two_spoonfuls().snapshot(settings.Settings {}),
+  )
+}
+
 test "a damaged or impossible lamp is listed as unreadable until it's removed" {
   set_time_limit(20m)
   tab = open_without_gpu()
