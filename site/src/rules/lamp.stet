@@ -16,7 +16,7 @@ import ./paths { has_whole_blobs }
 import ./pigments { Mix, Pigment, Shade }
 import ./tank {
   BlobId, Cell, Cells, Tank, Wax, has_blob, has_the_same_glass, has_the_same_sizes, holds_the_same,
-  is_sealed, only_adds_blobs, only_lacks_wax,
+  is_sealed, only_adds_blobs, only_lacks_wax, wax_in,
 }
 import ./warmth { Warmth, room_degrees }
 
@@ -32,6 +32,8 @@ pub const most_ticks = 1_000_000_000_000_000
 pub data Spoonful { at: Point, shade: Shade, radius: F64 = spoon_radius, degrees: F64 = 30.0 }
 
 pub type Pouring = poured | no_room | jar_is_empty
+
+pub type Painting = painted | no_wax | already_that_color | jar_is_empty
 
 pub type Lamp {
   pub readonly outline: Outline,
@@ -52,8 +54,11 @@ pub type Lamp {
   // The glass is just where its outline says, and the grid's edge is always glass.
   claim every at: Place { (@tank.cells[at] is :glass) == not @outline.holds(at) }
   claim is_sealed(@tank)
-  // Only these three tools move wax between the lamp and its jars.
-  claim every method except [spoon, scoop, reshape] { holds_the_same(@tank, old @tank) }
+  // Only these four tools move pigment between the lamp and its jars, and only three move wax.
+  claim every method except [spoon, scoop, reshape, paint] { holds_the_same(@tank, old @tank) }
+  claim every method except [spoon, scoop, reshape] {
+    wax_in(@tank.cells) == wax_in(old @tank.cells)
+  }
   // A lamp never loses or rewrites any of its history.
   claim every method { @tree.grew_from(old @tree) }
   // Nor does it make any up. A blob that a tick or a tool adds to the tree is there to be seen.
@@ -314,6 +319,17 @@ fn column_of(found: Bodies, piece: Int, spoon: Point) -> Int {
 
   own = grid.places_where(at => found.numbers[at] == piece)
   (own.sum(at => grid.center(at).x) / F64(own.size)).to_int_clamped(0, grid.width)
+}
+
+// Turns the whole blob at a point one color, if the jars have enough for all of it.
+pub fn Lamp.paint(edit self, at: Point, shade: Shade) -> Painting {
+  blob = @cell_at(at).blob() else return :no_wax
+  coated = Cell.wax(Wax { dye: shade.dye, blob })
+  if @tank.cells.all(cell => cell.blob() != blob or cell == coated) { return :already_that_color }
+  if not @tank.paint(blob, shade.dye) { return :jar_is_empty }
+
+  @blobs = blobs.measure(@tank, @heat)
+  :painted
 }
 
 // Puts the wax along a line back in the jars.

@@ -1,5 +1,6 @@
 import ./audit { ancestors_of, expect_true_record, expect_whole_blobs, groups_of }
 import ./designs { Design }
+import ./finger { Touch }
 import ./fixtures { percent_of, wax_places }
 import ./grid { point }
 import ./pigments { Pigment }
@@ -272,6 +273,133 @@ test "tinted heaters sort the pigments only while they're on" {
   run(edit lamp, 2, power: power)
   rose = percent_of(lamp.tank, wax_places(lamp.tank).filter(at => grid.column(at) < 64), :rose)
   expect if power == 0.0 { rose == 50 } else { rose > 70 }
+}
+
+// ## Painting
+
+fn cells_of(lamp: Lamp, shade: Shade) -> Int {
+  lamp.tank.cells.count(cell => cell is :wax(wax) and wax.dye == shade.dye)
+}
+
+// All that there is to a lamp but its colors.
+fn expect_same_but_for_color(lamp: Lamp, other: Lamp) {
+  expect lamp.tank.cells.map(cell => cell.blob()) == other.tank.cells.map(cell => cell.blob())
+  expect lamp.heat == other.heat and lamp.tree == other.tree and lamp.ticks == other.ticks
+  expect lamp.blobs.map(it => Blob { ..it, mix: Mix {} })
+    == other.blobs.map(it => Blob { ..it, mix: Mix {} })
+}
+
+test "paint covers one whole blob, and its old pigment goes back in the jars" {
+  var lamp = pair()
+  expect lamp.paint(point(45.0, 100.0), :jade) == :painted
+  expect lamp.blobs.map(blob => blob.mix) == [Shade.jade, :rose].map(it => it.dye.times(156))
+  expect cells_of(lamp, :jade) == 156 and cells_of(lamp, :rose) == 156
+  expect lamp.tank.jars == Mix { rose: 1844, gold: 1922, azure: 1922 }.times(6000)
+  expect_same_but_for_color(lamp, pair())
+}
+
+test "paint does nothing to liquid, to glass, off the grid, or to a blob that's that color" {
+  var lamp = pair()
+  for at in [point(64.0, 50.0), point(5.0, 5.0), point(-300.0, 100.0)] {
+    expect lamp.paint(at, :jade) == :no_wax
+  }
+
+  expect lamp.paint(point(50.0, 100.0), :rose) == :already_that_color
+  expect lamp.parts() == pair().parts()
+}
+
+test "a blob is painted if only the pressed part of it is that color, or only its average is" {
+  var lamp = Design.empty.build(1)
+  _ = lamp.spoon(Spoonful { at: point(57.0, 100.0), shade: :rose })
+  _ = lamp.spoon(Spoonful { at: point(71.0, 100.0), shade: :azure })
+  expect lamp.blobs.map(blob => blob.mix) == [Shade.violet.dye.times(312)]
+
+  shade = each(Shade.rose, Shade.violet)
+  expect lamp.paint(point(57.0, 100.0), shade) == :painted and cells_of(lamp, shade) == 312
+}
+
+// A lamp with one blob of this many cells. The first of them are gold, and the rest are rose.
+fn slab(cells: Int, gold: Int) -> Lamp {
+  empty = Design.empty.build(1)
+  var parts = empty.parts()
+  for index, at in fixtures.rectangle(24, 60, 104, 140)[..cells] {
+    dye = (if index < gold { Shade.gold } else { Shade.rose }).dye
+    parts.cells[at] = :wax(Wax { dye, blob: 0 })
+    parts.jars = parts.jars.minus(dye)
+  }
+
+  Lamp.restore(parts, [:spoon(:rose, 64)])
+}
+
+test "paint can use up a jar, counting the blob's own pigment, but is refused if that's too little" {
+  (cells, gold, shade, is_enough) = each(
+    (2000, 1, Shade.azure, true),
+    (2001, 1, Shade.azure, false),
+    (2000, 1, Shade.rose, true),
+    (2001, 1, Shade.rose, false),
+    // Both jars are empty, and the first cells need the rose that the last ones have.
+    (4000, 2000, Shade.ember, true),
+  )
+  var lamp = slab(cells, gold)
+  if is_enough {
+    expect lamp.paint(point(64.0, 70.0), shade) == :painted and cells_of(lamp, shade) == cells
+  } else {
+    expect lamp.paint(point(64.0, 70.0), shade) == :jar_is_empty
+    expect lamp.parts() == slab(cells, gold).parts()
+  }
+}
+
+test "painted wax blends, and is sorted by tinted heaters, just as spooned wax is" {
+  (left, right) = (point(45.0, 154.0), point(83.0, 154.0))
+  lamps = [Shade.gold, :violet].map(shade => {
+    var lamp = Design.empty.build(1)
+    lamp.set_heaters([Heater { at: left, tint: :rose }, Heater { at: right, tint: :azure }])
+    for at in [left, right] {
+      _ = lamp.spoon(Spoonful { at, shade })
+      _ = lamp.paint(at, :violet)
+    }
+
+    _ = lamp.spoon(Spoonful { at: point(45.0, 142.0), shade: :jade })
+    run(edit lamp, 2)
+    lamp
+  })
+
+  expect lamps[0].tank == lamps[1].tank and cells_of(lamps[0], :violet) < 10
+}
+
+test "a painted lamp moves just as it would have unpainted" (
+  design: Design,
+  seed: u8,
+  presses: [(u8, Shade, Touch); 3],
+) {
+  set_time_limit(10m)
+  var plain = design.build(seed), painted = design.build(seed)
+  for (choice, shade, touch) in presses {
+    wax = wax_places(plain.tank)
+    at = grid.center(wax.get(Int(choice) * 997 % max(wax.size, 1)) else 0)
+    _ = painted.paint(at, shade)
+    for _ in 0..4 {
+      plain.tick(2.0, Finger { at, touch })
+      painted.tick(2.0, Finger { at, touch })
+    }
+
+    expect_same_but_for_color(painted, plain)
+  }
+}
+
+test "a Classic with one blob painted is in step with an unpainted one after three minutes" {
+  set_time_limit(10m)
+  var plain = Design.classic.build(0)
+  run(edit plain, 20)
+  expect (plain.blobs.size, plain.tree.splits, plain.tree.mergers) == (8, 7, 7)
+
+  var painted = copy plain
+  expect painted.paint(point(77.0, 18.0), :azure) == :painted
+  expect cells_of(painted, :azure) == cells_of(plain, :azure) + 315
+  run(edit plain, 160)
+  run(edit painted, 160)
+  expect (painted.blobs.size, painted.tree.splits, painted.tree.mergers) == (7, 54, 55)
+  expect_same_but_for_color(painted, plain)
 }
 
 // ## A lamp that's made again from its parts

@@ -111,15 +111,18 @@ pub fn Tank.new() -> Tank {
 pub fn Tank.restore(take cells: Cells, jars: Mix) -> Tank? {
   claim if result is some(tank) { tank.cells == cells and tank.jars == jars }
 
-  left = Mix {
+  if jars != jars_left_by(cells) or not jars.covers(Mix {}) { return none }
+
+  Tank { spare_cells: 3 * cells_per_jar - cells.count(cell => cell.is_wax()), cells, jars }
+}
+
+// An amount is negative if these cells have more of a pigment than there is.
+fn jars_left_by(cells: Cells) -> Mix {
+  Mix {
     rose: grains_per_jar - cells.sum(cell => cell.grains(:rose)),
     gold: grains_per_jar - cells.sum(cell => cell.grains(:gold)),
     azure: grains_per_jar - cells.sum(cell => cell.grains(:azure)),
   }
-
-  if jars != left or not jars.covers(Mix {}) { return none }
-
-  Tank { spare_cells: 3 * cells_per_jar - cells.count(cell => cell.is_wax()), cells, jars }
 }
 
 pub fn Tank.wax_count(self) -> Int {
@@ -163,6 +166,18 @@ pub fn Tank.clear(edit self, at: Place, is_inside: Bool = true) {
   }
 
   @cells[at] = if is_inside { :liquid } else { :glass }
+}
+
+// Gives each cell of a blob one dye from the jars, and puts its old pigment back in them. It's all
+// done at once, so the blob's own pigment counts, and nothing changes if there's still too little.
+pub fn Tank.paint(edit self, blob: BlobId, dye: Dye) -> Bool {
+  painted = @cells.map(cell => if cell.blob() == blob { Cell.wax(Wax { dye, blob }) } else { cell })
+  left = jars_left_by(painted)
+  if not left.covers(Mix {}) { return false }
+
+  @cells = painted
+  @jars = left
+  true
 }
 
 // ## What the lamp does by itself
