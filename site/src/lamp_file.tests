@@ -38,6 +38,12 @@ test "the file of an evening's lamp opens, and runs on without changing the one 
   expect counts(shop) == [2874, 8, 0, 0]
 }
 
+test "a painted lamp comes back from its file with its coats" {
+  var kept = evening().snapshot(Settings {})
+  expect kept.lamp.paint(point(50.0, 100.0), :jade) == :painted
+  expect are_the_same(load(bytes_of(kept)), kept)
+}
+
 test "a file that's empty, a picture, cut short or changed anywhere is refused" {
   good = bytes_of(evening().snapshot(Settings {}))
   expect load([]) fails Flaw.not_a_lamp

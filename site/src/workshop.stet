@@ -5,7 +5,7 @@ import ./ribbon { Ribbon, remembered_ticks }
 import ./rules/blobs { Blob }
 import ./rules/designs { Design }
 import ./rules/heaters { Heater }
-import ./rules/lamp { Lamp, ticks_per_second }
+import ./rules/lamp { Coat, Lamp, ticks_per_second }
 import ./rules/outline { Outline }
 import ./rules/pigments { Mix }
 import ./rules/tank { has_the_same_glass, holds_the_same }
@@ -23,11 +23,17 @@ pub type Input = start(Design) | open(Snapshot) | gesture(Gesture) | undo | redo
 // just taken the place of the last.
 pub data Outcome { notice: Notice? = none, is_step: Bool = false, heat: Int? = none }
 
-// The parts of a lamp that the tools change, and time doesn't.
-pub data Recipe { outline: Outline, heaters: List<Heater>, jars: Mix }
+// The parts of a lamp that the tools change, and time doesn't. The jars can't stand for the coats,
+// since paint may take just the pigment that it gives back.
+pub data Recipe { outline: Outline, heaters: List<Heater>, jars: Mix, coats: List<Coat> = [] }
 
 pub fn Recipe.new(lamp: Lamp) -> Recipe {
-  Recipe { outline: lamp.outline, heaters: lamp.heaters.all, jars: lamp.tank.jars }
+  Recipe {
+    outline: lamp.outline,
+    heaters: lamp.heaters.all,
+    jars: lamp.tank.jars,
+    coats: lamp.coats,
+  }
 }
 
 // A lamp as it was at one moment. `first_recipe` is from when it was started, kept or opened.

@@ -2,6 +2,7 @@ import ./cases { are_the_same, counts, cut_down_the_middle, drag, jars, run, spo
 import ./rules/audit { expect_whole_blobs }
 import ./rules/finger { Touch }
 import ./rules/grid { point }
+import ./rules/lamp { Spoonful }
 import ./rules/pigments { Pigment, Shade }
 import ./settings { Tool }
 
@@ -103,6 +104,25 @@ test "the heat dial sets how fast a heater warms" {
   })
 
   expect warmed == [25.0, 26.0, 27.0]
+}
+
+// Two rose blobs of one size, after some presses of paint.
+fn recipe_after(presses: [(F64, Shade)]) -> Recipe {
+  var lamp = Design.empty.build(1)
+  for x in [50.0, 78.0] {
+    _ = lamp.spoon(Spoonful { at: point(x, 100.0), shade: :rose })
+  }
+
+  for (x, shade) in presses { _ = lamp.paint(point(x, 100.0), shade) }
+  Recipe(lamp)
+}
+
+test "a recipe tells lamps apart by their paint, though their jars are the same" {
+  (one, other) = each(
+    (recipe_after([(50.0, :jade)]), recipe_after([(78.0, :jade)])),
+    (recipe_after([]), recipe_after([(50.0, :jade), (50.0, :rose)])),
+  )
+  expect one.jars == other.jars and one != other
 }
 
 // ## Undo and Redo

@@ -35,6 +35,9 @@ pub type Pouring = poured | no_room | jar_is_empty
 
 pub type Painting = painted | no_wax | already_that_color | jar_is_empty
 
+// One painting that a lamp has had.
+pub data Coat { blob: BlobId, shade: Shade }
+
 pub type Lamp {
   pub readonly outline: Outline,
   pub readonly tank: Tank,
@@ -43,6 +46,7 @@ pub type Lamp {
   pub readonly tree: Family = Family(),
   pub readonly blobs: List<Blob> = [],
   pub readonly ticks: Int = 0,
+  pub readonly coats: List<Coat> = [],
   rng: Rng,
 }
   // No two blobs are left touching, so those that merge were separate until then.
@@ -90,6 +94,7 @@ pub data Parts {
   degrees: List<F64>,
   jars: Mix,
   ticks: Int,
+  coats: List<Coat> = [],
 }
 
 pub fn Lamp.parts(self) -> Parts {
@@ -100,6 +105,7 @@ pub fn Lamp.parts(self) -> Parts {
     degrees: @heat.degrees,
     jars: @tank.jars,
     ticks: @ticks,
+    coats: @coats,
   }
 }
 
@@ -124,6 +130,7 @@ pub fn Lamp.restore(parts: Parts, origins: [Origin]) -> Lamp fails Flaw {
   var vessel = Tank.restore(cells, parts.jars) else fail Flaw.totals
   var tree = Family.restore(origins) else fail Flaw.tree
   if not tree.owns_all_wax(vessel) { fail Flaw.tree }
+  if not parts.coats.all(coat => 0 <= coat.blob < origins.size) { fail Flaw.tree }
   if census.find_contact(vessel) is not none { fail Flaw.blobs_touch }
 
   // A lamp is put away between censuses, so another must find nothing to record.
@@ -138,6 +145,7 @@ pub fn Lamp.restore(parts: Parts, origins: [Origin]) -> Lamp fails Flaw {
     heaters: Heaters(parts.heaters),
     tree,
     ticks: parts.ticks,
+    coats: parts.coats,
     rng: random.new(parts.ticks),
   }
 }
@@ -328,6 +336,7 @@ pub fn Lamp.paint(edit self, at: Point, shade: Shade) -> Painting {
   if @tank.cells.all(cell => cell.blob() != blob or cell == coated) { return :already_that_color }
   if not @tank.paint(blob, shade.dye) { return :jar_is_empty }
 
+  @coats.push(Coat { blob, shade })
   @blobs = blobs.measure(@tank, @heat)
   :painted
 }

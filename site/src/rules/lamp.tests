@@ -443,6 +443,7 @@ test "impossible parts are refused" {
   expect flaw_after((edit it) => it.cells[in_first] = rose_of(1)) == :blobs_touch
   expect flaw_after((edit it) => it.cells.swap(in_first, in_liquid)) == :blob_in_pieces
   expect flaw_after((edit it) => it.cells[in_first] = rose_of(each(-1, 2))) == :tree
+  expect flaw_after((edit it) => it.coats.push(Coat { blob: each(-1, 2), shade: :jade })) == :tree
   expect flaw_after((edit it) => it.cells.swap(in_first, 0)) == :glass
   expect flaw_after((edit it) => it.outline = Design.globe.build(1).outline) == :glass
   expect flaw_after((edit it) => it.heaters.push(Heater { at: point(8.0, 8.0) })) == :heaters
