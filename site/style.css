@@ -172,8 +172,8 @@ html, body { margin: 0; height: 100%; overflow: hidden; background: #0c0a16; }
   font-size: 0.7rem;
 }
 
-/* Five tools don't fit in one row of a narrow toolbox. */
-@container (max-width: 13.8rem) {
+/* Six tools don't fit in one row of a narrow toolbox. */
+@container (max-width: 17rem) {
   .tools button { flex-basis: 30%; padding-block: 0.25rem; }
 }
 

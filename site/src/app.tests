@@ -162,9 +162,23 @@ test "in a window of any width, each label has room in its button, and each butt
 test "the whole toolbox shows without scrolling, even with its tools in two rows" {
   set_time_limit(20m)
   tab = test_tabs.open_tab("/")
-  for (width, height) in [(800, 600), (800, 651), (1100, 680)] {
+  for (width, height) in [(800, 600), (800, 651), (1100, 680), (1280, 680), (1920, 680)] {
     tab.resize(width, height)
     (panel, last) = (tab.bounding_box(css(".toolbox")), tab.bounding_box("Empty jar"))
     expect last.y + last.height + 8.0 < panel.y + panel.height
   }
+}
+
+test "on a phone, all six tools and Paint's colors show without scrolling" {
+  set_time_limit(20m)
+  tab = test_tabs.open_tab("/")
+  tab.resize(390, 800)
+  tab.click("Paint")
+  expect tab.texts(css(".tools button")) == ["Touch", "Glass", "Heater", "Spoon", "Scoop", "Paint"]
+
+  (panel, buttons) =
+    (tab.bounding_box(css(".toolbox")), tab.bounding_boxes(css(".tools button, .swatch")))
+  expect buttons.size == 12
+  expect buttons.all(it => 0.0 <= it.x and it.x + it.width <= 390.0)
+  expect buttons.all(it => panel.y <= it.y and it.y + it.height <= 800.0)
 }

@@ -21,6 +21,10 @@ pub fn spoon(edit shop: Workshop, shade: Shade, x: F64, y: F64) -> ignorable Boo
   drag(edit shop, Settings { tool: :spoon, shade }, [point(x, y)])
 }
 
+pub fn paint(edit shop: Workshop, shade: Shade, x: F64, y: F64) -> ignorable Bool {
+  drag(edit shop, Settings { tool: :paint, shade }, [point(x, y)])
+}
+
 pub fn run(edit shop: Workshop, ticks: Int) {
   for _ in 0..ticks { shop.advance(0.05, Settings {}) }
 }

@@ -4,7 +4,7 @@ import ./rules/grid { Point }
 import ./rules/heaters { Heater, most_heaters }
 import ./rules/lamp { Lamp, Spoonful }
 import ./rules/outline { Outline, keep_in_bounds }
-import ./rules/pigments { Pigment }
+import ./rules/pigments { Pigment, Shade }
 import ./settings { Settings }
 
 // The pointer is lost when it leaves the canvas, the browser takes it over, or the picture goes.
@@ -14,6 +14,7 @@ pub type Gesture = press(Point) | move(Point) | release | lose
 pub table Notice   | text: Str {
   no_room          | "There's no room there. Spoon the wax into open liquid."
   jar_is_empty     | "That color has run out. Scoop some back, or choose another."
+  no_wax           | "There's no wax there. Press a blob to paint it."
   heater_outside   | "A heater has to go inside the glass."
   too_many_heaters | "That's all the heaters there are. Tap one to take it out."
   vessel_too_small | "That's too small for a vessel. Try a longer stroke, farther out."
@@ -74,6 +75,7 @@ fn Hand.press(edit self, at: Point, edit lamp: Lamp, chosen: Settings) -> Notice
     :heater => return @grasp_heater(at, edit lamp, chosen.tint)
     :spoon => return spoon(edit lamp, Spoonful { at, shade: chosen.shade })
     :scoop => lamp.scoop(at, at)
+    :paint => return paint(edit lamp, at, chosen.shade)
   }
 
   none
@@ -83,7 +85,7 @@ fn Hand.drag(edit self, from: Point, to: Point, edit lamp: Lamp, chosen: Setting
   match chosen.tool {
     :glass => @draw_to(keep_in_bounds(to))
     :heater => @carry_heater(to, edit lamp)
-    :touch | :spoon => {}
+    :touch | :spoon | :paint => {}
     :scoop => lamp.scoop(from, to)
   }
 }
@@ -155,6 +157,14 @@ fn spoon(edit lamp: Lamp, spoonful: Spoonful) -> Notice? {
   match lamp.spoon(spoonful) {
     :poured => none
     :no_room => Notice.no_room
+    :jar_is_empty => Notice.jar_is_empty
+  }
+}
+
+fn paint(edit lamp: Lamp, at: Point, shade: Shade) -> Notice? {
+  match lamp.paint(at, shade) {
+    :painted | :already_that_color => none
+    :no_wax => Notice.no_wax
     :jar_is_empty => Notice.jar_is_empty
   }
 }

@@ -8,6 +8,7 @@ pub table Tool | label: Str | hint: Str {
   heater       | "Heater"   | "Press to place a heater. Drag one to move it, or tap it to remove it."
   spoon        | "Spoon"    | "Choose a color, and press in the liquid to add a spoonful."
   scoop        | "Scoop"    | "Drag through wax to cut it, or to put it back in the jars."
+  paint        | "Paint"    | "Choose a color, and press a blob to paint it."
 }
 
 pub table Pace | label: Str | speed: F64 {

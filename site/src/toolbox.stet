@@ -44,6 +44,7 @@ fn icon_of(tool: Tool) -> icons.Drawing {
     :heater => icons.flame
     :spoon => icons.droplet
     :scoop => icons.eraser
+    :paint => icons.paintbrush
   }
 }
 
@@ -81,15 +82,17 @@ view Touches() {
   </div>
 }
 
-// Choosing a color also picks up the spoon.
+// Choosing a color also picks up the spoon, unless Paint is in hand.
 view Shades() {
+  live tool: Tool = if @chosen.tool is :paint { :paint } else { :spoon }
+
   for shade in Shade.all {
     <button
       class="swatch wax-{shade.name}"
       aria-label={shade.label}
       data-tip={shade.label}
-      aria-pressed={@chosen.tool == :spoon and @chosen.shade == shade}
-      on.click={@chosen = Settings { ..@chosen, tool: :spoon, shade }}
+      aria-pressed={@chosen.tool == @tool and @chosen.shade == shade}
+      on.click={@chosen = Settings { ..@chosen, tool: @tool, shade }}
     ></button>
   }
 }

@@ -351,7 +351,9 @@ test "the page asks before a design just when a tool has made something, and aft
   tool = each(Tool.all)
   tab = open_workshop(is_drawn: false)
   tab.click(tool.label)
-  stroke(tab, [(90.0, 90.0), (90.0, 159.0)])
+
+  // Paint acts only where a press starts, so it starts on the gold blob.
+  stroke(tab, [if tool == :paint { (85.0, 107.0) } else { (90.0, 90.0) }, (90.0, 159.0)])
   tab.click("Globe")
   expect tab.is_visible("Replace your lamp?") == (tool != :touch)
 
@@ -390,14 +392,17 @@ test "each tool does the same from the keys as from a mouse" {
   for tool in Tool.all {
     tab.click(tool.label)
     untouched = words_on_starting_over(tab)
-    stroke(tab, [(85.0, 90.0), (85.0, 114.0)])
+
+    // Paint starts lower down, on the gold blob.
+    rows = if tool == :paint { 8 } else { 2 }
+    stroke(tab, [(85.0, 84.0 + 3.0 * F64(rows)), (85.0, 114.0)])
     by_mouse = words_on_starting_over(tab)
 
     // The keys start at (64, 84), and move by three cells.
     tab.focus(css("#lamp"))
-    for key in List.filled(7, "right") + ["down", "down"] { tab.press(key) }
+    for key in List.filled(7, "right") + List.filled(rows, "down") { tab.press(key) }
     tab.key_down("space")
-    for _ in 0..8 {
+    for _ in rows..10 {
       tab.key_repeat("space")
       tab.press("down")
     }
@@ -480,4 +485,70 @@ test "Ctrl or Cmd with Z undoes and with Shift redoes, but not during a press" {
   tab.press_in("Look back", "ctrl+shift+z")
   wait(250ms)
   expect tab.texts(css(".family output")) == ["0:00"] and tab.value("Look back") == "0"
+}
+
+// ## Paint
+
+// The tool in hand, and the color that's shown as chosen.
+fn in_hand(tab: BrowserTab) -> List<Text> {
+  tab.texts(css(".tools [aria-pressed=true]")) + [tab.name_of(css(".swatch[aria-pressed=true]"))]
+}
+
+test "Paint and Spoon share a color, and choosing one keeps either in hand" {
+  set_time_limit(20m)
+  tab = viewer.open_without_gpu()
+  for label in ["Spoon", "Azure", "Paint"] { tab.click(label) }
+  expect in_hand(tab) == ["Paint", "Azure"]
+  tab.click("Jade")
+  expect in_hand(tab) == ["Paint", "Jade"]
+  tab.click("Spoon")
+  expect in_hand(tab) == ["Spoon", "Jade"]
+  for label in ["Paint", "Scoop", "Gold"] { tab.click(label) }
+  expect in_hand(tab) == ["Spoon", "Gold"]
+}
+
+test "a press paints the blob that it starts on, and the pointer has a ring of the color" {
+  set_time_limit(20m)
+  tab = open_empty_jar(is_drawn: false)
+  use_color(tab, "Spoon", "Rose", 50.0, 100.0)
+  use_color(tab, "Spoon", "Azure", 78.0, 100.0)
+  for label in ["Paint", "Jade"] { tab.click(label) }
+  tab.set_gpu_drawing(true)
+  stroke(tab, [(50.0, 100.0), (78.0, 100.0)])
+  expect [46.0, 50.0, 54.0, 78.0].map(x => seen_at(tab, x, 100.0))
+    == ["jade", "jade", "jade", "azure"]
+  expect figures(tab) == "312 cells, 2 blobs, 0 splits, 0 mergers"
+  expect viewer.jars(tab) == "2,000/1,922/1,766"
+  expect tab.texts(css(".hint")) == ["Choose a color, and press a blob to paint it."]
+
+  point_at(tab, 64.0, 60.0)
+  wait(250ms)
+  expect [64.0, 66.5, 69.0].map(x => seen_at(tab, x, 60.0)) == ["dark", "jade", "dark"]
+
+  tab.set_gpu_drawing(false)
+  tab.click("Touch")
+  point_at(tab, 50.0, 100.0)
+  wait(250ms)
+  expect tab.has_text(css(".hint"), "Blob 1 is")
+}
+
+test "a press that paints nothing is no step, and says so unless the blob is that color" {
+  set_time_limit(20m)
+  tab = open_empty_jar(is_drawn: false)
+  use_color(tab, "Spoon", "Rose", 50.0, 100.0)
+  use_color(tab, "Spoon", "Azure", 78.0, 100.0)
+  use_color(tab, "Paint", "Jade", 50.0, 100.0)
+  stroke(tab, [(50.0, 100.0)])
+  expect viewer.notices(tab) == []
+
+  for path in [[(64.0, 50.0), (78.0, 100.0)], [(5.0, 5.0), (5.0, 5.0)]] {
+    stroke(tab, path)
+    expect viewer.notices(tab) == ["There's no wax there. Press a blob to paint it. ×"]
+    choose(tab, "Dismiss")
+  }
+
+  choose(tab, "Undo")
+  expect viewer.jars(tab) == "1,844/2,000/1,844"
+  choose(tab, "Redo")
+  expect viewer.jars(tab) == "2,000/1,922/1,766"
 }

@@ -1,9 +1,12 @@
-import ./cases { are_the_same, counts, cut_down_the_middle, drag, jars, run, spoon, two_spoonfuls }
-import ./rules/audit { expect_whole_blobs }
+import ./cases {
+  are_the_same, counts, cut_down_the_middle, drag, jars, paint, run, spoon, two_spoonfuls,
+}
+import ./rules/audit { expect_whole_blobs, piece_at }
 import ./rules/finger { Touch }
-import ./rules/grid { point }
+import ./rules/grid { Place, point }
 import ./rules/lamp { Spoonful }
 import ./rules/pigments { Pigment, Shade }
+import ./rules/tank { Cell, Wax }
 import ./settings { Tool }
 
 data Stroke { tool: Tool, touch: Touch, shade: Shade, is_mirrored: Bool, path: [(i8, i8); 4] }
@@ -248,4 +251,76 @@ test "Undo and Redo bring back just what two plain stacks of lamps would" (deeds
 
     expect shop.steps.can_undo() != earlier.is_empty() and shop.steps.can_redo() != later.is_empty()
   }
+}
+
+// ## Paint
+
+// How many cells are just this color.
+fn cells_of(shop: Workshop, shade: Shade) -> Int {
+  shop.lamp.tank.cells.count(cell => cell is :wax(wax) and wax.dye == shade.dye)
+}
+
+test "a blob is painted, taken back, painted again, joined to another and painted whole" {
+  var shop = two_spoonfuls()
+  jade = Settings { tool: :paint, shade: :jade }
+  expect drag(edit shop, jade, [point(50.0, 100.0), point(78.0, 100.0)])
+  expect [Shade.jade, :azure].map(it => cells_of(shop, it)) == [156, 156]
+  expect counts(shop) == [312, 2, 0, 0] and shop.lamp.cell_at(point(50.0, 100.0)).blob() == 0
+
+  painted = shop.snapshot(jade)
+  expect not paint(edit shop, :jade, 50.0, 100.0) and not paint(edit shop, :jade, 5.0, 5.0)
+  expect not drag(edit shop, jade, [point(64.0, 50.0), point(78.0, 100.0)])
+  expect are_the_same(shop.snapshot(jade), painted)
+  expect undo(edit shop) and are_the_same(shop.snapshot(jade), two_spoonfuls().snapshot(jade))
+  expect redo(edit shop) and are_the_same(shop.snapshot(jade), painted)
+
+  spoon(edit shop, :gold, 64.0, 100.0)
+  expect counts(shop) == [468, 1, 0, 2] and paint(edit shop, :violet, 78.0, 100.0)
+  expect counts(shop) == [468, 1, 0, 2] and cells_of(shop, :violet) == 468
+}
+
+test "a painting that leaves the jars as they were is still a step, and a change of one's own" {
+  var shop = Workshop(:empty, 1)
+  spoon(edit shop, :rose, 57.0, 100.0)
+  spoon(edit shop, :azure, 71.0, 100.0)
+  _ = shop.apply(:keep(Recipe(shop.lamp)), Settings {})
+  before = jars(shop)
+  expect paint(edit shop, :violet, 57.0, 100.0) and jars(shop) == before and shop.has_own_work()
+  expect undo(edit shop) and cells_of(shop, :rose) == 156 and not shop.has_own_work()
+}
+
+// Paint, put plainly: the cells after a press, or the reason that's given for leaving them.
+fn after_paint(cells: [Cell], at: Place, shade: Shade) -> (List<Cell>, Notice?) {
+  :wax(pressed) = cells[at] else return (cells, Notice.no_wax)
+  var after: List<Cell> = cells
+  for place in piece_at(cells, at) { after[place] = :wax(Wax { ..pressed, dye: shade.dye }) }
+  is_too_much = Pigment.all.any(pigment => after.sum(cell => cell.grains(pigment)) > 12_000_000)
+  if is_too_much { (cells, Notice.jar_is_empty) } else { (after, none) }
+}
+
+test "a press of Paint does just what a plain flood of color would" (
+  presses: [(Shade, u8, u8); 6],
+) {
+  set_time_limit(10m)
+  var shop = Workshop(:classic, 1)
+  for (shade, x, y) in presses {
+    (at, chosen) = (grid.place(25 + x % 80, 155 - y % 128), Settings { tool: :paint, shade })
+    before = copy shop.lamp.tank.cells
+    notice = shop.apply(:gesture(:press(grid.center(at))), chosen).notice
+    _ = shop.apply(:gesture(:move(point(85.0, 114.0))), chosen)
+    is_step = shop.apply(:gesture(:release), chosen).is_step
+    (cells, reason) = after_paint(before, at, shade)
+    expect shop.lamp.tank.cells == cells and notice == reason and is_step == (cells != before)
+    run(edit shop, 1)
+  }
+}
+
+test "when a jar runs out, a press of Paint says so, and is no step" {
+  var shop = Workshop(:classic, 0)
+  expect paint(edit shop, :rose, 93.0, 150.0)
+
+  (before, rose) = (shop.snapshot(Settings {}), Settings { tool: :paint, shade: :rose })
+  expect shop.apply(:gesture(:press(point(64.0, 150.0))), rose).notice == Notice.jar_is_empty
+  expect not shop.apply(:gesture(:release), rose).is_step
+  expect are_the_same(shop.snapshot(rose), before)
 }

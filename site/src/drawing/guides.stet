@@ -1,6 +1,6 @@
 // Dotted lines that show where a tool will act.
 import math { tau }
-import shading { Quad, Rgb, Rgba, Vec2, direction, smoothstep }
+import shading { Quad, Rgb, Rgba, Vec2, black, direction, smoothstep }
 import ../hand { Hand }
 import ../rules/grid { Point, point }
 import ../rules/heaters
@@ -21,6 +21,7 @@ pub fn dots(pointer: Hand, chosen: Settings) -> List<Dot> {
     (:heater, some(at)) => circle(at, heaters.reach, colors.of_tint(chosen.tint))
     (:spoon, some(at)) => circle(at, spoon_radius, colors.of_mix(chosen.shade.dye))
     (:scoop, some(at)) => circle(at, scoop_radius, cream)
+    (:paint, some(at)) => ring(at, colors.of_mix(chosen.shade.dye))
   }
 }
 
@@ -28,6 +29,12 @@ pub fn dots(pointer: Hand, chosen: Settings) -> List<Dot> {
 fn cursor(pointer: Hand) -> List<Dot> {
   at = pointer.at else return []
   circle(at, 1.5, cream)
+}
+
+// It has a dark edge, so that it shows on wax of its own color.
+fn ring(middle: Point, color: Rgb) -> List<Dot> {
+  band = circle(middle, 2.5, color)
+  band.map(dot => Dot { ..dot, radius: 0.65, color: black }) + band
 }
 
 // The bounds that a stroke is kept in, and the mirror.

@@ -2,7 +2,7 @@
 import ./family { Family }
 import ./grid { Place, width }
 import ./lamp { Lamp }
-import ./tank { BlobId, Tank }
+import ./tank { BlobId, Cell, Tank }
 
 fn places_by_blob(vessel: Tank) -> Map<BlobId, List<Place>> {
   var found = Map<BlobId, List<Place>>()
@@ -14,11 +14,11 @@ fn places_by_blob(vessel: Tank) -> Map<BlobId, List<Place>> {
 }
 
 // All the wax that can be reached from a place, whatever its labels say.
-fn piece_at(vessel: Tank, start: Place) -> List<Place> {
+pub fn piece_at(cells: [Cell], start: Place) -> List<Place> {
   var is_found = List.filled(grid.area, false), piece = List<Place>()
   var waiting: List<Place> = [start]
   while waiting.pop() is some(at) {
-    if is_found[at] or vessel.cells[at] is not :wax(_) { continue }
+    if is_found[at] or cells[at] is not :wax(_) { continue }
 
     is_found[at] = true
     piece.push(at)
@@ -56,7 +56,7 @@ pub fn groups_of(places: [Place]) -> List<List<Place>> {
 // Each blob is exactly one connected piece, and is listed once with its size.
 pub fn expect_whole_blobs(lamp: Lamp) {
   found = places_by_blob(lamp.tank)
-  for _, places in found { expect places == piece_at(lamp.tank, places[0]) }
+  for _, places in found { expect places == piece_at(lamp.tank.cells, places[0]) }
   expect lamp.blobs.map(blob => (blob.id, blob.cells)).sorted()
     == found.map((id, places) => (id, Int(places.size))).sorted()
 }
