@@ -517,6 +517,10 @@ test "a press paints the blob that it starts on, and the pointer has a ring of t
   stroke(tab, [(50.0, 100.0), (78.0, 100.0)])
   expect [46.0, 50.0, 54.0, 78.0].map(x => seen_at(tab, x, 100.0))
     == ["jade", "jade", "jade", "azure"]
+
+  // No time has passed, but the strand's tip is jade already.
+  expect [9.0, 15.0].map(y => seen_on_ribbon(tab, 33.6, y)) == ["jade", "rose"]
+  expect seen_on_ribbon(tab, 66.5, 9.0) == "azure"
   expect figures(tab) == "312 cells, 2 blobs, 0 splits, 0 mergers"
   expect viewer.jars(tab) == "2,000/1,922/1,766"
   expect tab.texts(css(".hint")) == ["Choose a color, and press a blob to paint it."]

@@ -324,3 +324,24 @@ test "when a jar runs out, a press of Paint says so, and is no step" {
   expect not shop.apply(:gesture(:release), rose).is_step
   expect are_the_same(shop.snapshot(rose), before)
 }
+
+test "a painted blob's strand has the new color from the present on, and the old one below" {
+  set_time_limit(5m)
+  var shop = Workshop(:classic, 0)
+  run(edit shop, 400)
+  id = shop.lamp.cell_at(point(77.0, 18.0)).blob() else panic("a blob is there")
+  earlier = copy shop.ribbon
+  expect counts(shop) == [2874, 8, 7, 7] and paint(edit shop, :azure, 77.0, 18.0)
+  expect shop.ribbon.strands.all(
+    (other, strand) => (earlier.strands.get(other) == strand) == (other != id)
+  )
+
+  below = (earlier.strands.get(id)?.stitches else []).filter(stitch => stitch.tick < 400)
+  expect below.size > 50 and below[below.size - 1].mix == Shade.gold.dye.times(315)
+  for ticks in [0, 12] {
+    run(edit shop, ticks)
+    stitches = shop.ribbon.strands.get(id)?.stitches else []
+    expect stitches[..below.size] == below and stitches.last()?.tick == 400 + ticks
+    expect stitches[below.size..].all(stitch => stitch.mix == Shade.azure.dye.times(315))
+  }
+}

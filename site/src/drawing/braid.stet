@@ -69,10 +69,11 @@ fn Needlework.place(self, tick: Int, across: F64) -> Vec2 {
 
 fn Needlework.add(edit self, strand: Strand, is_dimmed: Bool) {
   brightness: F32 = if is_dimmed { 0.06 } else { 1 }
+  first = @threads.size
   for index in reverse 1..strand.stitches.size {
     (last, stitch) = (strand.stitches[index - 1], strand.stitches[index])
     (from, to) = (@place(last.tick, last.across), @place(stitch.tick, stitch.across))
-    if to.y > @length + 5 { return }
+    if to.y > @length + 5 { break }
     if from.y < -5 or from == to { continue }
 
     @threads.push(Thread {
@@ -83,15 +84,17 @@ fn Needlework.add(edit self, strand: Strand, is_dimmed: Bool) {
     })
   }
 
+  // Newer lengths go on top, or a color that was just painted would be hidden by the old one.
+  @threads[first..].reverse()
+
   mark: Mark = match strand.origin {
     :spoon(_, _) => :dot
     :split(_) => :diamond
     :merger(_, _) => :ring
   }
 
-  if not is_dimmed {
-    @knots.push(Knot { at: @place(strand.mark.tick, strand.mark.across), mark })
-  }
+  at = @place(strand.mark.tick, strand.mark.across)
+  if not is_dimmed and at.y <= @length + 5 { @knots.push(Knot { at, mark }) }
 }
 
 // The weave and the hems move down with the stitches, and the sheen stays still.

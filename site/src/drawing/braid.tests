@@ -41,6 +41,17 @@ test "more marks at one moment than fit across the ribbon are all still shown" {
   expect marks_on(tree, 0).size == 60 and are_apart(marks_on(tree, 0))
 }
 
+test "the newest length of a strand is drawn last, so a blob's new color shows at once" {
+  origins: List<Origin> = [:spoon(:rose, 64)]
+  var tree = Ribbon()
+  for tick in 0..=21 { tree.follow(origins, blobs_of([0]), tick) }
+  tree.follow(origins, blobs_of([0]).map(blob => Blob { ..blob, mix: Shade.jade.dye }), 21)
+
+  threads = Needlework(tree, 21.0, 10_000, none).threads
+  expect threads.map(thread => thread.color)
+    == (List.filled(20, Shade.rose) + [Shade.jade]).map(shade => colors.of_mix(shade.dye))
+}
+
 type Event = spoon | split | merger
 
 test "however fast things happen, each has a mark of its own on the ribbon, which stays put" (
