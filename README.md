@@ -8,7 +8,7 @@ A wax lamp that you design and then watch, drawn in the browser by WebGPU. Color
 - **Heater** places, moves and removes up to eight coils. A tinted coil gathers its own pigment from the wax on the others, even between blobs that don't touch, which keeps a lamp colorful. With plain coils, the colors only blend. Once a tinted coil is placed, the chosen tint moves on: rose, gold, azure, then rose again. Plain stays plain.
 - **Spoon** adds wax in six colors, from three jars of pigment. **Scoop** cuts it, or puts it back. No tool leaves a crumb of under 24 cells, or counts one as a split.
 - **Paint** turns the whole blob under the start of a press one color, which it shares with the Spoon. It's still the same blob, and moves as it would have. Its strand has the new color from then on. A press on liquid or glass says that there's no wax there, and one on a blob that's wholly that color already does nothing.
-- Paint comes out of the jars, and the blob's old pigment goes back in them, since no pigment is ever made or lost. If the jars and the blob together have too little for all of it, none is painted, and the page says that the color has run out.
+- Paint comes out of the jars, and the blob's old pigment goes back in them, since no pigment is ever made or lost. If the jars and the blob together have too little for all of it, none is painted, and the page says so.
 - **Touch** pulls, warms or chills the wax. Point at a blob to pick out its ancestors on the ribbon.
 - When the wax holds two or more pigments, and one has no coil of its tint, the caption says that the colors will blend, and names the missing tints. That takes the place of the hints of Touch and Spoon, and of no other caption.
 - On the ribbon, a dot marks a spoonful, a diamond a split and a ring a merger. A mark that would land on another is set beside it.

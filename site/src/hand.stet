@@ -15,6 +15,7 @@ pub table Notice   | text: Str {
   no_room          | "There's no room there. Spoon the wax into open liquid."
   jar_is_empty     | "That color has run out. Scoop some back, or choose another."
   no_wax           | "There's no wax there. Press a blob to paint it."
+  too_little_paint | "There isn't enough of that color for this blob. Scoop some back, or choose another."
   heater_outside   | "A heater has to go inside the glass."
   too_many_heaters | "That's all the heaters there are. Tap one to take it out."
   vessel_too_small | "That's too small for a vessel. Try a longer stroke, farther out."
@@ -165,6 +166,6 @@ fn paint(edit lamp: Lamp, at: Point, shade: Shade) -> Notice? {
   match lamp.paint(at, shade) {
     :painted | :already_that_color => none
     :no_wax => Notice.no_wax
-    :jar_is_empty => Notice.jar_is_empty
+    :too_little_paint => Notice.too_little_paint
   }
 }

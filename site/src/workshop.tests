@@ -295,7 +295,7 @@ fn after_paint(cells: [Cell], at: Place, shade: Shade) -> (List<Cell>, Notice?) 
   var after: List<Cell> = cells
   for place in piece_at(cells, at) { after[place] = :wax(Wax { ..pressed, dye: shade.dye }) }
   is_too_much = Pigment.all.any(pigment => after.sum(cell => cell.grains(pigment)) > 12_000_000)
-  if is_too_much { (cells, Notice.jar_is_empty) } else { (after, none) }
+  if is_too_much { (cells, Notice.too_little_paint) } else { (after, none) }
 }
 
 test "a press of Paint does just what a plain flood of color would" (
@@ -315,12 +315,12 @@ test "a press of Paint does just what a plain flood of color would" (
   }
 }
 
-test "when a jar runs out, a press of Paint says so, and is no step" {
+test "when the jars have too little, a press of Paint says so, and is no step" {
   var shop = Workshop(:classic, 0)
   expect paint(edit shop, :rose, 93.0, 150.0)
 
   (before, rose) = (shop.snapshot(Settings {}), Settings { tool: :paint, shade: :rose })
-  expect shop.apply(:gesture(:press(point(64.0, 150.0))), rose).notice == Notice.jar_is_empty
+  expect shop.apply(:gesture(:press(point(64.0, 150.0))), rose).notice == Notice.too_little_paint
   expect not shop.apply(:gesture(:release), rose).is_step
   expect are_the_same(shop.snapshot(rose), before)
 }

@@ -33,7 +33,7 @@ pub data Spoonful { at: Point, shade: Shade, radius: F64 = spoon_radius, degrees
 
 pub type Pouring = poured | no_room | jar_is_empty
 
-pub type Painting = painted | no_wax | already_that_color | jar_is_empty
+pub type Painting = painted | no_wax | already_that_color | too_little_paint
 
 // One painting that a lamp has had.
 pub data Coat { blob: BlobId, shade: Shade }
@@ -334,7 +334,7 @@ pub fn Lamp.paint(edit self, at: Point, shade: Shade) -> Painting {
   blob = @cell_at(at).blob() else return :no_wax
   coated = Cell.wax(Wax { dye: shade.dye, blob })
   if @tank.cells.all(cell => cell.blob() != blob or cell == coated) { return :already_that_color }
-  if not @tank.paint(blob, shade.dye) { return :jar_is_empty }
+  if not @tank.paint(blob, shade.dye) { return :too_little_paint }
 
   @coats.push(Coat { blob, shade })
   @blobs = blobs.measure(@tank, @heat)

@@ -344,7 +344,7 @@ test "paint can use up a jar, counting the blob's own pigment, but is refused if
   if is_enough {
     expect lamp.paint(point(64.0, 70.0), shade) == :painted and cells_of(lamp, shade) == cells
   } else {
-    expect lamp.paint(point(64.0, 70.0), shade) == :jar_is_empty
+    expect lamp.paint(point(64.0, 70.0), shade) == :too_little_paint
     expect lamp.parts() == slab(cells, gold).parts()
   }
 }
