@@ -156,3 +156,16 @@ test "a lamp that was saved before there was Paint reopens, and still counts as 
   choose(tab, "Gourd")
   expect cells(tab) == "2,968"
 }
+
+test "a painting that's saved nowhere asks before it's left, though the saved jars are the same" {
+  set_time_limit(20m)
+  tab = open_empty_jar(is_drawn: false)
+  for x in [50.0, 78.0] { use_color(tab, "Spoon", "Rose", x, 100.0) }
+  use_color(tab, "Paint", "Jade", 50.0, 100.0)
+  left = jars(tab)
+
+  tab.set_storage_full(true)
+  choose(tab, "Undo")
+  stroke(tab, [(78.0, 100.0)])
+  expect jars(tab) == left and asks_on_reload(tab)
+}

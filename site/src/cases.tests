@@ -61,6 +61,11 @@ pub fn jars(shop: Workshop) -> List<Int> {
   [left.rose, left.gold, left.azure].map(grains => grains / grains_per_cell)
 }
 
+// How many cells are just this color.
+pub fn cells_of(lamp: Lamp, shade: Shade) -> Int {
+  lamp.tank.cells.count(cell => cell is :wax(wax) and wax.dye == shade.dye)
+}
+
 // Whether two lamps agree in all but their random numbers.
 pub fn are_the_same(a: Snapshot, b: Snapshot) -> Bool {
   (one, other) = (a.lamp, b.lamp)

@@ -3,6 +3,8 @@ import crc
 import test_tabs { BrowserTab, css, wait }
 import ./cases { bytes_of, with_a_full_ribbon }
 import ./lamp_file
+import ./rules/pigments { Shade }
+import ./rules/tank { Cell, Wax }
 import ./settings
 import ./viewer {
   add_two_spoonfuls, asks_on_reload, choose, figures, jars, keep_as, open_empty_jar,
@@ -319,4 +321,59 @@ test "a lamp can be kept, chosen and removed with only a keyboard" {
   expect shelf_names(tab) == [] and tab.is_focused("Download your lamp")
   tab.press("escape")
   expect tab.is_focused("Shelf")
+}
+
+// ## Painted lamps
+
+// How many cells of the running lamp are just this color.
+fn cells_of(tab: BrowserTab, shade: Shade) -> Int {
+  cases.cells_of(lamp_file.load(downloaded(tab)).lamp, shade)
+}
+
+test "a painted lamp is kept, painted again, reloaded, and taken down in the color that it had" {
+  set_time_limit(20m)
+  tab = open_empty_jar(is_drawn: false)
+  for (swatch, x) in [("Rose", 50.0), ("Azure", 78.0), ("Gold", 64.0)] {
+    use_color(tab, "Spoon", swatch, x, 100.0)
+  }
+
+  use_color(tab, "Paint", "Violet", 78.0, 100.0)
+  expect figures(tab) == "468 cells, 1 blob, 0 splits, 2 mergers"
+  keep_as(tab, "Violet")
+  use_color(tab, "Paint", "Ember", 78.0, 100.0)
+  wait(500ms)
+  expect not asks_on_reload(tab) and cells_of(tab, :ember) == 468
+
+  tab.click("Gourd")
+  expect tab.is_visible("Replace your lamp?")
+  choose(tab, "Keep mine")
+
+  choose(tab, "Shelf")
+  fill = tab.attribute(css(".wax path"), "fill") else ""
+  [r, g, b] = fill[4..fill.size - 1].words().list().filter_map(word => word.to_int())
+    else panic("a color has three parts")
+  expect b > r > g + 60
+  choose(tab, "Violet")
+  choose(tab, "Replace it")
+  expect cells_of(tab, :violet) == 468
+}
+
+test "a blob is painted with only a keyboard, and the others are as they were" {
+  set_time_limit(20m)
+  tab = open_empty_jar(is_drawn: false)
+  choose(tab, "Classic")
+  before = lamp_file.load(downloaded(tab)).lamp
+
+  tab.press_in("Paint", "enter")
+  for key in ["tab", "tab", "tab", "enter"] + List.filled(9, "shift+tab") { tab.press(key) }
+  expect tab.is_focused(css("#lamp"))
+
+  // The keys start at (64, 84), and move by three cells.
+  for key in ["right", "right"] + List.filled(15, "up") + ["space"] { tab.press(key) }
+  after = lamp_file.load(downloaded(tab)).lamp
+  expect cases.cells_of(before, :violet) == 316 and after.blobs.size == 8
+  expect after.tank.cells == before.tank.cells.map(cell => match cell {
+    :wax(wax) if wax.dye == Shade.violet.dye => Cell.wax(Wax { ..wax, dye: Shade.gold.dye })
+    else => cell
+  })
 }

@@ -1,5 +1,5 @@
 import ./cases {
-  are_the_same, counts, cut_down_the_middle, drag, jars, paint, run, spoon, two_spoonfuls,
+  are_the_same, cells_of, counts, cut_down_the_middle, drag, jars, paint, run, spoon, two_spoonfuls,
 }
 import ./rules/audit { expect_whole_blobs, piece_at }
 import ./rules/finger { Touch }
@@ -255,16 +255,11 @@ test "Undo and Redo bring back just what two plain stacks of lamps would" (deeds
 
 // ## Paint
 
-// How many cells are just this color.
-fn cells_of(shop: Workshop, shade: Shade) -> Int {
-  shop.lamp.tank.cells.count(cell => cell is :wax(wax) and wax.dye == shade.dye)
-}
-
 test "a blob is painted, taken back, painted again, joined to another and painted whole" {
   var shop = two_spoonfuls()
   jade = Settings { tool: :paint, shade: :jade }
   expect drag(edit shop, jade, [point(50.0, 100.0), point(78.0, 100.0)])
-  expect [Shade.jade, :azure].map(it => cells_of(shop, it)) == [156, 156]
+  expect [Shade.jade, :azure].map(it => cells_of(shop.lamp, it)) == [156, 156]
   expect counts(shop) == [312, 2, 0, 0] and shop.lamp.cell_at(point(50.0, 100.0)).blob() == 0
 
   painted = shop.snapshot(jade)
@@ -276,7 +271,7 @@ test "a blob is painted, taken back, painted again, joined to another and painte
 
   spoon(edit shop, :gold, 64.0, 100.0)
   expect counts(shop) == [468, 1, 0, 2] and paint(edit shop, :violet, 78.0, 100.0)
-  expect counts(shop) == [468, 1, 0, 2] and cells_of(shop, :violet) == 468
+  expect counts(shop) == [468, 1, 0, 2] and cells_of(shop.lamp, :violet) == 468
 }
 
 test "a painting that leaves the jars as they were is still a step, and a change of one's own" {
@@ -286,7 +281,7 @@ test "a painting that leaves the jars as they were is still a step, and a change
   _ = shop.apply(:keep(Recipe(shop.lamp)), Settings {})
   before = jars(shop)
   expect paint(edit shop, :violet, 57.0, 100.0) and jars(shop) == before and shop.has_own_work()
-  expect undo(edit shop) and cells_of(shop, :rose) == 156 and not shop.has_own_work()
+  expect undo(edit shop) and cells_of(shop.lamp, :rose) == 156 and not shop.has_own_work()
 }
 
 // Paint, put plainly: the cells after a press, or the reason that's given for leaving them.
