@@ -5,6 +5,7 @@ import ./rules/heaters { Heater, most_heaters }
 import ./rules/lamp { Lamp, Spoonful }
 import ./rules/outline { Outline, keep_in_bounds }
 import ./rules/pigments { Pigment, Shade }
+import ./rules/tank { only_recolors }
 import ./settings { Settings }
 
 // The pointer is lost when it leaves the canvas, the browser takes it over, or the picture goes.
@@ -49,6 +50,13 @@ pub fn Hand.perform(edit self, gesture: Gesture, edit lamp: Lamp, chosen: Settin
   claim if old @grip is none and gesture is not :press(_) {
     @grip is none and identical(lamp, old lamp)
   }
+
+  // Paint changes only the blob under the start of a press, and dragging paints no others.
+  claim if chosen.tool is :paint and gesture is :press(at) {
+    only_recolors(lamp.tank, old lamp.tank, (old lamp).cell_at(at).blob())
+  }
+
+  claim if chosen.tool is :paint and gesture is :move(_) { identical(lamp, old lamp) }
 
   // A lamp's own claims wouldn't stop a tool from swapping it for a new one, with no history.
   claim lamp.tree.grew_from(old lamp.tree)

@@ -16,7 +16,7 @@ import ./paths { has_whole_blobs }
 import ./pigments { Mix, Pigment, Shade }
 import ./tank {
   BlobId, Cell, Cells, Tank, Wax, has_blob, has_the_same_glass, has_the_same_sizes, holds_the_same,
-  is_sealed, only_adds_blobs, only_lacks_wax, wax_in,
+  is_sealed, only_adds_blobs, only_lacks_wax, wax_in, only_recolors, is_wholly, has_paint_for,
 }
 import ./warmth { Warmth, room_degrees }
 
@@ -331,11 +331,34 @@ fn column_of(found: Bodies, piece: Int, spoon: Point) -> Int {
 
 // Turns the whole blob at a point one color, if the jars have enough for all of it.
 pub fn Lamp.paint(edit self, at: Point, shade: Shade) -> Painting {
+  spec pressed = old @cell_at(at).blob()
+
+  // No other wax changes color. Nothing moves, and the warmth, the tree and the random numbers that
+  // are to come stay as they were.
+  claim only_recolors(@tank, old @tank, pressed)
+  claim identical(self, Lamp { ..old self, tank: @tank, blobs: @blobs, coats: @coats })
+
+  // Wax is painted unless it's that color already, or there's too little.
+  claim result == match pressed {
+    none => Painting.no_wax
+    some(blob) if is_wholly(old @tank, blob, shade.dye) => Painting.already_that_color
+    some(blob) if has_paint_for(old @tank, blob, shade.dye) => Painting.painted
+    else => Painting.too_little_paint
+  }
+
+  // It's all of the blob or none of it, and only a real painting counts as a coat.
+  claim if result is :painted and pressed is some(blob) {
+    is_wholly(@tank, blob, shade.dye) and @coats == old @coats + [Coat { blob, shade }]
+  } else {
+    identical(self, old self)
+  }
+
   blob = @cell_at(at).blob() else return :no_wax
   coated = Cell.wax(Wax { dye: shade.dye, blob })
   if @tank.cells.all(cell => cell.blob() != blob or cell == coated) { return :already_that_color }
   if not @tank.paint(blob, shade.dye) { return :too_little_paint }
 
+  proof paths.stays_whole_in_place(@tank.cells, old @tank.cells)
   @coats.push(Coat { blob, shade })
   @blobs = blobs.measure(@tank, @heat)
   :painted

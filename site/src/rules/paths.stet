@@ -144,6 +144,21 @@ pub proof fn lasts(now: Cells, was: Cells, from: Place, to: Place) {
   claim are_connected(now, from, to)
 }
 
+// Blobs stay whole if each has the cells that it had, whatever their colors are now.
+pub proof fn stays_whole_in_place(now: Cells, was: Cells) {
+  require has_whole_blobs(was)
+  require every at: Place { now[at].blob() == was[at].blob() }
+  claim has_whole_blobs(now)
+
+  prove every a: Place {
+    every b: Place {
+      if now[a].is_wax() and now[a].blob() == now[b].blob() { are_connected(now, a, b) }
+    }
+  } by {
+    lasts(now, was, a, b)
+  }
+}
+
 // Two whole blobs make a whole one, if they touch at `a` and `b`.
 pub proof fn stays_whole(now: Cells, was: Cells, a: Place, b: Place) {
   require has_whole_blobs(was), keeps_joins(now, was), are_joined(now, a, b)

@@ -91,6 +91,32 @@ pub spec fn only_adds_blobs(now: Tank, was: Tank, first: BlobId) -> Bool {
   }
 }
 
+// Whether nothing has changed but the color of this blob, if there is one.
+pub spec fn only_recolors(now: Tank, was: Tank, blob: BlobId?) -> Bool {
+  every at: Place {
+    now.cells[at] == was.cells[at]
+      or (blob is not none and was.cells[at].blob() == blob and now.cells[at].blob() == blob)
+  }
+}
+
+pub spec fn is_wholly(tank: Tank, blob: BlobId, dye: Dye) -> Bool {
+  every at: Place {
+    if tank.cells[at] is :wax(wax) and wax.blob == blob { wax.dye == dye }
+  }
+}
+
+// Whether the jars and a blob have enough pigment between them to give all of its cells this dye.
+pub spec fn has_paint_for(tank: Tank, blob: BlobId, dye: Dye) -> Bool {
+  every pigment: Pigment {
+    tank.jars.grains(pigment) + grains_of(tank.cells, blob, pigment)
+      >= size_of(tank, blob) * dye.grains(pigment)
+  }
+}
+
+spec fn grains_of(cells: [Cell], blob: BlobId, pigment: Pigment) -> Int {
+  cells.sum(cell => if cell.blob() == blob { cell.grains(pigment) } else { 0 })
+}
+
 // Whether the grid's margin is all glass, so that any other cell can look around it.
 pub spec fn is_sealed(tank: Tank) -> Bool {
   every at: Place {
@@ -171,13 +197,34 @@ pub fn Tank.clear(edit self, at: Place, is_inside: Bool = true) {
 // Gives each cell of a blob one dye from the jars, and puts its old pigment back in them. It's all
 // done at once, so the blob's own pigment counts, and nothing changes if there's still too little.
 pub fn Tank.paint(edit self, blob: BlobId, dye: Dye) -> Bool {
-  painted = @cells.map(cell => if cell.blob() == blob { Cell.wax(Wax { dye, blob }) } else { cell })
+  claim result == has_paint_for(old self, blob, dye)
+  claim if result { is_wholly(self, blob, dye) } else { identical(self, old self) }
+  claim only_recolors(self, old self, blob)
+
+  painted = @cells.map(cell => cell.painted(blob, dye))
+  proof paint_adds_up(@cells, blob, dye, :rose)
+  proof paint_adds_up(@cells, blob, dye, :gold)
+  proof paint_adds_up(@cells, blob, dye, :azure)
   left = jars_left_by(painted)
   if not left.covers(Mix {}) { return false }
 
   @cells = painted
   @jars = left
   true
+}
+
+fn Cell.painted(self, blob: BlobId, dye: Dye) -> Cell {
+  if @blob() == blob { :wax(Wax { dye, blob }) } else { self }
+}
+
+// Painting takes away a blob's own pigment, and adds the dye's once for each of its cells.
+proof fn paint_adds_up(cells: [Cell], blob: BlobId, dye: Dye, pigment: Pigment) {
+  claim grains_in(cells.map(cell => cell.painted(blob, dye)), pigment)
+    == grains_in(cells, pigment)
+      - grains_of(cells, blob, pigment)
+      + cells.count(cell => cell.blob() == blob) * dye.grains(pigment)
+
+  if cells.size > 0 { paint_adds_up(cells[1..], blob, dye, pigment) }
 }
 
 // ## What the lamp does by itself
