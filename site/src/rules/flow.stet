@@ -272,6 +272,7 @@ fn slide(edit tank: Tank, edit heat: Warmth, line: [Place]) {
         and identical(heat.degrees[line[done - 1]], (old heat).degrees[line[done]])
     }
 
+    // The gap travels along the line, just behind the wax that's still to move.
     invariant tank.cells[line[index - 1]] is :liquid
     invariant every later in index..line.size {
       tank.cells[line[later]] == (old tank).cells[line[later]]
