@@ -17,7 +17,7 @@ A wax lamp that you design and then watch, drawn in the browser by WebGPU. Color
 
 ## Keeping a lamp
 
-A *lamp* is its glass, heaters and Heat, each cell's wax, pigments and warmth, its own jars, its family tree and its ribbon. One that comes back has all of these as they were, with Look back at 0:00. No time has passed in it, but it may drift differently from then on.
+A *lamp* is its glass, heaters and Heat, each cell's wax, pigments and warmth, its own jars, a list of its paintings, its family tree and its ribbon. One that comes back has all of these as they were, with Look back at 0:00. No time has passed in it, but it may drift differently from then on.
 
 **Undo and Redo** are buttons, and Ctrl or Cmd with Z and Shift+Z.
 - A step is one whole press of Glass, Heater, Spoon, Scoop or Paint that changed the lamp, or replacing the lamp from a design, the shelf or a file. Touch, dials and time aren't steps.
@@ -50,9 +50,18 @@ Blobs have a skin that keeps them apart. A coil melts it, and so joins them, eve
 
 **The number of wax cells and the amount of each pigment never change.** The brief also has a person spoon wax in, so the jars are counted too.
 - Proved: the lamp and its jars always hold 6,000 cells of wax between them, and a fixed amount of each pigment, whatever anyone does. No jar is overdrawn.
-- Proved: the passing of time leaves the amounts inside the lamp exactly as they were. Only the spoon, the scoop and a new vessel change what a lamp holds.
+- Proved: the passing of time leaves the amounts inside the lamp exactly as they were. Only the spoon, the scoop and a new vessel change how much wax a lamp holds, and only those and paint change its pigments.
 - Proved: once a press has ended, no tool changes the lamp until the next one. That the page always notices the end of a press is only tested.
 - Proved: wax moves only by swapping with the liquid beside it.
+
+**Painting changes the color of the pressed blob, and of no other wax.**
+- Proved: a press of Paint changes no cell but those of the blob under it, and dragging changes nothing. Which place on the grid the pointer is at is only tested.
+- Proved: painting a blob gives every cell of it just the chosen color, unless they all have it already, or the jars and the blob together have too little of a pigment. In those cases, and on liquid or glass, the lamp stays exactly as it was.
+- Only tested: that the page paints with the color that's shown, its messages, the strand's colors, and that a painting counts as a step and as a change.
+
+**A painted lamp moves just as it would have unpainted.**
+- Proved: painting leaves each cell in its place and its blob, and doesn't touch the glass, the heaters, the warmth, the tree, the lamp's age or the random numbers that are to come.
+- Only tested: that color has no say in how wax moves after that.
 
 **Wax is buoyant only above its turning temperature,** which is 40 °C. Cold wax is never buoyant, but it may be carried or pushed upward, by a finger or by warm wax.
 - Proved: a cell's lift is upward if it's above that temperature, and only then.
@@ -65,7 +74,7 @@ Blobs have a skin that keeps them apart. A coil melts it, and so joins them, eve
 **The family tree records a merger only when two separate blobs really touch.** Each cell of wax has a label that names its blob. At the end of each tick, and after a tool changes the wax, a census looks the labels over and adds to the tree. So the tree looks twenty times a second, and doesn't see a touch or a split that's over within one tick. A blob that's scooped away has no end in the tree, and its strand just stops.
 
 A *body* is all the wax that's joined side to side, whichever blobs it belongs to. When the tree looks, a blob splits only if its wax lies in two or more bodies, and it then has one piece for each. After that, the blobs and pieces in each body merge, two that touch at a time, so a body with wax from three blobs takes two mergers. A piece that has broken free takes no part in those. Each separate piece of a spoonful is a spoonful of its own.
-- Proved: the labels stay true between censuses. A cell keeps its label as it moves or trades pigment, so in a tick each blob comes to the census with as many cells as it had. A tool only takes wax away, or adds new blobs.
+- Proved: the labels stay true between censuses. A cell keeps its label as it moves or trades pigment, so in a tick each blob comes to the census with as many cells as it had. A tool only takes wax away, adds new blobs, or changes a blob's color.
 - Proved: when a merger is recorded, two cells of wax share a side, they belong to different blobs, and those are the two that it names. Each of the two lies in one body at that moment. The new blob gets all of their wax, and no other.
 - Proved: a census takes in some blobs, and each blob that it makes has wax from just those of them that it descends from.
 - Proved: no tick or tool leaves two blobs touching, so they were separate until then. If any touch at a census, a merger is recorded.
@@ -77,9 +86,9 @@ A *body* is all the wax that's joined side to side, whichever blobs it belongs t
 
 **A lamp that comes back is the lamp that was put away.**
 - Proved: however a lamp arrives, every rule above that's proved of a lamp at rest holds for it. It and its jars hold 6,000 cells and all the pigment, no blobs touch, each is one piece, and its tree is well formed and accounts for its wax. For a file or a stored lamp, that's because they're checked as it's opened. No check can tell whether the history in a file really happened.
-- Proved: those checks never mend anything. If they accept a lamp, it has just the glass, heaters, cells, warmth, jars, age, tree and strands that they were given. Opening it makes that the running lamp.
+- Proved: those checks never mend anything. If they accept a lamp, it has just the glass, heaters, cells, warmth, jars, age, paintings, tree and strands that they were given. Opening it makes that the running lamp.
 - Proved: time and the tools never lose or rewrite any of a tree. Time leaves alone the lamps that Undo and Redo would bring back, and neither of those does anything during a press.
-- Only tested: that the checks accept every real lamp, that a file's bytes read back as they were written, that damage is noticed, what counts as a step, and which lamp Undo and Redo bring back. A kept lamp is bytes in storage, so running a copy can't reach it.
+- Only tested: that the checks accept every real lamp, that a file's bytes read back as they were written, that lamps from before Paint still open, that damage is noticed, what counts as a step, and which lamp Undo and Redo bring back. A kept lamp is bytes in storage, so running a copy can't reach it.
 
 **Saving one lamp doesn't cost another.**
 - Proved, of the rule for tabs: a tab with no step to save never overwrites a lamp that has had a step, unless it saved that itself, or has a copy of it and the tab that saved it has closed. A step is saved unless another tab's came later. The page asks that rule before each automatic save.
@@ -102,7 +111,7 @@ It's all in site/src.
 
 - rules/ has the lamp, with no page or GPU in it. Start at lamp.stet, whose claims hold for every lamp. The amounts are kept in tank.stet, buoyancy in warmth.stet and flow.stet, and the tree in family.stet and census.stet. paths.stet says what "connected" means, bodies.stet and pieces.stet find what is, and audit.tests looks a running lamp over.
 - workshop.stet joins a lamp to its ribbon (ribbon.stet) and to the pointer (hand.stet), and keeps the steps for Undo.
-- lamp_file.stet writes a lamp as bytes and reads it back, and files.stet puts those in the browser's storage. autosave.stet saves the running lamp by the rule in turns.stet, and shelf.stet keeps lamps by the rules in shelving.stet. The folder saved/, at the top, records the types that are stored.
+- lamp_file.stet writes a lamp as bytes and reads it back, and files.stet puts those in the browser's storage. autosave.stet saves the running lamp by the rule in turns.stet, and shelf.stet keeps lamps by the rules in shelving.stet. The folder saved/, at the top, records the types that are stored, and samples/ has a lamp that was stored before Paint, for the tests.
 - drawing/ has the shaders. Start at stage.stet for the lamp, and braid.stet for the ribbon. portrait.stet draws the shelf's pictures, in SVG.
 - app.stet, toolbox.stet and keeping.stet are the page, and session.stet runs it frame by frame.
 
