@@ -48,35 +48,39 @@ Blobs have a skin that keeps them apart. A coil melts it, and so joins them, eve
 
 ## The rules that it keeps
 
+The lamp's time passes in *ticks*, twenty to a second at the Slow pace.
+
+The proofs are about what the lamp does when it's told to spoon, scoop, paint and so on. That a press tells it the right thing, with the right tool, color and place, is only tested. On a very slow machine that can go wrong (REVIEWS.md, bug 2).
+
 **The number of wax cells and the amount of each pigment never change.** The brief also has a person spoon wax in, so the jars are counted too.
 - Proved: the lamp and its jars always hold 6,000 cells of wax between them, and a fixed amount of each pigment, whatever anyone does. No jar is overdrawn.
-- Proved: the passing of time leaves the amounts inside the lamp exactly as they were. Only the spoon, the scoop and a new vessel change how much wax a lamp holds, and only those and paint change its pigments.
-- Proved: once a press has ended, no tool changes the lamp until the next one. That the page always notices the end of a press is only tested.
+- Proved: the passing of time leaves the amounts inside the lamp exactly as they were. Only spooning, scooping and a new vessel change how much wax a lamp holds. Only those and painting change how much of each pigment it holds.
+- Proved, of every tool but Touch: once a press has ended, the tool changes nothing until the next one. That Touch lets go too, and that the page always notices the end of a press, are only tested.
 - Proved: wax moves only by swapping with the liquid beside it.
 
 **Painting changes the color of the pressed blob, and of no other wax.**
-- Proved: a press of Paint changes no cell but those of the blob under it, and dragging changes nothing. Which place on the grid the pointer is at is only tested.
+- Proved: the start of a press of Paint changes no cell but those of the blob under it, and dragging changes nothing. That letting go paints nothing more is only tested.
 - Proved: painting a blob gives every cell of it just the chosen color, unless they all have it already, or the jars and the blob together have too little of a pigment. In those cases, and on liquid or glass, the lamp stays exactly as it was.
-- Only tested: that the page paints with the color that's shown, its messages, the strand's colors, and that a painting counts as a step and as a change.
+- Only tested: Paint's messages, the strand's colors, and that a painting counts as a step and as a change.
 
 **A painted lamp moves just as it would have unpainted.**
 - Proved: painting leaves each cell in its place and its blob, and doesn't touch the glass, the heaters, the warmth, the tree, the lamp's age or the random numbers that are to come.
 - Only tested: that color has no say in how wax moves after that.
 
-**Wax is buoyant only above its turning temperature,** which is 40 °C. Cold wax is never buoyant, but it may be carried or pushed upward, by a finger or by warm wax.
+**Wax is buoyant only above its turning temperature,** which is 40 °C. Cold wax is never buoyant, but it may be carried or pushed upward, by a finger or by warm wax. Wax moves a line of cells at a time. A line goes *with* its lift if it raises only warm wax and lowers only cold, and *against* its lift if it does the reverse.
 - Proved: a cell's lift is upward if it's above that temperature, and only then.
-- Proved: a line that goes against its lift (raising only cold wax, and lowering only warm) is taken only if it would have been with no lift at all. That needs the pull of the wax and of a finger to favor it, or to fall short by less than the random jitter.
-- Proved: a line that goes with its lift is taken whenever it's tried and those pulls outweigh the drag, unless the check for crumbs refuses it.
+- Proved: lift never helps a line that goes against it. Such a line moves only if the pull of the wax and of a finger favors it, or falls short by less than a small random jitter.
+- Proved: lift never stops a line that goes with it. Such a line moves whenever it's tried and those pulls outweigh the drag and the jitter, unless the check for crumbs refuses it.
 - Proved: wax takes its warmth along as it moves.
 - Only tested: how strong the lift, the drag and the jitter are, that the wax's pull favors neither up nor down, the check for crumbs, and that whole blobs rise, hang and sink accordingly.
 - Only tested: a line whose cells go partly with their lift and partly against it goes by the sum of their lifts. That's how warm wax can carry cold wax up.
 
-**The family tree records a merger only when two separate blobs really touch.** Each cell of wax has a label that names its blob. At the end of each tick, and after a tool changes the wax, a census looks the labels over and adds to the tree. So the tree looks twenty times a second, and doesn't see a touch or a split that's over within one tick. A blob that's scooped away has no end in the tree, and its strand just stops.
+**The family tree records a merger only when two separate blobs really touch.** Each cell of wax has a label that names its blob. At the end of each tick, and after a tool changes the wax, a census looks the labels over and adds to the tree. So the tree doesn't see a touch or a split that's over within one tick. A blob that's scooped away has no end in the tree, and its strand just stops.
 
-A *body* is all the wax that's joined side to side, whichever blobs it belongs to. When the tree looks, a blob splits only if its wax lies in two or more bodies, and it then has one piece for each. After that, the blobs and pieces in each body merge, two that touch at a time, so a body with wax from three blobs takes two mergers. A piece that has broken free takes no part in those. Each separate piece of a spoonful is a spoonful of its own.
+A *body* is all the wax that's joined side to side, whichever blobs it belongs to. At a census, a blob splits only if its wax lies in two or more bodies, and it then has one piece for each. After that, the blobs and pieces in each body merge, two that touch at a time, so a body with wax from three blobs takes two mergers. A piece that has broken free takes no part in those. Each separate piece of a spoonful is a spoonful of its own.
 - Proved: the labels stay true between censuses. A cell keeps its label as it moves or trades pigment, so in a tick each blob comes to the census with as many cells as it had. A tool only takes wax away, adds new blobs, or changes a blob's color.
 - Proved: when a merger is recorded, two cells of wax share a side, they belong to different blobs, and those are the two that it names. Each of the two lies in one body at that moment. The new blob gets all of their wax, and no other.
-- Proved: a census takes in some blobs, and each blob that it makes has wax from just those of them that it descends from.
+- Proved: a blob that a census makes has wax from each of its ancestors that was there just before, and from no other blob.
 - Proved: no tick or tool leaves two blobs touching, so they were separate until then. If any touch at a census, a merger is recorded.
 - Proved: after every tick and tool, each blob is one connected piece, so no split that lasts until a census is missed.
 - Proved: no split is made up. It has at least two pieces, each gets all of its parent's wax in one body, and no two of them are in the same blob when that tick or tool is over. A spoonful never causes one.
@@ -86,21 +90,22 @@ A *body* is all the wax that's joined side to side, whichever blobs it belongs t
 
 **A lamp that comes back is the lamp that was put away.**
 - Proved: however a lamp arrives, every rule above that's proved of a lamp at rest holds for it. It and its jars hold 6,000 cells and all the pigment, no blobs touch, each is one piece, and its tree is well formed and accounts for its wax. For a file or a stored lamp, that's because they're checked as it's opened. No check can tell whether the history in a file really happened.
-- Proved: those checks never mend anything. If they accept a lamp, it has just the glass, heaters, cells, warmth, jars, age, paintings, tree and strands that they were given. Opening it makes that the running lamp.
+- Proved: those checks never mend anything. If they accept a lamp, it has just the glass, heaters, cells, warmth, jars, age, paintings, tree and strands that they were given. Opening it from the shelf or a file makes that the running lamp.
 - Proved: time and the tools never lose or rewrite any of a tree. Time leaves alone the lamps that Undo and Redo would bring back, and neither of those does anything during a press.
-- Only tested: that the checks accept every real lamp, that a file's bytes read back as they were written, that lamps from before Paint still open, that damage is noticed, what counts as a step, and which lamp Undo and Redo bring back. A kept lamp is bytes in storage, so running a copy can't reach it.
+- Only tested: that the checks accept every real lamp, that a file's bytes read back as they were written, that a reload runs the lamp that was saved, that lamps from before Paint still open, that damage is noticed, what counts as a step, and which lamp Undo and Redo bring back. A kept lamp is bytes in storage, so running a copy can't reach it.
 
 **Saving one lamp doesn't cost another.**
-- Proved, of the rule for tabs: a tab with no step to save never overwrites a lamp that has had a step, unless it saved that itself, or has a copy of it and the tab that saved it has closed. A step is saved unless another tab's came later. The page asks that rule before each automatic save.
+- Proved, of the rule for tabs: a tab with no step to save never overwrites a lamp that has had a step, unless it saved that itself, or has a copy of it and the tab that saved it has closed. A step may be saved unless another tab's came later. No automatic save is made unless this rule allows it.
+- That rule doesn't protect a saved lamp that a tab takes for damaged. A tab that's still running the page from before Paint takes every newer lamp for damaged, and saves over it (REVIEWS.md, bug 1).
 - Proved, of the rule for the shelf: a lamp is added just when its name is free and there are fewer than twelve, and one is replaced only if it has that name and is the very one that was agreed to. A lamp is removed only after a yes.
-- Only tested: that those rules are given the right facts, that tabs take turns at storage, how names are compared, when saves happen, and what a full storage does. Storage that's refused outright has only been tried by hand.
+- Only tested: that those rules are given the right facts, that the shelf does what its rule says and removes the lamp that was asked about, that tabs take turns at storage, how names are compared, when saves happen, and what a full storage does. Storage that's refused outright has only been tried by hand.
 
 **The glass stays where it was drawn.** This isn't in the brief, but the code relies on it.
 - Proved: a tick leaves the glass alone. A cell is glass just when the vessel's outline doesn't hold it, and the five cells along the grid's edge always are.
 - Proved: spreading warmth and moving wax never look past that edge, or panic in any other way.
 - Only tested: which cells an outline holds.
 
-The proofs don't rule out a panic elsewhere, or show that a loop ends. Heating, cooling, blending, where the tools act, which wax is a crumb, that a spoonful enters the tree in no more pieces than it has, the tints and the captions, where the brass goes, the keys, the questions before a lamp is replaced or left, the shelf's pictures, and the ribbon's layout are only tested. So is the picture: the page's tests look at pixels of the wax, glass, brass, coils, room and ribbon on a software GPU. It hasn't been tried on a real one.
+The proofs don't rule out a panic elsewhere, or show that a loop ends. Heating, cooling, blending, which cells a tool reaches, which wax is a crumb, that a spoonful enters the tree in no more pieces than it has, the tints and the captions, where the brass goes, the keys, the questions before a lamp is replaced or left, the shelf's pictures, and the ribbon's layout are only tested. So is the picture: the page's tests look at pixels of the wax, glass, brass, coils, room and ribbon on a software GPU. It hasn't been tried on a real one.
 
     stet prove --thorough
     stet test --thorough --scripts    # takes some minutes, and needs Chromium
