@@ -7,7 +7,7 @@ import ./rules/pigments { Shade }
 import ./rules/tank { Cell, Wax }
 import ./settings
 import ./viewer {
-  add_two_spoonfuls, asks_on_reload, choose, figures, jars, keep_as, open_empty_jar,
+  add_two_spoonfuls, asks_on_reload, choose, downloaded, figures, jars, keep_as, open_empty_jar,
   open_without_gpu, shelf_names, stroke, use_color,
 }
 
@@ -160,13 +160,6 @@ test "with storage full, a lamp isn't kept, and the one that it would have repla
 }
 
 // ## Files
-
-fn downloaded(tab: BrowserTab) -> List<u8> {
-  choose(tab, "Shelf")
-  choose(tab, "Download your lamp")
-  tab.click("Close")
-  tab.downloads().last()?.body else []
-}
 
 // The shelf has to be open.
 fn open_file(tab: BrowserTab, name: Str, contents: [u8]) {

@@ -121,6 +121,13 @@ pub fn keep_as(tab: BrowserTab, name: Str) {
 // The names on the shelf, which has to be open.
 pub fn shelf_names(tab: BrowserTab) -> List<Text> { tab.texts(css(".shelf .name")) }
 
+pub fn downloaded(tab: BrowserTab) -> List<u8> {
+  choose(tab, "Shelf")
+  choose(tab, "Download your lamp")
+  tab.click("Close")
+  tab.downloads().last()?.body else []
+}
+
 // With no GPU the lamp stands still and the tools do nothing, but the page is far quicker to test.
 pub fn open_without_gpu(browser: Str = "tab") -> BrowserTab {
   tab = open_blank_tab(browser: browser)
