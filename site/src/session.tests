@@ -38,3 +38,44 @@ test "if the GPU restarts while the tab is hidden, the lamp runs on, and can be 
   expect figures(tab).starts_with("2,874 cells")
   expect lamp_file.load(downloaded(tab)).lamp.tank.wax_count() == 2874
 }
+
+type Event = lose_gpu | regain_gpu | hide | show
+
+// Each order is tried with time for a frame after each event, and without.
+test "in whatever order the GPU and the tab come and go, the lamp and its Undo are still there" {
+  set_time_limit(20m)
+  tab = open_workshop(is_drawn: false)
+  tab.click("Pause")
+  choose(tab, "Gourd")
+  orders: List<List<Event>> = [
+    [:lose_gpu, :regain_gpu, :hide, :show],
+    [:lose_gpu, :hide, :regain_gpu, :show],
+    [:lose_gpu, :hide, :show, :regain_gpu],
+    [:hide, :lose_gpu, :show, :regain_gpu],
+    [:hide, :lose_gpu, :regain_gpu, :show],
+    [:hide, :lose_gpu, :regain_gpu, :lose_gpu, :show, :regain_gpu],
+  ]
+
+  for order in orders {
+    for pause in [0s, 250ms] {
+      for event in order {
+        match event {
+          :lose_gpu => tab.lose_gpu(missing_for: 1s)
+          :regain_gpu => wait(2.25s)
+          :hide => tab.hide()
+          :show => tab.show()
+        }
+
+        wait(pause)
+      }
+
+      // New glass gets new scenery, so the old has to be drawn before Undo is pressed.
+      wait(250ms)
+      for (button, cells) in [("Undo", "2,874"), ("Redo", "2,968")] {
+        tab.click(button)
+        wait(250ms)
+        expect figures(tab).starts_with("{cells} cells")
+      }
+    }
+  }
+}
