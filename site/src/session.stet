@@ -35,6 +35,9 @@ pub var readout = Readout {}
 var lamp_canvas: HTMLCanvasElement? = none
 var ribbon_canvas: HTMLCanvasElement? = none
 
+// Only the scenery is on the GPU, so a lamp outlasts the loss of it.
+var scenery: Stage? = none
+
 // What has been done since the last frame.
 var inputs: List<Input> = []
 
@@ -77,6 +80,7 @@ task find_gpu {
     @has_gpu = await gpu.start()
     if @has_gpu == true {
       await gpu.lost()
+      @scenery = none
 
       // No gesture is heard until it's back, so a press has to end now.
       send(:gesture(:lose))
@@ -93,9 +97,8 @@ task guard_own_work {
   await router.ask_before_leaving("Leave your lamp? It isn't saved.")
 }
 
-// Only the scenery is on the GPU, so a lamp outlasts the loss of it.
 task play {
-  var shop = await first_workshop(Random.below(1_000_000)), scenery: Stage? = none
+  var shop = await first_workshop(Random.below(1_000_000))
   var last_frame = await Window.next_frame()
   var last_save = LastSave(shop, last_frame + ms_before_first_save)
   loop {
@@ -105,9 +108,7 @@ task play {
     for input in take replace(edit @inputs, []) { done = stronger(done, apply(edit shop, input)) }
     if @has_gpu == true {
       shop.advance(seconds, toolbox.chosen)
-      draw(shop, edit scenery, seconds)
-    } else {
-      scenery = none
+      draw(shop, seconds)
     }
 
     report(shop)
@@ -166,9 +167,9 @@ fn apply(edit shop: Workshop, input: Input) -> Occasion {
   if outcome.is_step { :step } else if input is :keep(_) { :setting } else { :time }
 }
 
-fn draw(shop: Workshop, edit scenery: Stage?, seconds: F64) {
-  if scenery?.outline != shop.lamp.outline { scenery = Stage(shop.lamp) }
-  if @lamp_canvas is some(canvas) and scenery is some(ready) {
+fn draw(shop: Workshop, seconds: F64) {
+  if @scenery?.outline != shop.lamp.outline { @scenery = Stage(shop.lamp) }
+  if @lamp_canvas is some(canvas) and @scenery is some(ready) {
     graphics.resize_to_display(canvas)
     ready.draw(canvas, shop, toolbox.chosen, F32(seconds))
   }
