@@ -1,10 +1,13 @@
 import test_tabs { BrowserTab, css, wait }
-import ./cases { file_in, saved_before_paint }
+import ./cases { bytes_of, file_in, saved_before_paint }
+import ./first_release
 import ./rules/heaters { Heater }
+import ./settings { Settings }
 import ./viewer {
   add_two_spoonfuls, asks_on_reload, choose, figures, jars, notices, open_empty_jar, open_workshop,
   stroke, use_color,
 }
+import ./workshop { Workshop }
 
 with test_tabs
 
@@ -168,4 +171,42 @@ test "a painting that's saved nowhere asks before it's left, though the saved ja
   choose(tab, "Undo")
   stroke(tab, [(78.0, 100.0)])
   expect jars(tab) == left and asks_on_reload(tab)
+}
+
+// ## Tabs of other releases
+
+// The tab stands for one that runs the page from before Paint, and saves if that page would.
+fn save_as_before_paint(tab: BrowserTab, shop: Workshop, occasion: first_release.Occasion) {
+  now = Clock.now()
+  step = if occasion is :step { some(first_release.Step { at: now, tab: "old" }) } else { none }
+  if first_release.saves_over(saved(tab), step, occasion, now) {
+    tab.store_file(key, first_release.stored(bytes_of(shop.snapshot(Settings {})), step))
+  }
+}
+
+test "a tab from before Paint saves over a newer lamp only when it has had a step" {
+  set_time_limit(20m)
+  a = open_workshop(is_drawn: false)
+  a.hide()
+  b = open_empty_jar(is_drawn: false)
+  use_color(b, "Spoon", "Rose", 50.0, 100.0)
+  use_color(b, "Paint", "Jade", 50.0, 100.0)
+  wait(2s)
+  b.close()
+
+  save_as_before_paint(a, Workshop(:classic, 0), :time)
+  third = open_workshop(is_drawn: false)
+  expect cells(third) == "156" and jars(third) == "2,000/1,922/1,922"
+  wait(1s)
+  third.close()
+
+  var azure = Workshop(:empty, 0)
+  cases.spoon(edit azure, :azure, 78.0, 100.0)
+  save_as_before_paint(a, azure, :step)
+  a.show()
+  expect not asks_on_reload(a) and cells(a) == "156" and jars(a) == "2,000/2,000/1,844"
+}
+
+test "the tests' copy of the page from before Paint reads what that page really saved" {
+  expect first_release.step_in(saved_before_paint()) is not none
 }
