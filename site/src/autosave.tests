@@ -210,3 +210,37 @@ test "a tab from before Paint saves over a newer lamp only when it has had a ste
 test "the tests' copy of the page from before Paint reads what that page really saved" {
   expect first_release.step_in(saved_before_paint()) is not none
 }
+
+// That tab may have no step, an earlier one, or this very one, if it was loaded from a cache.
+fn expect_safe_from_old_tabs(stored: [u8]) {
+  (now, theirs) = (Clock.now(), first_release.step_in(stored))
+  earlier = first_release.Step { at: now - 1h, tab: "old" }
+  for occasion in [first_release.Occasion.time, :opening, :setting] {
+    for mine in [none, some(earlier), theirs] {
+      expect not first_release.saves_over(stored, mine, occasion, now)
+    }
+  }
+
+  expect not first_release.saves_over(stored, earlier, :step, now)
+  expect first_release.saves_over(stored, first_release.Step { ..earlier, at: now }, :step, now)
+}
+
+test "whatever a lamp has been through, only a later step in an old tab takes its place" {
+  set_time_limit(20m)
+  tab = open_empty_jar(is_drawn: false)
+  wait(1s)
+  expect_safe_from_old_tabs(saved(tab))
+  add_two_spoonfuls(tab)
+  expect_safe_from_old_tabs(saved(tab))
+  use_color(tab, "Paint", "Jade", 50.0, 100.0)
+  expect_safe_from_old_tabs(saved(tab))
+  viewer.keep_as(tab, "Jade")
+  expect_safe_from_old_tabs(saved(tab))
+  expect not asks_on_reload(tab)
+  wait(1s)
+  expect_safe_from_old_tabs(saved(tab))
+
+  // The page still knows that the lamp was kept with its paint on, so it doesn't ask.
+  choose(tab, "Gourd")
+  expect cells(tab) == "2,968"
+}
