@@ -7,6 +7,9 @@ import widgets/toasts
 import ./files
 import ./lamp_file
 import ./rules/flaws { Flaw }
+import ./rules/heaters { Heater }
+import ./rules/outline { Outline }
+import ./rules/pigments { Mix }
 import ./settings { Pace }
 import ./turns { Occasion, Step, Turn, may_save, stronger }
 import ./workshop { Recipe, Snapshot }
@@ -14,6 +17,30 @@ import ./workshop { Recipe, Snapshot }
 const key = "running"
 
 data Label is Bytes { turn: Turn, pace: Pace, first_recipe: Recipe }
+
+// A tab of an earlier release saves over a lamp whose label it can't read. So a cover goes in front
+// of the label. It's a label as the first release had them, and must never gain a field.
+data Cover is Bytes { turn: Turn, pace: Pace, first_recipe: CoverRecipe }
+data CoverRecipe { outline: Outline, heaters: List<Heater>, jars: Mix }
+
+// In place of a tab, a cover names the lock that every release holds as it saves. An earlier page
+// therefore finds that tab open, and doesn't take over the saving of a lamp that it couldn't read.
+fn Cover.new(label: Label) -> Cover {
+  Recipe { outline, heaters, jars, .. } = label.first_recipe
+  Cover {
+    turn: Turn { ..label.turn, tab: key },
+    pace: label.pace,
+    first_recipe: CoverRecipe { outline, heaters, jars },
+  }
+}
+
+// The label, and the lamp's own file. What an earlier release stored has no cover.
+fn take_apart(stored: File) -> (Label, File) fails Flaw {
+  (front, rest) = await files.take_apart<Label>(stored)
+  if front.turn.tab != key { return (front, rest) }
+
+  await files.take_apart<Label>(rest, stand_in: front)
+}
 
 data Job { label: Label, kept: Frozen<Snapshot> }
 
@@ -61,7 +88,7 @@ pub fn reopen() -> (Snapshot, Pace)? {
 }
 
 fn open_saved(stored: File) -> (Snapshot, Pace) fails Flaw {
-  (label, file) = await files.take_apart<Label>(stored)
+  (label, file) = await take_apart(stored)
   contents = await files.contents(file)
 
   // Even if the lamp is refused, this tab may then save Classic in its place.
@@ -104,7 +131,9 @@ fn save_in_turn(job: Job, occasion: Occasion) -> Bool {
 
   is_rival_open = stored is some(rival) and await is_open(rival.tab)
   if not may_save(job.label.turn, occasion, stored, is_rival_open, Clock.now()) { return true }
-  if not await files.store(key, job.label, job.kept.value) { return false }
+
+  head = files.head_for(Cover(job.label)) + files.head_for(job.label)
+  if not await files.store(key, head, job.kept.value) { return false }
 
   @safe = Safe { step: job.label.turn.step, recipe: Recipe(job.kept.lamp) }
   true
@@ -113,7 +142,7 @@ fn save_in_turn(job: Job, occasion: Occasion) -> Bool {
 // A lamp whose label is damaged is nobody's.
 fn stored_turn() -> Turn? fails Flaw {
   match await Storage.get_file(key) {
-    :found(file) => (await files.take_apart<Label>(file) catch :damaged { return none }).0.turn
+    :found(file) => (await take_apart(file) catch :damaged { return none }).0.turn
     :missing => none
     :failed(_) => fail Flaw.unreadable
   }

@@ -1,5 +1,5 @@
 import test_tabs { BrowserTab, css, wait }
-import ./cases { bytes_of, file_in, saved_before_paint }
+import ./cases { bytes_of, file_in, saved_before_paint, without_first_label }
 import ./first_release
 import ./rules/heaters { Heater }
 import ./settings { Settings }
@@ -138,7 +138,8 @@ test "if the saved lamp is damaged, the page says so and opens on Classic" {
   tab = open_empty_jar(is_drawn: false)
   wait(1s)
   var stored = saved(tab)
-  stored[each(9, stored.size / 2)] ^= 1
+  cover = stored.size - without_first_label(stored).size
+  stored[each(9, cover + 9, stored.size / 2)] ^= 1
   tab.store_file(key, stored)
   expect not asks_on_reload(tab) and cells(tab) == "2,874"
   expect tab.has_text(css(".toast"), "Your last lamp couldn't be opened. It's damaged")
@@ -243,4 +244,30 @@ test "whatever a lamp has been through, only a later step in an old tab takes it
   // The page still knows that the lamp was kept with its paint on, so it doesn't ask.
   choose(tab, "Gourd")
   expect cells(tab) == "2,968"
+}
+
+data LaterLabel is Bytes { label: Text = "from a later release" }
+
+test "a painted lamp that was stored with no cover reopens, as does one with a later label" {
+  set_time_limit(20m)
+  tab = open_empty_jar(is_drawn: false)
+  use_color(tab, "Spoon", "Rose", 50.0, 100.0)
+  use_color(tab, "Paint", "Jade", 50.0, 100.0)
+  wait(500ms)
+  (stored, uncovered) = (saved(tab), without_first_label(saved(tab)))
+
+  // That's how the release with Paint stored it. The page takes it over, and gives it a cover.
+  tab.store_file(key, uncovered)
+  expect not asks_on_reload(tab) and notices(tab) == [] and jars(tab) == "2,000/1,922/1,922"
+  wait(1s)
+  expect_safe_from_old_tabs(saved(tab))
+
+  // This page will be an old tab one day.
+  cover = stored[..stored.size - uncovered.size]
+  later = concat([cover, files.head_for(LaterLabel {}), file_in(stored)])
+  tab.store_file(key, later)
+  expect not asks_on_reload(tab) and jars(tab) == "2,000/1,922/1,922"
+  tab.click("Slow")
+  wait(11s)
+  expect saved(tab) == later and notices(tab) == []
 }

@@ -110,7 +110,15 @@ pub fn saved_before_paint() -> List<u8> {
   stored
 }
 
-// The lamp's own file, without the label that storage has in front of it.
-pub fn file_in(stored: [u8]) -> List<u8> {
+pub fn without_first_label(stored: [u8]) -> List<u8> {
   stored[8 + Int(stored.le32(0) else panic("a lamp is saved"))..]
+}
+
+// The lamp's own file, without the labels that storage has in front of it.
+pub fn file_in(stored: [u8]) -> List<u8> {
+  if stored.starts_with(lamp_file.signature) {
+    stored
+  } else {
+    file_in(without_first_label(stored))
+  }
 }

@@ -43,21 +43,28 @@ pub fn unpack(file: File) -> Snapshot fails Flaw { lamp_file.load(await contents
 // A label comes after its size and its checksum.
 const label_start = 8
 
-// Returns false if storage is full or refused, and what was there before is then as it was.
-pub fn store<Label: Bytes<Anywhere>>(key: Str, label: Label, kept: Snapshot) -> Bool {
+pub fn head_for<Label: Bytes<Anywhere>>(label: Label) -> List<u8> {
   written = bytes.encode(label)
-  head = concat([u32(written.size).le_bytes(), crc.crc32(0, written).le_bytes(), written])
+  concat([u32(written.size).le_bytes(), crc.crc32(0, written).le_bytes(), written])
+}
+
+// Returns false if storage is full or refused, and what was there before is then as it was.
+pub fn store(key: Str, head: [u8], kept: Snapshot) -> Bool {
   await Storage.set_file(key, await pack(kept, key, head: head))
 }
 
-// The label of a stored file, and the lamp's own file.
-pub fn take_apart<Label: Bytes<Anywhere> + Owned>(stored: File) -> (Label, File) fails Flaw {
+// The label of a stored file, and what follows it. `stand_in` is for a label that's undamaged but
+// can't be read, since a later release wrote it.
+pub fn take_apart<Label: Bytes<Anywhere> + Owned>(
+  stored: File,
+  take stand_in: Label? = none,
+) -> (Label, File) fails Flaw {
   head = await bytes_in(stored, 0, label_start)
   end = label_start + Int(head.le32(0) else fail Flaw.damaged)
   written = await bytes_in(stored, label_start, end)
   if head.le32(4) != crc.crc32(0, written) { fail Flaw.damaged }
 
-  label = bytes.try_decode<Label>(written) else fail Flaw.damaged
+  label = bytes.try_decode<Label>(written) else stand_in else fail Flaw.damaged
   (label, Files.slice(stored, end, Files.size(stored)))
 }
 

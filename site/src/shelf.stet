@@ -60,7 +60,7 @@ fn keep_in_turn(name: Name, lamp: Snapshot, agreed: Entry?) -> Keeping {
     :refuse => return :full
   }
 
-  if await files.store(id, new_label(name, shelf), lamp) { :done } else { :failed }
+  if await files.store(id, files.head_for(new_label(name, shelf)), lamp) { :done } else { :failed }
 }
 
 // Returns false if storage is refused.
