@@ -1,7 +1,8 @@
 import test_tabs { BrowserTab, css, wait }
 import ./lamp_file
 import ./viewer {
-  choose, downloaded, figures, keep_as, open_workshop, seen_at, seen_on_ribbon, stroke,
+  choose, downloaded, figures, keep_as, open_empty_jar, open_workshop, point_at, seen_at,
+  seen_on_ribbon, stroke, use_color,
 }
 
 with test_tabs
@@ -78,4 +79,54 @@ test "in whatever order the GPU and the tab come and go, the lamp and its Undo a
       }
     }
   }
+}
+
+// ## The end of a press
+
+fn open_rose_lamp() -> BrowserTab {
+  tab = open_empty_jar(is_drawn: false)
+  use_color(tab, "Spoon", "Rose", 50.0, 100.0)
+  tab
+}
+
+// The mouse moves to (64, 95) with no button down. The test's own pointer can't let go unheard.
+fn move_unpressed(tab: BrowserTab) { tab.fire_event(css("#lamp"), "pointermove") }
+
+test "a scoop whose release is never heard doesn't go on scooping" {
+  set_time_limit(20m)
+  tab = open_rose_lamp()
+  tab.click("Scoop")
+  point_at(tab, 80.0, 100.0)
+  tab.pointer_down()
+  if each(true, false) {
+    tab.hide()
+    tab.show()
+  } else {
+    move_unpressed(tab)
+  }
+
+  point_at(tab, 40.0, 100.0)
+  tab.pointer_up()
+  wait(500ms)
+  expect figures(tab).starts_with("156 cells")
+  choose(tab, "Undo")
+  expect figures(tab).starts_with("0 cells")
+}
+
+test "a scoop that's held as the tab is hidden is saved within a second, as one step" {
+  set_time_limit(20m)
+  tab = open_rose_lamp()
+  tab.click("Scoop")
+  point_at(tab, 50.0, 100.0)
+  tab.pointer_down()
+  tab.hide()
+  wait(1s)
+  other = open_workshop(is_drawn: false)
+  expect figures(other).starts_with("76 cells")
+  other.close()
+
+  tab.show()
+  tab.press("ctrl+z")
+  wait(250ms)
+  expect figures(tab).starts_with("156 cells")
 }
