@@ -1,9 +1,15 @@
 import test_tabs { BrowserTab, css, wait }
+import ./cases
 import ./lamp_file
+import ./rules/grid { point }
+import ./rules/lamp { Lamp }
+import ./rules/tank { Cell }
+import ./settings { Settings, Tool }
 import ./viewer {
   choose, downloaded, figures, keep_as, open_empty_jar, open_workshop, point_at, seen_at,
   seen_on_ribbon, stroke, use_color,
 }
+import ./workshop { Workshop }
 
 with test_tabs
 
@@ -129,4 +135,88 @@ test "a scoop that's held as the tab is hidden is saved within a second, as one 
   tab.press("ctrl+z")
   wait(250ms)
   expect figures(tab).starts_with("156 cells")
+}
+
+// A pixel's place isn't quite a cell's, so the heaters' places are rounded.
+fn contents(lamp: Lamp) -> (List<Cell>, List<Text>) {
+  (
+    lamp.tank.cells,
+    lamp.heaters.all.map(it => "{it.tint?.name else "plain"} {it.at.x.round()} {it.at.y.round()}"),
+  )
+}
+
+fn saved_lamp(tab: BrowserTab) -> Lamp {
+  lamp_file.load(cases.file_in(tab.stored_file("running")?.body else [])).lamp
+}
+
+type Ending = canceled | hidden | moved_unpressed
+
+test "however a press is cut short, any tool's work stays as one step, and it does no more" {
+  set_time_limit(20m)
+  ending = each(Ending.all)
+  tab = open_rose_lamp()
+  var rose = Workshop(:empty, 1)
+  cases.spoon(edit rose, :rose, 50.0, 100.0)
+  tab.click("Jade")
+  for tool in Tool.all {
+    (chosen, y) = (Settings { tool, shade: :jade }, if tool is :spoon { 60.0 } else { 100.0 })
+    var model = copy rose
+    _ = model.apply(:gesture(:press(point(47.0, y))), chosen)
+    _ = model.apply(:gesture(:move(point(36.0, 140.0))), chosen)
+    is_step = model.apply(:gesture(:lose), chosen).is_step
+    expect is_step == (tool is not :touch | :glass)
+
+    tab.click(tool.label)
+    point_at(tab, 47.0, y)
+    tab.pointer_down()
+    point_at(tab, 36.0, 140.0)
+    match ending {
+      :canceled => tab.fire_event(css("#lamp"), "pointercancel")
+      :hidden => tab.hide()
+      :moved_unpressed => move_unpressed(tab)
+    }
+
+    wait(750ms)
+    expect contents(saved_lamp(tab)) == contents(model.lamp)
+
+    // Undo works only if the press is over. If that was no step, it takes back the spoonful.
+    if ending is :hidden { tab.show() }
+    point_at(tab, 54.0, 90.0)
+    tab.press("ctrl+z")
+    point_at(tab, 54.0, 110.0)
+    tab.pointer_up()
+    wait(250ms)
+    if not is_step {
+      expect figures(tab).starts_with("0 cells")
+      tab.click("Redo")
+    }
+
+    wait(500ms)
+    expect contents(saved_lamp(tab)) == contents(rose.lamp)
+  }
+}
+
+test "a press of a key or a finger outlasts a move of the mouse, but not the hiding of the tab" {
+  set_time_limit(20m)
+  tab = open_rose_lamp()
+  tab.click("Scoop")
+  is_key = each(true, false)
+  if is_key {
+    tab.focus(css("#lamp"))
+    tab.key_down("space")
+  } else {
+    (left, top) = viewer.pixel_of(tab, 64.0, 84.0)
+    tab.finger_down(css("#lamp"), left, top)
+  }
+
+  move_unpressed(tab)
+  tab.press("ctrl+z")
+  wait(250ms)
+  expect figures(tab).starts_with("156 cells")
+
+  // The mouse is heard again, though neither was let go.
+  tab.hide()
+  tab.show()
+  stroke(tab, [(50.0, 100.0)])
+  expect figures(tab).starts_with("76 cells")
 }
