@@ -1,6 +1,7 @@
 // The page: a lamp, with a toolbox on one side and its family tree on the other.
 import browser
 import shading { vec2 }
+import tab as this_tab
 import widgets/dialog
 import widgets/shortcuts { Command }
 import widgets/toasts
@@ -69,6 +70,18 @@ view LampCanvas() {
     session.send(:gesture(gesture))
   }
 
+  // The page may never hear a release, as when that's made in another window.
+  fn move_pointer(event: PointerEvent) {
+    if @pressed_pointer == event.id and has_no_button_down(event) { send(event.id, :lose) }
+    send(event.id, :move(point_of(event)))
+  }
+
+  task let_go_when_hidden {
+    run while not this_tab.visible
+
+    if @pressed_pointer is some(id) { send(id, :lose) }
+  }
+
   fn press_key(event: KeyEvent) {
     if event.ctrl or event.alt or event.meta { return }
 
@@ -90,7 +103,7 @@ view LampCanvas() {
     aria-describedby="keys"
     on.mount={session.show_lamp_on(element)}
     on.pointerdown={if event.button == 0 { send(event.id, :press(point_of(event))) }}
-    on.pointermove={send(event.id, :move(point_of(event)))}
+    on.pointermove={move_pointer(event)}
     on.pointerup={send(event.id, :release)}
     on.pointerleave={send(event.id, :lose)}
     on.pointercancel={send(event.id, :lose)}
@@ -109,6 +122,10 @@ fn direction_of(key: Str) -> Point? {
     "ArrowDown" => point(0.0, 1.0)
     else => none
   }
+}
+
+fn has_no_button_down(event: PointerEvent) -> Bool {
+  browser.event_of(event.handle)?.as<MouseEvent>()?.buttons == 0
 }
 
 // Where the pointer is on the lamp's grid.

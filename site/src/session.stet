@@ -3,6 +3,7 @@ import browser
 import gpu
 import graphics
 import router
+import tab as this_tab
 import widgets/dialog
 import widgets/toasts
 import ./autosave
@@ -102,11 +103,12 @@ task play {
   var last_frame = await Window.next_frame()
   var last_save = LastSave(shop, last_frame + ms_before_first_save)
   loop {
-    now = await Window.next_frame()
+    frame = await next_frame_or_hidden_input()
+    now = frame else last_frame
     seconds = (now - replace(edit last_frame, now)) / 1000.0
     var done = Occasion.time
     for input in take replace(edit @inputs, []) { done = stronger(done, apply(edit shop, input)) }
-    if @has_gpu == true {
+    if frame is not none and @has_gpu == true {
       shop.advance(seconds, toolbox.chosen)
       draw(shop, seconds)
     }
@@ -122,6 +124,17 @@ task play {
       last_save = LastSave(shop, now + ms_between_saves)
     }
   }
+}
+
+// A hidden tab gets no frames, and what was done there still has to be saved. That gives none.
+fn next_frame_or_hidden_input() -> F64? {
+  await race(
+    () => some(await Window.next_frame()),
+    () => {
+      await until not this_tab.visible and not @inputs.is_empty()
+      none
+    },
+  )
 }
 
 fn first_workshop(seed: Int) -> Workshop {
