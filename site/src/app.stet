@@ -136,7 +136,7 @@ fn point_of(event: PointerEvent) -> Point {
 }
 
 view FamilyTree() {
-  live back = toolbox.chosen.seconds_back
+  live back = session.chosen.seconds_back
 
   <aside class="family">
     <header>
@@ -154,7 +154,7 @@ view FamilyTree() {
           min="0"
           max={session.readout.remembered_seconds}
           value={@back}
-          on.input={toolbox.wind_ribbon(value)}
+          on.input={session.pick(:look_back(value))}
         />
         <output>"{@back / 60}:{(@back % 60).zero_pad(2)}"</output>
       </div>

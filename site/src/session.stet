@@ -7,13 +7,13 @@ import tab as this_tab
 import widgets/dialog
 import widgets/toasts
 import ./autosave
+import ./backlog { Backlog }
 import ./captions
 import ./drawing/braid
 import ./drawing/stage { Stage }
 import ./rules/pigments { Mix }
-import ./settings { Pace }
-import ./toolbox
-import ./turns { Occasion, stronger }
+import ./settings { Choice, Pace }
+import ./turns { Occasion }
 import ./workshop { Input, Recipe, Snapshot, Workshop }
 
 // The figures and words that the page shows.
@@ -39,12 +39,15 @@ var ribbon_canvas: HTMLCanvasElement? = none
 // Only the scenery is on the GPU, so a lamp outlasts the loss of it.
 var scenery: Stage? = none
 
-// What has been done since the last frame.
-var inputs: List<Input> = []
+var waiting = Backlog()
+
+pub live chosen = @waiting.chosen
+
+pub fn pick(choice: Choice) { @waiting.choose(choice) }
 
 // A tool isn't used on a lamp that can't be seen.
 pub fn send(input: Input) {
-  if @has_gpu == true or input is not :gesture(_) { @inputs.push(input) }
+  if @has_gpu == true or input is not :gesture(_) { @waiting.send(input) }
 }
 
 // Returns false if the person would rather go on with their own.
@@ -106,21 +109,21 @@ task play {
     frame = await next_frame_or_hidden_input()
     now = frame else last_frame
     seconds = (now - replace(edit last_frame, now)) / 1000.0
-    var done = Occasion.time
-    for input in take replace(edit @inputs, []) { done = stronger(done, apply(edit shop, input)) }
+    news = @waiting.catch_up(edit shop)
+    for notice in news.notices { toasts.show(notice.text) }
     if frame is not none and @has_gpu == true {
-      shop.advance(seconds, toolbox.chosen)
+      shop.advance(seconds, @chosen)
       draw(shop, seconds)
     }
 
     report(shop)
     if @is_copy_wanted {
-      @latest_copy = Frozen.of(shop.snapshot(toolbox.chosen))
+      @latest_copy = Frozen.of(shop.snapshot(@chosen))
       @is_copy_wanted = false
     }
 
-    if occasion_to_save(shop, done, last_save, now) is some(occasion) {
-      autosave.save(shop.snapshot(toolbox.chosen), toolbox.chosen.pace, occasion)
+    if occasion_to_save(shop, news.occasion, last_save, now) is some(occasion) {
+      autosave.save(shop.snapshot(@chosen), @chosen.pace, occasion)
       last_save = LastSave(shop, now + ms_between_saves)
     }
   }
@@ -131,7 +134,7 @@ fn next_frame_or_hidden_input() -> F64? {
   await race(
     () => some(await Window.next_frame()),
     () => {
-      await until not this_tab.visible and not @inputs.is_empty()
+      await until not this_tab.visible and not @waiting.is_empty()
       none
     },
   )
@@ -139,8 +142,7 @@ fn next_frame_or_hidden_input() -> F64? {
 
 fn first_workshop(seed: Int) -> Workshop {
   (left, pace) = await autosave.reopen() else return Workshop(:classic, seed)
-  toolbox.set_dials_for_lamp(left.heat)
-  toolbox.set_pace(pace)
+  @waiting.set_first_dials(left.heat, pace)
   Workshop.reopen(left, seed)
 }
 
@@ -152,49 +154,27 @@ const ms_between_saves = 10_000.0
 data LastSave { heat: Int, pace: Pace, ticks: Int, next_due: F64 }
 
 fn LastSave.new(shop: Workshop, next_due: F64) -> LastSave {
-  LastSave {
-    heat: toolbox.chosen.heat,
-    pace: toolbox.chosen.pace,
-    ticks: shop.lamp.ticks,
-    next_due,
-  }
+  LastSave { heat: @chosen.heat, pace: @chosen.pace, ticks: shop.lamp.ticks, next_due }
 }
 
 fn occasion_to_save(shop: Workshop, done: Occasion, last: LastSave, now: F64) -> Occasion? {
   if done is not :time { return done }
-  if toolbox.chosen.heat != last.heat or toolbox.chosen.pace != last.pace {
-    return Occasion.setting
-  }
+  if @chosen.heat != last.heat or @chosen.pace != last.pace { return Occasion.setting }
 
   is_behind = shop.lamp.ticks != last.ticks or autosave.owed is not none
   if is_behind and now >= last.next_due { Occasion.time } else { none }
-}
-
-// Returns the reason that it gives to save the lamp, which may be no more than time does.
-fn apply(edit shop: Workshop, input: Input) -> Occasion {
-  heaters = shop.lamp.heaters.all.size
-  outcome = shop.apply(input, toolbox.chosen)
-  if outcome.notice is some(notice) { toasts.show(notice.text) }
-  if outcome.heat is some(heat) { toolbox.set_dials_for_lamp(heat) }
-  if input is :gesture(_) and shop.lamp.heaters.all.size > heaters { toolbox.move_tint_on() }
-  if outcome.is_step { :step } else if input is :keep(_) { :setting } else { :time }
 }
 
 fn draw(shop: Workshop, seconds: F64) {
   if @scenery?.outline != shop.lamp.outline { @scenery = Stage(shop.lamp) }
   if @lamp_canvas is some(canvas) and @scenery is some(ready) {
     graphics.resize_to_display(canvas)
-    ready.draw(canvas, shop, toolbox.chosen, F32(seconds))
+    ready.draw(canvas, shop, @chosen, F32(seconds))
   }
 
   if @ribbon_canvas is some(canvas) {
     graphics.resize_to_display(canvas)
-    braid.draw(
-      canvas,
-      shop.ribbon,
-      shop.top_of_ribbon(toolbox.chosen),
-      shop.watched_blob(toolbox.chosen)?.id,
-    )
+    braid.draw(canvas, shop.ribbon, shop.top_of_ribbon(@chosen), shop.watched_blob(@chosen)?.id)
   }
 }
 
@@ -207,7 +187,7 @@ fn report(shop: Workshop) {
     wax_cells: lamp.tank.wax_count(),
     jars: lamp.tank.jars,
     remembered_seconds: shop.remembered_seconds(),
-    caption: captions.caption(shop, toolbox.chosen),
+    caption: captions.caption(shop, @chosen),
     own_work: if shop.has_own_work() { Recipe(lamp) } else { none },
     can_undo: shop.steps.can_undo(),
     can_redo: shop.steps.can_redo(),

@@ -159,11 +159,11 @@ test "however a press is cut short, any tool's work stays as one step, and it do
   cases.spoon(edit rose, :rose, 50.0, 100.0)
   tab.click("Jade")
   for tool in Tool.all {
-    (chosen, y) = (Settings { tool, shade: :jade }, if tool is :spoon { 60.0 } else { 100.0 })
+    (held, y) = (Settings { tool, shade: :jade }, if tool is :spoon { 60.0 } else { 100.0 })
     var model = copy rose
-    _ = model.apply(:gesture(:press(point(47.0, y))), chosen)
-    _ = model.apply(:gesture(:move(point(36.0, 140.0))), chosen)
-    is_step = model.apply(:gesture(:lose), chosen).is_step
+    _ = model.apply(:gesture(:press(point(47.0, y))), held)
+    _ = model.apply(:gesture(:move(point(36.0, 140.0))), held)
+    is_step = model.apply(:gesture(:lose), held).is_step
     expect is_step == (tool is not :touch | :glass)
 
     tab.click(tool.label)

@@ -32,6 +32,36 @@ pub data Settings {
   seconds_back: Int = 0,
 }
 
+pub type Choice =
+  | tool(Tool)
+  | touch(Touch)
+  | shade(Shade)
+  | tint(Pigment?)
+  | mirror(Bool)
+  | heat(Int)
+  | pace(Pace)
+  | warmth(Bool)
+  | look_back(Int)
+
+// Choosing a color also picks up the spoon, unless Paint is in hand.
+pub fn Settings.tool_for_shades(self) -> Tool {
+  if @tool is :paint { :paint } else { :spoon }
+}
+
+pub fn Settings.choose(edit self, choice: Choice) {
+  match choice {
+    :tool(tool) => @tool = tool
+    :touch(touch) => @touch = touch
+    :shade(shade) => self = Settings { ..self, tool: @tool_for_shades(), shade }
+    :tint(tint) => @tint = tint
+    :mirror(is_on) => @is_mirrored = is_on
+    :heat(heat) => @heat = heat
+    :pace(pace) => @pace = pace
+    :warmth(is_on) => @shows_warmth = is_on
+    :look_back(seconds) => @seconds_back = seconds
+  }
+}
+
 // Heaters that are placed as they come get each tint in turn, and so keep a lamp colorful.
 pub table next_tint(tint: Pigment) -> Pigment {
   :rose  => :gold

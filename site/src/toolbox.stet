@@ -5,19 +5,10 @@ import ./rules/designs { Design }
 import ./rules/finger { Touch }
 import ./rules/pigments { Pigment, Shade, grains_per_cell }
 import ./rules/tank { grains_per_jar }
-import ./session
-import ./settings { Pace, Settings, Tool, most_heat, next_tint }
+import ./session { pick }
+import ./settings { Pace, Tool, most_heat }
 
-pub var chosen = Settings {}
-
-pub fn wind_ribbon(seconds_back: Int) { @chosen.seconds_back = seconds_back }
-
-// A lamp arrives with its own Heat, and with its ribbon at the present.
-pub fn set_dials_for_lamp(heat: Int) { @chosen = Settings { ..@chosen, heat, seconds_back: 0 } }
-
-pub fn set_pace(pace: Pace) { @chosen.pace = pace }
-
-pub fn move_tint_on() { @chosen.tint = @chosen.tint.map(next_tint) }
+live chosen = session.chosen
 
 action start(design: Design) {
   skip if running
@@ -51,7 +42,7 @@ fn icon_of(tool: Tool) -> icons.Drawing {
 view Tools() {
   <div class="choices tools" role="group" aria-label="Tool">
     for tool in Tool.all {
-      <button aria-pressed={@chosen.tool == tool} on.click={@chosen.tool = tool}>
+      <button aria-pressed={@chosen.tool == tool} on.click={pick(:tool(tool))}>
         <Icon name={icon_of(tool)}/>
         <span>{tool.label}</span>
       </button>
@@ -64,7 +55,13 @@ view ToolOptions() {
     match @chosen.tool {
       :touch => <Touches/>
       :glass => <label>
-        <input type="checkbox" role="switch" checked={edit @chosen.is_mirrored}/>"Mirror"
+        <input
+          type="checkbox"
+          role="switch"
+          checked={@chosen.is_mirrored}
+          on.change={pick(:mirror(checked))}
+        />
+        "Mirror"
       </label>
       :heater => <Tints/>
       else => <Shades/>
@@ -75,24 +72,21 @@ view ToolOptions() {
 view Touches() {
   <div class="choices" role="group" aria-label="What a touch does">
     for touch in Touch.all {
-      <button aria-pressed={@chosen.touch == touch} on.click={@chosen.touch = touch}>
+      <button aria-pressed={@chosen.touch == touch} on.click={pick(:touch(touch))}>
         <span>{touch.label}</span>
       </button>
     }
   </div>
 }
 
-// Choosing a color also picks up the spoon, unless Paint is in hand.
 view Shades() {
-  live tool: Tool = if @chosen.tool is :paint { :paint } else { :spoon }
-
   for shade in Shade.all {
     <button
       class="swatch wax-{shade.name}"
       aria-label={shade.label}
       data-tip={shade.label}
-      aria-pressed={@chosen.tool == @tool and @chosen.shade == shade}
-      on.click={@chosen = Settings { ..@chosen, tool: @tool, shade }}
+      aria-pressed={@chosen.tool == @chosen.tool_for_shades() and @chosen.shade == shade}
+      on.click={pick(:shade(shade))}
     ></button>
   }
 }
@@ -104,7 +98,7 @@ view Tints() {
       aria-label="Heater that gathers {pigment.name}"
       data-tip="Gathers {pigment.name} from the wax on the other heaters"
       aria-pressed={@chosen.tint == pigment}
-      on.click={@chosen.tint = pigment}
+      on.click={pick(:tint(pigment))}
     ></button>
   }
   <button
@@ -112,7 +106,7 @@ view Tints() {
     aria-label="Plain heater"
     data-tip="Leaves the colors to blend"
     aria-pressed={@chosen.tint is none}
-    on.click={@chosen.tint = none}
+    on.click={pick(:tint(none))}
   ></button>
 }
 
@@ -156,7 +150,8 @@ view Dials() {
         min="0"
         max={most_heat}
         step="10"
-        value={edit @chosen.heat}
+        value={@chosen.heat}
+        on.input={pick(:heat(value))}
       />
       <output>
         if @chosen.heat == 0 { "Off" } else { "{@chosen.heat}%" }
@@ -164,13 +159,18 @@ view Dials() {
     </div>
     <div class="choices" role="group" aria-label="Pace">
       for pace in Pace.all {
-        <button aria-pressed={@chosen.pace == pace} on.click={@chosen.pace = pace}>
+        <button aria-pressed={@chosen.pace == pace} on.click={pick(:pace(pace))}>
           <span>{pace.label}</span>
         </button>
       }
     </div>
     <label>
-      <input type="checkbox" role="switch" checked={edit @chosen.shows_warmth}/>
+      <input
+        type="checkbox"
+        role="switch"
+        checked={@chosen.shows_warmth}
+        on.change={pick(:warmth(checked))}
+      />
       "Show each cell's warmth"
     </label>
   </div>
