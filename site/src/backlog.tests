@@ -1,6 +1,7 @@
-import ./cases { cells_of, jars, spoon }
+import ./cases { are_the_same, cells_of, jars, spoon }
 import ./rules/grid { point }
 import ./rules/pigments { Pigment }
+import ./settings { Tool }
 
 fn press(edit waiting: Backlog, x: F64, y: F64) {
   waiting.send(:gesture(:press(point(x, y))))
@@ -36,4 +37,49 @@ test "two spoonfuls and two heaters that come between two frames each get their 
   expect shop.lamp.heaters.all.map(it => (it.at.x, it.tint)) == [(45.0, :rose), (83.0, :gold)]
   for _ in 0..4 { expect shop.apply(:undo, waiting.chosen).is_step }
   expect not shop.steps.can_undo()
+}
+
+type Act = pick(Choice) | use(Tool) | down(i8, i8) | drag(i8, i8) | up | start_over | undo | redo
+
+fn act_out(edit waiting: Backlog, act: Act) {
+  match act {
+    :pick(choice) => waiting.choose(choice)
+    :use(tool) => {
+      waiting.choose(:tool(tool))
+      waiting.send(:gesture(:press(point(78.0, 100.0))))
+      for (x, y) in [(100.0, 150.0), (40.0, 140.0)] { waiting.send(:gesture(:move(point(x, y)))) }
+    }
+    :down(x, y) => waiting.send(:gesture(:press(point(64.0 + F64(x), 100.0 + F64(y)))))
+    :drag(x, y) => waiting.send(:gesture(:move(point(64.0 + F64(x), 100.0 + F64(y)))))
+    :up => waiting.send(:gesture(:release))
+    :start_over => waiting.send(:start(:empty))
+    :undo => waiting.send(:undo)
+    :redo => waiting.send(:redo)
+  }
+}
+
+// A quick machine has a frame after each act, and a slow one has two in all.
+test "however few frames there are, the same acts give the same lamp, toolbox, notices and Undo" (
+  bursts: [[Act; 8]; 2],
+) {
+  set_time_limit(10m)
+  var quick_shop = cases.two_spoonfuls(), slow_shop = cases.two_spoonfuls()
+  var quick = Backlog(), slow = Backlog()
+  for acts in bursts {
+    var notices = List<Notice>()
+    for act in acts {
+      act_out(edit quick, act)
+      notices.append(quick.catch_up(edit quick_shop).notices)
+      act_out(edit slow, act)
+      expect slow.chosen.tool == quick.chosen.tool
+    }
+
+    expect slow.catch_up(edit slow_shop).notices == notices and slow.chosen == quick.chosen
+    expect are_the_same(slow_shop.snapshot(slow.chosen), quick_shop.snapshot(quick.chosen))
+  }
+
+  for input in [Input.gesture(:release)] + List.filled(20, Input.undo) {
+    expect slow_shop.apply(input, slow.chosen) == quick_shop.apply(input, quick.chosen)
+    expect are_the_same(slow_shop.snapshot(slow.chosen), quick_shop.snapshot(quick.chosen))
+  }
 }
