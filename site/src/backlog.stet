@@ -1,4 +1,4 @@
-// What a person has done since the last frame, and what they have chosen in the toolbox.
+// What a person has done and chosen since the last frame, in order.
 import ./hand { Notice }
 import ./settings { Choice, Pace, Settings, next_tint }
 import ./turns { Occasion, stronger }
@@ -7,24 +7,43 @@ import ./workshop { Input, Workshop }
 // What came of it all. The reason that it gives to save the lamp may be no more than time does.
 pub data News { notices: List<Notice> = [], occasion: Occasion = :time }
 
-pub type Backlog { pub readonly chosen: Settings = Settings {}, inputs: List<Input> = [] }
+type Deed = choice(Choice) | input(Input)
+
+// The toolbox shows a choice at once, in `chosen`. It reaches the lamp only in its turn, and
+// `in_effect` has just those that have.
+pub type Backlog {
+  pub readonly chosen: Settings = Settings {},
+  in_effect: Settings = Settings {},
+  deeds: List<Deed> = [],
+}
 
 pub fn Backlog.new() -> Backlog { Backlog {} }
 
-pub fn Backlog.is_empty(self) -> Bool { @inputs.is_empty() }
+pub fn Backlog.is_empty(self) -> Bool { @deeds.is_empty() }
 
-// For the lamp that the page opens with.
+// For the lamp that the page opens with, which comes before anything that's waiting.
 pub fn Backlog.set_first_dials(edit self, heat: Int, pace: Pace) {
   @chosen = Settings { ..@chosen, heat, pace }
+  @in_effect = Settings { ..@in_effect, heat, pace }
 }
 
-pub fn Backlog.choose(edit self, choice: Choice) { @chosen.choose(choice) }
+pub fn Backlog.choose(edit self, choice: Choice) {
+  @chosen.choose(choice)
+  @deeds.push(:choice(choice))
+}
 
-pub fn Backlog.send(edit self, take input: Input) { @inputs.push(input) }
+pub fn Backlog.send(edit self, take input: Input) { @deeds.push(:input(input)) }
 
 pub fn Backlog.catch_up(edit self, edit shop: Workshop) -> News {
   var news = News {}
-  for input in take replace(edit @inputs, []) { apply(edit shop, input, edit @chosen, edit news) }
+  for deed in take replace(edit @deeds, []) {
+    match deed {
+      :choice(choice) => @in_effect.choose(choice)
+      :input(input) => apply(edit shop, input, edit @in_effect, edit news)
+    }
+  }
+
+  @chosen = @in_effect
   news
 }
 
