@@ -1,12 +1,14 @@
 import ./cases {
   are_the_same, cells_of, counts, cut_down_the_middle, drag, jars, paint, run, spoon, two_spoonfuls,
 }
+import ./lamp_file
+import ./ribbon { Spot }
 import ./rules/audit { expect_whole_blobs, piece_at }
 import ./rules/finger { Touch }
 import ./rules/grid { Place, point }
 import ./rules/lamp { Spoonful }
 import ./rules/pigments { Pigment, Shade }
-import ./rules/tank { Cell, Wax }
+import ./rules/tank { BlobId, Cell, Wax }
 import ./settings { Tool }
 
 data Stroke { tool: Tool, touch: Touch, shade: Shade, is_mirrored: Bool, path: [(i8, i8); 4] }
@@ -86,6 +88,35 @@ test "two blobs that run together add one ring to the ribbon, and no diamond" {
   shop.advance(0.05, Settings {})
   expect shop.lamp.ticks == 25
   expect shop.ribbon.strands.values()[first..].map(strand => strand.origin) is [:merger(_, _)]
+}
+
+// The strands that have some part between two ticks, with their marks.
+fn strands_between(tree: Ribbon, from: Int, until: Int) -> List<(BlobId, Spot)> {
+  var found = List<(BlobId, Spot)>()
+  for id, strand in tree.strands {
+    if strand.stitches[0].tick <= until and strand.tip().tick >= from {
+      found.push((id, strand.mark))
+    }
+  }
+
+  found
+}
+
+test "wound back half an hour, Classic's ribbon has the family that it had then, also in its file" {
+  set_time_limit(20m)
+  var shop = Workshop(:classic, 0)
+  run(edit shop, 7200)
+  then = strands_between(shop.ribbon, 6000, 7200)
+  expect then.size == 34
+
+  run(edit shop, 36_000)
+  expect counts(shop) == [2874, 11, 703, 702]
+  expect shop.top_of_ribbon(Settings { seconds_back: 1800 }) == 7200.0
+  expect shop.remembered_seconds() == 1800
+  expect strands_between(shop.ribbon, 6000, 7200) == then
+
+  file = cases.bytes_of(shop.snapshot(Settings {}))
+  expect strands_between(lamp_file.load(file).ribbon, 6000, 7200) == then and file.size < 4_000_000
 }
 
 test "the lamp keeps to its pace, and doesn't catch up after a long gap" {
