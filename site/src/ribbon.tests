@@ -78,3 +78,50 @@ test "a strand keeps its start and its last 35 minutes, and nothing else" (gaps:
       == sewn[..1] + sewn[1..].filter(tick => tick > now - 35 * minute)
   }
 }
+
+type Event = spoon | split | merger | scoop
+
+test "the last 35 minutes have every strand and mark that they ever had, and no older strand stays" (
+  events: [(Event, u8, u8); 16],
+) {
+  var ribbon = Ribbon(), origins = List<Origin>(), alive = List<BlobId>(), now = 0
+
+  // Each strand as it was when its blob was last seen. Nothing is dropped from this.
+  var sewn = Map<BlobId, Strand>()
+  minute = 60 * ticks_per_second
+  for (event, choice, gap) in events {
+    (first, seen) = (origins.size, copy alive)
+    if event == :split and alive.size > 0 {
+      origins += List.filled(2, Origin.split(alive.remove(choice % alive.size)))
+    } else if event == :merger and alive.size > 1 {
+      one = alive.remove(choice % alive.size)
+      origins.push(:merger(one, alive.remove(alive.size - 1)))
+    } else if event == :scoop and alive.size > 0 {
+      _ = alive.remove(choice % alive.size)
+    } else {
+      origins.push(:spoon(:rose, choice % 128))
+    }
+
+    for id in first..origins.size { alive.push(id) }
+    for _ in 0..=gap % 12 {
+      ribbon.follow(origins, alive.map(id => blob(id, 50.0)), now)
+      for id in seen + alive {
+        if not sewn.has(id) or alive.has(id) or ribbon.tip_of(id).tick == now {
+          sewn[id] = ribbon.strands.get(id) else panic("it's new")
+        }
+      }
+
+      bottom = now - 35 * minute
+      expect ribbon.strands.keys()
+        == sewn.keys().filter(id => sewn.get(id) is some(it) and it.tip().tick >= bottom)
+      for id, strand in ribbon.strands {
+        whole = sewn.get(id) else panic("the keys agree")
+        expect strand.mark == whole.mark and strand.is_sound(now)
+        expect strand.stitches[0] == whole.stitches[0] and strand.tip() == whole.tip()
+        expect whole.stitches.all(it => it.tick <= bottom or strand.stitches.has(it))
+      }
+
+      now += minute
+    }
+  }
+}
