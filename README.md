@@ -11,7 +11,7 @@ A wax lamp that you design and then watch, drawn in the browser by WebGPU. Color
 - Paint comes out of the jars, and the blob's old pigment goes back in them, since no pigment is ever made or lost. If the jars and the blob together have too little for all of it, none is painted, and the page says so.
 - **Touch** pulls, warms or chills the wax. Point at a blob to pick out its ancestors on the ribbon.
 - When the wax holds two or more pigments, and one has no coil of its tint, the caption says that the colors will blend, and names the missing tints. That takes the place of the hints of Touch and Spoon, and of no other caption.
-- On the ribbon, a dot marks a spoonful, a diamond a split and a ring a merger. A mark that would land on another is set beside it.
+- On the ribbon, a dot marks a spoonful, a diamond a split and a ring a merger. A mark that would land on another is set beside it. However far it's wound back, it has every strand and mark down to five minutes below its top. A lamp from an earlier release doesn't regain any that it dropped.
 - You can also set the heat and the pace, see each cell's warmth, wind the ribbon back by up to half an hour, or start from one of five designs.
 - With a keyboard, Tab to the lamp, move with the arrow keys, and hold Space to press.
 
@@ -25,7 +25,7 @@ A *lamp* is its glass, heaters and Heat, each cell's wax, pigments and warmth, i
 - The last twenty steps are remembered until the page closes. A new step empties Redo. Neither works during a press.
 
 **The page reopens** with the lamp and pace as they were left, or on Classic at a first visit.
-- A step, Undo, Redo or change of Heat or pace is saved within a second, and a running lamp every ten seconds. A design with a full ribbon takes under 4 MB. A save takes longer as more blobs live through the whole half hour: about a second for 40, with a hitch that can be seen, and over three for 200.
+- A step, Undo, Redo or change of Heat or pace is saved within a second, and a running lamp every ten seconds. A design with a full ribbon takes about 4 MB. A save takes longer as more blobs live through the whole half hour: about a second for 40, with a hitch that can be seen, and over three for 200.
 - Each tab runs its own lamp, and the page reopens with the one that last had a step, Undo or Redo. A tab that opens with a copy of it takes over the saving if the first has closed, as after a reload, or when its Heat or pace is next changed after that. Until any lamp has had a step, a change of Heat or pace is saved from any tab.
 - "Leave your lamp?" is asked only while a painting, or a change to the glass, the heaters or the amount of wax, is saved nowhere. A download doesn't count, since the page can't tell that it arrived.
 

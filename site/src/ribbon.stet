@@ -7,10 +7,10 @@ import ./rules/lamp { Lamp, most_ticks, ticks_per_second }
 import ./rules/pigments { Mix }
 import ./rules/tank { BlobId }
 
-// A strand is dropped when it has been over for this long.
+// How far the ribbon can be wound back.
 pub const remembered_ticks = 30 * 60 * ticks_per_second
 
-// Stitches are kept for longer, since a ribbon that's wound right back shows some below its top.
+// It's kept for longer, since a ribbon that's wound right back shows some below its top.
 const kept_ticks = remembered_ticks + 5 * 60 * ticks_per_second
 
 const ticks_per_stitch = 5
@@ -93,7 +93,7 @@ pub fn Ribbon.follow(edit self, origins: [Origin], alive: [Blob], tick: Int) {
   }
 
   if tick % ticks_per_second == 0 {
-    @strands.retain((_, strand) => strand.tip().tick > tick - remembered_ticks)
+    @strands.retain((_, strand) => strand.tip().tick >= tick - kept_ticks)
     for _, edit strand in @strands { strand.forget_until(tick - kept_ticks) }
   }
 }
@@ -123,9 +123,9 @@ fn are_clear(a: Spot, b: Spot) -> Bool {
   grid.point((a.across - b.across) / mark_across, F64(a.tick - b.tick) / mark_ticks).length() >= 1.0
 }
 
-// The first stitch stays, since that's where the strand joins its parents.
+// The first stitch and the last stay, since that's where the strand joins its parents and children.
 fn Strand.forget_until(edit self, tick: Int) {
-  stale = @stitches[1..].partition_point(stitch => stitch.tick <= tick)
+  stale = @stitches[1..@stitches.size - 1].partition_point(stitch => stitch.tick <= tick)
   @stitches.remove_range(1, 1 + stale)
 }
 

@@ -50,7 +50,7 @@ test "a lineage has ancestors, but no siblings or strangers" {
 
 test "strands that ended long ago are dropped" {
   var ribbon = braid()
-  ribbon.follow(history, [blob(2, 100.0), blob(4, 60.0), blob(5, 30.0)], remembered_ticks + 300)
+  ribbon.follow(history, [blob(2, 100.0), blob(4, 60.0), blob(5, 30.0)], kept_ticks + 300)
   expect ribbon.strands.keys() == [2, 3, 4, 5] and ribbon.lineage(4) == Set.of([3, 4])
 }
 

@@ -116,7 +116,7 @@ test "wound back half an hour, Classic's ribbon has the family that it had then,
   expect strands_between(shop.ribbon, 6000, 7200) == then
 
   file = cases.bytes_of(shop.snapshot(Settings {}))
-  expect strands_between(lamp_file.load(file).ribbon, 6000, 7200) == then and file.size < 4_000_000
+  expect strands_between(lamp_file.load(file).ribbon, 6000, 7200) == then and file.size < 4_500_000
 }
 
 test "the lamp keeps to its pace, and doesn't catch up after a long gap" {
