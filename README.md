@@ -4,11 +4,11 @@ A wax lamp that you design and then watch, drawn in the browser by WebGPU. Color
 
     stet run    # serves it at http://127.0.0.1:8080, for a browser that has WebGPU
 
-- **Glass** draws a new vessel in one stroke, mirrored or freehand. It holds all that the stroke goes round, and gets brass fittings to match. A vessel that would topple off its lowest parts gets one foot under its middle, which rises to meet its floor. In the mirror, a stroke is a loop if it comes back to within 12 cells of its start, or reaches more than 12 cells past the center line on both sides. A loop is closed straight from its end to its start. Any other stroke is one side of a vessel, and gets a level lid and floor.
+- **Glass** draws a new vessel in one stroke, mirrored or freehand. It holds all that the stroke goes round, and gets brass fittings to match. A vessel that would topple off its lowest parts gets one foot under its middle, which rises to meet its floor. In the mirror, a stroke is a loop if it comes back to within 12 cells of its start, and by then has also been within 12 cells of where it ends. So it may stop there, or run on over its own track, but not go off in a long tail. It's also a loop if it reaches more than 12 cells past the center line on both sides. A loop is closed straight from its end to its start. Any other stroke is one side of a vessel, and gets a level lid and floor.
 - **Heater** places, moves and removes up to eight coils. A tinted coil gathers its own pigment from the wax on the others, even between blobs that don't touch, which keeps a lamp colorful. With plain coils, the colors only blend. Once a tinted coil is placed, the chosen tint moves on: rose, gold, azure, then rose again. Plain stays plain.
 - **Spoon** adds wax in six colors, from three jars of pigment. **Scoop** cuts it, or puts it back. No tool leaves a crumb of under 24 cells, or counts one as a split.
 - **Paint** turns the whole blob under the start of a press one color, which it shares with the Spoon. It's still the same blob, and moves as it would have. Its strand has the new color from then on. A press on liquid or glass says that there's no wax there, and one on a blob that's wholly that color already does nothing.
-- Paint comes out of the jars, and the blob's old pigment goes back in them, since no pigment is ever made or lost. If the jars and the blob together have too little for all of it, none is painted, and the page says so.
+- Paint comes out of the jars, and the blob's old pigment goes back in them, since no pigment is ever made or lost. If the jars and the blob together have too little for all of it, none is painted, and the page says so. There's only 2,000 cells' worth of each pigment, so a blob of over 2,000 cells can't be rose, gold or azure.
 - **Touch** pulls, warms or chills the wax. Point at a blob to pick out its ancestors on the ribbon.
 - When the wax holds two or more pigments, and one has no coil of its tint, the caption says that the colors will blend, and names the missing tints. That takes the place of the hints of Touch and Spoon, and of no other caption.
 - On the ribbon, a dot marks a spoonful, a diamond a split and a ring a merger. A mark that would land on another is set beside it. However far it's wound back, it has every strand and mark down to five minutes below its top. A lamp from an earlier release doesn't regain any that it dropped.
@@ -25,7 +25,7 @@ A *lamp* is its glass, heaters and Heat, each cell's wax, pigments and warmth, i
 - The last twenty steps are remembered until the page closes. A new step empties Redo. Neither works during a press.
 
 **The page reopens** with the lamp and pace as they were left, or on Classic at a first visit.
-- A step, Undo, Redo or change of Heat or pace is saved within a second, and a running lamp every ten seconds. A design with a full ribbon takes about 4 MB. A save takes longer as more blobs live through the whole half hour: about a second for 40, with a hitch that can be seen, and over three for 200.
+- A step, Undo, Redo or change of Heat or pace is saved within a second, and a running lamp every ten seconds. A design with a full ribbon takes about 4 MB. A save takes longer as more blobs live through the whole half hour: about a second for 40, with a hitch that can be seen, and over three for 200. So does one of a very large tree: at least two seconds for the 850,000 splits of a month's running.
 - Each tab runs its own lamp, and the page reopens with the one that last had a step, Undo or Redo. A tab that opens with a copy of it takes over the saving if the first has closed, as after a reload, or when its Heat or pace is next changed after that. Until any lamp has had a step, a change of Heat or pace is saved from any tab.
 - "Leave your lamp?" is asked only while a painting, or a change to the glass, the heaters or the amount of wax, is saved nowhere. A download doesn't count, since the page can't tell that it arrived.
 

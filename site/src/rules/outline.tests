@@ -103,6 +103,13 @@ test "an open stroke is a loop only if it reaches more than 12 cells to both sid
   expect vessel.holds(grid.place(64, 50)) == (reach == 12.0)
 }
 
+test "a mirrored loop with a long tail gets a lid and a floor, and one with a short tail doesn't" {
+  tail = each(16, 28)
+  circle = oval(point(95.0, 100.0), point(22.0, 22.0), 270, 360)
+  vessel = Outline(circle + List.filled_by(tail + 1, step => point(95.0, 78.0 - F64(step))), true)
+  expect vessel.holds(grid.place(95, 100)) and vessel.holds(grid.place(64, 70)) == (tail == 28)
+}
+
 test "a stroke that leaves the grid stops at the margin" {
   expect columns_at(Outline([point(900.0, -900.0), point(900.0, 900.0)], true), 80) == span(5, 123)
 }
