@@ -14,6 +14,8 @@ A wax lamp that you design and then watch, drawn in the browser by WebGPU. Color
 - On the ribbon, a dot marks a spoonful, a diamond a split and a ring a merger. A mark that would land on another is set beside it. However far it's wound back, it has every strand and mark down to five minutes below its top. A lamp from an earlier release doesn't regain any that it dropped.
 - You can also set the heat and the pace, see each cell's warmth, wind the ribbon back by up to half an hour, or start from one of five designs.
 - With a keyboard, Tab to the lamp, move with the arrow keys, and hold Space to press.
+- Presses and choices take effect in the order that they were made, however slowly the page draws.
+- A press is cut short when its pointer leaves, its mouse moves with no button down, the page is hidden or the GPU is lost. What it changed stays, as one step, and an unfinished Glass stroke is dropped. The move that ends it does nothing to the lamp.
 
 ## Keeping a lamp
 
@@ -27,12 +29,13 @@ A *lamp* is its glass, heaters and Heat, each cell's wax, pigments and warmth, i
 **The page reopens** with the lamp and pace as they were left, or on Classic at a first visit.
 - A step, Undo, Redo or change of Heat or pace is saved within a second, and a running lamp every ten seconds. A design with a full ribbon takes about 4 MB. A save takes longer as more blobs live through the whole half hour: about a second for 40, with a hitch that can be seen, and over three for 200. So does one of a very large tree: at least two seconds for the 850,000 splits of a month's running.
 - Each tab runs its own lamp, and the page reopens with the one that last had a step, Undo or Redo. A tab that opens with a copy of it takes over the saving if the first has closed, as after a reload, or when its Heat or pace is next changed after that. Until any lamp has had a step, a change of Heat or pace is saved from any tab.
+- That goes for tabs that still run an earlier release too. Such a page can't open a lamp that this one was running, but saves over it only after a later step of its own. Two limits remain. The page from before Paint lists newer lamps on its shelf as unreadable. It also saves over what a tab of the first release with Paint has saved, until this page has taken over the saving of that lamp.
 - "Leave your lamp?" is asked only while a painting, or a change to the glass, the heaters or the amount of wax, is saved nowhere. A download doesn't count, since the page can't tell that it arrived.
 
 **The shelf** holds twelve lamps, newest first, and all tabs share it.
 - Keep puts a copy there, under a name of 1 to 30 characters once trimmed. It offers "Lamp N", with the lowest unused N. A name that's taken, ignoring case, asks before replacing that lamp, and the new one goes first. A thirteenth lamp is refused.
 - Choosing a kept lamp runs a copy of it. Removing one asks first.
-- While the browser has no GPU, a lamp stands still and the tools do nothing, but all of this works.
+- While the browser has no GPU, a lamp stands still and the tools do nothing, but all of this works. When the GPU is back, the lamp runs on with its Undo, even if the tab was hidden meanwhile.
 - The shelf also has buttons to download the running lamp as a file, and to open such a file.
 - "Replace your lamp?" is asked before a design, a kept lamp or a file, if a blob was painted, or the glass, the heaters or the amount of wax changed, since the running lamp was started, kept or opened. A reload doesn't change that, and nor does painting the blob back.
 
@@ -50,7 +53,7 @@ Blobs have a skin that keeps them apart. A coil melts it, and so joins them, eve
 
 The lamp's time passes in *ticks*, twenty to a second at the Slow pace.
 
-The proofs are about what the lamp does when it's told to spoon, scoop, paint and so on. That a press tells it the right thing, with the right tool, color and place, is only tested. On a very slow machine that can go wrong (REVIEWS.md, bug 2).
+The proofs are about what the lamp does when it's told to spoon, scoop, paint and so on. That a press tells it the right thing, with the right tool, color and place, is only tested. So is that it does the same with few frames as with many.
 
 **The number of wax cells and the amount of each pigment never change.** The brief also has a person spoon wax in, so the jars are counted too.
 - Proved: the lamp and its jars always hold 6,000 cells of wax between them, and a fixed amount of each pigment, whatever anyone does. No jar is overdrawn.
@@ -96,7 +99,7 @@ A *body* is all the wax that's joined side to side, whichever blobs it belongs t
 
 **Saving one lamp doesn't cost another.**
 - Proved, of the rule for tabs: a tab with no step to save never overwrites a lamp that has had a step, unless it saved that itself, or has a copy of it and the tab that saved it has closed. A step may be saved unless another tab's came later. No automatic save is made unless this rule allows it.
-- That rule doesn't protect a saved lamp that a tab takes for damaged. A tab that's still running the page from before Paint takes every newer lamp for damaged, and saves over it (REVIEWS.md, bug 1).
+- That rule doesn't protect a saved lamp that a tab takes for damaged. That a tab of an earlier release leaves this one's lamp alone is only tested, against a copy of the first release's types and rule.
 - Proved, of the rule for the shelf: a lamp is added just when its name is free and there are fewer than twelve, and one is replaced only if it has that name and is the very one that was agreed to. A lamp is removed only after a yes.
 - Only tested: that those rules are given the right facts, that the shelf does what its rule says and removes the lamp that was asked about, that tabs take turns at storage, how names are compared, when saves happen, and what a full storage does. Storage that's refused outright has only been tried by hand.
 
@@ -105,7 +108,7 @@ A *body* is all the wax that's joined side to side, whichever blobs it belongs t
 - Proved: spreading warmth and moving wax never look past that edge, or panic in any other way.
 - Only tested: which cells an outline holds.
 
-The proofs don't rule out a panic elsewhere, or show that a loop ends. Heating, cooling, blending, which cells a tool reaches, which wax is a crumb, that a spoonful enters the tree in no more pieces than it has, the tints and the captions, where the brass goes, the keys, the questions before a lamp is replaced or left, the shelf's pictures, and the ribbon's layout are only tested. So is the picture: the page's tests look at pixels of the wax, glass, brass, coils, room and ribbon on a software GPU. It hasn't been tried on a real one.
+The proofs don't rule out a panic elsewhere, or show that a loop ends. Heating, cooling, blending, which cells a tool reaches, which wax is a crumb, that a spoonful enters the tree in no more pieces than it has, the tints and the captions, where the brass goes, the keys, the questions before a lamp is replaced or left, the shelf's pictures, the ribbon's layout and what it keeps, and losing the GPU are only tested. So is the picture: the page's tests look at pixels of the wax, glass, brass, coils, room and ribbon on a software GPU. It hasn't been tried on a real one.
 
     stet prove --thorough
     stet test --thorough --scripts    # takes some minutes, and needs Chromium
@@ -115,8 +118,8 @@ The proofs don't rule out a panic elsewhere, or show that a loop ends. Heating, 
 It's all in site/src.
 
 - rules/ has the lamp, with no page or GPU in it. Start at lamp.stet, whose claims hold for every lamp. The amounts are kept in tank.stet, buoyancy in warmth.stet and flow.stet, and the tree in family.stet and census.stet. paths.stet says what "connected" means, bodies.stet and pieces.stet find what is, and audit.tests looks a running lamp over.
-- workshop.stet joins a lamp to its ribbon (ribbon.stet) and to the pointer (hand.stet), and keeps the steps for Undo.
-- lamp_file.stet writes a lamp as bytes and reads it back, and files.stet puts those in the browser's storage. autosave.stet saves the running lamp by the rule in turns.stet, and shelf.stet keeps lamps by the rules in shelving.stet. The folder saved/, at the top, records the types that are stored, and samples/ has a lamp that was stored before Paint, for the tests.
+- workshop.stet joins a lamp to its ribbon (ribbon.stet) and to the pointer (hand.stet), and keeps the steps for Undo. backlog.stet gives it a person's presses and choices, in order.
+- lamp_file.stet writes a lamp as bytes and reads it back, and files.stet puts those in the browser's storage. autosave.stet saves the running lamp by the rule in turns.stet, behind a cover that every release can read, and shelf.stet keeps lamps by the rules in shelving.stet. The folder saved/, at the top, records the types that are stored, and samples/ has a lamp that was stored before Paint, for the tests. first_release.tests copies how that page saves.
 - drawing/ has the shaders. Start at stage.stet for the lamp, and braid.stet for the ribbon. portrait.stet draws the shelf's pictures, in SVG.
 - app.stet, toolbox.stet and keeping.stet are the page, and session.stet runs it frame by frame.
 

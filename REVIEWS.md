@@ -63,3 +63,7 @@ Nothing was tried on a real GPU, or in another browser.
 7. **At Look back 30:00 the ribbon is nearly bare, and what's left hangs loose.** Classic from seed 0, after 36 minutes, shows 7 strands that start from nothing. When that moment was the present, the same view was full, with some twenty splits and mergers. Those are just over half an hour old. Should the ribbon keep all that its oldest view can show?
 8. **A loop with a tail isn't taken as a loop.** README.md says that in the mirror a stroke is one "if it comes back to within 12 cells of its start". Draw a circle of radius 22 around (95, 100) from its top, and go on up to (95, 50). It gets a lid and a floor, which add a third chamber between the two globes. Which is meant, the rule or the result?
 9. **A large tree slows saving too.** README.md names only the number of long-lived blobs. With a month's tree, of 850,000 splits, the file is 21 MB, and a step took at least two seconds to be saved. A week's showed no such delay. Is that acceptable?
+
+## What came of these two
+
+Bugs 1, 2 and 4 are mended, and so are points 5 and 7. The owner accepted the rest as they are, and README.md gives the rules for large blobs, tails and large trees.
