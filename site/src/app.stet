@@ -1,7 +1,6 @@
 // The page: a lamp, with a toolbox on one side and its family tree on the other.
 import browser
 import shading { vec2 }
-import tab as this_tab
 import widgets/dialog
 import widgets/shortcuts { Command }
 import widgets/toasts
@@ -77,7 +76,7 @@ view LampCanvas() {
   }
 
   task let_go_when_hidden {
-    run while not this_tab.visible
+    run while session.is_hidden
 
     if @pressed_pointer is some(id) { send(id, :lose) }
   }

@@ -3,7 +3,6 @@ import browser
 import gpu
 import graphics
 import router
-import tab as this_tab
 import widgets/dialog
 import widgets/toasts
 import ./autosave
@@ -31,6 +30,7 @@ pub data Readout {
 }
 
 pub var has_gpu: Bool? = none
+pub var is_hidden = not Window.is_visible()
 pub var readout = Readout {}
 
 var lamp_canvas: HTMLCanvasElement? = none
@@ -95,6 +95,11 @@ task find_gpu {
   }
 }
 
+task watch_visibility {
+  document.on_visibilitychange(_ => @is_hidden = not Window.is_visible())
+  await until false
+}
+
 task guard_own_work {
   run while @readout.own_work is not none and @readout.own_work != autosave.saved_recipe
 
@@ -105,6 +110,7 @@ task play {
   var shop = await first_workshop(Random.below(1_000_000))
   var last_frame = await Window.next_frame()
   var last_save = LastSave(shop, last_frame + ms_before_first_save)
+  wait_for_frames()
   loop {
     frame = await next_frame_or_hidden_input()
     now = frame else last_frame
@@ -129,15 +135,20 @@ task play {
   }
 }
 
+// The time of a frame that hasn't been played yet.
+var due_frame: F64? = none
+
+action wait_for_frames() {
+  skip if running
+
+  loop { @due_frame = await Window.next_frame() }
+}
+
 // A hidden tab gets no frames, and what was done there still has to be saved. That gives none.
+// It isn't a race, since one on every frame takes more and more memory.
 fn next_frame_or_hidden_input() -> F64? {
-  await race(
-    () => some(await Window.next_frame()),
-    () => {
-      await until not this_tab.visible and not @waiting.is_empty()
-      none
-    },
-  )
+  await until @due_frame is not none or (@is_hidden and not @waiting.is_empty())
+  @due_frame.take()
 }
 
 fn first_workshop(seed: Int) -> Workshop {

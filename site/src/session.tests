@@ -30,8 +30,8 @@ test "if the GPU restarts while the tab is hidden, the lamp runs on, and can be 
     wait(10s)
   }
 
-  tab.show()
   tab.set_gpu_drawing(true)
+  tab.show()
   wait(500ms)
   expect seen_at(tab, 55.0, 54.0) == "ember" and seen_on_ribbon(tab, 74.7, 25.0) == "gold"
 
@@ -219,4 +219,16 @@ test "a press of a key or a finger outlasts a move of the mouse, but not the hid
   tab.show()
   stroke(tab, [(50.0, 100.0)])
   expect figures(tab).starts_with("76 cells")
+}
+
+// ## Running on
+
+test "frames take no more memory as they go by" {
+  set_time_limit(20m)
+  tab = viewer.open_without_gpu()
+  tab.set_frame_rate(60)
+  wait(10s)
+  before = tab.memory()
+  wait(30s)
+  expect tab.memory() - before < 10_000
 }
