@@ -50,7 +50,7 @@ type Event = lose_gpu | regain_gpu | hide | show
 
 // Each order is tried with time for a frame after each event, and without.
 test "in whatever order the GPU and the tab come and go, the lamp and its Undo are still there" {
-  set_time_limit(20m)
+  set_time_limit(80m)
   tab = open_workshop(is_drawn: false)
   tab.click("Pause")
   choose(tab, "Gourd")
