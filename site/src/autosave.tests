@@ -1,5 +1,6 @@
 import test_tabs { BrowserTab, css, wait }
-import ./cases { bytes_of, file_in, saved_before_paint, without_first_label }
+import ./cases { bytes_of }
+import ./samples { file_in, saved_before_paint, without_first_label }
 import ./first_release
 import ./rules/heaters { Heater }
 import ./settings { Settings }

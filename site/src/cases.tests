@@ -1,5 +1,4 @@
 // Lamps for the other tests to share, and ways to make and compare them.
-import codec
 import ./lamp_file
 import ./ribbon { Ribbon }
 import ./rules/family { Origin }
@@ -91,34 +90,4 @@ pub fn with_a_full_ribbon() -> Snapshot {
   var woven = Ribbon()
   for tick in 0..=aged.ticks { woven.follow(origins[..first + tick / 20], aged.blobs, tick) }
   Snapshot { first_recipe: Recipe(aged), lamp: aged, ribbon: woven, heat: 100 }
-}
-
-// Each line has a count, and the bytes that come that many times.
-const runs_before_paint: Str = embed "samples/saved_before_paint.txt"
-
-// What the page saved before it had Paint: a label, and then the file of `two_spoonfuls`. The lamp
-// was paused, and had just been kept.
-pub fn saved_before_paint() -> List<u8> {
-  var stored = List<u8>()
-  for line in runs_before_paint.lines() {
-    (count, some(run)) = line.cut(' ') else panic("a line has two words")
-    for _ in 0..(count.to_int() else panic("it's a count")) {
-      stored.extend(codec.from_hex(run) else panic("it's hex"))
-    }
-  }
-
-  stored
-}
-
-pub fn without_first_label(stored: [u8]) -> List<u8> {
-  stored[8 + Int(stored.le32(0) else panic("a lamp is saved"))..]
-}
-
-// The lamp's own file, without the labels that storage has in front of it.
-pub fn file_in(stored: [u8]) -> List<u8> {
-  if stored.starts_with(lamp_file.signature) {
-    stored
-  } else {
-    file_in(without_first_label(stored))
-  }
 }

@@ -5,6 +5,7 @@ import ./cases { bytes_of, with_a_full_ribbon }
 import ./lamp_file
 import ./rules/pigments { Shade }
 import ./rules/tank { Cell, Wax }
+import ./samples
 import ./settings
 import ./viewer {
   add_two_spoonfuls, asks_on_reload, choose, downloaded, figures, jars, keep_as, open_empty_jar,
@@ -264,7 +265,7 @@ fn stored_lamp(name: Str, file: [u8]) -> List<u8> {
 test "a lamp that was kept or downloaded before there was Paint still opens" {
   set_time_limit(20m)
   tab = open_without_gpu()
-  file = cases.file_in(cases.saved_before_paint())
+  file = samples.file_in(samples.saved_before_paint())
   tab.store_file("shelf/1", stored_lamp("Old", file))
   choose(tab, "Shelf")
   if each(true, false) { choose(tab, "Old") } else { open_file(tab, "Old.waxlamp", file) }

@@ -4,6 +4,7 @@ import ./lamp_file
 import ./rules/grid { point }
 import ./rules/lamp { Lamp }
 import ./rules/tank { Cell }
+import ./samples
 import ./settings { Settings, Tool }
 import ./viewer {
   choose, downloaded, figures, keep_as, open_empty_jar, open_workshop, point_at, seen_at,
@@ -146,7 +147,7 @@ fn contents(lamp: Lamp) -> (List<Cell>, List<Text>) {
 }
 
 fn saved_lamp(tab: BrowserTab) -> Lamp {
-  lamp_file.load(cases.file_in(tab.stored_file("running")?.body else [])).lamp
+  lamp_file.load(samples.file_in(tab.stored_file("running")?.body else [])).lamp
 }
 
 type Ending = canceled | hidden | moved_unpressed
