@@ -13,6 +13,7 @@ import ./rules/family { Family }
 import ./rules/grid { Point, point }
 import ./rules/outline { keep_in_bounds }
 import ./rules/tank { Tank }
+import ./screen
 import ./session
 import ./shelf
 import ./toolbox { Toolbox }
@@ -41,7 +42,7 @@ view Page() {
     <LampCanvas/>
     <Toolbox/>
     <FamilyTree/>
-    if session.has_gpu == false {
+    if screen.has_gpu == false {
       <p class="hint" role="alert">"This page needs a browser with WebGPU."</p>
     } else {
       <p class="hint">{session.readout.caption}</p>
@@ -100,7 +101,7 @@ view LampCanvas() {
     tabindex="0"
     aria-label="A glass lamp, in which colored wax rises and sinks"
     aria-describedby="keys"
-    on.mount={session.show_lamp_on(element)}
+    on.mount={screen.show_lamp_on(element)}
     on.pointerdown={if event.button == 0 { send(event.id, :press(point_of(event))) }}
     on.pointermove={move_pointer(event)}
     on.pointerup={send(event.id, :release)}
@@ -162,7 +163,7 @@ view FamilyTree() {
       id="ribbon"
       role="img"
       aria-label="A strand for each blob, with the present at the top"
-      on.mount={session.show_ribbon_on(element)}
+      on.mount={screen.show_ribbon_on(element)}
     ></canvas>
     <p class="legend" class.faded={session.readout.remembered_seconds >= 15}>
       "Each blob spins a strand. It forks when the blob splits, and is tied to another when two merge."

@@ -6,6 +6,7 @@ import widgets/dialog
 import widgets/toasts
 import ./drawing/portrait
 import ./files
+import ./questions
 import ./session
 import ./shelf { Kept }
 import ./shelving { Entry, longest_name, most_lamps }
@@ -103,7 +104,7 @@ action open(file: File, title: Text) {
     return
   }
 
-  if await session.replace_lamp(:open(opened)) { @is_shelf_open = false }
+  if await questions.replace_lamp(:open(opened)) { @is_shelf_open = false }
 }
 
 action download() {

@@ -1,6 +1,7 @@
 // The panel of tools and dials.
 import icons { Icon }
 import ./keeping
+import ./questions
 import ./rules/designs { Design }
 import ./rules/finger { Touch }
 import ./rules/pigments { Pigment, Shade, grains_per_cell }
@@ -13,7 +14,7 @@ live chosen = session.chosen
 action start(design: Design) {
   skip if running
 
-  _ = await session.replace_lamp(:start(design))
+  _ = await questions.replace_lamp(:start(design))
 }
 
 pub view Toolbox() {
