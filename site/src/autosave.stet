@@ -1,18 +1,20 @@
-// Saves the running lamp, for the page to reopen with.
+// Saves the running lamp, for the page to reopen with. schedule.stet says when.
 import browser
 import bytes { Bytes }
 import page
 import storage
 import widgets/toasts
+import ./backlog { News }
 import ./files
 import ./lamp_file
 import ./rules/flaws { Flaw }
 import ./rules/heaters { Heater }
 import ./rules/outline { Outline }
 import ./rules/pigments { Mix }
-import ./settings { Pace }
-import ./turns { Occasion, Step, Turn, may_save, stronger }
-import ./workshop { Recipe, Snapshot }
+import ./schedule { Schedule, Standing }
+import ./settings { Pace, Settings }
+import ./turns { Occasion, Step, Turn, may_save }
+import ./workshop { Recipe, Snapshot, Workshop }
 
 const key = "running"
 
@@ -47,13 +49,11 @@ data Job { label: Label, kept: Frozen<Snapshot> }
 // A state of this tab's lamp that's known to be in storage.
 data Safe { step: Step?, recipe: Recipe }
 
+var schedule = Schedule()
 var turn = Turn { tab: "", step: none }
 var safe: Safe? = none
 var waiting: Job? = none
 var has_failed = false
-
-// The strongest reason to save that hasn't been dealt with.
-pub var owed: Occasion? = Occasion.opening
 
 pub live saved_recipe = @safe?.recipe
 
@@ -98,25 +98,36 @@ fn open_saved(stored: File) -> (Snapshot, Pace) fails Flaw {
   (Snapshot { ..kept, first_recipe: label.first_recipe }, label.pace)
 }
 
-// If a save is under way, only the newest of those that are asked for meanwhile comes after it.
-pub fn save(take kept: Snapshot, pace: Pace, occasion: Occasion) {
-  if occasion is :step { @turn.step = Step { at: Clock.now(), tab: @turn.tab } }
-  owe(occasion)
-  label = Label { turn: @turn, pace, first_recipe: kept.first_recipe }
+// The page calls this at its first frame, and `save_if_due` at each one after that.
+pub fn start(shop: Workshop, chosen: Settings, now: F64) {
+  @schedule.start(standing_of(shop, chosen), now)
+}
+
+// If a save is under way, only the newest of those that come due meanwhile is made after it.
+pub fn save_if_due(shop: Workshop, chosen: Settings, news: News, now: F64) {
+  standing = standing_of(shop, chosen)
+  occasion = @schedule.due(news, standing, now) else return
+  @schedule.hand_over(occasion, standing, now)
+  if news.has_step { @turn.step = Step { at: Clock.now(), tab: @turn.tab } }
+
+  kept = shop.snapshot(chosen)
+  label = Label { turn: @turn, pace: chosen.pace, first_recipe: kept.first_recipe }
   @waiting = Job { label, kept: Frozen.of(kept) }
   do_jobs()
 }
 
-fn owe(occasion: Occasion) { @owed = stronger(@owed else :time, occasion) }
+fn standing_of(shop: Workshop, chosen: Settings) -> Standing {
+  Standing { heat: chosen.heat, pace: chosen.pace, ticks: shop.lamp.ticks }
+}
 
 action do_jobs() {
   skip if running
 
   while @waiting.take() is some(job) {
-    occasion = @owed.take() else :time
+    occasion = @schedule.begin_save()
     has_begun = await files.alone(key, () => @has_failed = not await save_in_turn(job, occasion))
     if not has_begun { @has_failed = true }
-    if @has_failed { owe(occasion) }
+    if @has_failed { @schedule.owe(occasion) }
   }
 }
 

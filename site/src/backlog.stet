@@ -1,11 +1,10 @@
 // What a person has done and chosen since the last frame, in order.
 import ./hand { Notice }
 import ./settings { Choice, Pace, Settings, next_tint }
-import ./turns { Occasion, stronger }
 import ./workshop { Input, Workshop }
 
-// What came of it all. The reason that it gives to save the lamp may be no more than time does.
-pub data News { notices: List<Notice> = [], occasion: Occasion = :time }
+// What came of it all. Undo and Redo count as steps here.
+pub data News { notices: List<Notice> = [], has_step: Bool = false, was_kept: Bool = false }
 
 type Deed = choice(Choice) | input(Input)
 
@@ -58,13 +57,6 @@ fn apply(edit shop: Workshop, input: Input, edit chosen: Settings, edit news: Ne
     chosen.tint = chosen.tint.map(next_tint)
   }
 
-  occasion: Occasion = if outcome.is_step {
-    :step
-  } else if input is :keep(_) {
-    :setting
-  } else {
-    :time
-  }
-
-  news.occasion = stronger(news.occasion, occasion)
+  if outcome.is_step { news.has_step = true }
+  if input is :keep(_) { news.was_kept = true }
 }

@@ -31,7 +31,7 @@ test "two spoonfuls and two heaters that come between two frames each get their 
   press(edit waiting, 78.0, 100.0)
   for choice in [Choice.tool(:heater), :tint(:rose)] { waiting.choose(choice) }
   for x in [45.0, 83.0] { press(edit waiting, x, 156.0) }
-  expect waiting.catch_up(edit shop) == News { occasion: :step }
+  expect waiting.catch_up(edit shop) == News { has_step: true }
 
   expect jars(shop) == [1844, 2000, 1844] and waiting.chosen.tint == Pigment.azure
   expect shop.lamp.heaters.all.map(it => (it.at.x, it.tint)) == [(45.0, :rose), (83.0, :gold)]

@@ -5,8 +5,7 @@ import ./autosave
 import ./backlog { Backlog }
 import ./readouts { Readout }
 import ./screen
-import ./settings { Choice, Pace }
-import ./turns { Occasion }
+import ./settings { Choice }
 import ./workshop { Input, Snapshot, Workshop }
 
 var waiting = Backlog()
@@ -27,7 +26,7 @@ task watch_gpu { await screen.hold_gpu(on_loss: () => send(:gesture(:lose))) }
 task play {
   var shop = await first_workshop(Random.below(1_000_000))
   var last_frame = await Window.next_frame()
-  var last_save = LastSave(shop, last_frame + ms_before_first_save)
+  autosave.start(shop, @chosen, last_frame)
   wait_for_frames()
   loop {
     frame = await next_frame_or_hidden_input()
@@ -43,10 +42,7 @@ task play {
     latest = Readout(shop, @chosen)
     if latest != @readout { @readout = latest }
     if @lamp_copy is :wanted { @lamp_copy = :made(Frozen.of(shop.snapshot(@chosen))) }
-    if occasion_to_save(shop, news.occasion, last_save, now) is some(occasion) {
-      autosave.save(shop.snapshot(@chosen), @chosen.pace, occasion)
-      last_save = LastSave(shop, now + ms_between_saves)
-    }
+    autosave.save_if_due(shop, @chosen, news, now)
   }
 }
 
@@ -67,25 +63,6 @@ pub fn copy_of_lamp() -> Frozen<Snapshot> {
   await until @lamp_copy is :made(_)
   :made(snapshot) = @lamp_copy else panic("the frame has just made it")
   snapshot
-}
-
-// After a reload, the first save waits until the page that was here before has surely closed.
-const ms_before_first_save = 1000.0
-const ms_between_saves = 10_000.0
-
-// How things stood when the lamp was last handed over to be saved, and when it's next due.
-data LastSave { heat: Int, pace: Pace, ticks: Int, next_due: F64 }
-
-fn LastSave.new(shop: Workshop, next_due: F64) -> LastSave {
-  LastSave { heat: @chosen.heat, pace: @chosen.pace, ticks: shop.lamp.ticks, next_due }
-}
-
-fn occasion_to_save(shop: Workshop, done: Occasion, last: LastSave, now: F64) -> Occasion? {
-  if done is not :time { return done }
-  if @chosen.heat != last.heat or @chosen.pace != last.pace { return Occasion.setting }
-
-  is_behind = shop.lamp.ticks != last.ticks or autosave.owed is not none
-  if is_behind and now >= last.next_due { Occasion.time } else { none }
 }
 
 // ## Frames

@@ -1,7 +1,8 @@
 // Tabs share one place for the lamp that the page reopens with. This says whose turn it is.
 
-// Why a tab would save its lamp. Each of these can do all that those before it can.
-pub type Occasion = time | opening | setting | step
+// Why a tab would save its lamp. Each of these can do all that those before it can. schedule.stet
+// says when each comes.
+pub type Occasion = time | opening | setting | keep | step
 
 pub fn stronger(a: Occasion, b: Occasion) -> Occasion {
   if Int(a) > Int(b) { a } else { b }
@@ -43,7 +44,7 @@ pub fn may_save(
   match occasion {
     :time => false
     :opening => is_heir
-    :setting => is_heir or rival.step is none
+    :setting | :keep => is_heir or rival.step is none
 
     // A step that seems to be in the future was made before the clock was set back.
     :step =>

@@ -22,11 +22,11 @@ test "a lamp that's dated far in the future doesn't stop others from being saved
 test "a copy takes over only from a tab that has closed, and never by merely running" {
   (original, duplicate) = (turn("A", "A", 50), turn("C", "A", 50))
   expect allowed(duplicate, original) == [:step]
-  expect allowed(duplicate, original, is_rival_open: false) == [:opening, :setting, :step]
+  expect allowed(duplicate, original, is_rival_open: false) == [:opening, :setting, :keep, :step]
 }
 
 test "until some lamp has had a step, any tab's dials are saved" {
   fresh = Turn { tab: "A", step: none }
   expect allowed(fresh, none) == Occasion.all
-  expect allowed(fresh, Turn { tab: "B", step: none }) == [:setting, :step]
+  expect allowed(fresh, Turn { tab: "B", step: none }) == [:setting, :keep, :step]
 }
