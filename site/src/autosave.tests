@@ -1,20 +1,13 @@
 import test_tabs { BrowserTab, css, wait }
 import ./cases { bytes_of }
-import ./samples { file_in, saved_before_paint, without_first_label }
 import ./first_release
-import ./rules/heaters { Heater }
-import ./settings { Settings }
+import ./samples { file_in, saved_before_paint, without_first_label }
 import ./viewer {
   add_two_spoonfuls, asks_on_reload, choose, figures, jars, notices, open_empty_jar, open_workshop,
-  stroke, use_color,
+  saved, saved_lamp, stroke, use_color,
 }
-import ./workshop { Workshop }
 
 with test_tabs
-
-fn saved(tab: BrowserTab) -> List<u8> { tab.stored_file(key)?.body else [] }
-
-fn saved_lamp(tab: BrowserTab) -> Snapshot { lamp_file.load(file_in(saved(tab))) }
 
 fn cells(tab: BrowserTab) -> Text { figures(tab).cut(' ').0 }
 

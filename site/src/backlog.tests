@@ -1,9 +1,10 @@
-import ./cases { are_the_same, cells_of, jars, spoon }
+import ./cases { are_the_same, from_middle, jars, spoon }
+import ./rules/fixtures { cells_of }
 import ./rules/grid { point }
 import ./rules/pigments { Pigment }
 import ./settings { Tool }
 
-fn press(edit waiting: Backlog, x: F64, y: F64) {
+fn send_tap(edit waiting: Backlog, x: F64, y: F64) {
   waiting.send(:gesture(:press(point(x, y))))
   waiting.send(:gesture(:release))
 }
@@ -15,7 +16,7 @@ test "a press paints with the tool and color that were in hand, and not those th
   _ = waiting.catch_up(edit shop)
 
   next = each(Choice.tool(:scoop), Choice.shade(:gold))
-  press(edit waiting, 50.0, 100.0)
+  send_tap(edit waiting, 50.0, 100.0)
   waiting.choose(next)
   _ = waiting.catch_up(edit shop)
   expect cells_of(shop.lamp, :jade) == 156
@@ -26,11 +27,11 @@ test "a press paints with the tool and color that were in hand, and not those th
 test "two spoonfuls and two heaters that come between two frames each get their own color" {
   var shop = Workshop(:empty, 1), waiting = Backlog()
   waiting.choose(:tool(:spoon))
-  press(edit waiting, 50.0, 100.0)
+  send_tap(edit waiting, 50.0, 100.0)
   waiting.choose(:shade(:azure))
-  press(edit waiting, 78.0, 100.0)
+  send_tap(edit waiting, 78.0, 100.0)
   for choice in [Choice.tool(:heater), :tint(:rose)] { waiting.choose(choice) }
-  for x in [45.0, 83.0] { press(edit waiting, x, 156.0) }
+  for x in [45.0, 83.0] { send_tap(edit waiting, x, 156.0) }
   expect waiting.catch_up(edit shop) == News { has_step: true }
 
   expect jars(shop) == [1844, 2000, 1844] and waiting.chosen.tint == Pigment.azure
@@ -49,8 +50,8 @@ fn act_out(edit waiting: Backlog, act: Act) {
       waiting.send(:gesture(:press(point(78.0, 100.0))))
       for (x, y) in [(100.0, 150.0), (40.0, 140.0)] { waiting.send(:gesture(:move(point(x, y)))) }
     }
-    :down(x, y) => waiting.send(:gesture(:press(point(64.0 + F64(x), 100.0 + F64(y)))))
-    :drag(x, y) => waiting.send(:gesture(:move(point(64.0 + F64(x), 100.0 + F64(y)))))
+    :down(x, y) => waiting.send(:gesture(:press(from_middle((x, y)))))
+    :drag(x, y) => waiting.send(:gesture(:move(from_middle((x, y)))))
     :up => waiting.send(:gesture(:release))
     :start_over => waiting.send(:start(:empty))
     :undo => waiting.send(:undo)

@@ -1,11 +1,7 @@
+import ./cases { press }
 import ./rules/grid { point }
 import ./rules/pigments { Pigment, Shade }
 import ./settings { Tool }
-
-fn press(edit shop: Workshop, chosen: Settings, x: F64, y: F64) {
-  _ = shop.apply(:gesture(:press(point(x, y))), chosen)
-  _ = shop.apply(:gesture(:release), chosen)
-}
 
 test "whatever wax and heaters a lamp has, the caption warns just when its colors will blend" (
   shades: [Shade?; 3],
@@ -16,11 +12,11 @@ test "whatever wax and heaters a lamp has, the caption warns just when its color
   var shop = Workshop(:empty, 1)
   (spooned, placed) = (shades.filter_map(it => it), tints[..heaters % 4])
   for index, shade in spooned {
-    press(edit shop, Settings { tool: :spoon, shade }, 40.0 + 20.0 * F64(index), 90.0)
+    press(edit shop, Settings { tool: :spoon, shade }, [point(40.0 + 20.0 * F64(index), 90.0)])
   }
 
   for index, tint in placed {
-    press(edit shop, Settings { tool: :heater, tint }, 40.0 + 20.0 * F64(index), 150.0)
+    press(edit shop, Settings { tool: :heater, tint }, [point(40.0 + 20.0 * F64(index), 150.0)])
   }
 
   held = Pigment.all.filter(pigment => spooned.any(shade => shade.dye.grains(pigment) > 0))
@@ -41,15 +37,15 @@ test "whatever wax and heaters a lamp has, the caption warns just when its color
 
 test "a blob's caption comes before the warning, which ends when a color is scooped out" {
   var shop = Workshop(:empty, 1)
-  press(edit shop, Settings { tool: :heater, tint: none }, 64.0, 150.0)
-  press(edit shop, Settings { tool: :spoon, shade: :rose }, 40.0, 90.0)
-  press(edit shop, Settings { tool: :spoon, shade: :jade }, 80.0, 90.0)
+  press(edit shop, Settings { tool: :heater, tint: none }, [point(64.0, 150.0)])
+  press(edit shop, Settings { tool: :spoon, shade: :rose }, [point(40.0, 90.0)])
+  press(edit shop, Settings { tool: :spoon, shade: :jade }, [point(80.0, 90.0)])
   expect caption(shop, Settings {}).starts_with("Blob 2 is a spoonful of jade.")
   expect caption(shop, Settings { tool: :spoon })
     == "The colors will blend, since no heater gathers rose, gold or azure."
 
   for x in [77.0, 83.0] {
-    for y in [87.0, 93.0] { press(edit shop, Settings { tool: :scoop }, x, y) }
+    for y in [87.0, 93.0] { press(edit shop, Settings { tool: :scoop }, [point(x, y)]) }
   }
 
   expect caption(shop, Settings {}) == Tool.touch.hint

@@ -8,37 +8,48 @@ import ./rules/pigments { Shade, grains_per_cell }
 import ./settings { Settings }
 import ./workshop { Recipe, Snapshot, Workshop }
 
-// Presses at the first point, drags through the rest and lets go, with no time passing. Returns
-// whether that was a step.
-pub fn drag(edit shop: Workshop, chosen: Settings, path: [Point]) -> ignorable Bool {
-  _ = shop.apply(:gesture(:press(path[0])), chosen)
-  for at in path[1..] { _ = shop.apply(:gesture(:move(at)), chosen) }
+// Presses at the first point, drags through the rest and lets go. Returns whether that was a step.
+// No time passes unless the lamp `is_running`, and then a tick comes after every second point.
+pub fn press(
+  edit shop: Workshop,
+  chosen: Settings,
+  path: [Point],
+  is_running: Bool = false,
+) -> ignorable Bool {
+  for index, at in path {
+    _ = shop.apply(:gesture(if index == 0 { :press(at) } else { :move(at) }), chosen)
+    if is_running and index % 2 == 1 { shop.advance(0.05, chosen) }
+  }
+
   shop.apply(:gesture(:release), chosen).is_step
 }
 
+// A place on the lamp, for a test that generates its presses.
+pub fn from_middle(offset: (i8, i8)) -> Point { point(64.0 + F64(offset.0), 100.0 + F64(offset.1)) }
+
 pub fn spoon(edit shop: Workshop, shade: Shade, x: F64, y: F64) -> ignorable Bool {
-  drag(edit shop, Settings { tool: :spoon, shade }, [point(x, y)])
+  press(edit shop, Settings { tool: :spoon, shade }, [point(x, y)])
 }
 
 pub fn paint(edit shop: Workshop, shade: Shade, x: F64, y: F64) -> ignorable Bool {
-  drag(edit shop, Settings { tool: :paint, shade }, [point(x, y)])
+  press(edit shop, Settings { tool: :paint, shade }, [point(x, y)])
 }
 
-pub fn run(edit shop: Workshop, ticks: Int) {
+pub fn run_ticks(edit shop: Workshop, ticks: Int) {
   for _ in 0..ticks { shop.advance(0.05, Settings {}) }
 }
 
 // The Empty jar, with a heater and two spoonfuls that don't touch.
 pub fn two_spoonfuls() -> Workshop {
   var shop = Workshop(:empty, 1)
-  drag(edit shop, Settings { tool: :heater }, [point(64.0, 156.0)])
+  press(edit shop, Settings { tool: :heater }, [point(64.0, 156.0)])
   spoon(edit shop, :rose, 50.0, 100.0)
   spoon(edit shop, :azure, 78.0, 100.0)
   shop
 }
 
 pub fn cut_down_the_middle(edit shop: Workshop) -> ignorable Bool {
-  drag(edit shop, Settings { tool: :scoop }, [80.0, 93.0, 107.0, 120.0].map(y => point(64.0, y)))
+  press(edit shop, Settings { tool: :scoop }, [80.0, 93.0, 107.0, 120.0].map(y => point(64.0, y)))
 }
 
 // The same, after gold has joined them and a scoop has parted them.
@@ -58,11 +69,6 @@ pub fn counts(shop: Workshop) -> [Int; 4] {
 pub fn jars(shop: Workshop) -> List<Int> {
   left = shop.lamp.tank.jars
   [left.rose, left.gold, left.azure].map(grains => grains / grains_per_cell)
-}
-
-// How many cells are just this color.
-pub fn cells_of(lamp: Lamp, shade: Shade) -> Int {
-  lamp.tank.cells.count(cell => cell is :wax(wax) and wax.dye == shade.dye)
 }
 
 // Whether two lamps agree in all but their random numbers.

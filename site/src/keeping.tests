@@ -3,13 +3,14 @@ import crc
 import test_tabs { BrowserTab, css, wait }
 import ./cases { bytes_of, with_a_full_ribbon }
 import ./lamp_file
+import ./rules/fixtures { cells_of }
 import ./rules/pigments { Shade }
 import ./rules/tank { Cell, Wax }
 import ./samples
 import ./settings
 import ./viewer {
   add_two_spoonfuls, asks_on_reload, choose, downloaded, figures, jars, keep_as, open_empty_jar,
-  open_without_gpu, shelf_names, stroke, use_color,
+  open_without_gpu, running_lamp, shelf_names, stroke, use_color,
 }
 
 with test_tabs
@@ -157,7 +158,7 @@ test "with storage full, a lamp isn't kept, and the one that it would have repla
   expect figures(tab).starts_with("0 cells")
 
   choose(tab, "Undo")
-  expect lamp_file.load(downloaded(tab)).lamp.tank.wax_count() == 2968
+  expect running_lamp(tab).tank.wax_count() == 2968
 }
 
 // ## Files
@@ -319,11 +320,6 @@ test "a lamp can be kept, chosen and removed with only a keyboard" {
 
 // ## Painted lamps
 
-// How many cells of the running lamp are just this color.
-fn cells_of(tab: BrowserTab, shade: Shade) -> Int {
-  cases.cells_of(lamp_file.load(downloaded(tab)).lamp, shade)
-}
-
 test "a painted lamp is kept, painted again, reloaded, and taken down in the color that it had" {
   set_time_limit(20m)
   tab = open_empty_jar(is_drawn: false)
@@ -336,7 +332,7 @@ test "a painted lamp is kept, painted again, reloaded, and taken down in the col
   keep_as(tab, "Violet")
   use_color(tab, "Paint", "Ember", 78.0, 100.0)
   wait(500ms)
-  expect not asks_on_reload(tab) and cells_of(tab, :ember) == 468
+  expect not asks_on_reload(tab) and cells_of(running_lamp(tab), :ember) == 468
 
   tab.click("Gourd")
   expect tab.is_visible("Replace your lamp?")
@@ -349,14 +345,14 @@ test "a painted lamp is kept, painted again, reloaded, and taken down in the col
   expect b > r > g + 60
   choose(tab, "Violet")
   choose(tab, "Replace it")
-  expect cells_of(tab, :violet) == 468
+  expect cells_of(running_lamp(tab), :violet) == 468
 }
 
 test "a blob is painted with only a keyboard, and the others are as they were" {
   set_time_limit(20m)
   tab = open_empty_jar(is_drawn: false)
   choose(tab, "Classic")
-  before = lamp_file.load(downloaded(tab)).lamp
+  before = running_lamp(tab)
 
   tab.press_in("Paint", "enter")
   for key in ["tab", "tab", "tab", "enter"] + List.filled(9, "shift+tab") { tab.press(key) }
@@ -364,8 +360,8 @@ test "a blob is painted with only a keyboard, and the others are as they were" {
 
   // The keys start at (64, 84), and move by three cells.
   for key in ["right", "right"] + List.filled(15, "up") + ["space"] { tab.press(key) }
-  after = lamp_file.load(downloaded(tab)).lamp
-  expect cases.cells_of(before, :violet) == 316 and after.blobs.size == 8
+  after = running_lamp(tab)
+  expect cells_of(before, :violet) == 316 and after.blobs.size == 8
   expect after.tank.cells == before.tank.cells.map(cell => match cell {
     :wax(wax) if wax.dye == Shade.violet.dye => Cell.wax(Wax { ..wax, dye: Shade.gold.dye })
     else => cell

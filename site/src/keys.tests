@@ -2,7 +2,7 @@
 import test_tabs { css }
 import ./lamp_file
 import ./rules/grid { point }
-import ./viewer { downloaded, open_empty_jar }
+import ./viewer { open_empty_jar, running_lamp }
 
 with test_tabs
 
@@ -15,7 +15,7 @@ test "the keys stop at the board's edge, and don't move with Ctrl held" {
     tab.press(key)
   }
 
-  spooned = lamp_file.load(downloaded(tab)).lamp
+  spooned = running_lamp(tab)
   expect spooned.blobs.map(blob => (blob.cells, blob.middle)) == [(156, point(50.0, 84.0))]
   expect tab.downloads().map(file => file.name) == ["My lamp.waxlamp"]
 }

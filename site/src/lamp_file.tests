@@ -1,8 +1,7 @@
-import ./cases { are_the_same, bytes_of, counts, drag, evening, run }
+import ./cases { are_the_same, bytes_of, counts, evening, from_middle, press, run_ticks }
 import ./rules/designs { Design }
 import ./rules/grid { point }
 import ./rules/pigments { Shade }
-
 import ./settings { Settings, Tool }
 import ./workshop { Workshop }
 
@@ -15,7 +14,7 @@ test "a lamp comes back from its file as it was, after any tools and any time" (
   var shop = Workshop(design, 1)
   for (tool, shade, is_mirrored, path, is_paused) in strokes {
     chosen = Settings { tool, shade, is_mirrored, heat: Int(heat) % 21 * 10 }
-    drag(edit shop, chosen, path.map(((x, y)) => point(64.0 + F64(x), 100.0 + F64(y))))
+    press(edit shop, chosen, path.map(from_middle))
     if not is_paused { shop.advance(0.1, chosen) }
 
     kept = shop.snapshot(chosen)
@@ -30,7 +29,7 @@ test "the file of an evening's lamp opens, and runs on without changing the one 
   expect shop.apply(:open(load(file)), Settings {}).heat == 150
   expect counts(shop) == [340, 2, 1, 2] and not shop.has_own_work()
 
-  run(edit shop, 40)
+  run_ticks(edit shop, 40)
   _ = shop.apply(:open(load(file)), Settings {})
   expect are_the_same(shop.snapshot(Settings { heat: 150 }), kept)
 

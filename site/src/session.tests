@@ -1,22 +1,17 @@
 import test_tabs { BrowserTab, css, wait }
 import ./cases
-import ./lamp_file
 import ./rules/grid { point }
 import ./rules/lamp { Lamp }
 import ./rules/tank { Cell }
-import ./samples
 import ./settings { Settings, Tool }
 import ./viewer {
-  choose, downloaded, figures, keep_as, open_empty_jar, open_workshop, point_at, seen_at,
-  seen_on_ribbon, stroke, use_color,
+  choose, figures, keep_as, open_empty_jar, open_workshop, point_at, running_lamp, saved_lamp,
+  seen_at, seen_on_ribbon, stroke, use_color,
 }
-import ./workshop { Workshop }
 
 with test_tabs
 
 // ## Losing the GPU
-
-fn age(tab: BrowserTab) -> Int { lamp_file.load(downloaded(tab)).lamp.ticks }
 
 test "if the GPU restarts while the tab is hidden, the lamp runs on, and can be undone and kept" {
   set_time_limit(20m)
@@ -37,14 +32,14 @@ test "if the GPU restarts while the tab is hidden, the lamp runs on, and can be 
   expect seen_at(tab, 55.0, 54.0) == "ember" and seen_on_ribbon(tab, 74.7, 25.0) == "gold"
 
   tab.set_gpu_drawing(false)
-  earlier = age(tab)
-  expect age(tab) > earlier
+  earlier = running_lamp(tab).ticks
+  expect running_lamp(tab).ticks > earlier
   choose(tab, "Undo")
   keep_as(tab, "Whole")
   choose(tab, "Empty jar")
   for label in ["Shelf", "Whole"] { choose(tab, label) }
   expect figures(tab).starts_with("2,874 cells")
-  expect lamp_file.load(downloaded(tab)).lamp.tank.wax_count() == 2874
+  expect running_lamp(tab).tank.wax_count() == 2874
 }
 
 type Event = lose_gpu | regain_gpu | hide | show
@@ -146,10 +141,6 @@ fn contents(lamp: Lamp) -> (List<Cell>, List<Text>) {
   )
 }
 
-fn saved_lamp(tab: BrowserTab) -> Lamp {
-  lamp_file.load(samples.file_in(tab.stored_file("running")?.body else [])).lamp
-}
-
 type Ending = canceled | hidden | moved_unpressed
 
 test "however a press is cut short, any tool's work stays as one step, and it does no more" {
@@ -178,7 +169,7 @@ test "however a press is cut short, any tool's work stays as one step, and it do
     }
 
     wait(750ms)
-    expect contents(saved_lamp(tab)) == contents(model.lamp)
+    expect contents(saved_lamp(tab).lamp) == contents(model.lamp)
 
     // Undo works only if the press is over. If that was no step, it takes back the spoonful.
     if ending is :hidden { tab.show() }
@@ -193,7 +184,7 @@ test "however a press is cut short, any tool's work stays as one step, and it do
     }
 
     wait(500ms)
-    expect contents(saved_lamp(tab)) == contents(rose.lamp)
+    expect contents(saved_lamp(tab).lamp) == contents(rose.lamp)
   }
 }
 

@@ -1,5 +1,9 @@
 // Ways for a test to look at the page and use it, as a person would.
 import test_tabs { BrowserTab, TestColor, css, open_blank_tab, wait }
+import ./lamp_file
+import ./rules/lamp { Lamp }
+import ./samples { file_in }
+import ./workshop { Snapshot }
 
 // Opens the page with a GPU, and lets it draw its first few frames. A test that reads only the
 // page's words is much quicker if nothing is drawn.
@@ -127,6 +131,14 @@ pub fn downloaded(tab: BrowserTab) -> List<u8> {
   tab.click("Close")
   tab.downloads().last()?.body else []
 }
+
+// The running lamp, by way of a download.
+pub fn running_lamp(tab: BrowserTab) -> Lamp { lamp_file.load(downloaded(tab)).lamp }
+
+// What's in storage for the page to reopen with, labels and all.
+pub fn saved(tab: BrowserTab) -> List<u8> { tab.stored_file("running")?.body else [] }
+
+pub fn saved_lamp(tab: BrowserTab) -> Snapshot { lamp_file.load(file_in(saved(tab))) }
 
 // With no GPU the lamp stands still and the tools do nothing, but the page is far quicker to test.
 pub fn open_without_gpu(browser: Str = "tab") -> BrowserTab {

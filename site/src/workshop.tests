@@ -1,44 +1,29 @@
 import ./cases {
-  are_the_same, cells_of, counts, cut_down_the_middle, drag, jars, paint, run, spoon, two_spoonfuls,
+  are_the_same, counts, cut_down_the_middle, from_middle, jars, paint, press, run_ticks, spoon,
+  two_spoonfuls,
 }
 import ./lamp_file
 import ./ribbon { Spot }
 import ./rules/audit { expect_whole_blobs, piece_at }
 import ./rules/finger { Touch }
+import ./rules/fixtures { cells_of }
 import ./rules/grid { Place, point }
 import ./rules/lamp { Spoonful }
 import ./rules/pigments { Pigment, Shade }
 import ./rules/tank { BlobId, Cell, Wax }
 import ./settings { Tool }
 
+// Small numbers in a path are near the lamp's middle, and large ones are off the grid.
 data Stroke { tool: Tool, touch: Touch, shade: Shade, is_mirrored: Bool, path: [(i8, i8); 4] }
-
-// Small numbers are near the lamp's middle, and large ones are off the grid.
-fn make(edit shop: Workshop, stroke: Stroke) {
-  chosen = Settings {
-    tool: stroke.tool,
-    touch: stroke.touch,
-    shade: stroke.shade,
-    is_mirrored: stroke.is_mirrored,
-    heat: 200,
-  }
-
-  for index, (x, y) in stroke.path {
-    at = point(64.0 + F64(x), 100.0 + F64(y))
-    _ = shop.apply(:gesture(if index == 0 { :press(at) } else { :move(at) }), chosen)
-    if index % 2 == 1 { shop.advance(0.05, chosen) }
-  }
-
-  _ = shop.apply(:gesture(:release), chosen)
-}
 
 test "whatever a person does, the wax is all there and each blob has a strand" (
   strokes: [Stroke; 4],
 ) {
   set_time_limit(10m)
   var shop = Workshop(:classic, 1)
-  for stroke in strokes {
-    make(edit shop, stroke)
+  for Stroke { tool, touch, shade, is_mirrored, path } in strokes {
+    chosen = Settings { tool, touch, shade, is_mirrored, heat: 200 }
+    press(edit shop, chosen, path.map(from_middle), is_running: true)
     tank = shop.lamp.tank
     expect shop.lamp.blobs.sum(blob => blob.cells) + tank.spare_cells == 6000
     for pigment in Pigment.all {
@@ -57,10 +42,13 @@ test "whatever a person does, the wax is all there and each blob has a strand" (
 test "a paused blob can be cut and mended again and again" {
   set_time_limit(2m)
   var shop = Workshop(:empty, 1)
-  for x in [52.0, 76.0] { drag(edit shop, Settings { tool: :spoon }, [point(x, 90.0)]) }
+  for x in [52.0, 76.0] {
+    press(edit shop, Settings { tool: :spoon }, [point(x, 90.0)])
+  }
+
   for _ in 0..60 {
-    drag(edit shop, Settings { tool: :spoon }, [point(64.0, 90.0)])
-    drag(edit shop, Settings { tool: :scoop }, [point(64.0, 70.0), point(64.0, 110.0)])
+    press(edit shop, Settings { tool: :spoon }, [point(64.0, 90.0)])
+    press(edit shop, Settings { tool: :scoop }, [point(64.0, 70.0), point(64.0, 110.0)])
   }
 
   expect shop.lamp.tree.splits == 60 and shop.lamp.blobs.size == 2
@@ -73,7 +61,7 @@ test "a strand ends in just the pigment that its blob has, whether or not time p
   var shop = Workshop(:empty, 1)
   for (tool, shade, offset, is_paused) in presses {
     chosen = Settings { tool, shade, pace: if is_paused { :paused } else { :slow } }
-    drag(edit shop, chosen, [point(64.0 + F64(offset % 16), 90.0)])
+    press(edit shop, chosen, [point(64.0 + F64(offset % 16), 90.0)])
     shop.advance(0.05, chosen)
     for blob in shop.lamp.blobs {
       expect shop.ribbon.strands.get(blob.id)?.tip().mix == blob.mix
@@ -105,11 +93,11 @@ fn strands_between(tree: Ribbon, from: Int, until: Int) -> List<(BlobId, Spot)> 
 test "wound back half an hour, Classic's ribbon has the family that it had then, also in its file" {
   set_time_limit(20m)
   var shop = Workshop(:classic, 0)
-  run(edit shop, 7200)
+  run_ticks(edit shop, 7200)
   then = strands_between(shop.ribbon, 6000, 7200)
   expect then.size == 34
 
-  run(edit shop, 36_000)
+  run_ticks(edit shop, 36_000)
   expect counts(shop) == [2874, 11, 703, 702]
   expect shop.top_of_ribbon(Settings { seconds_back: 1800 }) == 7200.0
   expect shop.remembered_seconds() == 1800
@@ -169,8 +157,8 @@ test "a whole press is one step, unless it changes nothing" {
   var shop = two_spoonfuls()
   expect spoon(edit shop, :gold, 64.0, 100.0) and counts(shop) == [468, 1, 0, 2]
   expect not spoon(edit shop, :gold, 64.0, 100.0)
-  expect not drag(edit shop, Settings { tool: :scoop }, [point(64.0, 50.0), point(64.0, 60.0)])
-  expect not drag(
+  expect not press(edit shop, Settings { tool: :scoop }, [point(64.0, 50.0), point(64.0, 60.0)])
+  expect not press(
     edit shop,
     Settings { tool: :heater },
     [156.0, 140.0, 156.0].map(y => point(64.0, y)),
@@ -188,13 +176,13 @@ test "a whole press is one step, unless it changes nothing" {
 test "Undo brings back a Classic that a stray stroke has cut down, though time has passed" {
   set_time_limit(10m)
   var shop = Workshop(:classic, 0)
-  run(edit shop, 3600)
+  run_ticks(edit shop, 3600)
   expect counts(shop) == [2874, 7, 54, 55]
 
   whole = shop.snapshot(Settings {})
-  drag(edit shop, Settings { tool: :glass }, [point(80.0, 40.0), point(80.0, 70.0)])
+  press(edit shop, Settings { tool: :glass }, [point(80.0, 40.0), point(80.0, 70.0)])
   expect shop.lamp.tank.wax_count() == 386
-  run(edit shop, 200)
+  run_ticks(edit shop, 200)
   small = shop.snapshot(Settings {})
 
   undo(edit shop)
@@ -208,7 +196,7 @@ test "Undo brings back a Classic that a stray stroke has cut down, though time h
 test "after 21 steps, Undo works twenty times" {
   var shop = Workshop(:empty, 1)
   for _ in 0..21 {
-    drag(edit shop, Settings { tool: :heater }, [point(64.0, 90.0)])
+    press(edit shop, Settings { tool: :heater }, [point(64.0, 90.0)])
   }
 
   for _ in 0..20 { expect undo(edit shop) }
@@ -257,7 +245,7 @@ test "Undo and Redo bring back just what two plain stacks of lamps would" (deeds
     match deed {
       :use(tool, x, y) => {
         path = [point(64.0 + F64(x), 100.0), point(80.0, 100.0 + F64(y))]
-        drag(edit shop, Settings { ..chosen, tool }, path)
+        press(edit shop, Settings { ..chosen, tool }, path)
         is_step = not are_the_same(shop.snapshot(chosen), before)
       }
       :start_over => is_step = shop.apply(:start(:empty), chosen).heat == chosen.heat
@@ -289,13 +277,13 @@ test "Undo and Redo bring back just what two plain stacks of lamps would" (deeds
 test "a blob is painted, taken back, painted again, joined to another and painted whole" {
   var shop = two_spoonfuls()
   jade = Settings { tool: :paint, shade: :jade }
-  expect drag(edit shop, jade, [point(50.0, 100.0), point(78.0, 100.0)])
+  expect press(edit shop, jade, [point(50.0, 100.0), point(78.0, 100.0)])
   expect [Shade.jade, :azure].map(it => cells_of(shop.lamp, it)) == [156, 156]
   expect counts(shop) == [312, 2, 0, 0] and shop.lamp.cell_at(point(50.0, 100.0)).blob() == 0
 
   painted = shop.snapshot(jade)
   expect not paint(edit shop, :jade, 50.0, 100.0) and not paint(edit shop, :jade, 5.0, 5.0)
-  expect not drag(edit shop, jade, [point(64.0, 50.0), point(78.0, 100.0)])
+  expect not press(edit shop, jade, [point(64.0, 50.0), point(78.0, 100.0)])
   expect are_the_same(shop.snapshot(jade), painted)
   expect undo(edit shop) and are_the_same(shop.snapshot(jade), two_spoonfuls().snapshot(jade))
   expect redo(edit shop) and are_the_same(shop.snapshot(jade), painted)
@@ -337,7 +325,7 @@ test "a press of Paint does just what a plain flood of color would" (
     is_step = shop.apply(:gesture(:release), chosen).is_step
     (cells, reason) = after_paint(before, at, shade)
     expect shop.lamp.tank.cells == cells and notice == reason and is_step == (cells != before)
-    run(edit shop, 1)
+    run_ticks(edit shop, 1)
   }
 }
 
@@ -354,7 +342,7 @@ test "when the jars have too little, a press of Paint says so, and is no step" {
 test "a painted blob's strand has the new color from the present on, and the old one below" {
   set_time_limit(5m)
   var shop = Workshop(:classic, 0)
-  run(edit shop, 400)
+  run_ticks(edit shop, 400)
   id = shop.lamp.cell_at(point(77.0, 18.0)).blob() else panic("a blob is there")
   earlier = copy shop.ribbon
   expect counts(shop) == [2874, 8, 7, 7] and paint(edit shop, :azure, 77.0, 18.0)
@@ -365,7 +353,7 @@ test "a painted blob's strand has the new color from the present on, and the old
   below = (earlier.strands.get(id)?.stitches else []).filter(stitch => stitch.tick < 400)
   expect below.size > 50 and below[below.size - 1].mix == Shade.gold.dye.times(315)
   for ticks in [0, 12] {
-    run(edit shop, ticks)
+    run_ticks(edit shop, ticks)
     stitches = shop.ribbon.strands.get(id)?.stitches else []
     expect stitches[..below.size] == below and stitches.last()?.tick == 400 + ticks
     expect stitches[below.size..].all(stitch => stitch.mix == Shade.azure.dye.times(315))

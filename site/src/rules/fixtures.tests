@@ -1,5 +1,6 @@
-// Small tanks for the other tests to share.
+// Small tanks and lamps for the other tests to share, and ways to measure their wax.
 import ./grid { Place, Point }
+import ./lamp { Lamp }
 import ./pigments { Pigment, Shade }
 import ./tank { BlobId, Tank, Wax }
 
@@ -36,4 +37,9 @@ pub fn middle_of(places: [Place]) -> Point {
 // How much of the pigment at these places is of one kind, in percent.
 pub fn percent_of(box: Tank, places: [Place], pigment: Pigment) -> Int {
   100 * places.sum(at => box.cells[at].grains(pigment)) / (places.size * pigments.grains_per_cell)
+}
+
+// How many cells are just this color.
+pub fn cells_of(lamp: Lamp, shade: Shade) -> Int {
+  lamp.tank.cells.count(cell => cell is :wax(wax) and wax.dye == shade.dye)
 }

@@ -1,11 +1,11 @@
 import ./audit { ancestors_of, expect_true_record, expect_whole_blobs, groups_of }
 import ./designs { Design }
 import ./finger { Touch }
-import ./fixtures { percent_of, wax_places }
+import ./fixtures { cells_of, percent_of, wax_places }
 import ./grid { point }
 import ./pigments { Pigment }
 
-fn run(edit lamp: Lamp, seconds: Int, power: F64 = 1.0) {
+fn run_seconds(edit lamp: Lamp, seconds: Int, power: F64 = 1.0) {
   for _ in 0..seconds * ticks_per_second { lamp.tick(power) }
 }
 
@@ -33,7 +33,7 @@ test "in each design, blobs split and merge and the wax is all kept" {
   (before, first_mergers) = (contents(lamp), lamp.tree.mergers)
   var blobs_seen = 0
   for _ in 0..60 {
-    run(edit lamp, 1)
+    run_seconds(edit lamp, 1)
     expect contents(lamp) == before and lamp.blobs.size <= 25
     blobs_seen += lamp.blobs.size
   }
@@ -72,13 +72,13 @@ test "cold wax rises from a heater, and sinks again when it's turned off" {
   var lamp = Design.empty.build(1)
   lamp.set_heaters([Heater { at: point(64.0, 158.0) }])
   _ = lamp.spoon(Spoonful { at: point(64.0, 152.0), shade: :rose, radius: 15.0 })
-  run(edit lamp, 15, power: 0.0)
+  run_seconds(edit lamp, 15, power: 0.0)
   expect lamp.blobs.all(blob => blob.middle.y > 148.0)
 
-  run(edit lamp, 38)
+  run_seconds(edit lamp, 38)
   expect lamp.blobs.any(blob => blob.middle.y < 100.0)
 
-  run(edit lamp, 105, power: 0.0)
+  run_seconds(edit lamp, 105, power: 0.0)
   expect lamp.blobs.all(blob => blob.middle.y > 135.0)
 }
 
@@ -89,7 +89,7 @@ test "two colors blend when their blobs join" {
   _ = lamp.spoon(Spoonful { at: point(72.0, 60.0), shade: :gold })
   expect lamp.tree.origins == [:spoon(:rose, 58), :spoon(:gold, 72), :merger(0, 1)]
 
-  run(edit lamp, 45)
+  run_seconds(edit lamp, 45)
   expect wax_places(lamp.tank).all(at => 35 <= percent_of(lamp.tank, [at], :rose) <= 65)
 }
 
@@ -238,7 +238,7 @@ test "three minutes of a design count just the splits and mergers that happened"
   (design, seed, splits, mergers) =
     each((Design.gourd, 2, 46, 44), (Design.globe, 4, 73, 66), (Design.classic, 0, 54, 55))
   var lamp = design.build(seed)
-  run(edit lamp, 180)
+  run_seconds(edit lamp, 180)
   expect (lamp.tree.splits, lamp.tree.mergers) == (splits, mergers)
 }
 
@@ -270,16 +270,12 @@ test "tinted heaters sort the pigments only while they're on" {
   (left, right, power) = (point(45.0, 154.0), point(83.0, 154.0), each(0.0, 1.0))
   lamp.set_heaters([Heater { at: left, tint: :rose }, Heater { at: right, tint: :azure }])
   for at in [left, right] { _ = lamp.spoon(Spoonful { at, shade: :violet }) }
-  run(edit lamp, 2, power: power)
+  run_seconds(edit lamp, 2, power: power)
   rose = percent_of(lamp.tank, wax_places(lamp.tank).filter(at => grid.column(at) < 64), :rose)
   expect if power == 0.0 { rose == 50 } else { rose > 70 }
 }
 
 // ## Painting
-
-fn cells_of(lamp: Lamp, shade: Shade) -> Int {
-  lamp.tank.cells.count(cell => cell is :wax(wax) and wax.dye == shade.dye)
-}
 
 // All that there is to a lamp but its colors.
 fn expect_same_but_for_color(lamp: Lamp, other: Lamp) {
@@ -360,7 +356,7 @@ test "painted wax blends, and is sorted by tinted heaters, just as spooned wax i
     }
 
     _ = lamp.spoon(Spoonful { at: point(45.0, 142.0), shade: :jade })
-    run(edit lamp, 2)
+    run_seconds(edit lamp, 2)
     lamp
   })
 
@@ -390,14 +386,14 @@ test "a painted lamp moves just as it would have unpainted" (
 test "a Classic with one blob painted is in step with an unpainted one after three minutes" {
   set_time_limit(10m)
   var plain = Design.classic.build(0)
-  run(edit plain, 20)
+  run_seconds(edit plain, 20)
   expect (plain.blobs.size, plain.tree.splits, plain.tree.mergers) == (8, 7, 7)
 
   var painted = copy plain
   expect painted.paint(point(77.0, 18.0), :azure) == :painted
   expect cells_of(painted, :azure) == cells_of(plain, :azure) + 315
-  run(edit plain, 160)
-  run(edit painted, 160)
+  run_seconds(edit plain, 160)
+  run_seconds(edit painted, 160)
   expect (painted.blobs.size, painted.tree.splits, painted.tree.mergers) == (7, 54, 55)
   expect_same_but_for_color(painted, plain)
 }
