@@ -1,3 +1,4 @@
+import ./histories { Event, History }
 import ./rules/pigments { Shade }
 
 const history: List<Origin> = [
@@ -79,30 +80,18 @@ test "a strand keeps its start and its last 35 minutes, and nothing else" (gaps:
   }
 }
 
-type Event = spoon | split | merger | scoop
-
 test "the last 35 minutes have every strand and mark that they ever had, and no older strand stays" (
   events: [(Event, u8, u8); 16],
 ) {
-  var ribbon = Ribbon(), origins = List<Origin>(), alive = List<BlobId>(), now = 0
+  var ribbon = Ribbon(), made_up = History {}, now = 0
 
   // Each strand as it was when its blob was last seen. Nothing is dropped from this.
   var sewn = Map<BlobId, Strand>()
   minute = 60 * ticks_per_second
   for (event, choice, gap) in events {
-    (first, seen) = (origins.size, copy alive)
-    if event == :split and alive.size > 0 {
-      origins += List.filled(2, Origin.split(alive.remove(choice % alive.size)))
-    } else if event == :merger and alive.size > 1 {
-      one = alive.remove(choice % alive.size)
-      origins.push(:merger(one, alive.remove(alive.size - 1)))
-    } else if event == :scoop and alive.size > 0 {
-      _ = alive.remove(choice % alive.size)
-    } else {
-      origins.push(:spoon(:rose, choice % 128))
-    }
-
-    for id in first..origins.size { alive.push(id) }
+    seen = copy made_up.alive
+    made_up.add(event, choice)
+    History { origins, alive } = made_up
     for _ in 0..=gap % 12 {
       ribbon.follow(origins, alive.map(id => blob(id, 50.0)), now)
       for id in seen + alive {

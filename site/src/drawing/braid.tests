@@ -1,3 +1,4 @@
+import ../histories { Event, History }
 import ../rules/blobs { Blob }
 import ../rules/family { Origin }
 import ../rules/grid
@@ -52,26 +53,18 @@ test "the newest length of a strand is drawn last, so a blob's new color shows a
     == (List.filled(20, Shade.rose) + [Shade.jade]).map(shade => colors.of_mix(shade.dye))
 }
 
-type Event = spoon | split | merger
+// A scoop leaves no mark.
+type MarkedEvent = Event where it is not :scoop
 
 test "however fast things happen, each has a mark of its own on the ribbon, which stays put" (
-  events: [(Event, u8, u8); 24],
+  events: [(MarkedEvent, u8, u8); 24],
 ) {
   set_time_limit(5m)
-  var tree = Ribbon(), origins = List<Origin>(), alive = List<BlobId>()
+  var tree = Ribbon(), made_up = History {}
   var now = 0, earlier = List<Knot>()
   for (event, choice, gap) in events {
-    first = origins.size
-    if event == :split and alive.size > 0 {
-      origins += List.filled(2 + choice % 2, Origin.split(alive.remove(choice % alive.size)))
-    } else if event == :merger and alive.size > 1 {
-      one = alive.remove(choice % alive.size)
-      origins.push(:merger(one, alive.remove(alive.size - 1)))
-    } else {
-      origins.push(:spoon(:rose, choice % 128))
-    }
-
-    for id in first..origins.size { alive.push(id) }
+    made_up.add(event, choice)
+    History { origins, alive } = made_up
     tree.follow(origins, blobs_of(alive), now)
     marks = marks_on(tree, 1000)
     expect marks.size == earlier.size + 1 and marks[..earlier.size] == earlier
