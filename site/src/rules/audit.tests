@@ -1,5 +1,5 @@
 // Looks a running lamp over, for the other tests. It calls none of the code that it checks.
-import ./family { Family }
+import ./family { Family, Origin }
 import ./grid { Place, width }
 import ./lamp { Lamp }
 import ./tank { BlobId, Cell, Tank }
@@ -30,8 +30,23 @@ pub fn piece_at(cells: [Cell], start: Place) -> List<Place> {
 
 // Every blob that this one descends from, in order.
 pub fn ancestors_of(tree: Family, blob: BlobId) -> List<BlobId> {
-  parents = tree.origins[blob].parents()
-  Set.of(parents + parents.flat_map(parent => ancestors_of(tree, parent))).keys().sorted()
+  var found = Set<BlobId>(), waiting = tree.origins[blob].parents()
+  while waiting.pop() is some(ancestor) {
+    if found.add(ancestor) { waiting.append(tree.origins[ancestor].parents()) }
+  }
+
+  found.keys().sorted()
+}
+
+test "the ancestors of a blob that has split and rejoined a hundred times are each found once" {
+  var origins: List<Origin> = [:spoon(:gold, 0), :spoon(:rose, 0)]
+  for _ in 0..100 {
+    last = origins.size - 1
+    origins += [Origin.split(last), :split(last), :merger(last + 1, last + 2)]
+  }
+
+  tree = Family.restore(origins) else panic("it's a sound tree")
+  expect ancestors_of(tree, 301) == List.filled_by(300, index => index + 1)
 }
 
 // Of the blobs from `first` on, this one doesn't descend from two that are pieces of one split.
