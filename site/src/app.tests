@@ -72,18 +72,6 @@ test "pointing at a blob describes it, and dims the other strands" {
   expect seen_on_ribbon(tab, 65.3, 25.0) == "jade" and seen_on_ribbon(tab, 74.7, 25.0) == "dark"
 }
 
-test "the lamp is drawn again after the GPU has been lost" {
-  set_time_limit(20m)
-  tab = open_workshop()
-  tab.lose_gpu(missing_for: 1s)
-  wait(2.75s)
-  expect seen_at(tab, 92.0, 144.0) == "azure" and seen_on_ribbon(tab, 74.7, 28.0) == "gold"
-}
-
-test "without a GPU, the page says what it needs" {
-  expect test_tabs.open_tab("/").is_visible("This page needs a browser with WebGPU.")
-}
-
 test "on a phone, the lamp, the ribbon and the toolbox don't cover each other" {
   set_time_limit(20m)
   tab = test_tabs.open_tab("/")

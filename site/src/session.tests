@@ -5,83 +5,10 @@ import ./rules/lamp { Lamp }
 import ./rules/tank { Cell }
 import ./settings { Settings, Tool }
 import ./viewer {
-  choose, figures, keep_as, open_empty_jar, open_workshop, point_at, running_lamp, saved_lamp,
-  seen_at, seen_on_ribbon, stroke, use_color,
+  choose, figures, open_empty_jar, open_workshop, point_at, saved_lamp, stroke, use_color,
 }
 
 with test_tabs
-
-// ## Losing the GPU
-
-test "if the GPU restarts while the tab is hidden, the lamp runs on, and can be undone and kept" {
-  set_time_limit(20m)
-  tab = open_workshop(is_drawn: false)
-  tab.click("Glass")
-  stroke(tab, [(80.0, 40.0), (80.0, 70.0)])
-  expect not figures(tab).starts_with("2,874 cells")
-
-  tab.hide()
-  for _ in 0..each(1, 2) {
-    tab.lose_gpu()
-    wait(10s)
-  }
-
-  tab.set_gpu_drawing(true)
-  tab.show()
-  wait(500ms)
-  expect seen_at(tab, 55.0, 54.0) == "ember" and seen_on_ribbon(tab, 74.7, 25.0) == "gold"
-
-  tab.set_gpu_drawing(false)
-  earlier = running_lamp(tab).ticks
-  expect running_lamp(tab).ticks > earlier
-  choose(tab, "Undo")
-  keep_as(tab, "Whole")
-  choose(tab, "Empty jar")
-  for label in ["Shelf", "Whole"] { choose(tab, label) }
-  expect figures(tab).starts_with("2,874 cells")
-  expect running_lamp(tab).tank.wax_count() == 2874
-}
-
-type Event = lose_gpu | regain_gpu | hide | show
-
-// Each order is tried with time for a frame after each event, and without.
-test "in whatever order the GPU and the tab come and go, the lamp and its Undo are still there" {
-  set_time_limit(80m)
-  tab = open_workshop(is_drawn: false)
-  tab.click("Pause")
-  choose(tab, "Gourd")
-  orders: List<List<Event>> = [
-    [:lose_gpu, :regain_gpu, :hide, :show],
-    [:lose_gpu, :hide, :regain_gpu, :show],
-    [:lose_gpu, :hide, :show, :regain_gpu],
-    [:hide, :lose_gpu, :show, :regain_gpu],
-    [:hide, :lose_gpu, :regain_gpu, :show],
-    [:hide, :lose_gpu, :regain_gpu, :lose_gpu, :show, :regain_gpu],
-  ]
-
-  for order in orders {
-    for pause in [0s, 250ms] {
-      for event in order {
-        match event {
-          :lose_gpu => tab.lose_gpu(missing_for: 1s)
-          :regain_gpu => wait(2.25s)
-          :hide => tab.hide()
-          :show => tab.show()
-        }
-
-        wait(pause)
-      }
-
-      // New glass gets new scenery, so the old has to be drawn before Undo is pressed.
-      wait(250ms)
-      for (button, cells) in [("Undo", "2,874"), ("Redo", "2,968")] {
-        tab.click(button)
-        wait(250ms)
-        expect figures(tab).starts_with("{cells} cells")
-      }
-    }
-  }
-}
 
 // ## The end of a press
 

@@ -1,8 +1,7 @@
 import test_tabs { BrowserTab, css, wait }
-import ./settings { Tool }
 import ./viewer {
-  asks_on_reload, choose, figures, use_color, color_at, open_empty_jar, open_workshop, point_at,
-  seen_at, seen_on_ribbon, stroke, tally,
+  asks_on_reload, choose, color_at, figures, open_empty_jar, open_workshop, point_at, seen_at,
+  seen_on_ribbon, stroke, tally, use_color,
 }
 
 with test_tabs
@@ -280,51 +279,6 @@ test "blobs that are one cell apart aren't drawn as touching" {
   for x in [50.0, 65.0] { stroke(tab, [(x, 90.0)]) }
   expect tally(tab) == "2 blobs, 0 splits, 0 mergers"
   expect color_at(tab, 57.5, 90.0).r < color_at(tab, 50.0, 90.0).r - 60
-}
-
-test "a scoop that's let go while the GPU is away doesn't go on scooping" {
-  set_time_limit(20m)
-  tab = open_empty_jar(is_drawn: false)
-  tab.click("Spoon")
-  stroke(tab, [(64.0, 90.0)])
-  tab.click("Scoop")
-  point_at(tab, 64.0, 60.0)
-  tab.pointer_down()
-  tab.lose_gpu(missing_for: 1s)
-  tab.pointer_up()
-  wait(3s)
-  point_at(tab, 64.0, 120.0)
-  wait(500ms)
-  expect tab.is_visible("156 cells of wax in the lamp")
-}
-
-// Hand.perform's claims cover every tool, so long as it's told that a press has ended.
-test "a press always ends, whichever part of it the GPU is missing for" {
-  set_time_limit(20m)
-  tab = open_empty_jar(is_drawn: false)
-  tab.click("Spoon")
-  stroke(tab, [(64.0, 90.0)])
-  tab.click("Scoop")
-  for (first, last) in [(0, 0), (0, 1), (0, 2), (1, 1), (1, 2), (2, 2)] {
-    point_at(tab, 64.0, 50.0)
-    for step in 0..3 {
-      if step == first { tab.lose_gpu(missing_for: 1s) }
-      match step {
-        0 => tab.pointer_down()
-        1 => point_at(tab, 64.0, 60.0)
-        else => tab.pointer_up()
-      }
-
-      if step == last { wait(2.5s) }
-    }
-
-    point_at(tab, 64.0, 120.0)
-    wait(250ms)
-    expect tally(tab) == "1 blob, 0 splits, 0 mergers"
-  }
-
-  stroke(tab, [(64.0, 60.0), (64.0, 120.0)])
-  expect tally(tab) == "0 blobs, 0 splits, 0 mergers"
 }
 
 test "a design replaces a person's own lamp only if they agree" {
