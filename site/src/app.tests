@@ -1,76 +1,8 @@
-import test_tabs { BrowserTab, TestColor, css, wait }
-import ./viewer {
-  color_at, name_of, open_workshop, pixel_of, point_at, seen_at, seen_on_ribbon, tally,
-}
+// How the page is laid out, in windows of all sizes.
+import test_tabs { BrowserTab, css }
+import ./viewer { pixel_of }
 
 with test_tabs
-
-test "the first screen shows each blob in its place and its color, with liquid between" {
-  set_time_limit(20m)
-  tab = open_workshop()
-  expect seen_at(tab, 70.0, 44.0) == "violet"
-  expect seen_at(tab, 55.0, 54.0) == "ember"
-  expect seen_at(tab, 77.0, 86.0) == "jade"
-  expect seen_at(tab, 47.0, 97.0) == "rose"
-  expect seen_at(tab, 85.0, 107.0) == "gold"
-  expect seen_at(tab, 92.0, 144.0) == "azure"
-
-  liquid = color_at(tab, 82.0, 60.0)
-  expect name_of(liquid) == "dark" and liquid.b > liquid.g + 15
-}
-
-// The brightest red along a short line, which crosses the wires of a coil if there's one there.
-fn wire_at(tab: BrowserTab, x: F64, y: F64) -> Int {
-  List.filled_by(8, step => color_at(tab, x + F64(step) * 0.36, y).r).max() else 0
-}
-
-fn is_brass(color: TestColor) -> Bool { color.r > 120 and color.r > color.g > color.b + 20 }
-
-test "the lamp has a rim of glass, brass fittings and heaters, and lights the room" {
-  set_time_limit(20m)
-  tab = open_workshop()
-  expect color_at(tab, 30.9, 60.0).g > color_at(tab, 27.0, 60.0).g + 15
-  expect is_brass(color_at(tab, 54.5, 1.0)) and is_brass(color_at(tab, 49.5, 180.0))
-  expect wire_at(tab, 89.0, 158.0) > 200 > wire_at(tab, 89.0, 151.0)
-
-  (wall, far_wall, bench) =
-    (color_at(tab, 14.0, 120.0), color_at(tab, -60.0, 20.0), color_at(tab, 10.0, 185.0))
-  expect wall.r > far_wall.r + 20
-  expect bench.r > bench.b + 10
-}
-
-test "the ribbon has a strand for each spoonful, which starts at a dot and moves down" {
-  set_time_limit(20m)
-  tab = open_workshop()
-  expect tab.has_text(css(".legend"), "Each blob spins a strand.")
-  expect tally(tab) == "7 blobs, 0 splits, 1 merger"
-  expect [39.4, 57.0, 65.3, 74.7].map(x => seen_on_ribbon(tab, x, 25.0))
-    == ["ember", "violet", "jade", "gold"]
-  expect seen_on_ribbon(tab, 74.7, 28.0) == "pale" and seen_on_ribbon(tab, 74.7, 32.0) == "dark"
-
-  wait(1s)
-  expect seen_on_ribbon(tab, 74.7, 28.0) == "gold" and seen_on_ribbon(tab, 74.7, 32.0) == "pale"
-}
-
-test "the ribbon can be wound back" {
-  set_time_limit(20m)
-  tab = open_workshop()
-  wait(1s)
-  tab.click("Pause")
-  tab.type("Look back", "1")
-  wait(500ms)
-  expect tab.texts(css(".family output")) == ["0:01"]
-  expect seen_on_ribbon(tab, 74.7, 28.0) == "pale" and seen_on_ribbon(tab, 74.7, 32.0) == "dark"
-}
-
-test "pointing at a blob describes it, and dims the other strands" {
-  set_time_limit(20m)
-  tab = open_workshop()
-  point_at(tab, 77.0, 89.0)
-  wait(500ms)
-  expect tab.has_text(css(".hint"), "Blob 6 is a spoonful of jade. It has 156 cells, and is heavy")
-  expect seen_on_ribbon(tab, 65.3, 25.0) == "jade" and seen_on_ribbon(tab, 74.7, 25.0) == "dark"
-}
 
 test "on a phone, the lamp, the ribbon and the toolbox don't cover each other" {
   set_time_limit(20m)

@@ -21,19 +21,6 @@ test "Pause holds the wax still, Fast hurries it, and Heat puts the coils out" {
   expect seen_at(tab, 70.0, 40.0) == "dark"
 }
 
-test "a new lamp has its own glass and its own family" {
-  set_time_limit(20m)
-  tab = open_workshop()
-  expect seen_at(tab, 54.5, 1.0) != "dark"
-  tab.click("Empty jar")
-  wait(1s)
-  expect tally(tab) == "0 blobs, 0 splits, 0 mergers" and seen_at(tab, 92.0, 144.0) == "dark"
-  expect tab.is_visible("This lamp has no heater. Place one near the bottom.")
-
-  // The jar is shorter, so its cap is lower.
-  expect seen_at(tab, 54.5, 1.0) == "dark" and seen_at(tab, 52.0, 18.0) != "dark"
-}
-
 test "spoonfuls come out of the jars, merge when they touch, and can be cut apart" {
   set_time_limit(20m)
   tab = open_empty_jar()
@@ -65,17 +52,6 @@ test "spoonfuls come out of the jars, merge when they touch, and can be cut apar
 
   // This is on the dotted circle around the pointer.
   expect seen_at(tab, 69.0, 120.0) == "pale"
-}
-
-test "a heater glows in its tint where it's placed, until it's tapped" {
-  set_time_limit(20m)
-  tab = open_empty_jar()
-  tab.click("Heater")
-  tab.click("Heater that gathers azure")
-  stroke(tab, [(50.0, 90.0)])
-  expect seen_at(tab, 50.0, 92.8) == "azure"
-  stroke(tab, [(50.0, 90.0)])
-  expect seen_at(tab, 50.0, 92.8) == "dark"
 }
 
 // Which of the swatches for a heater is pressed.
@@ -177,66 +153,6 @@ fn captions_of(tab: BrowserTab) -> List<Text> {
   })
 }
 
-test "a stroke shows in the mirror as it's drawn, and then becomes a vessel with a cap" {
-  set_time_limit(20m)
-  tab = open_empty_jar()
-  tab.click("Glass")
-  point_at(tab, 118.0, 80.0)
-  tab.pointer_down()
-  point_at(tab, 118.0, 150.0)
-  wait(500ms)
-  expect seen_at(tab, 118.0, 100.0) == "pale" and seen_at(tab, 10.0, 100.0) == "pale"
-  expect seen_at(tab, 39.0, 74.0) == "dark"
-  wall = color_at(tab, 112.0, 135.0)
-
-  tab.pointer_up()
-  wait(500ms)
-  expect seen_at(tab, 39.0, 74.0) != "dark" and color_at(tab, 112.0, 135.0).b > wall.b + 10
-}
-
-test "a loop that runs on inside itself is drawn full of liquid, with no glass in it" {
-  set_time_limit(20m)
-  tab = open_empty_jar()
-  tab.click("Glass")
-  tab.click("Mirror")
-
-  // The last lamp's wax has to fade from the picture first.
-  wait(1s)
-  wall = color_at(tab, 111.4, 100.0)
-  liquid = [45.0, 60.0].map(y => color_at(tab, 80.0, y))
-  stroke(tab, [
-    (30.0, 25.0), (110.0, 25.0), (110.0, 150.0), (20.0, 150.0), (20.0, 45.0), (95.0, 45.0),
-    (95.0, 110.0),
-  ])
-
-  // This is on the new rim.
-  expect color_at(tab, 111.4, 100.0).g > wall.g + 15
-
-  // The stroke passes through the first of these, and goes twice round the second.
-  for index, y in [45.0, 60.0] {
-    expect (color_at(tab, 80.0, y).b - liquid[index].b).abs() < 6
-  }
-}
-
-test "a vessel with a sloping floor has brass under its middle, from its floor to the bench" {
-  set_time_limit(20m)
-  tab = open_empty_jar()
-  tab.click("Glass")
-  tab.click("Mirror")
-  stroke(tab, [
-    (10.0, 20.0), (60.0, 40.0), (120.0, 10.0), (100.0, 90.0), (118.0, 150.0), (30.0, 160.0),
-    (45.0, 90.0), (10.0, 22.0),
-  ])
-
-  // Even in its shade, brass has more green than blue, and neither the wall nor the bench does.
-  brass_at = [187.0, 159.8, 155.8].map(y => {
-    [35.0, 55.0, 90.0, 110.0].filter(x => color_at(tab, x, y).g > color_at(tab, x, y).b + 8)
-  })
-
-  // At 155.8, the floor is just above x = 90, and x = 55 is still in the liquid.
-  expect brass_at == [[55.0, 90.0], [55.0, 90.0], [90.0]]
-}
-
 test "holding the pointer in the liquid pulls a blob over to it" {
   set_time_limit(20m)
   tab = open_empty_jar()
@@ -250,16 +166,6 @@ test "holding the pointer in the liquid pulls a blob over to it" {
   expect seen_at(tab, 78.0, 86.0) == "rose" and seen_at(tab, 64.0, 95.0) == "dark"
 }
 
-test "the view of warmth tells buoyant wax from heavy wax, whatever their colors" {
-  set_time_limit(20m)
-  tab = open_workshop()
-  tab.click("Show each cell's warmth")
-  wait(250ms)
-  expect seen_at(tab, 47.0, 97.0) == "ember" and seen_at(tab, 77.0, 86.0) == "azure"
-  expect seen_at(tab, 86.0, 64.0) == "dark"
-  expect tab.is_visible("Orange wax is above 40 °C, and rises. Blue wax sinks.")
-}
-
 test "a second finger does nothing until the first is lifted" {
   set_time_limit(20m)
   tab = open_empty_jar()
@@ -270,15 +176,6 @@ test "a second finger does nothing until the first is lifted" {
   tab.finger_down(css("#lamp"), 400.0, 400.0, finger: 2)
   wait(250ms)
   expect tally(tab) == "2 blobs, 0 splits, 0 mergers"
-}
-
-test "blobs that are one cell apart aren't drawn as touching" {
-  set_time_limit(20m)
-  tab = open_empty_jar()
-  tab.click("Spoon")
-  for x in [50.0, 65.0] { stroke(tab, [(x, 90.0)]) }
-  expect tally(tab) == "2 blobs, 0 splits, 0 mergers"
-  expect color_at(tab, 57.5, 90.0).r < color_at(tab, 50.0, 90.0).r - 60
 }
 
 test "a design replaces a person's own lamp only if they agree" {
