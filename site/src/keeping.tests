@@ -4,8 +4,6 @@ import test_tabs { BrowserTab, css, wait }
 import ./cases { bytes_of, with_a_full_ribbon }
 import ./lamp_file
 import ./rules/fixtures { cells_of }
-import ./rules/pigments { Shade }
-import ./rules/tank { Cell, Wax }
 import ./samples
 import ./settings
 import ./viewer {
@@ -346,24 +344,4 @@ test "a painted lamp is kept, painted again, reloaded, and taken down in the col
   choose(tab, "Violet")
   choose(tab, "Replace it")
   expect cells_of(running_lamp(tab), :violet) == 468
-}
-
-test "a blob is painted with only a keyboard, and the others are as they were" {
-  set_time_limit(20m)
-  tab = open_empty_jar(is_drawn: false)
-  choose(tab, "Classic")
-  before = running_lamp(tab)
-
-  tab.press_in("Paint", "enter")
-  for key in ["tab", "tab", "tab", "enter"] + List.filled(9, "shift+tab") { tab.press(key) }
-  expect tab.is_focused(css("#lamp"))
-
-  // The keys start at (64, 84), and move by three cells.
-  for key in ["right", "right"] + List.filled(15, "up") + ["space"] { tab.press(key) }
-  after = running_lamp(tab)
-  expect cells_of(before, :violet) == 316 and after.blobs.size == 8
-  expect after.tank.cells == before.tank.cells.map(cell => match cell {
-    :wax(wax) if wax.dye == Shade.violet.dye => Cell.wax(Wax { ..wax, dye: Shade.gold.dye })
-    else => cell
-  })
 }

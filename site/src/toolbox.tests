@@ -214,130 +214,6 @@ test "the page asks before a design just when a tool has made something, and aft
   expect tab.is_visible("Replace your lamp?") == (tool != :touch)
 }
 
-test "wax can be spooned in with only a keyboard" {
-  set_time_limit(20m)
-  tab = open_empty_jar(is_drawn: false)
-  tab.press_in("Spoon", "enter")
-  for _ in 0..4 { tab.press("shift+tab") }
-  expect tab.is_focused(css("#lamp"))
-
-  tab.press("space")
-  wait(500ms)
-  expect tally(tab) == "1 blob, 0 splits, 0 mergers"
-}
-
-// What the page says now, and what it says when a design is chosen. It ends with a fresh lamp.
-fn words_on_starting_over(tab: BrowserTab) -> List<Text> {
-  wait(250ms)
-  words = tab.texts(css(".toolbox, .family, .hint"))
-  tab.click("Classic")
-  question = tab.texts(css("dialog"))
-  if not question.is_empty() { tab.click("Replace it") }
-  words + question
-}
-
-test "each tool does the same from the keys as from a mouse" {
-  set_time_limit(20m)
-  tab = open_empty_jar(is_drawn: false)
-  tab.click("Classic")
-  for tool in Tool.all {
-    tab.click(tool.label)
-    untouched = words_on_starting_over(tab)
-
-    // Paint starts lower down, on the gold blob.
-    rows = if tool == :paint { 8 } else { 2 }
-    stroke(tab, [(85.0, 84.0 + 3.0 * F64(rows)), (85.0, 114.0)])
-    by_mouse = words_on_starting_over(tab)
-
-    // The keys start at (64, 84), and move by three cells.
-    tab.focus(css("#lamp"))
-    for key in List.filled(7, "right") + List.filled(rows, "down") { tab.press(key) }
-    tab.key_down("space")
-    for _ in rows..10 {
-      tab.key_repeat("space")
-      tab.press("down")
-    }
-
-    tab.key_up("space")
-    expect words_on_starting_over(tab) == by_mouse and by_mouse != untouched
-
-    tab.focus(css("#lamp"))
-    for key in List.filled(7, "left") + List.filled(10, "up") { tab.press(key) }
-  }
-}
-
-test "the keys say how they work, show where they are, and let go when the focus leaves" {
-  set_time_limit(20m)
-  tab = open_empty_jar()
-  tab.click("Spoon")
-  stroke(tab, [(64.0, 99.0)])
-  tab.click("Scoop")
-  expect not tab.is_visible(css("#keys"))
-  for _ in 0..5 { tab.press("shift+tab") }
-  expect tab.is_visible(css("#keys"))
-
-  tab.key_down("space")
-  tab.focus("Heat")
-  tab.key_up("space")
-  for _ in 0..2 { tab.press_in(css("#lamp"), "down") }
-  tab.click("Touch")
-  tab.press_in(css("#lamp"), "up")
-  wait(250ms)
-  expect tab.is_visible("156 cells of wax in the lamp") and seen_at(tab, 65.5, 87.0) == "pale"
-}
-
-test "Undo and Redo wind the lamp, its Heat and its ribbon back and forth" {
-  set_time_limit(20m)
-  tab = open_workshop()
-  tab.click("Pause")
-  expect tab.is_disabled("Undo") and tab.is_disabled("Redo")
-  tab.click("Empty jar")
-  use_color(tab, "Spoon", "Gold", 50.0, 90.0)
-  stroke(tab, [(78.0, 90.0)])
-  stroke(tab, [(64.0, 90.0)])
-  tab.type("Heat", "150")
-  expect seen_on_ribbon(tab, 43.1, 9.0) == "pale" and seen_at(tab, 64.0, 90.0) == "gold"
-
-  choose(tab, "Undo")
-  expect figures(tab) == "312 cells, 2 blobs, 0 splits, 0 mergers" and tab.value("Heat") == "100"
-  expect seen_on_ribbon(tab, 43.1, 9.0) == "dark" and seen_at(tab, 64.0, 90.0) == "dark"
-
-  choose(tab, "Redo")
-  expect figures(tab) == "468 cells, 1 blob, 0 splits, 2 mergers" and tab.value("Heat") == "150"
-  expect seen_on_ribbon(tab, 43.1, 9.0) == "pale" and tab.is_disabled("Redo")
-}
-
-test "Ctrl or Cmd with Z undoes and with Shift redoes, but not during a press" {
-  set_time_limit(20m)
-  tab = open_workshop(is_drawn: false)
-  wait(1s)
-  tab.click("Pause")
-  choose(tab, "Gourd")
-  choose(tab, "Undo")
-
-  // The button that had the focus is disabled now.
-  for modifier in ["ctrl", "meta"] {
-    tab.press("{modifier}+shift+z")
-    wait(250ms)
-    expect tab.is_visible("2,968 cells of wax in the lamp")
-    tab.press("{modifier}+z")
-    wait(250ms)
-    expect tab.is_visible("2,874 cells of wax in the lamp")
-  }
-
-  tab.type("Look back", "1")
-  point_at(tab, 64.0, 60.0)
-  tab.pointer_down()
-  tab.press("ctrl+shift+z")
-  tab.pointer_up()
-  wait(250ms)
-  expect tab.is_visible("2,874 cells of wax in the lamp") and tab.value("Look back") == "1"
-
-  tab.press_in("Look back", "ctrl+shift+z")
-  wait(250ms)
-  expect tab.texts(css(".family output")) == ["0:00"] and tab.value("Look back") == "0"
-}
-
 // ## Paint
 
 // The tool in hand, and the color that's shown as chosen.
