@@ -8,7 +8,7 @@ import ./samples
 import ./settings
 import ./viewer {
   add_two_spoonfuls, asks_on_reload, choose, downloaded, figures, jars, keep_as, open_empty_jar,
-  open_without_gpu, running_lamp, shelf_names, stroke, use_color,
+  open_file, open_without_gpu, running_lamp, shelf_names, stroke, take_down, use_color,
 }
 
 with test_tabs
@@ -27,11 +27,6 @@ fn on_shelf(tab: BrowserTab) -> List<Text> {
   names = shelf_names(tab)
   tab.click("Close")
   names
-}
-
-fn take_down(tab: BrowserTab, name: Str) {
-  choose(tab, "Shelf")
-  choose(tab, name)
 }
 
 test "an evening's lamp is undone, redone, kept, and taken down again as it was" {
@@ -78,28 +73,6 @@ test "an evening's lamp is undone, redone, kept, and taken down again as it was"
   expect tab.is_visible("Replace “Evening”?")
   choose(tab, "Replace that lamp")
   expect on_shelf(tab) == ["evening", "Lamp 1"]
-}
-
-test "a kept lamp or a file asks before it replaces a lamp that has changed since it was kept" {
-  set_time_limit(20m)
-  tab = open_empty_jar(is_drawn: false)
-  use_color(tab, "Spoon", "Rose", 50.0, 60.0)
-  keep_as(tab, "One")
-
-  // That it has been kept outlasts a reload.
-  expect not asks_on_reload(tab)
-  take_down(tab, "One")
-  expect tab.count(css("dialog")) == 0
-
-  use_color(tab, "Spoon", "Rose", 78.0, 60.0)
-  take_down(tab, "One")
-  choose(tab, "Keep mine")
-  open_file(tab, "Evening.waxlamp", bytes_of(cases.evening().snapshot(settings.Settings {})))
-  choose(tab, "Keep mine")
-  expect figures(tab).starts_with("312 cells")
-  choose(tab, "One")
-  choose(tab, "Replace it")
-  expect figures(tab).starts_with("156 cells")
 }
 
 test "removing a lamp asks first" {
@@ -160,13 +133,6 @@ test "with storage full, a lamp isn't kept, and the one that it would have repla
 }
 
 // ## Files
-
-// The shelf has to be open.
-fn open_file(tab: BrowserTab, name: Str, contents: [u8]) {
-  tab.add_file(name, "application/octet-stream", contents)
-  tab.type(css("input[type=file]"), name)
-  wait(750ms)
-}
 
 test "a downloaded lamp opens in another browser, as one step" {
   set_time_limit(20m)

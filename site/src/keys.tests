@@ -4,8 +4,8 @@ import ./rules/fixtures { cells_of }
 import ./rules/grid { point }
 import ./rules/pigments { Shade }
 import ./rules/tank { Cell, Wax }
+import ./settings { Tool }
 import ./viewer { choose, open_empty_jar, running_lamp, seen_at, stroke, tally }
-import ./settings
 
 with test_tabs
 
@@ -69,7 +69,7 @@ test "each tool does the same from the keys as from a mouse" {
   set_time_limit(20m)
   tab = open_empty_jar(is_drawn: false)
   tab.click("Classic")
-  for tool in settings.Tool.all {
+  for tool in Tool.all {
     tab.click(tool.label)
     untouched = words_on_starting_over(tab)
 

@@ -5,7 +5,7 @@ import ./rules/lamp { Lamp }
 import ./rules/tank { Cell }
 import ./settings { Settings, Tool }
 import ./viewer {
-  choose, figures, open_empty_jar, open_workshop, point_at, saved_lamp, stroke, use_color,
+  choose, figures, open_empty_jar, open_workshop, point_at, saved_lamp, stroke, tally, use_color,
 }
 
 with test_tabs
@@ -138,6 +138,18 @@ test "a press of a key or a finger outlasts a move of the mouse, but not the hid
   tab.show()
   stroke(tab, [(50.0, 100.0)])
   expect figures(tab).starts_with("76 cells")
+}
+
+test "a second finger does nothing until the first is lifted" {
+  set_time_limit(20m)
+  tab = open_empty_jar()
+  tab.click("Spoon")
+  tab.finger_down(css("#lamp"), 360.0, 300.0, finger: 1)
+  tab.finger_down(css("#lamp"), 440.0, 300.0, finger: 2)
+  for finger in [1, 2] { tab.finger_up(finger: finger) }
+  tab.finger_down(css("#lamp"), 400.0, 400.0, finger: 2)
+  wait(250ms)
+  expect tally(tab) == "2 blobs, 0 splits, 0 mergers"
 }
 
 // ## Running on

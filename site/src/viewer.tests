@@ -122,6 +122,18 @@ pub fn keep_as(tab: BrowserTab, name: Str) {
   choose(tab, "Put it on the shelf")
 }
 
+pub fn take_down(tab: BrowserTab, name: Str) {
+  choose(tab, "Shelf")
+  choose(tab, name)
+}
+
+// The shelf has to be open.
+pub fn open_file(tab: BrowserTab, name: Str, contents: [u8]) {
+  tab.add_file(name, "application/octet-stream", contents)
+  tab.type(css("input[type=file]"), name)
+  wait(750ms)
+}
+
 // The names on the shelf, which has to be open.
 pub fn shelf_names(tab: BrowserTab) -> List<Text> { tab.texts(css(".shelf .name")) }
 
