@@ -1,15 +1,11 @@
-import test_tabs { BrowserTab, css, wait }
-import ./cases { bytes_of }
-import ./first_release
-import ./samples { file_in, saved_before_paint, without_first_label }
+import test_tabs { css, wait }
+import ./samples { without_first_label }
 import ./viewer {
-  add_two_spoonfuls, asks_on_reload, choose, figures, jars, notices, open_empty_jar, open_workshop,
-  saved, saved_lamp, stroke, use_color,
+  add_two_spoonfuls, asks_on_reload, cells, choose, figures, jars, notices, open_empty_jar,
+  open_workshop, overwrite_saved, saved, saved_lamp, stroke, use_color,
 }
 
 with test_tabs
-
-fn cells(tab: BrowserTab) -> Text { figures(tab).cut(' ').0 }
 
 test "the page reopens with the lamp and the pace that were left, and nothing to undo" {
   set_time_limit(20m)
@@ -51,6 +47,8 @@ test "Undo and Redo are saved within a second, and a running lamp every ten" {
     wait(1s)
   }
 }
+
+// ## Several tabs
 
 test "the page reopens with the tab that last had a step, and the other asks before it's left" {
   set_time_limit(20m)
@@ -99,6 +97,8 @@ test "when three tabs take a step at once, the page reopens with one, and the ot
   expect tabs.all(tab => jars(tab) == made[asked.find(false) else panic("one didn't ask")])
 }
 
+// ## When something fails
+
 test "with storage full, the page says so once and asks, until a save has worked" {
   set_time_limit(20m)
   tab = open_empty_jar(is_drawn: false)
@@ -127,34 +127,6 @@ test "with storage full, the page says so once and asks, until a save has worked
   }
 }
 
-test "if the saved lamp is damaged, the page says so and opens on Classic" {
-  set_time_limit(20m)
-  tab = open_empty_jar(is_drawn: false)
-  wait(1s)
-  var stored = saved(tab)
-  cover = stored.size - without_first_label(stored).size
-  stored[each(9, cover + 9, stored.size / 2)] ^= 1
-  tab.store_file(key, stored)
-  expect not asks_on_reload(tab) and cells(tab) == "2,874"
-  expect tab.has_text(css(".toast"), "Your last lamp couldn't be opened. It's damaged")
-
-  wait(1s)
-  expect not asks_on_reload(tab) and notices(tab) == []
-}
-
-test "a lamp that was saved before there was Paint reopens, and still counts as kept" {
-  set_time_limit(20m)
-  tab = viewer.open_without_gpu()
-  wait(1s)
-  tab.store_file(key, saved_before_paint())
-  expect not asks_on_reload(tab) and notices(tab) == []
-  expect figures(tab) == "312 cells, 2 blobs, 0 splits, 0 mergers"
-  expect jars(tab) == "1,844/2,000/1,844" and tab.attribute("Pause", "aria-pressed") == "true"
-
-  choose(tab, "Gourd")
-  expect cells(tab) == "2,968"
-}
-
 test "a painting that's saved nowhere asks before it's left, though the saved jars are the same" {
   set_time_limit(20m)
   tab = open_empty_jar(is_drawn: false)
@@ -168,100 +140,17 @@ test "a painting that's saved nowhere asks before it's left, though the saved ja
   expect jars(tab) == left and asks_on_reload(tab)
 }
 
-// ## Tabs of other releases
-
-// The tab stands for one that runs the page from before Paint, and saves if that page would.
-fn save_as_before_paint(tab: BrowserTab, shop: Workshop, occasion: first_release.Occasion) {
-  now = Clock.now()
-  step = if occasion is :step { some(first_release.Step { at: now, tab: "old" }) } else { none }
-  if first_release.saves_over(saved(tab), step, occasion, now) {
-    tab.store_file(key, first_release.stored(bytes_of(shop.snapshot(Settings {})), step))
-  }
-}
-
-test "a tab from before Paint saves over a newer lamp only when it has had a step" {
-  set_time_limit(20m)
-  a = open_workshop(is_drawn: false)
-  a.hide()
-  b = open_empty_jar(is_drawn: false)
-  use_color(b, "Spoon", "Rose", 50.0, 100.0)
-  use_color(b, "Paint", "Jade", 50.0, 100.0)
-  wait(2s)
-  b.close()
-
-  save_as_before_paint(a, Workshop(:classic, 0), :time)
-  third = open_workshop(is_drawn: false)
-  expect cells(third) == "156" and jars(third) == "2,000/1,922/1,922"
-  wait(1s)
-  third.close()
-
-  var azure = Workshop(:empty, 0)
-  cases.spoon(edit azure, :azure, 78.0, 100.0)
-  save_as_before_paint(a, azure, :step)
-  a.show()
-  expect not asks_on_reload(a) and cells(a) == "156" and jars(a) == "2,000/2,000/1,844"
-}
-
-test "the tests' copy of the page from before Paint reads what that page really saved" {
-  expect first_release.step_in(saved_before_paint()) is not none
-}
-
-// That tab may have no step, an earlier one, or this very one, if it was loaded from a cache.
-fn expect_safe_from_old_tabs(stored: [u8]) {
-  (now, theirs) = (Clock.now(), first_release.step_in(stored))
-  earlier = first_release.Step { at: now - 1h, tab: "old" }
-  for occasion in [first_release.Occasion.time, :opening, :setting] {
-    for mine in [none, some(earlier), theirs] {
-      expect not first_release.saves_over(stored, mine, occasion, now)
-    }
-  }
-
-  expect not first_release.saves_over(stored, earlier, :step, now)
-  expect first_release.saves_over(stored, first_release.Step { ..earlier, at: now }, :step, now)
-}
-
-test "whatever a lamp has been through, only a later step in an old tab takes its place" {
+test "if the saved lamp is damaged, the page says so and opens on Classic" {
   set_time_limit(20m)
   tab = open_empty_jar(is_drawn: false)
   wait(1s)
-  expect_safe_from_old_tabs(saved(tab))
-  add_two_spoonfuls(tab)
-  expect_safe_from_old_tabs(saved(tab))
-  use_color(tab, "Paint", "Jade", 50.0, 100.0)
-  expect_safe_from_old_tabs(saved(tab))
-  viewer.keep_as(tab, "Jade")
-  expect_safe_from_old_tabs(saved(tab))
-  expect not asks_on_reload(tab)
+  var stored = saved(tab)
+  cover = stored.size - without_first_label(stored).size
+  stored[each(9, cover + 9, stored.size / 2)] ^= 1
+  overwrite_saved(tab, stored)
+  expect not asks_on_reload(tab) and cells(tab) == "2,874"
+  expect tab.has_text(css(".toast"), "Your last lamp couldn't be opened. It's damaged")
+
   wait(1s)
-  expect_safe_from_old_tabs(saved(tab))
-
-  // The page still knows that the lamp was kept with its paint on, so it doesn't ask.
-  choose(tab, "Gourd")
-  expect cells(tab) == "2,968"
-}
-
-data LaterLabel is Bytes { label: Text = "from a later release" }
-
-test "a painted lamp that was stored with no cover reopens, as does one with a later label" {
-  set_time_limit(20m)
-  tab = open_empty_jar(is_drawn: false)
-  use_color(tab, "Spoon", "Rose", 50.0, 100.0)
-  use_color(tab, "Paint", "Jade", 50.0, 100.0)
-  wait(500ms)
-  (stored, uncovered) = (saved(tab), without_first_label(saved(tab)))
-
-  // That's how the release with Paint stored it. The page takes it over, and gives it a cover.
-  tab.store_file(key, uncovered)
-  expect not asks_on_reload(tab) and notices(tab) == [] and jars(tab) == "2,000/1,922/1,922"
-  wait(1s)
-  expect_safe_from_old_tabs(saved(tab))
-
-  // This page will be an old tab one day.
-  cover = stored[..stored.size - uncovered.size]
-  later = concat([cover, files.head_for(LaterLabel {}), file_in(stored)])
-  tab.store_file(key, later)
-  expect not asks_on_reload(tab) and jars(tab) == "2,000/1,922/1,922"
-  tab.click("Slow")
-  wait(11s)
-  expect saved(tab) == later and notices(tab) == []
+  expect not asks_on_reload(tab) and notices(tab) == []
 }

@@ -86,6 +86,8 @@ pub fn bytes_of(kept: Snapshot) -> List<u8> {
   file
 }
 
+pub fn evening_file() -> List<u8> { bytes_of(evening().snapshot(Settings {})) }
+
 // A Classic that has stood still for 36 minutes, so that its strands are as long as any get. A
 // spoonful has come and gone in each second, so it also has as many strands as a busy lamp does.
 pub fn with_a_full_ribbon() -> Snapshot {

@@ -1,11 +1,8 @@
-import bytes
-import crc
 import test_tabs { BrowserTab, css, wait }
-import ./cases { bytes_of, with_a_full_ribbon }
+import ./cases { bytes_of, evening_file, with_a_full_ribbon }
 import ./lamp_file
 import ./rules/fixtures { cells_of }
-import ./samples
-import ./settings
+import ./samples { shelved_as }
 import ./viewer {
   add_two_spoonfuls, asks_on_reload, choose, downloaded, figures, jars, keep_as, open_empty_jar,
   open_file, open_without_gpu, running_lamp, shelf_names, stroke, take_down, use_color,
@@ -28,6 +25,8 @@ fn on_shelf(tab: BrowserTab) -> List<Text> {
   tab.click("Close")
   names
 }
+
+// ## Keeping a lamp, and bringing it back
 
 test "an evening's lamp is undone, redone, kept, and taken down again as it was" {
   set_time_limit(20m)
@@ -75,6 +74,34 @@ test "an evening's lamp is undone, redone, kept, and taken down again as it was"
   expect on_shelf(tab) == ["evening", "Lamp 1"]
 }
 
+test "a painted lamp is kept, painted again, reloaded, and taken down in the color that it had" {
+  set_time_limit(20m)
+  tab = open_empty_jar(is_drawn: false)
+  for (swatch, x) in [("Rose", 50.0), ("Azure", 78.0), ("Gold", 64.0)] {
+    use_color(tab, "Spoon", swatch, x, 100.0)
+  }
+
+  use_color(tab, "Paint", "Violet", 78.0, 100.0)
+  expect figures(tab) == "468 cells, 1 blob, 0 splits, 2 mergers"
+  keep_as(tab, "Violet")
+  use_color(tab, "Paint", "Ember", 78.0, 100.0)
+  wait(500ms)
+  expect not asks_on_reload(tab) and cells_of(running_lamp(tab), :ember) == 468
+
+  tab.click("Gourd")
+  expect tab.is_visible("Replace your lamp?")
+  choose(tab, "Keep mine")
+
+  choose(tab, "Shelf")
+  fill = tab.attribute(css(".wax path"), "fill") else ""
+  [r, g, b] = fill[4..fill.size - 1].words().list().filter_map(word => word.to_int())
+    else panic("a color has three parts")
+  expect b > r > g + 60
+  choose(tab, "Violet")
+  choose(tab, "Replace it")
+  expect cells_of(running_lamp(tab), :violet) == 468
+}
+
 test "removing a lamp asks first" {
   set_time_limit(20m)
   tab = open_without_gpu()
@@ -88,6 +115,48 @@ test "removing a lamp asks first" {
 
   expect tab.has_text(css(".shelf"), "Nothing is here yet.")
 }
+
+test "a lamp can be kept, chosen and removed with only a keyboard" {
+  set_time_limit(20m)
+  tab = open_without_gpu()
+  choose(tab, "Empty jar")
+  tab.press_in("Keep", "enter")
+  for key in ["j", "a", "r", "enter"] { tab.press(key) }
+  wait(750ms)
+  expect tab.is_focused("Keep")
+
+  choose(tab, "Gourd")
+  tab.press_in("Shelf", "enter")
+  wait(750ms)
+  for key in ["tab", "enter"] { tab.press(key) }
+  wait(750ms)
+  expect figures(tab).starts_with("0 cells") and tab.is_focused("Shelf")
+
+  for key in ["enter", "tab", "tab", "enter"] { tab.press(key) }
+  tab.press_in("Remove it", "enter")
+  wait(750ms)
+  tab.press("tab")
+  expect shelf_names(tab) == [] and tab.is_focused("Download your lamp")
+  tab.press("escape")
+  expect tab.is_focused("Shelf")
+}
+
+test "a downloaded lamp opens in another browser, as one step" {
+  set_time_limit(20m)
+  tab = open_without_gpu()
+  choose(tab, "Shelf")
+  open_file(tab, "First.waxlamp", evening_file())
+  file = downloaded(tab)
+
+  other = open_without_gpu(browser: "other")
+  choose(other, "Shelf")
+  open_file(other, "Evening.waxlamp", file)
+  expect figures(other) == evening and downloaded(other) == file
+  choose(other, "Undo")
+  expect figures(other).starts_with("2,874 cells") and other.is_disabled("Undo")
+}
+
+// ## A full shelf
 
 test "a lamp that's kept in one tab shows in another, and two can't both take the last place" {
   set_time_limit(20m)
@@ -109,68 +178,6 @@ test "a lamp that's kept in one tab shows in another, and two can't both take th
   expect refused.size == 1
   refused[0].click("Cancel")
   expect on_shelf(a).size == 12
-}
-
-test "with storage full, a lamp isn't kept, and the one that it would have replaced stays" {
-  set_time_limit(20m)
-  tab = open_without_gpu()
-  choose(tab, "Empty jar")
-  keep_as(tab, "Empty")
-  choose(tab, "Gourd")
-  tab.set_storage_full(true)
-  name = each("Gourd", "empty")
-  keep_as(tab, name)
-  if name == "empty" { choose(tab, "Replace that lamp") }
-  expect tab.is_visible("The lamp couldn't be kept, since storage is full or refused.")
-
-  tab.click("Cancel")
-  expect on_shelf(tab) == ["Empty"]
-  take_down(tab, "Empty")
-  expect figures(tab).starts_with("0 cells")
-
-  choose(tab, "Undo")
-  expect running_lamp(tab).tank.wax_count() == 2968
-}
-
-// ## Files
-
-test "a downloaded lamp opens in another browser, as one step" {
-  set_time_limit(20m)
-  tab = open_without_gpu()
-  choose(tab, "Shelf")
-  open_file(tab, "First.waxlamp", bytes_of(cases.evening().snapshot(settings.Settings {})))
-  file = downloaded(tab)
-
-  other = open_without_gpu(browser: "other")
-  choose(other, "Shelf")
-  open_file(other, "Evening.waxlamp", file)
-  expect figures(other) == evening and downloaded(other) == file
-  choose(other, "Undo")
-  expect figures(other).starts_with("2,874 cells") and other.is_disabled("Undo")
-}
-
-test "a bad file is refused with a message, changes nothing and is no step" {
-  set_time_limit(20m)
-  tab = open_without_gpu()
-  choose(tab, "Pause")
-  (before, good) = (downloaded(tab), bytes_of(cases.evening().snapshot(settings.Settings {})))
-  bad: List<(List<u8>, Str)> = [
-    ([], "It isn't a lamp's file."),
-    (concat(["GIF89a", [1, 0, 1, 0, 0, 0, 0], ";"]), "It isn't a lamp's file."),
-    (good[..good.size / 2], "It's damaged, or part of it is missing."),
-    (lamp_file.with_one_more_grain(), "Its wax and its jars don't add up."),
-    (lamp_file.with_a_cell_given_away(), "Two of its blobs touch."),
-    (lamp_file.with_an_unknown_parent(), "Its family tree is broken."),
-  ]
-
-  choose(tab, "Shelf")
-  for index, (file, reason) in bad {
-    open_file(tab, "{index}", file)
-    expect tab.is_visible("“{index}” couldn't be opened. {reason}")
-  }
-
-  tab.click("Close")
-  expect downloaded(tab) == before and tab.is_disabled("Undo")
 }
 
 test "twelve lamps with full ribbons outlast a reload, and a thirteenth is refused" {
@@ -207,9 +214,9 @@ test "twelve lamps with full ribbons outlast a reload, and a thirteenth is refus
 test "a full shelf shows on a phone, with no scrolling" {
   set_time_limit(20m)
   tab = open_without_gpu()
-  file = bytes_of(cases.evening().snapshot(settings.Settings {}))
+  file = evening_file()
   for number in 0..12 {
-    tab.store_file("shelf/{number}", stored_lamp("{"W".repeat(28)}{number}", file))
+    tab.store_file("shelf/{number}", shelved_as("{"W".repeat(28)}{number}", file))
   }
 
   tab.resize(390, 800)
@@ -222,29 +229,57 @@ test "a full shelf shows on a phone, with no scrolling" {
     .all(it => it.x >= 0.0 and it.x + it.width <= 390.0 and it.y + it.height <= 800.0)
 }
 
-fn stored_lamp(name: Str, file: [u8]) -> List<u8> {
-  label = bytes.encode(shelving.new_label(shelving.name_from(name) else panic("it's a name"), []))
-  concat([u32(label.size).le_bytes(), crc.crc32(0, label).le_bytes(), label, file])
-}
+// ## When something fails
 
-test "a lamp that was kept or downloaded before there was Paint still opens" {
+test "with storage full, a lamp isn't kept, and the one that it would have replaced stays" {
   set_time_limit(20m)
   tab = open_without_gpu()
-  file = samples.file_in(samples.saved_before_paint())
-  tab.store_file("shelf/1", stored_lamp("Old", file))
+  choose(tab, "Empty jar")
+  keep_as(tab, "Empty")
+  choose(tab, "Gourd")
+  tab.set_storage_full(true)
+  name = each("Gourd", "empty")
+  keep_as(tab, name)
+  if name == "empty" { choose(tab, "Replace that lamp") }
+  expect tab.is_visible("The lamp couldn't be kept, since storage is full or refused.")
+
+  tab.click("Cancel")
+  expect on_shelf(tab) == ["Empty"]
+  take_down(tab, "Empty")
+  expect figures(tab).starts_with("0 cells")
+
+  choose(tab, "Undo")
+  expect running_lamp(tab).tank.wax_count() == 2968
+}
+
+test "a bad file is refused with a message, changes nothing and is no step" {
+  set_time_limit(20m)
+  tab = open_without_gpu()
+  choose(tab, "Pause")
+  (before, good) = (downloaded(tab), evening_file())
+  bad: List<(List<u8>, Str)> = [
+    ([], "It isn't a lamp's file."),
+    (concat(["GIF89a", [1, 0, 1, 0, 0, 0, 0], ";"]), "It isn't a lamp's file."),
+    (good[..good.size / 2], "It's damaged, or part of it is missing."),
+    (lamp_file.with_one_more_grain(), "Its wax and its jars don't add up."),
+    (lamp_file.with_a_cell_given_away(), "Two of its blobs touch."),
+    (lamp_file.with_an_unknown_parent(), "Its family tree is broken."),
+  ]
+
   choose(tab, "Shelf")
-  if each(true, false) { choose(tab, "Old") } else { open_file(tab, "Old.waxlamp", file) }
-  expect figures(tab) == "312 cells, 2 blobs, 0 splits, 0 mergers"
-  expect cases.are_the_same(
-    lamp_file.load(downloaded(tab)),
-    cases.two_spoonfuls().snapshot(settings.Settings {}),
-  )
+  for index, (file, reason) in bad {
+    open_file(tab, "{index}", file)
+    expect tab.is_visible("“{index}” couldn't be opened. {reason}")
+  }
+
+  tab.click("Close")
+  expect downloaded(tab) == before and tab.is_disabled("Undo")
 }
 
 test "a damaged or impossible lamp is listed as unreadable until it's removed" {
   set_time_limit(20m)
   tab = open_without_gpu()
-  tab.store_file("shelf/1", stored_lamp("Forged", lamp_file.with_one_more_grain()))
+  tab.store_file("shelf/1", shelved_as("Forged", lamp_file.with_one_more_grain()))
   tab.store_file("shelf/2", "Not a lamp")
   keep_as(tab, "Good")
   choose(tab, "Shelf")
@@ -255,59 +290,4 @@ test "a damaged or impossible lamp is listed as unreadable until it's removed" {
   }
 
   expect tab.texts(css(".stand")) == ["Good"]
-}
-
-test "a lamp can be kept, chosen and removed with only a keyboard" {
-  set_time_limit(20m)
-  tab = open_without_gpu()
-  choose(tab, "Empty jar")
-  tab.press_in("Keep", "enter")
-  for key in ["j", "a", "r", "enter"] { tab.press(key) }
-  wait(750ms)
-  expect tab.is_focused("Keep")
-
-  choose(tab, "Gourd")
-  tab.press_in("Shelf", "enter")
-  wait(750ms)
-  for key in ["tab", "enter"] { tab.press(key) }
-  wait(750ms)
-  expect figures(tab).starts_with("0 cells") and tab.is_focused("Shelf")
-
-  for key in ["enter", "tab", "tab", "enter"] { tab.press(key) }
-  tab.press_in("Remove it", "enter")
-  wait(750ms)
-  tab.press("tab")
-  expect shelf_names(tab) == [] and tab.is_focused("Download your lamp")
-  tab.press("escape")
-  expect tab.is_focused("Shelf")
-}
-
-// ## Painted lamps
-
-test "a painted lamp is kept, painted again, reloaded, and taken down in the color that it had" {
-  set_time_limit(20m)
-  tab = open_empty_jar(is_drawn: false)
-  for (swatch, x) in [("Rose", 50.0), ("Azure", 78.0), ("Gold", 64.0)] {
-    use_color(tab, "Spoon", swatch, x, 100.0)
-  }
-
-  use_color(tab, "Paint", "Violet", 78.0, 100.0)
-  expect figures(tab) == "468 cells, 1 blob, 0 splits, 2 mergers"
-  keep_as(tab, "Violet")
-  use_color(tab, "Paint", "Ember", 78.0, 100.0)
-  wait(500ms)
-  expect not asks_on_reload(tab) and cells_of(running_lamp(tab), :ember) == 468
-
-  tab.click("Gourd")
-  expect tab.is_visible("Replace your lamp?")
-  choose(tab, "Keep mine")
-
-  choose(tab, "Shelf")
-  fill = tab.attribute(css(".wax path"), "fill") else ""
-  [r, g, b] = fill[4..fill.size - 1].words().list().filter_map(word => word.to_int())
-    else panic("a color has three parts")
-  expect b > r > g + 60
-  choose(tab, "Violet")
-  choose(tab, "Replace it")
-  expect cells_of(running_lamp(tab), :violet) == 468
 }

@@ -1,4 +1,6 @@
-import ./cases { are_the_same, bytes_of, counts, evening, from_middle, press, run_ticks }
+import ./cases {
+  are_the_same, bytes_of, counts, evening, evening_file, from_middle, press, run_ticks,
+}
 import ./rules/designs { Design }
 import ./rules/grid { point }
 import ./rules/pigments { Shade }
@@ -44,7 +46,7 @@ test "a painted lamp comes back from its file with its coats" {
 }
 
 test "a file that's empty, a picture, cut short or changed anywhere is refused" {
-  good = bytes_of(evening().snapshot(Settings {}))
+  good = evening_file()
   expect load([]) fails Flaw.not_a_lamp
   expect load([0x89, 'P', 'N', 'G', 13, 10, 26, 10]) fails Flaw.not_a_lamp
   for size in [signature.size, signature.size + 4, good.size / 2, good.size - 1] {
@@ -70,7 +72,7 @@ fn sheets_of(file: [u8]) -> List<Sheet> {
 // The evening's file, changed by someone who gets its checksum right. Its blobs are 5 and 6.
 fn forged(change: fn(edit Sheet)) -> List<u8> {
   var file: List<u8> = signature.bytes
-  var sheets = sheets_of(bytes_of(evening().snapshot(Settings {})))
+  var sheets = sheets_of(evening_file())
   for edit sheet in sheets {
     change(edit sheet)
     bytes.encode_to(sheet, edit file)
@@ -129,7 +131,7 @@ test "a ribbon that couldn't be woven on is refused" {
 test "a cell whose grains would overflow is refused" {
   most = Int.max_value()
   (dye, huge) = (Shade.rose.dye, pigments.Mix { rose: most, gold: most, azure: 6002 })
-  good = bytes_of(evening().snapshot(Settings {}))
+  good = evening_file()
   body = good[..good.size - 4].replace(
     bytes.encode(Loose { it: dye })[3..],
     bytes.encode(Loose { it: huge })[3..],

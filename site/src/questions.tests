@@ -1,5 +1,5 @@
 import test_tabs { css, wait }
-import ./cases { bytes_of }
+import ./cases { evening_file }
 import ./settings { Tool }
 import ./viewer {
   asks_on_reload, choose, figures, keep_as, open_empty_jar, open_file, open_workshop, stroke,
@@ -58,7 +58,7 @@ test "a kept lamp or a file asks before it replaces a lamp that has changed sinc
   use_color(tab, "Spoon", "Rose", 78.0, 60.0)
   take_down(tab, "One")
   choose(tab, "Keep mine")
-  open_file(tab, "Evening.waxlamp", bytes_of(cases.evening().snapshot(settings.Settings {})))
+  open_file(tab, "Evening.waxlamp", evening_file())
   choose(tab, "Keep mine")
   expect figures(tab).starts_with("312 cells")
   choose(tab, "One")

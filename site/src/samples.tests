@@ -1,6 +1,9 @@
 // What earlier releases really stored, and ways to get at the parts of it.
+import bytes
 import codec
+import crc
 import ./lamp_file
+import ./shelving
 
 const runs_before_paint: Str = embed "samples/saved_before_paint.txt"
 const runs_with_cover: Str = embed "samples/saved_with_cover.txt"
@@ -41,4 +44,10 @@ pub fn file_in(stored: [u8]) -> List<u8> {
   } else {
     file_in(without_first_label(stored))
   }
+}
+
+// A lamp's file with a label in front, as every release has put it on the shelf.
+pub fn shelved_as(name: Str, file: [u8]) -> List<u8> {
+  label = bytes.encode(shelving.new_label(shelving.name_from(name) else panic("it's a name"), []))
+  concat([u32(label.size).le_bytes(), crc.crc32(0, label).le_bytes(), label, file])
 }

@@ -90,6 +90,8 @@ pub fn figures(tab: BrowserTab) -> Text {
   "{tab.texts(css(".jars p")).join("").replace(" of wax in the lamp", "")}, {tally(tab)}"
 }
 
+pub fn cells(tab: BrowserTab) -> Text { figures(tab).cut(' ').0 }
+
 pub fn jars(tab: BrowserTab) -> Text { tab.texts(css(".jars output")).join("/") }
 
 // Presses a button, and lets the page catch up.
@@ -149,6 +151,8 @@ pub fn running_lamp(tab: BrowserTab) -> Lamp { lamp_file.load(downloaded(tab)).l
 
 // What's in storage for the page to reopen with, labels and all.
 pub fn saved(tab: BrowserTab) -> List<u8> { tab.stored_file("running")?.body else [] }
+
+pub fn overwrite_saved(tab: BrowserTab, stored: [u8]) { tab.store_file("running", stored) }
 
 pub fn saved_lamp(tab: BrowserTab) -> Snapshot { lamp_file.load(file_in(saved(tab))) }
 

@@ -54,6 +54,31 @@ test "a paused blob can be cut and mended again and again" {
   expect shop.lamp.tree.splits == 60 and shop.lamp.blobs.size == 2
 }
 
+// ## Time
+
+test "the lamp keeps to its pace, and doesn't catch up after a long gap" {
+  var shop = Workshop(:empty, 1)
+  shop.advance(0.05, Settings { pace: :paused })
+  expect shop.lamp.ticks == 0
+  shop.advance(0.05, Settings { pace: :fast })
+  expect shop.lamp.ticks == 3
+  shop.advance(600.0, Settings {})
+  expect shop.lamp.ticks == 8
+}
+
+test "the heat dial sets how fast a heater warms" {
+  warmed = [0, 100, 200].map(heat => {
+    var shop = Workshop(:empty, 1)
+    _ = shop.apply(:gesture(:press(point(64.0, 90.0))), Settings { tool: :heater })
+    shop.advance(0.05, Settings { heat })
+    shop.lamp.heat.degrees[grid.place(64, 90)].round()
+  })
+
+  expect warmed == [25.0, 26.0, 27.0]
+}
+
+// ## The ribbon
+
 test "a strand ends in just the pigment that its blob has, whether or not time passes" (
   presses: [(Tool, Shade, i8, Bool); 6],
 ) {
@@ -76,6 +101,27 @@ test "two blobs that run together add one ring to the ribbon, and no diamond" {
   shop.advance(0.05, Settings {})
   expect shop.lamp.ticks == 25
   expect shop.ribbon.strands.values()[first..].map(strand => strand.origin) is [:merger(_, _)]
+}
+
+test "a painted blob's strand has the new color from the present on, and the old one below" {
+  set_time_limit(5m)
+  var shop = Workshop(:classic, 0)
+  run_ticks(edit shop, 400)
+  id = shop.lamp.cell_at(point(77.0, 18.0)).blob() else panic("a blob is there")
+  earlier = copy shop.ribbon
+  expect counts(shop) == [2874, 8, 7, 7] and paint(edit shop, :azure, 77.0, 18.0)
+  expect shop.ribbon.strands.all(
+    (other, strand) => (earlier.strands.get(other) == strand) == (other != id)
+  )
+
+  below = (earlier.strands.get(id)?.stitches else []).filter(stitch => stitch.tick < 400)
+  expect below.size > 50 and below[below.size - 1].mix == Shade.gold.dye.times(315)
+  for ticks in [0, 12] {
+    run_ticks(edit shop, ticks)
+    stitches = shop.ribbon.strands.get(id)?.stitches else []
+    expect stitches[..below.size] == below and stitches.last()?.tick == 400 + ticks
+    expect stitches[below.size..].all(stitch => stitch.mix == Shade.azure.dye.times(315))
+  }
 }
 
 // The strands that have some part between two ticks, with their marks.
@@ -105,46 +151,6 @@ test "wound back half an hour, Classic's ribbon has the family that it had then,
 
   file = cases.bytes_of(shop.snapshot(Settings {}))
   expect strands_between(lamp_file.load(file).ribbon, 6000, 7200) == then and file.size < 4_500_000
-}
-
-test "the lamp keeps to its pace, and doesn't catch up after a long gap" {
-  var shop = Workshop(:empty, 1)
-  shop.advance(0.05, Settings { pace: :paused })
-  expect shop.lamp.ticks == 0
-  shop.advance(0.05, Settings { pace: :fast })
-  expect shop.lamp.ticks == 3
-  shop.advance(600.0, Settings {})
-  expect shop.lamp.ticks == 8
-}
-
-test "the heat dial sets how fast a heater warms" {
-  warmed = [0, 100, 200].map(heat => {
-    var shop = Workshop(:empty, 1)
-    _ = shop.apply(:gesture(:press(point(64.0, 90.0))), Settings { tool: :heater })
-    shop.advance(0.05, Settings { heat })
-    shop.lamp.heat.degrees[grid.place(64, 90)].round()
-  })
-
-  expect warmed == [25.0, 26.0, 27.0]
-}
-
-// Two rose blobs of one size, after some presses of paint.
-fn recipe_after(presses: [(F64, Shade)]) -> Recipe {
-  var lamp = Design.empty.build(1)
-  for x in [50.0, 78.0] {
-    _ = lamp.spoon(Spoonful { at: point(x, 100.0), shade: :rose })
-  }
-
-  for (x, shade) in presses { _ = lamp.paint(point(x, 100.0), shade) }
-  Recipe(lamp)
-}
-
-test "a recipe tells lamps apart by their paint, though their jars are the same" {
-  (one, other) = each(
-    (recipe_after([(50.0, :jade)]), recipe_after([(78.0, :jade)])),
-    (recipe_after([]), recipe_after([(50.0, :jade), (50.0, :rose)])),
-  )
-  expect one.jars == other.jars and one != other
 }
 
 // ## Undo and Redo
@@ -293,6 +299,25 @@ test "a blob is painted, taken back, painted again, joined to another and painte
   expect counts(shop) == [468, 1, 0, 2] and cells_of(shop.lamp, :violet) == 468
 }
 
+// Two rose blobs of one size, after some presses of paint.
+fn recipe_after(presses: [(F64, Shade)]) -> Recipe {
+  var lamp = Design.empty.build(1)
+  for x in [50.0, 78.0] {
+    _ = lamp.spoon(Spoonful { at: point(x, 100.0), shade: :rose })
+  }
+
+  for (x, shade) in presses { _ = lamp.paint(point(x, 100.0), shade) }
+  Recipe(lamp)
+}
+
+test "a recipe tells lamps apart by their paint, though their jars are the same" {
+  (one, other) = each(
+    (recipe_after([(50.0, :jade)]), recipe_after([(78.0, :jade)])),
+    (recipe_after([]), recipe_after([(50.0, :jade), (50.0, :rose)])),
+  )
+  expect one.jars == other.jars and one != other
+}
+
 test "a painting that leaves the jars as they were is still a step, and a change of one's own" {
   var shop = Workshop(:empty, 1)
   spoon(edit shop, :rose, 57.0, 100.0)
@@ -337,25 +362,4 @@ test "when the jars have too little, a press of Paint says so, and is no step" {
   expect shop.apply(:gesture(:press(point(64.0, 150.0))), rose).notice == Notice.too_little_paint
   expect not shop.apply(:gesture(:release), rose).is_step
   expect are_the_same(shop.snapshot(rose), before)
-}
-
-test "a painted blob's strand has the new color from the present on, and the old one below" {
-  set_time_limit(5m)
-  var shop = Workshop(:classic, 0)
-  run_ticks(edit shop, 400)
-  id = shop.lamp.cell_at(point(77.0, 18.0)).blob() else panic("a blob is there")
-  earlier = copy shop.ribbon
-  expect counts(shop) == [2874, 8, 7, 7] and paint(edit shop, :azure, 77.0, 18.0)
-  expect shop.ribbon.strands.all(
-    (other, strand) => (earlier.strands.get(other) == strand) == (other != id)
-  )
-
-  below = (earlier.strands.get(id)?.stitches else []).filter(stitch => stitch.tick < 400)
-  expect below.size > 50 and below[below.size - 1].mix == Shade.gold.dye.times(315)
-  for ticks in [0, 12] {
-    run_ticks(edit shop, ticks)
-    stitches = shop.ribbon.strands.get(id)?.stitches else []
-    expect stitches[..below.size] == below and stitches.last()?.tick == 400 + ticks
-    expect stitches[below.size..].all(stitch => stitch.mix == Shade.azure.dye.times(315))
-  }
 }
