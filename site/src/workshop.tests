@@ -233,6 +233,18 @@ test "a scoop is a step of its own if a design cuts it short, or if it began as 
   expect undo(edit shop) and shop.lamp.tank.wax_count() == 312
 }
 
+test "a spoonful that's scooped back in the same press is a step, though the recipe is as it was" {
+  var shop = Workshop(:empty, 1)
+  _ = shop.apply(:gesture(:press(point(64.0, 100.0))), Settings { tool: :spoon })
+  scoop = Settings { tool: :scoop }
+  for x in [58.0, 64.0, 70.0] {
+    for y in [80.0, 120.0] { _ = shop.apply(:gesture(:move(point(x, y))), scoop) }
+  }
+
+  expect shop.apply(:gesture(:release), scoop).is_step and not shop.has_own_work()
+  expect not shop.ribbon.strands.is_empty() and undo(edit shop) and shop.ribbon.strands.is_empty()
+}
+
 type Deed = use(Tool, i8, i8) | start_over | turn_heat(u8) | let_run | take_back | do_again
 
 test "Undo and Redo bring back just what two plain stacks of lamps would" (deeds: [Deed; 10]) {
