@@ -1,5 +1,5 @@
 // What a person has done and chosen since the last frame, in order.
-import ./hand { Notice }
+import ./effects { Notice }
 import ./settings { Choice, Pace, Settings, next_tint }
 import ./workshop { Input, Workshop }
 
@@ -47,16 +47,14 @@ pub fn Backlog.catch_up(edit self, edit shop: Workshop) -> News {
 }
 
 fn apply(edit shop: Workshop, input: Input, edit chosen: Settings, edit news: News) {
-  heaters = shop.lamp.heaters.all.size
   outcome = shop.apply(input, chosen)
-  if outcome.notice is some(notice) { news.notices.push(notice) }
-
-  // A lamp arrives with its own Heat, and with its ribbon at the present.
-  if outcome.heat is some(heat) { chosen = Settings { ..chosen, heat, seconds_back: 0 } }
-  if input is :gesture(_) and shop.lamp.heaters.all.size > heaters {
-    chosen.tint = chosen.tint.map(next_tint)
-  }
-
   if outcome.is_step { news.has_step = true }
-  if input is :keep(_) { news.was_kept = true }
+  match outcome.effect {
+    some(:refused(notice)) => news.notices.push(notice)
+    some(:placed_heater) => chosen.tint = chosen.tint.map(next_tint)
+    // A lamp arrives with its own Heat, and with its ribbon at the present.
+    some(:brought_lamp(heat)) => chosen = Settings { ..chosen, heat, seconds_back: 0 }
+    some(:kept) => news.was_kept = true
+    some(:poured) | none => {}
+  }
 }

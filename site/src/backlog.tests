@@ -40,6 +40,17 @@ test "two spoonfuls and two heaters that come between two frames each get their 
   expect not shop.steps.can_undo()
 }
 
+test "a Keep is news but no step, and a lamp that arrives sets the dials but not the tint" {
+  var shop = Workshop(:empty, 1), waiting = Backlog()
+  waiting.send(:keep(workshop.Recipe(shop.lamp)))
+  expect waiting.catch_up(edit shop) == News { was_kept: true }
+
+  waiting.choose(:look_back(5))
+  waiting.send(:open(Workshop(:classic, 1).snapshot(Settings { heat: 150 })))
+  expect waiting.catch_up(edit shop) == News { has_step: true }
+  expect waiting.chosen == Settings { heat: 150 }
+}
+
 type Act = pick(Choice) | use(Tool) | down(i8, i8) | drag(i8, i8) | up | start_over | undo | redo
 
 fn act_out(edit waiting: Backlog, act: Act) {

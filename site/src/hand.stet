@@ -1,4 +1,5 @@
 // What the pointer does to a lamp, with each of the tools.
+import ./effects { Effect }
 import ./rules/finger { Finger }
 import ./rules/grid { Point }
 import ./rules/heaters { Heater, most_heaters }
@@ -10,17 +11,6 @@ import ./settings { Settings }
 
 // The pointer is lost when it leaves the canvas, the browser takes it over, or the picture goes.
 pub type Gesture = press(Point) | move(Point) | release | lose
-
-// Why something couldn't be done.
-pub table Notice   | text: Str {
-  no_room          | "There's no room there. Spoon the wax into open liquid."
-  jar_is_empty     | "That color has run out. Scoop some back, or choose another."
-  no_wax           | "There's no wax there. Press a blob to paint it."
-  too_little_paint | "There isn't enough of that color for this blob. Scoop some back, or choose another."
-  heater_outside   | "A heater has to go inside the glass."
-  too_many_heaters | "That's all the heaters there are. Tap one to take it out."
-  vessel_too_small | "That's too small for a vessel. Try a longer stroke, farther out."
-}
 
 // A heater can be taken hold of from this far away, and starts to move after a drag of this much.
 const grasp = 7.0
@@ -44,7 +34,7 @@ pub fn Hand.finger(self, chosen: Settings) -> Finger? {
   Finger { at: try @at, touch: chosen.touch }
 }
 
-pub fn Hand.perform(edit self, gesture: Gesture, edit lamp: Lamp, chosen: Settings) -> Notice? {
+pub fn Hand.perform(edit self, gesture: Gesture, edit lamp: Lamp, chosen: Settings) -> Effect? {
   // Once a press has ended, no tool changes the lamp until the next one.
   claim if gesture is :release | :lose { @grip is none }
   claim if old @grip is none and gesture is not :press(_) {
@@ -77,7 +67,7 @@ pub fn Hand.perform(edit self, gesture: Gesture, edit lamp: Lamp, chosen: Settin
   none
 }
 
-fn Hand.press(edit self, at: Point, edit lamp: Lamp, chosen: Settings) -> Notice? {
+fn Hand.press(edit self, at: Point, edit lamp: Lamp, chosen: Settings) -> Effect? {
   match chosen.tool {
     :touch => {}
     :glass => @grip = :drawing([keep_in_bounds(at)])
@@ -99,12 +89,14 @@ fn Hand.drag(edit self, from: Point, to: Point, edit lamp: Lamp, chosen: Setting
   }
 }
 
-fn Hand.release(edit self, edit lamp: Lamp, chosen: Settings) -> Notice? {
+fn Hand.release(edit self, edit lamp: Lamp, chosen: Settings) -> Effect? {
   match try @grip.take() {
     :touching(heater, _) =>
       lamp.set_heaters(lamp.heaters.all[..heater] + lamp.heaters.all[heater + 1..])
     :drawing(stroke) => {
-      if not lamp.reshape(Outline(stroke, chosen.is_mirrored)) { return Notice.vessel_too_small }
+      if not lamp.reshape(Outline(stroke, chosen.is_mirrored)) {
+        return Effect.refused(:vessel_too_small)
+      }
     }
     else => {}
   }
@@ -122,18 +114,18 @@ fn Hand.draw_to(edit self, to: Point) {
 }
 
 // Takes hold of the heater that's here, or else of a new one.
-fn Hand.grasp_heater(edit self, at: Point, edit lamp: Lamp, tint: Pigment?) -> Notice? {
+fn Hand.grasp_heater(edit self, at: Point, edit lamp: Lamp, tint: Pigment?) -> Effect? {
   if nearest_in_grasp(lamp.heaters.all, at) is some(heater) {
     @grip = :touching(heater, at)
     return none
   }
 
-  if lamp.cell_at(at) is :glass { return Notice.heater_outside }
-  if lamp.heaters.all.size >= most_heaters { return Notice.too_many_heaters }
+  if lamp.cell_at(at) is :glass { return Effect.refused(:heater_outside) }
+  if lamp.heaters.all.size >= most_heaters { return Effect.refused(:too_many_heaters) }
 
   @grip = :carrying(lamp.heaters.all.size)
   lamp.set_heaters(lamp.heaters.all + [Heater { at, tint }])
-  none
+  Effect.placed_heater
 }
 
 // Of two that are equally near, it's the later one, which is drawn on top.
@@ -162,18 +154,18 @@ fn Hand.carry_heater(edit self, to: Point, edit lamp: Lamp) {
   }
 }
 
-fn spoon(edit lamp: Lamp, spoonful: Spoonful) -> Notice? {
+fn spoon(edit lamp: Lamp, spoonful: Spoonful) -> Effect? {
   match lamp.spoon(spoonful) {
-    :poured => none
-    :no_room => Notice.no_room
-    :jar_is_empty => Notice.jar_is_empty
+    :poured => Effect.poured
+    :no_room => Effect.refused(:no_room)
+    :jar_is_empty => Effect.refused(:jar_is_empty)
   }
 }
 
-fn paint(edit lamp: Lamp, at: Point, shade: Shade) -> Notice? {
+fn paint(edit lamp: Lamp, at: Point, shade: Shade) -> Effect? {
   match lamp.paint(at, shade) {
     :painted | :already_that_color => none
-    :no_wax => Notice.no_wax
-    :too_little_paint => Notice.too_little_paint
+    :no_wax => Effect.refused(:no_wax)
+    :too_little_paint => Effect.refused(:too_little_paint)
   }
 }

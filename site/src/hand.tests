@@ -1,3 +1,4 @@
+import ./effects { Notice }
 import ./rules/designs { Design }
 import ./rules/grid { point }
 
@@ -7,7 +8,7 @@ fn stroke(edit lamp: Lamp, chosen: Settings, points: [Point]) -> List<Notice> {
     [Gesture.press(points[0])] + points[1..].map(at => Gesture.move(at)) + [Gesture.release]
   var hand = Hand(), notices = List<Notice>()
   for gesture in gestures {
-    if hand.perform(gesture, edit lamp, chosen) is some(notice) { notices.push(notice) }
+    if hand.perform(gesture, edit lamp, chosen) is some(:refused(notice)) { notices.push(notice) }
   }
 
   notices

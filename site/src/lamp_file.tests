@@ -28,7 +28,7 @@ test "the file of an evening's lamp opens, and runs on without changing the one 
   kept = evening().snapshot(Settings { heat: 150 })
   file = bytes_of(kept)
   var shop = Workshop(:classic, 1)
-  expect shop.apply(:open(load(file)), Settings {}).heat == 150
+  expect shop.apply(:open(load(file)), Settings {}).effect == :brought_lamp(150)
   expect counts(shop) == [340, 2, 1, 2] and not shop.has_own_work()
 
   run_ticks(edit shop, 40)

@@ -1,6 +1,7 @@
 // A lamp and its ribbon, kept in step with the clock and with a person's hand.
 import extra/undo { History }
-import ./hand { Gesture, Hand, Notice }
+import ./effects { Effect }
+import ./hand { Gesture, Hand }
 import ./ribbon { Ribbon, remembered_ticks }
 import ./rules/blobs { Blob }
 import ./rules/designs { Design }
@@ -19,9 +20,8 @@ const remembered_steps = 20
 // Something that a person has done.
 pub type Input = start(Design) | open(Snapshot) | gesture(Gesture) | undo | redo | keep(Recipe)
 
-// What came of an input. Undo and Redo count as steps here. `heat` is that of a lamp which has
-// just taken the place of the last.
-pub data Outcome { notice: Notice? = none, is_step: Bool = false, heat: Int? = none }
+// What came of an input. Undo and Redo count as steps here, and a press is one only as it ends.
+pub data Outcome { effect: Effect? = none, is_step: Bool = false }
 
 // The parts of a lamp that the tools change, and time doesn't. The jars can't stand for the coats,
 // since paint may take just the pigment that it gives back.
@@ -40,7 +40,7 @@ pub fn Recipe.new(lamp: Lamp) -> Recipe {
 pub data Snapshot { lamp: Lamp, ribbon: Ribbon, heat: Int, first_recipe: Recipe }
 
 // A press that may turn out to be a step.
-data Press { before: Snapshot, has_moved_wax: Bool = false }
+data Press { before: Snapshot, has_poured: Bool = false }
 
 pub type Workshop {
   pub readonly lamp: Lamp,
@@ -97,7 +97,9 @@ pub fn Workshop.apply(edit self, input: Input, chosen: Settings) -> Outcome {
 
   // A lamp that's opened is just the one that was put away.
   claim if input is :open(kept) {
-    identical(@lamp, kept.lamp) and identical(@ribbon, kept.ribbon) and result.heat == kept.heat
+    identical(@lamp, kept.lamp)
+      and identical(@ribbon, kept.ribbon)
+      and result.effect == :brought_lamp(kept.heat)
   }
 
   // Neither Undo nor Redo works during a press.
@@ -113,7 +115,7 @@ pub fn Workshop.apply(edit self, input: Input, chosen: Settings) -> Outcome {
     :keep(recipe) => {
       // Keeping takes a moment, so this may be another lamp by now.
       if recipe == Recipe(@lamp) { @first_recipe = recipe }
-      Outcome {}
+      Outcome { effect: :kept }
     }
     :undo | :redo => {
       if @hand.grip is not none { return Outcome {} }
@@ -137,7 +139,7 @@ fn Workshop.bring_back(edit self, take snapshot: Snapshot) -> Outcome {
   @ribbon = ribbon
   @first_recipe = first_recipe
   @ticks_owed = 0.0
-  Outcome { is_step: true, heat }
+  Outcome { effect: :brought_lamp(heat), is_step: true }
 }
 
 fn Workshop.perform(edit self, gesture: Gesture, chosen: Settings) -> Outcome {
@@ -147,17 +149,19 @@ fn Workshop.perform(edit self, gesture: Gesture, chosen: Settings) -> Outcome {
     @press = Press { before: @snapshot(chosen) }
   }
 
-  jars = copy @lamp.tank.jars
-  notice = @hand.perform(gesture, edit @lamp, chosen)
+  effect = @hand.perform(gesture, edit @lamp, chosen)
   @weave()
-  if edit @press is some(press) and @lamp.tank.jars != jars { press.has_moved_wax = true }
-  Outcome { notice, is_step: @hand.grip is none and @end_press() }
+  if edit @press is some(press) and effect == :poured { press.has_poured = true }
+  Outcome { effect, is_step: @hand.grip is none and @end_press() }
 }
 
 // Returns whether it was a step.
 fn Workshop.end_press(edit self) -> Bool {
-  Press { before, has_moved_wax } = @press.take() else return false
-  is_step = has_moved_wax or Recipe(@lamp) != Recipe(before.lamp)
+  Press { before, has_poured } = @press.take() else return false
+
+  // The recipe shows every change but one. If Scoop is chosen while the Spoon's press is held, the
+  // spoonful can go back in the jars, and it's still in the tree and on the ribbon.
+  is_step = has_poured or Recipe(@lamp) != Recipe(before.lamp)
   if is_step { @steps.record(before) }
   is_step
 }

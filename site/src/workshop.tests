@@ -2,6 +2,7 @@ import ./cases {
   are_the_same, counts, cut_down_the_middle, from_middle, jars, paint, press, run_ticks, spoon,
   two_spoonfuls,
 }
+import ./effects { Notice }
 import ./lamp_file
 import ./ribbon { Spot }
 import ./rules/audit { expect_whole_blobs, piece_at }
@@ -266,16 +267,17 @@ test "Undo and Redo bring back just what two plain stacks of lamps would" (deeds
         press(edit shop, Settings { ..chosen, tool }, path)
         is_step = not are_the_same(shop.snapshot(chosen), before)
       }
-      :start_over => is_step = shop.apply(:start(:empty), chosen).heat == chosen.heat
+      :start_over =>
+        is_step = shop.apply(:start(:empty), chosen).effect == :brought_lamp(chosen.heat)
       :turn_heat(percent) => chosen.heat = Int(percent) % 21 * 10
       :let_run => shop.advance(0.1, chosen)
       :take_back => {
-        chosen.heat = shop.apply(:undo, chosen).heat else chosen.heat
+        if shop.apply(:undo, chosen).effect is some(:brought_lamp(heat)) { chosen.heat = heat }
         if not earlier.is_empty() { later.push(before) }
         expect are_the_same(shop.snapshot(chosen), earlier.pop() else before)
       }
       :do_again => {
-        chosen.heat = shop.apply(:redo, chosen).heat else chosen.heat
+        if shop.apply(:redo, chosen).effect is some(:brought_lamp(heat)) { chosen.heat = heat }
         if not later.is_empty() { earlier.push(before) }
         expect are_the_same(shop.snapshot(chosen), later.pop() else before)
       }
@@ -357,11 +359,12 @@ test "a press of Paint does just what a plain flood of color would" (
   for (shade, x, y) in presses {
     (at, chosen) = (grid.place(25 + x % 80, 155 - y % 128), Settings { tool: :paint, shade })
     before = copy shop.lamp.tank.cells
-    notice = shop.apply(:gesture(:press(grid.center(at))), chosen).notice
+    effect = shop.apply(:gesture(:press(grid.center(at))), chosen).effect
     _ = shop.apply(:gesture(:move(point(85.0, 114.0))), chosen)
     is_step = shop.apply(:gesture(:release), chosen).is_step
     (cells, reason) = after_paint(before, at, shade)
-    expect shop.lamp.tank.cells == cells and notice == reason and is_step == (cells != before)
+    expect shop.lamp.tank.cells == cells and is_step == (cells != before)
+    expect effect == reason.map(notice => Effect.refused(notice))
     run_ticks(edit shop, 1)
   }
 }
@@ -371,7 +374,8 @@ test "when the jars have too little, a press of Paint says so, and is no step" {
   expect paint(edit shop, :rose, 93.0, 150.0)
 
   (before, rose) = (shop.snapshot(Settings {}), Settings { tool: :paint, shade: :rose })
-  expect shop.apply(:gesture(:press(point(64.0, 150.0))), rose).notice == Notice.too_little_paint
+  expect shop.apply(:gesture(:press(point(64.0, 150.0))), rose).effect
+    == :refused(:too_little_paint)
   expect not shop.apply(:gesture(:release), rose).is_step
   expect are_the_same(shop.snapshot(rose), before)
 }
