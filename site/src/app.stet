@@ -59,6 +59,7 @@ const keyboard = -2
 const cells_per_key = 3.0
 
 view LampCanvas() {
+  // hand.stet says how a press is followed from here on, and all that cuts one short.
   var pressed_pointer: Int? = none
   var keys_at = point(F64(grid.width), F64(grid.height)) / 2.0
 

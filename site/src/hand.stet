@@ -1,4 +1,12 @@
 // What the pointer does to a lamp, with each of the tools.
+//
+// A press is followed in three places, each of which answers its own question.
+// - Whose is it? `pressed_pointer`, in app.stet, is the mouse, finger or keyboard that's down, and
+//   the others are ignored. It changes as events come, so it runs ahead of the next two.
+// - What has it hold of? `Hand.grip`, here, is set from a press's first gesture to its last. For
+//   the tools and for Undo, a press is under way just when there's a grip.
+// - Will it be a step? `Workshop.press` has the lamp from before it. It's set with the grip, or
+//   later for a press that begins as a Touch, and ends with the grip.
 import ./effects { Effect }
 import ./rules/finger { Finger }
 import ./rules/grid { Point }
@@ -9,7 +17,14 @@ import ./rules/pigments { Pigment, Shade }
 import ./rules/tank { only_recolors }
 import ./settings { Settings }
 
-// The pointer is lost when it leaves the canvas, the browser takes it over, or the picture goes.
+// `lose` cuts a press short. What it changed stays, but an unfinished stroke is dropped, and a
+// heater that was only touched isn't removed. It comes:
+// - from app.stet, when the pointer leaves the canvas or the browser takes it over, when the mouse
+//   moves with no button down after a release that wasn't heard, when the page is hidden, and when
+//   the canvas loses the focus while the keys are pressing;
+// - from session.stet, when the GPU is lost;
+// - from workshop.stet, when a design, a kept lamp or a file replaces the lamp.
+// The last two leave `pressed_pointer` set until that pointer lets go.
 pub type Gesture = press(Point) | move(Point) | release | lose
 
 // A heater can be taken hold of from this far away, and starts to move after a drag of this much.

@@ -39,7 +39,7 @@ pub fn Recipe.new(lamp: Lamp) -> Recipe {
 // A lamp as it was at one moment. `first_recipe` is from when it was started, kept or opened.
 pub data Snapshot { lamp: Lamp, ribbon: Ribbon, heat: Int, first_recipe: Recipe }
 
-// A press that may turn out to be a step.
+// A press that may turn out to be a step. hand.stet says how it goes with the hand's grip.
 data Press { before: Snapshot, has_poured: Bool = false }
 
 pub type Workshop {
