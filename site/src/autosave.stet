@@ -7,6 +7,7 @@ import widgets/toasts
 import ./backlog { News }
 import ./files
 import ./lamp_file
+import ./locks
 import ./rules/flaws { Flaw }
 import ./rules/heaters { Heater }
 import ./rules/outline { Outline }
@@ -61,12 +62,7 @@ pub live saved_recipe = @safe?.recipe
 action stay_open() {
   skip if running
 
-  await files.alone(@turn.tab, () => await until false)
-}
-
-fn is_open(tab: Str) -> Bool {
-  locks = await navigator.locks.query() catch _ { return true }
-  locks.held?.any(lock => lock.name == tab) == true
+  await locks.alone(@turn.tab, () => await until false)
 }
 
 // The lamp and the pace that were left. It's none at a first visit, or if they can't be read.
@@ -125,8 +121,7 @@ action do_jobs() {
 
   while @waiting.take() is some(job) {
     occasion = @schedule.begin_save()
-    has_begun = await files.alone(key, () => @has_failed = not await save_in_turn(job, occasion))
-    if not has_begun { @has_failed = true }
+    @has_failed = not (await locks.alone(key, () => await save_in_turn(job, occasion)) else false)
     if @has_failed { @schedule.owe(occasion) }
   }
 }
@@ -140,7 +135,7 @@ fn save_in_turn(job: Job, occasion: Occasion) -> Bool {
     if occasion is :step { none } else { return false }
   }
 
-  is_rival_open = stored is some(rival) and await is_open(rival.tab)
+  is_rival_open = stored is some(rival) and await locks.is_held(rival.tab)
   if not may_save(job.label.turn, occasion, stored, is_rival_open, Clock.now()) { return true }
 
   head = files.head_for(Cover(job.label)) + files.head_for(job.label)
@@ -164,7 +159,7 @@ live other_tabs = storage.watch(key, on.outside_change: see_if_replaced())
 action see_if_replaced() {
   queue if running
 
-  await files.alone(key, () => {
+  await locks.alone(key, () => {
     stored = await stored_turn() catch _ { none }
     if stored?.step != @safe?.step { @safe = none }
   })

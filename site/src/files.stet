@@ -67,12 +67,3 @@ pub fn take_apart<Label: Bytes<Anywhere> + Owned>(
   label = bytes.try_decode<Label>(written) else stand_in else fail Flaw.damaged
   (label, Files.slice(stored, end, Files.size(stored)))
 }
-
-// Does some work while no other tab is doing any under this name. If storage is refused, it returns
-// false and doesn't begin.
-pub fn alone(name: Str, work: fn()) -> ignorable Bool {
-  if not navigator.supports("locks") { return false }
-
-  _ = await navigator.locks.request(name, _ => await work()) catch _ { return false }
-  true
-}

@@ -6,6 +6,7 @@ import worker
 import ./drawing/portrait { Portrait }
 import ./files
 import ./lamp_file
+import ./locks
 import ./shelving { Entry, Label, Name, new_label, placing_of }
 import ./workshop { Snapshot }
 
@@ -39,16 +40,11 @@ pub fn offered_name() -> Text { shelving.offered_name(await entries() else []) }
 
 pub type Keeping = done | taken(Entry) | full | failed
 
-// What came of the work that was last done in this tab's turn.
-var keeping = Keeping.failed
-var is_gone = false
-
 // The shelf is looked at afresh, while no other tab can change it.
 pub fn keep(name: Name, lamp: Frozen<Snapshot>, agreed: Entry?) -> Keeping {
-  has_begun =
-    await files.alone(folder, () => @keeping = await keep_in_turn(name, lamp.value, agreed))
+  answer = await locks.alone(folder, () => await keep_in_turn(name, lamp.value, agreed))
   @changes += 1
-  if has_begun { @keeping } else { :failed }
+  answer else :failed
 }
 
 fn keep_in_turn(name: Name, lamp: Snapshot, agreed: Entry?) -> Keeping {
@@ -65,9 +61,9 @@ fn keep_in_turn(name: Name, lamp: Snapshot, agreed: Entry?) -> Keeping {
 
 // Returns false if storage is refused.
 pub fn remove(entry: Entry) -> Bool {
-  has_begun = await files.alone(folder, () => @is_gone = await remove_in_turn(entry))
+  is_gone = await locks.alone(folder, () => await remove_in_turn(entry))
   @changes += 1
-  has_begun and @is_gone
+  is_gone else false
 }
 
 // If another tab has put a lamp in this one's place meanwhile, that stays.
