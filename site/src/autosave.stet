@@ -1,51 +1,20 @@
 // Saves the running lamp, for the page to reopen with. schedule.stet says when.
 import browser
-import bytes { Bytes }
 import page
 import storage
 import widgets/toasts
 import ./backlog { News }
 import ./files
 import ./lamp_file
+import ./layout { RunningLabel, running_key }
 import ./locks
 import ./rules/flaws { Flaw }
-import ./rules/heaters { Heater }
-import ./rules/outline { Outline }
-import ./rules/pigments { Mix }
 import ./schedule { Schedule, Standing }
 import ./settings { Pace, Settings }
 import ./turns { Occasion, Step, Turn, may_save }
 import ./workshop { Recipe, Snapshot, Workshop }
 
-const key = "running"
-
-data Label is Bytes { turn: Turn, pace: Pace, first_recipe: Recipe }
-
-// A tab of an earlier release saves over a lamp whose label it can't read. So a cover goes in front
-// of the label. It's a label as the first release had them, and must never gain a field.
-data Cover is Bytes { turn: Turn, pace: Pace, first_recipe: CoverRecipe }
-data CoverRecipe { outline: Outline, heaters: List<Heater>, jars: Mix }
-
-// In place of a tab, a cover names the lock that every release holds as it saves. An earlier page
-// therefore finds that tab open, and doesn't take over the saving of a lamp that it couldn't read.
-fn Cover.new(label: Label) -> Cover {
-  Recipe { outline, heaters, jars, .. } = label.first_recipe
-  Cover {
-    turn: Turn { ..label.turn, tab: key },
-    pace: label.pace,
-    first_recipe: CoverRecipe { outline, heaters, jars },
-  }
-}
-
-// The label, and the lamp's own file. What an earlier release stored has no cover.
-fn take_apart(stored: File) -> (Label, File) fails Flaw {
-  (front, rest) = await files.take_apart<Label>(stored)
-  if front.turn.tab != key { return (front, rest) }
-
-  await files.take_apart<Label>(rest, stand_in: front)
-}
-
-data Job { label: Label, kept: Frozen<Snapshot> }
+data Job { label: RunningLabel, kept: Frozen<Snapshot> }
 
 // A state of this tab's lamp that's known to be in storage.
 data Safe { step: Step?, recipe: Recipe }
@@ -70,7 +39,7 @@ action stay_open() {
 pub fn reopen() -> (Snapshot, Pace)? {
   @turn.tab = page.uuid()
   stay_open()
-  match await Storage.get_file(key) {
+  match await Storage.get_file(running_key) {
     :found(file) => await open_saved(file) catch flaw {
       toasts.show("Your last lamp couldn't be opened. {flaw.text}", kind: :error, duration: 0s)
       none
@@ -84,7 +53,7 @@ pub fn reopen() -> (Snapshot, Pace)? {
 }
 
 fn open_saved(stored: File) -> (Snapshot, Pace) fails Flaw {
-  (label, file) = await take_apart(stored)
+  (label, file) = await layout.read_running(stored)
   contents = await files.contents(file)
 
   // Even if the lamp is refused, this tab may then save Classic in its place.
@@ -107,7 +76,7 @@ pub fn save_if_due(shop: Workshop, chosen: Settings, news: News, now: F64) {
   if news.has_step { @turn.step = Step { at: Clock.now(), tab: @turn.tab } }
 
   kept = shop.snapshot(chosen)
-  label = Label { turn: @turn, pace: chosen.pace, first_recipe: kept.first_recipe }
+  label = RunningLabel { turn: @turn, pace: chosen.pace, first_recipe: kept.first_recipe }
   @waiting = Job { label, kept: Frozen.of(kept) }
   do_jobs()
 }
@@ -121,7 +90,10 @@ action do_jobs() {
 
   while @waiting.take() is some(job) {
     occasion = @schedule.begin_save()
-    @has_failed = not (await locks.alone(key, () => await save_in_turn(job, occasion)) else false)
+    @has_failed = not (await locks.alone(
+      layout.saving_lock,
+      () => await save_in_turn(job, occasion),
+    ) else false)
     if @has_failed { @schedule.owe(occasion) }
   }
 }
@@ -138,8 +110,8 @@ fn save_in_turn(job: Job, occasion: Occasion) -> Bool {
   is_rival_open = stored is some(rival) and await locks.is_held(rival.tab)
   if not may_save(job.label.turn, occasion, stored, is_rival_open, Clock.now()) { return true }
 
-  head = files.head_for(Cover(job.label)) + files.head_for(job.label)
-  if not await files.store(key, head, job.kept.value) { return false }
+  head = layout.running_head(job.label)
+  if not await files.store(running_key, head, job.kept.value) { return false }
 
   @safe = Safe { step: job.label.turn.step, recipe: Recipe(job.kept.lamp) }
   true
@@ -147,19 +119,19 @@ fn save_in_turn(job: Job, occasion: Occasion) -> Bool {
 
 // A lamp whose label is damaged is nobody's.
 fn stored_turn() -> Turn? fails Flaw {
-  match await Storage.get_file(key) {
-    :found(file) => (await take_apart(file) catch :damaged { return none }).0.turn
+  match await Storage.get_file(running_key) {
+    :found(file) => (await layout.read_running(file) catch :damaged { return none }).0.turn
     :missing => none
     :failed(_) => fail Flaw.unreadable
   }
 }
 
-live other_tabs = storage.watch(key, on.outside_change: see_if_replaced())
+live other_tabs = storage.watch(running_key, on.outside_change: see_if_replaced())
 
 action see_if_replaced() {
   queue if running
 
-  await locks.alone(key, () => {
+  await locks.alone(layout.saving_lock, () => {
     stored = await stored_turn() catch _ { none }
     if stored?.step != @safe?.step { @safe = none }
   })

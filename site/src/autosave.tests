@@ -1,4 +1,5 @@
 import test_tabs { css, wait }
+import ./rules/heaters { Heater }
 import ./samples { without_first_label }
 import ./viewer {
   add_two_spoonfuls, asks_on_reload, cells, choose, figures, jars, notices, open_empty_jar,

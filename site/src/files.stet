@@ -1,8 +1,5 @@
-// Lamps as the browser's files. A stored lamp has a label in front, which is quick to read by
-// itself.
+// Lamps as the browser's files. layout.stet says what goes in front of one that's stored.
 import browser
-import bytes { Anywhere, Bytes }
-import crc
 import ./lamp_file { signature }
 import ./rules/flaws { Flaw }
 import ./workshop { Snapshot }
@@ -28,7 +25,7 @@ pub fn pack(kept: Snapshot, name: Str, head: [u8] = []) -> File {
   File(pieces, name, type: "application/octet-stream")
 }
 
-fn bytes_in(file: File, start: Int, end: Int) -> List<u8> fails Flaw {
+pub fn bytes_in(file: File, start: Int, end: Int) -> List<u8> fails Flaw {
   await Files.read_bytes(Files.slice(file, start, end)) else fail Flaw.unreadable
 }
 
@@ -40,30 +37,7 @@ pub fn contents(file: File) -> List<u8> fails Flaw {
 
 pub fn unpack(file: File) -> Snapshot fails Flaw { lamp_file.load(await contents(file)) }
 
-// A label comes after its size and its checksum.
-const label_start = 8
-
-pub fn head_for<Label: Bytes<Anywhere>>(label: Label) -> List<u8> {
-  written = bytes.encode(label)
-  concat([u32(written.size).le_bytes(), crc.crc32(0, written).le_bytes(), written])
-}
-
 // Returns false if storage is full or refused, and what was there before is then as it was.
 pub fn store(key: Str, head: [u8], kept: Snapshot) -> Bool {
   await Storage.set_file(key, await pack(kept, key, head: head))
-}
-
-// The label of a stored file, and what follows it. `stand_in` is for a label that's undamaged but
-// can't be read, since a later release wrote it.
-pub fn take_apart<Label: Bytes<Anywhere> + Owned>(
-  stored: File,
-  take stand_in: Label? = none,
-) -> (Label, File) fails Flaw {
-  head = await bytes_in(stored, 0, label_start)
-  end = label_start + Int(head.le32(0) else fail Flaw.damaged)
-  written = await bytes_in(stored, label_start, end)
-  if head.le32(4) != crc.crc32(0, written) { fail Flaw.damaged }
-
-  label = bytes.try_decode<Label>(written) else stand_in else fail Flaw.damaged
-  (label, Files.slice(stored, end, Files.size(stored)))
 }

@@ -2,16 +2,17 @@
 import bytes { Bytes }
 import test_tabs { BrowserTab, wait }
 import ./cases { bytes_of }
-import ./files
 import ./first_release
 import ./lamp_file
+import ./layout
 import ./samples {
   file_in, kept_with_paint, saved_before_paint, saved_with_cover, shelved_as, without_first_label,
 }
 import ./settings { Settings }
 import ./viewer {
-  add_two_spoonfuls, asks_on_reload, cells, choose, downloaded, figures, jars, notices,
-  open_empty_jar, open_file, open_without_gpu, open_workshop, overwrite_saved, saved, use_color,
+  add_two_spoonfuls, asks_on_reload, cells, choose, downloaded, figures, jars, keep_as, notices,
+  open_empty_jar, open_file, open_without_gpu, open_workshop, overwrite_saved, saved, take_down,
+  use_color,
 }
 import ./workshop { Workshop }
 
@@ -64,7 +65,7 @@ test "a painted lamp that was stored with no cover reopens, as does one with a l
 
   // This page will be an old tab one day.
   cover = stored[..stored.size - uncovered.size]
-  later = concat([cover, files.head_for(LaterLabel {}), file_in(stored)])
+  later = concat([cover, layout.framed(LaterLabel {}), file_in(stored)])
   overwrite_saved(tab, later)
   expect not asks_on_reload(tab) and jars(tab) == "2,000/1,922/1,922"
   tab.click("Slow")
@@ -97,6 +98,33 @@ test "a lamp's file has just the bytes that the last release gave it" {
 
   cases.spoon(edit shop, :jade, 78.0, 100.0)
   expect bytes_of(shop.snapshot(Settings {})) == file_in(saved_with_cover())
+}
+
+test "a lamp that's saved or kept again gets just the labels that the last release gave it" {
+  set_time_limit(20m)
+  tab = open_without_gpu()
+  wait(1s)
+  overwrite_saved(tab, saved_with_cover())
+  expect not asks_on_reload(tab)
+  wait(1s)
+
+  // The page has taken over the saving, so only the tab's id is new, and the label's checksum.
+  (stored, sample) = (saved(tab), saved_with_cover())
+  cover = sample.size - without_first_label(sample).size
+  expect stored.size == sample.size and stored[..cover + 4] == sample[..cover + 4]
+  changed =
+    List.filled_by(sample.size, at => at).filter(at => at >= cover + 8 and stored[at] != sample[at])
+  expect changed is [first, .., last] and last - first < 36
+
+  // Replacing a lamp keeps its key, by which the test can find it. Its number is then 2.
+  tab.store_file("shelf/1", kept_with_paint())
+  take_down(tab, "Lamp 1")
+  choose(tab, "Replace it")
+  keep_as(tab, "Lamp 1")
+  choose(tab, "Replace that lamp")
+  expect shelved_as("Lamp 1", file_in(kept_with_paint())) == kept_with_paint()
+  expect tab.stored_file("shelf/1")?.body
+    == shelved_as("Lamp 1", file_in(kept_with_paint()), number: 2)
 }
 
 // ## Tabs that still run the page from before Paint
@@ -160,7 +188,7 @@ test "whatever a lamp has been through, only a later step in an old tab takes it
   expect_safe_from_old_tabs(saved(tab))
   use_color(tab, "Paint", "Jade", 50.0, 100.0)
   expect_safe_from_old_tabs(saved(tab))
-  viewer.keep_as(tab, "Jade")
+  keep_as(tab, "Jade")
   expect_safe_from_old_tabs(saved(tab))
   expect not asks_on_reload(tab)
   wait(1s)

@@ -3,7 +3,7 @@ import bytes
 import codec
 import crc
 import ./lamp_file
-import ./shelving
+import ./shelving { ShelfLabel, name_from }
 
 const runs_before_paint: Str = embed "samples/saved_before_paint.txt"
 const runs_with_cover: Str = embed "samples/saved_with_cover.txt"
@@ -47,7 +47,7 @@ pub fn file_in(stored: [u8]) -> List<u8> {
 }
 
 // A lamp's file with a label in front, as every release has put it on the shelf.
-pub fn shelved_as(name: Str, file: [u8]) -> List<u8> {
-  label = bytes.encode(shelving.new_label(shelving.name_from(name) else panic("it's a name"), []))
+pub fn shelved_as(name: Str, file: [u8], number: Int = 1) -> List<u8> {
+  label = bytes.encode(ShelfLabel { name: name_from(name) else panic("it's a name"), number })
   concat([u32(label.size).le_bytes(), crc.crc32(0, label).le_bytes(), label, file])
 }

@@ -6,11 +6,10 @@ import worker
 import ./drawing/portrait { Portrait }
 import ./files
 import ./lamp_file
+import ./layout { shelf_folder }
 import ./locks
-import ./shelving { Entry, Label, Name, new_label, placing_of }
+import ./shelving { Entry, Name, new_label, placing_of }
 import ./workshop { Snapshot }
-
-const folder = "shelf/"
 
 pub type Look = unchecked | unreadable | sound(Frozen<Portrait>)
 
@@ -20,8 +19,8 @@ pub data Kept { entry: Entry, file: File?, look: Look = :unchecked }
 // The newest is first. It's none if storage is refused.
 fn list() -> List<Kept>? {
   var all = List<Kept>()
-  for (id, stored) in try await Storage.files(folder) {
-    (label, file) = await files.take_apart<Label>(stored) catch _ {
+  for (id, stored) in try await Storage.files(shelf_folder) {
+    (label, file) = await layout.read_shelved(stored) catch _ {
       all.push(Kept { entry: Entry { id, label: none }, file: none })
       continue
     }
@@ -42,7 +41,7 @@ pub type Keeping = done | taken(Entry) | full | failed
 
 // The shelf is looked at afresh, while no other tab can change it.
 pub fn keep(name: Name, lamp: Frozen<Snapshot>, agreed: Entry?) -> Keeping {
-  answer = await locks.alone(folder, () => await keep_in_turn(name, lamp.value, agreed))
+  answer = await locks.alone(layout.shelf_lock, () => await keep_in_turn(name, lamp.value, agreed))
   @changes += 1
   answer else :failed
 }
@@ -50,18 +49,22 @@ pub fn keep(name: Name, lamp: Frozen<Snapshot>, agreed: Entry?) -> Keeping {
 fn keep_in_turn(name: Name, lamp: Snapshot, agreed: Entry?) -> Keeping {
   shelf = await entries() else return :failed
   id: Text = match placing_of(name, shelf, agreed) {
-    :add => "{folder}{page.uuid()}"
+    :add => "{shelf_folder}{page.uuid()}"
     :replace(lost) => lost.id
     :ask_about(rival) => return :taken(rival)
     :refuse => return :full
   }
 
-  if await files.store(id, files.head_for(new_label(name, shelf)), lamp) { :done } else { :failed }
+  if await files.store(id, layout.shelved_head(new_label(name, shelf)), lamp) {
+    :done
+  } else {
+    :failed
+  }
 }
 
 // Returns false if storage is refused.
 pub fn remove(entry: Entry) -> Bool {
-  is_gone = await locks.alone(folder, () => await remove_in_turn(entry))
+  is_gone = await locks.alone(layout.shelf_lock, () => await remove_in_turn(entry))
   @changes += 1
   is_gone else false
 }
@@ -83,7 +86,7 @@ var changes = 0
 // The lamps whose looks are known to be right.
 var checked: List<Entry> = []
 
-live other_tabs = storage.watch(folder, on.outside_change: check_all_again())
+live other_tabs = storage.watch(shelf_folder, on.outside_change: check_all_again())
 
 pub fn check_all_again() {
   @checked = []

@@ -10,10 +10,10 @@ pub type Name = Text where 1 <= it.char_count() <= longest_name
 pub fn name_from(typed: Str) -> Name? { Name.of(unicode.trim(typed)) }
 
 // A lamp's number is higher than those of the lamps that were there before it.
-pub data Label is Bytes { name: Name, number: Int }
+pub data ShelfLabel is Bytes { name: Name, number: Int }
 
 // A kept lamp, and its key in storage. One whose label is damaged still takes up a place.
-pub data Entry { key id: Text, label: Label? }
+pub data Entry { key id: Text, label: ShelfLabel? }
 
 pub fn Entry.is_called(self, name: Str) -> Bool {
   @label is some(label) and unicode.name_key(label.name) == unicode.name_key(name)
@@ -42,13 +42,13 @@ pub fn placing_of(name: Str, shelf: [Entry], agreed: Entry?) -> Placing {
   }
 }
 
-pub fn new_label(name: Name, shelf: [Entry]) -> Label {
+pub fn new_label(name: Name, shelf: [Entry]) -> ShelfLabel {
   claim result.name == name
   claim every entry in shelf { (entry.label?.number else 0) < result.number }
 
   var newest = 0
   for entry in shelf { newest = max(newest, entry.label?.number else 0) }
-  Label { name, number: newest + 1 }
+  ShelfLabel { name, number: newest + 1 }
 }
 
 pub fn offered_name(shelf: [Entry]) -> Text {
