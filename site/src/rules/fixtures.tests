@@ -1,6 +1,7 @@
 // Small tanks and lamps for the other tests to share, and ways to measure their wax.
-import ./grid { Place, Point }
-import ./lamp { Lamp }
+import ./designs { Design }
+import ./grid { Place, Point, point }
+import ./lamp { Lamp, Spoonful }
 import ./pigments { Pigment, Shade }
 import ./tank { BlobId, Tank, Wax }
 
@@ -42,4 +43,14 @@ pub fn percent_of(box: Tank, places: [Place], pigment: Pigment) -> Int {
 // How many cells are just this color.
 pub fn cells_of(lamp: Lamp, shade: Shade) -> Int {
   lamp.tank.cells.count(cell => cell is :wax(wax) and wax.dye == shade.dye)
+}
+
+// Blobs 0 and 1 are spoonfuls that don't touch.
+pub fn pair() -> Lamp {
+  var lamp = Design.empty.build(1)
+  for x in [50.0, 78.0] {
+    _ = lamp.spoon(Spoonful { at: point(x, 100.0), shade: :rose })
+  }
+
+  lamp
 }

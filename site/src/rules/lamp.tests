@@ -1,9 +1,8 @@
 import ./audit { ancestors_of, expect_true_record, expect_whole_blobs, groups_of }
 import ./designs { Design }
 import ./finger { Touch }
-import ./fixtures { cells_of, percent_of, wax_places }
+import ./fixtures { cells_of, pair, percent_of, wax_places }
 import ./grid { point }
-import ./pigments { Pigment }
 
 fn run_seconds(edit lamp: Lamp, seconds: Int, power: F64 = 1.0) {
   for _ in 0..seconds * ticks_per_second { lamp.tick(power) }
@@ -396,107 +395,4 @@ test "a Classic with one blob painted is in step with an unpainted one after thr
   run_seconds(edit painted, 160)
   expect (painted.blobs.size, painted.tree.splits, painted.tree.mergers) == (7, 54, 55)
   expect_same_but_for_color(painted, plain)
-}
-
-// ## A lamp that's made again from its parts
-
-// Blobs 0 and 1 are spoonfuls that don't touch.
-fn pair() -> Lamp {
-  var lamp = Design.empty.build(1)
-  for x in [50.0, 78.0] {
-    _ = lamp.spoon(Spoonful { at: point(x, 100.0), shade: :rose })
-  }
-
-  lamp
-}
-
-test "a running lamp can be made again from its parts after any tick" {
-  set_time_limit(5m)
-  var lamp = each(Design.all).build(3)
-  for _ in 0..200 {
-    lamp.tick(2.0)
-    again = Lamp.restore(lamp.parts(), lamp.tree.origins)
-    expect again.tank == lamp.tank and again.heat == lamp.heat and again.heaters == lamp.heaters
-    expect again.tree == lamp.tree and again.blobs == lamp.blobs and again.ticks == lamp.ticks
-  }
-}
-
-fn flaw_after(spoil: fn(edit Parts)) -> Flaw? {
-  lamp = pair()
-  var parts = lamp.parts()
-  spoil(edit parts)
-  _ = Lamp.restore(parts, lamp.tree.origins) catch flaw { return flaw }
-  none
-}
-
-fn rose_of(blob: BlobId) -> Cell { :wax(Wax { dye: Shade.rose.dye, blob }) }
-
-test "impossible parts are refused" {
-  (in_first, in_liquid) = (grid.place(50, 100), grid.place(64, 60))
-  expect flaw_after((edit _) => {}) is none
-  expect flaw_after((edit it) => it.jars.gold += 1) == :totals
-  expect flaw_after((edit it) => it.cells[in_first] = :liquid) == :totals
-  expect flaw_after((edit it) => it.cells[in_first] = rose_of(1)) == :blobs_touch
-  expect flaw_after((edit it) => it.cells.swap(in_first, in_liquid)) == :blob_in_pieces
-  expect flaw_after((edit it) => it.cells[in_first] = rose_of(each(-1, 2))) == :tree
-  expect flaw_after((edit it) => it.coats.push(Coat { blob: each(-1, 2), shade: :jade })) == :tree
-  expect flaw_after((edit it) => it.cells.swap(in_first, 0)) == :glass
-  expect flaw_after((edit it) => it.outline = Design.globe.build(1).outline) == :glass
-  expect flaw_after((edit it) => it.heaters.push(Heater { at: point(8.0, 8.0) })) == :heaters
-  expect flaw_after((edit it) => it.heaters = List.filled(9, Heater { at: point(64.0, 60.0) }))
-    == :heaters
-  expect flaw_after((edit it) => it.degrees[in_first] = each(24.0, 76.0, F64.nan())) == :warmth
-  expect flaw_after((edit it) => it.degrees.truncate(9)) == :warmth
-  expect flaw_after((edit it) => it.ticks = each(-1, Int.max_value())) == :damaged
-}
-
-test "a vessel that's too small to draw is refused, and so is wax that overdraws a jar" {
-  tiny = Lamp(Outline([point(70.0, 60.0), point(70.0, 70.0)], true), 1)
-  expect Lamp.restore(tiny.parts(), []) fails Flaw.glass
-  expect flaw_after((edit it) => {
-    it.cells = it.cells.map(cell => if cell is :glass { cell } else { rose_of(0) })
-    it.jars.rose = 6000 * (2000 - it.cells.count(cell => cell.is_wax()))
-  }) == :totals
-}
-
-test "wax whose blob has ended is refused" {
-  lamp = pair()
-  expect Lamp.restore(lamp.parts(), lamp.tree.origins + [Origin.merger(0, 1)]) fails Flaw.tree
-}
-
-// The rules of a tree, put plainly. Returns how many blobs have split, if they all hold.
-fn splits_if_sound(origins: [Origin]) -> Int? {
-  var splits = 0
-  for id, origin in origins {
-    if origin.parents().any(parent => not (0 <= parent < id)) { return none }
-    if origin is :merger(first, second) and first == second { return none }
-
-    children = List.filled_by(origins.size, it => it).filter(it => origins[it].parents().has(id))
-    if children.is_empty() or (children is [only] and origins[only] is :merger(_, _)) { continue }
-
-    are_in_a_row = children[children.size - 1] - children[0] + 1 == children.size
-    are_pieces = children.all(child => origins[child] == :split(id))
-    if children.size < 2 or not are_in_a_row or not are_pieces { return none }
-    splits += 1
-  }
-
-  splits
-}
-
-test "of all the small trees, just the sound ones are accepted" {
-  set_time_limit(2m)
-  choices: [Origin; _] = [
-    :spoon(:rose, 0), :split(-1), :split(0), :split(1), :split(2), :merger(0, 1), :merger(1, 1),
-    :merger(2, 1), :merger(3, 2), :merger(0, 9),
-  ]
-
-  var accepted = 0
-  for number in 0..100_000 {
-    origins = [Origin.spoon(:gold, 0)] + "{number}".bytes.map(digit => choices[digit - '0'])
-    splits = Family.restore(origins)?.splits
-    expect splits == splits_if_sound(origins)
-    if splits is not none { accepted += 1 }
-  }
-
-  expect accepted >= 10
 }
