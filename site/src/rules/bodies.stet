@@ -2,7 +2,8 @@
 // belongs to.
 import ./grid { Place }
 import ./paths { are_connected, are_joined }
-import ./tank { Cells }
+import ./pigments { Shade }
+import ./tank { Cell, Cells, Wax }
 
 const no_body = -1
 
@@ -70,6 +71,13 @@ fn flood(cells: Cells, edit numbers: List<Int>, start: Place, number: Size) {
       }
     }
   }
+}
+
+// A sketch of some wax, for finding its bodies.
+pub fn sketch_of(places: [Place]) -> Cells {
+  var cells = List.filled(grid.area, Cell.liquid)
+  for at in places { cells[at] = :wax(Wax { dye: Shade.rose.dye, blob: 0 }) }
+  cells
 }
 
 // Two places of wax have the same number just when they're connected.

@@ -2,6 +2,7 @@
 import ./designs { Design }
 import ./grid { Place, Point, point }
 import ./lamp { Lamp, Spoonful }
+import ./outline { Outline }
 import ./pigments { Pigment, Shade }
 import ./tank { BlobId, Tank, Wax }
 
@@ -53,4 +54,13 @@ pub fn pair() -> Lamp {
   }
 
   lamp
+}
+
+// Two vessels, each of which is this far from the axis.
+pub fn twins_apart(distance: F64) -> Outline {
+  x = 64.0 + distance
+  Outline(
+    [point(x, 50.0), point(100.0, 50.0), point(100.0, 130.0), point(x, 130.0), point(x, 55.0)],
+    true,
+  )
 }

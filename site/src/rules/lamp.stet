@@ -1,10 +1,11 @@
-// A whole lamp: what it does in each tick, and what a person can do to it.
+// A whole lamp: what's always true of it, what it does in each tick, and what a person can do to
+// it. restoring.stet is the rest of this module, and makes a lamp again from what was stored.
 import random { Rng }
 import ./blending
 import ./blobs { Blob }
-import ./bodies { Bodies }
 import ./census
 import ./cohesion { smallest_drop }
+import ./crumbs { crumbs_in, without_crumbs }
 import ./family { Family, Origin }
 import ./finger { Finger }
 import ./flaws { Flaw }
@@ -14,9 +15,10 @@ import ./heaters { Heater, Heaters, most_heaters }
 import ./outline { Outline }
 import ./paths { has_whole_blobs }
 import ./pigments { Mix, Pigment, Shade }
+import ./pouring { pour_pieces }
 import ./tank {
-  BlobId, Cell, Cells, Tank, Wax, has_blob, has_the_same_glass, has_the_same_sizes, holds_the_same,
-  is_sealed, only_adds_blobs, only_lacks_wax, wax_in, only_recolors, is_wholly, has_paint_for,
+  BlobId, Cell, Cells, Tank, Wax, has_the_same_glass, has_the_same_sizes, holds_the_same, is_sealed,
+  only_adds_blobs, only_lacks_wax, wax_in, only_recolors, is_wholly, has_paint_for,
 }
 import ./warmth { Warmth, room_degrees }
 
@@ -30,12 +32,6 @@ const fewest_vessel_cells = 600
 
 // No lamp has run for this long, which is over a million years. Sums on ticks below it are safe.
 pub const most_ticks = 1_000_000_000_000_000
-
-pub data Spoonful { at: Point, shade: Shade, radius: F64 = spoon_radius, degrees: F64 = 30.0 }
-
-pub type Pouring = poured | no_room | jar_is_empty
-
-pub type Painting = painted | no_wax | already_that_color | too_little_paint
 
 // One painting that a lamp has had.
 pub data Coat { blob: BlobId, shade: Shade }
@@ -72,8 +68,10 @@ pub type Lamp {
   // So is a split, since no two of its pieces are in the same blob when that tick or tool is over.
   claim every method { @tree.has_no_false_splits(@tank, old @tree.origins.size) }
 
-// So between steps each blob is a whole body, and is connected by its own wax alone.
-pub proof fn blobs_are_bodies(lamp: Lamp, a: Place, b: Place) {
+// This is the proof that each blob is one connected piece: two cells of wax are in the same blob
+// just when a path of wax joins them. Nothing needs to call it, since it's proved for every lamp
+// there is.
+pub proof fn each_blob_is_one_piece(lamp: Lamp, a: Place, b: Place) {
   require lamp.tank.cells[a].is_wax()
   claim (lamp.tank.cells[a].blob() == lamp.tank.cells[b].blob())
     == paths.are_connected(lamp.tank.cells, a, b)
@@ -87,6 +85,20 @@ pub fn Lamp.new(shape: Outline, seed: Int) -> Lamp {
   for at in 0..grid.area { vessel.clear(at, is_inside: shape.holds(at)) }
   Lamp { outline: shape, tank: vessel, rng: random.new(seed) }
 }
+
+pub fn Lamp.cell_at(self, at: Point) -> Cell {
+  if grid.place_at(at) is some(place) { @tank.cells[place] } else { :glass }
+}
+
+// The pigments that will blend into the others, for want of a heater to gather them.
+pub fn Lamp.missing_tints(self) -> List<Pigment> {
+  held = Pigment.all.filter(pigment => @tank.holds(pigment))
+  if held.size < 2 { return [] }
+
+  held.filter(pigment => not @heaters.all.any(heater => heater.tint == pigment))
+}
+
+// ## What the lamp does by itself
 
 // `power` is 0 when the heaters are off, and 1 as a rule.
 pub fn Lamp.tick(edit self, power: F64 = 1.0, finger: Finger? = none) {
@@ -116,19 +128,9 @@ pub fn Lamp.tick(edit self, power: F64 = 1.0, finger: Finger? = none) {
   @ticks += 1
 }
 
-pub fn Lamp.cell_at(self, at: Point) -> Cell {
-  if grid.place_at(at) is some(place) { @tank.cells[place] } else { :glass }
-}
+// ## What a person does
 
 pub fn Lamp.set_heaters(edit self, all: [Heater]) { @heaters = Heaters(all) }
-
-// The pigments that will blend into the others, for want of a heater to gather them.
-pub fn Lamp.missing_tints(self) -> List<Pigment> {
-  held = Pigment.all.filter(pigment => @tank.holds(pigment))
-  if held.size < 2 { return [] }
-
-  held.filter(pigment => not @heaters.all.any(heater => heater.tint == pigment))
-}
 
 // Swaps the glass for another, unless that's too small. Wax that's left outside goes back in the
 // jars, and a heater moves to the nearest place inside.
@@ -148,7 +150,7 @@ pub fn Lamp.reshape(edit self, shape: Outline) -> Bool {
   }
 
   @outline = shape
-  @blobs = tidy_up(edit @tank, edit @tree, @heat)
+  @blobs = sweep_and_take_census(edit @tank, edit @tree, @heat)
   @set_heaters(@heaters.all.map(heater => Heater { ..heater, at: @nearest_inside(heater.at) }))
   true
 }
@@ -161,6 +163,10 @@ fn Lamp.nearest_inside(self, at: Point) -> Point {
   nearest = inside.min_by(other => (other - at).length_squared().to_int_clamped())
   nearest else panic("a vessel isn't empty")
 }
+
+pub data Spoonful { at: Point, shade: Shade, radius: F64 = spoon_radius, degrees: F64 = 30.0 }
+
+pub type Pouring = poured | no_room | jar_is_empty
 
 // Fills the liquid under the spoon with wax, if the jars have enough for all of it.
 pub fn Lamp.spoon(edit self, spoonful: Spoonful) -> Pouring {
@@ -178,94 +184,14 @@ pub fn Lamp.spoon(edit self, spoonful: Spoonful) -> Pouring {
   places = without_crumbs(@tank, room)
   if places.is_empty() { return :no_room }
 
-  pour_pieces(edit @tank, edit @tree, places, spoonful)
+  pour_pieces(edit @tank, edit @tree, places, spoonful.shade, spoonful.at)
   for at in places { @heat.bring_toward(at, spoonful.degrees, 1.0) }
   census.update(edit @tank, edit @tree)
   @blobs = blobs.measure(@tank, @heat)
   :poured
 }
 
-// Leaves out the places where wax would make only a crumb, as it can beyond a wall of glass.
-fn without_crumbs(vessel: Tank, room: [Place]) -> List<Place> {
-  claim every at in result { room.has(at) }
-
-  // Wax that touches is about to merge, so it's measured together.
-  crumbs = crumbs_in(sketch_of(grid.places_where(at => vessel.cells[at].is_wax()) + room))
-  room.filter(at => not crumbs.has(at))
-}
-
-// A sketch of some wax, for finding its bodies.
-fn sketch_of(places: [Place]) -> Cells {
-  var cells = List.filled(grid.area, Cell.liquid)
-  for at in places { cells[at] = :wax(Wax { dye: Shade.rose.dye, blob: 0 }) }
-  cells
-}
-
-// Glass or wax may divide a spoonful, and then each piece enters the tree as a spoonful of its own.
-fn pour_pieces(edit vessel: Tank, edit tree: Family, places: [Place], spoonful: Spoonful) {
-  proved require tree.accounts_for(vessel) and has_whole_blobs(vessel.cells)
-  claim tree.accounts_for(vessel) and has_whole_blobs(vessel.cells)
-  claim tree.grew_from(old tree) and tree.splits == old tree.splits
-  claim every blob in old tree.origins.size..tree.origins.size {
-    tree.origins[blob] is :spoon(_, _) and has_blob(vessel, blob)
-  }
-
-  claim only_adds_blobs(vessel, old vessel, old tree.origins.size)
-
-  sketch = sketch_of(places)
-  found = bodies.find(sketch)
-  first = tree.origins.size
-  for piece in 0..found.starts.size {
-    invariant tree.origins.size == first + piece
-    invariant every blob in first..first + piece { tree.origins[blob] is :spoon(_, _) }
-
-    _ = tree.record_spoonful(spoonful.shade, column_of(found, piece, spoonful.at))
-  }
-
-  for at in 0..grid.area {
-    invariant every place: Place {
-      if place < at and sketch[place].is_wax() {
-        (old vessel).cells[place] is :liquid
-          and vessel.cells[place].blob() == first + found.numbers[place]
-      } else {
-        vessel.cells[place] == (old vessel).cells[place]
-      }
-    }
-
-    if not sketch[at].is_wax() { continue }
-
-    is_poured = vessel.pour(at, Wax { dye: spoonful.shade.dye, blob: first + found.numbers[at] })
-    if not is_poured { panic("the place is liquid, and the jars have enough") }
-  }
-
-  prove every blob in first..tree.origins.size { has_blob(vessel, blob) } by {
-    prove vessel.cells[found.starts[blob - first]].blob() == blob
-  }
-
-  // A new blob is connected through the start of its piece, and an old one as it was.
-  prove paths.keeps_joins(vessel.cells, sketch)
-    and paths.keeps_joins(vessel.cells, old vessel.cells)
-  prove every a: Place {
-    every b: Place {
-      if vessel.cells[a].is_wax() and vessel.cells[a].blob() == vessel.cells[b].blob() {
-        paths.are_connected(vessel.cells, a, b)
-      }
-    }
-  } by {
-    if sketch[a].is_wax() {
-      paths.meet(sketch, found.starts[found.numbers[a]], a, b)
-      paths.lasts(vessel.cells, sketch, a, b)
-    }
-  }
-}
-
-// A whole spoonful is recorded at the spoon's column, and a piece of one at its own middle.
-fn column_of(found: Bodies, piece: Int, spoon: Point) -> Int {
-  if found.starts.size == 1 { return spoon.x.to_int_clamped(0, grid.width) }
-
-  own = grid.places_where(at => found.numbers[at] == piece)
-  (own.sum(at => grid.center(at).x) / F64(own.size)).to_int_clamped(0, grid.width)
-}
+pub type Painting = painted | no_wax | already_that_color | too_little_paint
 
 // Turns the whole blob at a point one color, if the jars have enough for all of it.
 pub fn Lamp.paint(edit self, at: Point, shade: Shade) -> Painting {
@@ -317,12 +243,12 @@ pub fn Lamp.scoop(edit self, from: Point, to: Point) {
     }
   }
 
-  @blobs = tidy_up(edit @tank, edit @tree, @heat)
+  @blobs = sweep_and_take_census(edit @tank, edit @tree, @heat)
 }
 
 // A tool can leave crumbs that are too small to see, so those go back in the jars before the census
 // can count them. Returns the blobs that remain.
-fn tidy_up(edit vessel: Tank, edit tree: Family, heat: Warmth) -> List<Blob> {
+fn sweep_and_take_census(edit vessel: Tank, edit tree: Family, heat: Warmth) -> List<Blob> {
   proved require tree.accounts_for(vessel)
   claim tree.accounts_for(vessel) and not census.has_contact(vessel)
   claim has_the_same_glass(vessel, old vessel) and has_whole_blobs(vessel.cells)
@@ -337,20 +263,4 @@ fn tidy_up(edit vessel: Tank, edit tree: Family, heat: Warmth) -> List<Blob> {
 
   census.update(edit vessel, edit tree)
   blobs.measure(vessel, heat)
-}
-
-// The places of all the wax that's in bodies too small to be drops.
-fn crumbs_in(cells: Cells) -> List<Place> {
-  claim every at in result { cells[at].is_wax() }
-
-  found = bodies.find(cells)
-  var sizes = List.filled(found.starts.size, 0), wax = List<Place>()
-  for at in 0..grid.area {
-    if not cells[at].is_wax() { continue }
-
-    sizes[found.numbers[at]] += 1
-    wax.push(at)
-  }
-
-  wax.filter(at => sizes[found.numbers[at]] < smallest_drop)
 }

@@ -1,7 +1,7 @@
-import ./audit { ancestors_of, expect_true_record, expect_whole_blobs, groups_of }
+import ./audit { ancestors_of, expect_true_record, expect_whole_blobs }
 import ./designs { Design }
 import ./finger { Touch }
-import ./fixtures { cells_of, pair, percent_of, wax_places }
+import ./fixtures { cells_of, pair, percent_of, twins_apart, wax_places }
 import ./grid { point }
 
 fn run_seconds(edit lamp: Lamp, seconds: Int, power: F64 = 1.0) {
@@ -14,15 +14,6 @@ fn contents(lamp: Lamp) -> (Int, List<Int>) {
   (
     cells.count(cell => cell.is_wax()),
     Pigment.all.map(pigment => cells.sum(cell => cell.grains(pigment))),
-  )
-}
-
-// Two vessels, each of which is this far from the axis.
-fn twins_apart(distance: F64) -> Outline {
-  x = 64.0 + distance
-  Outline(
-    [point(x, 50.0), point(100.0, 50.0), point(100.0, 130.0), point(x, 130.0), point(x, 55.0)],
-    true,
   )
 }
 
@@ -39,20 +30,6 @@ test "in each design, blobs split and merge and the wax is all kept" {
 
   expect lamp.tree.splits >= 3 and lamp.tree.mergers >= first_mergers + 3
   expect blobs_seen / 60 >= 4
-}
-
-test "after every tick, each blob is one piece and the tree says what happened" {
-  set_time_limit(5m)
-  var lamp = each(Design.classic, Design.gourd, Design.globe, Design.trident).build(2)
-  first_mergers = lamp.tree.mergers
-  for _ in 0..30 * ticks_per_second {
-    earlier = copy lamp
-    lamp.tick(2.0)
-    expect_whole_blobs(lamp)
-    expect_true_record(earlier, lamp)
-  }
-
-  expect lamp.tree.splits >= 3 and lamp.tree.mergers >= first_mergers + 3
 }
 
 test "wax in the corners of the largest vessel stays inside the glass" {
@@ -81,6 +58,8 @@ test "cold wax rises from a heater, and sinks again when it's turned off" {
   expect lamp.blobs.all(blob => blob.middle.y > 135.0)
 }
 
+// ## Colors
+
 test "two colors blend when their blobs join" {
   set_time_limit(2m)
   var lamp = Design.empty.build(1)
@@ -107,90 +86,30 @@ test "with plain heaters, a blob keeps its own pigment until it splits or merges
   }
 }
 
-test "a spoonful needs liquid to go in, and enough wax in its jars" {
+test "tinted heaters sort the pigments only while they're on" {
   var lamp = Design.empty.build(1)
-  expect lamp.spoon(Spoonful { at: point(3.0, 3.0), shade: :rose }) == :no_room
-  expect lamp.spoon(Spoonful { at: point(64.0, 90.0), shade: :rose, radius: 26.0 }) == :jar_is_empty
-  expect lamp.tree.origins.is_empty() and lamp.tank.wax_count() == 0
-
-  expect lamp.spoon(Spoonful { at: point(64.0, 90.0), shade: :jade }) == :poured
-  mix = Shade.jade.dye.times(156)
-  expect lamp.blobs == [Blob { id: 0, cells: 156, middle: point(64.0, 90.0), degrees: 30.0, mix }]
+  (left, right, power) = (point(45.0, 154.0), point(83.0, 154.0), each(0.0, 1.0))
+  lamp.set_heaters([Heater { at: left, tint: :rose }, Heater { at: right, tint: :azure }])
+  for at in [left, right] { _ = lamp.spoon(Spoonful { at, shade: :violet }) }
+  run_seconds(edit lamp, 2, power: power)
+  rose = percent_of(lamp.tank, wax_places(lamp.tank).filter(at => grid.column(at) < 64), :rose)
+  expect if power == 0.0 { rose == 50 } else { rose > 70 }
 }
 
-test "a scoop cuts a blob in two, and leaves no crumbs" {
-  var lamp = Design.empty.build(1)
-  _ = lamp.spoon(Spoonful { at: point(64.0, 90.0), shade: :ember, radius: 12.0 })
-  lamp.scoop(point(64.0, 60.0), point(64.0, 120.0))
-  expect lamp.tree.origins[1..] == [:split(0), :split(0)] and lamp.blobs.size == 2
+// ## The family tree
 
-  // This misses a sliver at the left.
-  lamp.scoop(point(58.0, 60.0), point(58.0, 120.0))
-  expect lamp.blobs.map(blob => (blob.id, blob.cells)) == [(2, lamp.tank.wax_count())]
-}
-
-test "a scoop that leaves one blob and a crumb records no split" {
-  var lamp = Design.empty.build(1)
-  _ = lamp.spoon(Spoonful { at: point(64.0, 90.0), shade: :rose })
-  lamp.scoop(point(63.0, 70.0), point(63.0, 110.0))
-  expect lamp.blobs.size == 1 and lamp.tree.origins == [:spoon(:rose, 64)]
-}
-
-test "a spoonful that would make only crumbs is refused" {
-  var lamp = Lamp(twins_apart(5.0), 1)
-  expect lamp.spoon(Spoonful { at: point(64.0, 90.0), shade: :rose }) == :no_room
-  expect lamp.tree.origins.is_empty() and lamp.tank.wax_count() == 0
-}
-
-// Two chambers, with a wall between them that's two cells thick.
-fn walled_lamp() -> Lamp {
-  corners = [(65.0, 60.0), (105.0, 60.0), (105.0, 150.0), (65.0, 150.0), (65.0, 60.0)]
-  Lamp(Outline(corners.map(((x, y)) => point(x, y)), true), 1)
-}
-
-// The color of each of a blob's ancestors, or none if it isn't a spoonful.
-fn shades_behind(lamp: Lamp, blob: BlobId) -> List<Shade?> {
-  ancestors_of(lamp.tree, blob).map(id => {
-    if lamp.tree.origins[id] is :spoon(shade, _) { some(shade) } else { none }
-  })
-}
-
-test "a spoonful across a wall doesn't merge the blobs on its two sides" {
-  var lamp = walled_lamp()
-  for (x, shade) in [(52.0, Shade.rose), (76.0, Shade.azure), (64.0, Shade.gold)] {
-    expect lamp.spoon(Spoonful { at: point(x, 110.0), shade }) == :poured
-  }
-
-  [left, right] = lamp.blobs else panic("there's a blob in each chamber")
-  expect (left.cells, right.cells, lamp.tree.splits, lamp.tree.mergers) == (208, 208, 0, 2)
-  expect shades_behind(lamp, left.id) == [:rose, :gold]
-  expect shades_behind(lamp, right.id) == [:azure, :gold]
-  expect not ancestors_of(lamp.tree, left.id).any(id => ancestors_of(lamp.tree, right.id).has(id))
-}
-
-test "a spoonful across a wall is two spoonfuls, and not a split" {
-  var lamp = walled_lamp()
-  expect lamp.spoon(Spoonful { at: point(64.0, 110.0), shade: :gold }) == :poured
-  expect lamp.blobs.map(blob => (blob.id, blob.cells)) == [(0, 64), (1, 64)]
-  expect lamp.tree.origins == [:spoon(:gold, 60), :spoon(:gold, 67)]
-  expect (lamp.tree.splits, lamp.tree.mergers) == (0, 0)
-}
-
-test "wherever it falls, each piece of a spoonful is a spoonful, and none is a split" (
-  offsets: [(i8, i8); 4],
-) {
+test "after every tick, each blob is one piece and the tree says what happened" {
   set_time_limit(5m)
-  var lamp = walled_lamp()
-  for (x, y) in offsets {
+  var lamp = each(Design.classic, Design.gourd, Design.globe, Design.trident).build(2)
+  first_mergers = lamp.tree.mergers
+  for _ in 0..30 * ticks_per_second {
     earlier = copy lamp
-    _ = lamp.spoon(Spoonful { at: point(64.0 + F64(x % 12), 110.0 + F64(y % 12)), shade: :gold })
-    added = groups_of(wax_places(lamp.tank).filter(at => earlier.tank.cells[at] is :liquid))
-    origins = lamp.tree.origins[earlier.tree.origins.size..]
-    expect origins.count(origin => origin is :spoon(_, _)) == added.size and lamp.tree.splits == 0
-    expect lamp.tree.mergers - earlier.tree.mergers
-      == earlier.blobs.size + added.size - lamp.blobs.size
-    expect lamp.blobs.all(blob => blob.cells >= smallest_drop)
+    lamp.tick(2.0)
+    expect_whole_blobs(lamp)
+    expect_true_record(earlier, lamp)
   }
+
+  expect lamp.tree.splits >= 3 and lamp.tree.mergers >= first_mergers + 3
 }
 
 // A design that has run untouched, just before and just after one of its ticks.
@@ -262,16 +181,6 @@ test "glass that's drawn through a blob splits it" {
   expect lamp.reshape(twins_apart(4.0))
   expect lamp.tree.origins[1..] == [:split(0), :split(0)]
   expect_whole_blobs(lamp)
-}
-
-test "tinted heaters sort the pigments only while they're on" {
-  var lamp = Design.empty.build(1)
-  (left, right, power) = (point(45.0, 154.0), point(83.0, 154.0), each(0.0, 1.0))
-  lamp.set_heaters([Heater { at: left, tint: :rose }, Heater { at: right, tint: :azure }])
-  for at in [left, right] { _ = lamp.spoon(Spoonful { at, shade: :violet }) }
-  run_seconds(edit lamp, 2, power: power)
-  rose = percent_of(lamp.tank, wax_places(lamp.tank).filter(at => grid.column(at) < 64), :rose)
-  expect if power == 0.0 { rose == 50 } else { rose > 70 }
 }
 
 // ## Painting
