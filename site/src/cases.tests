@@ -75,7 +75,7 @@ pub fn jars(shop: Workshop) -> List<Int> {
 pub fn are_the_same(a: Snapshot, b: Snapshot) -> Bool {
   (one, other) = (a.lamp, b.lamp)
   (one.outline == other.outline and one.heaters == other.heaters and a.heat == b.heat)
-    and (one.tank == other.tank and one.heat == other.heat and one.blobs == other.blobs)
+    and (one.tank == other.tank and one.warmth == other.warmth and one.blobs == other.blobs)
     and (one.tree == other.tree and one.ticks == other.ticks and one.coats == other.coats)
     and (a.ribbon == b.ribbon and a.ribbon.strands.keys() == b.ribbon.strands.keys())
 }

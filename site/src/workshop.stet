@@ -36,7 +36,8 @@ pub fn Recipe.new(lamp: Lamp) -> Recipe {
   }
 }
 
-// A lamp as it was at one moment. `first_recipe` is from when it was started, kept or opened.
+// A lamp as it was at one moment. `heat` is the Heat dial, and `first_recipe` is from when the lamp
+// was started, kept or opened.
 pub data Snapshot { lamp: Lamp, ribbon: Ribbon, heat: Int, first_recipe: Recipe }
 
 // A press that may turn out to be a step. hand.stet says how it goes with the hand's grip.

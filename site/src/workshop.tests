@@ -35,7 +35,7 @@ test "whatever a person does, the wax is all there and each blob has a strand" (
     expect_whole_blobs(shop.lamp)
     expect shop.lamp.blobs.all(blob => blob.cells >= 24)
     expect shop.lamp.heaters.all.all(heater => shop.lamp.cell_at(heater.at) is not :glass)
-    expect shop.lamp.heat.degrees.all(degrees => 25.0 <= degrees <= 75.0)
+    expect shop.lamp.warmth.degrees.all(degrees => 25.0 <= degrees <= 75.0)
     expect shop.ribbon.strands.values().map(strand => strand.origin) == shop.lamp.tree.origins
   }
 }
@@ -72,7 +72,7 @@ test "the heat dial sets how fast a heater warms" {
     var shop = Workshop(:empty, 1)
     _ = shop.apply(:gesture(:press(point(64.0, 90.0))), Settings { tool: :heater })
     shop.advance(0.05, Settings { heat })
-    shop.lamp.heat.degrees[grid.place(64, 90)].round()
+    shop.lamp.warmth.degrees[grid.place(64, 90)].round()
   })
 
   expect warmed == [25.0, 26.0, 27.0]
@@ -126,9 +126,9 @@ test "a painted blob's strand has the new color from the present on, and the old
 }
 
 // The strands that have some part between two ticks, with their marks.
-fn strands_between(tree: Ribbon, from: Int, until: Int) -> List<(BlobId, Spot)> {
+fn strands_between(ribbon: Ribbon, from: Int, until: Int) -> List<(BlobId, Spot)> {
   var found = List<(BlobId, Spot)>()
-  for id, strand in tree.strands {
+  for id, strand in ribbon.strands {
     if strand.stitches[0].tick <= until and strand.tip().tick >= from {
       found.push((id, strand.mark))
     }

@@ -25,11 +25,11 @@ data Knot { at: Vec2, mark: Mark }
 data Needlework { now: F64, length: F32, threads: List<Thread> = [], knots: List<Knot> = [] }
 
 // If a blob is being watched, all but it and its ancestors are dimmed.
-pub fn draw(canvas: HTMLCanvasElement, tree: Ribbon, now: F64, watched: BlobId?) {
+pub fn draw(canvas: HTMLCanvasElement, ribbon: Ribbon, now: F64, watched: BlobId?) {
   frame = Frame.new(canvas)
   blur = 100 / F32(frame.width)
   length = F32(frame.height) * blur
-  work = Needlework(tree, now, length, watched)
+  work = Needlework(ribbon, now, length, watched)
   unrolled = F32(now % 60_000.0 * units_per_tick)
   frame.render_to_screen(black, (edit pass) => {
     pass.camera = Camera2d { top_left: Vec2.zero(), size: vec2(100, length) }
@@ -49,13 +49,13 @@ pub fn draw(canvas: HTMLCanvasElement, tree: Ribbon, now: F64, watched: BlobId?)
   })
 }
 
-fn Needlework.new(tree: Ribbon, now: F64, length: F32, watched: BlobId?) -> Needlework {
+fn Needlework.new(ribbon: Ribbon, now: F64, length: F32, watched: BlobId?) -> Needlework {
   var work = Needlework { now, length }
-  lineage = watched.map(id => tree.lineage(id))
+  lineage = watched.map(id => ribbon.lineage(id))
 
   // The dimmed strands go underneath.
   for is_dimmed in [true, false] {
-    for id, strand in tree.strands {
+    for id, strand in ribbon.strands {
       if (lineage?.has(id) else true) != is_dimmed { work.add(strand, is_dimmed) }
     }
   }

@@ -9,9 +9,9 @@ fn blobs_of(ids: [BlobId]) -> List<Blob> {
 }
 
 // The marks that are drawn. The pieces of one split all draw the same one.
-fn marks_on(tree: Ribbon, now: Int) -> List<Knot> {
+fn marks_on(ribbon: Ribbon, now: Int) -> List<Knot> {
   var marks = List<Knot>()
-  for knot in Needlework(tree, F64(now), 10_000, none).knots {
+  for knot in Needlework(ribbon, F64(now), 10_000, none).knots {
     if not marks.has(knot) { marks.push(knot) }
   }
 
@@ -25,30 +25,30 @@ fn are_apart(marks: [Knot]) -> Bool {
 
 test "a merger that undoes a split within half a second is marked beside it" {
   origins: List<Origin> = [:spoon(:rose, 64), :split(0), :split(0), :merger(1, 2)]
-  var tree = Ribbon()
+  var ribbon = Ribbon()
   merged = 200 + each(1, 5, 10)
-  for tick in 0..200 { tree.follow(origins[..1], blobs_of([0]), tick) }
-  for tick in 200..merged { tree.follow(origins[..3], blobs_of([1, 2]), tick) }
-  tree.follow(origins, blobs_of([3]), merged)
+  for tick in 0..200 { ribbon.follow(origins[..1], blobs_of([0]), tick) }
+  for tick in 200..merged { ribbon.follow(origins[..3], blobs_of([1, 2]), tick) }
+  ribbon.follow(origins, blobs_of([3]), merged)
 
-  marks = marks_on(tree, merged)
+  marks = marks_on(ribbon, merged)
   expect marks.map(knot => knot.mark) == [:dot, :diamond, :ring] and are_apart(marks)
   expect (marks[2].at - marks[1].at).length() < 6
 }
 
 test "more marks at one moment than fit across the ribbon are all still shown" {
-  var tree = Ribbon()
-  tree.follow(List.filled(60, Origin.spoon(:rose, 64)), [], 0)
-  expect marks_on(tree, 0).size == 60 and are_apart(marks_on(tree, 0))
+  var ribbon = Ribbon()
+  ribbon.follow(List.filled(60, Origin.spoon(:rose, 64)), [], 0)
+  expect marks_on(ribbon, 0).size == 60 and are_apart(marks_on(ribbon, 0))
 }
 
 test "the newest length of a strand is drawn last, so a blob's new color shows at once" {
   origins: List<Origin> = [:spoon(:rose, 64)]
-  var tree = Ribbon()
-  for tick in 0..=21 { tree.follow(origins, blobs_of([0]), tick) }
-  tree.follow(origins, blobs_of([0]).map(blob => Blob { ..blob, mix: Shade.jade.dye }), 21)
+  var ribbon = Ribbon()
+  for tick in 0..=21 { ribbon.follow(origins, blobs_of([0]), tick) }
+  ribbon.follow(origins, blobs_of([0]).map(blob => Blob { ..blob, mix: Shade.jade.dye }), 21)
 
-  threads = Needlework(tree, 21.0, 10_000, none).threads
+  threads = Needlework(ribbon, 21.0, 10_000, none).threads
   expect threads.map(thread => thread.color)
     == (List.filled(20, Shade.rose) + [Shade.jade]).map(shade => colors.of_mix(shade.dye))
 }
@@ -60,20 +60,20 @@ test "however fast things happen, each has a mark of its own on the ribbon, whic
   events: [(MarkedEvent, u8, u8); 24],
 ) {
   set_time_limit(5m)
-  var tree = Ribbon(), made_up = History {}
+  var ribbon = Ribbon(), made_up = History {}
   var now = 0, earlier = List<Knot>()
   for (event, choice, gap) in events {
     made_up.add(event, choice)
     History { origins, alive } = made_up
-    tree.follow(origins, blobs_of(alive), now)
-    marks = marks_on(tree, 1000)
+    ribbon.follow(origins, blobs_of(alive), now)
+    marks = marks_on(ribbon, 1000)
     expect marks.size == earlier.size + 1 and marks[..earlier.size] == earlier
     expect are_apart(marks) and marks.all(knot => 2.4 < knot.at.x < 97.6)
 
     earlier = marks
     for _ in 0..gap % 8 {
       now += 1
-      tree.follow(origins, blobs_of(alive), now)
+      ribbon.follow(origins, blobs_of(alive), now)
     }
   }
 }

@@ -11,7 +11,7 @@ import ../rules/warmth { hottest_degrees, room_degrees, turning_degrees }
 pub fn upload(lamp: Lamp) -> Texture {
   pixels = List.filled_by(grid.area, at => {
     // The turning temperature is a whole byte, so rounding up leaves each cell on its side of it.
-    warmth = u32((lamp.heat.degrees[at] * 2.55).ceil().to_int_clamped(0, 255)) << 16
+    warmth = u32((lamp.warmth.degrees[at] * 2.55).ceil().to_int_clamped(0, 255)) << 16
     :wax(wax) = lamp.tank.cells[at] else return warmth
     (rose, gold) = (wax.dye.rose * 255 / grains_per_cell, wax.dye.gold * 255 / grains_per_cell)
     u32(rose) | (u32(gold) << 8) | warmth | (u32(wax.blob % 255 + 1) << 24)

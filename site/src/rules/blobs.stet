@@ -13,14 +13,14 @@ pub data Blob {
   mix: Mix = Mix {},
 }
 
-pub fn measure(tank: Tank, heat: Warmth) -> List<Blob> {
+pub fn measure(tank: Tank, warmth: Warmth) -> List<Blob> {
   var found = Map<BlobId, Blob>()
   for at, cell in tank.cells {
     :wax(wax) = cell else continue
     edit blob = found.get_or_insert(wax.blob, Blob { id: wax.blob })
     blob.cells += 1
     blob.middle += grid.center(at)
-    blob.degrees += heat.degrees[at]
+    blob.degrees += warmth.degrees[at]
     blob.mix = blob.mix.plus(wax.dye)
   }
 

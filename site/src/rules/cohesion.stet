@@ -41,13 +41,13 @@ fn all_bonds() -> List<Bond> {
 
 // How well the wax that's now at `wax` would be held at `at`, once `vacated` is liquid. It's 1 deep
 // inside a blob, and about a half at a flat edge.
-pub fn pull(tank: Tank, heat: Warmth, glow: [F64], wax: Place, at: Place, vacated: Place) -> F64 {
+pub fn pull(tank: Tank, warmth: Warmth, glow: [F64], wax: Place, at: Place, vacated: Place) -> F64 {
   proved require is_sealed(tank) and glow.size == grid.area
   proved require tank.cells[wax].is_wax() and tank.cells[at] is not :glass
   claim never panics
 
   :wax(own) = tank.cells[wax] else panic("only wax is pulled")
-  is_buoyant = heat.is_buoyant(wax)
+  is_buoyant = warmth.is_buoyant(wax)
   var sum = if is_buoyant { to_coil * glow[at] * glow[at] } else { 0.0 }
   for bond in bonds {
     near = at + bond.step
@@ -61,7 +61,7 @@ pub fn pull(tank: Tank, heat: Warmth, glow: [F64], wax: Place, at: Place, vacate
       } else {
         to_other_blob
       }
-      :wax(_) => if heat.is_buoyant(near) == is_buoyant { 1.0 } else { to_unlike_wax }
+      :wax(_) => if warmth.is_buoyant(near) == is_buoyant { 1.0 } else { to_unlike_wax }
     }
   }
 

@@ -23,7 +23,7 @@ pub fn Finger.lure(self, place: Place) -> F64 {
   strongest_lure * max(1.0 - (grid.center(place) - @at).length() / @touch.reach, 0.0)
 }
 
-pub fn Finger.change_warmth(self, tank: Tank, edit heat: Warmth) {
+pub fn Finger.change_warmth(self, tank: Tank, edit warmth: Warmth) {
   degrees = match @touch {
     :pull => return
     :warm => hottest_degrees
@@ -31,6 +31,6 @@ pub fn Finger.change_warmth(self, tank: Tank, edit heat: Warmth) {
   }
 
   for at in grid.disc(@at, @touch.reach) {
-    if tank.cells[at] is not :glass { heat.bring_toward(at, degrees, heat_per_tick) }
+    if tank.cells[at] is not :glass { warmth.bring_toward(at, degrees, heat_per_tick) }
   }
 }

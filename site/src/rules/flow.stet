@@ -19,7 +19,7 @@ const jitter = 0.05
 // Moves the wax for one tick.
 pub fn flow(
   edit tank: Tank,
-  edit heat: Warmth,
+  edit warmth: Warmth,
   glow: [F64],
   edit rng: Rng,
   finger: Finger? = none,
@@ -31,9 +31,9 @@ pub fn flow(
 
   // Cold wax is raised, or warm wax lowered, only where its pull on itself and a finger's come
   // within a jitter of favoring that.
-  claim before slide(now, warmth, line) {
-    if is_against_lift(warmth, line) {
-      gain_in_pull(now, warmth, glow, line) + gain_in_lure(finger, line) > -jitter
+  claim before slide(now, warmth_now, line) {
+    if is_against_lift(warmth_now, line) {
+      gain_in_pull(now, warmth_now, glow, line) + gain_in_lure(finger, line) > -jitter
     }
   }
 
@@ -48,7 +48,7 @@ pub fn flow(
     trace_line(edit line, tank, gap, Heading(rng.float() * tau), rng.float())
     if line.size < 2 { continue }
 
-    try_slide(edit tank, edit heat, glow, finger, line, resistance_to(line, edit rng))
+    try_slide(edit tank, edit warmth, glow, finger, line, resistance_to(line, edit rng))
   }
 }
 
@@ -61,7 +61,7 @@ fn resistance_to(line: [Place], edit rng: Rng) -> F64 {
 // Makes a slide if it gains more than this resistance, and leaves no crumb.
 fn try_slide(
   edit tank: Tank,
-  edit heat: Warmth,
+  edit warmth: Warmth,
   glow: [F64],
   finger: Finger?,
   line: [Place],
@@ -71,13 +71,13 @@ fn try_slide(
     and glow.size == grid.area
     and is_line(tank, line)
     and line.size >= 2
-  spec pulls = gain_in_pull(old tank, old heat, glow, line) + gain_in_lure(finger, line)
+  spec pulls = gain_in_pull(old tank, old warmth, glow, line) + gain_in_lure(finger, line)
   spec crumbles = cohesion.would_crumble(old tank, line[0], line[line.size - 1])
 
   // Lift never brings about a slide that goes against it, or stops one that goes with it. A slide
   // has been made if its gap is filled.
-  claim if is_against_lift(old heat, line) and tank.cells[line[0]].is_wax() { pulls > resistance }
-  claim if is_with_lift(old heat, line) and pulls > resistance and not crumbles {
+  claim if is_against_lift(old warmth, line) and tank.cells[line[0]].is_wax() { pulls > resistance }
+  claim if is_with_lift(old warmth, line) and pulls > resistance and not crumbles {
     tank.cells[line[0]].is_wax()
   }
 
@@ -86,12 +86,12 @@ fn try_slide(
   claim never panics
 
   gain = total_gain(
-    work_of_lift(heat, line),
-    gain_in_pull(tank, heat, glow, line),
+    work_of_lift(warmth, line),
+    gain_in_pull(tank, warmth, glow, line),
     gain_in_lure(finger, line),
   )
   if gain > resistance and not cohesion.would_crumble(tank, line[0], line[line.size - 1]) {
-    slide(edit tank, edit heat, line)
+    slide(edit tank, edit warmth, line)
   }
 }
 
@@ -193,33 +193,33 @@ fn trace_line(edit line: List<Place>, tank: Tank, gap: Place, heading: Heading, 
 }
 
 // What's gained from warmth and weight if each cell of wax moves to the place before it in a line.
-fn work_of_lift(heat: Warmth, line: [Place]) -> F64 {
+fn work_of_lift(warmth: Warmth, line: [Place]) -> F64 {
   // Raising cold wax never pays, and nor does lowering warm wax. The reverse never costs anything.
-  claim if is_against_lift(heat, line) { result <= 0.0 }
-  claim if is_with_lift(heat, line) { result >= 0.0 }
+  claim if is_against_lift(warmth, line) { result <= 0.0 }
+  claim if is_with_lift(warmth, line) { result >= 0.0 }
 
   var work = 0.0
   for index in 1..line.size {
     (from, to) = (line[index], line[index - 1])
-    if to == from - width { work += lift(heat.degrees[from]) }
-    if to == from + width { work -= lift(heat.degrees[from]) }
+    if to == from - width { work += lift(warmth.degrees[from]) }
+    if to == from + width { work -= lift(warmth.degrees[from]) }
   }
 
   work
 }
 
 // Whether a slide raises no wax that's above the turning temperature, and lowers none that's below.
-spec fn is_against_lift(heat: Warmth, line: [Place]) -> Bool {
+spec fn is_against_lift(warmth: Warmth, line: [Place]) -> Bool {
   every index in 1..line.size {
-    (degrees, climb) = (heat.degrees[line[index]], climb_at(line, index))
+    (degrees, climb) = (warmth.degrees[line[index]], climb_at(line, index))
     (climb <= 0 or degrees <= turning_degrees) and (climb >= 0 or degrees >= turning_degrees)
   }
 }
 
 // Whether a slide raises no wax that's below the turning temperature, and lowers none that's above.
-spec fn is_with_lift(heat: Warmth, line: [Place]) -> Bool {
+spec fn is_with_lift(warmth: Warmth, line: [Place]) -> Bool {
   every index in 1..line.size {
-    (degrees, climb) = (heat.degrees[line[index]], climb_at(line, index))
+    (degrees, climb) = (warmth.degrees[line[index]], climb_at(line, index))
     (climb <= 0 or degrees >= turning_degrees) and (climb >= 0 or degrees <= turning_degrees)
   }
 }
@@ -232,15 +232,15 @@ spec fn climb_at(line: [Place], index: Int) -> Int {
 }
 
 // Only the two ends of a line change a blob's shape.
-fn gain_in_pull(tank: Tank, heat: Warmth, glow: [F64], line: [Place]) -> F64 {
+fn gain_in_pull(tank: Tank, warmth: Warmth, glow: [F64], line: [Place]) -> F64 {
   proved require is_sealed(tank)
     and is_line(tank, line)
     and line.size >= 2
     and glow.size == grid.area
 
   (gap, first, last) = (line[0], line[1], line[line.size - 1])
-  cohesion.pull(tank, heat, glow, first, gap, last)
-    - cohesion.pull(tank, heat, glow, last, last, last)
+  cohesion.pull(tank, warmth, glow, first, gap, last)
+    - cohesion.pull(tank, warmth, glow, last, last, last)
 }
 
 fn gain_in_lure(finger: Finger?, line: [Place]) -> F64 {
@@ -251,7 +251,7 @@ fn gain_in_lure(finger: Finger?, line: [Place]) -> F64 {
   held.lure(line[0]) - held.lure(line[line.size - 1])
 }
 
-fn slide(edit tank: Tank, edit heat: Warmth, line: [Place]) {
+fn slide(edit tank: Tank, edit warmth: Warmth, line: [Place]) {
   proved require is_line(tank, line)
   claim holds_the_same(tank, old tank) and has_the_same_glass(tank, old tank)
   claim has_the_same_sizes(tank, old tank)
@@ -260,7 +260,7 @@ fn slide(edit tank: Tank, edit heat: Warmth, line: [Place]) {
   // Each cell of wax moves by one place, with its label, its color and its warmth.
   claim every index in 1..line.size {
     tank.cells[line[index - 1]] == (old tank).cells[line[index]]
-      and identical(heat.degrees[line[index - 1]], (old heat).degrees[line[index]])
+      and identical(warmth.degrees[line[index - 1]], (old warmth).degrees[line[index]])
   }
 
   claim tank.cells[line[line.size - 1]] is :liquid
@@ -269,17 +269,17 @@ fn slide(edit tank: Tank, edit heat: Warmth, line: [Place]) {
   for index in 1..line.size {
     invariant every done in 1..index {
       tank.cells[line[done - 1]] == (old tank).cells[line[done]]
-        and identical(heat.degrees[line[done - 1]], (old heat).degrees[line[done]])
+        and identical(warmth.degrees[line[done - 1]], (old warmth).degrees[line[done]])
     }
 
     // The gap travels along the line, just behind the wax that's still to move.
     invariant tank.cells[line[index - 1]] is :liquid
     invariant every later in index..line.size {
       tank.cells[line[later]] == (old tank).cells[line[later]]
-        and identical(heat.degrees[line[later]], (old heat).degrees[line[later]])
+        and identical(warmth.degrees[line[later]], (old warmth).degrees[line[later]])
     }
 
     tank.swap(line[index], line[index - 1])
-    heat.swap(line[index], line[index - 1])
+    warmth.swap(line[index], line[index - 1])
   }
 }

@@ -4,12 +4,12 @@ const middle = grid.point(40.0, 40.0)
 
 // Where some wax has got to after it has been kept at one temperature.
 fn after_flowing(wax: [Place], degrees: F64, ticks: Int) -> List<Place> {
-  var box = box_of_liquid(), heat = Warmth(), rng = random.new(1)
+  var box = box_of_liquid(), warmth = Warmth(), rng = random.new(1)
   fill(edit box, wax)
-  for at in wax { heat.bring_toward(at, degrees, 1.0) }
+  for at in wax { warmth.bring_toward(at, degrees, 1.0) }
 
   no_glow = List.filled(grid.area, 0.0)
-  for _ in 0..ticks { flow(edit box, edit heat, no_glow, edit rng) }
+  for _ in 0..ticks { flow(edit box, edit warmth, no_glow, edit rng) }
   wax_places(box)
 }
 
@@ -32,25 +32,25 @@ test "a bar of wax pulls itself round" {
 }
 
 test "a slide moves each cell of a line by one place, with its warmth" {
-  var box = box_of_liquid(), heat = Warmth(), line = List<Place>()
+  var box = box_of_liquid(), warmth = Warmth(), line = List<Place>()
   fill(edit box, rectangle(21, 20, 24, 21))
-  heat.bring_toward(grid.place(23, 20), 60.0, 1.0)
+  warmth.bring_toward(grid.place(23, 20), 60.0, 1.0)
   trace_line(edit line, box, grid.place(20, 20), Heading(0.0), 0.5)
-  slide(edit box, edit heat, line)
+  slide(edit box, edit warmth, line)
   expect wax_places(box) == rectangle(20, 20, 23, 21)
-  expect line.map(at => heat.degrees[at]) == [25.0, 25.0, 60.0, 25.0]
+  expect line.map(at => warmth.degrees[at]) == [25.0, 25.0, 60.0, 25.0]
 }
 
 test "where the pull just breaks even, a slide goes up if it's warm and down if it's cold" {
   (degrees, is_upward) = (each(25.0, 39.9, 40.0, 40.1, 75.0), each(true, false))
-  var box = box_of_liquid(), heat = Warmth()
+  var box = box_of_liquid(), warmth = Warmth()
   fill(edit box, rectangle(20, 20, 26, 26))
-  for at in wax_places(box) { heat.bring_toward(at, degrees, 1.0) }
+  for at in wax_places(box) { warmth.bring_toward(at, degrees, 1.0) }
 
   line = if is_upward { rectangle(22, 19, 23, 26) } else { rectangle(22, 20, 23, 27).reversed() }
   no_glow = List.filled(grid.area, 0.0)
-  pull = gain_in_pull(box, heat, no_glow, line)
-  try_slide(edit box, edit heat, no_glow, none, line, pull)
+  pull = gain_in_pull(box, warmth, no_glow, line)
+  try_slide(edit box, edit warmth, no_glow, none, line, pull)
   expect box.cells[line[0]].is_wax() == if is_upward { degrees > 40.0 } else { degrees < 40.0 }
 }
 
@@ -59,17 +59,17 @@ test "where the pull just breaks even, a mixed line goes the way that its lifts 
   offsets: [i8; 6],
   is_upward: Bool,
 ) {
-  var box = box_of_liquid(), heat = Warmth()
+  var box = box_of_liquid(), warmth = Warmth()
   fill(edit box, rectangle(20, 20, 26, 26))
   above_turning = offsets.map(offset => Int(offset) % 16)
   for index, at in rectangle(22, 20, 23, 26) {
-    heat.bring_toward(at, F64(40 + above_turning[index]), 1.0)
+    warmth.bring_toward(at, F64(40 + above_turning[index]), 1.0)
   }
 
   line = if is_upward { rectangle(22, 19, 23, 26) } else { rectangle(22, 20, 23, 27).reversed() }
   no_glow = List.filled(grid.area, 0.0)
-  pull = gain_in_pull(box, heat, no_glow, line)
-  try_slide(edit box, edit heat, no_glow, none, line, pull)
+  pull = gain_in_pull(box, warmth, no_glow, line)
+  try_slide(edit box, edit warmth, no_glow, none, line, pull)
   net = above_turning.sum(degrees => degrees.clamp(-12, 12))
   expect box.cells[line[0]].is_wax() == if is_upward { net > 0 } else { net < 0 }
 }
@@ -77,17 +77,17 @@ test "where the pull just breaks even, a mixed line goes the way that its lifts 
 // The claims about lift take the pull as given, so it mustn't hide a lift of its own.
 test "the wax's pull is the same upside down" (missing: u32, warm: u32, foreign: u32) {
   gains = [false, true].map(is_flipped => {
-    var box = box_of_liquid(), heat = Warmth()
+    var box = box_of_liquid(), warmth = Warmth()
     for bit, upright in rectangle(20, 12, 25, 17) {
       at = if is_flipped { flipped(upright) } else { upright }
       if grid.column(at) != 22 and (missing >> bit) & 1 == 1 { continue }
 
       fill(edit box, [at], blob: (foreign >> bit) & 1)
-      if (warm >> bit) & 1 == 1 { heat.bring_toward(at, 60.0, 1.0) }
+      if (warm >> bit) & 1 == 1 { warmth.bring_toward(at, 60.0, 1.0) }
     }
 
     line = rectangle(22, 11, 23, 17).map(at => if is_flipped { flipped(at) } else { at })
-    gain_in_pull(box, heat, List.filled(grid.area, 0.0), line)
+    gain_in_pull(box, warmth, List.filled(grid.area, 0.0), line)
   })
 
   // The same terms are added in another order.

@@ -38,11 +38,11 @@ pub fn Heaters.new(all: [Heater]) -> Heaters {
 }
 
 // `power` is 0 when the heaters are off, and 1 as a rule.
-pub fn Heaters.warm(self, tank: Tank, edit heat: Warmth, power: F64) {
+pub fn Heaters.warm(self, tank: Tank, edit warmth: Warmth, power: F64) {
   for places in @reached {
     for at in places {
       if tank.cells[at] is :glass { continue }
-      heat.bring_toward(at, hottest_degrees, @glow[at] * heat_per_tick * power)
+      warmth.bring_toward(at, hottest_degrees, @glow[at] * heat_per_tick * power)
     }
   }
 }

@@ -4,14 +4,14 @@ const left = grid.point(25.0, 40.0)
 const right = grid.point(55.0, 40.0)
 
 test "a heater warms what it reaches, unless it's off" {
-  var heat = Warmth()
+  var warmth = Warmth()
   heaters = Heaters([Heater { at: left }])
-  heaters.warm(box_of_liquid(), edit heat, 0.0)
-  expect heat == Warmth()
+  heaters.warm(box_of_liquid(), edit warmth, 0.0)
+  expect warmth == Warmth()
 
-  heaters.warm(box_of_liquid(), edit heat, 1.0)
-  expect heat.degrees[grid.place(25, 40)] > heat.degrees[grid.place(33, 40)] > 25.0
-  expect heat.degrees[grid.place(36, 40)] == 25.0
+  heaters.warm(box_of_liquid(), edit warmth, 1.0)
+  expect warmth.degrees[grid.place(25, 40)] > warmth.degrees[grid.place(33, 40)] > 25.0
+  expect warmth.degrees[grid.place(36, 40)] == 25.0
 }
 
 // The percentage of rose in two pools of violet wax, after each has lain on a heater.

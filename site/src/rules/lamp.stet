@@ -39,7 +39,7 @@ pub data Coat { blob: BlobId, shade: Shade }
 pub type Lamp {
   pub readonly outline: Outline,
   pub readonly tank: Tank,
-  pub readonly heat: Warmth = Warmth(),
+  pub readonly warmth: Warmth = Warmth(),
   pub readonly heaters: Heaters = Heaters([]),
   pub readonly tree: Family = Family(),
   pub readonly blobs: List<Blob> = [],
@@ -116,15 +116,15 @@ pub fn Lamp.tick(edit self, power: F64 = 1.0, finger: Finger? = none) {
   claim never uses Family.record_spoonful
   claim before census.update(moved, _) { has_the_same_sizes(moved, old @tank) }
 
-  @heaters.warm(@tank, edit @heat, power)
-  if finger is some(held) { held.change_warmth(@tank, edit @heat) }
-  @heat.conduct(@tank)
-  flow.flow(edit @tank, edit @heat, @heaters.glow, edit @rng, finger: finger)
+  @heaters.warm(@tank, edit @warmth, power)
+  if finger is some(held) { held.change_warmth(@tank, edit @warmth) }
+  @warmth.conduct(@tank)
+  flow.flow(edit @tank, edit @warmth, @heaters.glow, edit @rng, finger: finger)
   blending.blend(edit @tank, @ticks)
   if power > 0.0 { @heaters.sort_pigments(edit @tank, edit @rng) }
   proof family.still_accounts_for(@tree, @tank, old @tank)
   census.update(edit @tank, edit @tree)
-  @blobs = blobs.measure(@tank, @heat)
+  @blobs = blobs.measure(@tank, @warmth)
   @ticks += 1
 }
 
@@ -146,11 +146,11 @@ pub fn Lamp.reshape(edit self, shape: Outline) -> Bool {
 
     if is_inside[at] and @tank.cells[at] is not :glass { continue }
     @tank.clear(at, is_inside: is_inside[at])
-    @heat.bring_toward(at, room_degrees, 1.0)
+    @warmth.bring_toward(at, room_degrees, 1.0)
   }
 
   @outline = shape
-  @blobs = sweep_and_take_census(edit @tank, edit @tree, @heat)
+  @blobs = sweep_and_take_census(edit @tank, edit @tree, @warmth)
   @set_heaters(@heaters.all.map(heater => Heater { ..heater, at: @nearest_inside(heater.at) }))
   true
 }
@@ -185,9 +185,9 @@ pub fn Lamp.spoon(edit self, spoonful: Spoonful) -> Pouring {
   if places.is_empty() { return :no_room }
 
   pour_pieces(edit @tank, edit @tree, places, spoonful.shade, spoonful.at)
-  for at in places { @heat.bring_toward(at, spoonful.degrees, 1.0) }
+  for at in places { @warmth.bring_toward(at, spoonful.degrees, 1.0) }
   census.update(edit @tank, edit @tree)
-  @blobs = blobs.measure(@tank, @heat)
+  @blobs = blobs.measure(@tank, @warmth)
   :poured
 }
 
@@ -224,7 +224,7 @@ pub fn Lamp.paint(edit self, at: Point, shade: Shade) -> Painting {
 
   proof paths.stays_whole_in_place(@tank.cells, old @tank.cells)
   @coats.push(Coat { blob, shade })
-  @blobs = blobs.measure(@tank, @heat)
+  @blobs = blobs.measure(@tank, @warmth)
   :painted
 }
 
@@ -243,12 +243,12 @@ pub fn Lamp.scoop(edit self, from: Point, to: Point) {
     }
   }
 
-  @blobs = sweep_and_take_census(edit @tank, edit @tree, @heat)
+  @blobs = sweep_and_take_census(edit @tank, edit @tree, @warmth)
 }
 
 // A tool can leave crumbs that are too small to see, so those go back in the jars before the census
 // can count them. Returns the blobs that remain.
-fn sweep_and_take_census(edit vessel: Tank, edit tree: Family, heat: Warmth) -> List<Blob> {
+fn sweep_and_take_census(edit vessel: Tank, edit tree: Family, warmth: Warmth) -> List<Blob> {
   proved require tree.accounts_for(vessel)
   claim tree.accounts_for(vessel) and not census.has_contact(vessel)
   claim has_the_same_glass(vessel, old vessel) and has_whole_blobs(vessel.cells)
@@ -262,5 +262,5 @@ fn sweep_and_take_census(edit vessel: Tank, edit tree: Family, heat: Warmth) -> 
   }
 
   census.update(edit vessel, edit tree)
-  blobs.measure(vessel, heat)
+  blobs.measure(vessel, warmth)
 }

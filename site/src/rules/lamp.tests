@@ -188,7 +188,7 @@ test "glass that's drawn through a blob splits it" {
 // All that there is to a lamp but its colors.
 fn expect_same_but_for_color(lamp: Lamp, other: Lamp) {
   expect lamp.tank.cells.map(cell => cell.blob()) == other.tank.cells.map(cell => cell.blob())
-  expect lamp.heat == other.heat and lamp.tree == other.tree and lamp.ticks == other.ticks
+  expect lamp.warmth == other.warmth and lamp.tree == other.tree and lamp.ticks == other.ticks
   expect lamp.blobs.map(it => Blob { ..it, mix: Mix {} })
     == other.blobs.map(it => Blob { ..it, mix: Mix {} })
 }

@@ -17,7 +17,7 @@ pub fn Lamp.parts(self) -> Parts {
     outline: @outline,
     heaters: @heaters.all,
     cells: @tank.cells,
-    degrees: @heat.degrees,
+    degrees: @warmth.degrees,
     jars: @tank.jars,
     ticks: @ticks,
     coats: @coats,
@@ -41,7 +41,7 @@ pub fn Lamp.restore(parts: Parts, origins: [Origin]) -> Lamp fails Flaw {
   are_inside = parts.heaters.all(it => grid.place_at(it.at) is some(at) and cells[at] is not :glass)
   if not are_inside or parts.heaters.size > most_heaters { fail Flaw.heaters }
 
-  heat = Warmth.restore(parts.degrees) else fail Flaw.warmth
+  warmth = Warmth.restore(parts.degrees) else fail Flaw.warmth
   var vessel = Tank.restore(cells, parts.jars) else fail Flaw.totals
   var tree = Family.restore(origins) else fail Flaw.tree
   if not tree.owns_all_wax(vessel) { fail Flaw.tree }
@@ -54,9 +54,9 @@ pub fn Lamp.restore(parts: Parts, origins: [Origin]) -> Lamp fails Flaw {
 
   Lamp {
     outline: shape,
-    blobs: blobs.measure(vessel, heat),
+    blobs: blobs.measure(vessel, warmth),
     tank: vessel,
-    heat,
+    warmth,
     heaters: Heaters(parts.heaters),
     tree,
     ticks: parts.ticks,

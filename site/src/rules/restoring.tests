@@ -8,7 +8,7 @@ test "a running lamp can be made again from its parts after any tick" {
   for _ in 0..200 {
     lamp.tick(2.0)
     again = Lamp.restore(lamp.parts(), lamp.tree.origins)
-    expect again.tank == lamp.tank and again.heat == lamp.heat and again.heaters == lamp.heaters
+    expect again.tank == lamp.tank and again.warmth == lamp.warmth and again.heaters == lamp.heaters
     expect again.tree == lamp.tree and again.blobs == lamp.blobs and again.ticks == lamp.ticks
   }
 }

@@ -38,7 +38,7 @@ pub fn Warmth.new() -> Warmth { Warmth { degrees: List.filled(grid.area, room_de
 
 // Warmth that was put away, unless no lamp could have it. The slack is for rounding.
 pub fn Warmth.restore(take degrees: List<F64>) -> Warmth? {
-  claim if result is some(heat) { identical(heat.degrees, degrees) }
+  claim if result is some(warmth) { identical(warmth.degrees, degrees) }
 
   is_possible = degrees.all(it => room_degrees - 0.001 <= it <= hottest_degrees + 0.001)
   if is_possible and degrees.size == grid.area { Warmth { degrees } } else { none }

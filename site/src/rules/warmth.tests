@@ -4,11 +4,11 @@ expect lift(39.0) == -1.0 and lift(40.0) == 0.0 and lift(43.0) == 3.0 and lift(7
 
 // The mean temperature of a patch of wax, six seconds after it was at 60 degrees.
 fn after_cooling(patch: [Place]) -> F64 {
-  var box = box_of_liquid(), heat = Warmth()
+  var box = box_of_liquid(), warmth = Warmth()
   fill(edit box, patch)
-  for at in patch { heat.bring_toward(at, 60.0, 1.0) }
-  for _ in 0..120 { heat.conduct(box) }
-  patch.sum(at => heat.degrees[at]) / F64(patch.size)
+  for at in patch { warmth.bring_toward(at, 60.0, 1.0) }
+  for _ in 0..120 { warmth.conduct(box) }
+  patch.sum(at => warmth.degrees[at]) / F64(patch.size)
 }
 
 test "wax stays buoyant in open liquid, and turns heavy against the glass" {
@@ -17,10 +17,10 @@ test "wax stays buoyant in open liquid, and turns heavy against the glass" {
 }
 
 test "a pocket with glass all around it cools to the room's temperature, and no further" {
-  var pocket = Tank(), heat = Warmth()
+  var pocket = Tank(), warmth = Warmth()
   at = grid.place(20, 20)
   pocket.clear(at)
-  heat.bring_toward(at, 60.0, 1.0)
-  heat.conduct(pocket)
-  expect heat.degrees[at] == room_degrees
+  warmth.bring_toward(at, 60.0, 1.0)
+  warmth.conduct(pocket)
+  expect warmth.degrees[at] == room_degrees
 }
