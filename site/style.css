@@ -150,8 +150,8 @@ html, body { margin: 0; height: 100%; overflow: hidden; background: #0c0a16; }
 .choices button:enabled:hover { background: #ffffff1a; }
 .choices button[aria-pressed="true"]:enabled { color: var(--cream); background: #d8ac6c2e; border-color: var(--brass); }
 
-.keeping { grid-template-columns: 2fr 2fr 3fr 3fr; }
-.keeping button { color: var(--brass); background: none; border-color: var(--panel-edge); border-radius: 1rem; }
+.lamp-buttons { grid-template-columns: 2fr 2fr 3fr 3fr; }
+.lamp-buttons button { color: var(--brass); background: none; border-color: var(--panel-edge); border-radius: 1rem; }
 
 .dials { display: grid; gap: 0.6rem; }
 .dials label { font-size: 0.8rem; }

@@ -7,7 +7,7 @@ import widgets/toasts
 import widgets/tooltips
 import ./drawing/stage
 import ./hand { Gesture }
-import ./keeping
+import ./shelf_dialogs
 import ./rules/census
 import ./rules/family { Family }
 import ./rules/grid { Point, point }
@@ -47,7 +47,7 @@ view Page() {
     } else {
       <p class="hint">{session.readout.caption}</p>
     }
-    <keeping.Dialogs/>
+    <shelf_dialogs.Dialogs/>
     <dialog.ConfirmDialog/>
     <toasts.ToastList/>
     <tooltips.Tooltips/>

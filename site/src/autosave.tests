@@ -128,7 +128,7 @@ test "with storage full, the page says so once and asks, until a save has worked
   }
 }
 
-test "a painting that's saved nowhere asks before it's left, though the saved jars are the same" {
+test "a coat of paint that's saved nowhere asks before it's left, though the saved jars are the same" {
   set_time_limit(20m)
   tab = open_empty_jar(is_drawn: false)
   for x in [50.0, 78.0] { use_color(tab, "Spoon", "Rose", x, 100.0) }

@@ -37,16 +37,16 @@ pub fn offered_name() -> Text { shelving.offered_name(await entries() else []) }
 
 // ## Changing it
 
-pub type Keeping = done | taken(Entry) | full | failed
+pub type KeepResult = done | taken(Entry) | full | failed
 
 // The shelf is looked at afresh, while no other tab can change it.
-pub fn keep(name: Name, lamp: Frozen<Snapshot>, agreed: Entry?) -> Keeping {
+pub fn keep(name: Name, lamp: Frozen<Snapshot>, agreed: Entry?) -> KeepResult {
   answer = await locks.alone(layout.shelf_lock, () => await keep_in_turn(name, lamp.value, agreed))
   @changes += 1
   answer else :failed
 }
 
-fn keep_in_turn(name: Name, lamp: Snapshot, agreed: Entry?) -> Keeping {
+fn keep_in_turn(name: Name, lamp: Snapshot, agreed: Entry?) -> KeepResult {
   shelf = await entries() else return :failed
   id: Text = match placing_of(name, shelf, agreed) {
     :add => "{shelf_folder}{page.uuid()}"

@@ -1,6 +1,6 @@
 // The panel of tools and dials.
 import icons { Icon }
-import ./keeping
+import ./shelf_dialogs
 import ./questions
 import ./rules/designs { Design }
 import ./rules/finger { Touch }
@@ -22,7 +22,7 @@ pub view Toolbox() {
     <h1>"Wax Lamp Workshop"</h1>
     <Tools/>
     <ToolOptions/>
-    <Keeping/>
+    <LampButtons/>
     <Dials/>
     <Jars/>
     <Designs/>
@@ -111,8 +111,8 @@ view Tints() {
   ></button>
 }
 
-view Keeping() {
-  <div class="choices keeping" role="group" aria-label="Your lamp">
+view LampButtons() {
+  <div class="choices lamp-buttons" role="group" aria-label="Your lamp">
     <button data-tip="Undo" disabled={not session.readout.can_undo} on.click={session.send(:undo)}>
       <Icon name={icons.undo_2}/>
       <span class="sr-only">"Undo"</span>
@@ -121,8 +121,8 @@ view Keeping() {
       <Icon name={icons.redo_2}/>
       <span class="sr-only">"Redo"</span>
     </button>
-    <button on.click={keeping.ask_for_name()}><span>"Keep"</span></button>
-    <button on.click={keeping.open_shelf()}><span>"Shelf"</span></button>
+    <button on.click={shelf_dialogs.ask_for_name()}><span>"Keep"</span></button>
+    <button on.click={shelf_dialogs.open_shelf()}><span>"Shelf"</span></button>
   </div>
 }
 

@@ -114,7 +114,7 @@ pub fn Workshop.apply(edit self, input: Input, chosen: Settings) -> Outcome {
     :open(snapshot) => @replace_lamp(snapshot, chosen)
     :gesture(gesture) => @perform(gesture, chosen)
     :keep(recipe) => {
-      // Keeping takes a moment, so this may be another lamp by now.
+      // A Keep takes a moment, so this may be another lamp by now.
       if recipe == Recipe(@lamp) { @first_recipe = recipe }
       Outcome { effect: :kept }
     }

@@ -332,7 +332,7 @@ test "a recipe tells lamps apart by their paint, though their jars are the same"
   expect one.jars == other.jars and one != other
 }
 
-test "a painting that leaves the jars as they were is still a step, and a change of one's own" {
+test "a coat of paint that leaves the jars as they were is still a step, and a change of one's own" {
   var shop = Workshop(:empty, 1)
   spoon(edit shop, :rose, 57.0, 100.0)
   spoon(edit shop, :azure, 71.0, 100.0)

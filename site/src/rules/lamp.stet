@@ -33,7 +33,7 @@ const fewest_vessel_cells = 600
 // No lamp has run for this long, which is over a million years. Sums on ticks below it are safe.
 pub const most_ticks = 1_000_000_000_000_000
 
-// One painting that a lamp has had.
+// The record that a blob was painted. A lamp keeps a list of all that it has had.
 pub data Coat { blob: BlobId, shade: Shade }
 
 pub type Lamp {
@@ -166,10 +166,10 @@ fn Lamp.nearest_inside(self, at: Point) -> Point {
 
 pub data Spoonful { at: Point, shade: Shade, radius: F64 = spoon_radius, degrees: F64 = 30.0 }
 
-pub type Pouring = poured | no_room | jar_is_empty
+pub type SpoonResult = poured | no_room | jar_is_empty
 
 // Fills the liquid under the spoon with wax, if the jars have enough for all of it.
-pub fn Lamp.spoon(edit self, spoonful: Spoonful) -> Pouring {
+pub fn Lamp.spoon(edit self, spoonful: Spoonful) -> SpoonResult {
   claim @tree.splits == old @tree.splits
 
   // Each piece of a spoonful is a new blob, and takes the place only of liquid.
@@ -191,10 +191,10 @@ pub fn Lamp.spoon(edit self, spoonful: Spoonful) -> Pouring {
   :poured
 }
 
-pub type Painting = painted | no_wax | already_that_color | too_little_paint
+pub type PaintResult = painted | no_wax | already_that_color | too_little_paint
 
 // Turns the whole blob at a point one color, if the jars have enough for all of it.
-pub fn Lamp.paint(edit self, at: Point, shade: Shade) -> Painting {
+pub fn Lamp.paint(edit self, at: Point, shade: Shade) -> PaintResult {
   spec pressed = old @cell_at(at).blob()
 
   // No other wax changes color. Nothing moves, and the warmth, the tree and the random numbers that
@@ -204,13 +204,13 @@ pub fn Lamp.paint(edit self, at: Point, shade: Shade) -> Painting {
 
   // Wax is painted unless it's that color already, or there's too little.
   claim result == match pressed {
-    none => Painting.no_wax
-    some(blob) if is_wholly(old @tank, blob, shade.dye) => Painting.already_that_color
-    some(blob) if has_paint_for(old @tank, blob, shade.dye) => Painting.painted
-    else => Painting.too_little_paint
+    none => PaintResult.no_wax
+    some(blob) if is_wholly(old @tank, blob, shade.dye) => PaintResult.already_that_color
+    some(blob) if has_paint_for(old @tank, blob, shade.dye) => PaintResult.painted
+    else => PaintResult.too_little_paint
   }
 
-  // It's all of the blob or none of it, and only a real painting counts as a coat.
+  // It's all of the blob or none of it, and only a press that paints adds a coat.
   claim if result is :painted and pressed is some(blob) {
     is_wholly(@tank, blob, shade.dye) and @coats == old @coats + [Coat { blob, shade }]
   } else {

@@ -183,7 +183,7 @@ test "glass that's drawn through a blob splits it" {
   expect_whole_blobs(lamp)
 }
 
-// ## Painting
+// ## Paint
 
 // All that there is to a lamp but its colors.
 fn expect_same_but_for_color(lamp: Lamp, other: Lamp) {

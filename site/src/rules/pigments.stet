@@ -46,7 +46,7 @@ pub fn only(pigment: Pigment, grains: Int) -> Mix {
   }
 }
 
-// The colors that can be spooned into a lamp.
+// The colors that wax can be spooned in, or painted.
 pub table Shade | label: Str | dye: Dye {
   rose          | "Rose"     | Mix { rose: 6000 }
   ember         | "Ember"    | Mix { rose: 3000, gold: 3000 }

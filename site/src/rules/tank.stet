@@ -1,4 +1,4 @@
-// All the wax that there is: what's in the lamp, and what's still in the jars on the shelf. Other
+// All the wax that there is: what's in the lamp, and what's still in the jars. Other
 // modules can change it only by the methods here, so they can't make or lose any.
 import ./grid { Place }
 import ./pigments { Dye, Mix, Pigment, grains_per_cell, only }
