@@ -90,10 +90,8 @@ action do_jobs() {
 
   while @waiting.take() is some(job) {
     occasion = @schedule.begin_save()
-    @has_failed = not (await locks.alone(
-      layout.saving_lock,
-      () => await save_in_turn(job, occasion),
-    ) else false)
+    has_worked = await locks.alone(layout.saving_lock, () => await save_in_turn(job, occasion))
+    @has_failed = has_worked != true
     if @has_failed { @schedule.owe(occasion) }
   }
 }
