@@ -12,8 +12,10 @@ pub fn open_workshop(is_drawn: Bool = true) -> BrowserTab {
   tab.add_gpu()
   tab.resize(800, 600)
   tab.set_frame_rate(4)
-  tab.visit("/")
+
+  // A visit waits for the first frame, and has only 30 seconds however busy the machine is.
   tab.set_gpu_drawing(is_drawn)
+  tab.visit("/")
   wait(1s)
   tab
 }
